@@ -1,0 +1,62 @@
+// Finds the words in a text, and spells them in the one way that the rest of the program compares.
+import unicode
+
+// A word in lower case, with a plain apostrophe and nothing invisible.
+pub type Spelling = List<Char>
+
+// The bytes of a text that hold one word.
+pub data Span { start: Size, end: Size }
+
+// Digits count, so that "3" and "2nd" are marked and don't slip through as punctuation.
+fn is_word_char(char: Char) -> Bool {
+  if unicode.is_default_ignorable(char) { return false }
+  unicode.category(char).label[0] is 'L' | 'M' | 'N'
+}
+
+fn is_apostrophe(char: Char) -> Bool { char is '\'' | '’' | 'ʼ' }
+
+// A pasted soft hyphen mustn't turn "ship" into "s" and "hip". A zero-width space does end a word.
+fn is_invisible(char: Char) -> Bool { unicode.is_default_ignorable(char) and char != '\u{200b}' }
+
+// An apostrophe belongs to a word only between its letters, since at either end it may be a
+// quotation mark.
+pub fn find(text: Str) -> List<Span> {
+  var spans = List<Span>(), is_in_word = false, is_after_apostrophe = false
+  for (at, char) in unicode.char_indices(text) {
+    if is_apostrophe(char) {
+      if is_after_apostrophe { is_in_word = false }
+      is_after_apostrophe = true
+    } else if is_word_char(char) {
+      end = at + char.utf8_size()
+      if is_in_word { spans[spans.size - 1].end = end } else { spans.push(Span { start: at, end }) }
+      (is_in_word, is_after_apostrophe) = (true, false)
+    } else if not is_invisible(char) {
+      is_in_word = false
+    }
+  }
+
+  spans
+}
+
+pub fn spell(written: Str) -> Spelling {
+  if written.is_ascii() { return written.lower_ascii().char_list() }
+  var visible = ""
+  for char in written.chars {
+    if not is_invisible(char) {
+      visible.push_char(if is_apostrophe(char) { '\'' } else { char })
+    }
+  }
+
+  unicode.lower_simple(unicode.nfkc(visible)).char_list()
+}
+
+// Returns none unless all of `written` is one word.
+pub fn parse(written: Str) -> Spelling? {
+  if find(written) == [Span { start: 0, end: written.size }] { spell(written) } else { none }
+}
+
+pub fn text(letters: [Char]) -> Text {
+  var written = ""
+  for letter in letters { written.push_char(letter) }
+  written
+}

@@ -1,0 +1,35 @@
+fn words_in(story: Str) -> List<Text> {
+  find(story).map(span => text(spell(story[span.start..span.end])))
+}
+
+test "punctuation, hyphens and line breaks end a word" {
+  expect words_in("Sam sat,\n\"Tick-tock!\"—yes") == ["sam", "sat", "tick", "tock", "yes"]
+  expect words_in("").is_empty() and words_in(" ... ' 🐈 ❤️").is_empty()
+}
+
+test "an apostrophe is part of a word only inside it" {
+  expect words_in("'Don’t,' the cats' pal''s") == ["don't", "the", "cats", "pal", "s"]
+}
+
+test "numbers and letters of any script are words" {
+  expect words_in("3 2nd Ёж") == ["3", "2nd", "ёж"]
+}
+
+test "what looks the same is spelled the same" {
+  expect words_in("CAFÉ cafe\u{301} ﬁsh s\u{ad}hip") == ["café", "café", "fish", "ship"]
+  expect words_in("a\u{200b}cat") == ["a", "cat"]
+}
+
+test "parse takes exactly one word" {
+  expect parse("Cat") == "cat".char_list()
+  expect parse(each("", "a cat", "cat.", "a-e")) is none
+}
+
+test "the words are in order, and no letter is left out of them" (story: Text) {
+  spans = find(story)
+  for index in 1..spans.size { expect spans[index - 1].end < spans[index].start }
+  for span in spans { expect parse(story[span.start..span.end]) is not none }
+  for at, byte in story.bytes {
+    if byte.is_letter() { expect spans.any(span => span.start <= at < span.end) }
+  }
+}
