@@ -60,3 +60,5 @@ pub fn text(letters: [Char]) -> Text {
   for letter in letters { written.push_char(letter) }
   written
 }
+
+pub fn is_spelling_char(char: Char) -> Bool { char == '\'' or is_word_char(char) }

@@ -1,0 +1,79 @@
+// Letter patterns, and where a word contains one.
+import ./words { Spelling }
+
+// A split pattern such as a-e has a `tail`, which comes after a gap. An ending such as -le counts
+// only at the end of a word.
+pub data Pattern { head: Spelling, tail: Spelling = [], is_ending: Bool = false }
+  where head.size > 0
+
+// A pattern at a place in a word. `at` and `tail_at` are where its head and its tail start.
+pub data Piece { pattern: Pattern, at: Size, tail_at: Size = 0 }
+
+// Reads a name such as "sh", "a-e" (or "a_e") or "-le".
+pub fn Pattern.parse(name: Str) -> Pattern? {
+  written = name.replace("_", "-")
+  match written.split('-').list() {
+    [letters] => Pattern { head: try parse_letters(letters) }
+    ["", letters] => Pattern { head: try parse_letters(letters), is_ending: true }
+    [head, tail] => Pattern { head: try parse_letters(head), tail: try parse_letters(tail) }
+    else => none
+  }
+}
+
+// A word can't begin or end with an apostrophe, but a pattern such as 's can.
+fn parse_letters(written: Str) -> Spelling? {
+  letters = words.spell(written)
+  if letters.is_empty() or not letters.all(words.is_spelling_char) { return none }
+  letters
+}
+
+pub fn Pattern.name(self) -> Text {
+  head = words.text(@head)
+  if @is_ending { "-{head}" } else if @is_split() { "{head}-{words.text(@tail)}" } else { head }
+}
+
+pub fn Pattern.is_split(self) -> Bool { @tail.size > 0 }
+
+pub fn Pattern.letter_count(self) -> Int { @head.size + @tail.size }
+
+// Returns the piece whose head starts at `at`, if the word has this pattern there.
+pub fn Pattern.place(self, word: [Char], at: Size) -> Piece? {
+  if not has_at(word, @head, at) { return none }
+  head_end = at + @head.size
+  if @is_ending and head_end != word.size { return none }
+  if not @is_split() { return Piece { pattern: self, at } }
+
+  if has_at(word, @tail, head_end + 1) and is_gap_letter(word[head_end]) {
+    return Piece { pattern: self, at, tail_at: head_end + 1 }
+  }
+
+  // The gap is th in "bathe" and "clothes", but not in "mother".
+  if has_at(word, ['t', 'h'], head_end)
+      and has_at(word, @tail, head_end + 2)
+      and closes_word(word, head_end + 2 + @tail.size) {
+    return Piece { pattern: self, at, tail_at: head_end + 2 }
+  }
+
+  none
+}
+
+pub fn has_at(word: [Char], letters: [Char], at: Size) -> Bool {
+  letters.size <= word.size - at and word[at..at + letters.size] == letters
+}
+
+// W and y belong to the vowel before them, as in "rowed", and x is two sounds, as in "boxes".
+fn is_gap_letter(letter: Char) -> Bool {
+  letter is not 'a' | 'e' | 'i' | 'o' | 'u' | 'w' | 'x' | 'y' | '\''
+}
+
+// Returns whether all that follows `end` is nothing, or an ending as in "cakes", "baked" or
+// "Jake's".
+pub fn closes_word(word: [Char], end: Size) -> Bool {
+  word[end..] is [] | ['s'] | ['d'] | ['\'', 's']
+}
+
+pub fn Piece.covers(self, position: Int) -> Bool {
+  0 <= position
+    and (@at <= position < @at + @pattern.head.size
+      or @tail_at <= position < @tail_at + @pattern.tail.size)
+}
