@@ -36,8 +36,25 @@ pub fn Pattern.is_split(self) -> Bool { @tail.size > 0 }
 
 pub fn Pattern.letter_count(self) -> Int { @head.size + @tail.size }
 
+spec fn spells_at(word: [Char], letters: [Char], at: Int) -> Bool {
+  0 <= at <= word.size - letters.size
+    and every offset in 0..letters.size { word[at + offset] == letters[offset] }
+}
+
 // Returns the piece whose head starts at `at`, if the word has this pattern there.
 pub fn Pattern.place(self, word: [Char], at: Size) -> Piece? {
+  claim if result is some(piece) { piece.pattern == self and piece.at == at }
+
+  // A group is found wherever its letters are, and a split pattern wherever one consonant parts
+  // them.
+  claim if not @is_ending and @tail.size == 0 { (result is not none) == spells_at(word, @head, at) }
+  claim if not @is_ending
+      and @tail.size > 0
+      and spells_at(word, @head, at)
+      and spells_at(word, @tail, at + @head.size + 1) {
+    if is_gap_letter(word[at + @head.size]) { result is not none }
+  }
+
   if not has_at(word, @head, at) { return none }
   head_end = at + @head.size
   if @is_ending and head_end != word.size { return none }
@@ -58,6 +75,8 @@ pub fn Pattern.place(self, word: [Char], at: Size) -> Piece? {
 }
 
 pub fn has_at(word: [Char], letters: [Char], at: Size) -> Bool {
+  claim result == spells_at(word, letters, at)
+
   letters.size <= word.size - at and word[at..at + letters.size] == letters
 }
 
@@ -72,8 +91,14 @@ pub fn closes_word(word: [Char], end: Size) -> Bool {
   word[end..] is [] | ['s'] | ['d'] | ['\'', 's']
 }
 
-pub fn Piece.covers(self, position: Int) -> Bool {
-  0 <= position
-    and (@at <= position < @at + @pattern.head.size
-      or @tail_at <= position < @tail_at + @pattern.tail.size)
+pub spec fn Piece.covers(self, position: Int) -> Bool {
+  @at <= position < @at + @pattern.head.size or @tail_at <= position < @tail_at + @pattern.tail.size
+}
+
+// Returns where in the word the piece's letters are.
+pub fn Piece.positions(self) -> List<Int> {
+  claim every position: Int { result.has(position) == @covers(position) }
+
+  List.filled_by(@pattern.head.size, offset => @at + offset)
+    + List.filled_by(@pattern.tail.size, offset => @tail_at + offset)
 }

@@ -5,7 +5,7 @@ fn shown(name: Str, written: Str) -> Text {
   for at in 0..word.size {
     piece = pattern.place(word, at) else continue
     return words.text(List.filled_by(word.size, position => {
-      if piece.covers(position) { word[position].upper_ascii() } else { word[position] }
+      if piece.positions().has(position) { word[position].upper_ascii() } else { word[position] }
     }))
   }
 

@@ -1,0 +1,111 @@
+// Divides a word into the patterns that a child would sound out.
+import ./pattern { Pattern, Piece }
+
+// A word's pieces, in the order of their first letters.
+pub type Division = List<Piece>
+
+// Says that `rival` is in the division, or lost a letter to a piece that's at least as long.
+pub spec fn is_accounted_for(rival: Piece, pieces: [Piece], word_size: Int) -> Bool {
+  any piece in pieces {
+    piece.pattern.letter_count() >= rival.pattern.letter_count()
+      and any position in 0..word_size { piece.covers(position) and rival.covers(position) }
+  }
+}
+
+// `listed` has the patterns of every lesson, taught or not, so a word is divided in the same way
+// whichever lesson is chosen.
+pub fn divide(word: [Char], listed: [Pattern]) -> Division {
+  // Every letter is in a piece, so none escapes being judged.
+  claim every position in 0..word.size {
+    any piece in result { piece.covers(position) }
+  }
+
+  // A listed pattern gives way only to a piece at least as long that takes one of its letters. So a
+  // group is never read as single letters.
+  claim every pattern in listed {
+    every at in 0..word.size {
+      if pattern.place(word, at) is some(found) { is_accounted_for(found, result, word.size) }
+    }
+  }
+
+  var ranked = candidates(word, listed)
+  spec all_found = ranked
+  ranked.sort_by(piece => rank(piece, word))
+  var pieces = choose(ranked, word.size)
+  spec chosen = pieces
+  pieces.sort_by(piece => piece.at)
+  prove every piece in all_found { ranked.has(piece) }
+  prove every piece in chosen { pieces.has(piece) }
+  prove every piece in all_found { is_accounted_for(piece, chosen, word.size) }
+  prove every piece in all_found { is_accounted_for(piece, pieces, word.size) }
+  pieces
+}
+
+// Each letter is a candidate by itself, even if no lesson lists it.
+fn candidates(word: [Char], listed: [Pattern]) -> List<Piece> {
+  claim every at in 0..word.size {
+    any piece in result {
+      piece.at == at and piece.pattern.head.size == 1 and piece.pattern.tail.size == 0
+    }
+  }
+
+  claim every pattern in listed {
+    every at in 0..word.size {
+      if pattern.place(word, at) is some(piece) { result.has(piece) }
+    }
+  }
+
+  var found = List<Piece>()
+  for at, letter in word {
+    for pattern in listed {
+      if pattern.place(word, at) is some(piece) { found.push(piece) }
+    }
+
+    found.push(Piece { pattern: Pattern { head: [letter] }, at })
+  }
+
+  found
+}
+
+// Where candidates overlap, the one that sorts first wins. That's the longest, as tch is over at in
+// "patch", and then the leftmost, as qu is over ui in "quit". But a split pattern in the middle of
+// a word is only a guess, so it loses to er in "never".
+fn rank(piece: Piece, word: [Char]) -> (Int, Bool, Int, Bool, Bool) {
+  form = piece.pattern
+  is_guess = form.is_split() and not pattern.closes_word(word, piece.tail_at + form.tail.size)
+  (-form.letter_count(), is_guess, piece.at, not form.is_split(), not form.is_ending)
+}
+
+// Takes each piece in turn, unless an earlier one has taken any of its letters.
+fn choose(ranked: [Piece], word_size: Size) -> List<Piece> {
+  proved require every later in 0..ranked.size {
+    every earlier in 0..later {
+      ranked[earlier].pattern.letter_count() >= ranked[later].pattern.letter_count()
+    }
+  }
+
+  claim every piece in ranked { is_accounted_for(piece, result, word_size) }
+
+  var chosen = List<Piece>(), taken = List.filled(word_size, false)
+  for index, piece in ranked {
+    invariant taken.size == word_size
+    invariant every position in 0..word_size {
+      if taken[position] {
+        any owner in chosen { owner.covers(position) }
+      }
+    }
+
+    invariant every owner in chosen { ranked[..index].has(owner) }
+    invariant every done in ranked[..index] { is_accounted_for(done, chosen, word_size) }
+
+    positions = piece.positions()
+    if positions.any(position => taken[position]) { continue }
+    for position in positions { taken[position] = true }
+    chosen.push(piece)
+  }
+
+  chosen
+}
+
+// Writes a division as an author does, as in "c a-e k".
+pub fn text(pieces: [Piece]) -> Text { pieces.map(piece => piece.pattern.name()).join(" ") }

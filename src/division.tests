@@ -1,0 +1,59 @@
+fn patterns(names: Str) -> List<Pattern> {
+  names.words().map(name => Pattern.parse(name) else panic("{name} isn't a pattern"))
+}
+
+fn divided(word: Str, names: Str) -> Text { text(divide(word.char_list(), patterns(names))) }
+
+test "letters that are in no group stand alone, listed or not" {
+  expect divided("ship", "s h i p") == "s h i p" and divided("ship", "") == "s h i p"
+}
+
+test "a listed group stays together" {
+  expect divided("ship", "s h i p sh") == "sh i p"
+  expect divided("shush", "sh") == "sh u sh"
+  expect divided("cake", "a e a-e") == "c a-e k"
+  expect divided("homemade", "a-e o-e") == "h o-e m m a-e d"
+}
+
+test "the longest pattern wins, wherever it starts" {
+  expect divided("night", "gh igh") == "n igh t"
+  expect divided("patch", "at ch tch") == "p a tch"
+}
+
+test "of two as long, the leftmost wins" {
+  expect divided("quite", "ui qu i-e") == "qu i-e t"
+  expect divided("cheese", "e-e ee ch") == "ch ee s e"
+  expect divided("tale", "-le a-e") == "t a-e l"
+}
+
+test "a split pattern beats a group at the end of a word, and loses in the middle" {
+  expect divided("cared", "ar a-e") == "c a-e r d"
+  expect divided("never", "e-e er") == "n e v er"
+  expect divided("lately", "a-e") == "l a-e t l y"
+}
+
+test "an ending beats the same letters as a plain pattern" {
+  expect divided("yummy", "y -y") == "y u m m -y"
+}
+
+// There are few letters, so that patterns often overlap.
+table Letter | char: Char {
+  a          | 'a'
+  e          | 'e'
+  h          | 'h'
+  t          | 't'
+}
+
+const overlapping = "a -e th ae ea eat the a-e e-e ea-e t-t -te hh"
+
+test "each letter is in exactly one piece, in whatever order patterns are listed" (
+  letters: List<Letter>,
+) {
+  word = letters.map(letter => letter.char)
+  pieces = divide(word, patterns(overlapping))
+  expect pieces == divide(word, patterns(overlapping).reversed())
+  expect pieces.flat_map(piece => piece.positions()).sorted() == List.filled_by(word.size, at => at)
+  for piece in pieces {
+    expect piece.positions().map(at => word[at]) == piece.pattern.head + piece.pattern.tail
+  }
+}
