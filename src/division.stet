@@ -1,5 +1,6 @@
 // Divides a word into the patterns that a child would sound out.
 import ./pattern { Pattern, Piece }
+import ./words
 
 // A word's pieces, in the order of their first letters.
 pub type Division = List<Piece>
@@ -109,3 +110,41 @@ fn choose(ranked: [Piece], word_size: Size) -> List<Piece> {
 
 // Writes a division as an author does, as in "c a-e k".
 pub fn text(pieces: [Piece]) -> Text { pieces.map(piece => piece.pattern.name()).join(" ") }
+
+// Why a division that someone wrote doesn't fit its word.
+pub data Misfit { message: Text }
+
+// Reads a division that someone wrote. Its pieces can be anything that spells the word, whether or
+// not a lesson lists them, and a split pattern can have any gap.
+pub fn parse(word: [Char], written: Str) -> Division {
+  var pieces = List<Piece>(), taken = List.filled(word.size, false), next = 0
+  for name in written.words() {
+    form = Pattern.parse(name) else fail Misfit { message: "\"{name}\" isn't a pattern" }
+    piece = fit(form, word, taken, next)
+      else fail Misfit { message: "\"{name}\" doesn't come next in \"{words.text(word)}\"" }
+
+    for position in piece.positions() { taken[position] = true }
+    while next < word.size and taken[next] { next += 1 }
+    pieces.push(piece)
+  }
+
+  if next < word.size { fail Misfit { message: "the \"{word[next]}\" is left out" } }
+  pieces
+}
+
+// Puts the pattern's head at `at`, and any tail at the first place after a gap where it fits.
+fn fit(form: Pattern, word: [Char], taken: [Bool], at: Size) -> Piece? {
+  if not is_free(word, taken, form.head, at) { return none }
+  head_end = at + form.head.size
+  if form.is_ending and head_end != word.size { return none }
+  if not form.is_split() { return Piece { pattern: form, at } }
+  for tail_at in head_end + 1..word.size {
+    if is_free(word, taken, form.tail, tail_at) { return Piece { pattern: form, at, tail_at } }
+  }
+
+  none
+}
+
+fn is_free(word: [Char], taken: [Bool], letters: [Char], at: Size) -> Bool {
+  pattern.has_at(word, letters, at) and not taken[at..at + letters.size].has(true)
+}

@@ -57,3 +57,30 @@ test "each letter is in exactly one piece, in whatever order patterns are listed
     expect piece.positions().map(at => word[at]) == piece.pattern.head + piece.pattern.tail
   }
 }
+
+fn positions(word: Str, written: Str) -> List<List<Int>> {
+  parse(word.char_list(), written).map(piece => piece.positions())
+}
+
+test "a written division can have any pieces that spell the word" {
+  expect positions("mishap", "m i s h a p") == [[0], [1], [2], [3], [4], [5]]
+  expect positions("mishap", "  MIS hap ") == [[0, 1, 2], [3, 4, 5]]
+  expect positions("paste", "p a-e s t") == [[0], [1, 4], [2], [3]]
+  expect positions("have", "h a -ve") == [[0], [1], [2, 3]]
+}
+
+test "one that doesn't spell the word is refused, with the reason" {
+  expect positions("cake", "c a k") fails Misfit { message: `the "e" is left out` }
+  expect positions("cake", "") fails Misfit { message: `the "c" is left out` }
+  expect positions("cake", "c a-e k e") fails Misfit { message: `"e" doesn't come next in "cake"` }
+  expect positions("cake", "c a-e ke") fails Misfit { message: `"ke" doesn't come next in "cake"` }
+  expect positions("cake", "c -a k e") fails Misfit { message: `"-a" doesn't come next in "cake"` }
+  expect positions("toe", "t o-e") fails Misfit { message: `"o-e" doesn't come next in "toe"` }
+  expect positions("cake", "c.a.k.e") fails Misfit { message: `"c.a.k.e" isn't a pattern` }
+}
+
+test "a division reads back as it's shown" (letters: List<Letter>) {
+  word = letters.map(letter => letter.char)
+  pieces = divide(word, patterns(overlapping))
+  expect parse(word, text(pieces)) == pieces
+}
