@@ -1,0 +1,102 @@
+// A sequence of lessons, and the file that it's read from.
+import ./division { Division }
+import ./entries { BadLine, Entry }
+import ./pattern { Pattern }
+import ./words { Spelling }
+
+// Lessons are numbered by their order in the file.
+pub type LessonNumber = Int where it >= 1
+
+pub data Lesson { title: Text, patterns: List<Pattern> = [], sight_words: List<Spelling> = [] }
+
+pub type Course {
+  pub readonly lessons: List<Lesson> = [],
+  // Every lesson's patterns.
+  pub readonly patterns: List<Pattern> = [],
+  // These give the first lesson that teaches each, since a later one may go over it again.
+  pub readonly pattern_lessons: Map<Pattern, LessonNumber> = Map(),
+  pub readonly sight_lessons: Map<Spelling, LessonNumber> = Map(),
+  // The words that don't sound as they're spelled.
+  pub readonly exceptions: Set<Spelling> = Set(),
+  // The words that the usual rule would divide wrongly.
+  pub readonly divisions: Map<Spelling, Division> = Map(),
+  // The words that may be suggested.
+  pub readonly vocabulary: Set<Spelling> = Set(),
+}
+  claim every form, _ in @pattern_lessons { @patterns.has(form) }
+
+// Fails with a BadLine. A course that's returned has at least one lesson.
+pub fn parse(text: Str) -> Course {
+  var course = Course {}
+  for entry in entries.parse(text) {
+    match entry.key {
+      "lesson" => course.lessons.push(Lesson { title: entry.value })
+      "patterns" => course.add_patterns(entry)
+      "sight" => course.add_sight_words(entry)
+      "exceptions" => course.add_exceptions(entry)
+      "divide" => course.add_division(entry)
+      "words" => course.add_vocabulary(entry.spellings())
+      else => fail entry.problem(
+        "expected lesson, patterns, sight, exceptions, divide or words before the colon"
+      )
+    }
+  }
+
+  if course.lessons.is_empty() {
+    fail BadLine { line_number: 1, message: "there's no \"lesson:\" line" }
+  }
+
+  course
+}
+
+fn Course.lesson_being_read(self, entry: Entry) -> LessonNumber {
+  LessonNumber.of(@lessons.size) else fail entry.problem("this needs a \"lesson:\" line above it")
+}
+
+fn Course.add_patterns(edit self, entry: Entry) {
+  number = @lesson_being_read(entry)
+  for name in entry.items() {
+    form = Pattern.parse(name)
+      else fail entry.problem("\"{name}\" isn't a pattern such as sh, a-e or -le")
+
+    @lessons[number - 1].patterns.push_unique(form)
+    if not @pattern_lessons.has(form) {
+      @patterns.push(form)
+      @pattern_lessons[form] = number
+    }
+  }
+}
+
+fn Course.add_sight_words(edit self, entry: Entry) {
+  number = @lesson_being_read(entry)
+  for word in entry.spellings() {
+    @lessons[number - 1].sight_words.push_unique(word)
+    if not @sight_lessons.has(word) { @sight_lessons[word] = number }
+    @vocabulary.add(word)
+  }
+}
+
+fn Course.add_exceptions(edit self, entry: Entry) {
+  for word in entry.spellings() {
+    if @divisions.has(word) { fail contradiction(entry, word) }
+    @exceptions.add(word)
+  }
+}
+
+fn Course.add_division(edit self, entry: Entry) {
+  word = entry.add_division(edit @divisions)
+  if @exceptions.has(word) { fail contradiction(entry, word) }
+  @vocabulary.add(word)
+}
+
+fn contradiction(entry: Entry, word: Spelling) -> BadLine {
+  entry.problem("\"{words.text(word)}\" can't be both an exception and divided")
+}
+
+pub fn Course.add_vocabulary(edit self, spellings: [Spelling]) { @vocabulary.extend(spellings) }
+
+// Returns the patterns of the last lesson up to `lesson` that teaches any.
+pub fn Course.newest_patterns(self, lesson: LessonNumber) -> List<Pattern> {
+  newest = @lessons.first_items(lesson).last_where(taught => not taught.patterns.is_empty())
+  if newest is some(taught) { taught.patterns } else { [] }
+}

@@ -1,0 +1,53 @@
+import ./fixtures { small_course }
+
+fn named(name: Str) -> Pattern { Pattern.parse(name) else panic("{name} isn't a pattern") }
+
+fn problem_in(text: Str) -> Text {
+  _ = parse(text) catch bad { return "{bad.line_number}: {bad.message}" }
+  "none"
+}
+
+test "lessons are numbered by their order" {
+  course = small_course()
+  expect course.lessons.size == 5 and course.lessons[4].title == "Silent e"
+  expect course.pattern_lessons.get(named("sh")) == 4
+  expect course.sight_lessons.get("was".char_list()) == 3
+  expect course.exceptions.has("said".char_list())
+  expect course.divisions.has("mishap".char_list())
+}
+
+test "what's taught twice counts from the first time" {
+  course = parse("lesson:\r\npatterns: s S\r\nsight: I\r\nlesson:\r\npatterns: s\r\nsight: i\r\n")
+  expect course.patterns == [named("s")] and course.lessons[0].patterns == [named("s")]
+  expect course.pattern_lessons.get(named("s")) == 1 and course.sight_lessons.get(['i']) == 1
+}
+
+test "the newest patterns are those of the last lesson that has any" {
+  expect small_course().newest_patterns(4) == [named("sh"), named("th")]
+  expect small_course().newest_patterns(3) == small_course().newest_patterns(2)
+  expect parse("lesson:\nsight: I\nlesson:\npatterns: s").newest_patterns(1).is_empty()
+}
+
+test "a mistake is reported with its line" {
+  expect problem_in("# nothing\n") == `1: there's no "lesson:" line`
+  expect problem_in("\npatterns: s") == `2: this needs a "lesson:" line above it`
+  expect problem_in("sight: I") == `1: this needs a "lesson:" line above it`
+  expect problem_in("lesson 1") == `1: expected a name and a colon, as in "lesson:"`
+  expect problem_in("lesson:\npatern: s").starts_with("2: expected lesson, patterns,")
+  expect problem_in("lesson:\npatterns: a-") == `2: "a-" isn't a pattern such as sh, a-e or -le`
+  expect problem_in("lesson:\nsight: yo-yo") == `2: "yo-yo" isn't one word`
+  expect problem_in("divide: cat = c a") == `1: the "t" is left out`
+  expect problem_in(each("divide: cat", "divide: ="))
+    .starts_with("1: expected a word and its pieces")
+}
+
+test "a word can't be given two readings" {
+  expect problem_in("divide: at = a t\ndivide: at = at") == `2: "at" is already divided another way`
+  expect problem_in(each("divide: at = a t\nexceptions: at", "exceptions: at\ndivide: at = a t"))
+    == `2: "at" can't be both an exception and divided`
+}
+
+test "no file makes the parser panic" (key: u8, value: Text) {
+  keys = ["", "lesson:", "patterns:", "sight:", "exceptions:", "divide:", "divide: ab =", "words:"]
+  _ = problem_in("lesson:\n{keys[key % 8]}{value}")
+}

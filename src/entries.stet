@@ -1,0 +1,60 @@
+// The `key: value` lines of a lesson file, and of the settings at the end of a story.
+import ./division { Division }
+import ./words { Spelling }
+
+pub data Entry { line_number: Int, key: Str, value: Str }
+
+pub data BadLine { line_number: Int, message: Text }
+
+// Blank lines are left out, and so is anything after a #.
+pub fn parse(text: Str, first_line_number: Size = 1) -> List<Entry> {
+  var found = List<Entry>()
+  for index, line in text.lines() {
+    line_number = first_line_number + index
+    (content, _) = line.cut('#')
+    if content.is_blank() { continue }
+    (key, some(value)) = content.cut(':')
+      else fail BadLine { line_number, message: "expected a name and a colon, as in \"lesson:\"" }
+
+    found.push(Entry { line_number, key: key.trim(), value: value.trim() })
+  }
+
+  found
+}
+
+pub fn Entry.problem(self, message: Str) -> BadLine {
+  BadLine { line_number: @line_number, message }
+}
+
+// The items are separated by spaces or commas.
+pub fn Entry.items(self) -> List<Str> {
+  @value.split(',').list().flat_map(part => part.words().list())
+}
+
+pub fn Entry.spellings(self) -> List<Spelling> {
+  var spellings = List<Spelling>()
+  for item in @items() {
+    spellings.push(words.parse(item) else fail @problem("\"{item}\" isn't one word"))
+  }
+
+  spellings
+}
+
+// Reads a value such as "mishap = m i s h a p" into `divisions`, and returns its word.
+pub fn Entry.add_division(self, edit divisions: Map<Spelling, Division>) -> Spelling {
+  (written, after) = @value.cut('=')
+  word = words.spell(written.trim())
+  if word.is_empty() { fail @problem(division_hint) }
+  pieces = division.parse(word, after else fail @problem(division_hint)) catch misfit {
+    fail @problem(misfit.message)
+  }
+
+  if divisions.get(word) is some(earlier) and earlier != pieces {
+    fail @problem("\"{words.text(word)}\" is already divided another way")
+  }
+
+  divisions[word] = pieces
+  word
+}
+
+const division_hint = "expected a word and its pieces, as in \"divide: cake = c a-e k\""

@@ -1,0 +1,23 @@
+// A small course that many tests share.
+import ./course { Course }
+
+pub const lesson_text = """
+  # A comment
+  lesson: First letters
+    patterns: s a t p i
+    sight: the, a
+  lesson: More letters
+    patterns: h m c k e n w d  # Another comment
+  lesson: Sight words
+    sight: was this
+  lesson: Two letters, one sound
+    patterns: sh th
+  lesson: Silent e
+    patterns: a-e
+
+  exceptions: was said the
+  divide: mishap = m i s h a p
+  words: sat sit tap cat hip ship shin this cake shake dog
+  """
+
+pub fn small_course() -> Course { course.parse(lesson_text) }
