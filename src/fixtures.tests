@@ -1,5 +1,7 @@
 // A small course that many tests share.
 import ./course { Course }
+import ./division
+import ./reading { OwnDivisions }
 
 pub const lesson_text = """
   # A comment
@@ -21,3 +23,14 @@ pub const lesson_text = """
   """
 
 pub fn small_course() -> Course { course.parse(lesson_text) }
+
+// Each division is its word with spaces between the pieces.
+pub fn own_divisions(divisions: [Str]) -> OwnDivisions {
+  var own = OwnDivisions()
+  for written in divisions {
+    word = written.replace(" ", "").char_list()
+    own[word] = division.parse(word, written)
+  }
+
+  own
+}

@@ -1,0 +1,147 @@
+// Decides from which lesson a child can read a word.
+import ./course { Course }
+import ./division { Division }
+import ./pattern { Pattern }
+import ./words { Spelling }
+
+// What a child needs, to read something. It's `untaught` if no lesson is enough.
+pub type Need = lesson(Int) | untaught
+
+pub fn Need.is_met_by(self, lesson: Int) -> Bool { self is :lesson(needed) and needed <= lesson }
+
+// Returns what's needed for all of them, which is lesson 0 if there are none.
+pub fn latest(needs: [Need]) -> Need {
+  claim every lesson: Size {
+    result.is_met_by(lesson) == needs.all(need => need.is_met_by(lesson))
+  }
+
+  var last = 0
+  for need in needs {
+    :lesson(number) = need else return :untaught
+    last = max(last, number)
+  }
+
+  :lesson(last)
+}
+
+pub fn pattern_need(course: Course, form: Pattern) -> Need {
+  if course.pattern_lessons.get(form) is some(number) { :lesson(number) } else { :untaught }
+}
+
+// The divisions that a story's author has made.
+pub type OwnDivisions = Map<Spelling, Division>
+
+// Who divided a word. An exception is divided by the rule, but only to show it.
+pub type Source = author | course | rule | exception
+
+pub data Reading {
+  pieces: Division,
+  source: Source,
+  // What it takes to sound the word out.
+  sounding_out: Need,
+  // The same, unless the word is learned by sight before then.
+  need: Need,
+}
+
+pub spec fn is_taught(course: Course, form: Pattern, lesson: Int) -> Bool {
+  course.pattern_lessons.get(form) is some(number) and number <= lesson
+}
+
+pub spec fn is_known_by_sight(course: Course, word: Spelling, lesson: Int) -> Bool {
+  course.sight_lessons.get(word) is some(number) and number <= lesson
+}
+
+pub fn read(course: Course, own: OwnDivisions, word: Spelling) -> Reading {
+  // The author's division wins over everything that the course says about the word.
+  claim if own.get(word) is some(pieces) {
+    result.pieces == pieces and every lesson: Size {
+      result.need.is_met_by(lesson) == pieces.all(piece => is_taught(course, piece.pattern, lesson))
+    }
+  }
+
+  // Any other word passes once it's known by sight, or it's regular and all its pieces are taught.
+  claim if not own.has(word) {
+    every lesson: Size {
+      result.need.is_met_by(lesson)
+        == (is_known_by_sight(course, word, lesson)
+          or not course.exceptions.has(word)
+            and result.pieces.all(piece => is_taught(course, piece.pattern, lesson)))
+    }
+  }
+
+  // If nobody has divided the word, no letter and no lesson's pattern in it is overlooked.
+  claim if not own.has(word) and not course.divisions.has(word) {
+    every position in 0..word.size {
+      any piece in result.pieces { piece.covers(position) }
+    }
+  }
+
+  claim if not own.has(word) and not course.divisions.has(word) {
+    every form, _ in course.pattern_lessons {
+      every at in 0..word.size {
+        if form.place(word, at) is some(found) {
+          division.is_accounted_for(found, result.pieces, word.size)
+        }
+      }
+    }
+  }
+
+  if own.get(word) is some(pieces) {
+    need = pieces_need(course, pieces)
+    return Reading { pieces, source: :author, sounding_out: need, need }
+  }
+
+  (pieces, source) = course_division(course, word)
+  sounding_out = if source is :exception { Need.untaught } else { pieces_need(course, pieces) }
+  if course.sight_lessons.get(word) is some(number) and not sounding_out.is_met_by(number) {
+    return Reading { pieces, source, sounding_out, need: :lesson(number) }
+  }
+
+  Reading { pieces, source, sounding_out, need: sounding_out }
+}
+
+fn course_division(course: Course, word: Spelling) -> (Division, Source) {
+  if course.exceptions.has(word) { return (division.divide(word, course.patterns), :exception) }
+  if course.divisions.get(word) is some(pieces) { return (pieces, :course) }
+  (division.divide(word, course.patterns), :rule)
+}
+
+fn pieces_need(course: Course, pieces: Division) -> Need {
+  claim every lesson: Size {
+    result.is_met_by(lesson) == pieces.all(piece => is_taught(course, piece.pattern, lesson))
+  }
+
+  latest(pieces.map(piece => pattern_need(course, piece.pattern)))
+}
+
+// The harm: a child who has been taught only single letters is given a word with a group in it.
+pub proof fn single_letters_are_not_enough(
+  course: Course,
+  own: OwnDivisions,
+  word: Spelling,
+  group: Pattern,
+  at: Size,
+  lesson: Size,
+) {
+  require course.pattern_lessons.has(group) and group.letter_count() > 1
+  require at < word.size and group.place(word, at) is not none
+  require every form, number in course.pattern_lessons {
+    form.letter_count() == 1 or number > lesson
+  }
+
+  require not own.has(word) and not course.divisions.has(word)
+  require not is_known_by_sight(course, word, lesson)
+  claim if read(course, own, word) returns reading { not reading.need.is_met_by(lesson) }
+
+  if read(course, own, word) returns reading and group.place(word, at) is some(found) {
+    pieces = reading.pieces
+    prove division.is_accounted_for(found, pieces, word.size)
+    prove any piece in pieces { piece.pattern.letter_count() > 1 }
+    prove every piece in pieces {
+      piece.pattern.letter_count() == 1 or not is_taught(course, piece.pattern, lesson)
+    }
+
+    prove not pieces.all(piece => is_taught(course, piece.pattern, lesson))
+    prove not reading.need.is_met_by(lesson)
+  }
+}
