@@ -35,12 +35,18 @@ pub type OwnDivisions = Map<Spelling, Division>
 pub type Source = author | course | rule | exception
 
 pub data Reading {
+  word: Spelling,
   pieces: Division,
   source: Source,
   // What it takes to sound the word out.
   sounding_out: Need,
   // The same, unless the word is learned by sight before then.
   need: Need,
+}
+
+// A word that's read by sight, or can't be read yet, gives no practice.
+pub fn Reading.times_practicing(self, form: Pattern, lesson: Int) -> Size {
+  if @sounding_out.is_met_by(lesson) { @pieces.count(piece => piece.pattern == form) } else { 0 }
 }
 
 pub spec fn is_taught(course: Course, form: Pattern, lesson: Int) -> Bool {
@@ -52,6 +58,8 @@ pub spec fn is_known_by_sight(course: Course, word: Spelling, lesson: Int) -> Bo
 }
 
 pub fn read(course: Course, own: OwnDivisions, word: Spelling) -> Reading {
+  claim result.word == word
+
   // The author's division wins over everything that the course says about the word.
   claim if own.get(word) is some(pieces) {
     result.pieces == pieces and every lesson: Size {
@@ -88,16 +96,16 @@ pub fn read(course: Course, own: OwnDivisions, word: Spelling) -> Reading {
 
   if own.get(word) is some(pieces) {
     need = pieces_need(course, pieces)
-    return Reading { pieces, source: :author, sounding_out: need, need }
+    return Reading { word, pieces, source: :author, sounding_out: need, need }
   }
 
   (pieces, source) = course_division(course, word)
   sounding_out = if source is :exception { Need.untaught } else { pieces_need(course, pieces) }
   if course.sight_lessons.get(word) is some(number) and not sounding_out.is_met_by(number) {
-    return Reading { pieces, source, sounding_out, need: :lesson(number) }
+    return Reading { word, pieces, source, sounding_out, need: :lesson(number) }
   }
 
-  Reading { pieces, source, sounding_out, need: sounding_out }
+  Reading { word, pieces, source, sounding_out, need: sounding_out }
 }
 
 fn course_division(course: Course, word: Spelling) -> (Division, Source) {

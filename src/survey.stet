@@ -1,0 +1,71 @@
+// Judges each word of a story, and the story as a whole.
+import ./course { Course }
+import ./pattern { Pattern }
+import ./reading { Need, OwnDivisions, Reading }
+import ./words { Span }
+
+// One word, at one place in the story.
+pub data Use { span: Span, reading: Frozen<Reading> }
+
+pub fn Use.is_marked(self, lesson: Int) -> Bool { not @reading.need.is_met_by(lesson) }
+
+pub type Survey { pub readonly uses: List<Use>, pub readonly level: Need }
+  // No word is marked at the story's level or after it, and some word is at each lesson before it.
+  claim every lesson: Size {
+    @level.is_met_by(lesson) == not @uses.any(use => use.is_marked(lesson))
+  }
+
+pub fn Survey.new(course: Course, own: OwnDivisions, text: Str) -> Survey {
+  uses = judge(course, own, text, words.find(text))
+  Survey { level: reading.latest(uses.map(use => use.reading.need)), uses }
+}
+
+fn read_written(course: Course, own: OwnDivisions, written: Str) -> Reading {
+  reading.read(course, own, words.spell(written))
+}
+
+// A story repeats its words, so each is read only once.
+fn judge(course: Course, own: OwnDivisions, text: Str, spans: [Span]) -> List<Use> {
+  claim result.size == spans.size
+  claim every index, span in spans {
+    result[index].span == span
+      and result[index].reading.value == read_written(course, own, text[span.start..span.end])
+  }
+
+  var uses = List<Use>(), known = Map<Text, Frozen<Reading>>()
+  for span in spans {
+    written = text[span.start..span.end]
+    if not known.has(written) {
+      known[written] = Frozen.of(read_written(course, own, written))
+    }
+
+    uses.push(Use { span, reading: known[written] })
+  }
+
+  uses
+}
+
+// Returns the word that `offset` is in, or at either end of.
+pub fn Survey.use_at(self, offset: Size) -> Use? {
+  use = try @uses.get(@uses.partition_point(use => use.span.end < offset))
+  if use.span.start <= offset { use } else { none }
+}
+
+pub fn Survey.marked_count(self, lesson: Int) -> Size { @uses.count(use => use.is_marked(lesson)) }
+
+// Returns the first marked word that starts after `offset`, or else the first of all.
+pub fn Survey.next_marked(self, offset: Size, lesson: Int) -> Span? {
+  later = @uses.first_where(use => use.span.start > offset and use.is_marked(lesson))
+  later?.span else @uses.first_where(use => use.is_marked(lesson))?.span
+}
+
+// How often a story has the child sound out a pattern. "Shush" is one word, and two times for sh.
+pub data Practice { pattern: Pattern, times: Int, word_count: Size }
+
+pub fn Survey.practice(self, form: Pattern, lesson: Int) -> Practice {
+  Practice {
+    pattern: form,
+    times: @uses.sum(use => use.reading.times_practicing(form, lesson)),
+    word_count: @uses.count(use => use.reading.times_practicing(form, lesson) > 0),
+  }
+}
