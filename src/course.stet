@@ -20,8 +20,9 @@ pub type Course {
   pub readonly exceptions: Set<Spelling> = Set(),
   // The words that the usual rule would divide wrongly.
   pub readonly divisions: Map<Spelling, Division> = Map(),
-  // The words that may be suggested.
-  pub readonly vocabulary: Set<Spelling> = Set(),
+  // The words that may be suggested, each as it was first written, so that a name keeps its
+  // capital.
+  pub readonly vocabulary: Map<Spelling, Text> = Map(),
 }
   claim every form, _ in @pattern_lessons { @patterns.has(form) }
 
@@ -35,7 +36,7 @@ pub fn parse(text: Str) -> Course {
       "sight" => course.add_sight_words(entry)
       "exceptions" => course.add_exceptions(entry)
       "divide" => course.add_division(entry)
-      "words" => course.add_vocabulary(entry.spellings())
+      "words" => course.add_vocabulary(entry.value)
       else => fail entry.problem(
         "expected lesson, patterns, sight, exceptions, divide or words before the colon"
       )
@@ -72,8 +73,9 @@ fn Course.add_sight_words(edit self, entry: Entry) {
   for word in entry.spellings() {
     @lessons[number - 1].sight_words.push_unique(word)
     if not @sight_lessons.has(word) { @sight_lessons[word] = number }
-    @vocabulary.add(word)
   }
+
+  @add_vocabulary(entry.value)
 }
 
 fn Course.add_exceptions(edit self, entry: Entry) {
@@ -86,14 +88,21 @@ fn Course.add_exceptions(edit self, entry: Entry) {
 fn Course.add_division(edit self, entry: Entry) {
   word = entry.add_division(edit @divisions)
   if @exceptions.has(word) { fail contradiction(entry, word) }
-  @vocabulary.add(word)
+  @add_vocabulary(entry.value.cut('=').0)
 }
 
 fn contradiction(entry: Entry, word: Spelling) -> BadLine {
   entry.problem("\"{words.text(word)}\" can't be both an exception and divided")
 }
 
-pub fn Course.add_vocabulary(edit self, spellings: [Spelling]) { @vocabulary.extend(spellings) }
+// Adds each word of any text.
+pub fn Course.add_vocabulary(edit self, text: Str) {
+  for span in words.find(text) {
+    written = text[span.start..span.end]
+    word = words.spell(written)
+    if not @vocabulary.has(word) { @vocabulary[word] = written }
+  }
+}
 
 // Returns the patterns of the last lesson up to `lesson` that teaches any.
 pub fn Course.newest_patterns(self, lesson: LessonNumber) -> List<Pattern> {

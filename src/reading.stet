@@ -108,6 +108,10 @@ pub fn read(course: Course, own: OwnDivisions, word: Spelling) -> Reading {
   Reading { word, pieces, source, sounding_out, need: sounding_out }
 }
 
+pub fn read_written(course: Course, own: OwnDivisions, written: Str) -> Reading {
+  read(course, own, words.spell(written))
+}
+
 fn course_division(course: Course, word: Spelling) -> (Division, Source) {
   if course.exceptions.has(word) { return (division.divide(word, course.patterns), :exception) }
   if course.divisions.get(word) is some(pieces) { return (pieces, :course) }

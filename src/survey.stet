@@ -20,23 +20,20 @@ pub fn Survey.new(course: Course, own: OwnDivisions, text: Str) -> Survey {
   Survey { level: reading.latest(uses.map(use => use.reading.need)), uses }
 }
 
-fn read_written(course: Course, own: OwnDivisions, written: Str) -> Reading {
-  reading.read(course, own, words.spell(written))
-}
-
 // A story repeats its words, so each is read only once.
 fn judge(course: Course, own: OwnDivisions, text: Str, spans: [Span]) -> List<Use> {
   claim result.size == spans.size
   claim every index, span in spans {
     result[index].span == span
-      and result[index].reading.value == read_written(course, own, text[span.start..span.end])
+      and result[index].reading.value
+        == reading.read_written(course, own, text[span.start..span.end])
   }
 
   var uses = List<Use>(), known = Map<Text, Frozen<Reading>>()
   for span in spans {
     written = text[span.start..span.end]
     if not known.has(written) {
-      known[written] = Frozen.of(read_written(course, own, written))
+      known[written] = Frozen.of(reading.read_written(course, own, written))
     }
 
     uses.push(Use { span, reading: known[written] })
