@@ -38,16 +38,18 @@ pub fn find(text: Str) -> List<Span> {
   spans
 }
 
+// Spelling the result again changes nothing, which a saved division relies on. Lower case has
+// accented letters that upper case lacks, so accents are joined again at the end.
 pub fn spell(written: Str) -> Spelling {
   if written.is_ascii() { return written.lower_ascii().char_list() }
   var visible = ""
-  for char in written.chars {
+  for char in unicode.nfkc(written).chars {
     if not is_invisible(char) {
       visible.push_char(if is_apostrophe(char) { '\'' } else { char })
     }
   }
 
-  unicode.lower_simple(unicode.nfkc(visible)).char_list()
+  unicode.nfc(unicode.lower_simple(visible)).char_list()
 }
 
 // Returns none unless all of `written` is one word.

@@ -1,0 +1,42 @@
+// What a story's file holds: plain text, and below it the author's settings.
+import ./course { LessonNumber }
+import ./division
+import ./entries
+import ./reading { OwnDivisions }
+import ./words
+
+pub data Story { text: Text = "", lesson: LessonNumber = 1, own: OwnDivisions = Map() }
+
+// The settings follow the last such line, so the text can have one of its own.
+const settings_marker = "--- soundout ---"
+
+// Any text is a story, even with no settings. A mistake in them fails with a BadLine.
+pub fn parse(contents: Str) -> Story {
+  text = contents.trim_prefix("\u{feff}").replace("\r\n", "\n").replace("\r", "\n")
+  lines = text.split('\n').list()
+  marker_at = lines.find_last_where(line => line == settings_marker) else return Story { text }
+
+  var story = Story { text: lines[..marker_at].join("\n") }
+  settings = lines[marker_at + 1..].join("\n")
+  for entry in entries.parse(settings, first_line_number: marker_at + 2) {
+    match entry.key {
+      "lesson" => story.lesson =
+        parse_lesson(entry.value) else fail entry.problem("expected a lesson's number")
+      "divide" => _ = entry.add_division(edit story.own)
+      else => fail entry.problem("expected lesson or divide before the colon")
+    }
+  }
+
+  story
+}
+
+fn parse_lesson(written: Str) -> LessonNumber? { LessonNumber.of(try written.to_int()) }
+
+pub fn Story.contents(self) -> Text {
+  var contents = "{@text}\n{settings_marker}\nlesson: {@lesson}\n"
+  for word, pieces in @own {
+    contents.add("divide: {words.text(word)} = {division.text(pieces)}\n")
+  }
+
+  contents
+}

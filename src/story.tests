@@ -1,0 +1,48 @@
+import ./fixtures { own_divisions }
+
+test "the settings come after the text" {
+  story = Story { text: "A mishap.\n", lesson: 4, own: own_divisions(["m i s h a p"]) }
+  expect story.contents()
+    == "A mishap.\n\n--- soundout ---\nlesson: 4\ndivide: mishap = m i s h a p\n"
+}
+
+test "a plain text file is a story at lesson 1" {
+  expect parse("\u{feff}Sam sat.\r\nlesson: 3\r\n") == Story { text: "Sam sat.\nlesson: 3\n" }
+}
+
+test "a story reads back as it was saved, whatever is in it" (
+  lines: List<Text?>,
+  lesson: LessonNumber,
+) {
+  // The editor turns each CR into a line break, and a byte-order mark is only dropped at the start.
+  text = lines.map(line => line else settings_marker).join("\n").replace("\r", "\n")
+  story = Story { text, lesson, own: own_divisions(["c at", "s h i p"]) }
+  expect parse(story.contents()) == Story { ..story, text: text.trim_prefix("\u{feff}") }
+}
+
+// A division that could be made but not read back would keep its story from opening.
+fn expect_division_reads_back(written: Str) {
+  word = words.parse(written) else return
+  pieces = division.parse(word, written) catch _ { return }
+  var story = Story {}
+  story.own[word] = pieces
+  expect parse(story.contents()) == story
+}
+
+test "a division of a word in any letters reads back" (written: Text) {
+  expect_division_reads_back(written)
+}
+
+test "and so does one of any letter, with or without an accent" {
+  set_time_limit(120s)
+  for code in 0..0x20000 {
+    letter = Char.of(u32(code)) else continue
+    expect_division_reads_back("{letter}")
+    if code < 0x2200 { expect_division_reads_back("{letter}\u{30c}") }
+  }
+}
+
+test "a mistake in the settings is reported with its line" {
+  setting = each("lesson: 0", "lesson: two", "divide: cat = c a", "The end.", "title: Cat")
+  expect parse("Cat\n--- soundout ---\n\n{setting}\n") fails entries.BadLine { line_number: 4, .. }
+}
