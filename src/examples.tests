@@ -1,0 +1,28 @@
+// The sample course, whose `words:` lines say by hand which lesson should unlock each word.
+import ./course
+import ./entries
+import ./reading
+import ./story
+import ./survey { Survey }
+
+const lesson_bytes: [u8] = embed "../examples/lessons.txt"
+const story_bytes: [u8] = embed "../examples/story.txt"
+
+test "each word is unlocked by the lesson that lists it" {
+  text = lesson_bytes.utf8_lossy()
+  sample = course.parse(text)
+  var lesson = 0
+  for entry in entries.parse(text) {
+    if entry.key == "lesson" { lesson += 1 }
+    if entry.key != "words" and entry.key != "sight" { continue }
+    for word in entry.items() {
+      expect (word, reading.read_written(sample, Map(), word).need) == (word, :lesson(lesson))
+    }
+  }
+}
+
+test "the sample story has three words to mend" {
+  sample = story.parse(story_bytes.utf8_lossy())
+  survey = Survey.new(course.parse(lesson_bytes.utf8_lossy()), sample.own, sample.text)
+  expect survey.marked_count(sample.lesson) == 3 and survey.level == :lesson(16)
+}
