@@ -1,0 +1,66 @@
+// A story that's being written, with all that's worked out from it.
+import ./course { Course, LessonNumber }
+import ./division { Division }
+import ./story { Story }
+import ./suggest { Suggestion }
+import ./survey { Survey }
+import ./words { Spelling }
+
+// The interface copies its state at each key, so the large parts are Frozen.
+pub type Draft {
+  pub readonly course: Frozen<Course>,
+  pub readonly story: Story,
+  pub readonly survey: Frozen<Survey>,
+  pub readonly usable: Frozen<List<Suggestion>>,
+}
+  claim @story.lesson <= @course.lessons.size
+
+  // The marks, the level and the usable words are never out of date.
+  claim @survey.value == Survey.new(@course.value, @story.own, @story.text)
+  claim @usable.value == suggest.usable_words(@course.value, @story.own, @story.lesson)
+
+// Returns none if the course doesn't have the story's lesson.
+pub fn Draft.of(take course: Course, take story: Story) -> Draft? {
+  claim (result is none) == (story.lesson > course.lessons.size)
+
+  if story.lesson > course.lessons.size { return none }
+  Draft.judged(Frozen.of(course), story)
+}
+
+fn Draft.judged(take course: Frozen<Course>, take story: Story) -> Draft {
+  proved require story.lesson <= course.lessons.size
+
+  Draft {
+    survey: Frozen.of(Survey.new(course.value, story.own, story.text)),
+    usable: Frozen.of(suggest.usable_words(course.value, story.own, story.lesson)),
+    course,
+    story,
+  }
+}
+
+pub fn Draft.set_text(edit self, take text: Text) {
+  if text == @story.text { return }
+  @survey = Frozen.of(Survey.new(@course.value, @story.own, text))
+  @story.text = text
+}
+
+pub fn Draft.set_lesson(edit self, lesson: LessonNumber) {
+  require lesson <= @course.lessons.size
+
+  @usable = Frozen.of(suggest.usable_words(@course.value, @story.own, lesson))
+  @story.lesson = lesson
+}
+
+// With none, the word goes back to being divided as the course has it.
+pub fn Draft.set_division(edit self, word: Spelling, pieces: Division?) {
+  claim @story.own.get(word) == pieces and @story.text == old @story.text
+
+  var story = @story
+  if pieces is some(own) {
+    story.own[word] = own
+  } else {
+    story.own.retain((other, _) => other != word)
+  }
+
+  self = Draft.judged(@course, story)
+}
