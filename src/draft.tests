@@ -1,8 +1,4 @@
-import ./fixtures { small_course }
-
-fn draft_of(text: Str, lesson: LessonNumber) -> Draft {
-  Draft.of(small_course(), Story { text, lesson }) else panic("there's no lesson {lesson}")
-}
+import ./fixtures { draft_of, small_course }
 
 fn can_use(draft: Draft, word: Str) -> Bool { draft.usable.any(usable => usable.written == word) }
 

@@ -1,7 +1,9 @@
 // A small course that many tests share.
-import ./course { Course }
+import ./course { Course, LessonNumber }
 import ./division
+import ./draft { Draft }
 import ./reading { OwnDivisions }
+import ./story { Story }
 
 pub const lesson_text = """
   # A comment
@@ -33,4 +35,8 @@ pub fn own_divisions(divisions: [Str]) -> OwnDivisions {
   }
 
   own
+}
+
+pub fn draft_of(text: Str, lesson: LessonNumber) -> Draft {
+  Draft.of(small_course(), Story { text, lesson }) else panic("there's no lesson {lesson}")
 }

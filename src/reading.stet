@@ -49,6 +49,10 @@ pub fn Reading.times_practicing(self, form: Pattern, lesson: Int) -> Size {
   if @sounding_out.is_met_by(lesson) { @pieces.count(piece => piece.pattern == form) } else { 0 }
 }
 
+pub fn Reading.practices_any(self, patterns: [Pattern], lesson: Int) -> Bool {
+  patterns.any(form => @times_practicing(form, lesson) > 0)
+}
+
 pub spec fn is_taught(course: Course, form: Pattern, lesson: Int) -> Bool {
   course.pattern_lessons.get(form) is some(number) and number <= lesson
 }

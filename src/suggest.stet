@@ -17,7 +17,7 @@ pub fn usable_words(course: Course, own: OwnDivisions, lesson: LessonNumber) -> 
   for _, written in course.vocabulary {
     found = reading.read_written(course, own, written)
     if not found.need.is_met_by(lesson) { continue }
-    is_practice = newest.any(form => found.times_practicing(form, lesson) > 0)
+    is_practice = found.practices_any(newest, lesson)
     usable.push(Suggestion { written, reading: Frozen.of(found), is_practice })
   }
 
