@@ -2,6 +2,7 @@
 //
 // Edits a story on the terminal, and marks the words that a child couldn't yet sound out.
 import cli
+import file_changes
 import io
 import screen_io { ScreenIo }
 import system
@@ -11,7 +12,9 @@ import ./app { App }
 import ./course { Course, LessonNumber }
 import ./draft { Draft }
 import ./entries { BadLine }
-import ./story { Story }
+import ./saving { Saving }
+import ./story
+import ./story_file { StoryFile }
 import ./view
 
 // Edits STORY, and marks each word that a child couldn't yet sound out with what LESSONS teaches.
@@ -30,6 +33,8 @@ Options is cli.Cli {
 const time_to_stop = 5s
 
 type Failure { message: LogLine }
+
+type State { app: App, saving: Saving }
 
 fn mistake_in(file: cli.File, bad: BadLine) -> Failure {
   Failure { message: "{file}, line {bad.line_number}: {system.unquoted_line(bad.message)}" }
@@ -60,12 +65,13 @@ fn load_draft(options: Options, contents: Str) -> Draft {
 }
 
 // Takes over the terminal, runs the view until it ends, and then puts the terminal back.
-fn run_on_screen(edit app: App, title: Str) -> ui.Ending {
+fn run_on_screen(edit state: State, path: Path, name: Str) -> ui.Ending {
   // The mouse is left to the terminal, so that the author can select and copy text with it.
   options = ui.Options { uses_mouse: false }
   (ending, received) = terminal.full_screen(time_to_stop, screen => with ScreenIo = screen.io() {
-    ui.run(edit app, options, (edit draft, edit provider) => with ui.View = edit provider {
-      view.show(edit draft, title)
+    ui.run(edit state, options, (edit current, edit provider) => with ui.View = edit provider {
+      view.show(edit current.app, "{name} ({current.saving.status(current.app.draft.story)})")
+      current.saving.show(path, current.app.draft.story)
     })
   }) catch e {
     fail Failure { message: "can't use the terminal: {e}" }
@@ -76,9 +82,48 @@ fn run_on_screen(edit app: App, title: Str) -> ui.Ending {
   ending
 }
 
+fn load(options: Options) -> State {
+  path = options.story.path()
+  found = file_changes.snapshot(path) catch e { fail Failure { message: "{e}" } }
+  is_same = io.is_same_file(options.lessons.path(), path) catch e {
+    fail Failure { message: "{e}" }
+  }
+
+  if is_same {
+    fail Failure { message: "the lessons and the story have to be different files" }
+  }
+
+  contents = if found.bytes is some(bytes) {
+    bytes.utf8() else fail Failure { message: "{options.story} isn't UTF-8 text" }
+  } else {
+    ""
+  }
+
+  loaded = load_draft(options, contents)
+  State { saving: Saving.new(StoryFile.new(found.bytes, loaded.story)), app: App.new(loaded) }
+}
+
+fn save_or_print(state: State, path: Path) {
+  written = state.app.draft.story
+  if state.saving.file.holds(written) { return }
+  var file = copy state.saving.file
+  file.save(path, written) catch e {
+    Console.print(written.contents())
+    fail Failure { message: "can't save the story, so it's printed above: {e}" }
+  }
+}
+
+// The story is saved however the editing ended, even if the terminal has gone.
 fn run(options: Options) -> ui.Ending {
-  var app = App.new(load_draft(options, read_text(options.story)))
-  run_on_screen(edit app, options.story.text())
+  var state = load(options)
+  path = options.story.path()
+  ending = run_on_screen(edit state, path, options.story.text()) catch failure {
+    save_or_print(state, path)
+    fail failure
+  }
+
+  save_or_print(state, path)
+  ending
 }
 
 fn main() -> u8 {

@@ -1,6 +1,9 @@
 // These tests run the real main on a simulated machine.
 import extra/tui
-import server/scenarios { CommandResult, HostProcess, becomes_true, run_command, start_command }
+import server/scenarios {
+  CommandResult, HostProcess, becomes_true, main_host, read_file, run_command, start_command, wait,
+  write_file,
+}
 import ./fixtures { lesson_text }
 
 fn with_story(contents: Str, scene: fn()) {
@@ -58,7 +61,101 @@ test "it says why it can't start" with scenarios {
       == refusal(`story, line 1: expected a name and a colon, as in "lesson:"`)
     expect run_command("lessons story")
       == refusal("there's no lesson 9, so choose one from 1 to 5 with --lesson")
+    expect run_command("lessons lessons")
+      == refusal("the lessons and the story have to be different files")
+    main_host().edit_disk(disk => disk.files["latin1"] = [0xe9])
+    expect run_command("lessons latin1") == refusal("latin1 isn't UTF-8 text")
     expect run_command("lessons story -l 0").exit_code == 2
     expect run_command("lessons story -l 1").stderr.contains("can't use the terminal")
+  })
+}
+
+fn saved(text: Str) -> Text { "{text}\n--- soundout ---\nlesson: 1\n" }
+
+test "a new story is saved as it's written" with scenarios {
+  with_story("", () => {
+    editor = open("lessons new")
+    press(editor, "Pat sat", "new (saving)")
+    press(editor, "", "new (saved)")
+    editor.signal(:kill)
+    expect read_file("new") == saved("Pat sat")
+  })
+}
+
+test "a story that's only looked at is left as it was" with scenarios {
+  with_story("Pat\r\n", () => {
+    editor = open("lessons story --lesson 3")
+    wait(5s)
+    quit(editor)
+    expect read_file("story") == "Pat\r\n"
+  })
+}
+
+test "the last keys are saved, however the program is stopped" with scenarios {
+  with_story("", () => {
+    editor = open("lessons story")
+    press(editor, "Pat", "Pat")
+    match each(0..5) {
+      0 => editor.type_text("\x11")
+      1 => editor.type_text("\x03")
+      2 => editor.signal(:term)
+      3 => editor.signal(:hup)
+      else => editor.close_input()
+    }
+
+    expect editor.wait_for_exit(10s) is not none
+    expect read_file("story") == saved("Pat")
+    expect editor.terminal_output().contains("\x1b[?1049l")  // The terminal is put back.
+  })
+}
+
+test "of two editors on one story, the second has to choose to overwrite" with scenarios {
+  with_story("", () => {
+    (first, second) = (open("lessons story"), open("lessons story"))
+    first.type_text("Pat\x13")
+    second.type_text("Sam\x13")
+    wait(3s)
+    is_first_saved = read_file("story") == saved("Pat")
+    (loser, text) = if is_first_saved { (second, "Sam") } else { (first, "Pat") }
+    expect is_first_saved or read_file("story") == saved("Sam")
+    press(loser, "", "another program has changed the file")
+    press(loser, "\t\r", "story (saved)")
+    expect read_file("story") == saved(text)
+  })
+}
+
+test "a story that can't be saved is printed on leaving" with scenarios {
+  with_story("", () => {
+    editor = open("lessons story")
+    write_file("story", "theirs")
+    press(editor, "Pat\x11", "Quit, and print my story")
+    editor.type_text("\t\t\r")
+    expect editor.wait_for_exit(5s) == 1 and read_file("story") == "theirs"
+    expect editor.terminal_output().contains("--- soundout ---")
+  })
+}
+
+test "saving is tried again after the disk was full" with scenarios {
+  with_story("", () => {
+    editor = open("lessons story")
+    main_host().edit_disk(disk => disk.free_bytes = 0)
+    press(editor, "Pat", "Not saved")
+    main_host().edit_disk(disk => disk.free_bytes = 1000)
+    press(editor, "", "story (saved)")
+    expect read_file("story") == saved("Pat")
+  })
+}
+
+test "whatever fails, the file has the old story or the new one" with scenarios {
+  with_story(saved("sat"), () => {
+    code = simulate(() => {
+      editor = start_command("lessons story", has_terminal: true)
+      editor.type_text("Pat \x11")
+      editor.wait_for_exit(1m)
+    })
+
+    file = read_file("story") else panic("the story is gone")
+    expect ["", "P", "Pa", "Pat", "Pat "].any(typed => file == saved("{typed}sat"))
+    if code == 0 { expect file == saved("Pat sat") }
   })
 }

@@ -13,8 +13,6 @@ pub fn show(edit app: App, title: Str) {
   header(app.draft)
   story_panel(edit app, title)
   ui.label(key_help, style: palette.muted)
-
-  if ui.is_pressed(:char('q'), mods: :ctrl) { ui.quit() }
 }
 
 // The lesson's title gives way if there isn't room for both.

@@ -27,7 +27,6 @@ fn main() {
   }
 
   io.save("lessons.txt", "lesson: Letters\npatterns: s h i p\nlesson: Groups\npatterns: sh\n")
-  io.save("story.txt", "")
   :started(child) =
     exec.start("{program} lessons.txt story.txt", options) else panic("it didn't start")
   terminal = Exec.stream(child, :input) else panic("it has no terminal")
@@ -40,4 +39,5 @@ fn main() {
   // Read to the end, since it can't end while the terminal's buffer is full.
   while tasks.limit_waits(10s, () => terminal.next()) is not none {}
   if not exec.wait_for_end(child) is :exited(0) { panic("it didn't end cleanly") }
+  if not io.read_text("story.txt").starts_with("hip ship\n") { panic("it didn't save the story") }
 }

@@ -1,0 +1,65 @@
+// Saves the story as it's written, and asks what to do if it can't be saved.
+import extra/term_ui as ui
+import ./palette
+import ./story { Story }
+import ./story_file { StoryFile }
+
+const save_interval = 1s
+
+type Problem = conflict | other(Text)
+
+pub type Saving { pub readonly file: StoryFile, problem: Problem? = none, is_asking: Bool = false }
+
+pub fn Saving.new(take file: StoryFile) -> Saving { Saving { file } }
+
+pub fn Saving.status(self, story: Story) -> Str {
+  if @problem is not none { "not saved" } else if @file.holds(story) { "saved" } else { "saving" }
+}
+
+// Returns whether the story is now in its file.
+fn Saving.save(edit self, path: Path, story: Story, overwrites: Bool = false) -> Bool {
+  if not @file.holds(story) {
+    @file.save(path, story, overwrites) catch e {
+      @problem = if e.reason is :changed { :conflict } else { :other("{e}") }
+      return false
+    }
+  }
+
+  (@problem, @is_asking) = (none, false)
+  true
+}
+
+// This is the part of the view that has the timer, the keys to save and quit, and any warning.
+pub fn Saving.show(edit self, path: Path, story: Story) {
+  is_due = @problem is not none or not @file.holds(story)
+  if is_due and ui.every("save", save_interval) { _ = @save(path, story) }
+  if ui.is_pressed(:char('s'), mods: :ctrl) and not @save(path, story) { @is_asking = true }
+  if ui.is_pressed(:char('q'), mods: :ctrl) {
+    if @save(path, story) { ui.quit() } else { @is_asking = true }
+  }
+
+  problem = @problem else return
+  ui.label("Not saved (^S for choices): {describe(problem)}", style: palette.warning)
+  if @is_asking { @ask(path, story, problem) }
+}
+
+fn describe(problem: Problem) -> Text {
+  match problem {
+    :conflict => "another program has changed the file"
+    :other(message) => message
+  }
+}
+
+fn Saving.ask(edit self, path: Path, story: Story, problem: Problem) {
+  ui.dialog("unsaved", "The story isn't saved", gap: 1, () => {
+    ui.text("It can't be saved: {describe(problem)}.")
+    ui.column(() => {
+      if ui.button("back", "Keep writing") or ui.is_pressed(:escape) { @is_asking = false }
+      if problem is :conflict and ui.button("overwrite", "Replace the file with my story") {
+        _ = @save(path, story, overwrites: true)
+      }
+
+      if ui.button("quit", "Quit, and print my story") { ui.quit() }
+    })
+  })
+}
