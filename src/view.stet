@@ -5,13 +5,22 @@ import ./app { App }
 import ./draft { Draft }
 import ./page
 import ./palette
+import ./panels
 
 const key_help = "^N next mark  ^Z undo  ^Q quit"
+const max_side_columns = 44
 
 // This runs again after every key or timer, so the state is changed only inside a handler.
 pub fn show(edit app: App, title: Str) {
   header(app.draft)
-  story_panel(edit app, title)
+  ui.with_size((columns, _) => ui.row(height: :fill, () => {
+    story_panel(edit app, title)
+    ui.column(width: :fixed(min(columns * 2 / 5, max_side_columns)), () => {
+      panels.word(app.draft, app.word_at_cursor())
+      panels.practice(app.draft)
+    })
+  }))
+
   ui.label(key_help, style: palette.muted)
 }
 

@@ -23,7 +23,9 @@ fn Screen.story(self) -> Text { @app.draft.story.text }
 
 // Returns the runs of the story's first row that are words.
 fn first_row_words(frame: tui.Frame) -> List<Run> {
-  frame.runs()[2].filter(run => run.text.bytes.all(byte => byte.is_letter()))
+  row = frame.runs()[2]
+  story_runs = row.split_where(run => run.text.contains("│"))[1]
+  story_runs.filter(run => run.text.bytes.all(byte => byte.is_letter()))
 }
 
 fn marked(frame: tui.Frame) -> List<Text> {
@@ -79,4 +81,33 @@ test "Ctrl-N goes to each marked word in turn" {
 test "a word that's wider than the page is marked on each of its rows" {
   var screen = Screen.new("sh".repeat(100), 2)
   expect ui.highlighted_text(screen.press("")).count("h") >= 100
+}
+
+test "the word at the cursor is shown in pieces, above their lessons" {
+  var screen = Screen.new("", 2)
+  expect screen.press("").text().contains("Put the cursor on a word")
+  frame = screen.press("Shake")
+  expect frame.text().contains("│ sh a-e k ") and frame.text().contains("│ 4  5   2 ")
+  expect ui.highlighted_text(frame).contains("sh")
+}
+
+fn explained(word: Str) -> Text {
+  draft = draft_of(word, 2)
+  panels.explain(draft, draft.survey.uses[0].reading.value)
+}
+
+test "the editor says why a word needs its lesson" {
+  expect explained("shake") == "Needs a-e from lesson 5."
+  expect explained("this") == "By sight from lesson 3."
+  expect explained("was") == "By sight from lesson 3. It's an exception."
+  expect explained("said") == "No lesson teaches it by sight. It's an exception."
+  expect explained("good") == "No lesson teaches g, o."
+  expect explained("mishap") == "Needs m, h from lesson 2. The lesson file divides it."
+}
+
+test "practice is counted for each of the newest patterns" {
+  var screen = Screen.new("The ship is in a shish dish", 4)
+  text = screen.press("").text()
+  expect text.contains("Practice in 7 words")
+  expect text.contains("sh  4 times in 3 words") and text.contains("th  0 times in 0 words")
 }

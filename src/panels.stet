@@ -1,0 +1,95 @@
+// The panels beside the story.
+import extra/term_ui as ui
+import extra/tui { Run, Style }
+import ./division { Division }
+import ./draft { Draft }
+import ./palette
+import ./pattern { Pattern }
+import ./reading { Reading }
+import ./survey { Use }
+
+// Its height is fixed, so that the panels below it don't jump as the cursor moves.
+pub fn word(draft: Draft, use: Use?) {
+  ui.panel("Word", height: :fixed(7), padding: (1, 0), () => {
+    found =
+      use else return ui.text("Put the cursor on a word to see its patterns.", style: palette.muted)
+    pieces_with_lessons(draft, found.reading.pieces)
+    ui.text(explain(draft, found.reading.value))
+  })
+}
+
+// Shows each piece above the number of its lesson.
+pub fn pieces_with_lessons(draft: Draft, pieces: Division) {
+  var names = List<Run>(), numbers = List<Run>()
+  for piece in pieces {
+    need = reading.pattern_need(draft.course.value, piece.pattern)
+    style = palette.need_style(need, draft.story.lesson)
+    (name, number) = (piece.pattern.name(), palette.need_label(need))
+    width = max(tui.display_width(name), number.size) + 1
+    names.extend([
+      Run { text: name, style },
+      Run { text: " ".repeat(width - tui.display_width(name)) },
+    ])
+    numbers.push(Run { text: number.pad_end(width), style: Style { color: style.color } })
+  }
+
+  ui.styled_text(names, wraps: false)
+  ui.styled_text(numbers, wraps: false)
+}
+
+// Says which lesson a word needs, and why.
+pub fn explain(draft: Draft, found: Reading) -> Text {
+  why = match found.need {
+    :lesson(number) if found.need != found.sounding_out => "By sight from lesson {number}."
+    :lesson(number) => "Needs {deciding_patterns(draft, found)} from lesson {number}."
+    :untaught if found.source is :exception => "No lesson teaches it by sight."
+    :untaught => "No lesson teaches {deciding_patterns(draft, found)}."
+  }
+
+  match found.source {
+    :author => "{why} Your own division."
+    :course => "{why} The lesson file divides it."
+    :exception => "{why} It's an exception."
+    :rule => why
+  }
+}
+
+fn deciding_patterns(draft: Draft, found: Reading) -> Text {
+  var deciding = Set<Pattern>()
+  for piece in found.pieces {
+    if reading.pattern_need(draft.course.value, piece.pattern) == found.need {
+      deciding.add(piece.pattern)
+    }
+  }
+
+  deciding.map(form => form.name()).join(", ")
+}
+
+pub fn practice(draft: Draft) {
+  lesson = draft.story.lesson
+  newest = draft.course.newest_patterns(lesson)
+  ui.panel(
+    "Practice in {draft.survey.uses.size.with_noun("word", "words")}",
+    padding: (1, 0),
+    () => {
+      if newest.is_empty() { ui.label("No pattern is taught yet.", style: palette.muted) }
+      ui.column(height: :at_most(4), () => {
+        for form in newest {
+          found = draft.survey.practice(form, lesson)
+          ui.styled_text(
+            [
+              Run {
+                text: "{form.name().pad_end(3)} ",
+                style: palette.need_style(reading.pattern_need(draft.course.value, form), lesson),
+              },
+              Run {
+                text: "{found.times.with_noun("time", "times")} in {found.word_count.with_noun("word", "words")}",
+              },
+            ],
+            wraps: false,
+          )
+        }
+      })
+    },
+  )
+}
