@@ -1,11 +1,14 @@
 // The state of the editor, and what the author can do to it. It knows nothing about the screen.
 import extra/tui
+import ./course { LessonNumber }
 import ./draft { Draft }
 import ./layout
 import ./survey { Use }
 
+pub type Dialog = | lessons(selected: Size)
+
 // `editor` has the draft's text too, with the cursor and the steps to undo.
-pub type App { pub readonly draft: Draft, editor: tui.Editor }
+pub type App { pub readonly draft: Draft, editor: tui.Editor, pub dialog: Dialog? = none }
 
 pub fn App.new(take draft: Draft) -> App {
   var editor = tui.Editor.with_text(draft.story.text, [])
@@ -53,4 +56,11 @@ pub fn App.go_to_next_marked(edit self) {
   if @draft.survey.next_marked(@cursor(), @draft.story.lesson) is some(span) {
     @editor.set_cursor(span.start)
   }
+}
+
+pub fn App.open_lessons(edit self) { @dialog = :lessons(@draft.story.lesson - 1) }
+
+pub fn App.choose_lesson(edit self, lesson: LessonNumber) {
+  @draft.set_lesson(lesson)
+  @dialog = none
 }

@@ -2,12 +2,13 @@
 import extra/term_ui as ui
 import extra/tui { Run, Style }
 import ./app { App }
+import ./dialogs
 import ./draft { Draft }
 import ./page
 import ./palette
 import ./panels
 
-const key_help = "^N next mark  ^Z undo  ^Q quit"
+const key_help = "^T lesson  ^N next mark  ^Z undo  ^Q quit"
 const max_side_columns = 44
 
 // This runs again after every key or timer, so the state is changed only inside a handler.
@@ -22,6 +23,7 @@ pub fn show(edit app: App, title: Str) {
   }))
 
   ui.label(key_help, style: palette.muted)
+  dialogs.show(edit app)
 }
 
 // The lesson's title gives way if there isn't room for both.
@@ -70,6 +72,7 @@ fn story_panel(edit app: App, title: Str) {
 fn handle_story_key(edit app: App, event: tui.Event, columns: Size, rows: Size) -> Bool {
   match event {
     :key(:char('n'), :ctrl) => app.go_to_next_marked()
+    :key(:char('t'), :ctrl) => app.open_lessons()
     else => return app.handle_event(event, page.text_columns(columns), rows)
   }
 

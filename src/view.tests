@@ -3,8 +3,11 @@ import ./course { LessonNumber }
 import ./fixtures { draft_of }
 
 const up = "\x1b[A"
+const down = "\x1b[B"
+const escape = "\x1b"
 const ctrl_end = "\x1b[1;5F"
 const ctrl_n = "\x0e"
+const ctrl_t = "\x14"
 const ctrl_y = "\x19"
 const ctrl_z = "\x1a"
 
@@ -110,4 +113,20 @@ test "practice is counted for each of the newest patterns" {
   text = screen.press("").text()
   expect text.contains("Practice in 7 words")
   expect text.contains("sh  4 times in 3 words") and text.contains("th  0 times in 0 words")
+}
+
+test "choosing a lesson changes the marks, and not the level" {
+  var screen = Screen.new("a ship", 2)
+  listed = screen.press(ctrl_t)
+  expect ui.highlighted_text(listed).contains("2  More letters")
+  expect listed.text().contains("s a t p i  by sight: the a")
+  frame = screen.press("{down}{down}\r")
+  expect frame.text().contains("Lesson 4 of 5") and frame.text().contains("Story level 4")
+  expect marked(frame).is_empty() and screen.story() == "a ship"
+}
+
+test "Esc leaves the lesson as it was, and typing goes on" {
+  var screen = Screen.new("", 2)
+  _ = screen.press("{ctrl_t}{down}{escape}")
+  expect screen.press("at").text().contains("Lesson 2 of 5") and screen.story() == "at"
 }
