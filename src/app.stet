@@ -1,11 +1,13 @@
 // The state of the editor, and what the author can do to it. It knows nothing about the screen.
 import extra/tui
 import ./course { LessonNumber }
+import ./division
 import ./draft { Draft }
 import ./layout
 import ./survey { Use }
+import ./words { Spelling }
 
-pub type Dialog = | lessons(selected: Size)
+pub type Dialog = lessons(selected: Size) | division(word: Spelling, typed: Text)
 
 // `editor` has the draft's text too, with the cursor and the steps to undo.
 pub type App { pub readonly draft: Draft, editor: tui.Editor, pub dialog: Dialog? = none }
@@ -62,5 +64,16 @@ pub fn App.open_lessons(edit self) { @dialog = :lessons(@draft.story.lesson - 1)
 
 pub fn App.choose_lesson(edit self, lesson: LessonNumber) {
   @draft.set_lesson(lesson)
+  @dialog = none
+}
+
+pub fn App.open_division(edit self) {
+  use = @word_at_cursor() else return
+  @dialog = :division(use.reading.word, division.text(use.reading.pieces))
+}
+
+// A blank division removes the author's own. One that doesn't spell the word fails with a Misfit.
+pub fn App.divide(edit self, word: Spelling, typed: Str) {
+  @draft.set_division(word, if typed.is_blank() { none } else { division.parse(word, typed) })
   @dialog = none
 }

@@ -3,19 +3,24 @@ import extra/term_ui as ui
 import extra/tui { Run, Style }
 import ./app { App }
 import ./course { Lesson }
+import ./division
+import ./draft { Draft }
 import ./palette
-import ./words
+import ./panels
+import ./reading { OwnDivisions }
+import ./words { Spelling }
 
 pub fn show(edit app: App) {
   match app.dialog {
     none => {}
     some(:lessons(selected)) => choose_lesson(edit app, selected)
+    some(:division(word, typed)) => divide(edit app, word, typed)
   }
 }
 
 // This is also the key to the colors.
 fn choose_lesson(edit app: App, selected: Size) {
-  course = app.draft.course
+  course = copy app.draft.course
   lessons = course.lessons
   ui.dialog(
     "lessons",
@@ -45,4 +50,36 @@ fn lesson_row(number: Int, lesson: Lesson) {
     ],
     wraps: false,
   )
+}
+
+fn divide(edit app: App, word: Spelling, take typed: Text) {
+  ui.dialog("divide", "Divide \"{words.text(word)}\"", width: :fixed(60), gap: 1, () => {
+    ui.text(
+      "Put spaces between the pieces, as in c a-e k. Clear the line to remove your own division.",
+      style: palette.muted,
+    )
+    is_entered = ui.text_input("pieces", edit typed)
+    app.dialog = :division(word, typed)
+    ui.column(height: :fixed(4), () => preview(app.draft, word, typed))
+    ui.label("Enter keep  ^U clear  Esc cancel", style: palette.muted)
+
+    // The preview already says what's wrong with a division that's refused.
+    if is_entered {
+      app.divide(word, typed) catch division.Misfit(_) {}
+    }
+
+    if ui.is_pressed(:escape) { app.dialog = none }
+  })
+}
+
+// Shows how the word would be judged if `typed` were entered.
+fn preview(draft: Draft, word: Spelling, typed: Str) {
+  var own = OwnDivisions()
+  if not typed.is_blank() {
+    own[word] = division.parse(word, typed) catch misfit {
+      return ui.text("That doesn't fit: {misfit.message}.", style: palette.warning)
+    }
+  }
+
+  panels.judgment(draft, reading.read(draft.course.value, own, word))
 }

@@ -159,3 +159,15 @@ test "whatever fails, the file has the old story or the new one" with scenarios 
     if code == 0 { expect file == saved("Pat sat") }
   })
 }
+
+test "the lesson and the author's divisions are there the next time" with scenarios {
+  with_story("ship", () => {
+    first = open("lessons story")
+    press(first, "\x14\x1b[B\r\x04\x15s h i p\r", "Story level 2")
+    quit(first)
+    second = open("lessons story")
+    press(second, "", "Lesson 2 of 5")
+    press(second, "", "Story level 2  0 words marked")
+    quit(second)
+  })
+}

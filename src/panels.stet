@@ -13,13 +13,17 @@ pub fn word(draft: Draft, use: Use?) {
   ui.panel("Word", height: :fixed(7), padding: (1, 0), () => {
     found =
       use else return ui.text("Put the cursor on a word to see its patterns.", style: palette.muted)
-    pieces_with_lessons(draft, found.reading.pieces)
-    ui.text(explain(draft, found.reading.value))
+    judgment(draft, found.reading.value)
   })
 }
 
+pub fn judgment(draft: Draft, found: Reading) {
+  pieces_with_lessons(draft, found.pieces)
+  ui.text(explain(draft, found))
+}
+
 // Shows each piece above the number of its lesson.
-pub fn pieces_with_lessons(draft: Draft, pieces: Division) {
+fn pieces_with_lessons(draft: Draft, pieces: Division) {
   var names = List<Run>(), numbers = List<Run>()
   for piece in pieces {
     need = reading.pattern_need(draft.course.value, piece.pattern)

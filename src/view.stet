@@ -8,7 +8,7 @@ import ./page
 import ./palette
 import ./panels
 
-const key_help = "^T lesson  ^N next mark  ^Z undo  ^Q quit"
+const key_help = "^T lesson  ^D divide  ^N next mark  ^Z undo  ^Q quit"
 const max_side_columns = 44
 
 // This runs again after every key or timer, so the state is changed only inside a handler.
@@ -73,6 +73,7 @@ fn handle_story_key(edit app: App, event: tui.Event, columns: Size, rows: Size) 
   match event {
     :key(:char('n'), :ctrl) => app.go_to_next_marked()
     :key(:char('t'), :ctrl) => app.open_lessons()
+    :key(:char('d'), :ctrl) => app.open_division()
     else => return app.handle_event(event, page.text_columns(columns), rows)
   }
 

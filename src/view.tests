@@ -6,8 +6,10 @@ const up = "\x1b[A"
 const down = "\x1b[B"
 const escape = "\x1b"
 const ctrl_end = "\x1b[1;5F"
+const ctrl_d = "\x04"
 const ctrl_n = "\x0e"
 const ctrl_t = "\x14"
+const ctrl_u = "\x15"
 const ctrl_y = "\x19"
 const ctrl_z = "\x1a"
 
@@ -129,4 +131,28 @@ test "Esc leaves the lesson as it was, and typing goes on" {
   var screen = Screen.new("", 2)
   _ = screen.press("{ctrl_t}{down}{escape}")
   expect screen.press("at").text().contains("Lesson 2 of 5") and screen.story() == "at"
+}
+
+test "the author's division changes every use of the word, until it's cleared" {
+  var screen = Screen.new("Ship ship", 2)
+  expect screen.press(ctrl_d).text().contains(`Divide "ship"`)
+  expect screen.app.dialog is some(:division(_, "sh i p"))
+  expect screen.press("{ctrl_u}s h i p")
+    .text()
+    .contains("Needs h from lesson 2. Your own division.")
+  frame = screen.press("\r")
+  expect marked(frame).is_empty() and frame.text().contains("Story level 2")
+  expect marked(screen.press("{ctrl_d}{ctrl_u}\r")) == ["Ship", "ship"]
+  expect screen.story() == "Ship ship"
+}
+
+test "a division that doesn't spell the word isn't kept" {
+  var screen = Screen.new("ship", 2)
+  expect screen.press("{ctrl_d}{ctrl_u}s h i\r").text().contains(`the "p" is left out`)
+  expect marked(screen.press(escape)) == ["ship"] and screen.app.draft.story.own.is_empty()
+}
+
+test "there's nothing to divide away from a word" {
+  var screen = Screen.new("  ship", 2)
+  expect not screen.press(ctrl_d).text().contains("Divide") and screen.story() == "  ship"
 }
