@@ -1,16 +1,25 @@
 // The state of the editor, and what the author can do to it. It knows nothing about the screen.
+import unicode
 import extra/tui
 import ./course { LessonNumber }
 import ./division
 import ./draft { Draft }
 import ./layout
+import ./suggest { Suggestion }
 import ./survey { Use }
 import ./words { Spelling }
 
 pub type Dialog = lessons(selected: Size) | division(word: Spelling, typed: Text)
 
+const max_suggestions = 50
+
 // `editor` has the draft's text too, with the cursor and the steps to undo.
-pub type App { pub readonly draft: Draft, editor: tui.Editor, pub dialog: Dialog? = none }
+pub type App {
+  pub readonly draft: Draft,
+  editor: tui.Editor,
+  pub dialog: Dialog? = none,
+  pub selected_suggestion: Size = 0,
+}
 
 pub fn App.new(take draft: Draft) -> App {
   var editor = tui.Editor.with_text(draft.story.text, [])
@@ -32,6 +41,15 @@ pub fn App.handle_event(edit self, event: tui.Event, columns: Size, rows: Size) 
     :key(:page_down, _) => @move_by_rows(rows, columns)
     :key(:home, :ctrl) => @editor.set_cursor(0)
     :key(:end, :ctrl) => @editor.set_cursor(@draft.story.text.size)
+    else => return @edit_text(event)
+  }
+
+  true
+}
+
+// Handles the keys that don't depend on how the story is wrapped.
+pub fn App.edit_text(edit self, event: tui.Event) -> Bool {
+  match event {
     :key(:enter, _) => @replace(@cursor(), @cursor(), "\n")
     :key(:char('z'), :ctrl) => _ = @editor.undo()
     :key(:char('y'), :ctrl) => _ = @editor.redo()
@@ -76,4 +94,30 @@ pub fn App.open_division(edit self) {
 pub fn App.divide(edit self, word: Spelling, typed: Str) {
   @draft.set_division(word, if typed.is_blank() { none } else { division.parse(word, typed) })
   @dialog = none
+}
+
+pub fn App.suggestions(self) -> List<Suggestion> {
+  typed: Spelling = if @word_at_cursor() is some(use) { use.reading.word } else { [] }
+  suggest.best(@draft.usable.value, typed, max_suggestions)
+}
+
+// Writes the word in place of the one at the cursor, if there is one, and keeps that one's capital.
+pub fn App.use_suggestion(edit self, word: Str) {
+  text = @draft.story.text
+  span = @word_at_cursor()?.span else words.Span { start: @cursor(), end: @cursor() }
+  is_capital = text[span.start..span.end].chars.first() is some(first) and unicode.is_upper(first)
+  written = if is_capital { capitalized(word) } else { copy word }
+  @replace(span.start, span.end, kept_apart(text[..span.start], written, text[span.end..]))
+}
+
+fn capitalized(word: Str) -> Text {
+  first = word.chars.first() else return ""
+  "{unicode.title_char(first)}{word[first.utf8_size()..]}"
+}
+
+// Adds a space wherever an apostrophe would join the word to its neighbor, making another word.
+fn kept_apart(before: Str, word: Str, after: Str) -> Text {
+  joins_before = words.find(before + word).last()?.start != before.size
+  joins_after = words.find(word + after).first()?.end != word.size
+  "{if joins_before { " " } else { "" }}{word}{if joins_after { " " } else { "" }}"
 }

@@ -67,7 +67,7 @@ fn load_draft(options: Options, contents: Str) -> Draft {
 // Takes over the terminal, runs the view until it ends, and then puts the terminal back.
 fn run_on_screen(edit state: State, path: Path, name: Str) -> ui.Ending {
   // The mouse is left to the terminal, so that the author can select and copy text with it.
-  options = ui.Options { uses_mouse: false }
+  options = ui.Options { uses_mouse: false, theme: view.theme }
   (ending, received) = terminal.full_screen(time_to_stop, screen => with ScreenIo = screen.io() {
     ui.run(edit state, options, (edit current, edit provider) => with ui.View = edit provider {
       view.show(edit current.app, "{name} ({current.saving.status(current.app.draft.story)})")

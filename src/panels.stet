@@ -6,6 +6,7 @@ import ./draft { Draft }
 import ./palette
 import ./pattern { Pattern }
 import ./reading { Reading }
+import ./suggest { Suggestion }
 import ./survey { Use }
 
 // Its height is fixed, so that the panels below it don't jump as the cursor moves.
@@ -95,5 +96,25 @@ pub fn practice(draft: Draft) {
         }
       })
     },
+  )
+}
+
+pub fn suggestion(draft: Draft, usable: Suggestion) {
+  style = palette.need_style(usable.reading.need, draft.story.lesson)
+  how = if usable.reading.sounding_out.is_met_by(draft.story.lesson) {
+    division.text(usable.reading.pieces)
+  } else {
+    "by sight"
+  }
+
+  ui.styled_text(
+    [
+      Run { text: usable.written, style: Style { ..style, underline: usable.is_practice } },
+      Run {
+        text: " ".repeat(max(10 - tui.display_width(usable.written), 0)) + " {how}",
+        style: palette.muted,
+      },
+    ],
+    wraps: false,
   )
 }

@@ -8,8 +8,12 @@ import ./page
 import ./palette
 import ./panels
 
-const key_help = "^T lesson  ^D divide  ^N next mark  ^Z undo  ^Q quit"
+const suggestion_keys = "↑↓ move  Enter use the word  Esc back to the story"
+const story_keys = "^T lesson  ^D divide  Tab suggest  ^N next mark  ^Z undo  ^Q quit"
 const max_side_columns = 44
+
+// An underline means practice, so it can't also mean a list's selection.
+pub const theme = ui.Theme { inactive_selection: palette.plain }
 
 // This runs again after every key or timer, so the state is changed only inside a handler.
 pub fn show(edit app: App, title: Str) {
@@ -19,10 +23,14 @@ pub fn show(edit app: App, title: Str) {
     ui.column(width: :fixed(min(columns * 2 / 5, max_side_columns)), () => {
       panels.word(app.draft, app.word_at_cursor())
       panels.practice(app.draft)
+      suggestion_panel(edit app)
     })
   }))
 
-  ui.label(key_help, style: palette.muted)
+  ui.label(
+    if ui.has_focus("suggestions") { suggestion_keys } else { story_keys },
+    style: palette.muted,
+  )
   dialogs.show(edit app)
 }
 
@@ -78,4 +86,35 @@ fn handle_story_key(edit app: App, event: tui.Event, columns: Size, rows: Size) 
   }
 
   true
+}
+
+fn suggestion_panel(edit app: App) {
+  suggestions = app.suggestions()
+  ui.panel("Usable words", height: :fill, padding: (1, 0), () => {
+    if suggestions.is_empty() {
+      ui.text("None yet. List some after \"words:\" in the lesson file.", style: palette.muted)
+    }
+
+    selected = if ui.has_focus("suggestions") { app.selected_suggestion } else { 0 }
+    app.selected_suggestion = ui.list("suggestions", suggestions.size, selected, index => {
+      panels.suggestion(app.draft, suggestions[index])
+    })
+
+    if ui.is_pressed(:enter) {
+      if suggestions.get(app.selected_suggestion) is some(chosen) {
+        app.use_suggestion(chosen.written)
+      }
+
+      ui.focus("story")
+    }
+
+    if ui.is_pressed(:escape) { ui.focus("story") }
+
+    // Someone who pressed Tab to indent keeps typing, and mustn't lose what they type.
+    ui.on_event(event => {
+      if event is not :key(:char(_), :plain) | :key(:backspace, _) | :paste(_) { return false }
+      ui.focus("story")
+      app.edit_text(event)
+    })
+  })
 }

@@ -16,7 +16,7 @@ const ctrl_z = "\x1a"
 type Screen { app: App, session: ui.Session }
 
 fn Screen.new(text: Str, lesson: LessonNumber, size: (Int, Int) = (80, 24)) -> Screen {
-  Screen { app: App.new(draft_of(text, lesson)), session: ui.Session.new(size) }
+  Screen { app: App.new(draft_of(text, lesson)), session: ui.Session.new(size, theme) }
 }
 
 fn Screen.press(edit self, keys: Str) -> tui.Frame {
@@ -155,4 +155,35 @@ test "a division that doesn't spell the word isn't kept" {
 test "there's nothing to divide away from a word" {
   var screen = Screen.new("  ship", 2)
   expect not screen.press(ctrl_d).text().contains("Divide") and screen.story() == "  ship"
+}
+
+test "Tab and Enter finish the word that's being typed" {
+  var screen = Screen.new("", 4)
+  expect screen.press("a sh").text().contains("ship       sh i p")
+  expect ui.highlighted_text(screen.press("\t{down}")).contains("shin")
+  _ = screen.press("\r sat")
+  expect screen.story() == "a shin sat"
+}
+
+test "a suggestion replaces a marked word, keeps its capital, and is one step to undo" {
+  var screen = Screen.new("Ship, sat", 2)
+  expect marked(screen.press("\t\r")).is_empty() and screen.story() == "Hip, sat"
+  _ = screen.press(ctrl_z)
+  expect screen.story() == "Ship, sat"
+}
+
+test "a suggestion isn't joined to another word by an apostrophe" {
+  var screen = Screen.new("", 4)
+  _ = screen.press("cats'\t\r")
+  expect screen.story() == "cats' ship"
+  screen = Screen.new("'tis", 4)
+  _ = screen.press("\t\r")
+  expect screen.story() == "ship 'tis"
+}
+
+test "Esc or typing leaves the suggestions" {
+  var screen = Screen.new("", 4)
+  _ = screen.press("\tat\t{down}{escape}")
+  _ = screen.press("\r")
+  expect screen.story() == "at\n"
 }
