@@ -9,7 +9,10 @@ import ./suggest { Suggestion }
 import ./survey { Use }
 import ./words { Spelling }
 
-pub type Dialog = lessons(selected: Size) | division(word: Spelling, typed: Text)
+pub type Dialog =
+  | lessons(selected: Size)
+  | division(word: Spelling, typed: Text)
+  | report(selected: Size)
 
 const max_suggestions = 50
 
@@ -76,6 +79,11 @@ pub fn App.go_to_next_marked(edit self) {
   if @draft.survey.next_marked(@cursor(), @draft.story.lesson) is some(span) {
     @editor.set_cursor(span.start)
   }
+}
+
+pub fn App.go_to(edit self, use: Use) {
+  @editor.set_cursor(use.span.start)
+  @dialog = none
 }
 
 pub fn App.open_lessons(edit self) { @dialog = :lessons(@draft.story.lesson - 1) }

@@ -8,6 +8,7 @@ import ./draft { Draft }
 import ./palette
 import ./panels
 import ./reading { OwnDivisions }
+import ./survey { Tally }
 import ./words { Spelling }
 
 pub fn show(edit app: App) {
@@ -15,6 +16,7 @@ pub fn show(edit app: App) {
     none => {}
     some(:lessons(selected)) => choose_lesson(edit app, selected)
     some(:division(word, typed)) => divide(edit app, word, typed)
+    some(:report(selected)) => report(edit app, selected)
   }
 }
 
@@ -82,4 +84,52 @@ fn preview(draft: Draft, word: Spelling, typed: Str) {
   }
 
   panels.judgment(draft, reading.read(draft.course.value, own, word))
+}
+
+const report_columns = [
+  ui.TableColumn { title: "Lesson", width: :fixed(6), align: :right },
+  ui.TableColumn { title: "Word", width: :at_most(16) },
+  ui.TableColumn { title: "Uses", width: :fit, align: :right },
+  ui.TableColumn { title: "Pieces", width: :at_most(20) },
+  ui.TableColumn { title: "Why" },
+]
+
+// Lists each of the story's words once, the hardest first.
+fn report(edit app: App, selected: Size) {
+  tallies = app.draft.survey.tallies()
+  ui.dialog(
+    "report",
+    panels.level_text(app.draft),
+    width: :percent(96),
+    height: :percent(90),
+    () => {
+      ui.label("Practice at lesson {app.draft.story.lesson}", style: palette.strong)
+      panels.practice_counts(app.draft)
+      ui.separator()
+      moved_to = ui.table_list("words", report_columns, tallies.size, selected, (row, column) => {
+        report_cell(app.draft, tallies[row], column)
+      })
+
+      app.dialog = :report(moved_to)
+      ui.label("↑↓ move  Enter go to the word  Esc close", style: palette.muted)
+      if tallies.get(moved_to) is some(tally) and ui.is_pressed(:enter) { app.go_to(tally.first) }
+      if ui.is_pressed(:escape) { app.dialog = none }
+    },
+  )
+}
+
+fn report_cell(draft: Draft, tally: Tally, column: Size) {
+  found = tally.first.reading.value
+  style = palette.need_style(found.need, draft.story.lesson)
+  match column {
+    0 => ui.label(
+      palette.need_label(found.need),
+      style: Style { color: style.color },
+      align: :right,
+    )
+    1 => ui.styled_text([Run { text: words.text(found.word), style }], wraps: false)
+    2 => ui.label("{tally.count}", align: :right)
+    3 => ui.label(division.text(found.pieces))
+    else => ui.label(panels.explain(draft, found))
+  }
 }

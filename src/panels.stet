@@ -71,32 +71,28 @@ fn deciding_patterns(draft: Draft, found: Reading) -> Text {
 }
 
 pub fn practice(draft: Draft) {
-  lesson = draft.story.lesson
+  ui.panel("Practice", padding: (1, 0), () => practice_counts(draft))
+}
+
+// Shows how many times each of the newest patterns is sounded out, and in how many words.
+pub fn practice_counts(draft: Draft) {
+  (lesson, survey) = (draft.story.lesson, draft.survey)
   newest = draft.course.newest_patterns(lesson)
-  ui.panel(
-    "Practice in {draft.survey.uses.size.with_noun("word", "words")}",
-    padding: (1, 0),
-    () => {
-      if newest.is_empty() { ui.label("No pattern is taught yet.", style: palette.muted) }
-      ui.column(height: :at_most(4), () => {
-        for form in newest {
-          found = draft.survey.practice(form, lesson)
-          ui.styled_text(
-            [
-              Run {
-                text: "{form.name().pad_end(3)} ",
-                style: palette.need_style(reading.pattern_need(draft.course.value, form), lesson),
-              },
-              Run {
-                text: "{found.times.with_noun("time", "times")} in {found.word_count.with_noun("word", "words")}",
-              },
-            ],
-            wraps: false,
-          )
-        }
-      })
-    },
-  )
+  if newest.is_empty() {
+    return ui.text("No pattern is taught yet.", style: palette.muted)
+  }
+
+  var runs = List<Run>()
+  for form in newest {
+    style = palette.need_style(reading.pattern_need(draft.course.value, form), lesson)
+    runs.push(Run { text: form.name(), style })
+    runs.push(Run { text: "\u{a0}×{survey.times_practiced(form, lesson)}  " })
+  }
+
+  ui.styled_text(runs)
+  (count, total) = (survey.practicing_count(newest, lesson), survey.uses.size)
+  share = if total == 0 { "" } else { " ({(count * 100 + total / 2) / total}%)" }
+  ui.text("in {count} of {total.with_noun("word", "words")}{share}")
 }
 
 pub fn suggestion(draft: Draft, usable: Suggestion) {
@@ -117,4 +113,12 @@ pub fn suggestion(draft: Draft, usable: Suggestion) {
     ],
     wraps: false,
   )
+}
+
+pub fn level_text(draft: Draft) -> Text {
+  match draft.survey.level {
+    :lesson(0) => "No words yet"
+    :lesson(number) => "Story level {number}"
+    :untaught => "Beyond all lessons"
+  }
 }

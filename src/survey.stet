@@ -2,7 +2,7 @@
 import ./course { Course }
 import ./pattern { Pattern }
 import ./reading { Need, OwnDivisions, Reading }
-import ./words { Span }
+import ./words { Span, Spelling }
 
 // One word, at one place in the story.
 pub data Use { span: Span, reading: Frozen<Reading> }
@@ -56,13 +56,28 @@ pub fn Survey.next_marked(self, offset: Size, lesson: Int) -> Span? {
   later?.span else @uses.first_where(use => use.is_marked(lesson))?.span
 }
 
-// How often a story has the child sound out a pattern. "Shush" is one word, and two times for sh.
-pub data Practice { pattern: Pattern, times: Int, word_count: Size }
+// Returns how often the story has the child sound out a pattern. "Shush" is two times for sh.
+pub fn Survey.times_practiced(self, form: Pattern, lesson: Int) -> Int {
+  @uses.sum(use => use.reading.times_practicing(form, lesson))
+}
 
-pub fn Survey.practice(self, form: Pattern, lesson: Int) -> Practice {
-  Practice {
-    pattern: form,
-    times: @uses.sum(use => use.reading.times_practicing(form, lesson)),
-    word_count: @uses.count(use => use.reading.times_practicing(form, lesson) > 0),
+// Returns how many of the story's words practice any of the patterns.
+pub fn Survey.practicing_count(self, patterns: [Pattern], lesson: Int) -> Size {
+  @uses.count(use => use.reading.practices_any(patterns, lesson))
+}
+
+// One of a story's words, where it's first used, and how often it's used.
+pub data Tally { first: Use, count: Int }
+
+// The words that need the most come first, so the first one sets the story's level.
+pub fn Survey.tallies(self) -> List<Tally> {
+  var by_word = Map<Spelling, Tally>()
+  for use in @uses {
+    by_word.get_or_insert_by(use.reading.word, () => Tally { first: use, count: 0 }).count += 1
   }
+
+  by_word.values().sorted_by(tally => match tally.first.reading.need {
+    :untaught => (0, 0)
+    :lesson(number) => (1, -number)
+  })
 }

@@ -12,8 +12,8 @@ fn marked(text: Str, lesson: Int) -> List<Text> {
 
 // Returns the number of times and of words.
 fn practiced(text: Str, name: Str, lesson: Int) -> (Int, Int) {
-  found = survey_of(text).practice(Pattern.parse(name) else panic("{name} isn't a pattern"), lesson)
-  (found.times, found.word_count)
+  (survey, form) = (survey_of(text), Pattern.parse(name) else panic("{name} isn't a pattern"))
+  (survey.times_practiced(form, lesson), survey.practicing_count([form], lesson))
 }
 
 test "each use of a word is marked until its lesson" {
@@ -56,4 +56,15 @@ test "the next marked word wraps around" {
   survey = survey_of("ship at dog at")
   expect survey.next_marked(0, 1)?.start == 8 and survey.next_marked(8, 1)?.start == 0
   expect survey_of("at").next_marked(0, 1) is none
+}
+
+test "a word that practices two patterns is one word" {
+  newest = small_course().newest_patterns(4)
+  expect survey_of("shith thin the sat").practicing_count(newest, 4) == 2
+}
+
+test "the tallies put the hardest words first" {
+  tallies = survey_of("sat Ship dog ship at").tallies()
+  expect tallies.map(tally => (tally.first.span.start, tally.count))
+    == [(9, 1), (4, 2), (0, 1), (18, 1)]
 }

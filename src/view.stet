@@ -9,7 +9,7 @@ import ./palette
 import ./panels
 
 const suggestion_keys = "↑↓ move  Enter use the word  Esc back to the story"
-const story_keys = "^T lesson  ^D divide  Tab suggest  ^N next mark  ^Z undo  ^Q quit"
+const story_keys = "^T lesson  ^D divide  Tab suggest  ^N next mark  ^R report  ^Z undo  ^Q quit"
 const max_side_columns = 44
 
 // An underline means practice, so it can't also mean a list's selection.
@@ -50,21 +50,13 @@ fn header(draft: Draft) {
       wraps: false,
       width: :fill,
     )
-    ui.label(level_text(draft), style: palette.strong)
+    ui.label(panels.level_text(draft), style: palette.strong)
     marked = draft.survey.marked_count(lesson)
     ui.label(
       "{marked.with_noun("word", "words")} marked",
       style: if marked > 0 { palette.warning } else { palette.muted },
     )
   })
-}
-
-fn level_text(draft: Draft) -> Text {
-  match draft.survey.level {
-    :lesson(0) => "No words yet"
-    :lesson(number) => "Story level {number}"
-    :untaught => "Beyond all lessons"
-  }
 }
 
 fn story_panel(edit app: App, title: Str) {
@@ -82,6 +74,7 @@ fn handle_story_key(edit app: App, event: tui.Event, columns: Size, rows: Size) 
     :key(:char('n'), :ctrl) => app.go_to_next_marked()
     :key(:char('t'), :ctrl) => app.open_lessons()
     :key(:char('d'), :ctrl) => app.open_division()
+    :key(:char('r'), :ctrl) => app.dialog = :report(0)
     else => return app.handle_event(event, page.text_columns(columns), rows)
   }
 

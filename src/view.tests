@@ -8,6 +8,7 @@ const escape = "\x1b"
 const ctrl_end = "\x1b[1;5F"
 const ctrl_d = "\x04"
 const ctrl_n = "\x0e"
+const ctrl_r = "\x12"
 const ctrl_t = "\x14"
 const ctrl_u = "\x15"
 const ctrl_y = "\x19"
@@ -113,8 +114,7 @@ test "the editor says why a word needs its lesson" {
 test "practice is counted for each of the newest patterns" {
   var screen = Screen.new("The ship is in a shish dish", 4)
   text = screen.press("").text()
-  expect text.contains("Practice in 7 words")
-  expect text.contains("sh  4 times in 3 words") and text.contains("th  0 times in 0 words")
+  expect text.contains("sh\u{a0}×4  th\u{a0}×0") and text.contains("in 3 of 7 words (43%)")
 }
 
 test "choosing a lesson changes the marks, and not the level" {
@@ -186,4 +186,12 @@ test "Esc or typing leaves the suggestions" {
   _ = screen.press("\tat\t{down}{escape}")
   _ = screen.press("\r")
   expect screen.story() == "at\n"
+}
+
+test "the report starts with the word that sets the level, and Enter goes to it" {
+  var screen = Screen.new("a ship, a cake", 2)
+  row = screen.press(ctrl_r).text().lines().first_where(line => line.contains("Needs")) else ""
+  expect row.words().list().join(" ").contains("5 cake 1 c a-e k Needs a-e from lesson 5.")
+  _ = screen.press("\r")
+  expect screen.app.cursor() == 10 and screen.app.dialog is none
 }
