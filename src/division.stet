@@ -115,7 +115,7 @@ pub fn text(pieces: [Piece]) -> Text { pieces.map(piece => piece.pattern.name())
 pub data Misfit { message: Text }
 
 // Reads a division that someone wrote. Its pieces can be anything that spells the word, whether or
-// not a lesson lists them, and a split pattern can have any gap.
+// not a lesson lists them, a split pattern can have any gap, and an ending can be anywhere.
 pub fn parse(word: [Char], written: Str) -> Division {
   var pieces = List<Piece>(), taken = List.filled(word.size, false), next = 0
   for name in written.words() {
@@ -136,7 +136,6 @@ pub fn parse(word: [Char], written: Str) -> Division {
 fn fit(form: Pattern, word: [Char], taken: [Bool], at: Size) -> Piece? {
   if not is_free(word, taken, form.head, at) { return none }
   head_end = at + form.head.size
-  if form.is_ending and head_end != word.size { return none }
   if not form.is_split() { return Piece { pattern: form, at } }
   for tail_at in head_end + 1..word.size {
     if is_free(word, taken, form.tail, tail_at) { return Piece { pattern: form, at, tail_at } }

@@ -67,6 +67,7 @@ test "a written division can have any pieces that spell the word" {
   expect positions("mishap", "  MIS hap ") == [[0, 1, 2], [3, 4, 5]]
   expect positions("paste", "p a-e s t") == [[0], [1, 4], [2], [3]]
   expect positions("have", "h a -ve") == [[0], [1], [2, 3]]
+  expect positions("abler", "a b -le r") == [[0], [1], [2, 3], [4]]
 }
 
 test "one that doesn't spell the word is refused, with the reason" {
@@ -74,7 +75,6 @@ test "one that doesn't spell the word is refused, with the reason" {
   expect positions("cake", "") fails Misfit { message: `the "c" is left out` }
   expect positions("cake", "c a-e k e") fails Misfit { message: `"e" doesn't come next in "cake"` }
   expect positions("cake", "c a-e ke") fails Misfit { message: `"ke" doesn't come next in "cake"` }
-  expect positions("cake", "c -a k e") fails Misfit { message: `"-a" doesn't come next in "cake"` }
   expect positions("toe", "t o-e") fails Misfit { message: `"o-e" doesn't come next in "toe"` }
   expect positions("cake", "c.a.k.e") fails Misfit { message: `"c.a.k.e" isn't a pattern` }
 }

@@ -57,7 +57,7 @@ pub fn Pattern.place(self, word: [Char], at: Size) -> Piece? {
 
   if not has_at(word, @head, at) { return none }
   head_end = at + @head.size
-  if @is_ending and head_end != word.size { return none }
+  if @is_ending and not may_follow_ending(word[head_end..], @head) { return none }
   if not @is_split() { return Piece { pattern: self, at } }
 
   if has_at(word, @tail, head_end + 1) and is_gap_letter(word[head_end]) {
@@ -78,6 +78,12 @@ pub fn has_at(word: [Char], letters: [Char], at: Size) -> Bool {
   claim result == spells_at(word, letters, at)
 
   letters.size <= word.size - at and word[at..at + letters.size] == letters
+}
+
+// An ending is still one in "puppy's" and "apples". But a single letter and an s are more often a
+// word of their own, as in "yes".
+fn may_follow_ending(rest: [Char], ending: [Char]) -> Bool {
+  rest is [] | ['\'', ..] or rest is ['s'] and ending.size > 1
 }
 
 // W and y belong to the vowel before them, as in "rowed", and x is two sounds, as in "boxes".

@@ -34,6 +34,11 @@ test "an ending is found only at the end" {
   expect shown("-le", "little") == "littLE" and shown("-le", "leg") == "leg"
 }
 
+test "or before an apostrophe or a plural's s" {
+  expect shown("-le", "apples") == "appLEs" and shown("-y", "puppy's") == "puppY's"
+  expect shown("-e", "yes") == "yes"
+}
+
 test "a split pattern has one consonant in its gap" {
   expect shown("a-e", "cake") == "cAkE" and shown("a-e", "lately") == "lAtEly"
   expect shown("ea-e", "leave") == "lEAvE"
