@@ -53,7 +53,7 @@ pub fn App.handle_event(edit self, event: tui.Event, columns: Size, rows: Size) 
 // Handles the keys that don't depend on how the story is wrapped.
 pub fn App.edit_text(edit self, event: tui.Event) -> Bool {
   match event {
-    :key(:enter, _) => @replace(@cursor(), @cursor(), "\n")
+    :key(:enter, _) => _ = @editor.handle_event(:paste("\n"))
     :key(:char('z'), :ctrl) => _ = @editor.undo()
     :key(:char('y'), :ctrl) => _ = @editor.redo()
     else => if not @editor.handle_event(event) { return false }
@@ -65,14 +65,6 @@ pub fn App.edit_text(edit self, event: tui.Event) -> Bool {
 
 fn App.move_by_rows(edit self, count: Int, columns: Size) {
   @editor.set_cursor(layout.move_by_rows(@draft.story.text, @cursor(), columns, count))
-}
-
-// This is one step to undo.
-fn App.replace(edit self, from: Size, to: Size, text: Str) {
-  @editor.end_undo_step()
-  _ = @editor.replace(from, to, text)
-  @editor.end_undo_step()
-  @draft.set_text(@editor.text())
 }
 
 pub fn App.go_to_next_marked(edit self) {
@@ -115,7 +107,11 @@ pub fn App.use_suggestion(edit self, word: Str) {
   span = @word_at_cursor()?.span else words.Span { start: @cursor(), end: @cursor() }
   is_capital = text[span.start..span.end].chars.first() is some(first) and unicode.is_upper(first)
   written = if is_capital { capitalized(word) } else { copy word }
-  @replace(span.start, span.end, kept_apart(text[..span.start], written, text[span.end..]))
+  (before, after) = (text[..span.start], text[span.end..])
+
+  // `Editor.replace` would move an end that's inside a grapheme, as before an invisible joiner.
+  @editor.set_text(before + kept_apart(before, written, after), after)
+  @draft.set_text(@editor.text())
 }
 
 fn capitalized(word: Str) -> Text {

@@ -1,6 +1,7 @@
 // A Session runs the view with no terminal.
 import ./course { LessonNumber }
 import ./fixtures { draft_of }
+import ./story
 
 const up = "\x1b[A"
 const down = "\x1b[B"
@@ -181,6 +182,15 @@ test "a suggestion isn't joined to another word by an apostrophe" {
   expect screen.story() == "ship 'tis"
 }
 
+test "a stray accent or joiner doesn't move what a suggestion replaces" {
+  var screen = Screen.new("", 4)
+  _ = screen.press("a \u{301}\t\r")
+  expect screen.story() == "a \u{301}ship"
+  screen = Screen.new("sh\u{200d}", 4)
+  _ = screen.press("\t\r")
+  expect screen.story() == "ship\u{200d}"
+}
+
 test "Esc or typing leaves the suggestions" {
   var screen = Screen.new("", 4)
   _ = screen.press("\tat\t{down}{escape}")
@@ -194,4 +204,64 @@ test "the report starts with the word that sets the level, and Enter goes to it"
   expect row.words().list().join(" ").contains("5 cake 1 c a-e k Needs a-e from lesson 5.")
   _ = screen.press("\r")
   expect screen.app.cursor() == 10 and screen.app.dialog is none
+}
+
+const any_keys: List<Text> = [
+  "s",
+  "h",
+  "a",
+  "ke",
+  " ",
+  "'",
+  "\u{301}",
+  "日",
+  "\r",
+  "\t",
+  "\x7f",
+  "\x1b[3~",
+  "\x1b[C",
+  "\x1b[D",
+  "\x1b[5~",
+  "\x1b[6~",
+  "\x1b[200~Ship\t\x01\u{2028}s\u{ad}hip\r\x1b[201~",
+  up,
+  down,
+  escape,
+  ctrl_end,
+  ctrl_d,
+  ctrl_n,
+  ctrl_r,
+  ctrl_t,
+  ctrl_u,
+  ctrl_y,
+  ctrl_z,
+]
+
+test "whatever is pressed on a screen of any size, the story can be saved and reopened" (
+  choices: List<u8>,
+  columns: u8,
+  rows: u8,
+) {
+  var screen = Screen.new("The ship was a mishap.", 2, (Int(columns), Int(rows % 40)))
+  for choice in choices.first_items(40) { _ = screen.press(any_keys[choice % any_keys.size]) }
+
+  draft = screen.app.draft
+  reopened = Draft.of(draft.course.value, story.parse(draft.story.contents()))
+  expect reopened?.story == draft.story
+  expect reopened?.survey.level == draft.survey.level
+  expect screen.app.cursor() <= draft.story.text.size
+}
+
+test "any suggestion, once it's written, isn't marked" (typed: List<u8>, choice: u8, lesson: u8) {
+  var screen = Screen.new("", lesson % 5 + 1)
+  for key in typed.first_items(6) { _ = screen.press(any_keys[key % 14]) }
+  if screen.session.focused_name() != "suggestions" { _ = screen.press("\t") }
+  replaced = screen.app.word_at_cursor()
+  kept = screen.app.draft.survey.uses.filter(use => use.span != replaced?.span)
+  _ = screen.press(down.repeat(choice % 8) + "\r")
+
+  // There's one word besides those that were kept, and no new mark.
+  (survey, taught) = (screen.app.draft.survey, screen.app.draft.story.lesson)
+  expect survey.uses.size == kept.size + 1
+  expect survey.marked_count(taught) == kept.count(use => use.is_marked(taught))
 }

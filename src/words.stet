@@ -13,6 +13,9 @@ fn is_word_char(char: Char) -> Bool {
   unicode.category(char).label[0] is 'L' | 'M' | 'N'
 }
 
+// An accent belongs to the character before it, so it can't begin a word.
+fn is_accent(char: Char) -> Bool { unicode.category(char).label[0] == 'M' }
+
 fn is_apostrophe(char: Char) -> Bool { char is '\'' | '’' | 'ʼ' }
 
 // A pasted soft hyphen mustn't turn "ship" into "s" and "hip". A zero-width space does end a word.
@@ -26,7 +29,7 @@ pub fn find(text: Str) -> List<Span> {
     if is_apostrophe(char) {
       if is_after_apostrophe { is_in_word = false }
       is_after_apostrophe = true
-    } else if is_word_char(char) {
+    } else if is_word_char(char) and (is_in_word or not is_accent(char)) {
       end = at + char.utf8_size()
       if is_in_word { spans[spans.size - 1].end = end } else { spans.push(Span { start: at, end }) }
       (is_in_word, is_after_apostrophe) = (true, false)

@@ -4,7 +4,7 @@ fn words_in(story: Str) -> List<Text> {
 
 test "punctuation, hyphens and line breaks end a word" {
   expect words_in("Sam sat,\n\"Tick-tock!\"—yes") == ["sam", "sat", "tick", "tock", "yes"]
-  expect words_in("").is_empty() and words_in(" ... ' 🐈 ❤️").is_empty()
+  expect words_in("").is_empty() and words_in(" ... ' 🐈 ❤️ \u{301}").is_empty()
 }
 
 test "an apostrophe is part of a word only inside it" {
