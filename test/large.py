@@ -1,0 +1,66 @@
+#!/usr/bin/env python3
+"""Edits very large stories with the built program, $PROGRAM, and checks what it shows and saves."""
+import fcntl
+import itertools
+import os
+import pty
+import select
+import struct
+import subprocess
+import termios
+import time
+
+LETTERS = "abcdefghijklmnopqrstuvwxyz"
+GROUPS = [a + b for a in "bcdfg" for b in LETTERS] + ["a-e", "sh"]
+WORDS = ["".join(word) for word in itertools.islice(itertools.product(LETTERS, repeat=4), 100_000)]
+
+
+def wait_for(keyboard, text):
+    output = b""
+    while text not in output:
+        assert select.select([keyboard], [], [], 60)[0], f"it didn't show {text}"
+        output += os.read(keyboard, 1 << 16)
+
+
+def edit(name, story):
+    with open("story.txt", "w") as file:
+        file.write(story)
+    keyboard, terminal = pty.openpty()
+    fcntl.ioctl(terminal, termios.TIOCSWINSZ, struct.pack("4H", 24, 80, 0, 0))
+    command = [os.environ["PROGRAM"], "lessons.txt", "story.txt", "--words", "words.txt"]
+    started = time.monotonic()
+    program = subprocess.Popen(command, stdin=terminal, stdout=terminal)
+    os.close(terminal)
+    try:
+        wait_for(keyboard, b"quit")
+        opened = time.monotonic()
+
+        # Type a word that needs the last lesson, and find it in the report.
+        os.write(keyboard, b"ship \x12")
+        wait_for(keyboard, b"Practice at lesson")
+        key_time = (time.monotonic() - opened) / 6
+        os.write(keyboard, b"\r\x11")
+        try:
+            wait_for(keyboard, b"the end of its output")
+        except OSError:
+            pass  # On Linux, this is how a read says that the program has closed the terminal.
+        assert program.wait(60) == 0
+    finally:
+        program.kill()
+
+    with open("story.txt") as file:
+        assert file.read() == f"ship {story}\n--- soundout ---\nlesson: 1\n"
+    print(f"{name}: {opened - started:.2f} s to open, {key_time * 1000:.0f} ms for a key")
+
+
+with open("lessons.txt", "w") as file:
+    file.write(f"lesson:\npatterns: {' '.join(LETTERS)}\n")
+    file.writelines(f"lesson:\npatterns: {group}\n" for group in GROUPS)
+with open("words.txt", "w") as file:
+    file.write("\n".join(WORDS))
+
+book = [WORDS[index * 7919 % 5000 * 20] for index in range(100_000)]
+edit("a page", " ".join(book[:300]))
+edit("100,000 words", "\n".join(" ".join(book[at : at + 50]) for at in range(0, len(book), 50)))
+edit("100,000 words on one line", " ".join(book))
+edit("a word of 100,000 letters", "cake" * 25_000)
