@@ -8,7 +8,7 @@ pub data Page { rows: List<Span>, cursor_row: Size } where cursor_row < rows.siz
 
 // Returns at most `height` rows. The cursor's is in the middle, unless that would leave some blank.
 pub fn page(text: Str, cursor: Size, columns: Size, height: Size) -> Page {
-  require height > 0
+  require cursor <= text.size and height > 0
 
   near = rows_near(text, cursor, columns, height)
   first = max(min(near.cursor_row - height / 2, near.rows.size - height), 0)
@@ -17,6 +17,8 @@ pub fn page(text: Str, cursor: Size, columns: Size, height: Size) -> Page {
 
 // Returns where the cursor goes when it moves down by `count` rows, or up if that's negative.
 pub fn move_by_rows(text: Str, cursor: Size, columns: Size, count: Int) -> Size {
+  require cursor <= text.size
+
   near = rows_near(text, cursor, columns, count.abs())
   target = near.cursor_row + count
   if target < 0 { return 0 }

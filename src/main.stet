@@ -113,11 +113,14 @@ fn save_or_print(state: State, path: Path) {
   }
 }
 
+// A whole path could push the word "saved" off the story's title.
+fn file_name(path: Str) -> Str { path.cut_last('/').1 else path }
+
 // The story is saved however the editing ended, even if the terminal has gone.
 fn run(options: Options) -> ui.Ending {
   var state = load(options)
   path = options.story.path()
-  ending = run_on_screen(edit state, path, options.story.text()) catch failure {
+  ending = run_on_screen(edit state, path, file_name(options.story.text())) catch failure {
     save_or_print(state, path)
     fail failure
   }

@@ -74,8 +74,8 @@ fn saved(text: Str) -> Text { "{text}\n--- soundout ---\nlesson: 1\n" }
 
 test "a new story is saved as it's written" with scenarios {
   with_story("", () => {
-    editor = open("lessons new")
-    press(editor, "Pat sat", "new (saving)")
+    editor = open("lessons ./new")
+    press(editor, "Pat sat", " new (saving)")
     press(editor, "", "new (saved)")
     editor.signal(:kill)
     expect read_file("new") == saved("Pat sat")

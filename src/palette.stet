@@ -9,12 +9,13 @@ pub const strong = Style { bold: true }
 pub const muted = Style { dim: true }
 pub const warning = Style { color: :red, bold: true }
 
-// Steps of the golden ratio keep nearby lessons far apart in hue, however many there are. The reds
-// are left out, since they mean that no lesson is enough.
+// Steps of the golden ratio keep nearby lessons far apart in hue, and those that come close, 5 or 8
+// lessons apart, differ in lightness. The reds are left out, since they mean that no lesson is
+// enough.
 pub fn lesson_color(lesson: Int) -> tui.Color {
   steps = F64(lesson) * 0.618034
   hue = tau * (0.18 + 0.75 * (steps - steps.floor()))
-  color = colors.oklab(0.7, 0.14 * hue.cos(), 0.14 * hue.sin())
+  color = colors.oklab(0.62 + 0.07 * F64(lesson % 3), 0.14 * hue.cos(), 0.14 * hue.sin())
   :rgb(color.red(), color.green(), color.blue())
 }
 
