@@ -105,7 +105,7 @@ pub fn App.suggestions(self) -> List<Suggestion> {
 pub fn App.use_suggestion(edit self, word: Str) {
   text = @draft.story.text
   span = @word_at_cursor()?.span else words.Span { start: @cursor(), end: @cursor() }
-  is_capital = text[span.start..span.end].chars.first() is some(first) and unicode.is_upper(first)
+  is_capital = span.of(text).chars.first() is some(first) and unicode.is_upper(first)
   written = if is_capital { capitalized(word) } else { copy word }
   (before, after) = (text[..span.start], text[span.end..])
 

@@ -98,7 +98,7 @@ fn contradiction(entry: Entry, word: Spelling) -> BadLine {
 // Adds each word of any text.
 pub fn Course.add_vocabulary(edit self, text: Str) {
   for span in words.find(text) {
-    written = text[span.start..span.end]
+    written = span.of(text)
     word = words.spell(written)
     if not @vocabulary.has(word) { @vocabulary[word] = written }
   }

@@ -28,7 +28,7 @@ pub fn move_by_rows(text: Str, cursor: Size, columns: Size, count: Int) -> Size 
   wraps = near.rows.get(target + 1)?.start == row.end
   var offset = row.start
   var room: Int = width(text[near.rows[near.cursor_row].start..cursor])
-  for grapheme in unicode.graphemes(text[row.start..row.end]) {
+  for grapheme in unicode.graphemes(row.of(text)) {
     room -= width(grapheme)
     if room < 0 or wraps and offset + grapheme.size == row.end { break }
     offset += grapheme.size

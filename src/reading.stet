@@ -81,6 +81,13 @@ pub fn read(course: Course, own: OwnDivisions, word: Spelling) -> Reading {
     }
   }
 
+  // Next comes a division in the lesson file.
+  claim if not own.has(word)
+      and not course.exceptions.has(word)
+      and course.divisions.get(word) is some(pieces) {
+    result.pieces == pieces
+  }
+
   // If nobody has divided the word, no letter and no lesson's pattern in it is overlooked.
   claim if not own.has(word) and not course.divisions.has(word) {
     every position in 0..word.size {

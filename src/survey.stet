@@ -16,6 +16,13 @@ pub type Survey { pub readonly uses: List<Use>, pub readonly level: Need }
   }
 
 pub fn Survey.new(course: Course, own: OwnDivisions, text: Str) -> Survey {
+  // Each word that's found is judged, by itself and in the same way wherever it is.
+  claim result.uses.size == words.find(text).size
+  claim every index, use in result.uses {
+    use.span == words.find(text)[index]
+      and use.reading.value == reading.read_written(course, own, use.span.of(text))
+  }
+
   uses = judge(course, own, text, words.find(text))
   Survey { level: reading.latest(uses.map(use => use.reading.need)), uses }
 }
@@ -25,13 +32,12 @@ fn judge(course: Course, own: OwnDivisions, text: Str, spans: [Span]) -> List<Us
   claim result.size == spans.size
   claim every index, span in spans {
     result[index].span == span
-      and result[index].reading.value
-        == reading.read_written(course, own, text[span.start..span.end])
+      and result[index].reading.value == reading.read_written(course, own, span.of(text))
   }
 
   var uses = List<Use>(), known = Map<Text, Frozen<Reading>>()
   for span in spans {
-    written = text[span.start..span.end]
+    written = span.of(text)
     if not known.has(written) {
       known[written] = Frozen.of(reading.read_written(course, own, written))
     }

@@ -7,6 +7,8 @@ pub type Spelling = List<Char>
 // The bytes of a text that hold one word.
 pub data Span { start: Size, end: Size }
 
+pub fn Span.of(self, text: Str) -> Str { text[@start..@end] }
+
 // Digits count, so that "3" and "2nd" are marked and don't slip through as punctuation.
 fn is_word_char(char: Char) -> Bool {
   if unicode.is_default_ignorable(char) { return false }
