@@ -22,3 +22,39 @@
 4. The story's level is exactly the latest lesson that any of its words needs.
 5. A suggested word is one that I can use: it won't be marked.
 6. My story is never lost or changed behind my back, and nor are someone else's changes to its file.
+
+## Other rules
+### Words
+- Case doesn't matter, and nor do curly apostrophes, ligatures or invisible characters. Accents do.
+- A hyphen parts two words. An apostrophe inside a word has to be taught, as the pattern `'` or in
+  one such as `'s`, and one at either end is punctuation.
+- A number is a word, so it's marked unless it's taught.
+- A sight word that can be sounded out before its sight lesson passes from the earlier of the two.
+- A story with a word that no lesson unlocks has no level, and is shown as "Beyond all lessons".
+- A sight word, an exception or a division is for that exact word, and not for its plural.
+- The author's division applies to each use of the word in that story, and to no other story. It may
+  have pieces that no lesson lists, and then the word is marked. It has to spell the word.
+
+### Patterns
+- The gap in a split pattern is one consonant other than w, x or y. It may be "th" if the pattern
+  closes the word, which means that nothing follows but s, d or 's. `a_e` is the same as `a-e`.
+- Between overlapping patterns of one length, a split pattern that doesn't close the word loses
+  ("never" has `er`). Otherwise the leftmost wins, then a split pattern ("care" has `a-e`, and not
+  `ar`), and then an ending.
+- An ending may be followed by an apostrophe, or by s if it has more than one letter.
+- A pattern or a sight word that's listed in two lessons counts from the first.
+- A lesson file is refused, with the line, if a word is both an exception and divided, or is divided
+  in two ways. It's read once, at the start.
+
+### Practice and suggestions
+- A word is practice only if the child can sound all of it out at the chosen lesson. Each use counts.
+- Suggestions come from the `words:`, `sight:` and `divide:` lines and from `--words`. The best 50
+  are shown: those that finish the word at the cursor, and then those that start or end most like
+  it. Among equals, practice comes first.
+
+### Saving
+- A new story, or a plain text file, starts at lesson 1. The file isn't written until the text, the
+  lesson or a division changes. It's then saved with LF line ends and no byte-order mark.
+- If another program has changed the file, nothing is saved until the author chooses to replace it.
+- A story that can't be saved when the program ends is printed, and the exit code is 1.
+- Ctrl-C and signals save too. Undo doesn't cover the lesson or a division.
