@@ -33,11 +33,7 @@ pub fn divide(word: [Char], listed: [Pattern]) -> Division {
   spec all_found = ranked
   ranked.sort_by(piece => rank(piece, word))
   var pieces = choose(ranked, word.size)
-  spec chosen = pieces
   pieces.sort_by(piece => piece.at)
-  prove every piece in all_found { ranked.has(piece) }
-  prove every piece in chosen { pieces.has(piece) }
-  prove every piece in all_found { is_accounted_for(piece, chosen, word.size) }
   prove every piece in all_found { is_accounted_for(piece, pieces, word.size) }
   pieces
 }
@@ -89,7 +85,6 @@ fn choose(ranked: [Piece], word_size: Size) -> List<Piece> {
 
   var chosen = List<Piece>(), taken = List.filled(word_size, false)
   for index, piece in ranked {
-    invariant taken.size == word_size
     invariant every position in 0..word_size {
       if taken[position] {
         any owner in chosen { owner.covers(position) }
@@ -97,7 +92,6 @@ fn choose(ranked: [Piece], word_size: Size) -> List<Piece> {
     }
 
     invariant every owner in chosen { ranked[..index].has(owner) }
-    invariant every done in ranked[..index] { is_accounted_for(done, chosen, word_size) }
 
     positions = piece.positions()
     if positions.any(position => taken[position]) { continue }

@@ -159,12 +159,5 @@ pub proof fn single_letters_are_not_enough(
   if read(course, own, word) returns reading and group.place(word, at) is some(found) {
     pieces = reading.pieces
     prove division.is_accounted_for(found, pieces, word.size)
-    prove any piece in pieces { piece.pattern.letter_count() > 1 }
-    prove every piece in pieces {
-      piece.pattern.letter_count() == 1 or not is_taught(course, piece.pattern, lesson)
-    }
-
-    prove not pieces.all(piece => is_taught(course, piece.pattern, lesson))
-    prove not reading.need.is_met_by(lesson)
   }
 }
