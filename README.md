@@ -61,20 +61,22 @@ A word is divided by the patterns of all the lessons, so "ship" waits for `sh` h
 pattern wins, and then the leftmost. NOTES.md has the finer rules.
 
 ## What's proved
-- A word passes exactly when it's been learned by sight, or it isn't an exception and each of its
-  pieces has been taught. Unless someone has divided it by hand, every letter is in a piece.
-- A listed group that's found in such a word gives way only to a piece at least as long that takes
-  one of its letters. So single letters alone never make it pass. A plain group is found wherever
-  its letters are, and a split pattern wherever one consonant (not w, x or y) parts them.
 - If you've divided a word, those pieces and nothing else decide its lesson.
+- Any other word passes exactly when it's been learned by sight, or it isn't an exception and each of
+  its pieces has been taught.
+- In a word that nobody has divided by hand, every letter is in a piece, and a listed group gives way
+  only to a piece at least as long that takes one of its letters. So single letters alone never make
+  a word with a group pass. A plain group is found wherever its letters are, and a split pattern
+  wherever one consonant parts them.
 - Each word that's found in the story is judged. None is marked at the story's level or later, and
   at least one is at each lesson before it.
 - Each word in the list that suggestions are picked from passes at the chosen lesson.
 - The marks, the level and that list always match the text, lesson and divisions that will be saved.
 
 ## What's only tested
-Finding the words in a text, reading the lesson file and a typed division, finding endings, choosing
-between overlapping patterns of one length, counting practice, that no usable word is left out of the
-suggestions, the keys and the screen, and saving. The tests of saving include kills, power cuts, a
-full disk and two editors on one file. Another checks stories against a plain model on generated
-courses, and another edits a story of 100,000 words, where a key takes about 50 ms.
+Finding the words in a text, reading the lesson file and a typed division, finding endings, which
+letters count as a split pattern's consonant, choosing between overlapping patterns of one length,
+counting practice, that no usable word is left out of the suggestions, the keys and the screen, and
+saving. The tests of saving include kills, power cuts, a full disk and two editors on one file.
+Another checks stories against a plain model on generated courses, and another edits a story of
+100,000 words, where a key takes about 50 ms.
