@@ -1,15 +1,16 @@
 // The sample course, whose `words:` lines say by hand which lesson should unlock each word.
 import ./course
+import ./division
 import ./entries
+import ./fixtures { sample_text }
 import ./reading
 import ./story
 import ./survey { Survey }
 
-const lesson_bytes: [u8] = embed "../examples/lessons.txt"
 const story_bytes: [u8] = embed "../examples/story.txt"
 
 test "each word is unlocked by the lesson that lists it" {
-  text = lesson_bytes.utf8_lossy()
+  text = sample_text()
   sample = course.parse(text)
   var lesson = 0
   for entry in entries.parse(text) {
@@ -23,6 +24,42 @@ test "each word is unlocked by the lesson that lists it" {
 
 test "the sample story has three words to mend" {
   sample = story.parse(story_bytes.utf8_lossy())
-  survey = Survey.new(course.parse(lesson_bytes.utf8_lossy()), sample.own, sample.text)
+  survey = Survey.new(course.parse(sample_text()), sample.own, sample.text)
   expect survey.marked_count(sample.lesson) == 3 and survey.level == :lesson(16)
+}
+
+test "words with a soft c or g in a split pattern are marked until the last lesson" {
+  text = "The mice had a race. Nice face, Grace! The cage is on the stage."
+  survey = Survey.new(course.parse(sample_text()), Map(), text)
+  marked = survey.uses.filter(use => use.is_marked(17)).map(use => use.span.of(text))
+  expect marked == ["mice", "race", "Nice", "face", "Grace", "cage", "stage"]
+  expect survey.marked_count(31) == 7 and survey.marked_count(32) == 0
+  expect survey.level == :lesson(32)
+}
+
+// Returns the word's pieces and its lesson. `more` is added to the lesson file.
+fn judged(word: Str, more: Str = "") -> (Text, reading.Need) {
+  found = reading.read_written(course.parse(sample_text() + more), Map(), word)
+  (division.text(found.pieces), found.need)
+}
+
+test "the split pattern and the group share their e" {
+  expect judged("faces") == ("f a-e ce s", :lesson(32))
+  expect judged("raced") == ("r a-e ce d", :lesson(32))
+  expect judged("huge") == ("h u-e ge", :lesson(32))
+  expect judged("ice") == ("i-e ce", :lesson(32))
+}
+
+test "an ending, or any other overlap, needs only the winner" {
+  expect judged("cake") == ("c a-e k", :lesson(16))
+  expect judged("whale") == ("wh a-e l", :lesson(16))
+  expect judged("five") == ("f i-e v", :lesson(17))
+  expect judged("nose") == ("n o-e s", :lesson(18))
+  expect judged("care") == ("c a-e r", :lesson(16))
+  expect judged("more") == ("m o-e r", :lesson(18))
+  expect judged("quit") == ("qu i t", :lesson(8))
+  expect judged("door") == ("d oo r", :lesson(24))
+  expect judged("never") == ("n e v er", :lesson(26))
+  expect judged("dance") == ("d a n ce", :lesson(32))
+  expect judged("badge") == ("b a dge", :lesson(32))
 }

@@ -1,4 +1,4 @@
-// A small course that many tests share.
+// The courses that many tests share.
 import ./course { Course, LessonNumber }
 import ./division
 import ./draft { Draft }
@@ -25,6 +25,10 @@ pub const lesson_text = """
   """
 
 pub fn small_course() -> Course { course.parse(lesson_text) }
+
+const sample_bytes: [u8] = embed "../examples/lessons.txt"
+
+pub fn sample_text() -> Text { sample_bytes.utf8_lossy() }
 
 // Each division is its word with spaces between the pieces.
 pub fn own_divisions(divisions: [Str]) -> OwnDivisions {
