@@ -13,6 +13,14 @@ pub spec fn is_accounted_for(rival: Piece, pieces: [Piece], word_size: Int) -> B
   }
 }
 
+// Says that `split` is in the division and closes with `group`, and that the consonant in its gap
+// stands alone. Only another split pattern could have taken that.
+pub spec fn must_share(split: Piece, group: Pattern, pieces: [Piece], word: [Char]) -> Bool {
+  pieces.has(split) and split.closes_with(group, word) and every piece in pieces {
+    not (piece.pattern.is_split() and piece.covers(split.tail_at - 1))
+  }
+}
+
 // `listed` has the patterns of every lesson, taught or not, so a word is divided in the same way
 // whichever lesson is chosen.
 pub fn divide(word: [Char], listed: [Pattern]) -> Division {

@@ -101,6 +101,19 @@ pub spec fn Piece.covers(self, position: Int) -> Bool {
   @at <= position < @at + @pattern.head.size or @tail_at <= position < @tail_at + @pattern.tail.size
 }
 
+// Says that this is a split pattern with one consonant in its gap, and that `group` is that
+// consonant and the pattern's closing letters, as ce is for the a-e of "face".
+pub spec fn Piece.closes_with(self, group: Pattern, word: [Char]) -> Bool {
+  gap = @at + @pattern.head.size
+  @pattern.tail.size > 0
+    and @tail_at == gap + 1
+    and gap < word.size
+    and is_gap_letter(word[gap])
+    and not group.is_ending
+    and group.tail.size == 0
+    and group.head == [word[gap]] + @pattern.tail
+}
+
 // Returns where in the word the piece's letters are.
 pub fn Piece.positions(self) -> List<Int> {
   claim every position: Int { result.has(position) == @covers(position) }

@@ -1,7 +1,7 @@
 // Decides from which lesson a child can read a word.
 import ./course { Course }
 import ./division { Division }
-import ./pattern { Pattern }
+import ./pattern { Pattern, Piece }
 import ./words { Spelling }
 
 // What a child needs, to read something. It's `untaught` if no lesson is enough.
@@ -159,5 +159,24 @@ pub proof fn single_letters_are_not_enough(
   if read(course, own, word) returns reading and group.place(word, at) is some(found) {
     pieces = reading.pieces
     prove division.is_accounted_for(found, pieces, word.size)
+  }
+}
+
+// The harm: a child is given a word like "face" before being taught both a-e and ce.
+pub proof fn split_and_group_are_both_needed(
+  course: Course,
+  own: OwnDivisions,
+  word: Spelling,
+  split: Piece,
+  group: Pattern,
+  lesson: Size,
+) {
+  require course.pattern_lessons.has(group)
+  require not own.has(word) and not course.divisions.has(word)
+  require not is_known_by_sight(course, word, lesson)
+  claim if read(course, own, word) returns reading
+      and division.must_share(split, group, reading.pieces, word)
+      and reading.need.is_met_by(lesson) {
+    is_taught(course, split.pattern, lesson) and is_taught(course, group, lesson)
   }
 }
