@@ -22,6 +22,8 @@
 4. The story's level is exactly the latest lesson that any of its words needs.
 5. A suggested word is one that I can use: it won't be marked.
 6. My story is never lost or changed behind my back, and nor are someone else's changes to its file.
+7. A word like "face" stays marked until its split pattern and its group are both taught, unless
+   it's known by sight or divided by hand.
 
 ## Other rules
 ### Words
@@ -41,6 +43,11 @@
 - Between overlapping patterns of one length, a split pattern that doesn't close the word loses
   ("never" has `er`). Otherwise the leftmost wins, then a split pattern ("care" has `a-e`, and not
   `ar`), and then an ending.
+- If a word is divided with a split pattern whose gap is one consonant standing alone, and that
+  consonant and the pattern's closing letters spell a listed group, the group takes the consonant's
+  place: "face" is `f a-e ce`. An ending such as `-le` isn't such a group.
+- A written division may share letters in that way and no other, whether or not a lesson lists the
+  group. So `c a-e ke` is kept and marked, and `wh a-e -le` is refused.
 - An ending may be followed by an apostrophe, or by s if it has more than one letter.
 - A pattern or a sight word that's listed in two lessons counts from the first.
 - A lesson file is refused, with the line, if a word is both an exception and divided, or is divided

@@ -2,7 +2,8 @@
 import ./pattern { Pattern, Piece }
 import ./words
 
-// A word's pieces, in the order of their first letters.
+// A word's pieces, in the order of their first letters. Two of them share letters only as a-e and
+// ce do in "face", which is "f a-e ce".
 pub type Division = List<Piece>
 
 // Says that `rival` is in the division, or lost a letter to a piece that's at least as long.
@@ -37,10 +38,19 @@ pub fn divide(word: [Char], listed: [Pattern]) -> Division {
     }
   }
 
+  // A split pattern doesn't hide a listed group that begins in its gap.
+  claim every split in result {
+    every group in listed {
+      if must_share(split, group, result, word) {
+        any piece in result { piece.pattern == group }
+      }
+    }
+  }
+
   var ranked = candidates(word, listed)
   spec all_found = ranked
   ranked.sort_by(piece => rank(piece, word))
-  var pieces = choose(ranked, word.size)
+  var pieces = with_gap_groups(choose(ranked, word.size), word, listed)
   pieces.sort_by(piece => piece.at)
   prove every piece in all_found { is_accounted_for(piece, pieces, word.size) }
   pieces
@@ -81,6 +91,17 @@ fn rank(piece: Piece, word: [Char]) -> (Int, Bool, Int, Bool, Bool) {
   (-form.letter_count(), is_guess, piece.at, not form.is_split(), not form.is_ending)
 }
 
+// Says that no letter is in two of the pieces.
+spec fn are_apart(pieces: [Piece]) -> Bool {
+  every one in pieces {
+    every other in pieces {
+      every position: Int {
+        if one.covers(position) and other.covers(position) { one == other }
+      }
+    }
+  }
+}
+
 // Takes each piece in turn, unless an earlier one has taken any of its letters.
 fn choose(ranked: [Piece], word_size: Size) -> List<Piece> {
   proved require every later in 0..ranked.size {
@@ -90,6 +111,7 @@ fn choose(ranked: [Piece], word_size: Size) -> List<Piece> {
   }
 
   claim every piece in ranked { is_accounted_for(piece, result, word_size) }
+  claim are_apart(result)
 
   var chosen = List<Piece>(), taken = List.filled(word_size, false)
   for index, piece in ranked {
@@ -99,7 +121,14 @@ fn choose(ranked: [Piece], word_size: Size) -> List<Piece> {
       }
     }
 
+    invariant every owner in chosen {
+      every position: Int {
+        if owner.covers(position) { 0 <= position < word_size and taken[position] }
+      }
+    }
+
     invariant every owner in chosen { ranked[..index].has(owner) }
+    invariant are_apart(chosen)
 
     positions = piece.positions()
     if positions.any(position => taken[position]) { continue }
@@ -110,6 +139,95 @@ fn choose(ranked: [Piece], word_size: Size) -> List<Piece> {
   chosen
 }
 
+// Where a consonant stands alone in a split pattern's gap, puts the listed group that it begins in
+// its place.
+fn with_gap_groups(chosen: [Piece], word: [Char], listed: [Pattern]) -> List<Piece> {
+  proved require are_apart(chosen)
+  proved require every position in 0..word.size {
+    any piece in chosen { piece.covers(position) }
+  }
+
+  claim every rival: Piece {
+    if is_accounted_for(rival, chosen, word.size) { is_accounted_for(rival, result, word.size) }
+  }
+
+  claim every split in result {
+    every group in listed {
+      if must_share(split, group, result, word) {
+        any piece in result { piece.pattern == group }
+      }
+    }
+  }
+
+  var groups = Map<Size, Piece>()
+  for index, piece in chosen {
+    invariant every at, group in groups { group.at == at and group.pattern.tail.size == 0 }
+    invariant every split in chosen[..index] {
+      every group in listed {
+        if split.closes_with(group, word) {
+          groups.get(split.tail_at - 1) is some(found) and found.pattern == group
+        }
+      }
+    }
+
+    if piece.gap_group(word) is some(group) and listed.has(group.pattern) {
+      // No other split pattern has this gap, since the two would share the letter after it.
+      prove piece.covers(group.at + 1)
+      prove every split in chosen {
+        if split.pattern.tail.size > 0 and split.tail_at == group.at + 1 {
+          split.covers(group.at + 1) and split == piece
+        }
+      }
+
+      groups[group.at] = group
+    }
+  }
+
+  pieces = chosen.map(piece => {
+    if piece.pattern.letter_count() == 1 and groups.get(piece.at) is some(group) {
+      group
+    } else {
+      piece
+    }
+  })
+
+  prove every split in pieces {
+    every group in listed {
+      if must_share(split, group, pieces, word) {
+        any piece in pieces { piece.pattern == group }
+      }
+    }
+  } by {
+    if must_share(split, group, pieces, word) {
+      prove chosen.has(split)
+      prove every piece in chosen {
+        if piece.pattern.is_split() { pieces.has(piece) }
+      }
+
+      proof only_a_letter_fits_the_gap(chosen, split)
+      prove any piece in chosen { piece.covers(split.tail_at - 1) }
+      prove any piece in chosen {
+        piece.pattern.letter_count() == 1 and piece.at == split.tail_at - 1
+      }
+    }
+  }
+
+  pieces
+}
+
+// A longer group would have one of the letters on either side of the gap.
+proof fn only_a_letter_fits_the_gap(pieces: [Piece], split: Piece) {
+  require are_apart(pieces) and pieces.has(split)
+  require split.pattern.is_split() and split.tail_at == split.at + split.pattern.head.size + 1
+  claim every piece in pieces {
+    if piece.covers(split.tail_at - 1) and not piece.pattern.is_split() {
+      piece.pattern.letter_count() == 1 and piece.at == split.tail_at - 1
+    }
+  }
+
+  prove split.covers(split.tail_at - 2) and split.covers(split.tail_at)
+}
+
 // Writes a division as an author does, as in "c a-e k".
 pub fn text(pieces: [Piece]) -> Text { pieces.map(piece => piece.pattern.name()).join(" ") }
 
@@ -117,12 +235,14 @@ pub fn text(pieces: [Piece]) -> Text { pieces.map(piece => piece.pattern.name())
 pub data Misfit { message: Text }
 
 // Reads a division that someone wrote. Its pieces can be anything that spells the word, whether or
-// not a lesson lists them, a split pattern can have any gap, and an ending can be anywhere.
+// not a lesson lists them, a split pattern can have any gap, and an ending can be anywhere. So a
+// story opens whatever becomes of its course.
 pub fn parse(word: [Char], written: Str) -> Division {
   var pieces = List<Piece>(), taken = List.filled(word.size, false), next = 0
   for name in written.words() {
     form = Pattern.parse(name) else fail Misfit { message: "\"{name}\" isn't a pattern" }
     piece = fit(form, word, taken, next)
+      else fit_in_gap(form, word, pieces, next)
       else fail Misfit { message: "\"{name}\" doesn't come next in \"{words.text(word)}\"" }
 
     for position in piece.positions() { taken[position] = true }
@@ -144,6 +264,12 @@ fn fit(form: Pattern, word: [Char], taken: [Bool], at: Size) -> Piece? {
   }
 
   none
+}
+
+// A group that comes right after a split pattern may share its tail.
+fn fit_in_gap(form: Pattern, word: [Char], before: [Piece], at: Size) -> Piece? {
+  group = try (try before.last()).gap_group(word)
+  if group.pattern == form and group.at == at { group } else { none }
 }
 
 fn is_free(word: [Char], taken: [Bool], letters: [Char], at: Size) -> Bool {

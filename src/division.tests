@@ -36,6 +36,17 @@ test "an ending beats the same letters as a plain pattern" {
   expect divided("yummy", "y -y") == "y u m m -y"
 }
 
+test "a split pattern shares its tail with a listed group that begins in its gap" {
+  expect divided("face", "a-e ce") == "f a-e ce" and divided("face", "a-e -ce") == "f a-e c"
+  expect divided("peaceful", "ea-e ce") == "p ea-e ce f u l"
+  expect divided("vague", "a-ue gue") == "v a-ue gue"
+}
+
+test "unless the gap is th, or the split pattern has lost" {
+  expect divided("breathe", "ea-e he the") == "b r ea-e t h"
+  expect divided("nicely", "i-e ce") == "n i ce l y"
+}
+
 // There are few letters, so that patterns often overlap.
 table Letter | char: Char {
   a          | 'a'
@@ -74,13 +85,38 @@ test "one that doesn't spell the word is refused, with the reason" {
   expect positions("cake", "c a k") fails Misfit { message: `the "e" is left out` }
   expect positions("cake", "") fails Misfit { message: `the "c" is left out` }
   expect positions("cake", "c a-e k e") fails Misfit { message: `"e" doesn't come next in "cake"` }
-  expect positions("cake", "c a-e ke") fails Misfit { message: `"ke" doesn't come next in "cake"` }
   expect positions("toe", "t o-e") fails Misfit { message: `"o-e" doesn't come next in "toe"` }
   expect positions("cake", "c.a.k.e") fails Misfit { message: `"c.a.k.e" isn't a pattern` }
 }
 
+test "a written group may share the tail of the split pattern whose gap it begins in" {
+  expect positions("faces", "f a-e ce s") == [[0], [1, 3], [2, 3], [4]]
+  expect positions("face", "f a-e c") == [[0], [1, 3], [2]]
+  expect positions("cake", "c a-e ke") == [[0], [1, 3], [2, 3]]
+  expect positions("vague", "v a-ue gue") == [[0], [1, 3, 4], [2, 3, 4]]
+}
+
+test "no other written piece may share a letter" {
+  (word, start, last) = each(
+    ("face", "f a-e ce", "e"),
+    ("face", "f a-e ce", "ce"),
+    ("face", "f a-e c", "ce"),
+    ("faces", "f a-e", "ces"),
+    ("whale", "wh a-e", "-le"),
+    ("paste", "p a-e s", "te"),
+    ("bathe", "b a-e", "the"),
+    ("cookie", "c oo k-e", "ie"),
+    ("tate", "t-t a-e", "te"),
+  )
+  expect positions(word, "{start} {last}") fails Misfit {
+    message: "\"{last}\" doesn't come next in \"{word}\"",
+  }
+}
+
 test "a division reads back as it's shown" (letters: List<Letter>) {
   word = letters.map(letter => letter.char)
-  pieces = divide(word, patterns(overlapping))
-  expect parse(word, text(pieces)) == pieces
+  for names in [overlapping, "{overlapping} te he ht"] {
+    pieces = divide(word, patterns(names))
+    expect parse(word, text(pieces)) == pieces
+  }
 }

@@ -50,6 +50,12 @@ test "the split pattern and the group share their e" {
   expect judged("ice") == ("i-e ce", :lesson(32))
 }
 
+test "the lesson file can divide such a word either way" {
+  expect judged("face", "divide: face = f a-e c") == ("f a-e c", :lesson(16))
+  expect judged("race", "divide: face = f a-e c") == ("r a-e ce", :lesson(32))
+  expect judged("face", "divide: face = f a-e ce") == ("f a-e ce", :lesson(32))
+}
+
 test "an ending, or any other overlap, needs only the winner" {
   expect judged("cake") == ("c a-e k", :lesson(16))
   expect judged("whale") == ("wh a-e l", :lesson(16))

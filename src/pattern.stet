@@ -86,10 +86,10 @@ fn may_follow_ending(rest: [Char], ending: [Char]) -> Bool {
   rest is [] | ['\'', ..] or rest is ['s'] and ending.size > 1
 }
 
+fn is_consonant(letter: Char) -> Bool { letter is not 'a' | 'e' | 'i' | 'o' | 'u' | '\'' }
+
 // W and y belong to the vowel before them, as in "rowed", and x is two sounds, as in "boxes".
-fn is_gap_letter(letter: Char) -> Bool {
-  letter is not 'a' | 'e' | 'i' | 'o' | 'u' | 'w' | 'x' | 'y' | '\''
-}
+fn is_gap_letter(letter: Char) -> Bool { is_consonant(letter) and letter is not 'w' | 'x' | 'y' }
 
 // Returns whether all that follows `end` is nothing, or an ending as in "cakes", "baked" or
 // "Jake's".
@@ -112,6 +112,14 @@ pub spec fn Piece.closes_with(self, group: Pattern, word: [Char]) -> Bool {
     and not group.is_ending
     and group.tail.size == 0
     and group.head == [word[gap]] + @pattern.tail
+}
+
+// Returns the one group that may share this piece's letters. If it's a split pattern with one
+// consonant in its gap, that's the consonant and the tail.
+pub fn Piece.gap_group(self, word: [Char]) -> Piece? {
+  gap = @at + @pattern.head.size
+  if not @pattern.is_split() or @tail_at != gap + 1 or not is_consonant(word[gap]) { return none }
+  Piece { pattern: Pattern { head: [word[gap]] + @pattern.tail }, at: gap }
 }
 
 // Returns where in the word the piece's letters are.

@@ -39,3 +39,12 @@ test "the author's division wins over the rule, the course, an exception and a s
   expect need("cat", own) == :untaught
   expect need("ships", own) == :lesson(4)
 }
+
+test "a word like face waits for whichever of its split pattern and its group comes later" {
+  face = "face".char_list()
+  (first, second) = each(("ce", "a-e"), ("a-e", "ce"))
+  start = "lesson:\npatterns: f a c e\nlesson:\npatterns: {first}\n"
+  end = "lesson:\npatterns: {second}\n"
+  expect read(course.parse(start + end), Map(), face).need == :lesson(3)
+  expect read(course.parse(start + "sight: face\n" + end), Map(), face).need == :lesson(2)
+}
