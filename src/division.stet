@@ -128,7 +128,6 @@ fn choose(ranked: [Piece], word_size: Size) -> List<Piece> {
     }
 
     invariant every owner in chosen { ranked[..index].has(owner) }
-    invariant are_apart(chosen)
 
     positions = piece.positions()
     if positions.any(position => taken[position]) { continue }
@@ -157,6 +156,11 @@ fn with_gap_groups(chosen: [Piece], word: [Char], listed: [Pattern]) -> List<Pie
         any piece in result { piece.pattern == group }
       }
     }
+  } by {
+    if must_share(split, group, result, word) {
+      proof only_a_letter_fits_the_gap(chosen, split)
+      prove any piece in chosen { piece.covers(split.tail_at - 1) }
+    }
   }
 
   var groups = Map<Size, Piece>()
@@ -173,46 +177,17 @@ fn with_gap_groups(chosen: [Piece], word: [Char], listed: [Pattern]) -> List<Pie
     if piece.gap_group(word) is some(group) and listed.has(group.pattern) {
       // No other split pattern has this gap, since the two would share the letter after it.
       prove piece.covers(group.at + 1)
-      prove every split in chosen {
-        if split.pattern.tail.size > 0 and split.tail_at == group.at + 1 {
-          split.covers(group.at + 1) and split == piece
-        }
-      }
-
       groups[group.at] = group
     }
   }
 
-  pieces = chosen.map(piece => {
+  chosen.map(piece => {
     if piece.pattern.letter_count() == 1 and groups.get(piece.at) is some(group) {
       group
     } else {
       piece
     }
   })
-
-  prove every split in pieces {
-    every group in listed {
-      if must_share(split, group, pieces, word) {
-        any piece in pieces { piece.pattern == group }
-      }
-    }
-  } by {
-    if must_share(split, group, pieces, word) {
-      prove chosen.has(split)
-      prove every piece in chosen {
-        if piece.pattern.is_split() { pieces.has(piece) }
-      }
-
-      proof only_a_letter_fits_the_gap(chosen, split)
-      prove any piece in chosen { piece.covers(split.tail_at - 1) }
-      prove any piece in chosen {
-        piece.pattern.letter_count() == 1 and piece.at == split.tail_at - 1
-      }
-    }
-  }
-
-  pieces
 }
 
 // A longer group would have one of the letters on either side of the gap.
