@@ -4,7 +4,7 @@ import server/scenarios {
   CommandResult, HostProcess, becomes_true, main_host, read_file, run_command, start_command, wait,
   write_file,
 }
-import ./fixtures { lesson_text }
+import ./fixtures { lesson_text, sample_text }
 
 fn with_story(contents: Str, scene: fn()) {
   scenarios.run(
@@ -169,5 +169,41 @@ test "the lesson and the author's divisions are there the next time" with scenar
     press(second, "", "Lesson 2 of 5")
     press(second, "", "Story level 2  0 words marked")
     quit(second)
+  })
+}
+
+fn with_sample_course(scene: fn()) {
+  scenarios.run(
+    main,
+    autostart: false,
+    files: [("lessons", sample_text()), ("words", "mice mile")],
+    scene,
+  )
+}
+
+test "a division that shares a letter can be kept, reopened and changed" with scenarios {
+  with_sample_course(() => {
+    first = open("lessons story --lesson 17")
+    press(first, "face\x04", `Divide "face"`)
+    press(first, "\r", "Your own division.")
+    press(first, "", "Story level 32  1 word marked")
+    quit(first)
+    expect read_file("story") == "face\n--- soundout ---\nlesson: 17\ndivide: face = f a-e ce\n"
+
+    second = open("lessons story")
+    press(second, "", "Story level 32  1 word marked")
+    press(second, "\x04 e\r", `"e" doesn't come next in "face"`)
+    press(second, "\x15f a-e c\r", "Story level 16  0 words marked")
+    quit(second)
+  })
+}
+
+test "a word like mice is suggested only once its group is taught" with scenarios {
+  with_sample_course(() => {
+    lesson = each(17, 32)
+    editor = open("lessons story --words words --lesson {lesson}")
+    press(editor, "mi", "mile       m i-e l")
+    expect screen(editor).contains("mice") == (lesson == 32)
+    quit(editor)
   })
 }

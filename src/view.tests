@@ -1,7 +1,7 @@
 // A Session runs the view with no terminal.
 import ./course { LessonNumber }
-import ./fixtures { draft_of }
-import ./story
+import ./fixtures { draft_of, sample_text }
+import ./story { Story }
 
 const up = "\x1b[A"
 const down = "\x1b[B"
@@ -204,6 +204,45 @@ test "the report starts with the word that sets the level, and Enter goes to it"
   expect row.words().list().join(" ").contains("5 cake 1 c a-e k Needs a-e from lesson 5.")
   _ = screen.press("\r")
   expect screen.app.cursor() == 10 and screen.app.dialog is none
+}
+
+fn on_sample_course(text: Str, lesson: LessonNumber) -> Screen {
+  draft = Draft.of(course.parse(sample_text()), Story { text, lesson })
+    else panic("there's no lesson {lesson}")
+  Screen { app: App.new(draft), session: ui.Session.new((120, 24), theme) }
+}
+
+const soft_story = "The mice had a race. Nice face, Grace! The cage is on the stage."
+
+test "a word like mice is marked, and isn't practice, until its group is taught" {
+  var screen = on_sample_course(soft_story, 17)
+  frame = screen.press("")
+  expect marked(frame) == ["mice", "race", "Nice", "face", "Grace", "cage", "stage"]
+  for run in first_row_words(frame).filter(word => word.style.reverse) {
+    expect run.style.color == palette.lesson_color(32) and not run.style.underline
+  }
+
+  expect frame.text().contains("Story level 32  7 words marked")
+  expect frame.text().contains("i-e\u{a0}×0") and frame.text().contains("in 0 of 14 words")
+}
+
+test "and then it's practice for the group" {
+  var screen = on_sample_course(soft_story, 32)
+  text = screen.press("").text()
+  expect text.contains("Story level 32  0 words marked")
+  expect ["ce\u{a0}×5", "ci\u{a0}×0", " ge\u{a0}×2", "dge\u{a0}×0"].all(
+    count => text.contains(count)
+  )
+  expect text.contains("in 7 of 14 words (50%)")
+}
+
+test "its explanation and the report show both pieces" {
+  var screen = on_sample_course("ice", 17)
+  text = screen.press("").text()
+  expect text.contains("│ i-e ce ") and text.contains("│ 17  32 ")
+  expect text.contains("Needs ce from lesson 32.")
+  report = screen.press(ctrl_r).text().words().list().join(" ")
+  expect report.contains("32 ice 1 i-e ce Needs ce from lesson 32.")
 }
 
 const any_keys: List<Text> = [
