@@ -1,18 +1,7 @@
 # Notes
 
 ## Open questions about the spec
-- **What is an exception?** Both readings are supported. `exceptions:` lists words that don't sound
-  as they're spelled, such as "was", which only a sight lesson can unlock. `divide:` lists words
-  that the usual rule would divide wrongly, such as "mishap".
-- **Does the author's division also win over a sight lesson?** Yes, since the spec says "always". A
-  word that the author has divided needs just what its pieces need, until the division is removed.
-- **What if two listed groups share a letter,** as `oo` and `or` do in "door"? Only one can have it,
-  and the word doesn't need the other. Needing both would keep "quit" from passing until `ui`.
-- **Where does a split pattern apply?** Spelling can't tell "lately" from "planet". Both are taken
-  to have `a-e`, since a word that's wrongly marked is seen and mended, and one that wrongly passes
-  reaches a child.
-- **What is the newest pattern,** if a lesson teaches several or none? It's each pattern of the last
-  lesson so far that teaches any.
+None.
 
 ## Rules that must always hold
 1. Every word that a child couldn't read yet is marked, and no other word is.
@@ -33,9 +22,14 @@
 - A number is a word, so it's marked unless it's taught.
 - A sight word that can be sounded out before its sight lesson passes from the earlier of the two.
 - A story with a word that no lesson unlocks has no level, and is shown as "Beyond all lessons".
+- "Exception" has two meanings. `exceptions:` lists words that don't sound as they're spelled, such
+  as "was", which only a sight lesson can unlock. `divide:` lists words that the usual rule would
+  divide wrongly, such as "mishap".
 - A sight word, an exception or a division is for that exact word, and not for its plural.
 - The author's division applies to each use of the word in that story, and to no other story. It may
   have pieces that no lesson lists, and then the word is marked. It has to spell the word.
+- The author's division wins over a sight lesson too. The word needs just what its pieces need,
+  until the division is removed.
 
 ### Patterns
 - The gap in a split pattern is one consonant other than w, x or y. It may be "th" if the pattern
@@ -54,6 +48,7 @@
   in two ways. It's read once, at the start.
 
 ### Practice and suggestions
+- The newest patterns are those of the last lesson so far that teaches any.
 - A word is practice only if the child can sound all of it out at the chosen lesson. Each use counts.
 - Suggestions come from the `words:`, `sight:` and `divide:` lines and from `--words`. The best 50
   are shown: those that finish the word at the cursor, and then those that start or end most like

@@ -58,7 +58,16 @@ Lessons are numbered by their order. examples/lessons.txt is a whole course.
     words: hip ship cake      # these may be suggested
 
 A word is divided by the patterns of all the lessons, so "ship" waits for `sh` here. The longest
-pattern wins, and then the leftmost. NOTES.md has the finer rules.
+pattern wins, and then the leftmost. But a split pattern shares its e with a listed group that
+begins in its gap, so "face" is `f a-e ce` and waits for both. You can write a division that way
+too, or as `f a-e c` to need just those pieces. NOTES.md has the finer rules.
+
+Dividing by spelling has two limits:
+- Where patterns overlap in any other way, the word needs only the winner. "Door" is `d oo r`, and
+  passes without `or`.
+- A split pattern is assumed wherever it fits. "Planet" is taken to have `a-e`, as "lately" does.
+
+The remedy for both is to divide the word by hand, with Ctrl-D or a `divide:` line.
 
 ## What's proved
 - If you've divided a word, those pieces and nothing else decide its lesson.
@@ -68,6 +77,9 @@ pattern wins, and then the leftmost. NOTES.md has the finer rules.
   only to a piece at least as long that takes one of its letters. So single letters alone never make
   a word with a group pass. A plain group is found wherever its letters are, and a split pattern
   wherever one consonant parts them.
+- If such a word is divided with a split pattern whose gap is one consonant standing alone, and that
+  consonant and the pattern's closing letters spell a listed group, the word is marked until both
+  are taught, unless it's known by sight. That `a-e` is the winner in "face" is only tested.
 - Each word that's found in the story is judged. None is marked at the story's level or later, and
   at least one is at each lesson before it.
 - Each word in the list that suggestions are picked from passes at the chosen lesson.
@@ -76,7 +88,7 @@ pattern wins, and then the leftmost. NOTES.md has the finer rules.
 ## What's only tested
 Finding the words in a text, reading the lesson file and a typed division, finding endings, which
 letters count as a split pattern's consonant, choosing between overlapping patterns of one length,
-counting practice, that no usable word is left out of the suggestions, the keys and the screen, and
-saving. The tests of saving include kills, power cuts, a full disk and two editors on one file.
-Another checks stories against a plain model on generated courses, and another edits a story of
-100,000 words, where a key takes about 50 ms.
+that no other pieces share a letter, counting practice, that no usable word is left out of the
+suggestions, the keys and the screen, and saving. The tests of saving include kills, power cuts, a
+full disk and two editors on one file. Two others check stories and words against plain models on
+generated courses, and another edits a story of 100,000 words, where a key takes about 50 ms.

@@ -1,5 +1,5 @@
 // Checks whole stories against a plain model, which calls nothing of the program's to judge a
-// word. The courses are generated, and have no split patterns.
+// word. The courses are generated, and have no split patterns, which split_model.tests covers.
 import ./course
 import ./survey { Survey }
 
