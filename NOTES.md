@@ -53,6 +53,8 @@ None.
 - Suggestions come from the `words:`, `sight:` and `divide:` lines and from `--words`. The best 50
   are shown: those that finish the word at the cursor, and then those that start or end most like
   it. Among equals, practice comes first.
+- A suggestion keeps the capital of the word that it replaces, unless that would make it another
+  word, as I would for ı.
 
 ### Saving
 - A new story, or a plain text file, starts at lesson 1. The file isn't written until the text, the

@@ -114,9 +114,13 @@ pub fn App.use_suggestion(edit self, word: Str) {
   @draft.set_text(@editor.text())
 }
 
+// Leaves the word as it is if its capital is another letter's, as I is for ı.
 fn capitalized(word: Str) -> Text {
-  first = word.chars.first() else return ""
-  "{unicode.title_char(first)}{word[first.utf8_size()..]}"
+  claim words.spell(result) == words.spell(word)
+
+  first = word.chars.first() else return word
+  with_capital = "{unicode.title_char(first)}{word[first.utf8_size()..]}"
+  if words.spell(with_capital) == words.spell(word) { with_capital } else { word }
 }
 
 // Adds a space wherever an apostrophe would join the word to its neighbor, making another word.
