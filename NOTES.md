@@ -34,6 +34,7 @@ None.
 ### Patterns
 - The gap in a split pattern is one consonant other than w, x or y. It may be "th" if the pattern
   closes the word, which means that nothing follows but s, d or 's. `a_e` is the same as `a-e`.
+- A consonant is any letter but a, e, i, o, u, æ, ø, œ and ı, with or without an accent.
 - Between overlapping patterns of one length, a split pattern that doesn't close the word loses
   ("never" has `er`). Otherwise the leftmost wins, then a split pattern ("care" has `a-e`, and not
   `ar`), and then an ending.

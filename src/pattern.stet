@@ -1,4 +1,5 @@
 // Letter patterns, and where a word contains one.
+import unicode
 import ./words { Spelling }
 
 // A split pattern such as a-e has a `tail`, which comes after a gap. An ending such as -le counts
@@ -86,7 +87,16 @@ fn may_follow_ending(rest: [Char], ending: [Char]) -> Bool {
   rest is [] | ['\'', ..] or rest is ['s'] and ending.size > 1
 }
 
-fn is_consonant(letter: Char) -> Bool { letter is not 'a' | 'e' | 'i' | 'o' | 'u' | '\'' }
+fn is_consonant(letter: Char) -> Bool {
+  if Int(letter) < 128 { return letter is 'a'..='z' and not is_vowel(letter) }
+  unicode.is_letter(letter) and not is_vowel(without_accent(letter))
+}
+
+fn is_vowel(letter: Char) -> Bool {
+  letter is 'a' | 'e' | 'i' | 'o' | 'u' | 'æ' | 'ø' | 'œ' | 'ı'
+}
+
+fn without_accent(letter: Char) -> Char { unicode.nfd("{letter}").chars.first() else letter }
 
 // W and y belong to the vowel before them, as in "rowed", and x is two sounds, as in "boxes".
 fn is_gap_letter(letter: Char) -> Bool { is_consonant(letter) and letter is not 'w' | 'x' | 'y' }

@@ -46,7 +46,13 @@ test "a split pattern has one consonant in its gap" {
   expect shown("a-e", word) == word
 }
 
-test "or th, if the pattern closes the word" {
+test "a vowel with an accent isn't a consonant, and nor is a digit or an apostrophe" {
+  (name, word) = each(("i-e", "liée"), ("a-e", "aøe"), ("a-e", "a4e"), ("a-e", "a'e"))
+  expect shown(name, word) == word
+  expect shown("i-e", "niñe") == "nIñE"
+}
+
+test "the gap may be th, if the pattern closes the word" {
   expect shown("a-e", "bathe") == "bAthE" and shown("o-e", "clothes") == "clOthEs"
   expect shown("o-e", "mother") == "mother"
 }
