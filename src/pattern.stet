@@ -42,9 +42,47 @@ spec fn spells_at(word: [Char], letters: [Char], at: Int) -> Bool {
     and every offset in 0..letters.size { word[at + offset] == letters[offset] }
 }
 
+// Says that the piece's letters are in the word, where it has them, with a gap before any tail.
+pub spec fn Piece.is_in(self, word: [Char]) -> Bool {
+  if not spells_at(word, @pattern.head, @at) { return false }
+  @pattern.tail.size == 0
+    or @tail_at > @at + @pattern.head.size and spells_at(word, @pattern.tail, @tail_at)
+}
+
+// Says that it also has a place there by the rules for endings and gaps, in NOTES.md.
+pub spec fn Piece.is_found_in(self, word: [Char]) -> Bool {
+  if not @is_in(word) { return false }
+  head_end = @at + @pattern.head.size
+  if @pattern.is_ending and not may_end_at(word, head_end, @pattern.head.size) { return false }
+  @pattern.tail.size == 0
+    or @tail_at == head_end + 1 and is_gap_letter(word[head_end])
+    or @tail_at == head_end + 2
+      and word[head_end] == 't'
+      and word[head_end + 1] == 'h'
+      and is_closed_at(word, @tail_at + @pattern.tail.size)
+}
+
+spec fn may_end_at(word: [Char], end: Int, ending_size: Int) -> Bool {
+  end == word.size
+    or word.get(end) == '\''
+    or end + 1 == word.size and word.get(end) == 's' and ending_size > 1
+}
+
+pub spec fn is_closed_at(word: [Char], end: Int) -> Bool {
+  end == word.size
+    or end + 1 == word.size and (word.get(end) == 's' or word.get(end) == 'd')
+    or end + 2 == word.size and word.get(end) == '\'' and word.get(end + 1) == 's'
+}
+
 // Returns the piece whose head starts at `at`, if the word has this pattern there.
 pub fn Pattern.place(self, word: [Char], at: Size) -> Piece? {
   claim if result is some(piece) { piece.pattern == self and piece.at == at }
+
+  // A pattern is found wherever the rules give it a place, and nowhere else.
+  claim if result is some(piece) { piece.is_found_in(word) }
+  claim every piece: Piece {
+    if piece.pattern == self and piece.at == at and piece.is_found_in(word) { result is not none }
+  }
 
   // A group is found wherever its letters are, and a split pattern wherever one consonant parts
   // them.
@@ -99,11 +137,19 @@ fn is_vowel(letter: Char) -> Bool {
 fn without_accent(letter: Char) -> Char { unicode.nfd("{letter}").chars.first() else letter }
 
 // W and y belong to the vowel before them, as in "rowed", and x is two sounds, as in "boxes".
-fn is_gap_letter(letter: Char) -> Bool { is_consonant(letter) and letter is not 'w' | 'x' | 'y' }
+fn is_gap_letter(letter: Char) -> Bool {
+  claim if Int(letter) < 128 {
+    result == (letter is 'b'..='d' | 'f'..='h' | 'j'..='n' | 'p'..='t' | 'v' | 'z')
+  }
+
+  is_consonant(letter) and letter is not 'w' | 'x' | 'y'
+}
 
 // Returns whether all that follows `end` is nothing, or an ending as in "cakes", "baked" or
 // "Jake's".
 pub fn closes_word(word: [Char], end: Size) -> Bool {
+  claim result == is_closed_at(word, end)
+
   word[end..] is [] | ['s'] | ['d'] | ['\'', 's']
 }
 
