@@ -25,6 +25,7 @@ pub type Course {
   pub readonly vocabulary: Map<Spelling, Text> = Map(),
 }
   claim every form, _ in @pattern_lessons { @patterns.has(form) }
+  claim every form in @patterns { @pattern_lessons.has(form) }
 
 // Fails with a BadLine. A course that's returned has at least one lesson.
 pub fn parse(text: Str) -> Course {

@@ -6,6 +6,27 @@ import ./words
 // ce do in "face", which is "f a-e ce".
 pub type Division = List<Piece>
 
+// Says that a division is of this word, as the comment above has it: no piece is made up, and no
+// letter is left out or counted twice.
+pub spec fn spells(pieces: [Piece], word: [Char]) -> Bool {
+  pieces.all(piece => piece.is_in(word))
+    and (every position in 0..word.size {
+      any piece in pieces { piece.covers(position) }
+    })
+    and every later in 0..pieces.size {
+      every earlier in 0..later { may_follow(pieces[earlier], pieces[later]) }
+    }
+}
+
+spec fn may_follow(earlier: Piece, later: Piece) -> Bool {
+  earlier.at < later.at and (earlier.is_apart_from(later) or earlier.shares_tail_with(later))
+}
+
+// Says that the word has the piece, and that it's a listed pattern or a single letter.
+pub spec fn is_candidate(piece: Piece, word: [Char], listed: [Pattern]) -> Bool {
+  piece.is_found_in(word) and (listed.has(piece.pattern) or piece.pattern.is_single_letter())
+}
+
 // Says that `rival` is in the division, or lost a letter to a piece that's at least as long.
 pub spec fn is_accounted_for(rival: Piece, pieces: [Piece], word_size: Int) -> Bool {
   any piece in pieces {
@@ -29,6 +50,10 @@ pub fn divide(word: [Char], listed: [Pattern]) -> Division {
   claim every position in 0..word.size {
     any piece in result { piece.covers(position) }
   }
+
+  // There's no extra piece, which would make the word wait for a lesson that it doesn't need.
+  claim spells(result, word)
+  claim every piece in result { is_candidate(piece, word, listed) }
 
   // A listed pattern gives way only to a piece at least as long that takes one of its letters. So a
   // group is never read as single letters.
@@ -69,6 +94,8 @@ fn candidates(word: [Char], listed: [Pattern]) -> List<Piece> {
       if pattern.place(word, at) is some(piece) { result.has(piece) }
     }
   }
+
+  claim every piece in result { is_candidate(piece, word, listed) }
 
   var found = List<Piece>()
   for at, letter in word {
@@ -112,6 +139,10 @@ fn choose(ranked: [Piece], word_size: Size) -> List<Piece> {
 
   claim every piece in ranked { is_accounted_for(piece, result, word_size) }
   claim are_apart(result)
+  claim every piece in result { ranked.has(piece) }
+  claim every later in 0..result.size {
+    every earlier in 0..later { result[earlier].at != result[later].at }
+  }
 
   var chosen = List<Piece>(), taken = List.filled(word_size, false)
   for index, piece in ranked {
@@ -131,7 +162,18 @@ fn choose(ranked: [Piece], word_size: Size) -> List<Piece> {
 
     positions = piece.positions()
     if positions.any(position => taken[position]) { continue }
+    prove positions.has(piece.at)
+    prove every owner in chosen { owner.covers(owner.at) and owner.at != piece.at }
+    spec taken_before = taken
     for position in positions { taken[position] = true }
+    prove every position in 0..word_size {
+      taken[position] == (taken_before[position] or piece.covers(position))
+    }
+
+    prove every position: Int {
+      if piece.covers(position) { 0 <= position < word_size }
+    }
+
     chosen.push(piece)
   }
 
@@ -144,6 +186,20 @@ fn with_gap_groups(chosen: [Piece], word: [Char], listed: [Pattern]) -> List<Pie
   proved require are_apart(chosen)
   proved require every position in 0..word.size {
     any piece in chosen { piece.covers(position) }
+  }
+
+  proved require every piece in chosen { is_candidate(piece, word, listed) }
+  proved require every later in 0..chosen.size {
+    every earlier in 0..later { chosen[earlier].at != chosen[later].at }
+  }
+
+  claim every piece in result { is_candidate(piece, word, listed) }
+  claim every one in 0..result.size {
+    every other in 0..result.size {
+      one == other
+        or may_follow(result[one], result[other])
+        or may_follow(result[other], result[one])
+    }
   }
 
   claim every rival: Piece {
@@ -166,6 +222,11 @@ fn with_gap_groups(chosen: [Piece], word: [Char], listed: [Pattern]) -> List<Pie
   var groups = Map<Size, Piece>()
   for index, piece in chosen {
     invariant every at, group in groups { group.at == at and group.pattern.tail.size == 0 }
+    invariant every _, group in groups { is_candidate(group, word, listed) }
+    invariant every _, group in groups {
+      any split in chosen { split.shares_tail_with(group) }
+    }
+
     invariant every split in chosen[..index] {
       every group in listed {
         if split.closes_with(group, word) {

@@ -37,6 +37,10 @@ pub fn Pattern.is_split(self) -> Bool { @tail.size > 0 }
 
 pub fn Pattern.letter_count(self) -> Int { @head.size + @tail.size }
 
+pub spec fn Pattern.is_single_letter(self) -> Bool {
+  @head.size == 1 and @tail.size == 0 and not @is_ending
+}
+
 spec fn spells_at(word: [Char], letters: [Char], at: Int) -> Bool {
   0 <= at <= word.size - letters.size
     and every offset in 0..letters.size { word[at + offset] == letters[offset] }
@@ -157,6 +161,21 @@ pub spec fn Piece.covers(self, position: Int) -> Bool {
   @at <= position < @at + @pattern.head.size or @tail_at <= position < @tail_at + @pattern.tail.size
 }
 
+pub spec fn Piece.is_apart_from(self, other: Piece) -> Bool {
+  every position: Int { not (@covers(position) and other.covers(position)) }
+}
+
+// Says that this is a split pattern, and that `group` is just the one letter in its gap and its
+// tail.
+pub spec fn Piece.shares_tail_with(self, group: Piece) -> Bool {
+  @pattern.tail.size > 0
+    and @tail_at == @at + @pattern.head.size + 1
+    and group.at == @tail_at - 1
+    and group.pattern.head.size == 1 + @pattern.tail.size
+    and group.pattern.tail.size == 0
+    and not group.pattern.is_ending
+}
+
 // Says that this is a split pattern with one consonant in its gap, and that `group` is that
 // consonant and the pattern's closing letters, as ce is for the a-e of "face".
 pub spec fn Piece.closes_with(self, group: Pattern, word: [Char]) -> Bool {
@@ -173,6 +192,9 @@ pub spec fn Piece.closes_with(self, group: Pattern, word: [Char]) -> Bool {
 // Returns the one group that may share this piece's letters. If it's a split pattern with one
 // consonant in its gap, that's the consonant and the tail.
 pub fn Piece.gap_group(self, word: [Char]) -> Piece? {
+  claim if result is some(group) { @shares_tail_with(group) }
+  claim if result is some(group) and @is_in(word) { group.is_in(word) }
+
   gap = @at + @pattern.head.size
   if not @pattern.is_split() or @tail_at != gap + 1 or not is_consonant(word[gap]) { return none }
   Piece { pattern: Pattern { head: [word[gap]] + @pattern.tail }, at: gap }

@@ -105,6 +105,14 @@ pub fn read(course: Course, own: OwnDivisions, word: Spelling) -> Reading {
     }
   }
 
+  // Nor is anything added: each piece is in the word, and is a lesson's pattern or a single letter.
+  claim if not own.has(word) and not course.divisions.has(word) {
+    division.spells(result.pieces, word) and every piece in result.pieces {
+      piece.is_found_in(word)
+        and (course.pattern_lessons.has(piece.pattern) or piece.pattern.is_single_letter())
+    }
+  }
+
   if own.get(word) is some(pieces) {
     need = pieces_need(course, pieces)
     return Reading { word, pieces, source: :author, sounding_out: need, need }
@@ -178,5 +186,33 @@ pub proof fn split_and_group_are_both_needed(
       and division.must_share(split, group, reading.pieces, word)
       and reading.need.is_met_by(lesson) {
     is_taught(course, split.pattern, lesson) and is_taught(course, group, lesson)
+  }
+}
+
+// The harm: an author is kept from a regular word, though the child has been taught each of its
+// letters and every listed pattern that it has.
+pub proof fn a_word_of_taught_patterns_passes(
+  course: Course,
+  own: OwnDivisions,
+  word: Spelling,
+  lesson: Size,
+) {
+  require not own.has(word) and not course.divisions.has(word) and not course.exceptions.has(word)
+  require every letter in word { is_taught(course, Pattern { head: [letter] }, lesson) }
+  require every piece: Piece {
+    if piece.is_found_in(word) and course.pattern_lessons.has(piece.pattern) {
+      is_taught(course, piece.pattern, lesson)
+    }
+  }
+
+  claim if read(course, own, word) returns reading { reading.need.is_met_by(lesson) }
+
+  if read(course, own, word) returns reading {
+    prove every piece in reading.pieces { is_taught(course, piece.pattern, lesson) } by {
+      if piece.pattern.is_single_letter() {
+        prove piece.at < word.size and piece.pattern.head[0] == word[piece.at]
+        prove piece.pattern == Pattern { head: [word[piece.at]] }
+      }
+    }
   }
 }
