@@ -13,9 +13,13 @@ pub spec fn spells(pieces: [Piece], word: [Char]) -> Bool {
     and (every position in 0..word.size {
       any piece in pieces { piece.covers(position) }
     })
-    and every later in 0..pieces.size {
-      every earlier in 0..later { may_follow(pieces[earlier], pieces[later]) }
-    }
+    and are_in_order(pieces)
+}
+
+spec fn are_in_order(pieces: [Piece]) -> Bool {
+  every later in 0..pieces.size {
+    every earlier in 0..later { may_follow(pieces[earlier], pieces[later]) }
+  }
 }
 
 spec fn may_follow(earlier: Piece, later: Piece) -> Bool {
@@ -180,6 +184,15 @@ fn choose(ranked: [Piece], word_size: Size) -> List<Piece> {
   chosen
 }
 
+fn mark_taken(edit taken: [Bool], positions: [Int]) {
+  claim every position in positions { 0 <= position < taken.size }
+  claim every position in 0..taken.size {
+    taken[position] == ((old taken)[position] or positions.has(position))
+  }
+
+  for position in positions { taken[position] = true }
+}
+
 // Where a consonant stands alone in a split pattern's gap, puts the listed group that it begins in
 // its place.
 fn with_gap_groups(chosen: [Piece], word: [Char], listed: [Pattern]) -> List<Piece> {
@@ -274,15 +287,49 @@ pub data Misfit { message: Text }
 // not a lesson lists them, a split pattern can have any gap, and an ending can be anywhere. So a
 // story opens whatever becomes of its course.
 pub fn parse(word: [Char], written: Str) -> Division {
+  claim if succeeds { spells(result, word) }
+
+  // The pieces are the ones that were written, in that order.
+  claim if succeeds {
+    result.size == written.words().list().size and every index, name in written.words().list() {
+      Pattern.parse(name) == result[index].pattern
+    }
+  }
+
   var pieces = List<Piece>(), taken = List.filled(word.size, false), next = 0
-  for name in written.words() {
+  names = written.words().list()
+  for index, name in names {
+    invariant pieces.size == index
+    invariant every done in 0..index { Pattern.parse(names[done]) == pieces[done].pattern }
+    invariant taken.size == word.size and 0 <= next <= word.size
+    invariant next == word.size or not taken[next]
+    invariant every position in 0..next { taken[position] }
+    invariant every piece in pieces { piece.is_in(word) and piece.at < next }
+    invariant every position in 0..word.size {
+      if taken[position] {
+        any piece in pieces { piece.covers(position) }
+      }
+    }
+
+    invariant every piece in pieces {
+      every position in 0..word.size {
+        if piece.covers(position) { taken[position] }
+      }
+    }
+
+    invariant are_in_order(pieces)
+
     form = Pattern.parse(name) else fail Misfit { message: "\"{name}\" isn't a pattern" }
     piece = fit(form, word, taken, next)
       else fit_in_gap(form, word, pieces, next)
       else fail Misfit { message: "\"{name}\" doesn't come next in \"{words.text(word)}\"" }
 
-    for position in piece.positions() { taken[position] = true }
+    prove piece.at == next and piece.is_in(word)
+    prove every earlier in pieces { may_follow(earlier, piece) }
+    mark_taken(edit taken, piece.positions())
+    prove piece.covers(next) and taken[next]
     while next < word.size and taken[next] { next += 1 }
+    prove piece.at < next
     pieces.push(piece)
   }
 
@@ -292,6 +339,14 @@ pub fn parse(word: [Char], written: Str) -> Division {
 
 // Puts the pattern's head at `at`, and any tail at the first place after a gap where it fits.
 fn fit(form: Pattern, word: [Char], taken: [Bool], at: Size) -> Piece? {
+  claim if result is some(piece) {
+    piece.pattern == form and piece.at == at and piece.is_in(word)
+  }
+
+  claim if result is some(piece) {
+    every position in 0..taken.size { not (piece.covers(position) and taken[position]) }
+  }
+
   if not is_free(word, taken, form.head, at) { return none }
   head_end = at + form.head.size
   if not form.is_split() { return Piece { pattern: form, at } }

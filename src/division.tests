@@ -120,3 +120,28 @@ test "a division reads back as it's shown" (letters: List<Letter>) {
     expect parse(word, text(pieces)) == pieces
   }
 }
+
+// Each has some letters, and a way to write them.
+const stretches: List<(Text, Text)> = [
+  ("e", "e"),
+  ("c", "c"),
+  ("ce", "ce"),
+  ("le", "-le"),
+  ("'s", "'s"),
+  ("ace", "a-e c"),
+  ("ace", "a-e ce"),
+  ("awe", "a-e we"),
+  ("ague", "a-ue gue"),
+  ("aste", "a-e s t"),
+  ("eathe", "ea-e th"),
+  ("eee", "e-e e"),
+  ("tate", "t-t a-e"),
+]
+
+// The claims on `parse` would all hold if it refused everything.
+test "a division is accepted however its pieces are strung together" (choices: List<u8>) {
+  chosen = choices.map(choice => stretches[choice % stretches.size])
+  word = chosen.map(((letters, _)) => letters).join("")
+  written = chosen.map(((_, names)) => names).join(" ")
+  expect text(parse(word.char_list(), written)) == written
+}
