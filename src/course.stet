@@ -26,6 +26,7 @@ pub type Course {
 }
   claim every form, _ in @pattern_lessons { @patterns.has(form) }
   claim every form in @patterns { @pattern_lessons.has(form) }
+  claim division.each_spells_its_word(@divisions)
 
 // Fails with a BadLine. A course that's returned has at least one lesson.
 pub fn parse(text: Str) -> Course {

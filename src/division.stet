@@ -1,6 +1,6 @@
 // Divides a word into the patterns that a child would sound out.
 import ./pattern { Pattern, Piece }
-import ./words
+import ./words { Spelling }
 
 // A word's pieces, in the order of their first letters. Two of them share letters only as a-e and
 // ce do in "face", which is "f a-e ce".
@@ -14,6 +14,10 @@ pub spec fn spells(pieces: [Piece], word: [Char]) -> Bool {
       any piece in pieces { piece.covers(position) }
     })
     and are_in_order(pieces)
+}
+
+pub spec fn each_spells_its_word(divisions: Map<Spelling, Division>) -> Bool {
+  every word, pieces in divisions { spells(pieces, word) }
 }
 
 spec fn are_in_order(pieces: [Piece]) -> Bool {

@@ -14,6 +14,7 @@ pub type Draft {
   pub readonly usable: Frozen<List<Suggestion>>,
 }
   claim @story.lesson <= @course.lessons.size
+  claim division.each_spells_its_word(@story.own)
 
   // The marks, the level and the usable words are never out of date.
   claim @survey.value == Survey.new(@course.value, @story.own, @story.text)
@@ -21,6 +22,7 @@ pub type Draft {
 
 // Returns none if the course doesn't have the story's lesson.
 pub fn Draft.of(take course: Course, take story: Story) -> Draft? {
+  proved require division.each_spells_its_word(story.own)
   claim (result is none) == (story.lesson > course.lessons.size)
 
   if story.lesson > course.lessons.size { return none }
@@ -29,6 +31,7 @@ pub fn Draft.of(take course: Course, take story: Story) -> Draft? {
 
 fn Draft.judged(take course: Frozen<Course>, take story: Story) -> Draft {
   proved require story.lesson <= course.lessons.size
+  proved require division.each_spells_its_word(story.own)
 
   Draft {
     survey: Frozen.of(Survey.new(course.value, story.own, story.text)),
@@ -53,6 +56,7 @@ pub fn Draft.set_lesson(edit self, lesson: LessonNumber) {
 
 // With none, the word goes back to being divided as the course has it.
 pub fn Draft.set_division(edit self, word: Spelling, pieces: Division?) {
+  proved require if pieces is some(own) { division.spells(own, word) }
   claim @story.own.get(word) == pieces and @story.text == old @story.text
 
   var story = @story

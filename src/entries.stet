@@ -42,6 +42,9 @@ pub fn Entry.spellings(self) -> List<Spelling> {
 
 // Reads a value such as "mishap = m i s h a p" into `divisions`, and returns its word.
 pub fn Entry.add_division(self, edit divisions: Map<Spelling, Division>) -> Spelling {
+  proved require division.each_spells_its_word(divisions)
+  claim division.each_spells_its_word(divisions)
+
   (written, after) = @value.cut('=')
   word = words.spell(written.trim())
   if word.is_empty() { fail @problem(division_hint) }

@@ -64,6 +64,9 @@ pub spec fn is_known_by_sight(course: Course, word: Spelling, lesson: Int) -> Bo
 pub fn read(course: Course, own: OwnDivisions, word: Spelling) -> Reading {
   claim result.word == word
 
+  // Whoever divided it, the pieces that the word is judged by are its own.
+  claim if division.each_spells_its_word(own) { division.spells(result.pieces, word) }
+
   // The author's division wins over everything that the course says about the word.
   claim if own.get(word) is some(pieces) {
     result.pieces == pieces and every lesson: Size {

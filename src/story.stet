@@ -12,6 +12,8 @@ const settings_marker = "--- soundout ---"
 
 // Any text is a story, even with no settings. A mistake in them fails with a BadLine.
 pub fn parse(contents: Str) -> Story {
+  claim if succeeds { division.each_spells_its_word(result.own) }
+
   text = contents.trim_prefix("\u{feff}").replace("\r\n", "\n").replace("\r", "\n")
   lines = text.split('\n').list()
   marker_at = lines.find_last_where(line => line == settings_marker) else return Story { text }
