@@ -28,6 +28,27 @@ pub type Course {
   claim every form in @patterns { @pattern_lessons.has(form) }
   claim division.each_spells_its_word(@divisions)
 
+  // A pattern or a sight word counts from the first lesson that lists it.
+  claim every form, number in @pattern_lessons {
+    number <= @lessons.size and @lessons[number - 1].patterns.has(form)
+  }
+
+  claim every index, lesson in @lessons {
+    every form in lesson.patterns {
+      @pattern_lessons.get(form) is some(first) and first <= index + 1
+    }
+  }
+
+  claim every word, number in @sight_lessons {
+    number <= @lessons.size and @lessons[number - 1].sight_words.has(word)
+  }
+
+  claim every index, lesson in @lessons {
+    every word in lesson.sight_words {
+      @sight_lessons.get(word) is some(first) and first <= index + 1
+    }
+  }
+
 // Fails with a BadLine. A course that's returned has at least one lesson.
 pub fn parse(text: Str) -> Course {
   var course = Course {}
@@ -108,6 +129,15 @@ pub fn Course.add_vocabulary(edit self, text: Str) {
 
 // Returns the patterns of the last lesson up to `lesson` that teaches any.
 pub fn Course.newest_patterns(self, lesson: LessonNumber) -> List<Pattern> {
+  spec so_far = @lessons.first_items(lesson)
+  claim if so_far.all(taught => taught.patterns.is_empty()) { result.is_empty() }
+  claim every index, taught in so_far {
+    if not taught.patterns.is_empty()
+        and so_far[index + 1..].all(later => later.patterns.is_empty()) {
+      result == taught.patterns
+    }
+  }
+
   newest = @lessons.first_items(lesson).last_where(taught => not taught.patterns.is_empty())
   if newest is some(taught) { taught.patterns } else { [] }
 }

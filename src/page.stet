@@ -43,6 +43,12 @@ fn word_style(draft: Draft, use: Use) -> Style {
   // The words that are drawn as marked are the ones that the survey counts as marked.
   claim result.reverse == use.is_marked(draft.story.lesson)
 
+  // Those that are underlined are the ones that it counts as practice.
+  claim result.underline == use.reading.sounds_out_any(
+    draft.course.newest_patterns(draft.story.lesson),
+    draft.story.lesson,
+  )
+
   lesson = draft.story.lesson
   is_practice = use.reading.practices_any(draft.course.newest_patterns(lesson), lesson)
   Style { ..palette.need_style(use.reading.need, lesson), underline: is_practice }

@@ -44,12 +44,25 @@ pub data Reading {
   need: Need,
 }
 
+// Says how many of the pieces that a child sounds out are this pattern.
+pub spec fn Reading.times_sounded_out(self, form: Pattern, lesson: Int) -> Int {
+  @pieces.count(piece => piece.pattern == form and @sounding_out.is_met_by(lesson))
+}
+
+pub spec fn Reading.sounds_out_any(self, patterns: [Pattern], lesson: Int) -> Bool {
+  @sounding_out.is_met_by(lesson) and any piece in @pieces { patterns.has(piece.pattern) }
+}
+
 // A word that's read by sight, or can't be read yet, gives no practice.
 pub fn Reading.times_practicing(self, form: Pattern, lesson: Int) -> Size {
+  claim result == @times_sounded_out(form, lesson)
+
   if @sounding_out.is_met_by(lesson) { @pieces.count(piece => piece.pattern == form) } else { 0 }
 }
 
 pub fn Reading.practices_any(self, patterns: [Pattern], lesson: Int) -> Bool {
+  claim result == @sounds_out_any(patterns, lesson)
+
   patterns.any(form => @times_practicing(form, lesson) > 0)
 }
 
@@ -82,6 +95,14 @@ pub fn read(course: Course, own: OwnDivisions, word: Spelling) -> Reading {
           or not course.exceptions.has(word)
             and result.pieces.all(piece => is_taught(course, piece.pattern, lesson)))
     }
+  }
+
+  // Knowing a word by sight doesn't sound it out. An exception is never sounded out, unless the
+  // author divides it.
+  claim every lesson: Size {
+    result.sounding_out.is_met_by(lesson)
+      == ((own.has(word) or not course.exceptions.has(word))
+        and result.pieces.all(piece => is_taught(course, piece.pattern, lesson)))
   }
 
   // Next comes a division in the lesson file.
@@ -217,5 +238,22 @@ pub proof fn a_word_of_taught_patterns_passes(
         prove piece.pattern == Pattern { head: [word[piece.at]] }
       }
     }
+  }
+}
+
+// The harm: a word is counted as practice though it's marked, or for a pattern that the child
+// hasn't been taught, or that isn't in it.
+pub proof fn practice_is_readable(
+  course: Course,
+  own: OwnDivisions,
+  word: Spelling,
+  form: Pattern,
+  lesson: Size,
+) {
+  require division.each_spells_its_word(own)
+  claim if read(course, own, word) returns reading and reading.times_practicing(form, lesson) > 0 {
+    reading.need.is_met_by(lesson)
+      and is_taught(course, form, lesson)
+      and any piece in reading.pieces { piece.pattern == form and piece.is_in(word) }
   }
 }

@@ -64,11 +64,15 @@ pub fn Survey.next_marked(self, offset: Size, lesson: Int) -> Span? {
 
 // Returns how often the story has the child sound out a pattern. "Shush" is two times for sh.
 pub fn Survey.times_practiced(self, form: Pattern, lesson: Int) -> Int {
+  claim result == @uses.sum(use => use.reading.times_sounded_out(form, lesson))
+
   @uses.sum(use => use.reading.times_practicing(form, lesson))
 }
 
 // Returns how many of the story's words practice any of the patterns.
 pub fn Survey.practicing_count(self, patterns: [Pattern], lesson: Int) -> Size {
+  claim result == @uses.count(use => use.reading.sounds_out_any(patterns, lesson))
+
   @uses.count(use => use.reading.practices_any(patterns, lesson))
 }
 
