@@ -5,6 +5,7 @@ import ./course { LessonNumber }
 import ./division
 import ./draft { Draft }
 import ./layout
+import ./reading
 import ./suggest { Suggestion }
 import ./survey { Use }
 import ./words { Spelling }
@@ -97,6 +98,11 @@ pub fn App.divide(edit self, word: Spelling, typed: Str) {
 }
 
 pub fn App.suggestions(self) -> List<Suggestion> {
+  claim every suggestion in result {
+    reading.read_written(@draft.course.value, @draft.story.own, suggestion.written).need
+      .is_met_by(@draft.story.lesson)
+  }
+
   typed: Spelling = if @word_at_cursor() is some(use) { use.reading.word } else { [] }
   suggest.best(@draft.usable.value, typed, max_suggestions)
 }

@@ -12,6 +12,20 @@ pub fn usable_words(course: Course, own: OwnDivisions, lesson: LessonNumber) -> 
     reading.read_written(course, own, suggestion.written).need.is_met_by(lesson)
   }
 
+  // None is left out.
+  claim every _, written in course.vocabulary {
+    if reading.read_written(course, own, written).need.is_met_by(lesson) {
+      any suggestion in result { suggestion.written == written }
+    }
+  }
+
+  // Each is shown and ranked as it would be judged in the story.
+  claim every suggestion in result {
+    suggestion.reading.value == reading.read_written(course, own, suggestion.written)
+      and suggestion.is_practice
+        == suggestion.reading.sounds_out_any(course.newest_patterns(lesson), lesson)
+  }
+
   newest = course.newest_patterns(lesson)
   var usable = List<Suggestion>()
   for _, written in course.vocabulary {
@@ -26,14 +40,28 @@ pub fn usable_words(course: Course, own: OwnDivisions, lesson: LessonNumber) -> 
 
 // Returns at most `count` words to write in place of `typed`, which may be empty.
 pub fn best(usable: [Suggestion], typed: Spelling, count: Size) -> List<Suggestion> {
-  claim every suggestion in result { usable.has(suggestion) }
+  claim every suggestion in result { usable.has(suggestion) and suggestion.reading.word != typed }
+
+  // Any other word is left out only for lack of room.
+  claim result.size == min(count, usable.count(suggestion => suggestion.reading.word != typed))
+  claim every suggestion in usable {
+    suggestion.reading.word == typed or result.has(suggestion) or result.size == count
+  }
 
   var order = List<(Rank, Size)>()
   for index, suggestion in usable {
+    invariant every done in 0..index {
+      usable[done].reading.word == typed or any entry in order { entry.1 == done }
+    }
+
     if suggestion.reading.word != typed { order.push((rank(suggestion, typed), index)) }
   }
 
   order.sort()
+  prove every index in 0..usable.size {
+    usable[index].reading.word == typed or any entry in order { entry.1 == index }
+  }
+
   order.first_items(count).map(((_, index)) => usable[index])
 }
 
