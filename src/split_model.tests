@@ -4,37 +4,39 @@ import ./course
 import ./division
 import ./reading
 
-const letters = "aecd"
-
-// The groups, endings and split patterns that a course is drawn from. The gap in c-c and e-c can
-// hold what another split pattern wants.
-const names: List<Text> = [
-  "a", "e", "c", "d", "ce", "de", "ac", "ed", "ec", "cea", "ced", "-ce", "-de", "-e", "a-e", "e-e",
-  "ea-e", "a-ea", "c-c", "e-c",
-]
-
 // `positions` are those of the pattern's letters in the word.
 data Found { name: Text, positions: List<Int> }
 
 fn is_split(name: Str) -> Bool { name[1..].contains("-") }
 
-fn model_place(name: Str, word: Str, at: Size) -> Found? {
-  is_ending = name.starts_with("-")
-  shape = name.trim_prefix("-")
-  end = at + shape.size
-  if end > word.size or is_ending and end < word.size { return none }
+// What may follow a split pattern that closes its word.
+const closings: List<Text> = ["", "s", "d", "'s"]
 
-  var positions = List<Int>()
-  for offset, wanted in shape.bytes {
-    if wanted == '-' {
-      if word[at + offset] is 'a' | 'e' { return none }
-    } else {
-      if word[at + offset] != wanted { return none }
-      positions.push(at + offset)
-    }
+// These are the gaps that the words below can have. They have w, x and y too, which aren't gaps.
+const gaps: List<Text> = ["c", "d", "h", "s", "t", "th"]
+
+fn model_place(name: Str, word: Str, at: Size) -> Found? {
+  if is_split(name) { return model_place_split(name, word, at) }
+  shape = name.trim_prefix("-")
+  rest = try word[at..].strip_prefix(shape)
+  is_at_end = rest == "" or rest.starts_with("'") or rest == "s" and shape.size > 1
+  if name.starts_with("-") and not is_at_end { return none }
+  Found { name, positions: List.filled_by(shape.size, offset => at + offset) }
+}
+
+// Tries the pattern with each gap written in.
+fn model_place_split(name: Str, word: Str, at: Size) -> Found? {
+  (head, some(tail)) = name.cut('-') else return none
+  if not word[at..].starts_with(head) { return none }
+  for gap in gaps {
+    rest = word[at..].strip_prefix(head + gap + tail) else continue
+    if gap == "th" and not closings.has(rest) { continue }
+    positions = List.filled_by(head.size, offset => at + offset)
+      + List.filled_by(tail.size, offset => at + head.size + gap.size + offset)
+    return Found { name, positions }
   }
 
-  Found { name, positions }
+  none
 }
 
 // Keeps taking the best pattern whose letters are all free, by the order in NOTES.md.
@@ -47,7 +49,7 @@ fn model_winners(word: Str, listed: [Text]) -> List<Found> {
 
   left.sort_by(found => {
     rest = word[found.positions[found.positions.size - 1] + 1..]
-    is_guess = is_split(found.name) and rest != "" and rest != "d"
+    is_guess = is_split(found.name) and not closings.has(rest)
     kind = if is_split(found.name) { 0 } else if found.name.starts_with("-") { 1 } else { 2 }
     (-found.positions.size, is_guess, found.positions[0], kind)
   })
@@ -68,7 +70,8 @@ fn model_pieces(word: Str, listed: [Text]) -> List<Text> {
   winners.map(alone => {
     for split in winners {
       (head, some(tail)) = split.name.cut('-') else continue
-      is_in_gap = head != "" and alone.positions == [split.positions[0] + head.size]
+      gap = split.positions[0] + head.size
+      is_in_gap = head != "" and alone.positions == [gap] and split.positions.has(gap + 1)
       if is_in_gap and listed.has(alone.name + tail) { return alone.name + tail }
     }
 
@@ -76,12 +79,13 @@ fn model_pieces(word: Str, listed: [Text]) -> List<Text> {
   })
 }
 
-fn words_of_size(size: Int) -> List<Text> {
+fn words_of_size(letters: Str, size: Int) -> List<Text> {
   if size == 0 { return [""] }
-  words_of_size(size - 1).flat_map(start => letters.chars.map(letter => "{start}{letter}"))
+  words_of_size(letters, size - 1).flat_map(start => letters.chars.map(letter => "{start}{letter}"))
 }
 
-test "each word's pieces and lesson match a plain model" (lesson_of: [u8?; 20]) {
+// `lesson_of` has a draw for each name, which is none if the course doesn't list it.
+fn expect_model_agrees(names: [Text], lesson_of: [u8?], tried: [Text]) {
   var file = "", listed = List<Text>(), taught_in = Map<Text, Int>()
   for lesson in 1..=4 {
     file.add("lesson:\n")
@@ -95,7 +99,7 @@ test "each word's pieces and lesson match a plain model" (lesson_of: [u8?; 20]) 
   }
 
   drawn_course = course.parse(file)
-  for word in words_of_size(3) + words_of_size(4) + words_of_size(5) {
+  for word in tried {
     pieces = model_pieces(word, listed)
     found = reading.read_written(drawn_course, Map(), word)
     expect (word, division.text(found.pieces)) == (word, pieces.join(" "))
@@ -104,4 +108,35 @@ test "each word's pieces and lesson match a plain model" (lesson_of: [u8?; 20]) 
       expect (word, lesson, found.need.is_met_by(lesson)) == (word, lesson, can_read)
     }
   }
+}
+
+// The groups, endings and split patterns that a course is drawn from. The gap in c-c and e-c can
+// hold what another split pattern wants.
+const overlapping: List<Text> = [
+  "a", "e", "c", "d", "ce", "de", "ac", "ed", "ec", "cea", "ced", "-ce", "-de", "-e", "a-e", "e-e",
+  "ea-e", "a-ea", "c-c", "e-c",
+]
+
+test "each word's pieces and lesson match a plain model" (lesson_of: [u8?; 20]) {
+  tried = [3, 4, 5].flat_map(size => words_of_size("aecd", size))
+  expect_model_agrees(overlapping, lesson_of, tried)
+}
+
+// Each of the groups competes with a split pattern or an ending, or could share its tail.
+const around_gaps: List<Text> = [
+  "a", "e", "t", "h", "s", "'", "th", "te", "he", "the", "we", "xe", "ye", "ay", "es", "ed", "'s",
+  "-e", "-te", "-the", "-y", "-'s", "a-e", "ea-e", "e-e", "a-es",
+]
+
+test "and so do they with any gap, and whatever follows" (lesson_of: [u8?; 26]) {
+  var tried = List<Text>()
+  for start in ["a", "tea", "e"] {
+    for gap in ["", "t", "h", "th", "ht", "tt", "sh", "w", "x", "y", "'"] {
+      for end in ["", "s", "d", "t", "'s", "'d", "ss", "ds", "'st", "y", "ys", "y's", "te"] {
+        tried.push("{start}{gap}e{end}")
+      }
+    }
+  }
+
+  expect_model_agrees(around_gaps, lesson_of, tried)
 }
