@@ -65,7 +65,7 @@ fn model_winners(word: Str, listed: [Text]) -> List<Found> {
 
 // A consonant that stands alone in a split pattern's gap becomes the listed group that it spells
 // with the pattern's closing letters.
-fn model_pieces(word: Str, listed: [Text]) -> List<Text> {
+pub fn model_pieces(word: Str, listed: [Text]) -> List<Text> {
   winners = model_winners(word, listed)
   winners.map(alone => {
     for split in winners {

@@ -1,0 +1,212 @@
+// Checks a whole writing session against a plain model, which calls nothing of the program's to
+// judge a word. After each step it compares the marks, the level, the practice and the suggestions.
+import ./app { App }
+import ./course
+import ./division
+import ./draft { Draft }
+import ./split_model { model_pieces }
+import ./story
+
+// There are few words, so that one is often divided, an exception and a sight word at once.
+type Word = at | cat | ash | shush | the | ace | case | cease | bathe
+
+table Group | written: Str {
+  b         | "b"
+  sh        | "sh"
+  th        | "th"
+  at        | "at"
+  ce        | "ce"
+  ea        | "ea"
+  last_se   | "-se"
+  split_a   | "a-e"
+  split_ea  | "ea-e"
+}
+
+// Some of these have a piece that no lesson can list.
+table ByHand     | word: Word | pieces: Str {
+  cat_in_letters | :cat       | "c a t"
+  cat_whole      | :cat       | "cat"
+  ash_in_letters | :ash       | "a s h"
+  shush_mixed    | :shush     | "s h u sh"
+  shush_grouped  | :shush     | "sh u sh"
+  the_in_letters | :the       | "t h e"
+  the_grouped    | :the       | "th e"
+  ace_shared     | :ace       | "a-e ce"
+  ace_apart      | :ace       | "a-e c"
+  case_ending    | :case      | "c a -se"
+  bathe_grouped  | :bathe     | "b a-e th"
+}
+
+data Taught { groups: List<Group>, sight_words: List<Word> }
+type Special = exception(Word) | divided(ByHand)
+type Step = write(Word, Bool) | choose(u8) | divide(ByHand) | clear(Word) | reopen
+type Steps = List<Step> where it.size <= 24
+
+data ModelLesson { patterns: List<Text>, sight_words: List<Word> }
+
+data Model {
+  lessons: List<ModelLesson>,
+  exceptions: Set<Word> = Set(),
+  divided: Map<Word, ByHand> = Map(),
+  own: Map<Word, ByHand> = Map(),
+  story: List<Word> = [],
+  lesson: Int = 1,
+}
+
+fn Model.new(later: [Taught], specials: [Special]) -> Model {
+  // Without its single letters, a generated course would hardly ever let a word pass.
+  first = ModelLesson { patterns: ["a", "c", "e", "h", "s", "t", "u"], sight_words: [] }
+  var model = Model { lessons: [first] }
+  for taught in later {
+    patterns = Set.of(taught.groups).map(group => copy group.written)
+    model.lessons.push(ModelLesson { patterns, sight_words: taught.sight_words })
+  }
+
+  // A lesson file that gives a word two readings is refused, as course.tests checks.
+  for special in specials {
+    match special {
+      :exception(word) => if not model.divided.has(word) { model.exceptions.add(word) }
+      :divided(hand) => if not model.exceptions.has(hand.word) { model.divided[hand.word] = hand }
+    }
+  }
+
+  model
+}
+
+fn spaced(words: [Word]) -> Text { words.map(word => word.name).join(" ") }
+
+fn Model.lesson_file(self) -> Text {
+  var file = "words: {spaced(Word.all)}\nexceptions: {spaced(@exceptions.keys())}\n"
+  for word, hand in @divided { file.add("divide: {word.name} = {hand.pieces}\n") }
+  for taught in @lessons {
+    file.add(
+      "lesson:\npatterns: {taught.patterns.join(" ")}\nsight: {spaced(taught.sight_words)}\n"
+    )
+  }
+
+  file
+}
+
+fn Model.patterns_up_to(self, lesson: Int) -> List<Text> {
+  @lessons[..lesson].flat_map(taught => taught.patterns)
+}
+
+fn Model.pieces(self, word: Word) -> List<Text> {
+  hand = @own.get(word)
+    else @divided.get(word)
+    else return model_pieces(word.name, @patterns_up_to(@lessons.size))
+  hand.pieces.words().map(name => copy name)
+}
+
+fn Model.can_sound_out(self, word: Word, lesson: Int) -> Bool {
+  if @exceptions.has(word) and not @own.has(word) { return false }
+  taught = @patterns_up_to(lesson)
+  @pieces(word).all(name => taught.has(name))
+}
+
+fn Model.can_read(self, word: Word, lesson: Int) -> Bool {
+  is_sight_word = @lessons[..lesson].any(taught => taught.sight_words.has(word))
+  @can_sound_out(word, lesson) or is_sight_word and not @own.has(word)
+}
+
+fn Model.newest(self) -> List<Text> {
+  var newest = List<Text>()
+  for taught in @lessons[..@lesson] {
+    if not taught.patterns.is_empty() { newest = taught.patterns }
+  }
+
+  newest
+}
+
+// Returns each of the newest patterns, as often as the child sounds it out in the word.
+fn Model.practiced_in(self, word: Word) -> List<Text> {
+  if not @can_sound_out(word, @lesson) { return [] }
+  @pieces(word).filter(name => @newest().has(name))
+}
+
+fn expect_same_marks(draft: Draft, model: Model) {
+  survey = draft.survey
+  expect survey.uses.map(use => division.text(use.reading.pieces))
+    == model.story.map(word => model.pieces(word).join(" "))
+
+  marks = model.story.map(word => not model.can_read(word, model.lesson))
+  expect survey.uses.map(use => use.is_marked(draft.story.lesson)) == marks
+  expect survey.marked_count(draft.story.lesson) == marks.count(is_marked => is_marked)
+
+  var level: Int? = none
+  for lesson in reverse 0..=model.lessons.size {
+    if model.story.all(word => model.can_read(word, lesson)) { level = lesson }
+  }
+
+  expect survey.level == if level is some(number) { :lesson(number) } else { :untaught }
+}
+
+fn expect_same_practice(draft: Draft, model: Model) {
+  (survey, lesson) = (draft.survey, draft.story.lesson)
+  newest = draft.course.newest_patterns(lesson)
+  practiced = model.story.flat_map(word => model.practiced_in(word))
+  expect newest.map(form => (form.name(), Int(survey.times_practiced(form, lesson))))
+    == model.newest().map(name => (copy name, Int(practiced.count(other => other == name))))
+
+  underlines = model.story.map(word => not model.practiced_in(word).is_empty())
+  expect survey.uses.map(use => use.reading.practices_any(newest, lesson)) == underlines
+  expect survey.practicing_count(newest, lesson) == underlines.count(is_practice => is_practice)
+}
+
+// The cursor is never on a word, so practice comes first, and then what was unlocked last.
+fn expect_same_suggestions(app: App, model: Model) {
+  usable = Word.all.filter(word => model.can_read(word, model.lesson)).sorted_by(word => {
+    lessons_readable =
+      List.filled_by(model.lesson, at => at + 1).count(lesson => model.can_read(word, lesson))
+    (model.practiced_in(word).is_empty(), lessons_readable)
+  })
+
+  expect app.suggestions().map(suggestion => (suggestion.written, suggestion.is_practice))
+    == usable.map(word => (copy word.name, not model.practiced_in(word).is_empty()))
+}
+
+fn open(model: Model, contents: Str) -> App {
+  draft = Draft.of(course.parse(model.lesson_file()), story.parse(contents))
+  var app = App.new(draft else panic("the story's lesson is gone"))
+  _ = app.handle_event(:key(:end, :ctrl), 80, 24)
+  app
+}
+
+test "a session matches a plain model" (
+  later: List<Taught>,
+  specials: List<Special>,
+  starts_full: Bool,
+  steps: Steps,
+) {
+  set_time_limit(120s)
+
+  // Half of the stories start with every word, so that each division changes one of them.
+  var model = Model.new(later, specials)
+  if starts_full { model.story = Word.all }
+  var app = open(model, "{spaced(model.story)} ")
+  for step in steps {
+    match step {
+      :write(word, is_shouted) => {
+        _ = app.edit_text(:paste("{if is_shouted { word.name.upper_ascii() } else { word.name }} "))
+        model.story.push(word)
+      }
+      :choose(drawn) => {
+        model.lesson = drawn % model.lessons.size + 1
+        app.choose_lesson(model.lesson)
+      }
+      :divide(hand) => {
+        app.divide(hand.word.name.char_list(), hand.pieces)
+        model.own[hand.word] = hand
+      }
+      :clear(word) => {
+        app.divide(word.name.char_list(), "")
+        _ = model.own.swap_remove(word)
+      }
+      :reopen => app = open(model, app.draft.story.contents())
+    }
+
+    expect_same_marks(app.draft, model)
+    expect_same_practice(app.draft, model)
+    expect_same_suggestions(app, model)
+  }
+}
