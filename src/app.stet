@@ -24,6 +24,7 @@ pub type App {
   pub dialog: Dialog? = none,
   pub selected_suggestion: Size = 0,
 }
+  claim @editor.before_cursor.bytes + @editor.after_cursor.bytes == @draft.story.text.bytes
 
 pub fn App.new(take draft: Draft) -> App {
   var editor = tui.Editor.with_text(draft.story.text, [])

@@ -24,6 +24,7 @@ pub type Draft {
 pub fn Draft.of(take course: Course, take story: Story) -> Draft? {
   proved require division.each_spells_its_word(story.own)
   claim (result is none) == (story.lesson > course.lessons.size)
+  claim if result is some(draft) { identical(draft.story, story) }
 
   if story.lesson > course.lessons.size { return none }
   Draft.judged(Frozen.of(course), story)
@@ -42,6 +43,8 @@ fn Draft.judged(take course: Frozen<Course>, take story: Story) -> Draft {
 }
 
 pub fn Draft.set_text(edit self, take text: Text) {
+  claim identical(@story, Story { ..old @story, text })
+
   if text == @story.text { return }
   @survey = Frozen.of(Survey.new(@course.value, @story.own, text))
   @story.text = text
@@ -49,6 +52,7 @@ pub fn Draft.set_text(edit self, take text: Text) {
 
 pub fn Draft.set_lesson(edit self, lesson: LessonNumber) {
   require lesson <= @course.lessons.size
+  claim identical(@story, Story { ..old @story, lesson })
 
   @usable = Frozen.of(suggest.usable_words(@course.value, @story.own, lesson))
   @story.lesson = lesson
@@ -58,6 +62,10 @@ pub fn Draft.set_lesson(edit self, lesson: LessonNumber) {
 pub fn Draft.set_division(edit self, word: Spelling, pieces: Division?) {
   proved require if pieces is some(own) { division.spells(own, word) }
   claim @story.own.get(word) == pieces and @story.text == old @story.text
+  claim @story.lesson == old @story.lesson
+  claim every other: Spelling {
+    other == word or @story.own.get(other) == (old @story.own).get(other)
+  }
 
   var story = @story
   if pieces is some(own) {

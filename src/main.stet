@@ -29,6 +29,10 @@ Options is cli.Cli {
   lessons as "LESSONS", story as "STORY", lesson as "-l --lesson N", words as "--words FILE"
 }
 
+// Nothing else writes to a file.
+claim never uses files except [files.read, StoryFile.save]
+claim never uses StoryFile.save except [Saving.show, save_or_print]
+
 // How long the program has to finish after a signal such as SIGTERM.
 const time_to_stop = 5s
 
@@ -104,6 +108,17 @@ fn load(options: Options) -> State {
 }
 
 fn save_or_print(state: State, path: Path) {
+  spec last_story = state.app.draft.story
+  claim before StoryFile.save(_, _, _, overwrites) { not overwrites }
+  claim if succeeds {
+    state.saving.file.holds(last_story)
+      or any StoryFile.save(_, _, saved, _) returned _ { saved == last_story }
+  }
+
+  claim if fails {
+    any Console.print(printed) returned _ { printed == last_story.contents() }
+  }
+
   written = state.app.draft.story
   if state.saving.file.holds(written) { return }
   var file = copy state.saving.file

@@ -124,6 +124,30 @@ test "of two editors on one story, the second has to choose to overwrite" with s
   })
 }
 
+test "someone else's changes are kept if the author keeps writing" with scenarios {
+  with_story("", () => {
+    editor = open("lessons story")
+    write_file("story", "theirs")
+    press(editor, "Pat\x13", "Keep writing")
+    editor.type_text(each("\r", "\x1b"))
+    wait(3s)
+    press(editor, " sat", "Pat sat")
+    wait(3s)
+    expect screen(editor).contains("story (not saved)")
+    editor.signal(:term)
+    expect editor.wait_for_exit(10s) is not none and read_file("story") == "theirs"
+    expect editor.terminal_output().replace("\r", "").contains(saved("Pat sat"))
+  })
+}
+
+test "a story whose settings have a mistake is left as it was" with scenarios {
+  contents = "A ship\n--- soundout ---\ndivide: ship = sh o p\n"
+  with_story(contents, () => {
+    expect run_command("lessons story") == refusal(`story, line 3: "o" doesn't come next in "ship"`)
+    expect read_file("story") == contents
+  })
+}
+
 test "a story that can't be saved is printed on leaving" with scenarios {
   with_story("", () => {
     editor = open("lessons story")

@@ -31,6 +31,11 @@ fn Saving.save(edit self, path: Path, story: Story, overwrites: Bool = false) ->
 
 // This is the part of the view that has the timer, the keys to save and quit, and any warning.
 pub fn Saving.show(edit self, path: Path, story: Story) {
+  // Someone else's changes are replaced only if the author has pressed the button for that.
+  claim before StoryFile.save(_, _, saved, overwrites) {
+    saved == story and (not overwrites or last ui.button("overwrite", _) returned true)
+  }
+
   is_due = @problem is not none or not @file.holds(story)
   if is_due and ui.every("save", save_interval) { _ = @save(path, story) }
   if ui.is_pressed(:char('s'), mods: :ctrl) and not @save(path, story) { @is_asking = true }

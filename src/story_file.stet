@@ -21,6 +21,32 @@ pub fn StoryFile.holds(self, story: Story) -> Bool { @saved is some(saved) and s
 
 // Fails with the reason `changed` if someone else has changed the file, unless `overwrites` is set.
 pub fn StoryFile.save(edit self, path: Path, story: Story, overwrites: Bool = false) {
+  claim never uses files except [file_changes.snapshot, file_changes.Snapshot.replace_if_unchanged]
+
+  // What it writes is the story. What it replaces is what we last read or tried to write.
+  claim before file_changes.Snapshot.replace_if_unchanged(seen, _, written, _) {
+    written == story.contents().bytes
+      and if seen.bytes is some(replaced) {
+        overwrites
+          or (old @known) is some(known) and replaced == known
+          or (old @attempted) is some(attempted) and replaced == attempted.bytes
+      }
+  }
+
+  // A story counts as saved only once it has been written.
+  claim if succeeds {
+    @saved == story and file_changes.Snapshot.replace_if_unchanged returned _
+  }
+
+  claim if fails { @saved is none or identical(self, old self) }
+
+  // Next time, it may replace only what it has written. A refusal doesn't make their text ours.
+  claim if succeeds {
+    @known is some(known) and known == story.contents().bytes and @attempted is none
+  }
+
+  claim if file_changes.Snapshot.replace_if_unchanged never called { identical(self, old self) }
+
   found = file_changes.snapshot(path)
   if found.bytes is some(bytes) and not overwrites and not @is_ours(bytes) {
     fail io.error(path, :changed)

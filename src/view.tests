@@ -304,3 +304,32 @@ test "any suggestion, once it's written, isn't marked" (typed: List<u8>, choice:
   expect survey.uses.size == kept.size + 1
   expect survey.marked_count(taught) == kept.count(use => use.is_marked(taught))
 }
+
+test "moving about and looking never changes the story" (choices: List<u8>, more: Text) {
+  text = "The\tship \x0c\x01\x1b[A 日 s\u{ad}he\u{301}\u{2028}\n\n{more.replace("\r", "\n")}"
+  keys: List<Text> = [
+    up,
+    down,
+    "\x1b[C",
+    "\x1b[D",
+    "\x1b[5~",
+    "\x1b[6~",
+    "\x1b[1;5H",
+    ctrl_end,
+    ctrl_n,
+    ctrl_z,
+    ctrl_y,
+    "{ctrl_r}{down}\r",
+    "{ctrl_t}{down}{escape}",
+    ctrl_d,
+    "\t{down}{escape}",
+  ]
+
+  var screen = Screen.new(text, 2)
+  for choice in choices.first_items(20) {
+    _ = screen.press(keys[choice % keys.size])
+    if screen.app.dialog is some(:division(..)) { _ = screen.press("{ctrl_u}at{escape}") }
+  }
+
+  expect screen.app.draft.story == Story { text, lesson: 2 }
+}
