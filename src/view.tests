@@ -90,6 +90,40 @@ test "a word that's wider than the page is marked on each of its rows" {
   expect ui.highlighted_text(screen.press("")).count("h") >= 100
 }
 
+// How each word looks at lesson 4 of the small course.
+table Sample    | written: Str           | is_marked: Bool | is_underlined: Bool {
+  plain         | "Cat"                  | false           | false
+  by_sight      | "the"                  | false           | false
+  practice      | "ship"                 | false           | true
+  long_practice | "shipshipshipshipship" | false           | true
+  too_soon      | "shake"                | true            | false
+  exception     | "said"                 | true            | false
+  long_untaught | "dogsdogsdogsdog's"    | true            | false
+}
+
+test "however the story wraps, just the right letters are marked and underlined" (
+  samples: List<(Sample, u8)>,
+  columns: u8,
+) {
+  gaps: List<Text> = [" ", "\n", ", ", "-", "\t", "— “"]
+  chosen = samples.first_items(12)
+  story = chosen.map(((sample, gap)) => sample.written + gaps[gap % gaps.size]).join("")
+  var screen = Screen.new(story, 4, (20 + columns % 60, 80))
+  var reversed = "", underlined = ""
+  for row in screen.press("").runs() {
+    story_runs = row.split_where(run => run.text.contains("│")).get(1) else continue
+    if not row[0].text.starts_with("│") { continue }
+    for run in story_runs {
+      if run.style.reverse { reversed.add(run.text) }
+      if run.style.underline { underlined.add(run.text) }
+    }
+  }
+
+  shown = chosen.map(((sample, _)) => sample)
+  expect reversed == shown.filter(word => word.is_marked).map(word => word.written).join("")
+  expect underlined == shown.filter(word => word.is_underlined).map(word => word.written).join("")
+}
+
 test "the word at the cursor is shown in pieces, above their lessons" {
   var screen = Screen.new("", 2)
   expect screen.press("").text().contains("Put the cursor on a word")

@@ -33,3 +33,19 @@ test "the words are in order, and no letter is left out of them" (story: Text) {
     if byte.is_letter() { expect spans.any(span => span.start <= at < span.end) }
   }
 }
+
+// Blanks out whatever parts two words, and then trims the quotation marks.
+fn model_words(story: Str) -> List<Text> {
+  plain = story.replace("\u{ad}", "").replace("’", "'").replace("-", " ").replace("''", " ")
+  plain.lower_ascii().words().map(word => copy word.trim_chars("'")).filter(word => word != "")
+}
+
+test "the words of every short text match a plain model" {
+  var stories: List<Text> = [""]
+  for _ in 0..5 {
+    stories = stories.flat_map(start => "A3'’- \u{ad}".chars.map(char => "{start}{char}"))
+    for story in stories {
+      expect (story, words_in(story)) == (story, model_words(story))
+    }
+  }
+}
