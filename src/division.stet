@@ -35,11 +35,29 @@ pub spec fn is_candidate(piece: Piece, word: [Char], listed: [Pattern]) -> Bool 
   piece.is_found_in(word) and (listed.has(piece.pattern) or piece.pattern.is_single_letter())
 }
 
-// Says that `rival` is in the division, or lost a letter to a piece that's at least as long.
-pub spec fn is_accounted_for(rival: Piece, pieces: [Piece], word_size: Int) -> Bool {
+// Says that `piece` doesn't lose to `rival`, by the order in NOTES.md.
+spec fn holds_against(piece: Piece, rival: Piece, word: [Char]) -> Bool {
+  (ours, theirs) = (piece.pattern, rival.pattern)
+  if ours.letter_count() != theirs.letter_count() {
+    return ours.letter_count() > theirs.letter_count()
+  }
+
+  if is_open_split(piece, word) != is_open_split(rival, word) { return is_open_split(rival, word) }
+  if piece.at != rival.at { return piece.at < rival.at }
+  if ours.is_split() != theirs.is_split() { return ours.is_split() }
+  ours.is_ending or not theirs.is_ending
+}
+
+spec fn is_open_split(piece: Piece, word: [Char]) -> Bool {
+  piece.pattern.tail.size > 0
+    and not pattern.is_closed_at(word, piece.tail_at + piece.pattern.tail.size)
+}
+
+// Says that `rival` is in the division, or lost a letter to a piece that ranks at least as high.
+pub spec fn is_accounted_for(rival: Piece, pieces: [Piece], word: [Char]) -> Bool {
   any piece in pieces {
-    piece.pattern.letter_count() >= rival.pattern.letter_count()
-      and any position in 0..word_size { piece.covers(position) and rival.covers(position) }
+    holds_against(piece, rival, word)
+      and any position in 0..word.size { piece.covers(position) and rival.covers(position) }
   }
 }
 
@@ -63,11 +81,11 @@ pub fn divide(word: [Char], listed: [Pattern]) -> Division {
   claim spells(result, word)
   claim every piece in result { is_candidate(piece, word, listed) }
 
-  // A listed pattern gives way only to a piece at least as long that takes one of its letters. So a
-  // group is never read as single letters.
+  // A listed pattern gives way only to a piece that takes one of its letters and ranks at least as
+  // high, and so is at least as long. So a group is never read as single letters.
   claim every pattern in listed {
     every at in 0..word.size {
-      if pattern.place(word, at) is some(found) { is_accounted_for(found, result, word.size) }
+      if pattern.place(word, at) is some(found) { is_accounted_for(found, result, word) }
     }
   }
 
@@ -83,9 +101,9 @@ pub fn divide(word: [Char], listed: [Pattern]) -> Division {
   var ranked = candidates(word, listed)
   spec all_found = ranked
   ranked.sort_by(piece => rank(piece, word))
-  var pieces = with_gap_groups(choose(ranked, word.size), word, listed)
+  var pieces = with_gap_groups(choose(ranked, word), word, listed)
   pieces.sort_by(piece => piece.at)
-  prove every piece in all_found { is_accounted_for(piece, pieces, word.size) }
+  prove every piece in all_found { is_accounted_for(piece, pieces, word) }
   pieces
 }
 
@@ -138,23 +156,21 @@ spec fn are_apart(pieces: [Piece]) -> Bool {
 }
 
 // Takes each piece in turn, unless an earlier one has taken any of its letters.
-fn choose(ranked: [Piece], word_size: Size) -> List<Piece> {
+fn choose(ranked: [Piece], word: [Char]) -> List<Piece> {
   proved require every later in 0..ranked.size {
-    every earlier in 0..later {
-      ranked[earlier].pattern.letter_count() >= ranked[later].pattern.letter_count()
-    }
+    every earlier in 0..later { holds_against(ranked[earlier], ranked[later], word) }
   }
 
-  claim every piece in ranked { is_accounted_for(piece, result, word_size) }
+  claim every piece in ranked { is_accounted_for(piece, result, word) }
   claim are_apart(result)
   claim every piece in result { ranked.has(piece) }
   claim every later in 0..result.size {
     every earlier in 0..later { result[earlier].at != result[later].at }
   }
 
-  var chosen = List<Piece>(), taken = List.filled(word_size, false)
+  var chosen = List<Piece>(), taken = List.filled(word.size, false)
   for index, piece in ranked {
-    invariant every position in 0..word_size {
+    invariant every position in 0..word.size {
       if taken[position] {
         any owner in chosen { owner.covers(position) }
       }
@@ -162,7 +178,7 @@ fn choose(ranked: [Piece], word_size: Size) -> List<Piece> {
 
     invariant every owner in chosen {
       every position: Int {
-        if owner.covers(position) { 0 <= position < word_size and taken[position] }
+        if owner.covers(position) { 0 <= position < word.size and taken[position] }
       }
     }
 
@@ -174,12 +190,12 @@ fn choose(ranked: [Piece], word_size: Size) -> List<Piece> {
     prove every owner in chosen { owner.covers(owner.at) and owner.at != piece.at }
     spec taken_before = taken
     for position in positions { taken[position] = true }
-    prove every position in 0..word_size {
+    prove every position in 0..word.size {
       taken[position] == (taken_before[position] or piece.covers(position))
     }
 
     prove every position: Int {
-      if piece.covers(position) { 0 <= position < word_size }
+      if piece.covers(position) { 0 <= position < word.size }
     }
 
     chosen.push(piece)
@@ -220,7 +236,7 @@ fn with_gap_groups(chosen: [Piece], word: [Char], listed: [Pattern]) -> List<Pie
   }
 
   claim every rival: Piece {
-    if is_accounted_for(rival, chosen, word.size) { is_accounted_for(rival, result, word.size) }
+    if is_accounted_for(rival, chosen, word) { is_accounted_for(rival, result, word) }
   }
 
   claim every split in result {

@@ -123,7 +123,7 @@ pub fn read(course: Course, own: OwnDivisions, word: Spelling) -> Reading {
     every form, _ in course.pattern_lessons {
       every at in 0..word.size {
         if form.place(word, at) is some(found) {
-          division.is_accounted_for(found, result.pieces, word.size)
+          division.is_accounted_for(found, result.pieces, word)
         }
       }
     }
@@ -190,7 +190,7 @@ pub proof fn single_letters_are_not_enough(
 
   if read(course, own, word) returns reading and group.place(word, at) is some(found) {
     pieces = reading.pieces
-    prove division.is_accounted_for(found, pieces, word.size)
+    prove division.is_accounted_for(found, pieces, word)
   }
 }
 
