@@ -98,10 +98,34 @@ pub fn divide(word: [Char], listed: [Pattern]) -> Division {
     }
   }
 
+  // But it isn't kept beside a group that beats it, as ce beats i-e in "nicely".
+  claim every split in result {
+    every group in result {
+      if split.shares_tail_with(group) { holds_against(split, group, word) }
+    }
+  }
+
   var ranked = candidates(word, listed)
   spec all_found = ranked
   ranked.sort_by(piece => rank(piece, word))
-  var pieces = with_gap_groups(choose(ranked, word), word, listed)
+  chosen = choose(ranked, word)
+  var pieces = with_gap_groups(chosen, word, listed)
+  prove every split in pieces {
+    every group in pieces {
+      if split.shares_tail_with(group) { holds_against(split, group, word) }
+    }
+  } by {
+    if split.shares_tail_with(group) {
+      prove listed.has(group.pattern) and group.at < word.size
+      prove group.pattern.place(word, group.at) is not none
+      if group.pattern.place(word, group.at) is some(found) {
+        prove all_found.has(found)
+        prove is_accounted_for(found, chosen, word)
+        proof only_the_split_beats_its_group(chosen, split, found, word)
+      }
+    }
+  }
+
   pieces.sort_by(piece => piece.at)
   prove every piece in all_found { is_accounted_for(piece, pieces, word) }
   pieces
@@ -235,6 +259,21 @@ fn with_gap_groups(chosen: [Piece], word: [Char], listed: [Pattern]) -> List<Pie
     }
   }
 
+  claim every split in result {
+    every group in result {
+      if split.shares_tail_with(group) {
+        chosen.has(split)
+          and any letter in chosen { letter.at == group.at and letter.pattern.letter_count() == 1 }
+      }
+    }
+  } by {
+    if split.shares_tail_with(group) {
+      prove chosen.has(split)
+      prove split.covers(split.tail_at) and group.covers(split.tail_at)
+      prove not chosen.has(group)
+    }
+  }
+
   claim every rival: Piece {
     if is_accounted_for(rival, chosen, word) { is_accounted_for(rival, result, word) }
   }
@@ -295,6 +334,20 @@ proof fn only_a_letter_fits_the_gap(pieces: [Piece], split: Piece) {
   }
 
   prove split.covers(split.tail_at - 2) and split.covers(split.tail_at)
+}
+
+// Any other piece that could have beaten the group has its consonant, and that stands alone.
+proof fn only_the_split_beats_its_group(pieces: [Piece], split: Piece, group: Piece, word: [Char]) {
+  require are_apart(pieces) and pieces.has(split) and split.shares_tail_with(group)
+  require any letter in pieces { letter.at == group.at and letter.pattern.letter_count() == 1 }
+  require is_accounted_for(group, pieces, word)
+  claim holds_against(split, group, word)
+
+  prove every position in 0..word.size {
+    if group.covers(position) { position == group.at or split.covers(position) }
+  }
+
+  prove every piece in pieces { piece.covers(piece.at) }
 }
 
 // Writes a division as an author does, as in "c a-e k".

@@ -112,7 +112,12 @@ pub fn read(course: Course, own: OwnDivisions, word: Spelling) -> Reading {
     result.pieces == pieces
   }
 
-  // If nobody has divided the word, no letter and no lesson's pattern in it is overlooked.
+  // If nobody has divided the word, it's divided by the patterns of all the lessons.
+  claim if not own.has(word) and not course.divisions.has(word) {
+    result.pieces == division.divide(word, course.patterns)
+  }
+
+  // So no letter and no lesson's pattern in it is overlooked.
   claim if not own.has(word) and not course.divisions.has(word) {
     every position in 0..word.size {
       any piece in result.pieces { piece.covers(position) }
