@@ -116,11 +116,9 @@ pub fn divide(word: [Char], listed: [Pattern]) -> Division {
     }
   } by {
     if split.shares_tail_with(group) {
-      prove listed.has(group.pattern) and group.at < word.size
-      prove group.pattern.place(word, group.at) is not none
       if group.pattern.place(word, group.at) is some(found) {
+        // The group was a candidate too, so something that was chosen has beaten it.
         prove all_found.has(found)
-        prove is_accounted_for(found, chosen, word)
         proof only_the_split_beats_its_group(chosen, split, found, word)
       }
     }
@@ -268,9 +266,8 @@ fn with_gap_groups(chosen: [Piece], word: [Char], listed: [Pattern]) -> List<Pie
     }
   } by {
     if split.shares_tail_with(group) {
-      prove chosen.has(split)
+      // The two overlap, so they weren't both chosen, and the group has replaced a letter.
       prove split.covers(split.tail_at) and group.covers(split.tail_at)
-      prove not chosen.has(group)
     }
   }
 
@@ -342,12 +339,6 @@ proof fn only_the_split_beats_its_group(pieces: [Piece], split: Piece, group: Pi
   require any letter in pieces { letter.at == group.at and letter.pattern.letter_count() == 1 }
   require is_accounted_for(group, pieces, word)
   claim holds_against(split, group, word)
-
-  prove every position in 0..word.size {
-    if group.covers(position) { position == group.at or split.covers(position) }
-  }
-
-  prove every piece in pieces { piece.covers(piece.at) }
 }
 
 // Writes a division as an author does, as in "c a-e k".
@@ -370,11 +361,7 @@ pub fn parse(word: [Char], written: Str) -> Division {
   }
 
   var pieces = List<Piece>(), taken = List.filled(word.size, false), next = 0
-  names = written.words().list()
-  for index, name in names {
-    invariant pieces.size == index
-    invariant every done in 0..index { Pattern.parse(names[done]) == pieces[done].pattern }
-    invariant taken.size == word.size and 0 <= next <= word.size
+  for name in written.words() {
     invariant next == word.size or not taken[next]
     invariant every position in 0..next { taken[position] }
     invariant every piece in pieces { piece.is_in(word) and piece.at < next }
@@ -397,12 +384,8 @@ pub fn parse(word: [Char], written: Str) -> Division {
       else fit_in_gap(form, word, pieces, next)
       else fail Misfit { message: "\"{name}\" doesn't come next in \"{words.text(word)}\"" }
 
-    prove piece.at == next and piece.is_in(word)
-    prove every earlier in pieces { may_follow(earlier, piece) }
     mark_taken(edit taken, piece.positions())
-    prove piece.covers(next) and taken[next]
     while next < word.size and taken[next] { next += 1 }
-    prove piece.at < next
     pieces.push(piece)
   }
 

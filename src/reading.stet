@@ -240,7 +240,6 @@ pub proof fn a_word_of_taught_patterns_passes(
     prove every piece in reading.pieces { is_taught(course, piece.pattern, lesson) } by {
       if piece.pattern.is_single_letter() {
         prove piece.at < word.size and piece.pattern.head[0] == word[piece.at]
-        prove piece.pattern == Pattern { head: [word[piece.at]] }
       }
     }
   }

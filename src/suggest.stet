@@ -58,10 +58,6 @@ pub fn best(usable: [Suggestion], typed: Spelling, count: Size) -> List<Suggesti
   }
 
   order.sort()
-  prove every index in 0..usable.size {
-    usable[index].reading.word == typed or any entry in order { entry.1 == index }
-  }
-
   order.first_items(count).map(((_, index)) => usable[index])
 }
 
