@@ -210,16 +210,7 @@ fn choose(ranked: [Piece], word: [Char]) -> List<Piece> {
     if positions.any(position => taken[position]) { continue }
     prove positions.has(piece.at)
     prove every owner in chosen { owner.covers(owner.at) and owner.at != piece.at }
-    spec taken_before = taken
-    for position in positions { taken[position] = true }
-    prove every position in 0..word.size {
-      taken[position] == (taken_before[position] or piece.covers(position))
-    }
-
-    prove every position: Int {
-      if piece.covers(position) { 0 <= position < word.size }
-    }
-
+    mark_taken(edit taken, positions)
     chosen.push(piece)
   }
 
