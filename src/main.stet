@@ -133,6 +133,9 @@ fn file_name(path: Str) -> Str { path.cut_last('/').1 else path }
 
 // The story is saved however the editing ended, even if the terminal has gone.
 fn run(options: Options) -> ui.Ending {
+  claim not run_on_screen called or save_or_print called
+  claim before run_on_screen(_, _, _) { save_or_print never called }
+
   var state = load(options)
   path = options.story.path()
   ending = run_on_screen(edit state, path, file_name(options.story.text())) catch failure {
