@@ -104,6 +104,13 @@ pub fn App.suggestions(self) -> List<Suggestion> {
       .is_met_by(@draft.story.lesson)
   }
 
+  claim every usable in @draft.usable.value {
+    result.has(usable)
+      or result.size == max_suggestions
+      or usable.reading.word.is_empty()
+      or @word_at_cursor() is some(use) and use.reading.word == usable.reading.word
+  }
+
   typed: Spelling = if @word_at_cursor() is some(use) { use.reading.word } else { [] }
   suggest.best(@draft.usable.value, typed, max_suggestions)
 }
