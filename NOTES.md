@@ -17,6 +17,7 @@ None.
 ## Other rules
 ### Words
 - Case doesn't matter, and nor do curly apostrophes, ligatures or invisible characters. Accents do.
+  A capital stands for one small letter, so I is i and not ı, and Σ is σ and not ς.
 - A hyphen parts two words. An apostrophe inside a word has to be taught, as the pattern `'` or in
   one such as `'s`, and one at either end is punctuation.
 - A number is a word, so it's marked unless it's taught.
@@ -42,7 +43,10 @@ None.
   consonant and the pattern's closing letters spell a listed group, the group takes the consonant's
   place: "face" is `f a-e ce`. An ending such as `-le` isn't such a group.
 - A written division may share letters in that way and no other, whether or not a lesson lists the
-  group. So `c a-e ke` is kept and marked, and `wh a-e -le` is refused.
+  group. So `c a-e ke` is kept and marked, and `wh a-e -le` is refused. The consonant may be w, x
+  or y.
+- In a written division, a split pattern may have any gap. It closes at the first place where its
+  closing letters are free.
 - An ending may be followed by an apostrophe, or by s if it has more than one letter.
 - A pattern or a sight word that's listed in two lessons counts from the first.
 - A lesson file is refused, with the line, if a word is both an exception and divided, or is divided

@@ -70,25 +70,57 @@ Dividing by spelling has two limits:
 The remedy for both is to divide the word by hand, with Ctrl-D or a `divide:` line.
 
 ## What's proved
+These hold for any course and story. They don't say that the program never panics or hangs.
+
+**Which words pass**
 - If you've divided a word, those pieces and nothing else decide its lesson.
 - Any other word passes exactly when it's been learned by sight, or it isn't an exception and each of
-  its pieces has been taught.
-- In a word that nobody has divided by hand, every letter is in a piece, and a listed group gives way
-  only to a piece at least as long that takes one of its letters. So single letters alone never make
-  a word with a group pass. A plain group is found wherever its letters are, and a split pattern
-  wherever one consonant parts them.
-- If such a word is divided with a split pattern whose gap is one consonant standing alone, and that
-  consonant and the pattern's closing letters spell a listed group, the word is marked until both
-  are taught, unless it's known by sight. That `a-e` is the winner in "face" is only tested.
+  its pieces has been taught. A pattern or a sight word counts from the first lesson that lists it.
+- Whoever divided a word, its pieces spell it. Each is really in the word, no letter is left out,
+  and two share letters only as `a-e` and `ce` do. A written division that's accepted has the pieces
+  that were written. That a good one is accepted is only tested.
 - Each word that's found in the story is judged. None is marked at the story's level or later, and
   at least one is at each lesson before it.
-- Each word in the list that suggestions are picked from passes at the chosen lesson.
-- The marks, the level and that list always match the text, lesson and divisions that will be saved.
+
+**A word that nobody has divided by hand**
+- A pattern is found exactly where NOTES.md's rules for endings and gaps put it. Which letters
+  beyond a to z are consonants is only tested.
+- Each piece is a listed pattern or a single letter. So unless it's an exception, the word passes
+  once its letters and the listed patterns in it have been taught.
+- A listed pattern gives way only to a piece that takes one of its letters and ranks at least as
+  high, by length and then by the order in NOTES.md. So single letters alone never make a word with
+  a group pass, unless it's known by sight.
+- If the word is divided with a split pattern whose gap is one consonant standing alone, and that
+  consonant and the pattern's closing letters spell a listed group, the word is marked until both
+  are taught, unless it's known by sight. The split pattern isn't kept if that group outranks it.
+
+**Practice and suggestions**
+- A word can be sounded out exactly when each of its pieces has been taught, and it isn't an
+  exception or you've divided it. The practice counts and the underlines come from just those words'
+  pieces, so a marked word is never practice.
+- The newest patterns are those of the last lesson so far that has any.
+- Of the words that were collected from the lesson file and `--words`, the usable ones are exactly
+  those that pass. Each is suggested, unless it's the word at the cursor or the list is full. That a
+  capital doesn't change a suggested word is checked on every use.
+- The marks, the level and the usable words always match the text, lesson and divisions that will be
+  saved. That text is the one in the editor, and changing one of the three leaves the others alone.
+
+**Saving**
+- Only a save writes to a file. If it finds text there that this editor didn't last read or write,
+  it writes nothing, unless you've pressed the button to replace it. A change that another kind of
+  program makes in the instant between that check and the write could still be lost.
+- A save counts only once the write has succeeded. When the editing ends, a story that isn't saved
+  is saved or printed.
 
 ## What's only tested
-Finding the words in a text, reading the lesson file and a typed division, finding endings, which
-letters count as a split pattern's consonant, choosing between overlapping patterns of one length,
-that no other pieces share a letter, counting practice, that no usable word is left out of the
-suggestions, the keys and the screen, and saving. The tests of saving include kills, power cuts, a
-full disk and two editors on one file. Two others check stories and words against plain models on
-generated courses, and another edits a story of 100,000 words, where a key takes about 50 ms.
+- Finding the words in a text and ignoring their case, reading the lesson file and a pattern's name,
+  and that a saved story reads back the same.
+- The order of the suggestions, and that writing one doesn't join it to its neighbor.
+- The keys and the screen: the colors, the report, and drawing each mark, underline and count in its
+  place.
+- When a save happens, and that it survives kills, power cuts, a full disk and two editors on one
+  file.
+
+Plain models check the words found in every short text, the pieces of words on generated courses,
+and whole sessions with divisions, exceptions, sight words, practice and suggestions. Another test
+edits a story of 100,000 words, where a key takes about a tenth of a second.
