@@ -159,6 +159,31 @@ test "a story that can't be saved is printed on leaving" with scenarios {
   })
 }
 
+fn remove_story() {
+  main_host().edit_disk(disk => _ = disk.files.swap_remove("story"))
+}
+
+test "a saved story whose file is then removed is saved again" with scenarios {
+  with_story("", () => {
+    editor = open("lessons story")
+    press(editor, "Pat", "story (saving)")
+    press(editor, "", "story (saved)")
+    remove_story()
+    editor.type_text(each("\x13", "\x11", "\x03"))
+    wait(3s)
+    expect read_file("story") == saved("Pat")
+  })
+}
+
+test "Ctrl-S saves a lesson that was given with --lesson" with scenarios {
+  with_story("Pat\n--- soundout ---\nlesson: 9\n", () => {
+    editor = open("lessons story --lesson 1")
+    editor.type_text("\x13")
+    quit(editor)
+    expect read_file("story") == saved("Pat")
+  })
+}
+
 test "saving is tried again after the disk was full" with scenarios {
   with_story("", () => {
     editor = open("lessons story")
