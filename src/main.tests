@@ -184,6 +184,44 @@ test "Ctrl-S saves a lesson that was given with --lesson" with scenarios {
   })
 }
 
+type Happening = writes | erases | pauses | file_is_removed | file_is_replaced
+
+test "whatever becomes of the file, a story that was written ends up in it or is printed" (
+  happenings: List<Happening>,
+) with scenarios {
+  with_story("", () => {
+    editor = open("lessons story")
+    press(editor, "Pat", "Pat")
+    var text = "Pat", is_theirs = false
+    for happening in happenings.first_items(8) {
+      match happening {
+        :writes => {
+          editor.type_text("s")
+          text.add("s")
+        }
+        :erases => if text != "Pat" {
+          editor.type_text("\x7f")
+          _ = text.pop()
+        }
+        :pauses => wait(3s)
+        :file_is_removed => {
+          remove_story()
+          is_theirs = false
+        }
+        :file_is_replaced => {
+          write_file("story", "theirs")
+          is_theirs = true
+        }
+      }
+    }
+
+    editor.type_text("\x03")
+    expect editor.wait_for_exit(10s) == if is_theirs { 1 } else { 130 }
+    expect read_file("story") == if is_theirs { "theirs" } else { saved(text) }
+    expect editor.terminal_output().replace("\r", "").contains(saved(text)) == is_theirs
+  })
+}
+
 test "saving is tried again after the disk was full" with scenarios {
   with_story("", () => {
     editor = open("lessons story")

@@ -18,6 +18,9 @@ pub fn Saving.status(self, story: Story) -> Str {
 
 // Returns whether the story is now in its file.
 fn Saving.save(edit self, path: Path, story: Story, overwrites: Bool = false) -> Bool {
+  // Only the file can say so, since anything may have happened to it.
+  claim if result { StoryFile.save returned _ }
+
   if not @file.holds(story) {
     @file.save(path, story, overwrites) catch e {
       @problem = if e.reason is :changed { :conflict } else { :other("{e}") }
