@@ -111,7 +111,7 @@ fn save_or_print(state: State, path: Path) {
   spec last_story = state.app.draft.story
   claim before StoryFile.save(_, _, _, overwrites) { not overwrites }
   claim if succeeds {
-    state.saving.file.holds(last_story)
+    state.saving.is_untouched(last_story)
       or any StoryFile.save(_, _, saved, _) returned _ { saved == last_story }
   }
 
@@ -120,7 +120,7 @@ fn save_or_print(state: State, path: Path) {
   }
 
   written = state.app.draft.story
-  if state.saving.file.holds(written) { return }
+  if state.saving.is_untouched(written) { return }
   var file = copy state.saving.file
   file.save(path, written) catch e {
     Console.print(written.contents())

@@ -184,6 +184,26 @@ test "Ctrl-S saves a lesson that was given with --lesson" with scenarios {
   })
 }
 
+test "a story that's still in its file isn't written again, so a full disk is no problem"
+    with scenarios {
+  with_story("", () => {
+    editor = open("lessons story")
+    editor.type_text("Pat\x13")
+    wait(3s)
+    main_host().edit_disk(disk => disk.free_bytes = 0)
+    quit(editor)
+  })
+}
+
+test "someone else may change a story that's only being looked at" with scenarios {
+  with_story("Pat", () => {
+    editor = open("lessons story")
+    write_file("story", "theirs")
+    quit(editor)
+    expect read_file("story") == "theirs"
+  })
+}
+
 type Happening = writes | erases | pauses | file_is_removed | file_is_replaced
 
 test "whatever becomes of the file, a story that was written ends up in it or is printed" (

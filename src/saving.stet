@@ -8,7 +8,12 @@ const save_interval = 1s
 
 type Problem = conflict | other(Text)
 
-pub type Saving { pub readonly file: StoryFile, problem: Problem? = none, is_asking: Bool = false }
+pub type Saving {
+  pub readonly file: StoryFile,
+  has_tried: Bool = false,
+  problem: Problem? = none,
+  is_asking: Bool = false,
+}
 
 pub fn Saving.new(take file: StoryFile) -> Saving { Saving { file } }
 
@@ -16,16 +21,18 @@ pub fn Saving.status(self, story: Story) -> Str {
   if @problem is not none { "not saved" } else if @file.holds(story) { "saved" } else { "saving" }
 }
 
+// A story that has only been looked at needs no save on leaving, whatever has become of its file.
+pub fn Saving.is_untouched(self, story: Story) -> Bool { not @has_tried and @file.holds(story) }
+
 // Returns whether the story is now in its file.
 fn Saving.save(edit self, path: Path, story: Story, overwrites: Bool = false) -> Bool {
   // Only the file can say so, since anything may have happened to it.
   claim if result { StoryFile.save returned _ }
 
-  if not @file.holds(story) {
-    @file.save(path, story, overwrites) catch e {
-      @problem = if e.reason is :changed { :conflict } else { :other("{e}") }
-      return false
-    }
+  @has_tried = true
+  @file.save(path, story, overwrites) catch e {
+    @problem = if e.reason is :changed { :conflict } else { :other("{e}") }
+    return false
   }
 
   (@problem, @is_asking) = (none, false)
@@ -39,11 +46,16 @@ pub fn Saving.show(edit self, path: Path, story: Story) {
     saved == story and (not overwrites or last ui.button("overwrite", _) returned true)
   }
 
+  // Once there has been a save, there's another on leaving.
+  claim if StoryFile.save called {
+    every later: Story { not @is_untouched(later) }
+  }
+
   is_due = @problem is not none or not @file.holds(story)
   if is_due and ui.every("save", save_interval) { _ = @save(path, story) }
   if ui.is_pressed(:char('s'), mods: :ctrl) and not @save(path, story) { @is_asking = true }
   if ui.is_pressed(:char('q'), mods: :ctrl) {
-    if @save(path, story) { ui.quit() } else { @is_asking = true }
+    if @is_untouched(story) or @save(path, story) { ui.quit() } else { @is_asking = true }
   }
 
   problem = @problem else return

@@ -4,19 +4,21 @@ import io
 import ./story { Story }
 
 pub type StoryFile {
-  // The story that's safely in the file. It's none after a save that may have failed halfway.
+  // The story that was last read or written. It's none after a save that may have failed halfway.
   saved: Story?,
   // What the file held when it was last read or written, or none if it was missing.
   known: List<u8>?,
   // What the last save tried to write. One that fails may still have replaced the file.
   attempted: Text? = none,
 }
+  claim @saved is none or @attempted is none
 
 // `story` is what was made of `contents`. The file is left alone until that changes.
 pub fn StoryFile.new(take contents: List<u8>?, take story: Story) -> StoryFile {
   StoryFile { saved: story, known: contents }
 }
 
+// This goes by memory. Only `save` looks at the file.
 pub fn StoryFile.holds(self, story: Story) -> Bool { @saved is some(saved) and saved == story }
 
 // Fails with the reason `changed` if someone else has changed the file, unless `overwrites` is set.
@@ -33,9 +35,13 @@ pub fn StoryFile.save(edit self, path: Path, story: Story, overwrites: Bool = fa
       }
   }
 
-  // A story counts as saved only once it has been written.
+  // A story counts as saved only if it has just been written, or was saved and is still there.
+  claim if succeeds { @saved == story }
   claim if succeeds {
-    @saved == story and file_changes.Snapshot.replace_if_unchanged returned _
+    file_changes.Snapshot.replace_if_unchanged returned _
+      or (old @saved) == story and any file_changes.snapshot(_, _) returned seen {
+        seen.bytes is some(there) and there == story.contents().bytes
+      }
   }
 
   claim if fails { @saved is none or identical(self, old self) }
@@ -53,6 +59,9 @@ pub fn StoryFile.save(edit self, path: Path, story: Story, overwrites: Bool = fa
   }
 
   contents = story.contents()
+  is_still_there = found.bytes == @known and @known is some(known) and known == contents.bytes
+  if @holds(story) and is_still_there { return }
+
   self = StoryFile { saved: none, known: found.bytes, attempted: contents }
   found.replace_if_unchanged(path, contents)
   self = StoryFile { saved: story, known: contents.into_bytes() }
