@@ -109,6 +109,15 @@ test "the last keys are saved, however the program is stopped" with scenarios {
   })
 }
 
+test "Ctrl-Q quits while the report is open, as the last row says" with scenarios {
+  with_story("", () => {
+    editor = open("lessons story")
+    press(editor, "Pat\x12", "Practice at lesson")
+    expect screen(editor).contains("^Q quit")
+    quit(editor)
+  })
+}
+
 test "of two editors on one story, the second has to choose to overwrite" with scenarios {
   with_story("", () => {
     (first, second) = (open("lessons story"), open("lessons story"))

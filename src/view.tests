@@ -232,6 +232,12 @@ test "Esc or typing leaves the suggestions" {
   expect screen.story() == "at\n"
 }
 
+test "Ctrl-Z undoes from the suggestions too" {
+  var screen = Screen.new("", 4)
+  _ = screen.press("at\t{ctrl_z}")
+  expect screen.story() == ""
+}
+
 test "the report starts with the word that sets the level, and Enter goes to it" {
   var screen = Screen.new("a ship, a cake", 2)
   row = screen.press(ctrl_r).text().lines().first_where(line => line.contains("Needs")) else ""
