@@ -118,6 +118,28 @@ test "Ctrl-Q quits while the report is open, as the last row says" with scenario
   })
 }
 
+test "wherever the focus is, Ctrl-S saves, Ctrl-Q quits and Ctrl-Z doesn't suspend" with scenarios {
+  with_story("Pat", () => {
+    editor = open("lessons story")
+    write_file("story", "theirs")
+    (keys, shown) = each(
+      ("", "^Q quit"),
+      ("\t", "Enter use the word"),
+      ("\x14", "Taught up to"),
+      ("\x04", "Divide"),
+      ("\x12", "Practice at lesson"),
+      ("\x13", "Keep writing"),
+    )
+    press(editor, keys, shown)
+    write_file("story", "Pat")
+    editor.type_text("\x1a\x13")
+    wait(500ms)
+    expect not editor.terminal_output().contains("\x1b[?1049l")
+    expect read_file("story") == saved("Pat")
+    quit(editor)
+  })
+}
+
 test "of two editors on one story, the second has to choose to overwrite" with scenarios {
   with_story("", () => {
     (first, second) = (open("lessons story"), open("lessons story"))

@@ -238,6 +238,14 @@ test "Ctrl-Z undoes from the suggestions too" {
   expect screen.story() == ""
 }
 
+test "a key that the list has no use for does the same there as in the story" {
+  key = each(ctrl_d, ctrl_n, ctrl_r, ctrl_t, ctrl_u, ctrl_y, ctrl_z, "s", "\x7f", "\x1b[D")
+  var direct = Screen.new("ship", 2), from_list = Screen.new("ship", 2)
+  start = "{ctrl_end} at\x7f{ctrl_z}"
+  expect from_list.press("{start}\t{key}").text() == direct.press("{start}{key}").text()
+  expect from_list.press("\ra").text() == direct.press("\ra").text()
+}
+
 test "the report starts with the word that sets the level, and Enter goes to it" {
   var screen = Screen.new("a ship, a cake", 2)
   row = screen.press(ctrl_r).text().lines().first_where(line => line.contains("Needs")) else ""
