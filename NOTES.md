@@ -69,4 +69,5 @@ None.
   removed is written again.
 - If another program has changed the file, nothing is saved until the author chooses to replace it.
 - A story that can't be saved when the program ends is printed, and the exit code is 1.
-- Ctrl-C and signals save too. Undo doesn't cover the lesson or a division.
+- Ctrl-C and signals save too. Ctrl-S and Ctrl-Q work in a dialog.
+- Undo doesn't cover the lesson or a division, and Ctrl-Z never suspends the program.

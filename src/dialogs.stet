@@ -12,6 +12,7 @@ import ./survey { Tally }
 import ./words { Spelling }
 
 pub fn show(edit app: App) {
+  if app.dialog is not none { ignore_undo() }
   match app.dialog {
     none => {}
     some(:lessons(selected)) => choose_lesson(edit app, selected)
@@ -19,6 +20,9 @@ pub fn show(edit app: App) {
     some(:report(selected)) => report(edit app, selected)
   }
 }
+
+// Ctrl-Z would suspend the program if nothing took it.
+pub fn ignore_undo() { ui.intercept_keys(event => event is :key(:char('z'), :ctrl)) }
 
 // This is also the key to the colors.
 fn choose_lesson(edit app: App, selected: Size) {

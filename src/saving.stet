@@ -1,5 +1,6 @@
 // Saves the story as it's written, and asks what to do if it can't be saved.
 import extra/term_ui as ui
+import ./dialogs
 import ./palette
 import ./story { Story }
 import ./story_file { StoryFile }
@@ -53,14 +54,25 @@ pub fn Saving.show(edit self, path: Path, story: Story) {
 
   is_due = @problem is not none or not @file.holds(story)
   if is_due and ui.every("save", save_interval) { _ = @save(path, story) }
-  if ui.is_pressed(:char('s'), mods: :ctrl) and not @save(path, story) { @is_asking = true }
-  if ui.is_pressed(:char('q'), mods: :ctrl) {
+  if is_pressed_with_ctrl('s') and not @save(path, story) { @is_asking = true }
+  if is_pressed_with_ctrl('q') {
     if @is_untouched(story) or @save(path, story) { ui.quit() } else { @is_asking = true }
   }
 
   problem = @problem else return
   ui.label("Not saved (^S for choices): {describe(problem)}", style: palette.warning)
   if @is_asking { @ask(path, story, problem) }
+}
+
+// Unlike `ui.is_pressed`, this works while a dialog is open.
+fn is_pressed_with_ctrl(letter: Char) -> Bool {
+  var is_pressed = false
+  ui.intercept_keys(event => {
+    is_pressed = event is :key(:char(pressed), :ctrl) and pressed == letter
+    is_pressed
+  })
+
+  is_pressed
 }
 
 fn describe(problem: Problem) -> Text {
@@ -71,6 +83,7 @@ fn describe(problem: Problem) -> Text {
 }
 
 fn Saving.ask(edit self, path: Path, story: Story, problem: Problem) {
+  dialogs.ignore_undo()
   ui.dialog("unsaved", "The story isn't saved", gap: 1, () => {
     ui.text("It can't be saved: {describe(problem)}.")
     ui.column(() => {

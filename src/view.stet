@@ -62,20 +62,23 @@ fn header(draft: Draft) {
 fn story_panel(edit app: App, title: Str) {
   ui.panel(title, width: :fill, height: :fill, padding: (1, 0), () => {
     ui.control("story", width: :fill, height: :fill, has_focus => ui.with_size((columns, rows) => {
-      ui.on_event(event => handle_story_key(edit app, event, columns, rows))
+      ui.on_event(event => {
+        handle_command(edit app, event) or app.handle_event(event, page.text_columns(columns), rows)
+      })
+
       ui.canvas((edit frame) => page.draw(edit frame, app.draft, app.cursor(), has_focus))
     }))
   })
 }
 
 // The commands come first, since the editor has its own uses for some of their keys.
-fn handle_story_key(edit app: App, event: tui.Event, columns: Size, rows: Size) -> Bool {
+fn handle_command(edit app: App, event: tui.Event) -> Bool {
   match event {
     :key(:char('n'), :ctrl) => app.go_to_next_marked()
     :key(:char('t'), :ctrl) => app.open_lessons()
     :key(:char('d'), :ctrl) => app.open_division()
     :key(:char('r'), :ctrl) => app.dialog = :report(0)
-    else => return app.handle_event(event, page.text_columns(columns), rows)
+    else => return false
   }
 
   true
@@ -105,9 +108,9 @@ fn suggestion_panel(edit app: App) {
 
     // Someone who pressed Tab to indent keeps typing, and mustn't lose what they type.
     ui.on_event(event => {
-      if event is not :key(:char(_), :plain) | :key(:backspace, _) | :paste(_) { return false }
-      ui.focus("story")
-      app.edit_text(event)
+      is_for_story = handle_command(edit app, event) or app.edit_text(event)
+      if is_for_story { ui.focus("story") }
+      is_for_story
     })
   })
 }
