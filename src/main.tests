@@ -190,6 +190,15 @@ test "a story that can't be saved is printed on leaving" with scenarios {
   })
 }
 
+test "a printed story doesn't clear itself off the screen" with scenarios {
+  with_story("sat\n\x1b[2J", () => {
+    editor = open("lessons story")
+    write_file("story", "theirs")
+    editor.type_text("Pat \x03")
+    expect editor.wait_for_exit(5s) == 1 and screen(editor).contains("Pat sat")
+  })
+}
+
 fn remove_story() {
   main_host().edit_disk(disk => _ = disk.files.swap_remove("story"))
 }
