@@ -199,6 +199,20 @@ test "a printed story doesn't clear itself off the screen" with scenarios {
   })
 }
 
+test "no control character is printed, and all the rest of the story is" with scenarios {
+  codes = List.filled_by(0xa0, code => code).filter(code => code is not 9 | 10 | 13 | 32..=126)
+  controls = codes.map(code => "{Char(u8(code))}").join("")
+  rest = "a\tb\n~\u{a0}é\u{200f}\u{2028}日"
+  with_story(controls + rest, () => {
+    editor = open("lessons story")
+    write_file("story", "theirs")
+    editor.type_text("Pat\x03")
+    expect editor.wait_for_exit(5s) == 1
+    printed = "Pat{"\u{fffd}".repeat(codes.size)}{rest}"
+    expect editor.terminal_output().replace("\r", "").contains(saved(printed))
+  })
+}
+
 fn remove_story() {
   main_host().edit_disk(disk => _ = disk.files.swap_remove("story"))
 }
