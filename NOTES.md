@@ -68,6 +68,7 @@ None.
 - From then on, Ctrl-S and leaving check that the story is still in its file. One that has been
   removed is written again.
 - If another program has changed the file, nothing is saved until the author chooses to replace it.
-- A story that can't be saved when the program ends is printed, and the exit code is 1.
+- A story that can't be saved when the program ends is printed, and the exit code is 1. Its control
+  characters, other than tabs and line ends, are printed as U+FFFD.
 - Ctrl-C and signals save too. Ctrl-S and Ctrl-Q work in a dialog.
 - Undo doesn't cover the lesson or a division, and Ctrl-Z never suspends the program.

@@ -7,6 +7,7 @@ import io
 import screen_io { ScreenIo }
 import system
 import terminal
+import unicode
 import extra/term_ui as ui
 import ./app { App }
 import ./course { Course, LessonNumber }
@@ -116,16 +117,27 @@ fn save_or_print(state: State, path: Path) {
   }
 
   claim if fails {
-    any Console.print(printed) returned _ { printed == last_story.contents() }
+    any Console.print(printed) returned _ { printed == printable(last_story.contents()) }
   }
 
   written = state.app.draft.story
   if state.saving.is_untouched(written) { return }
   var file = copy state.saving.file
   file.save(path, written) catch e {
-    Console.print(written.contents())
+    Console.print(printable(written.contents()))
     fail Failure { message: "can't save the story, so it's printed above: {e}" }
   }
+}
+
+// The terminal would obey a control character, and might wipe out what has been printed.
+fn printable(text: Str) -> Text {
+  var shown = ""
+  for char in text.chars {
+    is_control = unicode.category(char).label == "Cc" and char is not '\n' | '\t'
+    shown.push_char(if is_control { '\u{fffd}' } else { char })
+  }
+
+  shown
 }
 
 // A whole path could push the word "saved" off the story's title.
