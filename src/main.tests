@@ -166,7 +166,7 @@ test "someone else's changes are kept if the author keeps writing" with scenario
     wait(3s)
     expect screen(editor).contains("story (not saved)")
     editor.signal(:term)
-    expect editor.wait_for_exit(10s) is not none and read_file("story") == "theirs"
+    expect editor.wait_for_exit(10s) == 1 and read_file("story") == "theirs"
     expect editor.terminal_output().replace("\r", "").contains(saved("Pat sat"))
   })
 }
