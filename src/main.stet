@@ -148,6 +148,9 @@ fn run(options: Options) -> ui.Ending {
   claim not run_on_screen called or save_or_print called
   claim before run_on_screen(_, _, _) { save_or_print never called }
 
+  // A signal's exit code doesn't hide that the story wasn't saved.
+  claim before Signals.exit_with_signal(_) { save_or_print returned _ }
+
   var state = load(options)
   path = options.story.path()
   ending = run_on_screen(edit state, path, file_name(options.story.text())) catch failure {

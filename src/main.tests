@@ -95,7 +95,8 @@ test "the last keys are saved, however the program is stopped" with scenarios {
   with_story("", () => {
     editor = open("lessons story")
     press(editor, "Pat", "Pat")
-    match each(0..5) {
+    (way, exit_code) = each((0, 0), (1, 130), (2, 143), (3, 129), (4, 130))
+    match way {
       0 => editor.type_text("\x11")
       1 => editor.type_text("\x03")
       2 => editor.signal(:term)
@@ -103,7 +104,7 @@ test "the last keys are saved, however the program is stopped" with scenarios {
       else => editor.close_input()
     }
 
-    expect editor.wait_for_exit(10s) is not none
+    expect editor.wait_for_exit(10s) == exit_code
     expect read_file("story") == saved("Pat")
     expect editor.terminal_output().contains("\x1b[?1049l")  // The terminal is put back.
   })
