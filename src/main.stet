@@ -8,6 +8,7 @@ import screen_io { ScreenIo }
 import system
 import terminal
 import unicode
+import unix
 import extra/term_ui as ui
 import ./app { App }
 import ./course { Course, LessonNumber }
@@ -69,11 +70,12 @@ fn load_draft(options: Options, contents: Str) -> Draft {
   }
 }
 
-// Takes over the terminal, runs the view until it ends, and then puts the terminal back.
-fn run_on_screen(edit state: State, path: Path, name: Str) -> ui.Ending {
+// Takes over the terminal, runs the view until it ends, and then puts the terminal back. It also
+// returns any signal that stopped it.
+fn run_on_screen(edit state: State, path: Path, name: Str) -> (ui.Ending, unix.SignalKind?) {
   // The mouse is left to the terminal, so that the author can select and copy text with it.
   options = ui.Options { uses_mouse: false, theme: view.theme }
-  (ending, received) = terminal.full_screen(time_to_stop, screen => with ScreenIo = screen.io() {
+  terminal.full_screen(time_to_stop, screen => with ScreenIo = screen.io() {
     ui.run(edit state, options, (edit current, edit provider) => with ui.View = edit provider {
       view.show(edit current.app, "{name} ({current.saving.status(current.app.draft.story)})")
       current.saving.show(path, current.app.draft.story)
@@ -81,10 +83,6 @@ fn run_on_screen(edit state: State, path: Path, name: Str) -> ui.Ending {
   }) catch e {
     fail Failure { message: "can't use the terminal: {e}" }
   }
-
-  // If a signal stopped the program, it exits by that signal once main has returned.
-  if received is some(signal) { Signals.exit_with_signal(signal) }
-  ending
 }
 
 fn load(options: Options) -> State {
@@ -153,12 +151,16 @@ fn run(options: Options) -> ui.Ending {
 
   var state = load(options)
   path = options.story.path()
-  ending = run_on_screen(edit state, path, file_name(options.story.text())) catch failure {
+  name = file_name(options.story.text())
+  (ending, received) = run_on_screen(edit state, path, name) catch failure {
     save_or_print(state, path)
     fail failure
   }
 
   save_or_print(state, path)
+
+  // If a signal stopped the program, it exits by that signal once main has returned.
+  if received is some(signal) { Signals.exit_with_signal(signal) }
   ending
 }
 
