@@ -37,6 +37,11 @@ test "words with a soft c or g in a split pattern are marked until the last less
   expect survey.level == :lesson(32)
 }
 
+test "don't is marked when it's typed with an opening quote" {
+  survey = Survey.new(course.parse(sample_text()), Map(), "I don‘t sit")
+  expect survey.marked_count(3) == 1 and survey.level == :untaught
+}
+
 // Returns the word's pieces and its lesson. `more` is added to the lesson file.
 fn judged(word: Str, more: Str = "") -> (Text, reading.Need) {
   found = reading.read_written(course.parse(sample_text() + more), Map(), word)
