@@ -11,6 +11,12 @@ test "an apostrophe is part of a word only inside it" {
   expect words_in("'Don’t,' the cats' pal''s") == ["don't", "the", "cats", "pal", "s"]
 }
 
+test "whatever is typed for an apostrophe counts as one" {
+  mark = each('\'', '’', '\u{2018}', '\u{201b}', 'ʼ', '`', '\u{b4}', '\u{2032}', '\u{ff07}')
+  expect words_in("{mark}Don{mark}t{mark} cats{mark}") == ["don't", "cats"]
+  expect text(spell("{mark}s")) == "'s"
+}
+
 test "numbers and letters of any script are words" {
   expect words_in("3 2nd Ёж") == ["3", "2nd", "ёж"]
 }
