@@ -19,7 +19,8 @@ None.
 - Case doesn't matter, and nor do curly apostrophes, ligatures or invisible characters. Accents do.
   A capital stands for one small letter, so I is i and not ı, and Σ is σ and not ς.
 - A hyphen parts two words. An apostrophe inside a word has to be taught, as the pattern `'` or in
-  one such as `'s`, and one at either end is punctuation.
+  one such as `'s`, and one at either end is punctuation. The marks ‘ ‛ ʼ ´ ′ ＇ and a backtick count
+  as apostrophes.
 - A number is a word, so it's marked unless it's taught.
 - A sight word that can be sounded out before its sight lesson passes from the earlier of the two.
 - A story with a word that no lesson unlocks has no level, and is shown as "Beyond all lessons".

@@ -18,7 +18,10 @@ fn is_word_char(char: Char) -> Bool {
 // An accent belongs to the character before it, so it can't begin a word.
 fn is_accent(char: Char) -> Bool { unicode.category(char).label[0] == 'M' }
 
-fn is_apostrophe(char: Char) -> Bool { char is '\'' | '’' | 'ʼ' }
+// Keyboards and autocorrect also give an opening quote, an accent, a prime or a wide form for one.
+fn is_apostrophe(char: Char) -> Bool {
+  char is '\'' | '’' | 'ʼ' | '\u{2018}' | '\u{201b}' | '`' | '\u{b4}' | '\u{2032}' | '\u{ff07}'
+}
 
 // A pasted soft hyphen mustn't turn "ship" into "s" and "hip". A zero-width space does end a word.
 fn is_invisible(char: Char) -> Bool { unicode.is_default_ignorable(char) and char != '\u{200b}' }
@@ -46,9 +49,11 @@ pub fn find(text: Str) -> List<Span> {
 // Spelling the result again changes nothing, which a saved division relies on. Lower case has
 // accented letters that upper case lacks, so accents are joined again at the end.
 pub fn spell(written: Str) -> Spelling {
-  if written.is_ascii() { return written.lower_ascii().char_list() }
+  if written.is_ascii() { return written.lower_ascii().replace("`", "'").char_list() }
+
+  // NFKC would turn an acute into a space with an accent.
   var visible = ""
-  for char in unicode.nfkc(written).chars {
+  for char in unicode.nfkc(written.replace("\u{b4}", "'")).chars {
     if not is_invisible(char) {
       visible.push_char(if is_apostrophe(char) { '\'' } else { char })
     }
