@@ -10,6 +10,11 @@ test "a plain text file is a story at lesson 1" {
   expect parse("\u{feff}Sam sat.\r\nlesson: 3\r\n") == Story { text: "Sam sat.\nlesson: 3\n" }
 }
 
+test "a story that begins with U+FEFF keeps it" {
+  story = Story { text: "\u{feff}Sam" }
+  expect parse(story.contents()) == story
+}
+
 test "a story reads back as it was saved, whatever is in it" (
   lines: List<Text?>,
   lesson: LessonNumber,
