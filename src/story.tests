@@ -16,13 +16,15 @@ test "a story that begins with U+FEFF keeps it" {
 }
 
 test "a story reads back as it was saved, whatever is in it" (
+  byte_order_marks: u8,
   lines: List<Text?>,
   lesson: LessonNumber,
 ) {
-  // The editor turns each CR into a line break, and a byte-order mark is only dropped at the start.
-  text = lines.map(line => line else settings_marker).join("\n").replace("\r", "\n")
+  // The editor turns each CR into a line break.
+  rest = lines.map(line => line else settings_marker).join("\n").replace("\r", "\n")
+  text = "\u{feff}".repeat(byte_order_marks % 3) + rest
   story = Story { text, lesson, own: own_divisions(["c at", "s h i p"]) }
-  expect parse(story.contents()) == Story { ..story, text: text.trim_prefix("\u{feff}") }
+  expect parse(story.contents()) == story
 }
 
 // A division that could be made but not read back would keep its story from opening.
