@@ -65,7 +65,7 @@ None.
 ### Saving
 - A new story, or a plain text file, starts at lesson 1. The file isn't written until the text, the
   lesson or a division changes in the editor, or Ctrl-S is pressed. It's then saved with LF line
-  ends and no byte-order mark.
+  ends, and no byte-order mark unless the text itself begins with U+FEFF.
 - From then on, Ctrl-S and leaving check that the story is still in its file. One that has been
   removed is written again.
 - If another program has changed the file, nothing is saved until the author chooses to replace it.

@@ -10,11 +10,13 @@ pub data Story { text: Text = "", lesson: LessonNumber = 1, own: OwnDivisions = 
 // The settings follow the last such line, so the text can have one of its own.
 const settings_marker = "--- soundout ---"
 
+const byte_order_mark = "\u{feff}"
+
 // Any text is a story, even with no settings. A mistake in them fails with a BadLine.
 pub fn parse(contents: Str) -> Story {
   claim if succeeds { division.each_spells_its_word(result.own) }
 
-  text = contents.trim_prefix("\u{feff}").replace("\r\n", "\n").replace("\r", "\n")
+  text = contents.trim_prefix(byte_order_mark).replace("\r\n", "\n").replace("\r", "\n")
   lines = text.split('\n').list()
   marker_at = lines.find_last_where(line => line == settings_marker) else return Story { text }
 
@@ -35,7 +37,9 @@ pub fn parse(contents: Str) -> Story {
 fn parse_lesson(written: Str) -> LessonNumber? { LessonNumber.of(try written.to_int()) }
 
 pub fn Story.contents(self) -> Text {
-  var contents = "{@text}\n{settings_marker}\nlesson: {@lesson}\n"
+  // `parse` drops one mark, which mustn't be the text's own.
+  start = if @text.starts_with(byte_order_mark) { byte_order_mark } else { "" }
+  var contents = "{start}{@text}\n{settings_marker}\nlesson: {@lesson}\n"
   for word, pieces in @own {
     contents.add("divide: {words.text(word)} = {division.text(pieces)}\n")
   }
