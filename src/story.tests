@@ -49,6 +49,11 @@ test "and so does one of any letter, with or without an accent" {
   }
 }
 
+test "a comment in the settings is kept" {
+  story = parse("Sam\n--- soundout ---\nlesson: 3  # agreed with Jo\n# Chapter 2\n")
+  expect story.contents() == "Sam\n--- soundout ---\nlesson: 3\n# agreed with Jo\n# Chapter 2\n"
+}
+
 test "a mistake in the settings is reported with its line" {
   setting = each("lesson: 0", "lesson: two", "divide: cat = c a", "The end.", "title: Cat")
   expect parse("Cat\n--- soundout ---\n\n{setting}\n") fails entries.BadLine { line_number: 4, .. }
