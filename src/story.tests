@@ -54,6 +54,18 @@ test "a comment in the settings is kept" {
   expect story.contents() == "Sam\n--- soundout ---\nlesson: 3\n# agreed with Jo\n# Chapter 2\n"
 }
 
+test "whatever someone notes in the settings survives being saved twice" (notes: List<(u8, Text)>) {
+  starts = ["", "  ", "lesson: 2 ", "divide: at = a t"]
+  lines = notes.map(((choice, note)) => {
+    (starts[choice % 4], "#{note.replace("\r", "").replace("\n", "")}\n")
+  })
+
+  settings = lines.map(((start, note)) => start + note).join("")
+  saved = parse("Sam\n{settings_marker}\n{settings}").contents()
+  for (_, note) in lines { expect saved.contains(note) }
+  expect parse(saved).contents() == saved
+}
+
 test "a mistake in the settings is reported with its line" {
   setting = each("lesson: 0", "lesson: two", "divide: cat = c a", "The end.", "title: Cat")
   expect parse("Cat\n--- soundout ---\n\n{setting}\n") fails entries.BadLine { line_number: 4, .. }
