@@ -68,6 +68,7 @@ None.
   ends, and no byte-order mark unless the text itself begins with U+FEFF.
 - From then on, Ctrl-S and leaving check that the story is still in its file. One that has been
   removed is written again.
+- A # comment in a story's settings is kept, and is saved on a line of its own at the end.
 - If another program has changed the file, nothing is saved until the author chooses to replace it.
 - A story that can't be saved when the program ends is printed, and the exit code is 1. Its control
   characters, other than tabs and line ends, are printed as U+FFFD.

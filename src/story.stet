@@ -5,7 +5,13 @@ import ./entries
 import ./reading { OwnDivisions }
 import ./words
 
-pub data Story { text: Text = "", lesson: LessonNumber = 1, own: OwnDivisions = Map() }
+pub data Story {
+  text: Text = "",
+  lesson: LessonNumber = 1,
+  own: OwnDivisions = Map(),
+  // What follows each # in the settings. It's only kept to be saved again.
+  comments: List<Text> = [],
+}
 
 // The settings follow the last such line, so the text can have one of its own.
 const settings_marker = "--- soundout ---"
@@ -31,6 +37,10 @@ pub fn parse(contents: Str) -> Story {
     }
   }
 
+  for line in lines[marker_at + 1..] {
+    if line.cut('#').1 is some(comment) { story.comments.push(comment) }
+  }
+
   story
 }
 
@@ -44,5 +54,6 @@ pub fn Story.contents(self) -> Text {
     contents.add("divide: {words.text(word)} = {division.text(pieces)}\n")
   }
 
+  for comment in @comments { contents.add("#{comment}\n") }
   contents
 }
