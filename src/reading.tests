@@ -14,6 +14,11 @@ test "a word with a listed group waits for the group, and not just its letters" 
   expect need("cake") == :lesson(5)
 }
 
+test "it waits even if the group's line follows a CR alone" {
+  course = course.parse("lesson:\npatterns: s h i p\nlesson: Groups\rpatterns: sh")
+  expect read(course, Map(), "ship".char_list()).need == :lesson(2)
+}
+
 test "a letter that no lesson teaches is never passed" {
   expect need(each("dog", "3", "sam's", "cât")) == :untaught
 }
