@@ -1,4 +1,4 @@
-import ./fixtures { small_course }
+import ./fixtures { lesson_text, small_course }
 
 fn named(name: Str) -> Pattern { Pattern.parse(name) else panic("{name} isn't a pattern") }
 
@@ -20,6 +20,12 @@ test "what's taught twice counts from the first time" {
   course = parse("lesson:\r\npatterns: s S\r\nsight: I\r\nlesson:\r\npatterns: s\r\nsight: i\r\n")
   expect course.patterns == [named("s")] and course.lessons[0].patterns == [named("s")]
   expect course.pattern_lessons.get(named("s")) == 1 and course.sight_lessons.get(['i']) == 1
+}
+
+test "a course is the same whichever line break it's written with" {
+  line_break = each("\r\n", "\r", "\x0b", "\x0c", "\u{85}", "\u{2028}", "\u{2029}")
+  expect parse(lesson_text.replace("\n", line_break)) == small_course()
+  expect problem_in("lesson:{line_break}{line_break}sight: yo-yo") == `3: "yo-yo" isn't one word`
 }
 
 test "the newest patterns are those of the last lesson that has any" {
