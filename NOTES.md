@@ -51,7 +51,7 @@ None.
 - An ending may be followed by an apostrophe, or by s if it has more than one letter.
 - A pattern or a sight word that's listed in two lessons counts from the first.
 - A lesson file is refused, with the line, if a word is both an exception and divided, or is divided
-  in two ways. It's read once, at the start.
+  in two ways. It's read once, at the start. Any of Unicode's line breaks ends a line of it.
 
 ### Practice and suggestions
 - The newest patterns are those of the last lesson so far that teaches any.

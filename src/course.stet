@@ -52,7 +52,7 @@ pub type Course {
 // Fails with a BadLine. A course that's returned has at least one lesson.
 pub fn parse(text: Str) -> Course {
   var course = Course {}
-  for entry in entries.parse(text) {
+  for entry in entries.parse(with_plain_line_breaks(text)) {
     match entry.key {
       "lesson" => course.lessons.push(Lesson { title: entry.value })
       "patterns" => course.add_patterns(entry)
@@ -71,6 +71,16 @@ pub fn parse(text: Str) -> Course {
   }
 
   course
+}
+
+// Any other break would hide the line after it, in a title or a comment.
+fn with_plain_line_breaks(text: Str) -> Text {
+  var plain = text.replace("\r\n", "\n")
+  for line_break in ["\r", "\x0b", "\x0c", "\u{85}", "\u{2028}", "\u{2029}"] {
+    plain = plain.replace(line_break, "\n")
+  }
+
+  plain
 }
 
 fn Course.lesson_being_read(self, entry: Entry) -> LessonNumber {
