@@ -1,4 +1,5 @@
 import ./course
+import ./fixtures { draft_of }
 import ./story { Story }
 
 test "a suggestion is left in lower case if a capital would make it another word" {
@@ -18,4 +19,11 @@ test "whatever letter a word begins with, it's the same word with its capital" {
   }
 
   expect capitalized("élan") == "Élan"
+}
+
+test "Ctrl-N gets past a number that has an Arabic number sign" {
+  text = "at \u{600}12 ship"
+  var app = App.new(draft_of(text, 1))
+  for _ in 0..2 { app.go_to_next_marked() }
+  expect text[app.cursor()..] == "ship"
 }
