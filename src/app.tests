@@ -27,3 +27,34 @@ test "Ctrl-N gets past a number that has an Arabic number sign" {
   for _ in 0..2 { app.go_to_next_marked() }
   expect text[app.cursor()..] == "ship"
 }
+
+// Some of these make one grapheme with their neighbor, and the cursor can't go inside that.
+const joining: List<Text> = [
+  "x",
+  " ",
+  "\n",
+  "'",
+  "\u{301}",
+  "\u{200d}",
+  "\u{600}",
+  "\u{e33}",
+  "\u{ff9e}",
+]
+
+test "going to a word never stops short of it, and Ctrl-N reaches the last" (choices: List<u8>) {
+  text = choices.first_items(30).map(choice => joining[choice % joining.size]).join("") + " x"
+  var app = App.new(draft_of(text, 1))
+  uses = app.draft.survey.uses
+  var furthest = 0
+  for _ in uses {
+    app.go_to_next_marked()
+    furthest = max(furthest, app.cursor())
+  }
+
+  expect furthest == text.size - 1
+  for use in uses {
+    app.go_to(use)
+    expect app.cursor() >= use.span.start
+    expect unicode.grapheme_count(text[use.span.start..app.cursor()]) <= 1
+  }
+}
