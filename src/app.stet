@@ -70,14 +70,20 @@ fn App.move_by_rows(edit self, count: Int, columns: Size) {
 }
 
 pub fn App.go_to_next_marked(edit self) {
-  if @draft.survey.next_marked(@cursor(), @draft.story.lesson) is some(span) {
-    @editor.set_cursor(span.start)
-  }
+  if @draft.survey.next_marked(@cursor(), @draft.story.lesson) is some(span) { @move_into(span) }
 }
 
 pub fn App.go_to(edit self, use: Use) {
-  @editor.set_cursor(use.span.start)
+  @move_into(use.span)
   @dialog = none
+}
+
+// A word may start inside a grapheme, where the cursor can't go. It then goes after that.
+fn App.move_into(edit self, word: words.Span) {
+  @editor.set_cursor(word.start)
+  if @cursor() < word.start {
+    @editor.set_cursor(@cursor() + unicode.first_graphemes(@editor.after_cursor, 1).size)
+  }
 }
 
 pub fn App.open_lessons(edit self) { @dialog = :lessons(@draft.story.lesson - 1) }
