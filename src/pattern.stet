@@ -138,7 +138,9 @@ fn is_vowel(letter: Char) -> Bool {
   letter is 'a' | 'e' | 'i' | 'o' | 'u' | 'æ' | 'ø' | 'œ' | 'ı'
 }
 
-fn without_accent(letter: Char) -> Char { unicode.nfd("{letter}").chars.first() else letter }
+fn without_accent(letter: Char) -> Char {
+  unicode.nfd("{letter}").chars.first() else panic("a letter decomposed to nothing")
+}
 
 // W and y belong to the vowel before them, as in "rowed", and x is two sounds, as in "boxes".
 fn is_gap_letter(letter: Char) -> Bool {
