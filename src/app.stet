@@ -100,6 +100,11 @@ pub fn App.open_division(edit self) {
 
 // A blank division removes the author's own. One that doesn't spell the word fails with a Misfit.
 pub fn App.divide(edit self, word: Spelling, typed: Str) {
+  claim if typed.is_blank() { not @draft.story.own.has(word) }
+  claim if not typed.is_blank() and division.parse(word, typed) returns pieces {
+    @draft.story.own.get(word) == pieces
+  }
+
   @draft.set_division(word, if typed.is_blank() { none } else { division.parse(word, typed) })
   @dialog = none
 }

@@ -45,6 +45,16 @@ pub fn Entry.add_division(self, edit divisions: Map<Spelling, Division>) -> Spel
   proved require division.each_spells_its_word(divisions)
   claim division.each_spells_its_word(divisions)
 
+  // What's written is kept, and no other division is lost or changed.
+  claim if succeeds {
+    result == words.spell(@value.cut('=').0.trim())
+      and @value.cut('=').1 is some(names)
+      and division.parse(result, names) returns parsed
+      and divisions.get(result) == parsed
+  }
+
+  claim every other, kept in old divisions { divisions.get(other) == kept }
+
   (written, after) = @value.cut('=')
   word = words.spell(written.trim())
   if word.is_empty() { fail @problem(division_hint) }

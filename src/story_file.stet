@@ -15,6 +15,9 @@ pub type StoryFile {
 
 // `story` is what was made of `contents`. The file is left alone until that changes.
 pub fn StoryFile.new(take contents: List<u8>?, take story: Story) -> StoryFile {
+  // No change to a story is too small to need saving.
+  claim every other: Story { result.holds(other) == (other == story) }
+
   StoryFile { saved: story, known: contents }
 }
 

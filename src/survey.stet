@@ -54,7 +54,12 @@ pub fn Survey.use_at(self, offset: Size) -> Use? {
   if use.span.start <= offset { use } else { none }
 }
 
-pub fn Survey.marked_count(self, lesson: Int) -> Size { @uses.count(use => use.is_marked(lesson)) }
+pub fn Survey.marked_count(self, lesson: Int) -> Size {
+  // The author is told "0 words marked" exactly from the story's level on.
+  claim if 0 <= lesson <= Size.largest() { (result == 0) == @level.is_met_by(lesson) }
+
+  @uses.count(use => use.is_marked(lesson))
+}
 
 // Returns the first marked word that starts after `offset`, or else the first of all.
 pub fn Survey.next_marked(self, offset: Size, lesson: Int) -> Span? {
