@@ -41,8 +41,12 @@ const joining: List<Text> = [
   "\u{ff9e}",
 ]
 
+fn joining_text(choices: [u8]) -> Text {
+  choices.first_items(30).map(choice => joining[choice % joining.size]).join("")
+}
+
 test "going to a word never stops short of it, and Ctrl-N reaches the last" (choices: List<u8>) {
-  text = choices.first_items(30).map(choice => joining[choice % joining.size]).join("") + " x"
+  text = joining_text(choices) + " x"
   var app = App.new(draft_of(text, 1))
   uses = app.draft.survey.uses
   var furthest = 0
@@ -57,4 +61,22 @@ test "going to a word never stops short of it, and Ctrl-N reaches the last" (cho
     expect app.cursor() >= use.span.start
     expect unicode.grapheme_count(text[use.span.start..app.cursor()]) <= 1
   }
+}
+
+// Presses a key once for each byte of the story, and returns where the cursor ends up.
+fn held_down(edit app: App, key: tui.Key, columns: Size) -> Size {
+  for _ in 0..app.draft.story.text.size { _ = app.handle_event(:key(key, :plain), columns, 5) }
+  app.cursor()
+}
+
+test "Down gets past a row that ends inside a grapheme" {
+  var app = App.new(draft_of("\u{ff9e}\u{e33}x x", 1))
+  expect held_down(edit app, :down, 2) == 9
+}
+
+test "Down and Up always reach the ends of the story" (choices: List<u8>, columns: u8) {
+  text = joining_text(choices)
+  var app = App.new(draft_of(text, 1))
+  expect held_down(edit app, :down, columns % 8 + 1) == text.size
+  expect held_down(edit app, :up, columns % 8 + 1) == 0
 }
