@@ -66,22 +66,25 @@ pub fn App.edit_text(edit self, event: tui.Event) -> Bool {
 }
 
 fn App.move_by_rows(edit self, count: Int, columns: Size) {
-  @editor.set_cursor(layout.move_by_rows(@draft.story.text, @cursor(), columns, count))
+  offset = layout.move_by_rows(@draft.story.text, @cursor(), columns, count)
+  if count > 0 { @move_to_or_past(offset) } else { @editor.set_cursor(offset) }
 }
 
 pub fn App.go_to_next_marked(edit self) {
-  if @draft.survey.next_marked(@cursor(), @draft.story.lesson) is some(span) { @move_into(span) }
+  if @draft.survey.next_marked(@cursor(), @draft.story.lesson) is some(span) {
+    @move_to_or_past(span.start)
+  }
 }
 
 pub fn App.go_to(edit self, use: Use) {
-  @move_into(use.span)
+  @move_to_or_past(use.span.start)
   @dialog = none
 }
 
-// A word may start inside a grapheme, where the cursor can't go. It then goes after that.
-fn App.move_into(edit self, word: words.Span) {
-  @editor.set_cursor(word.start)
-  if @cursor() < word.start {
+// A word or a row may start inside a grapheme, where the cursor can't go.
+fn App.move_to_or_past(edit self, offset: Size) {
+  @editor.set_cursor(offset)
+  if @cursor() < offset {
     @editor.set_cursor(@cursor() + unicode.first_graphemes(@editor.after_cursor, 1).size)
   }
 }
