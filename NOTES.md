@@ -1,7 +1,21 @@
 # Notes
 
 ## Open questions about the spec
-None.
+1. May the editor write a rescue file beside the story? If the story can't be saved and the terminal
+   is then closed, there's nowhere to print it, and the unsaved work is lost, against rule 6. A
+   rescue file needs access to the story's folder, where today only the story's file may be written.
+2. Should "spaceship" and "nicely" wait for their split pattern, as "face" and "lately" do? Today
+   `ce` wins the overlap, so in a course that teaches `ce` first, they pass before `a-e` and `i-e`.
+   Making them need both would make "facet" wait for `a-e` too.
+3. Is it for languages other than English? The Greek exception "τους" is marked while "ΤΟΥΣ" passes,
+   and the Turkish "Ilık" is judged as "ilık". The lesson file could name its language.
+4. Is it enough that a change by another kind of program is noticed just before each save? One made
+   during the save itself can be lost. Only keeping the replaced file, as in 1, would cover that.
+5. Should a symbol that's read aloud, such as & or $, be marked? Today it's punctuation.
+6. Should a word that `--words` has both with and without a capital be suggested without? Today it's
+   as first written, so names keep their capitals, but so does a word that began a sentence.
+7. Should a `divide:` line for what can't be a word, such as `'tis`, be refused, as in `sight:`? Today
+   it's accepted and never applies, since the story's word is "tis".
 
 ## Rules that must always hold
 1. Every word that a child couldn't read yet is marked, and no other word is.
@@ -23,13 +37,15 @@ None.
   as apostrophes.
 - A number is a word, so it's marked unless it's taught.
 - A sight word that can be sounded out before its sight lesson passes from the earlier of the two.
+- Lessons may share a color on a terminal that has 256 colors or fewer.
 - A story with a word that no lesson unlocks has no level, and is shown as "Beyond all lessons".
 - "Exception" has two meanings. `exceptions:` lists words that don't sound as they're spelled, such
   as "was", which only a sight lesson can unlock. `divide:` lists words that the usual rule would
   divide wrongly, such as "mishap".
 - A sight word, an exception or a division is for that exact word, and not for its plural.
 - The author's division applies to each use of the word in that story, and to no other story. It may
-  have pieces that no lesson lists, and then the word is marked. It has to spell the word.
+  have pieces that no lesson lists, and then the word is marked. It has to spell the word,
+  so a word such as ½, whose plain form has punctuation in it, can't be divided.
 - The author's division wins over a sight lesson too. The word needs just what its pieces need,
   until the division is removed.
 

@@ -78,9 +78,11 @@ These hold for any course and story. They don't say that the program never panic
   its pieces has been taught. A pattern or a sight word counts from the first lesson that lists it.
 - Whoever divided a word, its pieces spell it. Each is really in the word, no letter is left out,
   and two share letters only as `a-e` and `ce` do. A written division that's accepted has the pieces
-  that were written. That a good one is accepted is only tested.
+  that were written, and is the one that's kept for its word. That a good one is accepted is only
+  tested.
 - Each word that's found in the story is judged. None is marked at the story's level or later, and
-  at least one is at each lesson before it.
+  at least one is at each lesson before it. The count of marked words is 0 exactly from that level
+  on.
 
 **A word that nobody has divided by hand**
 - A pattern is found exactly where NOTES.md's rules for endings and gaps put it. Which letters
@@ -109,8 +111,11 @@ These hold for any course and story. They don't say that the program never panic
 - Only a save writes to a file. If it finds text there that this editor didn't last read or write,
   it writes nothing, unless you've pressed the button to replace it. A change that another kind of
   program makes in the instant between that check and the write could still be lost.
-- A save counts only once the write has succeeded. When the editing ends, a story that isn't saved
-  is saved or printed.
+- A save counts only if the write has succeeded, or the file has just been read and still has the
+  story that was saved.
+- When the editing ends, the story is saved or printed, unless it's as it was opened and no save was
+  ever tried. Printing can't rescue it if the terminal has been closed.
+- The program asks to exit by a signal only if that last save didn't fail.
 
 ## What's only tested
 - Finding the words in a text and ignoring their case, reading the lesson file and a pattern's name,
@@ -118,6 +123,8 @@ These hold for any course and story. They don't say that the program never panic
 - The order of the suggestions, and that writing one doesn't join it to its neighbor.
 - The keys and the screen: the colors, the report, and drawing each mark, underline and count in its
   place.
+- That the story which is opened is the one in its file, and that printing one replaces only its
+  control characters.
 - When a save happens, and that it survives kills, power cuts, a full disk and two editors on one
   file.
 
