@@ -1,20 +1,9 @@
 # Notes
 
 ## Open questions about the spec
-1. May the editor write a rescue file beside the story? If the story can't be saved and the terminal
-   is then closed, there's nowhere to print it, and the unsaved work is lost, against rule 6. A
-   rescue file needs access to the story's folder, where today only the story's file may be written.
-2. Should "spaceship" and "nicely" wait for their split pattern, as "face" and "lately" do? Today
-   `ce` wins the overlap, so in a course that teaches `ce` first, they pass before `a-e` and `i-e`.
-   Making them need both would make "facet" wait for `a-e` too.
-3. Is it for languages other than English? The Greek exception "τους" is marked while "ΤΟΥΣ" passes,
-   and the Turkish "Ilık" is judged as "ilık". The lesson file could name its language.
-4. Is it enough that a change by another kind of program is noticed just before each save? One made
-   during the save itself can be lost. Only keeping the replaced file, as in 1, would cover that.
-5. Should a symbol that's read aloud, such as & or $, be marked? Today it's punctuation.
-6. Should a word that `--words` has both with and without a capital be suggested without? Today it's
+1. Should a word that `--words` has both with and without a capital be suggested without? Today it's
    as first written, so names keep their capitals, but so does a word that began a sentence.
-7. Should a `divide:` line for what can't be a word, such as `'tis`, be refused, as in `sight:`? Today
+2. Should a `divide:` line for what can't be a word, such as `'tis`, be refused, as in `sight:`? Today
    it's accepted and never applies, since the story's word is "tis".
 
 ## Rules that must always hold
@@ -27,6 +16,9 @@
 6. My story is never lost or changed behind my back, and nor are someone else's changes to its file.
 7. A word like "face" stays marked until its split pattern and its group are both taught, unless
    it's known by sight or divided by hand.
+8. If I've changed my story, then when the editing ends it's in its file or in a rescue copy, unless
+   neither can be written.
+9. A rescue never changes my story's file, or an earlier copy.
 
 ## Other rules
 ### Words
@@ -86,7 +78,16 @@
   removed is written again.
 - A # comment in a story's settings is kept, and is saved on a line of its own at the end.
 - If another program has changed the file, nothing is saved until the author chooses to replace it.
-- A story that can't be saved when the program ends is printed, and the exit code is 1. Its control
-  characters, other than tabs and line ends, are printed as U+FFFD.
+- A story that can't be saved when the editing ends gets a rescue copy and is printed, and the exit
+  code is 1. The message says where the copy is, or why there's none. Control characters, other than
+  tabs and line ends, are printed as U+FFFD, and are kept in the copy.
 - Ctrl-C and signals save too. Ctrl-S and Ctrl-Q work in a dialog.
 - Undo doesn't cover the lesson or a division, and Ctrl-Z never suspends the program.
+
+### Rescue copies
+- The rescue folder is the only place that the editor reads or writes besides the files that it's
+  given. It's made when the first copy is.
+- A copy holds exactly what a save would have written, and only I can read it. The editor never
+  removes one.
+- Opening any story says how many copies there are, and where, until my first key or paste, which
+  still does its job. Nothing is said if there are none, or the folder can't be read.

@@ -62,12 +62,21 @@ pattern wins, and then the leftmost. But a split pattern shares its e with a lis
 begins in its gap, so "face" is `f a-e ce` and waits for both. You can write a division that way
 too, or as `f a-e c` to need just those pieces. NOTES.md has the finer rules.
 
+## Limits
 Dividing by spelling has two limits:
-- Where patterns overlap in any other way, the word needs only the winner. "Door" is `d oo r`, and
-  passes without `or`.
+- Where patterns overlap in any other way than in "face", the word needs only the winner. "Door" is
+  `d oo r`, and passes without `or`. In "spaceship" and "nicely" `ce` wins, so they pass without
+  `a-e` and `i-e`.
 - A split pattern is assumed wherever it fits. "Planet" is taken to have `a-e`, as "lately" does.
 
 The remedy for both is to divide the word by hand, with Ctrl-D or a `divide:` line.
+
+There are three more:
+- The editor is for English. It doesn't know other languages' capitals, so it takes "ΤΟΥΣ" and "τους"
+  for different words, and the Turkish "Ilık" for "ilık".
+- Symbols such as & and $ are punctuation, so they're never marked.
+- The editor looks for another program's change to the story's file just before each save. A change
+  that's made during the save itself can be lost.
 
 ## What's proved
 These hold for any course and story. They don't say that the program never panics or hangs.
