@@ -369,3 +369,15 @@ test "a word like mice is suggested only once its group is taught" with scenario
     quit(editor)
   })
 }
+
+test "a word that also began a sentence of --words is suggested without its capital"
+    with scenarios {
+  with_sample_course(() => {
+    write_file("words", "Fog! The fog is bad.")
+    (typed, written) = each(("Sam is in the fo", "Sam is in the fog"), ("Fo", "Fog"))
+    editor = open("lessons story --words words --lesson 5")
+    editor.type_text("{typed}\t\r")
+    quit(editor)
+    expect read_file("story") == "{written}\n--- soundout ---\nlesson: 5\n"
+  })
+}
