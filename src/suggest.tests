@@ -32,3 +32,35 @@ test "a word is suggested once, as it was first written" {
   course.add_vocabulary("Sam, sam and i.")
   expect usable_words(course, Map(), 1).map(suggestion => suggestion.written) == ["I", "Sam"]
 }
+
+// Ways to write three words, of which the last has a letter with a title form.
+table Form    | written: Str | word: Int | capitals: Int {
+  sam_small   | "sam"        | 0         | 0
+  sam_name    | "Sam"        | 0         | 1
+  sam_odd     | "saM"        | 0         | 1
+  sam_shouted | "SAM"        | 0         | 3
+  em_small    | "ém's"       | 1         | 0
+  em_curly    | "ém’s"       | 1         | 0
+  em_name     | "Ém's"       | 1         | 1
+  em_shouted  | "ÉM's"       | 1         | 2
+  greek_small | "ᾳ"          | 2         | 0
+  greek_title | "ᾼ"          | 2         | 1
+}
+
+fn spaced(forms: [Form]) -> Text { forms.map(form => form.written).join(" ") }
+
+test "a word is as the lesson file first has it, or else has the fewest capitals it's seen with" (
+  listed: List<Form>,
+  seen: List<Form>,
+) {
+  in_lessons = listed.first_items(2)
+  var course = course.parse("lesson:\npatterns: s a m é ' ᾳ\nwords: {spaced(in_lessons)}")
+  course.add_vocabulary(spaced(seen))
+  expected = [0, 1, 2].filter_map(word => {
+    in_lessons.filter(form => form.word == word).first()
+      else seen.filter(form => form.word == word).sorted_by(form => form.capitals).first()
+  })
+
+  expect usable_words(course, Map(), 1).map(suggestion => suggestion.written).sorted()
+    == expected.map(form => copy form.written).sorted()
+}
