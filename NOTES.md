@@ -1,9 +1,7 @@
 # Notes
 
 ## Open questions about the spec
-1. Should a word that `--words` has both with and without a capital be suggested without? Today it's
-   as first written, so names keep their capitals, but so does a word that began a sentence.
-2. Should a `divide:` line for what can't be a word, such as `'tis`, be refused, as in `sight:`? Today
+1. Should a `divide:` line for what can't be a word, such as `'tis`, be refused, as in `sight:`? Today
    it's accepted and never applies, since the story's word is "tis".
 
 ## Rules that must always hold
@@ -67,6 +65,8 @@
 - Suggestions come from the `words:`, `sight:` and `divide:` lines and from `--words`. The best 50
   are shown: those that finish the word at the cursor, and then those that start or end most like
   it. Among equals, practice comes first.
+- A word that the lesson file supplies is suggested as it's first written there. Any other is in the
+  form with the fewest capitals that `--words` has, and the first among equals.
 - A suggestion keeps the capital of the word that it replaces, unless that would make it another
   word, as I would for ı.
 

@@ -9,7 +9,9 @@ it out.
     tmp/main examples/lessons.txt tmp/story.txt
 
 The story's file needn't exist yet. `--lesson N` opens it at another lesson, and `--words FILE` adds
-the words of any text to those that may be suggested.
+the words of any text to those that may be suggested. If that text writes a word in several ways, the
+one with the fewest capitals is suggested. So a word that's seen only with a capital keeps it, whether
+it's a name or just began a sentence. A word from the lesson file stays as it's written there.
 
 ```
  Lesson 10 of 32  Digraph sh                     Story level 16  3 words marked
@@ -129,7 +131,8 @@ These hold for any course and story. They don't say that the program never panic
 ## What's only tested
 - Finding the words in a text and ignoring their case, reading the lesson file and a pattern's name,
   and that a saved story reads back the same.
-- The order of the suggestions, and that writing one doesn't join it to its neighbor.
+- The order of the suggestions, their capitals, and that writing one doesn't join it to its
+  neighbor.
 - The keys and the screen: the colors, the report, and drawing each mark, underline and count in its
   place.
 - That the story which is opened is the one in its file, and that printing one replaces only its

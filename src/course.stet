@@ -1,4 +1,5 @@
 // A sequence of lessons, and the file that it's read from.
+import unicode
 import ./division { Division }
 import ./entries { BadLine, Entry }
 import ./pattern { Pattern }
@@ -20,7 +21,7 @@ pub type Course {
   pub readonly exceptions: Set<Spelling> = Set(),
   // The words that the usual rule would divide wrongly.
   pub readonly divisions: Map<Spelling, Division> = Map(),
-  // The words that may be suggested, each as it was first written, so that a name keeps its
+  // The words that may be suggested, each with the way to write it, so that a name keeps its
   // capital.
   pub readonly vocabulary: Map<Spelling, Text> = Map(),
 }
@@ -59,7 +60,7 @@ pub fn parse(text: Str) -> Course {
       "sight" => course.add_sight_words(entry)
       "exceptions" => course.add_exceptions(entry)
       "divide" => course.add_division(entry)
-      "words" => course.add_vocabulary(entry.value)
+      "words" => course.add_listed_words(entry.value)
       else => fail entry.problem(
         "expected lesson, patterns, sight, exceptions, divide or words before the colon"
       )
@@ -108,7 +109,7 @@ fn Course.add_sight_words(edit self, entry: Entry) {
     if not @sight_lessons.has(word) { @sight_lessons[word] = number }
   }
 
-  @add_vocabulary(entry.value)
+  @add_listed_words(entry.value)
 }
 
 fn Course.add_exceptions(edit self, entry: Entry) {
@@ -121,20 +122,40 @@ fn Course.add_exceptions(edit self, entry: Entry) {
 fn Course.add_division(edit self, entry: Entry) {
   word = entry.add_division(edit @divisions)
   if @exceptions.has(word) { fail contradiction(entry, word) }
-  @add_vocabulary(entry.value.cut('=').0)
+  @add_listed_words(entry.value.cut('=').0)
 }
 
 fn contradiction(entry: Entry, word: Spelling) -> BadLine {
   entry.problem("\"{words.text(word)}\" can't be both an exception and divided")
 }
 
-// Adds each word of any text.
-pub fn Course.add_vocabulary(edit self, text: Str) {
+// A word of the lesson file is suggested as it's first written there.
+fn Course.add_listed_words(edit self, text: Str) {
   for span in words.find(text) {
     written = span.of(text)
     word = words.spell(written)
     if not @vocabulary.has(word) { @vocabulary[word] = written }
   }
+}
+
+// Adds each new word of any text. A capital may only be there to begin a sentence or to shout, so
+// a word is written in the first of its ways that has the fewest.
+pub fn Course.add_vocabulary(edit self, text: Str) {
+  var found = Map<Spelling, Str>()
+  for span in words.find(text) {
+    written = span.of(text)
+    edit kept = found.get_or_insert(words.spell(written), written)
+    if written != kept and capital_count(written) < capital_count(kept) { kept = written }
+  }
+
+  for word, written in found {
+    if not @vocabulary.has(word) { @vocabulary[word] = written }
+  }
+}
+
+// A title-case letter, such as ǅ, isn't upper case, but is a capital.
+fn capital_count(written: Str) -> Size {
+  written.char_list().count(char => unicode.is_upper(char) or unicode.category(char).label == "Lt")
 }
 
 // Returns the patterns of the last lesson up to `lesson` that teaches any.

@@ -1,4 +1,4 @@
-import ./fixtures { own_divisions, small_course }
+import ./fixtures { own_divisions, sample_text, small_course }
 
 fn suggested(typed: Str, lesson: LessonNumber, count: Size, own: OwnDivisions = Map()) -> Text {
   usable = usable_words(small_course(), own, lesson)
@@ -27,10 +27,19 @@ test "the author's divisions decide what's usable" {
   expect not suggested("", 5, 99, own_divisions(["c at"])).contains("cat")
 }
 
-test "a word is suggested once, as it was first written" {
+test "a word is suggested once, and as the lesson file has it if it's there" {
   var course = course.parse("lesson:\npatterns: s a m\nsight: I")
   course.add_vocabulary("Sam, sam and i.")
-  expect usable_words(course, Map(), 1).map(suggestion => suggestion.written) == ["I", "Sam"]
+  expect usable_words(course, Map(), 1).map(suggestion => suggestion.written) == ["I", "sam"]
+}
+
+test "a word of --words keeps its capital only if it's never seen without" {
+  var course = course.parse(sample_text())
+  course.add_vocabulary("Fog! The fog is bad. MEG got a MUG. Meg has a mug. Hum, Meg, i said.")
+  usable = usable_words(course, Map(), 5).map(suggestion => suggestion.written)
+  for word in ["fog", "mug", "Meg", "Hum", "I"] {
+    expect usable.filter(other => other.equals_no_case_ascii(word)) == [word]
+  }
 }
 
 // Ways to write three words, of which the last has a letter with a title form.
