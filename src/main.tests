@@ -381,3 +381,14 @@ test "a word that also began a sentence of --words is suggested without its capi
     expect read_file("story") == "{written}\n--- soundout ---\nlesson: 5\n"
   })
 }
+
+test "a lesson file's division has to be for one word, though a story's needn't" with scenarios {
+  with_sample_course(() => {
+    write_file("lessons", sample_text() + "divide: 'tis = ' t i s\n")
+    expect run_command("lessons story") == refusal(`lessons, line 138: "'tis" isn't one word`)
+
+    write_file("lessons", sample_text() + "divide: it's = i t ' s\n")
+    write_file("story", saved("'Tis") + "divide: 'tis = ' t i s\n")
+    quit(open("lessons story"))
+  })
+}
