@@ -1,4 +1,5 @@
 import ./fixtures { lesson_text, small_course }
+import ./survey { Survey }
 
 fn named(name: Str) -> Pattern { Pattern.parse(name) else panic("{name} isn't a pattern") }
 
@@ -51,6 +52,35 @@ test "a word can't be given two readings" {
   expect problem_in("divide: at = a t\ndivide: at = at") == `2: "at" is already divided another way`
   expect problem_in(each("divide: at = a t\nexceptions: at", "exceptions: at\ndivide: at = a t"))
     == `2: "at" can't be both an exception and divided`
+}
+
+table Sign   | written: Str {
+  letter     | "a"
+  capital    | "T"
+  digit      | "2"
+  apostrophe | "'"
+  curly      | "’"
+  accent     | "\u{301}"
+  hyphen     | "-"
+  symbol     | "™"
+}
+
+test "a line about a word is refused, unless it applies to that word in a story" (
+  signs: List<Sign>,
+) {
+  written = signs.first_items(4).map(sign => sign.written).join("")
+  if written.is_empty() { return }
+  letters = words.spell(written).map(letter => "{letter}").join(" ")
+  line = each("sight: {written}", "exceptions: {written}", "divide: {written} = {letters}")
+  file = "lesson:\n{line}"
+  if words.find(written).map(span => span.of(written)) != [written] {
+    expect problem_in(file) == "2: \"{written}\" isn't one word"
+    return
+  }
+
+  // The course has no patterns, so only the line can keep the word from being untaught by the rule.
+  found = Survey.new(parse(file), Map(), written).uses[0].reading.value
+  expect found.source != :rule or found.need == :lesson(1)
 }
 
 test "no file makes the parser panic" (key: u8, value: Text) {
