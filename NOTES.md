@@ -1,8 +1,7 @@
 # Notes
 
 ## Open questions about the spec
-1. Should a `divide:` line for what can't be a word, such as `'tis`, be refused, as in `sight:`? Today
-   it's accepted and never applies, since the story's word is "tis".
+None.
 
 ## Rules that must always hold
 1. Every word that a child couldn't read yet is marked, and no other word is.
@@ -58,6 +57,8 @@
 - A pattern or a sight word that's listed in two lessons counts from the first.
 - A lesson file is refused, with the line, if a word is both an exception and divided, or is divided
   in two ways. It's read once, at the start. Any of Unicode's line breaks ends a line of it.
+- It's also refused if a `divide:` line isn't for exactly one word, such as `'tis`, by the same rule
+  as for `sight:`. A story with such a line in its own settings opens, and keeps the line.
 
 ### Practice and suggestions
 - The newest patterns are those of the last lesson so far that teaches any.

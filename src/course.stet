@@ -120,9 +120,13 @@ fn Course.add_exceptions(edit self, entry: Entry) {
 }
 
 fn Course.add_division(edit self, entry: Entry) {
+  // Only a lesson file is held to this, since a story mustn't be kept from opening by such a line.
+  (written, pieces) = entry.value.cut('=')
+  if pieces is not none and not written.is_blank() { _ = entry.one_word(written.trim()) }
+
   word = entry.add_division(edit @divisions)
   if @exceptions.has(word) { fail contradiction(entry, word) }
-  @add_listed_words(entry.value.cut('=').0)
+  @add_listed_words(written)
 }
 
 fn contradiction(entry: Entry, word: Spelling) -> BadLine {

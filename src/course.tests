@@ -43,8 +43,9 @@ test "a mistake is reported with its line" {
   expect problem_in("lesson:\npatern: s").starts_with("2: expected lesson, patterns,")
   expect problem_in("lesson:\npatterns: a-") == `2: "a-" isn't a pattern such as sh, a-e or -le`
   expect problem_in("lesson:\nsight: yo-yo") == `2: "yo-yo" isn't one word`
+  expect problem_in("divide: a cat = a c a t") == `1: "a cat" isn't one word`
   expect problem_in("divide: cat = c a") == `1: the "t" is left out`
-  expect problem_in(each("divide: cat", "divide: ="))
+  expect problem_in(each("divide: cat", "divide: cat c a t", "divide: ="))
     .starts_with("1: expected a word and its pieces")
 }
 

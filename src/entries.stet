@@ -31,13 +31,10 @@ pub fn Entry.items(self) -> List<Str> {
   @value.split(',').list().flat_map(part => part.words().list())
 }
 
-pub fn Entry.spellings(self) -> List<Spelling> {
-  var spellings = List<Spelling>()
-  for item in @items() {
-    spellings.push(words.parse(item) else fail @problem("\"{item}\" isn't one word"))
-  }
+pub fn Entry.spellings(self) -> List<Spelling> { @items().map(item => @one_word(item)) }
 
-  spellings
+pub fn Entry.one_word(self, written: Str) -> Spelling {
+  words.parse(written) else fail @problem("\"{written}\" isn't one word")
 }
 
 // Reads a value such as "mishap = m i s h a p" into `divisions`, and returns its word.
