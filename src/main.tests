@@ -10,9 +10,18 @@ fn with_story(contents: Str, scene: fn()) {
   scenarios.run(
     main,
     autostart: false,
+    settings: ["HOME=/home/jo"],
     files: [("lessons", lesson_text), ("story", contents)],
     scene,
   )
+}
+
+const rescue_folder = "/home/jo/.local/state/soundout"
+
+// Returns what each file in the folder holds, in the order of their names.
+fn copies(folder: Str = rescue_folder) -> List<Text> {
+  paths = main_host().edit_disk(disk => disk.files.keys())
+  paths.filter(path => path.starts_with("{folder}/")).sorted().filter_map(path => read_file(path))
 }
 
 fn screen(editor: HostProcess) -> Text {
@@ -338,6 +347,7 @@ fn with_sample_course(scene: fn()) {
   scenarios.run(
     main,
     autostart: false,
+    settings: ["HOME=/home/jo"],
     files: [("lessons", sample_text()), ("words", "mice mile")],
     scene,
   )
@@ -390,5 +400,23 @@ test "a lesson file's division has to be for one word, though a story's needn't"
     write_file("lessons", sample_text() + "divide: it's = i t ' s\n")
     write_file("story", saved("'Tis") + "divide: 'tis = ' t i s\n")
     quit(open("lessons story"))
+  })
+}
+
+// Adds to a story that another program has changed, and then closes the terminal.
+fn lose_the_terminal() {
+  write_file("s.txt", "Sam sat.")
+  editor = open("lessons s.txt")
+  write_file("s.txt", "Pat sat.")
+  press(editor, "\x1b[F Tim naps.", "Sam sat. Tim naps.")
+  editor.signal(:hup)
+  editor.close_input()
+  expect editor.wait_for_exit(10s) == 1 and read_file("s.txt") == "Pat sat."
+}
+
+test "closing the terminal on a story that can't be saved leaves a rescue copy" with scenarios {
+  with_sample_course(() => {
+    lose_the_terminal()
+    expect copies() == ["Sam sat. Tim naps.\n--- soundout ---\nlesson: 1\n"]
   })
 }
