@@ -270,8 +270,25 @@ test "someone else may change a story that's only being looked at" with scenario
 
 type Happening = writes | erases | pauses | file_is_removed | file_is_replaced
 
-test "whatever becomes of the file, a story that was written ends up in it or is printed" (
+table Leaving  | exit_code: Int {
+  ctrl_c       | 130
+  term         | 143
+  hangup       | 129
+  end_of_input | 130
+}
+
+fn leave(editor: HostProcess, way: Leaving) {
+  match way {
+    :ctrl_c => editor.type_text("\x03")
+    :term => editor.signal(:term)
+    :hangup => editor.signal(:hup)
+    :end_of_input => editor.close_input()
+  }
+}
+
+test "whatever becomes of the file, a story that was written ends up in it or is rescued" (
   happenings: List<Happening>,
+  way: Leaving,
 ) with scenarios {
   with_story("", () => {
     editor = open("lessons story")
@@ -299,8 +316,10 @@ test "whatever becomes of the file, a story that was written ends up in it or is
       }
     }
 
-    editor.type_text("\x03")
-    expect editor.wait_for_exit(10s) == if is_theirs { 1 } else { 130 }
+    wait(10ms)  // A signal would overtake the last keys.
+    leave(editor, way)
+    expect editor.wait_for_exit(10s) == if is_theirs { 1 } else { way.exit_code }
+    expect copies() == if is_theirs { [saved(text)] } else { [] }
     expect read_file("story") == if is_theirs { "theirs" } else { saved(text) }
     expect editor.terminal_output().replace("\r", "").contains(saved(text)) == is_theirs
   })
