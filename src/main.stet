@@ -14,8 +14,9 @@ import ./app { App }
 import ./course { Course, LessonNumber }
 import ./draft { Draft }
 import ./entries { BadLine }
+import ./rescue
 import ./saving { Saving }
-import ./story
+import ./story { Story }
 import ./story_file { StoryFile }
 import ./view
 
@@ -32,8 +33,9 @@ Options is cli.Cli {
 }
 
 // Nothing else writes to a file.
-claim never uses files except [files.read, StoryFile.save]
-claim never uses StoryFile.save except [Saving.show, save_or_print]
+claim never uses files except [files.read, StoryFile.save, rescue.keep]
+claim never uses StoryFile.save except [Saving.show, save_or_rescue]
+claim never uses rescue.keep except [save_or_rescue]
 
 // How long the program has to finish after a signal such as SIGTERM.
 const time_to_stop = 5s
@@ -106,7 +108,7 @@ fn load(options: Options) -> State {
   State { saving: Saving.new(StoryFile.new(found.bytes, loaded.story)), app: App.new(loaded) }
 }
 
-fn save_or_print(state: State, path: Path) {
+fn save_or_rescue(state: State, path: Path, name: Str) {
   spec last_story = state.app.draft.story
   claim before StoryFile.save(_, _, _, overwrites) { not overwrites }
   claim if succeeds {
@@ -114,6 +116,9 @@ fn save_or_print(state: State, path: Path) {
       or any StoryFile.save(_, _, saved, _) returned _ { saved == last_story }
   }
 
+  // The copy comes first, since printing may never finish.
+  claim before Console.print(_) { rescue.keep(_, last_story) called }
+  claim if succeeds { rescue.keep never called }
   claim if fails {
     any Console.print(printed) returned _ { printed == printable(last_story.contents()) }
   }
@@ -122,9 +127,16 @@ fn save_or_print(state: State, path: Path) {
   if state.saving.is_untouched(written) { return }
   var file = copy state.saving.file
   file.save(path, written) catch e {
+    outcome = try_to_rescue(name, written)
     Console.print(printable(written.contents()))
-    fail Failure { message: "can't save the story, so it's printed above: {e}" }
+    fail Failure { message: "can't save the story, so it's printed above: {e}. {outcome}" }
   }
+}
+
+// Says where the copy is, or why there's none.
+fn try_to_rescue(name: Str, written: Story) -> LogLine {
+  kept = rescue.keep(name, written) catch e { return "No rescue copy could be made: {e}" }
+  "There's a rescue copy in {kept}"
 }
 
 // The terminal would obey a control character, and might wipe out what has been printed.
@@ -143,21 +155,21 @@ fn file_name(path: Str) -> Str { path.cut_last('/').1 else path }
 
 // The story is saved however the editing ended, even if the terminal has gone.
 fn run(options: Options) -> ui.Ending {
-  claim not run_on_screen called or save_or_print called
-  claim before run_on_screen(_, _, _) { save_or_print never called }
+  claim not run_on_screen called or save_or_rescue called
+  claim before run_on_screen(_, _, _) { save_or_rescue never called }
 
   // A signal's exit code doesn't hide that the story wasn't saved.
-  claim before Signals.exit_with_signal(_) { save_or_print returned _ }
+  claim before Signals.exit_with_signal(_) { save_or_rescue returned _ }
 
   var state = load(options)
   path = options.story.path()
   name = file_name(options.story.text())
   (ending, received) = run_on_screen(edit state, path, name) catch failure {
-    save_or_print(state, path)
+    save_or_rescue(state, path, name)
     fail failure
   }
 
-  save_or_print(state, path)
+  save_or_rescue(state, path, name)
 
   // If a signal stopped the program, it exits by that signal once main has returned.
   if received is some(signal) { Signals.exit_with_signal(signal) }

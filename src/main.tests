@@ -362,11 +362,11 @@ test "the lesson and the author's divisions are there the next time" with scenar
   })
 }
 
-fn with_sample_course(scene: fn()) {
+fn with_sample_course(settings: [Str] = [], scene: fn()) {
   scenarios.run(
     main,
     autostart: false,
-    settings: ["HOME=/home/jo"],
+    settings: ["HOME=/home/jo"] + settings,
     files: [("lessons", sample_text()), ("words", "mice mile")],
     scene,
   )
@@ -437,5 +437,79 @@ test "closing the terminal on a story that can't be saved leaves a rescue copy" 
   with_sample_course(() => {
     lose_the_terminal()
     expect copies() == ["Sam sat. Tim naps.\n--- soundout ---\nlesson: 1\n"]
+  })
+}
+
+test "a second story of that name gets its own copy, with its settings" with scenarios {
+  with_sample_course(() => {
+    lose_the_terminal()
+    write_file("other/s.txt", "Sam sat.")
+    editor = open("lessons other/s.txt")
+    write_file("other/s.txt", "Pat sat.")
+    press(editor, "\x14{"\x1b[B".repeat(4)}\r\x1b[F Tim naps.\x1b[D\x04", `Divide "naps"`)
+    press(editor, "\x15n a p s\r\x11", "Quit, and print my story")
+    editor.type_text("\t\t\r")
+    expect editor.wait_for_exit(5s) == 1 and read_file("other/s.txt") == "Pat sat."
+
+    second = "Sam sat. Tim naps.\n--- soundout ---\nlesson: 5\ndivide: naps = n a p s\n"
+    expect copies() == [saved("Sam sat. Tim naps."), second]
+    output = editor.terminal_output().replace("\r", "")
+    expect output.contains(second)
+    expect output.ends_with("There's a rescue copy in {rescue_folder}/2-s.txt\n")
+  })
+}
+
+// Returns the output of an editor that's stopped after its story's folder has been removed.
+fn lose_the_folder() -> Text {
+  write_file("stories/s.txt", "")
+  editor = open("lessons stories/s.txt")
+  press(editor, "Sam", "s.txt (saving)")
+  press(editor, "", "s.txt (saved)")
+  main_host().run_function(() => io.remove_tree("stories") catch e { panic("{e}") })
+  press(editor, " sat", "Sam sat")
+  editor.signal(:term)
+  expect editor.wait_for_exit(10s) == 1
+  editor.terminal_output().replace("\r", "")
+}
+
+test "a story whose folder is removed is rescued, under XDG_STATE_HOME if it's set" with scenarios {
+  (setting, folder) =
+    each(("XDG_STATE_HOME=/state", "/state/soundout"), ("XDG_STATE_HOME=", rescue_folder))
+  with_sample_course([setting], () => {
+    expect lose_the_folder().contains(saved("Sam sat"))
+    expect copies(folder) == [saved("Sam sat")] and copies("/state").size + copies().size == 1
+  })
+}
+
+test "if no copy can be made, the story is printed and the message says why" with scenarios {
+  with_sample_course(["XDG_STATE_HOME=/state"], () => {
+    write_file("/state", "a plain file")
+    output = lose_the_folder()
+    expect output.contains(saved("Sam sat")) and copies().is_empty()
+    expect output.ends_with(
+      "No rescue copy could be made: \"/state/soundout\": it isn't a folder\n"
+    )
+  })
+}
+
+test "no folder is made for a story that's saved, or only looked at" with scenarios {
+  with_story("", () => {
+    editor = open("lessons story")
+    if each(true, false) { editor.type_text("Pat") } else { write_file("story", "theirs") }
+    quit(editor)
+    expect not main_host().edit_disk(disk => disk.is_folder("/home/jo/.local"))
+  })
+}
+
+test "editors that end together each leave their own copy" with scenarios {
+  with_story("", () => {
+    texts = ["Pat", "Sam", "Tim"]
+    editors = texts.map(_ => open("lessons story"))
+    write_file("story", "theirs")
+    for index, editor in editors { press(editor, texts[index], texts[index]) }
+    scenarios.set_disk_fault(:slow(10ms))
+    for editor in editors { editor.signal(:hup) }
+    for editor in editors { expect editor.wait_for_exit(1m) == 1 }
+    expect copies().sorted() == texts.map(text => saved(text))
   })
 }

@@ -1,0 +1,42 @@
+// Keeps copies of stories that couldn't be saved, in the editor's own folder.
+import io
+import settings
+import ./story { Story }
+
+// The longest name that the usual file systems allow.
+const max_name_bytes = 255
+
+fn folder() -> Path {
+  settings.path("XDG_STATE_HOME/soundout")
+    else settings.path("HOME/.local/state/soundout")
+    else fail settings.invalid("HOME", "it isn't set")
+}
+
+// Writes a new copy, named after the story's file, as in "1-story.txt", and returns its path.
+pub fn keep(file_name: Str, story: Story) -> Path {
+  // It writes only under a name that's free, so it can't change the story's file or another copy.
+  claim never uses files except [io.make_private_folders, io.save_new_private]
+
+  claim if succeeds {
+    any io.save_new_private(path, written, _) returned _ {
+      identical(path, result) and written == story.contents().bytes
+    }
+  }
+
+  // It gives up only if there's no folder, or the disk has refused.
+  claim if fails {
+    folder failed or io.make_private_folders failed or io.save_new_private failed
+  }
+
+  place = folder()
+  io.make_private_folders(place)
+  contents = story.contents()
+  var number = 0
+  loop {
+    number += 1
+    name = "{number}-{file_name}"
+    path: Path = "{place}/{name.first_bytes(max_name_bytes)}"
+    io.save_new_private(path, contents) catch io.Error { reason: :exists, .. } { continue }
+    return path
+  }
+}

@@ -1,0 +1,44 @@
+import file_details
+import sim
+import system { FakeDisk, FakeEnv }
+
+fn env_with_home() -> FakeEnv {
+  var env = FakeEnv.new()
+  env.vars["HOME"] = "/home/jo"
+  env
+}
+
+with Fs, Disk, FileInfo, FileControl = FakeDisk.new(), Env = env_with_home()
+
+fn mode_of(path: Path) -> Int? { file_details.metadata(path, follow: false)?.mode }
+
+test "only the author can read a copy" {
+  expect mode_of(keep("s.txt", Story {})) == 0o600 and mode_of(folder()) == 0o700
+}
+
+test "a copy has its story's name, or as much of it as fits" {
+  (name, expected) = each(
+    (".my story", "1-.my story"),
+    ("a".repeat(253), "1-" + "a".repeat(253)),
+    ("é".repeat(127), "1-" + "é".repeat(126)),
+  )
+  _ = keep(name, Story {})
+  expect io.list_names(folder()) == [expected]
+}
+
+test "whatever the stories and their names, each is kept whole" (stories: List<(Text, Text)>) {
+  // No file's name has either of these.
+  named = stories.map(((name, text)) => (name.replace("/", "").replace("\0", ""), Story { text }))
+  twice = named + named
+  paths = twice.map(((name, written)) => keep(name, written))
+  expect paths.map(path => io.read_text(path)) == twice.map(((_, written)) => written.contents())
+}
+
+test "whatever fails, earlier copies stay, and a copy that's reported survives a power cut" {
+  (first, second) = (Story { text: "Sam" }, Story { text: "Pat" })
+  earlier = keep("s.txt", first)
+  later: Path? = simulate(() => keep("s.txt", second) catch _ { none })
+  Disk.restart(Sim.below(9))
+  expect io.read_text(earlier) == first.contents()
+  if later is some(path) { expect io.read_text(path) == second.contents() }
+}
