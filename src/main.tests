@@ -513,3 +513,16 @@ test "editors that end together each leave their own copy" with scenarios {
     expect copies().sorted() == texts.map(text => saved(text))
   })
 }
+
+test "a second Ctrl-C doesn't cut the rescue short" with scenarios {
+  with_story("", () => {
+    editor = open("lessons story")
+    write_file("story", "theirs")
+    press(editor, "Pat", "Pat")
+    scenarios.set_disk_fault(:slow(500ms))
+    editor.type_text("\x03")
+    wait(300ms)
+    editor.signal(:int)
+    expect editor.wait_for_exit(1m) == 1 and copies() == [saved("Pat")]
+  })
+}
