@@ -526,3 +526,20 @@ test "a second Ctrl-C doesn't cut the rescue short" with scenarios {
     expect editor.wait_for_exit(1m) == 1 and copies() == [saved("Pat")]
   })
 }
+
+test "however the editing ends, no later signal loses the story" with scenarios {
+  with_story("", () => {
+    editor = open("lessons story")
+    is_theirs = each(true, false)
+    if is_theirs { write_file("story", "theirs") }
+    press(editor, "Pat", "Pat")
+    scenarios.set_disk_fault(:slow(500ms))
+    way = each(Leaving.all)
+    leave(editor, way)
+    wait(300ms)
+    editor.signal(each(:int, :term, :hup, :quit))
+    expect editor.wait_for_exit(1m) == if is_theirs { 1 } else { way.exit_code }
+    expect copies() == if is_theirs { [saved("Pat")] } else { [] }
+    expect read_file("story") == if is_theirs { "theirs" } else { saved("Pat") }
+  })
+}
