@@ -5,6 +5,7 @@ import cli
 import file_changes
 import io
 import screen_io { ScreenIo }
+import sockets
 import system
 import terminal
 import unicode
@@ -41,6 +42,8 @@ claim never uses rescue.keep except [save_or_rescue]
 const time_to_stop = 5s
 
 type Failure { message: LogLine }
+
+fn Failure.report(self) -> u8 { io.report(1, "soundout: {@message}") }
 
 type State { app: App, saving: Saving }
 
@@ -154,14 +157,13 @@ fn printable(text: Str) -> Text {
 fn file_name(path: Str) -> Str { path.cut_last('/').1 else path }
 
 // The story is saved however the editing ended, even if the terminal has gone.
-fn run(options: Options) -> ui.Ending {
+fn run(edit state: State, options: Options) -> ui.Ending {
   claim not run_on_screen called or save_or_rescue called
   claim before run_on_screen(_, _, _) { save_or_rescue never called }
 
   // A signal's exit code doesn't hide that the story wasn't saved.
   claim before Signals.exit_with_signal(_) { save_or_rescue returned _ }
 
-  var state = load(options)
   path = options.story.path()
   name = file_name(options.story.text())
   (ending, received) = run_on_screen(edit state, path, name) catch failure {
@@ -178,9 +180,15 @@ fn run(options: Options) -> ui.Ending {
 
 fn main() -> u8 {
   options = cli.read<Options>("soundout") catch e { return cli.report(e) }
-  ending = run(options) catch failure { return io.report(1, "soundout: {failure.message}") }
-  match ending {
-    :quit => 0
-    :interrupted => 130  // as a shell reports Ctrl-C
-  }
+  var state = load(options) catch failure { return failure.report() }
+
+  // The screen still gets these while it's up. After that, they'd cut the last save or the rescue
+  // short. A failure is caught inside, or an ignored signal would replace its exit code.
+  sockets.ignore_signals([:int, :term, :hup, :quit], () => {
+    ending = run(edit state, options) catch failure { return failure.report() }
+    match ending {
+      :quit => 0
+      :interrupted => 130  // as a shell reports Ctrl-C
+    }
+  })
 }
