@@ -83,7 +83,8 @@ None.
   code is 1. The message says where the copy is, or why there's none. Control characters, other than
   tabs and line ends, are printed as U+FFFD, and are kept in the copy.
 - Ctrl-C and signals save too, and a further one is ignored until the story has been saved, or
-  rescued and printed. Ctrl-S and Ctrl-Q work in a dialog.
+  rescued and printed. If the terminal is frozen, that waits until it takes output or is closed.
+- Ctrl-S and Ctrl-Q work in a dialog.
 - Undo doesn't cover the lesson or a division, and Ctrl-Z never suspends the program.
 
 ### Rescue copies

@@ -38,8 +38,9 @@ claim never uses files except [files.read, StoryFile.save, rescue.keep]
 claim never uses StoryFile.save except [Saving.show, save_or_rescue]
 claim never uses rescue.keep except [save_or_rescue]
 
-// How long the program has to finish after a signal such as SIGTERM.
-const time_to_stop = 5s
+// How long the screen has to close after a signal such as SIGTERM. A frozen terminal holds that up,
+// and any limit would then end the program before the story is saved.
+const time_to_stop = forever
 
 type Failure { message: LogLine }
 
