@@ -96,4 +96,5 @@ None.
 - A copy holds exactly what a save would have written, and only I can read it. The editor never
   removes one.
 - Opening any story says how many copies there are, and where, until my first key or paste, which
-  still does its job. Nothing is said if there are none, or the folder can't be read.
+  still does its job. Nothing is said if there are none, or the folder can't be read. Each file in
+  it counts, unless it's hidden.

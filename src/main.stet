@@ -46,7 +46,7 @@ type Failure { message: LogLine }
 
 fn Failure.report(self) -> u8 { io.report(1, "soundout: {@message}") }
 
-type State { app: App, saving: Saving }
+type State { app: App, saving: Saving, notice: Text? }
 
 fn mistake_in(file: cli.File, bad: BadLine) -> Failure {
   Failure { message: "{file}, line {bad.line_number}: {system.unquoted_line(bad.message)}" }
@@ -83,6 +83,7 @@ fn run_on_screen(edit state: State, path: Path, name: Str) -> (ui.Ending, unix.S
   options = ui.Options { uses_mouse: false, theme: view.theme }
   terminal.full_screen(time_to_stop, screen => with ScreenIo = screen.io() {
     ui.run(edit state, options, (edit current, edit provider) => with ui.View = edit provider {
+      view.show_notice(edit current.notice)
       view.show(edit current.app, "{name} ({current.saving.status(current.app.draft.story)})")
       current.saving.show(path, current.app.draft.story)
     })
@@ -109,7 +110,11 @@ fn load(options: Options) -> State {
   }
 
   loaded = load_draft(options, contents)
-  State { saving: Saving.new(StoryFile.new(found.bytes, loaded.story)), app: App.new(loaded) }
+  State {
+    saving: Saving.new(StoryFile.new(found.bytes, loaded.story)),
+    app: App.new(loaded),
+    notice: rescue.notice(),
+  }
 }
 
 fn save_or_rescue(state: State, path: Path, name: Str) {

@@ -543,3 +543,66 @@ test "however the editing ends, no later signal loses the story" with scenarios 
     expect read_file("story") == if is_theirs { "theirs" } else { saved("Pat") }
   })
 }
+
+test "the editor says where the rescue copies are, until they're removed" with scenarios {
+  with_sample_course(() => {
+    lose_the_terminal()
+    editor = open("lessons s.txt")
+    expect screen(editor).lines()[..2].map(line => line.trim())
+      == ["You have 1 rescue copy of unsaved work, in", rescue_folder]
+    wait(1m)
+    expect screen(editor).contains("rescue copy")
+    press(editor, "a", "aPat sat.")
+    expect not screen(editor).contains("rescue copy")
+    quit(editor)
+
+    rescued = open("lessons {rescue_folder}/1-s.txt")
+    expect screen(rescued).contains("Story level 2  3 words marked")
+    quit(rescued)
+
+    scenarios.remove_file("{rescue_folder}/1-s.txt")
+    last = open("lessons s.txt")
+    expect not screen(last).contains("rescue")
+    quit(last)
+  })
+}
+
+test "any first key takes the notice away, and does what it would have done" with scenarios {
+  with_story("Pat\nship", () => {
+    key = each(
+      "a",
+      "\t",
+      "\r",
+      "\x1b",
+      "\x1b[B",
+      "\x0c",
+      "\x13",
+      "\x14",
+      "\x1a",
+      "\x1b[200~at\x1b[201~",
+    )
+    write_file("other/story", "Pat\nship")
+    usual = open("lessons other/story")
+    write_file("{rescue_folder}/1-story", saved("Sam"))
+    noticed = open("lessons story")
+    expect screen(noticed).contains("1 rescue copy")
+    for editor in [usual, noticed] { editor.type_text(key) }
+    wait(3s)
+    expect screen(noticed) == screen(usual) and read_file("story") == read_file("other/story")
+    for editor in [usual, noticed] { quit(editor) }
+  })
+}
+
+test "the notice shows all of a long folder's name" with scenarios {
+  state = "/{"a-long-name/".repeat(20)}state"
+  with_sample_course(["XDG_STATE_HOME={state}"], () => {
+    for _ in 0..2 { lose_the_terminal() }
+    editor = open("lessons s.txt")
+    expect screen(editor)
+      .words()
+      .list()
+      .join("")
+      .contains("2rescuecopiesofunsavedwork,in{state}/soundout")
+    quit(editor)
+  })
+}

@@ -40,3 +40,16 @@ pub fn keep(file_name: Str, story: Story) -> Path {
     return path
   }
 }
+
+// Says how many copies there are, and where. It's none if there are none, or they can't be listed.
+pub fn notice() -> Text? {
+  claim never uses files except [files.read]
+
+  place = folder() catch _ { return none }
+  entries = io.list(place) catch _ { return none }
+
+  // A hidden file isn't a copy. It may be one that's still being written, or another program's.
+  count = entries.count(entry => entry.stat.kind is :file and not entry.name.starts_with("."))
+  if count == 0 { return none }
+  "You have {count.with_noun("rescue copy", "rescue copies")} of unsaved work, in\n{place.display()}"
+}

@@ -42,3 +42,18 @@ test "whatever fails, earlier copies stay, and a copy that's reported survives a
   expect io.read_text(earlier) == first.contents()
   if later is some(path) { expect io.read_text(path) == second.contents() }
 }
+
+test "only whole copies are counted" {
+  expect notice() is none
+  io.make_private_folders("{folder()}/old")
+  io.save("{folder()}/.partial", "Sa")
+  expect notice() is none
+  for name in ["s.txt", ".hidden"] { _ = keep(name, Story {}) }
+  expect notice() == "You have 2 rescue copies of unsaved work, in\n/home/jo/.local/state/soundout"
+}
+
+test "there's no notice of a folder that can't be read" {
+  _ = keep("s.txt", Story {})
+  file_details.chmod(folder(), 0o000)
+  expect notice() is none
+}

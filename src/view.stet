@@ -34,6 +34,16 @@ pub fn show(edit app: App, title: Str) {
   dialogs.show(edit app)
 }
 
+// Shows the notice until a key is pressed. Call it before anything else that takes keys.
+pub fn show_notice(edit notice: Text?) {
+  ui.intercept_keys(_ => {
+    notice = none
+    false
+  })
+
+  if notice is some(text) { ui.text(text, style: palette.warning) }
+}
+
 // The lesson's title gives way if there isn't room for both.
 fn header(draft: Draft) {
   lesson = draft.story.lesson
