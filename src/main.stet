@@ -125,7 +125,8 @@ fn save_or_rescue(state: State, path: Path, name: Str) {
       or any StoryFile.save(_, _, saved, _) returned _ { saved == last_story }
   }
 
-  // The copy comes first, since printing may never finish.
+  // Only a story that couldn't be saved gets a copy. That comes first, since printing may block.
+  claim before rescue.keep(_, _) { StoryFile.save failed }
   claim before Console.print(_) { rescue.keep(_, last_story) called }
   claim if succeeds { rescue.keep never called }
   claim if fails {

@@ -23,9 +23,14 @@ pub fn keep(file_name: Str, story: Story) -> Path {
     }
   }
 
-  // It gives up only if there's no folder, or the disk has refused.
+  // It gives up only if there's no folder, or the disk has refused, and not for a name that's
+  // taken.
   claim if fails {
-    folder failed or io.make_private_folders failed or io.save_new_private failed
+    folder failed
+      or io.make_private_folders failed
+      or any io.save_new_private(_, written, _) failed refusal {
+        written == story.contents().bytes and refusal.reason is not :exists
+      }
   }
 
   place = folder()
