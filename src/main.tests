@@ -577,6 +577,7 @@ test "any first key takes the notice away, and does what it would have done" wit
       "\x1b[B",
       "\x0c",
       "\x13",
+      "\x13at",
       "\x14",
       "\x1a",
       "\x1b[200~at\x1b[201~",
@@ -590,6 +591,16 @@ test "any first key takes the notice away, and does what it would have done" wit
     wait(3s)
     expect screen(noticed) == screen(usual) and read_file("story") == read_file("other/story")
     for editor in [usual, noticed] { quit(editor) }
+  })
+}
+
+test "Ctrl-Q and Ctrl-C work as the first key too" with scenarios {
+  with_story("Pat", () => {
+    write_file("{rescue_folder}/1-story", saved("Sam"))
+    editor = open("lessons story")
+    (key, exit_code) = each(("\x11", 0), ("\x03", 130))
+    editor.type_text(key)
+    expect editor.wait_for_exit(5s) == exit_code
   })
 }
 

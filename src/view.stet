@@ -36,12 +36,15 @@ pub fn show(edit app: App, title: Str) {
 
 // Shows the notice until a key is pressed. Call it before anything else that takes keys.
 pub fn show_notice(edit notice: Text?) {
-  ui.intercept_keys(_ => {
+  text = notice else return
+  ui.text(text, style: palette.warning)
+
+  // Handlers are told apart by their order. Outside a component, this one's going would hand its
+  // last key to the wrong one.
+  ui.component("notice", () => ui.intercept_keys(_ => {
     notice = none
     false
-  })
-
-  if notice is some(text) { ui.text(text, style: palette.warning) }
+  }))
 }
 
 // The lesson's title gives way if there isn't room for both.
