@@ -89,8 +89,8 @@ None.
 
 ### Rescue copies
 - The rescue folder is the only place that the editor reads or writes besides the files that it's
-  given. It's made when the first copy is. An empty XDG_STATE_HOME counts as not set. If it's set
-  and can't be used, the folder under HOME isn't tried.
+  given. It's made when the first copy is. An empty XDG_STATE_HOME counts as not set, and a
+  relative one starts at the working folder. If it can't be used, the folder under HOME isn't tried.
 - A copy's name is the lowest number that makes it new, a hyphen and the name of the story's file, cut
   to 255 bytes.
 - A copy holds exactly what a save would have written, and only I can read it. The editor never

@@ -46,6 +46,26 @@ practices the newest pattern.
 A story's file is plain text. Its lesson and your divisions are kept at the end, below a line that
 says `--- soundout ---`.
 
+## Getting a story back
+If the story can't be saved, as when another program has changed its file, the editor says "not
+saved". If the editing ends like that, even because you close the terminal, the editor keeps a rescue
+copy, prints the story and exits with 1. Whenever you open a story, it says how many copies there are,
+and where.
+
+They're in `soundout` under XDG_STATE_HOME if that's set, and else in `~/.local/state/soundout`. Each
+has a number and the name of the story's file, and only you can read it. A copy opens like any story,
+with its lesson and divisions. To get one back, look at it, and move it to where you want it:
+
+    ls -lt ~/.local/state/soundout    # the newest first
+    tmp/main examples/lessons.txt ~/.local/state/soundout/1-story.txt
+    mv -i ~/.local/state/soundout/1-story.txt tmp/rescued.txt
+
+The editor never replaces one copy with another, or removes one, so the notice stays until you've
+moved or removed them all.
+
+**A kill (`kill -9`) or a power cut still loses what you typed while the story was "not saved",**
+since the copy is made only when the editing ends.
+
 ## The lesson file
 Lessons are numbered by their order. examples/lessons.txt is a whole course.
 
@@ -119,13 +139,16 @@ These hold for any course and story. They don't say that the program never panic
   saved. That text is the one in the editor, and changing one of the three leaves the others alone.
 
 **Saving**
-- Only a save writes to a file. If it finds text there that this editor didn't last read or write,
-  it writes nothing, unless you've pressed the button to replace it. A change that another kind of
-  program makes in the instant between that check and the write could still be lost.
+- Only a save or a rescue writes to a file. If a save finds text there that this editor didn't last
+  read or write, it writes nothing, unless you've pressed the button to replace it.
 - A save counts only if the write has succeeded, or the file has just been read and still has the
   story that was saved.
-- When the editing ends, the story is saved or printed, unless it's as it was opened and no save was
-  ever tried. Printing can't rescue it if the terminal has been closed.
+- When the editing ends, the story is saved, unless it's as it was opened and no save was ever tried.
+  If that save fails, and only then, a rescue is tried, and after that the story is printed.
+- A rescue writes just what a save would have. It gives up only if it has no folder, or making the
+  folder or writing the copy fails, and never because a name is taken.
+- A rescue only makes private folders and writes under a name that's free. So it never changes or
+  removes your story's file or an earlier copy.
 - The program asks to exit by a signal only if that last save didn't fail.
 
 ## What's only tested
@@ -139,6 +162,8 @@ These hold for any course and story. They don't say that the program never panic
   control characters.
 - When a save happens, and that it survives kills, power cuts, a full disk and two editors on one
   file.
+- Where a rescue copy goes, its name, the message and the notice. That a closed or frozen terminal,
+  or a second signal, doesn't stop the last save or the rescue.
 
 Plain models check the words found in every short text, the pieces of words on generated courses,
 and whole sessions with divisions, exceptions, sight words, practice and suggestions. Another test
