@@ -62,7 +62,8 @@ None.
 
 ### Practice and suggestions
 - The newest patterns are those of the last lesson so far that teaches any.
-- A word is practice only if the child can sound all of it out at the chosen lesson. Each use counts.
+- A word is practice only if the child can sound all of it out at the chosen lesson. Each use
+  counts.
 - Suggestions come from the `words:`, `sight:` and `divide:` lines and from `--words`. The best 50
   are shown: those that finish the word at the cursor, and then those that start or end most like
   it. Among equals, practice comes first.
@@ -82,8 +83,8 @@ None.
 - A story that can't be saved when the editing ends gets a rescue copy and is printed, and the exit
   code is 1. The message says where the copy is, or why there's none. Control characters, other than
   tabs and line ends, are printed as U+FFFD, and are kept in the copy.
-- Ctrl-C and signals save too, and a further one is ignored until the story has been saved, or
-  rescued and printed. If the terminal is frozen, that waits until it takes output or is closed.
+- Ctrl-C and signals save too. If the terminal is frozen, that waits until it takes output or is
+  closed. Once the screen has closed, they're ignored, so the save, rescue and printing can finish.
 - Ctrl-S and Ctrl-Q work in a dialog.
 - Undo doesn't cover the lesson or a division, and Ctrl-Z never suspends the program.
 
@@ -91,8 +92,8 @@ None.
 - The rescue folder is the only place that the editor reads or writes besides the files that it's
   given. It's made when the first copy is. An empty XDG_STATE_HOME counts as not set, and a
   relative one starts at the working folder. If it can't be used, the folder under HOME isn't tried.
-- A copy's name is the lowest number that makes it new, a hyphen and the name of the story's file, cut
-  to 255 bytes.
+- A copy's name is the lowest number that makes it new, a hyphen and the name of the story's file,
+  cut to 255 bytes.
 - A copy holds exactly what a save would have written, and only I can read it. The editor never
   removes one.
 - Opening any story says how many copies there are, and where, until my first key or paste, which

@@ -9,9 +9,10 @@ it out.
     tmp/main examples/lessons.txt tmp/story.txt
 
 The story's file needn't exist yet. `--lesson N` opens it at another lesson, and `--words FILE` adds
-the words of any text to those that may be suggested. If that text writes a word in several ways, the
-one with the fewest capitals is suggested. So a word that's seen only with a capital keeps it, whether
-it's a name or just began a sentence. A word from the lesson file stays as it's written there.
+the words of any text to those that may be suggested. If that text writes a word in several ways,
+the one with the fewest capitals is suggested. So a word that's seen only with a capital keeps it,
+whether it's a name or just began a sentence. A word from the lesson file stays as it's written
+there.
 
 ```
  Lesson 10 of 32  Digraph sh                     Story level 16  3 words marked
@@ -48,13 +49,13 @@ says `--- soundout ---`.
 
 ## Getting a story back
 If the story can't be saved, as when another program has changed its file, the editor says "not
-saved". If the editing ends like that, even because you close the terminal, the editor keeps a rescue
-copy, prints the story and exits with 1. Whenever you open a story, it says how many copies there are,
-and where.
+saved". If the editing ends like that, even because you close the terminal, the editor keeps a
+rescue copy, prints the story and exits with 1. Whenever you open a story, it says how many copies
+there are, and where.
 
-They're in `soundout` under XDG_STATE_HOME if that's set, and else in `~/.local/state/soundout`. Each
-has a number and the name of the story's file, and only you can read it. A copy opens like any story,
-with its lesson and divisions. To get one back, look at it, and move it to where you want it:
+They're in `soundout` under XDG_STATE_HOME if that's set, and else in `~/.local/state/soundout`.
+Each has a number and the name of the story's file, and only you can read it. A copy opens like any
+story, with its lesson and divisions. To get one back, look at it, and move it to where you want it:
 
     ls -lt ~/.local/state/soundout    # the newest first
     tmp/main examples/lessons.txt ~/.local/state/soundout/1-story.txt
@@ -94,8 +95,8 @@ Dividing by spelling has two limits:
 The remedy for both is to divide the word by hand, with Ctrl-D or a `divide:` line.
 
 There are three more:
-- The editor is for English. It doesn't know other languages' capitals, so it takes "ΤΟΥΣ" and "τους"
-  for different words, and the Turkish "Ilık" for "ilık".
+- The editor is for English. It doesn't know other languages' capitals, so it takes "ΤΟΥΣ" and
+  "τους" for different words, and the Turkish "Ilık" for "ilık".
 - Symbols such as & and $ are punctuation, so they're never marked.
 - The editor looks for another program's change to the story's file just before each save. A change
   that's made during the save itself can be lost.
@@ -105,8 +106,9 @@ These hold for any course and story. They don't say that the program never panic
 
 **Which words pass**
 - If you've divided a word, those pieces and nothing else decide its lesson.
-- Any other word passes exactly when it's been learned by sight, or it isn't an exception and each of
-  its pieces has been taught. A pattern or a sight word counts from the first lesson that lists it.
+- Any other word passes exactly when it's been learned by sight, or it isn't an exception and each
+  of its pieces has been taught. A pattern or a sight word counts from the first lesson that lists
+  it.
 - Whoever divided a word, its pieces spell it. Each is really in the word, no letter is left out,
   and two share letters only as `a-e` and `ce` do. A written division that's accepted has the pieces
   that were written, and is the one that's kept for its word. That a good one is accepted is only
@@ -143,8 +145,8 @@ These hold for any course and story. They don't say that the program never panic
   read or write, it writes nothing, unless you've pressed the button to replace it.
 - A save counts only if the write has succeeded, or the file has just been read and still has the
   story that was saved.
-- When the editing ends, the story is saved, unless it's as it was opened and no save was ever tried.
-  If that save fails, and only then, a rescue is tried, and after that the story is printed.
+- When the editing ends, the story is saved, unless it's as it was opened and no save was ever
+  tried. If that save fails, and only then, a rescue is tried, and after that the story is printed.
 - A rescue writes just what a save would have. It gives up only if it has no folder, or making the
   folder or writing the copy fails, and never because a name is taken.
 - A rescue only makes private folders and writes under a name that's free. So it never changes or
