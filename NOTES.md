@@ -6,7 +6,8 @@ None.
 ## Rules that must always hold
 1. Every word that a child couldn't read yet is marked, and no other word is.
 2. A word with a listed letter group in it doesn't pass just because its single letters have been
-   taught.
+   taught. Letters on both sides of the join of a base and its suffix aren't a group, unless they're
+   a doubled consonant.
 3. My own division of a word always wins.
 4. The story's level is exactly the latest lesson that any of its words needs.
 5. A suggested word is one that I can use: it won't be marked.
@@ -16,6 +17,10 @@ None.
 8. If I've changed my story, then when the editing ends it's in its file or in a rescue copy, unless
    neither can be written.
 9. A rescue never changes my story's file, or an earlier copy.
+10. A word that's read as a base and a suffix never passes before its base does, or before its
+    suffix is taught, unless it's itself known by sight.
+11. With a course that lists no suffix, each word is judged whole, unless someone has divided it as
+    a base and a suffix.
 
 ## Other rules
 ### Words
@@ -31,7 +36,8 @@ None.
 - "Exception" has two meanings. `exceptions:` lists words that don't sound as they're spelled, such
   as "was", which only a sight lesson can unlock. `divide:` lists words that the usual rule would
   divide wrongly, such as "mishap".
-- A sight word, an exception or a division is for that exact word, and not for its plural.
+- A sight word, an exception or a division is for that exact word, and for those that are read with
+  it as their base.
 - The author's division applies to each use of the word in that story, and to no other story. It may
   have pieces that no lesson lists, and then the word is marked. It has to spell the word,
   so a word such as ½, whose plain form has punctuation in it, can't be divided.
@@ -60,10 +66,35 @@ None.
 - It's also refused if a `divide:` line isn't for exactly one word, such as `'tis`, by the same rule
   as for `sight:`. A story with such a line in its own settings opens, and keeps the line.
 
+### Suffixes
+- The first of these lines that fits a word gives the bases to try. Here y is a vowel unless it
+  begins the word, and a digit or an apostrophe is neither a vowel nor a consonant.
+  1. Ending in 's: what's left.
+  2. Ending in ss or eed, or in s right after the word's only vowel: no suffix.
+  3. Ending in ies or ied: y, and then ie (`puppy +es`, `pie +s`, `try +ed`, `tie +ed`).
+  4. Ending in sses, xes, zzes, ches or shes: `+es`. Any other s: `+s`.
+  5. Ending in ed or ing, where what's left:
+     - ends in a doubled consonant other than f, l, s or z: undoubled, and then as it is.
+     - ends in c or v, or in its only vowel and one consonant other than w or x: with e added.
+     - is anything else: as it is, and then with e.
+- The base is the first that the lesson file has as a word, sight word, exception or divided word,
+  and else the first. `--words` and the author's divisions play no part in that choice.
+- A word is judged whole if no vowel comes before its suffix, no lesson lists the suffix of the base
+  that was chosen, or the word itself is an exception or is divided into pieces.
+- A doubled consonant needs its pair only if a lesson lists that as a group, such as `pp` and not
+  `-pp`. `+'s` doesn't need the pattern `'`.
+- A written base is one word, by the same rule as for `sight:`. Before `+es`, `+ed` or `+ing`, its
+  final e may drop, its final consonant may double, or its final y may become i.
+- The base that's found for "OK'ed" is `ok'`, so it needs `'`. It can't be written in a division.
+- A word that's divided with a suffix that no lesson lists is marked. If the lesson file divided it,
+  its sight lesson still counts.
+
 ### Practice and suggestions
 - The newest patterns are those of the last lesson so far that teaches any.
 - A word is practice only if the child can sound all of it out at the chosen lesson. Each use
   counts.
+- A word with a suffix is practice once its base, pair and suffix all pass, even if the base is
+  known only by sight. It practices the suffix, the pair and whatever the base would practice alone.
 - Suggestions come from the `words:`, `sight:` and `divide:` lines and from `--words`. The best 50
   are shown: those that finish the word at the cursor, and then those that start or end most like
   it. Among equals, practice comes first.
