@@ -3,6 +3,7 @@ import unicode
 import ./division { Division }
 import ./entries { BadLine, Entry }
 import ./pattern { Pattern }
+import ./suffix { Suffix }
 import ./words { Spelling }
 
 // Lessons are numbered by their order in the file.
@@ -91,15 +92,19 @@ fn Course.lesson_being_read(self, entry: Entry) -> LessonNumber {
 fn Course.add_patterns(edit self, entry: Entry) {
   number = @lesson_being_read(entry)
   for name in entry.items() {
-    form = Pattern.parse(name)
-      else fail entry.problem("\"{name}\" isn't a pattern such as sh, a-e or -le")
-
+    form = parse_pattern(entry, name)
     @lessons[number - 1].patterns.push_unique(form)
     if not @pattern_lessons.has(form) {
       @patterns.push(form)
       @pattern_lessons[form] = number
     }
   }
+}
+
+fn parse_pattern(entry: Entry, name: Str) -> Pattern {
+  if Suffix.parse(name) is some(found) { return found.pattern() }
+  if name.starts_with("+") { fail entry.problem(suffix.not_a_suffix(name)) }
+  Pattern.parse(name) else fail entry.problem("\"{name}\" isn't a pattern such as sh, a-e or -le")
 }
 
 fn Course.add_sight_words(edit self, entry: Entry) {

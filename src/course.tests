@@ -49,6 +49,18 @@ test "a mistake is reported with its line" {
     .starts_with("1: expected a word and its pieces")
 }
 
+test "a lesson can list suffixes, which aren't the patterns with the same letters" {
+  course = parse("lesson:\npatterns: s +s +ES, -ed +ed +ing +’s +'s")
+  expect course.newest_patterns(1).map(form => form.name()).join(" ") == "s +s +es -ed +ed +ing +'s"
+}
+
+test "any other + is refused, with its line" {
+  name = each("+ly", "+", "++s", "+s+", "+-ed", "+d")
+  expect problem_in("lesson:\npatterns: {name}")
+    == "2: \"{name}\" isn't one of +s, +es, +ed, +ing, +'s"
+  expect problem_in("lesson:\npatterns: e{name}").starts_with("2: \"e{name}\" isn't a pattern")
+}
+
 test "a word can't be given two readings" {
   expect problem_in("divide: at = a t\ndivide: at = at") == `2: "at" is already divided another way`
   expect problem_in(each("divide: at = a t\nexceptions: at", "exceptions: at\ndivide: at = a t"))

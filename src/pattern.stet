@@ -3,9 +3,13 @@ import unicode
 import ./words { Spelling }
 
 // A split pattern such as a-e has a `tail`, which comes after a gap. An ending such as -le counts
-// only at the end of a word.
-pub data Pattern { head: Spelling, tail: Spelling = [], is_ending: Bool = false }
-  where head.size > 0
+// only at the end of a word. A suffix such as +ing follows a base, and is never a piece of a word.
+pub data Pattern {
+  head: Spelling,
+  tail: Spelling = [],
+  is_ending: Bool = false,
+  is_suffix: Bool = false,
+} where head.size > 0
 
 // A pattern at a place in a word. `at` and `tail_at` are where its head and its tail start.
 pub data Piece { pattern: Pattern, at: Size, tail_at: Size = 0 }
@@ -30,6 +34,7 @@ fn parse_letters(written: Str) -> Spelling? {
 
 pub fn Pattern.name(self) -> Text {
   head = words.text(@head)
+  if @is_suffix { return "+{head}" }
   if @is_ending { "-{head}" } else if @is_split() { "{head}-{words.text(@tail)}" } else { head }
 }
 
@@ -38,7 +43,7 @@ pub fn Pattern.is_split(self) -> Bool { @tail.size > 0 }
 pub fn Pattern.letter_count(self) -> Int { @head.size + @tail.size }
 
 pub spec fn Pattern.is_single_letter(self) -> Bool {
-  @head.size == 1 and @tail.size == 0 and not @is_ending
+  @head.size == 1 and @tail.size == 0 and not @is_ending and not @is_suffix
 }
 
 spec fn spells_at(word: [Char], letters: [Char], at: Int) -> Bool {
@@ -55,7 +60,7 @@ pub spec fn Piece.is_in(self, word: [Char]) -> Bool {
 
 // Says that it also has a place there by the rules for endings and gaps, in NOTES.md.
 pub spec fn Piece.is_found_in(self, word: [Char]) -> Bool {
-  if not @is_in(word) { return false }
+  if @pattern.is_suffix or not @is_in(word) { return false }
   head_end = @at + @pattern.head.size
   if @pattern.is_ending and not may_end_at(word, head_end, @pattern.head.size) { return false }
   @pattern.tail.size == 0
@@ -90,15 +95,19 @@ pub fn Pattern.place(self, word: [Char], at: Size) -> Piece? {
 
   // A group is found wherever its letters are, and a split pattern wherever one consonant parts
   // them.
-  claim if not @is_ending and @tail.size == 0 { (result is not none) == spells_at(word, @head, at) }
+  claim if not @is_ending and not @is_suffix and @tail.size == 0 {
+    (result is not none) == spells_at(word, @head, at)
+  }
+
   claim if not @is_ending
+      and not @is_suffix
       and @tail.size > 0
       and spells_at(word, @head, at)
       and spells_at(word, @tail, at + @head.size + 1) {
     if is_gap_letter(word[at + @head.size]) { result is not none }
   }
 
-  if not has_at(word, @head, at) { return none }
+  if not has_at(word, @head, at) or @is_suffix { return none }
   head_end = at + @head.size
   if @is_ending and not may_follow_ending(word[head_end..], @head) { return none }
   if not @is_split() { return Piece { pattern: self, at } }
@@ -187,6 +196,7 @@ pub spec fn Piece.closes_with(self, group: Pattern, word: [Char]) -> Bool {
     and gap < word.size
     and is_gap_letter(word[gap])
     and not group.is_ending
+    and not group.is_suffix
     and group.tail.size == 0
     and group.head == [word[gap]] + @pattern.tail
 }

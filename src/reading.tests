@@ -53,3 +53,8 @@ test "a word like face waits for whichever of its split pattern and its group co
   expect read(course.parse(start + end), Map(), face).need == :lesson(3)
   expect read(course.parse(start + "sight: face\n" + end), Map(), face).need == :lesson(2)
 }
+
+test "a suffix's letters aren't a group" {
+  course = course.parse("lesson:\npatterns: i n g o t\nlesson:\npatterns: +ing")
+  expect read(course, Map(), "ingot".char_list()).need == :lesson(1)
+}
