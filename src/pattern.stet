@@ -138,7 +138,7 @@ fn may_follow_ending(rest: [Char], ending: [Char]) -> Bool {
   rest is [] | ['\'', ..] or rest is ['s'] and ending.size > 1
 }
 
-fn is_consonant(letter: Char) -> Bool {
+pub fn is_consonant(letter: Char) -> Bool {
   if Int(letter) < 128 { return letter is 'a'..='z' and not is_vowel(letter) }
   unicode.is_letter(letter) and not is_vowel(without_accent(letter))
 }
