@@ -34,6 +34,9 @@ pub type OwnDivisions = Map<Spelling, Division>
 // Who divided a word. An exception is divided by the rule, but only to show it.
 pub type Source = author | course | rule | exception
 
+// One time that a child sounds out a pattern in a word, and what it takes for that to be practice.
+pub data Practice { form: Pattern, need: Need }
+
 pub data Reading {
   word: Spelling,
   pieces: Division,
@@ -42,22 +45,26 @@ pub data Reading {
   sounding_out: Need,
   // The same, unless the word is learned by sight before then.
   need: Need,
+  practice: List<Practice>,
 }
 
-// Says how many of the pieces that a child sounds out are this pattern.
+// Says how many times a child sounds out this pattern in the word.
 pub spec fn Reading.times_sounded_out(self, form: Pattern, lesson: Int) -> Int {
-  @pieces.count(piece => piece.pattern == form and @sounding_out.is_met_by(lesson))
+  if not @sounding_out.is_met_by(lesson) { return 0 }
+  @practice.count(item => item.form == form and item.need.is_met_by(lesson))
 }
 
 pub spec fn Reading.sounds_out_any(self, patterns: [Pattern], lesson: Int) -> Bool {
-  @sounding_out.is_met_by(lesson) and any piece in @pieces { patterns.has(piece.pattern) }
+  @sounding_out.is_met_by(lesson)
+    and any item in @practice { patterns.has(item.form) and item.need.is_met_by(lesson) }
 }
 
 // A word that's read by sight, or can't be read yet, gives no practice.
 pub fn Reading.times_practicing(self, form: Pattern, lesson: Int) -> Size {
   claim result == @times_sounded_out(form, lesson)
 
-  if @sounding_out.is_met_by(lesson) { @pieces.count(piece => piece.pattern == form) } else { 0 }
+  if not @sounding_out.is_met_by(lesson) { return 0 }
+  @practice.count(item => item.form == form and item.need.is_met_by(lesson))
 }
 
 pub fn Reading.practices_any(self, patterns: [Pattern], lesson: Int) -> Bool {
@@ -105,6 +112,15 @@ pub fn read(course: Course, own: OwnDivisions, word: Spelling) -> Reading {
         and result.pieces.all(piece => is_taught(course, piece.pattern, lesson)))
   }
 
+  // It practices each of its pieces, once it can be sounded out.
+  claim every form: Pattern {
+    every lesson: Size {
+      result.times_sounded_out(form, lesson) == result.pieces.count(
+        piece => piece.pattern == form and result.sounding_out.is_met_by(lesson)
+      )
+    }
+  }
+
   // Next comes a division in the lesson file.
   claim if not own.has(word)
       and not course.exceptions.has(word)
@@ -142,25 +158,25 @@ pub fn read(course: Course, own: OwnDivisions, word: Spelling) -> Reading {
     }
   }
 
-  if own.get(word) is some(pieces) {
-    need = pieces_need(course, pieces)
-    return Reading { word, pieces, source: :author, sounding_out: need, need }
-  }
-
-  (pieces, source) = course_division(course, word)
+  (pieces, source) = find_pieces(course, own, word)
   sounding_out = if source is :exception { Need.untaught } else { pieces_need(course, pieces) }
-  if course.sight_lessons.get(word) is some(number) and not sounding_out.is_met_by(number) {
-    return Reading { word, pieces, source, sounding_out, need: :lesson(number) }
-  }
+  need = or_by_sight(course, word, source, sounding_out)
+  practice = pieces.map(piece => Practice { form: piece.pattern, need: sounding_out })
+  Reading { word, pieces, source, sounding_out, need, practice }
+}
 
-  Reading { word, pieces, source, sounding_out, need: sounding_out }
+// Returns the word's sight lesson if that's earlier, unless the author has divided the word.
+fn or_by_sight(course: Course, word: Spelling, source: Source, sounding_out: Need) -> Need {
+  number = course.sight_lessons.get(word) else return sounding_out
+  if source is :author or sounding_out.is_met_by(number) { sounding_out } else { :lesson(number) }
 }
 
 pub fn read_written(course: Course, own: OwnDivisions, written: Str) -> Reading {
   read(course, own, words.spell(written))
 }
 
-fn course_division(course: Course, word: Spelling) -> (Division, Source) {
+fn find_pieces(course: Course, own: OwnDivisions, word: Spelling) -> (Division, Source) {
+  if own.get(word) is some(pieces) { return (pieces, :author) }
   if course.exceptions.has(word) { return (division.divide(word, course.patterns), :exception) }
   if course.divisions.get(word) is some(pieces) { return (pieces, :course) }
   (division.divide(word, course.patterns), :rule)
