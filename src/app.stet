@@ -2,9 +2,9 @@
 import unicode
 import extra/tui
 import ./course { LessonNumber }
-import ./division
 import ./draft { Draft }
 import ./layout
+import ./parts { Parts }
 import ./reading
 import ./suggest { Suggestion }
 import ./survey { Use }
@@ -98,17 +98,17 @@ pub fn App.choose_lesson(edit self, lesson: LessonNumber) {
 
 pub fn App.open_division(edit self) {
   use = @word_at_cursor() else return
-  @dialog = :division(use.reading.word, division.text(use.reading.pieces))
+  @dialog = :division(use.reading.word, use.reading.parts.text())
 }
 
 // A blank division removes the author's own. One that doesn't spell the word fails with a Misfit.
 pub fn App.divide(edit self, word: Spelling, typed: Str) {
   claim if typed.is_blank() { not @draft.story.own.has(word) }
-  claim if not typed.is_blank() and division.parse(word, typed) returns pieces {
-    @draft.story.own.get(word) == pieces
+  claim if not typed.is_blank() and Parts.parse(word, typed) returns parsed {
+    @draft.story.own.get(word) == parsed
   }
 
-  @draft.set_division(word, if typed.is_blank() { none } else { division.parse(word, typed) })
+  @draft.set_division(word, if typed.is_blank() { none } else { Parts.parse(word, typed) })
   @dialog = none
 }
 

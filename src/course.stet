@@ -1,7 +1,7 @@
 // A sequence of lessons, and the file that it's read from.
 import unicode
-import ./division { Division }
 import ./entries { BadLine, Entry }
+import ./parts { Parts }
 import ./pattern { Pattern }
 import ./suffix { Suffix }
 import ./words { Spelling }
@@ -21,14 +21,14 @@ pub type Course {
   // The words that don't sound as they're spelled.
   pub readonly exceptions: Set<Spelling> = Set(),
   // The words that the usual rule would divide wrongly.
-  pub readonly divisions: Map<Spelling, Division> = Map(),
+  pub readonly divisions: Map<Spelling, Parts> = Map(),
   // The words that may be suggested, each with the way to write it, so that a name keeps its
   // capital.
   pub readonly vocabulary: Map<Spelling, Text> = Map(),
 }
   claim every form, _ in @pattern_lessons { @patterns.has(form) }
   claim every form in @patterns { @pattern_lessons.has(form) }
-  claim division.each_spells_its_word(@divisions)
+  claim parts.each_spells_its_word(@divisions)
 
   // A pattern or a sight word counts from the first lesson that lists it.
   claim every form, number in @pattern_lessons {

@@ -7,7 +7,8 @@ import ./division
 import ./draft { Draft }
 import ./palette
 import ./panels
-import ./reading { OwnDivisions }
+import ./parts { Parts }
+import ./reading
 import ./survey { Tally }
 import ./words { Spelling }
 
@@ -80,9 +81,11 @@ fn divide(edit app: App, word: Spelling, take typed: Text) {
 
 // Shows how the word would be judged if `typed` were entered.
 fn preview(draft: Draft, word: Spelling, typed: Str) {
-  var own = OwnDivisions()
+  // The author's other divisions count, since one of them may be of the word's base.
+  var own = copy draft.story.own
+  _ = own.swap_remove(word)
   if not typed.is_blank() {
-    own[word] = division.parse(word, typed) catch misfit {
+    own[word] = Parts.parse(word, typed) catch misfit {
       return ui.text("That doesn't fit: {misfit.message}.", style: palette.warning)
     }
   }
@@ -133,7 +136,7 @@ fn report_cell(draft: Draft, tally: Tally, column: Size) {
     )
     1 => ui.styled_text([Run { text: words.text(found.word), style }], wraps: false)
     2 => ui.label("{tally.count}", align: :right)
-    3 => ui.label(division.text(found.pieces))
+    3 => ui.label(found.parts.text())
     else => ui.label(panels.explain(draft, found))
   }
 }

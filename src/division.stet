@@ -16,10 +16,6 @@ pub spec fn spells(pieces: [Piece], word: [Char]) -> Bool {
     and are_in_order(pieces)
 }
 
-pub spec fn each_spells_its_word(divisions: Map<Spelling, Division>) -> Bool {
-  every word, pieces in divisions { spells(pieces, word) }
-}
-
 spec fn are_in_order(pieces: [Piece]) -> Bool {
   every later in 0..pieces.size {
     every earlier in 0..later { may_follow(pieces[earlier], pieces[later]) }

@@ -1,6 +1,6 @@
 // A story that's being written, with all that's worked out from it.
 import ./course { Course, LessonNumber }
-import ./division { Division }
+import ./parts { Parts }
 import ./story { Story }
 import ./suggest { Suggestion }
 import ./survey { Survey }
@@ -14,7 +14,7 @@ pub type Draft {
   pub readonly usable: Frozen<List<Suggestion>>,
 }
   claim @story.lesson <= @course.lessons.size
-  claim division.each_spells_its_word(@story.own)
+  claim parts.each_spells_its_word(@story.own)
 
   // The marks, the level and the usable words are never out of date.
   claim @survey.value == Survey.new(@course.value, @story.own, @story.text)
@@ -22,7 +22,7 @@ pub type Draft {
 
 // Returns none if the course doesn't have the story's lesson.
 pub fn Draft.of(take course: Course, take story: Story) -> Draft? {
-  proved require division.each_spells_its_word(story.own)
+  proved require parts.each_spells_its_word(story.own)
   claim (result is none) == (story.lesson > course.lessons.size)
   claim if result is some(draft) { identical(draft.story, story) }
 
@@ -32,7 +32,7 @@ pub fn Draft.of(take course: Course, take story: Story) -> Draft? {
 
 fn Draft.judged(take course: Frozen<Course>, take story: Story) -> Draft {
   proved require story.lesson <= course.lessons.size
-  proved require division.each_spells_its_word(story.own)
+  proved require parts.each_spells_its_word(story.own)
 
   Draft {
     survey: Frozen.of(Survey.new(course.value, story.own, story.text)),
@@ -59,16 +59,16 @@ pub fn Draft.set_lesson(edit self, lesson: LessonNumber) {
 }
 
 // With none, the word goes back to being divided as the course has it.
-pub fn Draft.set_division(edit self, word: Spelling, pieces: Division?) {
-  proved require if pieces is some(own) { division.spells(own, word) }
-  claim @story.own.get(word) == pieces and @story.text == old @story.text
+pub fn Draft.set_division(edit self, word: Spelling, divided: Parts?) {
+  proved require if divided is some(own) { own.spells(word) }
+  claim @story.own.get(word) == divided and @story.text == old @story.text
   claim @story.lesson == old @story.lesson
   claim every other: Spelling {
     other == word or @story.own.get(other) == (old @story.own).get(other)
   }
 
   var story = @story
-  if pieces is some(own) {
+  if divided is some(own) {
     story.own[word] = own
   } else {
     story.own.retain((other, _) => other != word)

@@ -17,7 +17,7 @@ test "the level follows the text, and the usable words follow the lesson" {
 test "a division applies to every use of its word, until it's removed" {
   var draft = draft_of("Ship, ship, SHIP", 2)
   word = "ship".char_list()
-  draft.set_division(word, division.parse(word, "s h i p"))
+  draft.set_division(word, Parts.parse(word, "s h i p"))
   expect draft.survey.level == :lesson(2) and can_use(draft, "ship")
   draft.set_division(word, none)
   expect draft.survey.marked_count(2) == 3 and not can_use(draft, "ship")

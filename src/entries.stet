@@ -1,5 +1,5 @@
 // The `key: value` lines of a lesson file, and of the settings at the end of a story.
-import ./division { Division }
+import ./parts { Parts }
 import ./words { Spelling }
 
 pub data Entry { line_number: Int, key: Str, value: Str }
@@ -38,15 +38,15 @@ pub fn Entry.one_word(self, written: Str) -> Spelling {
 }
 
 // Reads a value such as "mishap = m i s h a p" into `divisions`, and returns its word.
-pub fn Entry.add_division(self, edit divisions: Map<Spelling, Division>) -> Spelling {
-  proved require division.each_spells_its_word(divisions)
-  claim division.each_spells_its_word(divisions)
+pub fn Entry.add_division(self, edit divisions: Map<Spelling, Parts>) -> Spelling {
+  proved require parts.each_spells_its_word(divisions)
+  claim parts.each_spells_its_word(divisions)
 
   // What's written is kept, and no other division is lost or changed.
   claim if succeeds {
     result == words.spell(@value.cut('=').0.trim())
       and @value.cut('=').1 is some(names)
-      and division.parse(result, names) returns parsed
+      and Parts.parse(result, names) returns parsed
       and divisions.get(result) == parsed
   }
 
@@ -55,15 +55,15 @@ pub fn Entry.add_division(self, edit divisions: Map<Spelling, Division>) -> Spel
   (written, after) = @value.cut('=')
   word = words.spell(written.trim())
   if word.is_empty() { fail @problem(division_hint) }
-  pieces = division.parse(word, after else fail @problem(division_hint)) catch misfit {
+  divided = Parts.parse(word, after else fail @problem(division_hint)) catch misfit {
     fail @problem(misfit.message)
   }
 
-  if divisions.get(word) is some(earlier) and earlier != pieces {
+  if divisions.get(word) is some(earlier) and earlier != divided {
     fail @problem("\"{words.text(word)}\" is already divided another way")
   }
 
-  divisions[word] = pieces
+  divisions[word] = divided
   word
 }
 

@@ -1,6 +1,5 @@
 // The sample course, whose `words:` lines say by hand which lesson should unlock each word.
 import ./course
-import ./division
 import ./entries
 import ./fixtures { sample_text }
 import ./reading
@@ -45,7 +44,7 @@ test "don't is marked when it's typed with an opening quote" {
 // Returns the word's pieces and its lesson. `more` is added to the lesson file.
 fn judged(word: Str, more: Str = "") -> (Text, reading.Need) {
   found = reading.read_written(course.parse(sample_text() + more), Map(), word)
-  (division.text(found.pieces), found.need)
+  (found.parts.text(), found.need)
 }
 
 test "the split pattern and the group share their e" {

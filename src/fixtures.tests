@@ -1,7 +1,7 @@
 // The courses that many tests share.
 import ./course { Course, LessonNumber }
-import ./division
 import ./draft { Draft }
+import ./parts { Parts }
 import ./reading { OwnDivisions }
 import ./story { Story }
 
@@ -35,7 +35,7 @@ pub fn own_divisions(divisions: [Str]) -> OwnDivisions {
   var own = OwnDivisions()
   for written in divisions {
     word = written.replace(" ", "").char_list()
-    own[word] = division.parse(word, written)
+    own[word] = Parts.parse(word, written)
   }
 
   own

@@ -1,13 +1,15 @@
 // The panels beside the story.
 import extra/term_ui as ui
 import extra/tui { Run, Style }
-import ./division { Division }
+import ./course { Course }
 import ./draft { Draft }
 import ./palette
+import ./parts { Parts }
 import ./pattern { Pattern }
-import ./reading { Reading }
+import ./reading { Need, Reading }
 import ./suggest { Suggestion }
 import ./survey { Use }
+import ./words
 
 // Its height is fixed, so that the panels below it don't jump as the cursor moves.
 pub fn word(draft: Draft, use: Use?) {
@@ -19,17 +21,33 @@ pub fn word(draft: Draft, use: Use?) {
 }
 
 pub fn judgment(draft: Draft, found: Reading) {
-  pieces_with_lessons(draft, found.pieces)
+  parts_with_lessons(draft, found.parts)
   ui.text(explain(draft, found))
 }
 
-// Shows each piece above the number of its lesson.
-fn pieces_with_lessons(draft: Draft, pieces: Division) {
+// Returns the name of each part, and what it needs. A doubled consonant comes after the suffix.
+fn part_needs(draft: Draft, parts: Parts) -> List<(Text, Need)> {
+  course = draft.course.value
+  match parts {
+    :pieces(pieces) => pieces.map(piece => named_need(course, piece.pattern))
+    :suffixed(suffixed) => {
+      base_need = reading.read(course, draft.story.own, suffixed.base).need
+      added = reading.added_patterns(course, suffixed)
+      [(words.text(suffixed.base), base_need)] + added.map(form => named_need(course, form))
+    }
+  }
+}
+
+fn named_need(course: Course, form: Pattern) -> (Text, Need) {
+  (form.name(), reading.pattern_need(course, form))
+}
+
+// Shows each part above the number of its lesson.
+fn parts_with_lessons(draft: Draft, parts: Parts) {
   var names = List<Run>(), numbers = List<Run>()
-  for piece in pieces {
-    need = reading.pattern_need(draft.course.value, piece.pattern)
+  for (name, need) in part_needs(draft, parts) {
     style = palette.need_style(need, draft.story.lesson)
-    (name, number) = (piece.pattern.name(), palette.need_label(need))
+    number = palette.need_label(need)
     width = max(tui.display_width(name), number.size) + 1
     names.extend([
       Run { text: name, style },
@@ -46,9 +64,9 @@ fn pieces_with_lessons(draft: Draft, pieces: Division) {
 pub fn explain(draft: Draft, found: Reading) -> Text {
   why = match found.need {
     :lesson(number) if found.need != found.sounding_out => "By sight from lesson {number}."
-    :lesson(number) => "Needs {deciding_patterns(draft, found)} from lesson {number}."
+    :lesson(number) => "Needs {deciding_parts(draft, found)} from lesson {number}."
     :untaught if found.source is :exception => "No lesson teaches it by sight."
-    :untaught => "No lesson teaches {deciding_patterns(draft, found)}."
+    :untaught => "No lesson teaches {deciding_parts(draft, found)}."
   }
 
   match found.source {
@@ -59,15 +77,13 @@ pub fn explain(draft: Draft, found: Reading) -> Text {
   }
 }
 
-fn deciding_patterns(draft: Draft, found: Reading) -> Text {
-  var deciding = Set<Pattern>()
-  for piece in found.pieces {
-    if reading.pattern_need(draft.course.value, piece.pattern) == found.need {
-      deciding.add(piece.pattern)
-    }
+fn deciding_parts(draft: Draft, found: Reading) -> Text {
+  var deciding = Set<Text>()
+  for (name, need) in part_needs(draft, found.parts) {
+    if need == found.need { deciding.add(name) }
   }
 
-  deciding.map(form => form.name()).join(", ")
+  deciding.keys().join(", ")
 }
 
 pub fn practice(draft: Draft) {
@@ -98,7 +114,7 @@ pub fn practice_counts(draft: Draft) {
 pub fn suggestion(draft: Draft, usable: Suggestion) {
   style = palette.need_style(usable.reading.need, draft.story.lesson)
   how = if usable.reading.sounding_out.is_met_by(draft.story.lesson) {
-    division.text(usable.reading.pieces)
+    usable.reading.parts.text()
   } else {
     "by sight"
   }

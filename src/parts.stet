@@ -12,6 +12,10 @@ pub spec fn Parts.spells(self, word: [Char]) -> Bool {
   }
 }
 
+pub spec fn each_spells_its_word(divisions: Map<Spelling, Parts>) -> Bool {
+  every word, parts in divisions { parts.spells(word) }
+}
+
 // Writes them as an author does, as in "c a-e k" or "bus +es".
 pub fn Parts.text(self) -> Text {
   match self {

@@ -1,7 +1,9 @@
 // Decides from which lesson a child can read a word.
 import ./course { Course }
 import ./division { Division }
+import ./parts { Parts }
 import ./pattern { Pattern, Piece }
+import ./suffix { Join, Suffixed }
 import ./words { Spelling }
 
 // What a child needs, to read something. It's `untaught` if no lesson is enough.
@@ -29,7 +31,7 @@ pub fn pattern_need(course: Course, form: Pattern) -> Need {
 }
 
 // The divisions that a story's author has made.
-pub type OwnDivisions = Map<Spelling, Division>
+pub type OwnDivisions = Map<Spelling, Parts>
 
 // Who divided a word. An exception is divided by the rule, but only to show it.
 pub type Source = author | course | rule | exception
@@ -39,9 +41,9 @@ pub data Practice { form: Pattern, need: Need }
 
 pub data Reading {
   word: Spelling,
-  pieces: Division,
+  parts: Parts,
   source: Source,
-  // What it takes to sound the word out.
+  // What it takes to read the word from its parts. A base may be known by sight.
   sounding_out: Need,
   // The same, unless the word is learned by sight before then.
   need: Need,
@@ -81,88 +83,140 @@ pub spec fn is_known_by_sight(course: Course, word: Spelling, lesson: Int) -> Bo
   course.sight_lessons.get(word) is some(number) and number <= lesson
 }
 
+spec fn is_divided_by_rule(course: Course, own: OwnDivisions, word: Spelling) -> Bool {
+  not own.has(word) and not course.divisions.has(word)
+}
+
 pub fn read(course: Course, own: OwnDivisions, word: Spelling) -> Reading {
   claim result.word == word
 
-  // Whoever divided it, the pieces that the word is judged by are its own.
-  claim if division.each_spells_its_word(own) { division.spells(result.pieces, word) }
+  // Whoever divided it, the parts that the word is judged by are its own.
+  claim if parts.each_spells_its_word(own) { result.parts.spells(word) }
 
   // The author's division wins over everything that the course says about the word.
-  claim if own.get(word) is some(pieces) {
-    result.pieces == pieces and every lesson: Size {
-      result.need.is_met_by(lesson) == pieces.all(piece => is_taught(course, piece.pattern, lesson))
-    }
+  claim if own.get(word) is some(divided) {
+    result.parts == divided and result.need == result.sounding_out
   }
 
-  // Any other word passes once it's known by sight, or it's regular and all its pieces are taught.
+  // Any other word passes once it's known by sight, or can be sounded out.
   claim if not own.has(word) {
     every lesson: Size {
       result.need.is_met_by(lesson)
-        == (is_known_by_sight(course, word, lesson)
-          or not course.exceptions.has(word)
-            and result.pieces.all(piece => is_taught(course, piece.pattern, lesson)))
+        == (is_known_by_sight(course, word, lesson) or result.sounding_out.is_met_by(lesson))
     }
   }
 
-  // Knowing a word by sight doesn't sound it out. An exception is never sounded out, unless the
-  // author divides it.
-  claim every lesson: Size {
-    result.sounding_out.is_met_by(lesson)
-      == ((own.has(word) or not course.exceptions.has(word))
-        and result.pieces.all(piece => is_taught(course, piece.pattern, lesson)))
+  // Pieces can be sounded out once they're all taught. An exception is never sounded out, unless
+  // the author divides it.
+  claim if result.parts is :pieces(pieces) {
+    every lesson: Size {
+      result.sounding_out.is_met_by(lesson)
+        == ((own.has(word) or not course.exceptions.has(word))
+          and pieces.all(piece => is_taught(course, piece.pattern, lesson)))
+    }
   }
 
-  // It practices each of its pieces, once it can be sounded out.
-  claim every form: Pattern {
-    every lesson: Size {
-      result.times_sounded_out(form, lesson) == result.pieces.count(
-        piece => piece.pattern == form and result.sounding_out.is_met_by(lesson)
-      )
+  // From then on, the word practices each of them.
+  claim if result.parts is :pieces(pieces) {
+    every form: Pattern {
+      every lesson: Size {
+        result.times_sounded_out(form, lesson)
+          == pieces.count(piece => piece.pattern == form and result.sounding_out.is_met_by(lesson))
+      }
     }
   }
 
   // Next comes a division in the lesson file.
   claim if not own.has(word)
       and not course.exceptions.has(word)
-      and course.divisions.get(word) is some(pieces) {
-    result.pieces == pieces
+      and course.divisions.get(word) is some(divided) {
+    result.parts == divided
   }
 
   // If nobody has divided the word, it's divided by the patterns of all the lessons.
-  claim if not own.has(word) and not course.divisions.has(word) {
-    result.pieces == division.divide(word, course.patterns)
+  claim if is_divided_by_rule(course, own, word) {
+    result.parts == :pieces(division.divide(word, course.patterns))
   }
 
   // So no letter and no lesson's pattern in it is overlooked.
-  claim if not own.has(word) and not course.divisions.has(word) {
+  claim if is_divided_by_rule(course, own, word) and result.parts is :pieces(pieces) {
     every position in 0..word.size {
-      any piece in result.pieces { piece.covers(position) }
+      any piece in pieces { piece.covers(position) }
     }
   }
 
-  claim if not own.has(word) and not course.divisions.has(word) {
+  claim if is_divided_by_rule(course, own, word) and result.parts is :pieces(pieces) {
     every form, _ in course.pattern_lessons {
       every at in 0..word.size {
-        if form.place(word, at) is some(found) {
-          division.is_accounted_for(found, result.pieces, word)
-        }
+        if form.place(word, at) is some(found) { division.is_accounted_for(found, pieces, word) }
       }
     }
   }
 
   // Nor is anything added: each piece is in the word, and is a lesson's pattern or a single letter.
-  claim if not own.has(word) and not course.divisions.has(word) {
-    division.spells(result.pieces, word) and every piece in result.pieces {
+  claim if is_divided_by_rule(course, own, word) and result.parts is :pieces(pieces) {
+    division.spells(pieces, word) and every piece in pieces {
       piece.is_found_in(word)
         and (course.pattern_lessons.has(piece.pattern) or piece.pattern.is_single_letter())
     }
   }
 
-  (pieces, source) = find_pieces(course, own, word)
+  // A base may have a suffix of its own, to any depth. So this takes them all off and then puts
+  // them back, where a recursion could run out of stack.
+  (root, layers) = take_apart(course, own, word)
+  var found = root
+  for layer in reverse layers { found = with_suffix(course, found, layer) }
+  found
+}
+
+// A suffix that has been taken off a word, and who divided that word.
+data Layer { join: Join, source: Source }
+
+// Returns the reading of what's left with no suffix, and the suffixes from the last to the first.
+fn take_apart(course: Course, own: OwnDivisions, word: Spelling) -> (Reading, List<Layer>) {
+  var left = word, layers = List<Layer>()
+  loop {
+    (divided, source) = find_parts(course, own, left)
+    match take divided {
+      :pieces(pieces) => return (read_whole(course, left, pieces, source), layers)
+      :suffixed(suffixed) => {
+        layers.push(Layer { join: suffixed.join, source })
+        left = suffixed.base
+      }
+    }
+  }
+}
+
+fn read_whole(
+  course: Course,
+  take word: Spelling,
+  take pieces: Division,
+  source: Source,
+) -> Reading {
   sounding_out = if source is :exception { Need.untaught } else { pieces_need(course, pieces) }
   need = or_by_sight(course, word, source, sounding_out)
   practice = pieces.map(piece => Practice { form: piece.pattern, need: sounding_out })
-  Reading { word, pieces, source, sounding_out, need, practice }
+  Reading { word, parts: :pieces(pieces), source, sounding_out, need, practice }
+}
+
+fn with_suffix(course: Course, take base: Reading, layer: Layer) -> Reading {
+  word = layer.join.spell(base.word) else panic("a suffix doesn't fit the base that it came off")
+  suffixed = Suffixed { base: base.word, join: layer.join }
+  added = added_patterns(course, suffixed)
+  sounding_out = latest([base.need, patterns_need(course, added)])
+  need = or_by_sight(course, word, layer.source, sounding_out)
+
+  var practice = take base.practice
+  for edit item in practice { item.need = latest([item.need, sounding_out]) }
+  practice.append(added.map(form => Practice { form, need: sounding_out }))
+  Reading { word, parts: :suffixed(suffixed), source: layer.source, sounding_out, need, practice }
+}
+
+// Returns what a word needs besides its base: its suffix, and any pair that a lesson lists.
+pub fn added_patterns(course: Course, suffixed: Suffixed) -> List<Pattern> {
+  ending = suffixed.join.suffix.pattern()
+  if suffixed.pair() is some(pair) and course.pattern_lessons.has(pair) { return [ending, pair] }
+  [ending]
 }
 
 // Returns the word's sight lesson if that's earlier, unless the author has divided the word.
@@ -175,11 +229,22 @@ pub fn read_written(course: Course, own: OwnDivisions, written: Str) -> Reading 
   read(course, own, words.spell(written))
 }
 
-fn find_pieces(course: Course, own: OwnDivisions, word: Spelling) -> (Division, Source) {
-  if own.get(word) is some(pieces) { return (pieces, :author) }
-  if course.exceptions.has(word) { return (division.divide(word, course.patterns), :exception) }
-  if course.divisions.get(word) is some(pieces) { return (pieces, :course) }
-  (division.divide(word, course.patterns), :rule)
+fn find_parts(course: Course, own: OwnDivisions, word: Spelling) -> (Parts, Source) {
+  if own.get(word) is some(divided) { return (divided, :author) }
+  if course.exceptions.has(word) {
+    return (:pieces(division.divide(word, course.patterns)), :exception)
+  }
+
+  if course.divisions.get(word) is some(divided) { return (divided, :course) }
+  (:pieces(division.divide(word, course.patterns)), :rule)
+}
+
+fn patterns_need(course: Course, patterns: [Pattern]) -> Need {
+  claim every lesson: Size {
+    result.is_met_by(lesson) == patterns.all(form => is_taught(course, form, lesson))
+  }
+
+  latest(patterns.map(form => pattern_need(course, form)))
 }
 
 fn pieces_need(course: Course, pieces: Division) -> Need {
@@ -209,8 +274,9 @@ pub proof fn single_letters_are_not_enough(
   require not is_known_by_sight(course, word, lesson)
   claim if read(course, own, word) returns reading { not reading.need.is_met_by(lesson) }
 
-  if read(course, own, word) returns reading and group.place(word, at) is some(found) {
-    pieces = reading.pieces
+  if read(course, own, word) returns reading
+      and reading.parts is :pieces(pieces)
+      and group.place(word, at) is some(found) {
     prove division.is_accounted_for(found, pieces, word)
   }
 }
@@ -228,7 +294,8 @@ pub proof fn split_and_group_are_both_needed(
   require not own.has(word) and not course.divisions.has(word)
   require not is_known_by_sight(course, word, lesson)
   claim if read(course, own, word) returns reading
-      and division.must_share(split, group, reading.pieces, word)
+      and reading.parts is :pieces(pieces)
+      and division.must_share(split, group, pieces, word)
       and reading.need.is_met_by(lesson) {
     is_taught(course, split.pattern, lesson) and is_taught(course, group, lesson)
   }
@@ -252,8 +319,8 @@ pub proof fn a_word_of_taught_patterns_passes(
 
   claim if read(course, own, word) returns reading { reading.need.is_met_by(lesson) }
 
-  if read(course, own, word) returns reading {
-    prove every piece in reading.pieces { is_taught(course, piece.pattern, lesson) } by {
+  if read(course, own, word) returns reading and reading.parts is :pieces(pieces) {
+    prove every piece in pieces { is_taught(course, piece.pattern, lesson) } by {
       if piece.pattern.is_single_letter() {
         prove piece.at < word.size and piece.pattern.head[0] == word[piece.at]
       }
@@ -270,10 +337,12 @@ pub proof fn practice_is_readable(
   form: Pattern,
   lesson: Size,
 ) {
-  require division.each_spells_its_word(own)
+  require parts.each_spells_its_word(own)
   claim if read(course, own, word) returns reading and reading.times_practicing(form, lesson) > 0 {
     reading.need.is_met_by(lesson)
       and is_taught(course, form, lesson)
-      and any piece in reading.pieces { piece.pattern == form and piece.is_in(word) }
+      and if reading.parts is :pieces(pieces) {
+        any piece in pieces { piece.pattern == form and piece.is_in(word) }
+      }
   }
 }

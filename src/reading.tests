@@ -58,3 +58,68 @@ test "a suffix's letters aren't a group" {
   course = course.parse("lesson:\npatterns: i n g o t\nlesson:\npatterns: +ing")
   expect read(course, Map(), "ingot".char_list()).need == :lesson(1)
 }
+
+const suffix_lessons = """
+  lesson:
+    patterns: a b e g h i l n o p s u
+  lesson:
+    patterns: +s
+    sight: go
+  lesson:
+    patterns: +ing
+  lesson:
+    patterns: pp
+  lesson:
+    patterns: o-e oi
+  exceptions: go pull
+
+  """
+
+// `divisions` are the author's, and `more` is added to the lesson file.
+fn read_with_suffixes(word: Str, divisions: [(Str, Str)], more: Str = "") -> Reading {
+  var own = OwnDivisions()
+  for (divided, written) in divisions {
+    own[divided.char_list()] = Parts.parse(divided.char_list(), written)
+  }
+
+  read_written(course.parse(suffix_lessons + more), own, word)
+}
+
+test "a word that's divided with a suffix needs that, its base and any listed pair" {
+  (word, written, expected) = each(
+    ("hops", "hop +s", Need.lesson(2)),
+    ("going", "go +ing", Need.lesson(3)),
+    ("hugging", "hug +ing", Need.lesson(3)),
+    ("hopping", "hop +ing", Need.lesson(4)),
+    ("hoping", "hope +ing", Need.lesson(5)),
+    ("pulls", "pull +s", Need.untaught),
+    ("buses", "bus +es", Need.untaught),
+  )
+  expect read_with_suffixes(word, [(word, written)]).need == expected
+  expect read_with_suffixes(word, [], "divide: {word} = {written}").need == expected
+}
+
+test "the base's own division carries over" {
+  expect read_with_suffixes("pulls", [("pulls", "pull +s"), ("pull", "p u l l")]).need == :lesson(2)
+  expect read_with_suffixes("goings", [("goings", "going +s"), ("going", "go +ing")]).need
+    == :lesson(3)
+}
+
+test "such a word's sight lesson counts, unless it's the author who divided it" {
+  expect read_with_suffixes("pulls", [], "sight: pulls\ndivide: pulls = pull +s").need == :lesson(5)
+  expect read_with_suffixes("pulls", [("pulls", "pull +s")], "sight: pulls").need == :untaught
+}
+
+fn practiced(found: Reading, lesson: Int) -> Text {
+  patterns = course.parse(suffix_lessons).patterns
+  patterns
+    .filter(form => found.times_practicing(form, lesson) > 0)
+    .map(form => form.name())
+    .join(" ")
+}
+
+test "once all its parts pass, it practices its suffix, its pair and whatever its base would" {
+  hopping = read_with_suffixes("hopping", [("hopping", "hop +ing")])
+  expect practiced(hopping, 3) == "" and practiced(hopping, 4) == "h o p +ing pp"
+  expect practiced(read_with_suffixes("going", [("going", "go +ing")]), 5) == "+ing"
+}

@@ -2,7 +2,6 @@
 // judge a word. After each step it compares the marks, the level, the practice and the suggestions.
 import ./app { App }
 import ./course
-import ./division
 import ./draft { Draft }
 import ./split_model { model_pieces }
 import ./story
@@ -126,7 +125,7 @@ fn Model.practiced_in(self, word: Word) -> List<Text> {
 
 fn expect_same_marks(draft: Draft, model: Model) {
   survey = draft.survey
-  expect survey.uses.map(use => division.text(use.reading.pieces))
+  expect survey.uses.map(use => use.reading.parts.text())
     == model.story.map(word => model.pieces(word).join(" "))
 
   marks = model.story.map(word => not model.can_read(word, model.lesson))

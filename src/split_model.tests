@@ -1,7 +1,6 @@
 // Checks words with split patterns against a plain model, which calls nothing of the program's to
 // judge a word. Each generated course is tried on every short word, so that overlaps aren't rare.
 import ./course
-import ./division
 import ./reading
 
 // `positions` are those of the pattern's letters in the word.
@@ -102,7 +101,7 @@ fn expect_model_agrees(names: [Text], lesson_of: [u8?], tried: [Text]) {
   for word in tried {
     pieces = model_pieces(word, listed)
     found = reading.read_written(drawn_course, Map(), word)
-    expect (word, division.text(found.pieces)) == (word, pieces.join(" "))
+    expect (word, found.parts.text()) == (word, pieces.join(" "))
     for lesson in 0..=4 {
       can_read = pieces.all(name => taught_in.get(name) is some(number) and number <= lesson)
       expect (word, lesson, found.need.is_met_by(lesson)) == (word, lesson, can_read)

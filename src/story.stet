@@ -1,7 +1,7 @@
 // What a story's file holds: plain text, and below it the author's settings.
 import ./course { LessonNumber }
-import ./division
 import ./entries
+import ./parts
 import ./reading { OwnDivisions }
 import ./words
 
@@ -20,7 +20,7 @@ const byte_order_mark = "\u{feff}"
 
 // Any text is a story, even with no settings. A mistake in them fails with a BadLine.
 pub fn parse(contents: Str) -> Story {
-  claim if succeeds { division.each_spells_its_word(result.own) }
+  claim if succeeds { parts.each_spells_its_word(result.own) }
 
   text = contents.trim_prefix(byte_order_mark).replace("\r\n", "\n").replace("\r", "\n")
   lines = text.split('\n').list()
@@ -50,8 +50,8 @@ pub fn Story.contents(self) -> Text {
   // `parse` drops one mark, which mustn't be the text's own.
   start = if @text.starts_with(byte_order_mark) { byte_order_mark } else { "" }
   var contents = "{start}{@text}\n{settings_marker}\nlesson: {@lesson}\n"
-  for word, pieces in @own {
-    contents.add("divide: {words.text(word)} = {division.text(pieces)}\n")
+  for word, divided in @own {
+    contents.add("divide: {words.text(word)} = {divided.text()}\n")
   }
 
   for comment in @comments { contents.add("#{comment}\n") }

@@ -1,4 +1,5 @@
 import ./fixtures { own_divisions }
+import ./parts { Parts }
 
 test "the settings come after the text" {
   story = Story { text: "A mishap.\n", lesson: 4, own: own_divisions(["m i s h a p"]) }
@@ -29,11 +30,13 @@ test "a story reads back as it was saved, whatever is in it" (
 
 // A division that could be made but not read back would keep its story from opening.
 fn expect_division_reads_back(written: Str) {
-  word = words.parse(written) else return
-  pieces = division.parse(word, written) catch _ { return }
-  var story = Story {}
-  story.own[word] = pieces
-  expect parse(story.contents()) == story
+  for (ending, suffix) in [("", ""), ("s", " +s")] {
+    word = words.parse(written + ending) else continue
+    divided = Parts.parse(word, written + suffix) catch _ { continue }
+    var story = Story {}
+    story.own[word] = divided
+    expect parse(story.contents()) == story
+  }
 }
 
 test "a division of a word in any letters reads back" (written: Text) {

@@ -83,5 +83,11 @@ pub spec fn Suffixed.spells(self, word: [Char]) -> Bool {
   }
 }
 
+// Returns the group that a doubled consonant makes, as pp in "hopping".
+pub fn Suffixed.pair(self) -> Pattern? {
+  last = try @base.last()
+  if @join.change is :doubled { Pattern { head: [last, last] } } else { none }
+}
+
 // Writes it as an author does, as in "bus +es".
 pub fn Suffixed.text(self) -> Text { "{words.text(@base)} {@join.suffix.pattern().name()}" }
