@@ -22,6 +22,8 @@ pub type Course {
   pub readonly exceptions: Set<Spelling> = Set(),
   // The words that the usual rule would divide wrongly.
   pub readonly divisions: Map<Spelling, Parts> = Map(),
+  // The words on the `words:`, `sight:` and `divide:` lines.
+  pub readonly listed_words: Set<Spelling> = Set(),
   // The words that may be suggested, each with the way to write it, so that a name keeps its
   // capital.
   pub readonly vocabulary: Map<Spelling, Text> = Map(),
@@ -143,6 +145,7 @@ fn Course.add_listed_words(edit self, text: Str) {
   for span in words.find(text) {
     written = span.of(text)
     word = words.spell(written)
+    @listed_words.add(word)
     if not @vocabulary.has(word) { @vocabulary[word] = written }
   }
 }
@@ -150,6 +153,8 @@ fn Course.add_listed_words(edit self, text: Str) {
 // Adds each new word of any text. A capital may only be there to begin a sentence or to shout, so
 // a word is written in the first of its ways that has the fewest.
 pub fn Course.add_vocabulary(edit self, text: Str) {
+  claim identical(self, Course { ..old self, vocabulary: @vocabulary })
+
   var found = Map<Spelling, Str>()
   for span in words.find(text) {
     written = span.of(text)
@@ -165,6 +170,12 @@ pub fn Course.add_vocabulary(edit self, text: Str) {
 // A title-case letter, such as ǅ, isn't upper case, but is a capital.
 fn capital_count(written: Str) -> Size {
   written.char_list().count(char => unicode.is_upper(char) or unicode.category(char).label == "Lt")
+}
+
+// Returns whether the lesson file has the word. Those that were only added to the vocabulary don't
+// count, so that --words never changes a mark.
+pub fn Course.has_word(self, word: Spelling) -> Bool {
+  @listed_words.has(word) or @exceptions.has(word)
 }
 
 // Returns the patterns of the last lesson up to `lesson` that teaches any.

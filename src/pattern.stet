@@ -140,11 +140,12 @@ fn may_follow_ending(rest: [Char], ending: [Char]) -> Bool {
 
 pub fn is_consonant(letter: Char) -> Bool {
   if Int(letter) < 128 { return letter is 'a'..='z' and not is_vowel(letter) }
-  unicode.is_letter(letter) and not is_vowel(without_accent(letter))
+  unicode.is_letter(letter) and not is_vowel(letter)
 }
 
-fn is_vowel(letter: Char) -> Bool {
-  letter is 'a' | 'e' | 'i' | 'o' | 'u' | 'æ' | 'ø' | 'œ' | 'ı'
+pub fn is_vowel(letter: Char) -> Bool {
+  plain = if Int(letter) < 128 { letter } else { without_accent(letter) }
+  plain is 'a' | 'e' | 'i' | 'o' | 'u' | 'æ' | 'ø' | 'œ' | 'ı'
 }
 
 fn without_accent(letter: Char) -> Char {

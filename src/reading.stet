@@ -83,8 +83,11 @@ pub spec fn is_known_by_sight(course: Course, word: Spelling, lesson: Int) -> Bo
   course.sight_lessons.get(word) is some(number) and number <= lesson
 }
 
-spec fn is_divided_by_rule(course: Course, own: OwnDivisions, word: Spelling) -> Bool {
-  not own.has(word) and not course.divisions.has(word)
+// Says that nobody has divided the word, and that it's judged whole.
+pub spec fn is_divided_by_rule(course: Course, own: OwnDivisions, word: Spelling) -> Bool {
+  not own.has(word)
+    and not course.divisions.has(word)
+    and (course.exceptions.has(word) or find_suffix(course, word) is none)
 }
 
 pub fn read(course: Course, own: OwnDivisions, word: Spelling) -> Reading {
@@ -133,7 +136,7 @@ pub fn read(course: Course, own: OwnDivisions, word: Spelling) -> Reading {
     result.parts == divided
   }
 
-  // If nobody has divided the word, it's divided by the patterns of all the lessons.
+  // Any other word that's judged whole is divided by the patterns of all the lessons.
   claim if is_divided_by_rule(course, own, word) {
     result.parts == :pieces(division.divide(word, course.patterns))
   }
@@ -236,7 +239,15 @@ fn find_parts(course: Course, own: OwnDivisions, word: Spelling) -> (Parts, Sour
   }
 
   if course.divisions.get(word) is some(divided) { return (divided, :course) }
+  if find_suffix(course, word) is some(suffixed) { return (:suffixed(suffixed), :rule) }
   (:pieces(division.divide(word, course.patterns)), :rule)
+}
+
+// Returns the base and the suffix that a word has by its spelling, if a lesson lists that suffix.
+fn find_suffix(course: Course, word: Spelling) -> Suffixed? {
+  guesses = suffix.guesses(word)
+  chosen = guesses.first_where(guess => course.has_word(guess.base)) else try guesses.first()
+  if course.pattern_lessons.has(chosen.join.suffix.pattern()) { chosen } else { none }
 }
 
 fn patterns_need(course: Course, patterns: [Pattern]) -> Need {
@@ -270,7 +281,7 @@ pub proof fn single_letters_are_not_enough(
     form.letter_count() == 1 or number > lesson
   }
 
-  require not own.has(word) and not course.divisions.has(word)
+  require is_divided_by_rule(course, own, word)
   require not is_known_by_sight(course, word, lesson)
   claim if read(course, own, word) returns reading { not reading.need.is_met_by(lesson) }
 
@@ -309,7 +320,7 @@ pub proof fn a_word_of_taught_patterns_passes(
   word: Spelling,
   lesson: Size,
 ) {
-  require not own.has(word) and not course.divisions.has(word) and not course.exceptions.has(word)
+  require is_divided_by_rule(course, own, word) and not course.exceptions.has(word)
   require every letter in word { is_taught(course, Pattern { head: [letter] }, lesson) }
   require every piece: Piece {
     if piece.is_found_in(word) and course.pattern_lessons.has(piece.pattern) {

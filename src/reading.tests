@@ -123,3 +123,19 @@ test "once all its parts pass, it practices its suffix, its pair and whatever it
   expect practiced(hopping, 3) == "" and practiced(hopping, 4) == "h o p +ing pp"
   expect practiced(read_with_suffixes("going", [("going", "go +ing")]), 5) == "+ing"
 }
+
+fn parts_of(word: Str, more: Str = "") -> Text { read_with_suffixes(word, [], more).parts.text() }
+
+test "the base is the first that the lesson file has, and else the first" {
+  line = each("words: Glue", "sight: glue", "exceptions: glue", "divide: glue = g l ue")
+  expect parts_of("gluing") == "glu +ing" and parts_of("gluing", line) == "glue +ing"
+  expect parts_of("gluing", "{line}\nwords: glu") == "glu +ing"
+  expect read_with_suffixes("gluing", [("glue", "g l ue")]).parts.text() == "glu +ing"
+}
+
+test "a word is whole if its suffix isn't listed, or it's an exception or is divided into pieces" {
+  expect parts_of("hoped") == "h o-e p d"
+  expect parts_of("pies") == "p i e s" and parts_of("pies", "words: pie") == "pie +s"
+  expect parts_of("hops", each("exceptions: hops", "divide: hops = h o p s")) == "h o p s"
+  expect parts_of("hops", each("sight: hops", "words: hops")) == "hop +s"
+}

@@ -35,7 +35,7 @@ pub fn Join.spell(self, base: [Char]) -> Spelling? {
 
   last = try base.last()
   if @change != :kept and @suffix is not :es | :ed | :ing { return none }
-  start = base[..base.size - 1]
+  start = drop_last(base, 1)
   stem: Spelling = match @change {
     :kept => base
     :e_dropped if last == 'e' => start
@@ -48,8 +48,12 @@ pub fn Join.spell(self, base: [Char]) -> Spelling? {
 }
 
 // Y is a vowel unless it begins the word.
+fn is_vowel_at(word: [Char], at: Size) -> Bool {
+  pattern.is_vowel(word[at]) or word[at] == 'y' and at > 0
+}
+
 fn is_consonant_at(word: [Char], at: Size) -> Bool {
-  if word[at] == 'y' { at == 0 } else { pattern.is_consonant(word[at]) }
+  pattern.is_consonant(word[at]) and not is_vowel_at(word, at)
 }
 
 // A word as its base and its suffix.
@@ -91,3 +95,66 @@ pub fn Suffixed.pair(self) -> Pattern? {
 
 // Writes it as an author does, as in "bus +es".
 pub fn Suffixed.text(self) -> Text { "{words.text(@base)} {@join.suffix.pattern().name()}" }
+
+// Returns the bases that a word's spelling suggests, each with its suffix, in the order to try
+// them.
+pub fn guesses(word: [Char]) -> List<Suffixed> {
+  claim every guess in result { guess.spells(word) }
+
+  bases_to_try(word).filter_map(((base, suffix)) => {
+    if vowel_count(word[..word.size - suffix.letters.size]) == 0 { return none }
+    Suffixed.of(word, base, suffix) else panic("a base was guessed that doesn't spell its word")
+  })
+}
+
+// These are the numbered lines in NOTES.md.
+fn bases_to_try(word: [Char]) -> List<(Spelling, Suffix)> {
+  match word {
+    [.., '\'', 's'] => [(drop_last(word, 2), :apostrophe_s)]
+    [.., 's', 's'] | [.., 'e', 'e', 'd'] => []
+    [.., 's'] if ends_in_only_vowel(drop_last(word, 1)) => []
+    [.., 'i', 'e', 's'] => [(drop_last(word, 3) + ['y'], :es), (drop_last(word, 1), :s)]
+    [.., 'i', 'e', 'd'] => [(drop_last(word, 3) + ['y'], :ed), (drop_last(word, 1), :ed)]
+    [.., 'e', 's'] if takes_es(drop_last(word, 2)) => [(drop_last(word, 2), :es)]
+    [.., 's'] => [(drop_last(word, 1), :s)]
+    [.., 'e', 'd'] => verb_bases(drop_last(word, 2)).map(base => (base, Suffix.ed))
+    [.., 'i', 'n', 'g'] => verb_bases(drop_last(word, 3)).map(base => (base, Suffix.ing))
+    else => []
+  }
+}
+
+fn drop_last(word: [Char], count: Size) -> [Char] { word[..word.size - count] }
+
+fn takes_es(stem: [Char]) -> Bool {
+  stem is [.., 's', 's'] | [.., 'x'] | [.., 'z', 'z'] | [.., 'c' | 's', 'h']
+}
+
+// `stem` is what's left of a word without its ed or ing.
+fn verb_bases(stem: [Char]) -> List<Spelling> {
+  last = stem.last() else return []
+  start = drop_last(stem, 1)
+  is_consonant = is_consonant_at(stem, start.size)
+  if is_consonant and start.last() == last and last is not 'f' | 'l' | 's' | 'z' {
+    return [start, stem]
+  }
+
+  if last is 'c' | 'v' or is_consonant and last is not 'w' | 'x' and ends_in_only_vowel(start) {
+    return [stem + ['e']]
+  }
+
+  [stem, stem + ['e']]
+}
+
+// These two take the start of a word, since a y is judged by its place.
+fn ends_in_only_vowel(start: [Char]) -> Bool {
+  not start.is_empty() and is_vowel_at(start, start.size - 1) and vowel_count(start) == 1
+}
+
+fn vowel_count(start: [Char]) -> Int {
+  var count = 0
+  for at in 0..start.size {
+    if is_vowel_at(start, at) { count += 1 }
+  }
+
+  count
+}
