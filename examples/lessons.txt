@@ -1,7 +1,7 @@
 # A sample phonics course. Copy it, and change it to match the one that your readers follow.
 
 lesson: First sounds
-  patterns: s a t p
+  patterns: s a t p +s
   sight: a the I
   words: at sat pat tap sap taps pats
 lesson: Short i
@@ -36,14 +36,14 @@ lesson: The last letters
   sight: my by
   words: yes yet yum yak yell zip zap buzz fizz quit quiz quick quack
 lesson: Apostrophes
-  patterns: '
+  patterns: ' +'s
   sight: they are
   words: it's let's can't isn't didn't Sam's
 lesson: Digraph sh
   patterns: sh
   words: ship shop shut shell shock fish dish wish cash dash rush hush fresh brush splash shrimp
 lesson: Digraph ch
-  patterns: ch tch
+  patterns: ch tch +es
   sight: do all
   words: chip chin chop chat chick chest much such rich lunch bench catch fetch match hutch
 lesson: Digraph th
@@ -51,7 +51,7 @@ lesson: Digraph th
   sight: there were
   words: this that then them with thin thick thud moth bath path cloth
 lesson: ng and nk
-  patterns: ng nk
+  patterns: ng nk +ing
   sight: come some
   words: king ring sing song long bang wing thing swing pink sink bank think thank drink trunk
 lesson: wh and ph
@@ -108,7 +108,7 @@ lesson: Vowels at the end
   patterns: -y -e -o
   words: fly sky try why happy funny puppy sunny hello
 lesson: Endings
-  patterns: -le -ed -ve -se
+  patterns: -le +ed -ve -se
   words: little apple bubble puddle jumped landed helped house mouse cheese
 lesson: Silent letters
   patterns: kn wr -mb

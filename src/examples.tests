@@ -1,7 +1,7 @@
 // The sample course, whose `words:` lines say by hand which lesson should unlock each word.
 import ./course
 import ./entries
-import ./fixtures { sample_text }
+import ./fixtures { sample_text, sample_without_suffixes }
 import ./reading
 import ./story
 import ./survey { Survey }
@@ -41,15 +41,21 @@ test "don't is marked when it's typed with an opening quote" {
   expect survey.marked_count(3) == 1 and survey.level == :untaught
 }
 
-// Returns the word's pieces and its lesson. `more` is added to the lesson file.
+// Returns the word's parts and its lesson. `more` is added to the lesson file.
 fn judged(word: Str, more: Str = "") -> (Text, reading.Need) {
-  found = reading.read_written(course.parse(sample_text() + more), Map(), word)
+  judged_by(sample_text() + more, word)
+}
+
+fn judged_by(lesson_file: Str, word: Str) -> (Text, reading.Need) {
+  found = reading.read_written(course.parse(lesson_file), Map(), word)
   (found.parts.text(), found.need)
 }
 
 test "the split pattern and the group share their e" {
-  expect judged("faces") == ("f a-e ce s", :lesson(32))
-  expect judged("raced") == ("r a-e ce d", :lesson(32))
+  expect judged_by(sample_without_suffixes(), "faces") == ("f a-e ce s", :lesson(32))
+  expect judged_by(sample_without_suffixes(), "raced") == ("r a-e ce d", :lesson(32))
+  expect judged("faces") == ("face +s", :lesson(32))
+  expect judged("raced") == ("race +ed", :lesson(32))
   expect judged("huge") == ("h u-e ge", :lesson(32))
   expect judged("ice") == ("i-e ce", :lesson(32))
 }
@@ -72,4 +78,60 @@ test "an ending, or any other overlap, needs only the winner" {
   expect judged("never") == ("n e v er", :lesson(26))
   expect judged("dance") == ("d a n ce", :lesson(32))
   expect judged("badge") == ("b a dge", :lesson(32))
+}
+
+test "what a base needs carries over" {
+  expect judged("pulls") == ("pull +s", :untaught)
+  expect judged("wanted") == ("want +ed", :untaught)
+  expect judged("calling") == ("call +ing", :untaught)
+  expect judged("mother's") == ("mother +'s", :untaught)
+  expect judged("gets") == ("get +s", :lesson(4))
+  expect judged("he's") == ("he +'s", :lesson(9))
+  expect judged("going") == ("go +ing", :lesson(13))
+  expect judged("comes") == ("come +s", :lesson(13))
+  expect judged("having") == ("have +ing", :lesson(16))
+  expect judged("gives") == ("give +s", :lesson(30))
+  expect judged("Does") == ("d oe s", :untaught)
+}
+
+test "a base is found though its spelling has changed" {
+  expect judged("boxes") == ("box +es", :lesson(11))
+  expect judged("hopping") == ("hop +ing", :lesson(15))
+  expect judged("getting") == ("get +ing", :lesson(15))
+  expect judged("baking") == ("bake +ing", :lesson(16))
+  expect judged("taping") == ("tape +ing", :lesson(16))
+  expect judged("hoping") == ("hope +ing", :lesson(18))
+  expect judged("poking") == ("poke +ing", :lesson(18))
+  expect judged("savings") == ("saving +s", :lesson(16))
+  expect judged("uses") == ("use +s", :lesson(19))
+  expect judged("pies") == ("pie +s", :lesson(22))
+  expect judged("puppies") == ("puppy +es", :lesson(29))
+  expect judged("added") == ("add +ed", :lesson(30))
+  expect judged("liked") == ("like +ed", :lesson(30))
+  expect judged("dancing") == ("dance +ing", :lesson(32))
+}
+
+test "some words only look as if they had a suffix" {
+  expect judged("is") == ("i s", :lesson(2))
+  expect judged("Ted") == ("t e d", :lesson(4))
+  expect judged("his") == ("h i s", :lesson(5))
+  expect judged("sled") == ("s l e d", :lesson(5))
+  expect judged("dress") == ("d r e ss", :lesson(6))
+  expect judged("yes") == ("y e s", :lesson(8))
+  expect judged("thing") == ("th i ng", :lesson(13))
+  expect judged("seed") == ("s ee d", :lesson(21))
+}
+
+test "the lesson file can settle a base, and --words can't" {
+  expect judged("Inviting") == ("invit +ing", :lesson(13))
+  expect judged("Inviting", "words: invite") == ("invite +ing", :lesson(17))
+  var sample = course.parse(sample_text())
+  sample.add_vocabulary("invite")
+  expect reading.read_written(sample, Map(), "Inviting").need == :lesson(13)
+}
+
+test "a course that lists no suffix judges each word whole" {
+  for (word, lesson) in [("pulls", 6), ("baking", 13), ("sled", 30), ("gets", 32)] {
+    expect judged_by(sample_without_suffixes(), word).1 == :lesson(lesson)
+  }
 }

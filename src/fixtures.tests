@@ -30,6 +30,13 @@ const sample_bytes: [u8] = embed "../examples/lessons.txt"
 
 pub fn sample_text() -> Text { sample_bytes.utf8_lossy() }
 
+// The sample course as it was before it taught suffixes.
+pub fn sample_without_suffixes() -> Text {
+  var text = sample_text().replace("+ed", "-ed")
+  for name in [" +s", " +'s", " +es", " +ing"] { text = text.replace(name, "") }
+  text
+}
+
 // Each division is its word with spaces between the pieces.
 pub fn own_divisions(divisions: [Str]) -> OwnDivisions {
   var own = OwnDivisions()

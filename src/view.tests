@@ -293,6 +293,22 @@ test "its explanation and the report show both pieces" {
   expect report.contains("32 ice 1 i-e ce Needs ce from lesson 32.")
 }
 
+fn shows_all(frame: tui.Frame, texts: [Str]) -> Bool {
+  texts.all(text => frame.text().contains(text))
+}
+
+test "a word practices its suffix and its pair, and not the patterns of a base that's known by sight" {
+  story = "Sam is going. He comes hopping and singing."
+  var screen = on_sample_course(story, 13)
+  frame = screen.press("")
+  expect marked(frame) == ["hopping"] and frame.text().contains("Story level 15")
+  expect shows_all(frame, [" ng\u{a0}×1", "nk\u{a0}×0", "+ing\u{a0}×2", "in 2 of 8 words"])
+  screen.app.choose_lesson(15)
+  expect shows_all(screen.press(""), ["pp\u{a0}×1", "in 1 of 8 words"])
+  screen.app.choose_lesson(18)
+  expect shows_all(screen.press(""), ["o-e\u{a0}×0", "in 0 of 8 words"])
+}
+
 const any_keys: List<Text> = [
   "s",
   "h",
