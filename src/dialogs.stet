@@ -62,7 +62,7 @@ fn lesson_row(number: Int, lesson: Lesson) {
 fn divide(edit app: App, word: Spelling, take typed: Text) {
   ui.dialog("divide", "Divide \"{words.text(word)}\"", width: :fixed(60), gap: 1, () => {
     ui.text(
-      "Put spaces between the pieces, as in c a-e k. Clear the line to remove your own division.",
+      "Put spaces between the pieces, as in c a-e k, or give a base and a suffix, as in bus +es. Clear the line to remove your own division.",
       style: palette.muted,
     )
     is_entered = ui.text_input("pieces", edit typed)

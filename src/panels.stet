@@ -63,6 +63,7 @@ fn parts_with_lessons(draft: Draft, parts: Parts) {
 // Says which lesson a word needs, and why.
 pub fn explain(draft: Draft, found: Reading) -> Text {
   why = match found.need {
+    _ if found.held_back_by is some(base) => blame(draft, base.value)
     :lesson(number) if found.need != found.sounding_out => "By sight from lesson {number}."
     :lesson(number) => "Needs {deciding_parts(draft, found)} from lesson {number}."
     :untaught if found.source is :exception => "No lesson teaches it by sight."
@@ -74,6 +75,18 @@ pub fn explain(draft: Draft, found: Reading) -> Text {
     :course => "{why} The lesson file divides it."
     :exception => "{why} It's an exception."
     :rule => why
+  }
+}
+
+// Says how a base holds its word back.
+fn blame(draft: Draft, base: Reading) -> Text {
+  name = "\"{words.text(base.word)}\""
+  match base.need {
+    :lesson(number) if base.need != base.sounding_out =>
+      "Needs {name} by sight from lesson {number}."
+    :lesson(number) => "Needs {deciding_parts(draft, base)} from lesson {number}, for {name}."
+    :untaught if base.source is :exception => "Held back by {name}, an exception."
+    :untaught => "No lesson teaches {deciding_parts(draft, base)}, in {name}."
   }
 }
 

@@ -48,6 +48,9 @@ pub data Reading {
   // The same, unless the word is learned by sight before then.
   need: Need,
   practice: List<Practice>,
+  // Its base, if that needs more than the suffix and the pair do, and so decides the word's lesson.
+  // If the base is held back in turn, this is what holds it back.
+  held_back_by: Frozen<Reading>? = none,
 }
 
 // Says how many times a child sounds out this pattern in the word.
@@ -206,13 +209,27 @@ fn with_suffix(course: Course, take base: Reading, layer: Layer) -> Reading {
   word = layer.join.spell(base.word) else panic("a suffix doesn't fit the base that it came off")
   suffixed = Suffixed { base: base.word, join: layer.join }
   added = added_patterns(course, suffixed)
-  sounding_out = latest([base.need, patterns_need(course, added)])
+  added_need = patterns_need(course, added)
+  sounding_out = latest([base.need, added_need])
   need = or_by_sight(course, word, layer.source, sounding_out)
+
+  var held_back_by: Frozen<Reading>? = none
+  if need == sounding_out and need != added_need {
+    held_back_by = base.held_back_by else Frozen.of(base)
+  }
 
   var practice = take base.practice
   for edit item in practice { item.need = latest([item.need, sounding_out]) }
   practice.append(added.map(form => Practice { form, need: sounding_out }))
-  Reading { word, parts: :suffixed(suffixed), source: layer.source, sounding_out, need, practice }
+  Reading {
+    word,
+    parts: :suffixed(suffixed),
+    source: layer.source,
+    sounding_out,
+    need,
+    practice,
+    held_back_by,
+  }
 }
 
 // Returns what a word needs besides its base: its suffix, and any pair that a lesson lists.

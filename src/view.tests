@@ -309,6 +309,30 @@ test "a word practices its suffix and its pair, and not the patterns of a base t
   expect shows_all(screen.press(""), ["o-e\u{a0}×0", "in 0 of 8 words"])
 }
 
+test "the Word panel shows a base, its suffix and any pair, above their lessons" {
+  var screen = on_sample_course("hopping", 13)
+  expect shows_all(screen.press(""), [
+    "│ hop +ing pp ",
+    "│ 5   13   15 ",
+    "Needs pp from lesson 15.",
+  ])
+}
+
+test "the report names the base and the suffix, and says what holds the word back" {
+  (word, row) = each(
+    ("pulls", `? pulls 1 pull +s Held back by "pull", an exception.`),
+    ("callings", `? callings 1 calling +s Held back by "call", an exception.`),
+    ("cafés", `? cafés 1 café +s No lesson teaches é, in "café".`),
+    ("comes", `13 comes 1 come +s Needs "come" by sight from lesson 13.`),
+    ("baking", `16 baking 1 bake +ing Needs a-e from lesson 16, for "bake".`),
+    ("going", `13 going 1 go +ing Needs +ing from lesson 13.`),
+    ("coming", `13 coming 1 come +ing Needs come, +ing from lesson 13.`),
+    ("toppings", `15 toppings 1 topping +s Needs pp from lesson 15, for "topping".`),
+  )
+  var screen = on_sample_course(word, 1)
+  expect screen.press(ctrl_r).text().words().list().join(" ").contains(row)
+}
+
 const any_keys: List<Text> = [
   "s",
   "h",
