@@ -4,7 +4,7 @@ import server/scenarios {
   CommandResult, HostProcess, becomes_true, main_host, read_file, run_command, start_command, wait,
   write_file,
 }
-import ./fixtures { lesson_text, sample_text }
+import ./fixtures { lesson_text, sample_text, sample_without_suffixes }
 
 fn with_story(contents: Str, scene: fn()) {
   scenarios.run(
@@ -419,6 +419,50 @@ test "a lesson file's division has to be for one word, though a story's needn't"
     write_file("lessons", sample_text() + "divide: it's = i t ' s\n")
     write_file("story", saved("'Tis") + "divide: 'tis = ' t i s\n")
     quit(open("lessons story"))
+  })
+}
+
+test "a base can be corrected, and stays so when the story is reopened" with scenarios {
+  with_sample_course(() => {
+    first = open("lessons story")
+    press(first, "Buses", "Story level 19")
+    press(first, "\x04", `Divide "buses"`)
+    press(first, "\x15bus +ing\r", `"bus +ing" doesn't spell "buses"`)
+    press(first, "\x15bu +ses\r", `"+ses" isn't one of`)
+    press(first, "\x15box +es\r", `"box +es" doesn't spell "buses"`)
+    press(first, "\x15b u s +es\r", "expected one base word and one suffix")
+    press(first, "\x15bus +es\r", "Story level 11")
+    quit(first)
+    expect read_file("story") == saved("Buses") + "divide: buses = bus +es\n"
+
+    second = open("lessons story")
+    press(second, "", "Story level 11")
+    quit(second)
+  })
+}
+
+test "the lesson file can correct a base too, if that spells the word" with scenarios {
+  with_sample_course(() => {
+    write_file("lessons", sample_text() + "divide: buses = box +es\n")
+    expect run_command("lessons story")
+      == refusal(`lessons, line 138: "box +es" doesn't spell "buses"`)
+
+    write_file("lessons", sample_text() + "divide: buses = bus +es\n")
+    editor = open("lessons story")
+    press(editor, "Buses", "Story level 11")
+    quit(editor)
+  })
+}
+
+test "a story opens with a course that lacks a suffix of its divisions, and the word is marked"
+    with scenarios {
+  with_sample_course(() => {
+    write_file("lessons", sample_without_suffixes())
+    write_file("story", saved("buses") + "divide: buses = bus +es\n")
+    editor = open("lessons story --lesson 32")
+    press(editor, "", "Beyond all lessons  1 word marked")
+    press(editor, "", "No lesson teaches +es.")
+    quit(editor)
   })
 }
 

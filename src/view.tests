@@ -1,6 +1,7 @@
 // A Session runs the view with no terminal.
 import ./course { LessonNumber }
 import ./fixtures { draft_of, sample_text }
+import ./reading { Need }
 import ./story { Story }
 
 const up = "\x1b[A"
@@ -255,7 +256,11 @@ test "the report starts with the word that sets the level, and Enter goes to it"
 }
 
 fn on_sample_course(text: Str, lesson: LessonNumber) -> Screen {
-  draft = Draft.of(course.parse(sample_text()), Story { text, lesson })
+  on_course(sample_text(), text, lesson)
+}
+
+fn on_course(lesson_file: Str, text: Str, lesson: LessonNumber) -> Screen {
+  draft = Draft.of(course.parse(lesson_file), Story { text, lesson })
     else panic("there's no lesson {lesson}")
   Screen { app: App.new(draft), session: ui.Session.new((120, 24), theme) }
 }
@@ -331,6 +336,40 @@ test "the report names the base and the suffix, and says what holds the word bac
   )
   var screen = on_sample_course(word, 1)
   expect screen.press(ctrl_r).text().words().list().join(" ").contains(row)
+}
+
+test "Ctrl-D starts from the base and the suffix" {
+  var screen = on_sample_course("Buses", 1)
+  _ = screen.press(ctrl_d)
+  expect screen.app.dialog is some(:division(_, "buse +s"))
+}
+
+fn Screen.needs(self) -> List<Need> { @app.draft.survey.uses.map(use => use.reading.need) }
+
+test "the author's division of a base carries over to its words, until it's cleared" {
+  var screen = on_sample_course("pull pulls pulling baking", 13)
+  _ = screen.press("{ctrl_d}{ctrl_u}p u ll\r")
+  expect screen.needs() == [:lesson(6), :lesson(6), :lesson(13), :lesson(16)]
+  expect screen.press("{ctrl_end}{ctrl_d}{ctrl_u}b a k i ng\r").text().contains("Story level 13")
+  _ = screen.press("\x1b[1;5H{ctrl_d}{ctrl_u}\r")
+  expect screen.needs() == [:untaught, :untaught, :untaught, :lesson(13)]
+}
+
+test "and it counts in the preview of a division" {
+  var screen = on_sample_course("pulls", 13)
+  screen.app.divide("pull".char_list(), "p u ll")
+  screen.app.divide("pulls".char_list(), "pulls")
+  frame = screen.press("{ctrl_d}{ctrl_u}{each("", "pull +s")}")
+  expect frame.text().contains(`Needs ll from lesson 6, for "pull".`)
+}
+
+test "a word with a suffix passes from its own sight lesson, until the author divides it" {
+  lesson_file = sample_text().replace("sight: of was", "sight: of was baking pulls")
+  var screen = on_course(lesson_file, "baking pulls", 5)
+  expect screen.needs() == [:lesson(5), :lesson(5)]
+  expect screen.press("").text().contains("By sight from lesson 5.")
+  _ = screen.press("{ctrl_d}{ctrl_u}bake +ing\r")
+  expect screen.needs() == [:lesson(16), :lesson(5)]
 }
 
 const any_keys: List<Text> = [
