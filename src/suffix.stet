@@ -102,7 +102,7 @@ pub fn guesses(word: [Char]) -> List<Suffixed> {
   claim every guess in result { guess.spells(word) }
 
   bases_to_try(word).filter_map(((base, suffix)) => {
-    if vowel_count(word[..word.size - suffix.letters.size]) == 0 { return none }
+    if find_vowel(drop_last(word, suffix.letters.size)) is none { return none }
     Suffixed.of(word, base, suffix) else panic("a base was guessed that doesn't spell its word")
   })
 }
@@ -147,14 +147,13 @@ fn verb_bases(stem: [Char]) -> List<Spelling> {
 
 // These two take the start of a word, since a y is judged by its place.
 fn ends_in_only_vowel(start: [Char]) -> Bool {
-  not start.is_empty() and is_vowel_at(start, start.size - 1) and vowel_count(start) == 1
+  find_vowel(start) is some(at) and at == start.size - 1
 }
 
-fn vowel_count(start: [Char]) -> Int {
-  var count = 0
+fn find_vowel(start: [Char]) -> Size? {
   for at in 0..start.size {
-    if is_vowel_at(start, at) { count += 1 }
+    if is_vowel_at(start, at) { return at }
   }
 
-  count
+  none
 }

@@ -12,6 +12,7 @@ import time
 
 LETTERS = "abcdefghijklmnopqrstuvwxyz"
 GROUPS = [a + b for a in "bcdfg" for b in LETTERS] + ["a-e", "sh"]
+SUFFIXES = ["+s", "+es", "+ed", "+ing", "+'s"]
 WORDS = ["".join(word) for word in itertools.islice(itertools.product(LETTERS, repeat=4), 100_000)]
 
 
@@ -55,7 +56,7 @@ def edit(name, story):
 
 with open("lessons.txt", "w") as file:
     file.write(f"lesson:\npatterns: {' '.join(LETTERS)}\n")
-    file.writelines(f"lesson:\npatterns: {group}\n" for group in GROUPS)
+    file.writelines(f"lesson:\npatterns: {group}\n" for group in GROUPS + SUFFIXES)
 with open("words.txt", "w") as file:
     file.write("\n".join(WORDS))
 
@@ -64,3 +65,5 @@ edit("a page", " ".join(book[:300]))
 edit("100,000 words", "\n".join(" ".join(book[at : at + 50]) for at in range(0, len(book), 50)))
 edit("100,000 words on one line", " ".join(book))
 edit("a word of 100,000 letters", "cake" * 25_000)
+edit("100,000 words with two suffixes each", " ".join(word + "ings" for word in book))
+edit("a word with 2,000 suffixes", "jump" + "ing" * 2_000)
