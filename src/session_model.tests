@@ -5,9 +5,25 @@ import ./course
 import ./draft { Draft }
 import ./split_model { model_pieces }
 import ./story
+import ./suffix_model { model_suffixed }
 
 // There are few words, so that one is often divided, an exception and a sight word at once.
-type Word = at | cat | ash | shush | the | ace | case | cease | bathe
+type Word =
+  | at
+  | cat
+  | ash
+  | shush
+  | the
+  | ace
+  | case
+  | cease
+  | bathe
+  | cats
+  | ashes
+  | catting
+  | casing
+  | casings
+  | ceasing
 
 table Group | written: Str {
   b         | "b"
@@ -19,21 +35,31 @@ table Group | written: Str {
   last_se   | "-se"
   split_a   | "a-e"
   split_ea  | "ea-e"
+  tt        | "tt"
+  ng        | "ng"
+  plus_s    | "+s"
+  plus_es   | "+es"
+  plus_ing  | "+ing"
 }
 
 // Some of these have a piece that no lesson can list.
-table ByHand     | word: Word | pieces: Str {
-  cat_in_letters | :cat       | "c a t"
-  cat_whole      | :cat       | "cat"
-  ash_in_letters | :ash       | "a s h"
-  shush_mixed    | :shush     | "s h u sh"
-  shush_grouped  | :shush     | "sh u sh"
-  the_in_letters | :the       | "t h e"
-  the_grouped    | :the       | "th e"
-  ace_shared     | :ace       | "a-e ce"
-  ace_apart      | :ace       | "a-e c"
-  case_ending    | :case      | "c a -se"
-  bathe_grouped  | :bathe     | "b a-e th"
+table ByHand      | word: Word | pieces: Str {
+  cat_in_letters  | :cat       | "c a t"
+  cat_whole       | :cat       | "cat"
+  ash_in_letters  | :ash       | "a s h"
+  shush_mixed     | :shush     | "s h u sh"
+  shush_grouped   | :shush     | "sh u sh"
+  the_in_letters  | :the       | "t h e"
+  the_grouped     | :the       | "th e"
+  ace_shared      | :ace       | "a-e ce"
+  ace_apart       | :ace       | "a-e c"
+  case_ending     | :case      | "c a -se"
+  bathe_grouped   | :bathe     | "b a-e th"
+  cats_suffixed   | :cats      | "cat +s"
+  ashes_with_e    | :ashes     | "ashe +s"
+  catting_doubled | :catting   | "cat +ing"
+  casing_as_it_is | :casing    | "cas +ing"
+  casing_grouped  | :casing    | "c a s i ng"
 }
 
 data Taught { groups: List<Group>, sight_words: List<Word> }
@@ -54,7 +80,7 @@ data Model {
 
 fn Model.new(later: [Taught], specials: [Special]) -> Model {
   // Without its single letters, a generated course would hardly ever let a word pass.
-  first = ModelLesson { patterns: ["a", "c", "e", "h", "s", "t", "u"], sight_words: [] }
+  first = ModelLesson { patterns: ["a", "c", "e", "h", "i", "s", "t", "u"], sight_words: [] }
   var model = Model { lessons: [first] }
   for taught in later {
     patterns = Set.of(taught.groups).map(group => copy group.written)
@@ -90,22 +116,51 @@ fn Model.patterns_up_to(self, lesson: Int) -> List<Text> {
   @lessons[..lesson].flat_map(taught => taught.patterns)
 }
 
-fn Model.pieces(self, word: Word) -> List<Text> {
-  hand = @own.get(word)
-    else @divided.get(word)
-    else return model_pieces(word.name, @patterns_up_to(@lessons.size))
-  hand.pieces.words().map(name => copy name)
+// These take a word's name, since a base needn't be one of the Words.
+fn Model.is_own(self, word: Str) -> Bool { @own.any((divided, _) => divided.name == word) }
+
+fn Model.is_exception(self, word: Str) -> Bool {
+  @exceptions.any(exception => exception.name == word) and not @is_own(word)
 }
 
-fn Model.can_sound_out(self, word: Word, lesson: Int) -> Bool {
-  if @exceptions.has(word) and not @own.has(word) { return false }
+// Returns the word's pieces, or its base and its suffix.
+fn Model.parts(self, word: Str) -> List<Text> {
+  if Word.from_name(word) is some(known)
+      and (@own.get(known) else @divided.get(known)) is some(hand) {
+    return hand.pieces.words().map(name => copy name)
+  }
+
+  listed = @patterns_up_to(@lessons.size)
+  if @is_exception(word) { return model_pieces(word, listed) }
+  model_suffixed(word, Word.all.map(known => copy known.name), listed)
+    else model_pieces(word, listed)
+}
+
+// Returns the word's base if it has one, and the patterns that it needs besides.
+fn Model.base_and_patterns(self, word: Str) -> (Text?, List<Text>) {
+  parts = @parts(word)
+  if parts is [base, suffix] and suffix.starts_with("+") {
+    pair = base.last_bytes(1).repeat(2)
+    is_doubled = word == base + base.last_bytes(1) + suffix[1..]
+    if is_doubled and @patterns_up_to(@lessons.size).has(pair) { return (base, [suffix, pair]) }
+    return (base, [suffix])
+  }
+
+  (none, parts)
+}
+
+fn Model.can_sound_out(self, word: Str, lesson: Int) -> Bool {
+  if @is_exception(word) { return false }
+  (base, patterns) = @base_and_patterns(word)
+  if base is some(inner) and not @can_read(inner, lesson) { return false }
   taught = @patterns_up_to(lesson)
-  @pieces(word).all(name => taught.has(name))
+  patterns.all(name => taught.has(name))
 }
 
-fn Model.can_read(self, word: Word, lesson: Int) -> Bool {
-  is_sight_word = @lessons[..lesson].any(taught => taught.sight_words.has(word))
-  @can_sound_out(word, lesson) or is_sight_word and not @own.has(word)
+fn Model.can_read(self, word: Str, lesson: Int) -> Bool {
+  is_sight_word =
+    @lessons[..lesson].any(taught => taught.sight_words.any(seen => seen.name == word))
+  @can_sound_out(word, lesson) or is_sight_word and not @is_own(word)
 }
 
 fn Model.newest(self) -> List<Text> {
@@ -118,23 +173,25 @@ fn Model.newest(self) -> List<Text> {
 }
 
 // Returns each of the newest patterns, as often as the child sounds it out in the word.
-fn Model.practiced_in(self, word: Word) -> List<Text> {
+fn Model.practiced_in(self, word: Str) -> List<Text> {
   if not @can_sound_out(word, @lesson) { return [] }
-  @pieces(word).filter(name => @newest().has(name))
+  (base, patterns) = @base_and_patterns(word)
+  practiced = patterns.filter(name => @newest().has(name))
+  if base is some(inner) { practiced + @practiced_in(inner) } else { practiced }
 }
 
 fn expect_same_marks(draft: Draft, model: Model) {
   survey = draft.survey
   expect survey.uses.map(use => use.reading.parts.text())
-    == model.story.map(word => model.pieces(word).join(" "))
+    == model.story.map(word => model.parts(word.name).join(" "))
 
-  marks = model.story.map(word => not model.can_read(word, model.lesson))
+  marks = model.story.map(word => not model.can_read(word.name, model.lesson))
   expect survey.uses.map(use => use.is_marked(draft.story.lesson)) == marks
   expect survey.marked_count(draft.story.lesson) == marks.count(is_marked => is_marked)
 
   var level: Int? = none
   for lesson in reverse 0..=model.lessons.size {
-    if model.story.all(word => model.can_read(word, lesson)) { level = lesson }
+    if model.story.all(word => model.can_read(word.name, lesson)) { level = lesson }
   }
 
   expect survey.level == if level is some(number) { :lesson(number) } else { :untaught }
@@ -143,25 +200,25 @@ fn expect_same_marks(draft: Draft, model: Model) {
 fn expect_same_practice(draft: Draft, model: Model) {
   (survey, lesson) = (draft.survey, draft.story.lesson)
   newest = draft.course.newest_patterns(lesson)
-  practiced = model.story.flat_map(word => model.practiced_in(word))
+  practiced = model.story.flat_map(word => model.practiced_in(word.name))
   expect newest.map(form => (form.name(), Int(survey.times_practiced(form, lesson))))
     == model.newest().map(name => (copy name, Int(practiced.count(other => other == name))))
 
-  underlines = model.story.map(word => not model.practiced_in(word).is_empty())
+  underlines = model.story.map(word => not model.practiced_in(word.name).is_empty())
   expect survey.uses.map(use => use.reading.practices_any(newest, lesson)) == underlines
   expect survey.practicing_count(newest, lesson) == underlines.count(is_practice => is_practice)
 }
 
 // The cursor is never on a word, so practice comes first, and then what was unlocked last.
 fn expect_same_suggestions(app: App, model: Model) {
-  usable = Word.all.filter(word => model.can_read(word, model.lesson)).sorted_by(word => {
+  usable = Word.all.filter(word => model.can_read(word.name, model.lesson)).sorted_by(word => {
     lessons_readable =
-      List.filled_by(model.lesson, at => at + 1).count(lesson => model.can_read(word, lesson))
-    (model.practiced_in(word).is_empty(), lessons_readable)
+      List.filled_by(model.lesson, at => at + 1).count(lesson => model.can_read(word.name, lesson))
+    (model.practiced_in(word.name).is_empty(), lessons_readable)
   })
 
   expect app.suggestions().map(suggestion => (suggestion.written, suggestion.is_practice))
-    == usable.map(word => (copy word.name, not model.practiced_in(word).is_empty()))
+    == usable.map(word => (copy word.name, not model.practiced_in(word.name).is_empty()))
 }
 
 fn open(model: Model, contents: Str) -> App {

@@ -78,7 +78,7 @@ pub fn model_pieces(word: Str, listed: [Text]) -> List<Text> {
   })
 }
 
-fn words_of_size(letters: Str, size: Int) -> List<Text> {
+pub fn words_of_size(letters: Str, size: Int) -> List<Text> {
   if size == 0 { return [""] }
   words_of_size(letters, size - 1).flat_map(start => letters.chars.map(letter => "{start}{letter}"))
 }
