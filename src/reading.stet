@@ -1,4 +1,6 @@
 // Decides from which lesson a child can read a word.
+part reading_rules
+
 import ./course { Course }
 import ./division { Division }
 import ./parts { Parts }
@@ -24,6 +26,14 @@ pub fn latest(needs: [Need]) -> Need {
   }
 
   :lesson(last)
+}
+
+fn later(one: Need, other: Need) -> Need {
+  claim every lesson: Size {
+    result.is_met_by(lesson) == (one.is_met_by(lesson) and other.is_met_by(lesson))
+  }
+
+  latest([one, other])
 }
 
 pub fn pattern_need(course: Course, form: Pattern) -> Need {
@@ -55,8 +65,11 @@ pub data Reading {
 
 // Says how many times a child sounds out this pattern in the word.
 pub spec fn Reading.times_sounded_out(self, form: Pattern, lesson: Int) -> Int {
-  if not @sounding_out.is_met_by(lesson) { return 0 }
-  @practice.count(item => item.form == form and item.need.is_met_by(lesson))
+  if @sounding_out.is_met_by(lesson) { times_in(@practice, form, lesson) } else { 0 }
+}
+
+spec fn times_in(practice: [Practice], form: Pattern, lesson: Int) -> Int {
+  practice.count(item => item.form == form and item.need.is_met_by(lesson))
 }
 
 pub spec fn Reading.sounds_out_any(self, patterns: [Pattern], lesson: Int) -> Bool {
@@ -94,14 +107,17 @@ pub spec fn is_divided_by_rule(course: Course, own: OwnDivisions, word: Spelling
 }
 
 pub fn read(course: Course, own: OwnDivisions, word: Spelling) -> Reading {
-  claim result.word == word
+  proved require parts.each_spells_its_word(own)
+  claim result.word == word and result.follows_rules(course, own)
 
   // Whoever divided it, the parts that the word is judged by are its own.
-  claim if parts.each_spells_its_word(own) { result.parts.spells(word) }
+  claim result.parts.spells(word)
 
   // The author's division wins over everything that the course says about the word.
   claim if own.get(word) is some(divided) {
-    result.parts == divided and result.need == result.sounding_out
+    result.parts == divided and every lesson: Size {
+      result.need.is_met_by(lesson) == result.sounding_out.is_met_by(lesson)
+    }
   }
 
   // Any other word passes once it's known by sight, or can be sounded out.
@@ -139,7 +155,15 @@ pub fn read(course: Course, own: OwnDivisions, word: Spelling) -> Reading {
     result.parts == divided
   }
 
-  // Any other word that's judged whole is divided by the patterns of all the lessons.
+  // Then comes a suffix that's found by the word's spelling.
+  claim if not own.has(word)
+      and not course.exceptions.has(word)
+      and not course.divisions.has(word)
+      and find_suffix(course, word) is some(suffixed) {
+    result.parts == :suffixed(suffixed)
+  }
+
+  // Any other word is divided by the patterns of all the lessons.
   claim if is_divided_by_rule(course, own, word) {
     result.parts == :pieces(division.divide(word, course.patterns))
   }
@@ -171,22 +195,53 @@ pub fn read(course: Course, own: OwnDivisions, word: Spelling) -> Reading {
   // them back, where a recursion could run out of stack.
   (root, layers) = take_apart(course, own, word)
   var found = root
-  for layer in reverse layers { found = with_suffix(course, found, layer) }
+  for index, layer in reverse layers {
+    invariant found.word == left_after(word, layers, index) and found.follows_rules(course, own)
+
+    found = with_suffix(course, found, layer)
+  }
+
   found
 }
 
 // A suffix that has been taken off a word, and who divided that word.
-data Layer { join: Join, source: Source }
+data Layer { join: Join, source: Source, suffixed: ProofOnly<Suffixed> }
+
+spec fn Layer.is_of(self, course: Course, own: OwnDivisions, word: Spelling) -> Bool {
+  find_parts(course, own, word) returns _
+    and find_parts(course, own, word) == (:suffixed(@suffixed), @source)
+    and @suffixed.join == @join
+    and @suffixed.spells(word)
+}
+
+// Says what's left of the word once the first `count` layers are off.
+spec fn left_after(word: Spelling, layers: [Layer], count: Int) -> Spelling {
+  if layers.get(count - 1) is some(layer) { layer.suffixed.base } else { word }
+}
 
 // Returns the reading of what's left with no suffix, and the suffixes from the last to the first.
 fn take_apart(course: Course, own: OwnDivisions, word: Spelling) -> (Reading, List<Layer>) {
+  proved require parts.each_spells_its_word(own)
+  claim result.0.word == left_after(word, result.1, result.1.size)
+    and result.0.follows_rules(course, own)
+  claim every index, layer in result.1 {
+    layer.is_of(course, own, left_after(word, result.1, index))
+  }
+
   var left = word, layers = List<Layer>()
   loop {
+    invariant left == left_after(word, layers, layers.size)
+    invariant every index, layer in layers {
+      layer.is_of(course, own, left_after(word, layers, index))
+    }
+
+    decreases left.size
+
     (divided, source) = find_parts(course, own, left)
     match take divided {
       :pieces(pieces) => return (read_whole(course, left, pieces, source), layers)
       :suffixed(suffixed) => {
-        layers.push(Layer { join: suffixed.join, source })
+        layers.push(Layer { join: suffixed.join, source, suffixed: proof_only(suffixed) })
         left = suffixed.base
       }
     }
@@ -199,6 +254,13 @@ fn read_whole(
   take pieces: Division,
   source: Source,
 ) -> Reading {
+  claim result.word == word
+  claim every own: OwnDivisions {
+    if find_parts(course, own, word) returns found and found == (:pieces(pieces), source) {
+      result.follows_rules(course, own)
+    }
+  }
+
   sounding_out = if source is :exception { Need.untaught } else { pieces_need(course, pieces) }
   need = or_by_sight(course, word, source, sounding_out)
   practice = pieces.map(piece => Practice { form: piece.pattern, need: sounding_out })
@@ -206,34 +268,70 @@ fn read_whole(
 }
 
 fn with_suffix(course: Course, take base: Reading, layer: Layer) -> Reading {
+  claim every own: OwnDivisions {
+    every whole: Spelling {
+      if layer.is_of(course, own, whole)
+          and base.word == layer.suffixed.base
+          and base.follows_rules(course, own) {
+        result.word == whole and result.follows_rules(course, own)
+      }
+    }
+  }
+
   word = layer.join.spell(base.word) else panic("a suffix doesn't fit the base that it came off")
   suffixed = Suffixed { base: base.word, join: layer.join }
   added = added_patterns(course, suffixed)
   added_need = patterns_need(course, added)
-  sounding_out = latest([base.need, added_need])
+  sounding_out = later(base.need, added_need)
   need = or_by_sight(course, word, layer.source, sounding_out)
+
+  prove every lesson: Size {
+    sounding_out.is_met_by(lesson)
+      == (base.need.is_met_by(lesson) and is_join_taught(course, suffixed, lesson))
+  }
 
   var held_back_by: Frozen<Reading>? = none
   if need == sounding_out and need != added_need {
     held_back_by = base.held_back_by else Frozen.of(base)
   }
 
-  var practice = take base.practice
-  for edit item in practice { item.need = latest([item.need, sounding_out]) }
-  practice.append(added.map(form => Practice { form, need: sounding_out }))
   Reading {
     word,
     parts: :suffixed(suffixed),
     source: layer.source,
     sounding_out,
     need,
-    practice,
+    practice: extend_practice(take base.practice, added, sounding_out),
     held_back_by,
   }
 }
 
+// Adds patterns to what a base practices. None of it is practice until `need` is met.
+fn extend_practice(take of_base: List<Practice>, added: [Pattern], need: Need) -> List<Practice> {
+  claim every form: Pattern {
+    every lesson: Size {
+      if need.is_met_by(lesson) {
+        times_in(result, form, lesson)
+          == times_in(of_base, form, lesson) + added.count(other => other == form)
+      }
+    }
+  }
+
+  var practice = of_base
+  for edit item in practice { item.need = later(item.need, need) }
+  practice + added.map(form => Practice { form, need })
+}
+
 // Returns what a word needs besides its base: its suffix, and any pair that a lesson lists.
 pub fn added_patterns(course: Course, suffixed: Suffixed) -> List<Pattern> {
+  claim every form: Pattern {
+    result.count(other => other == form) == times_in_join(course, suffixed, form)
+  }
+
+  claim every lesson: Size {
+    result.all(form => is_taught(course, form, lesson)) == is_join_taught(course, suffixed, lesson)
+  }
+
   ending = suffixed.join.suffix.pattern()
   if suffixed.pair() is some(pair) and course.pattern_lessons.has(pair) { return [ending, pair] }
   [ending]
@@ -246,10 +344,17 @@ fn or_by_sight(course: Course, word: Spelling, source: Source, sounding_out: Nee
 }
 
 pub fn read_written(course: Course, own: OwnDivisions, written: Str) -> Reading {
+  proved require parts.each_spells_its_word(own)
+
   read(course, own, words.spell(written))
 }
 
 fn find_parts(course: Course, own: OwnDivisions, word: Spelling) -> (Parts, Source) {
+  claim if parts.each_spells_its_word(own) { result.0.spells(word) }
+  claim if is_divided_by_rule(course, own, word) {
+    result.0 == :pieces(division.divide(word, course.patterns))
+  }
+
   if own.get(word) is some(divided) { return (divided, :author) }
   if course.exceptions.has(word) {
     return (:pieces(division.divide(word, course.patterns)), :exception)
@@ -262,6 +367,10 @@ fn find_parts(course: Course, own: OwnDivisions, word: Spelling) -> (Parts, Sour
 
 // Returns the base and the suffix that a word has by its spelling, if a lesson lists that suffix.
 fn find_suffix(course: Course, word: Spelling) -> Suffixed? {
+  claim if result is some(found) {
+    found.spells(word) and course.pattern_lessons.has(found.join.suffix.pattern())
+  }
+
   guesses = suffix.guesses(word)
   chosen = guesses.first_where(guess => course.has_word(guess.base)) else try guesses.first()
   if course.pattern_lessons.has(chosen.join.suffix.pattern()) { chosen } else { none }
@@ -292,10 +401,11 @@ pub proof fn single_letters_are_not_enough(
   at: Size,
   lesson: Size,
 ) {
+  require parts.each_spells_its_word(own)
   require course.pattern_lessons.has(group) and group.letter_count() > 1
   require at < word.size and group.place(word, at) is not none
   require every form, number in course.pattern_lessons {
-    form.letter_count() == 1 or number > lesson
+    form.letter_count() == 1 or form.is_suffix or number > lesson
   }
 
   require is_divided_by_rule(course, own, word)
@@ -318,6 +428,7 @@ pub proof fn split_and_group_are_both_needed(
   group: Pattern,
   lesson: Size,
 ) {
+  require parts.each_spells_its_word(own)
   require course.pattern_lessons.has(group)
   require not own.has(word) and not course.divisions.has(word)
   require not is_known_by_sight(course, word, lesson)
@@ -337,6 +448,7 @@ pub proof fn a_word_of_taught_patterns_passes(
   word: Spelling,
   lesson: Size,
 ) {
+  require parts.each_spells_its_word(own)
   require is_divided_by_rule(course, own, word) and not course.exceptions.has(word)
   require every letter in word { is_taught(course, Pattern { head: [letter] }, lesson) }
   require every piece: Piece {
@@ -372,5 +484,32 @@ pub proof fn practice_is_readable(
       and if reading.parts is :pieces(pieces) {
         any piece in pieces { piece.pattern == form and piece.is_in(word) }
       }
+  }
+}
+
+// The harm: a child is given "pulls" before "pull", or before +s.
+pub proof fn a_word_waits_for_its_base_and_suffix(
+  course: Course,
+  own: OwnDivisions,
+  word: Spelling,
+  lesson: Size,
+) {
+  require parts.each_spells_its_word(own)
+  require not is_known_by_sight(course, word, lesson)
+  claim if read(course, own, word) returns reading
+      and reading.parts is :suffixed(suffixed)
+      and reading.need.is_met_by(lesson)
+      and read(course, own, suffixed.base) returns base {
+    base.need.is_met_by(lesson) and is_taught(course, suffixed.join.suffix.pattern(), lesson)
+  }
+}
+
+// The harm: suffixes change how a word is judged, in a course that teaches none.
+pub proof fn no_suffix_is_found_unless_listed(course: Course, own: OwnDivisions, word: Spelling) {
+  require parts.each_spells_its_word(own)
+  require every form in course.patterns { not form.is_suffix }
+  require not own.has(word) and not course.divisions.has(word)
+  claim if read(course, own, word) returns reading {
+    reading.parts == :pieces(division.divide(word, course.patterns))
   }
 }

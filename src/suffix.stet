@@ -89,6 +89,13 @@ pub spec fn Suffixed.spells(self, word: [Char]) -> Bool {
 
 // Returns the group that a doubled consonant makes, as pp in "hopping".
 pub fn Suffixed.pair(self) -> Pattern? {
+  claim every word: Spelling {
+    if @spells(word) {
+      (result is not none) == (word.size > @base.size + @join.suffix.letters.size)
+        and if result is some(pair) { pair.head == word[@base.size - 1..@base.size + 1] }
+    }
+  }
+
   last = try @base.last()
   if @join.change is :doubled { Pattern { head: [last, last] } } else { none }
 }

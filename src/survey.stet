@@ -1,5 +1,6 @@
 // Judges each word of a story, and the story as a whole.
 import ./course { Course }
+import ./parts
 import ./pattern { Pattern }
 import ./reading { Need, OwnDivisions, Reading }
 import ./words { Span, Spelling }
@@ -16,6 +17,8 @@ pub type Survey { pub readonly uses: List<Use>, pub readonly level: Need }
   }
 
 pub fn Survey.new(course: Course, own: OwnDivisions, text: Str) -> Survey {
+  proved require parts.each_spells_its_word(own)
+
   // Each word that's found is judged, by itself and in the same way wherever it is.
   claim result.uses.size == words.find(text).size
   claim every index, use in result.uses {
@@ -29,6 +32,7 @@ pub fn Survey.new(course: Course, own: OwnDivisions, text: Str) -> Survey {
 
 // A story repeats its words, so each is read only once.
 fn judge(course: Course, own: OwnDivisions, text: Str, spans: [Span]) -> List<Use> {
+  proved require parts.each_spells_its_word(own)
   claim result.size == spans.size
   claim every index, span in spans {
     result[index].span == span

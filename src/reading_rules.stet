@@ -1,0 +1,87 @@
+// The rules for which words pass and what they practice, stated plainly. `read` is proved to follow
+// them.
+part of reading
+
+spec fn passes(course: Course, own: OwnDivisions, word: Spelling, lesson: Int) -> Bool {
+  decreases (word.size, 1)
+
+  not own.has(word) and is_known_by_sight(course, word, lesson)
+    or can_sound_out(course, own, word, lesson)
+}
+
+spec fn can_sound_out(course: Course, own: OwnDivisions, word: Spelling, lesson: Int) -> Bool {
+  decreases (word.size, 0)
+
+  match find_parts(course, own, word).0 {
+    :pieces(pieces) => (own.has(word) or not course.exceptions.has(word))
+      and pieces.all(piece => is_taught(course, piece.pattern, lesson))
+    // A base is always shorter than its word. Testing that shows that the recursion ends.
+    :suffixed(suffixed) => suffixed.base.size < word.size
+      and passes(course, own, suffixed.base, lesson)
+      and is_join_taught(course, suffixed, lesson)
+  }
+}
+
+// Says that the suffix is taught, and so is a doubled consonant's pair if any lesson lists it.
+spec fn is_join_taught(course: Course, suffixed: Suffixed, lesson: Int) -> Bool {
+  is_taught(course, suffixed.join.suffix.pattern(), lesson)
+    and if suffixed.pair() is some(pair) and course.pattern_lessons.has(pair) {
+      is_taught(course, pair, lesson)
+    }
+}
+
+spec fn times_practiced(
+  course: Course,
+  own: OwnDivisions,
+  word: Spelling,
+  form: Pattern,
+  lesson: Int,
+) -> Int {
+  decreases word.size
+  claim if result > 0 { is_taught(course, form, lesson) }
+
+  if not can_sound_out(course, own, word, lesson) { return 0 }
+  match find_parts(course, own, word).0 {
+    :pieces(pieces) => pieces.count(piece => piece.pattern == form)
+    :suffixed(suffixed) => times_in_join(course, suffixed, form)
+      + times_practiced(course, own, suffixed.base, form, lesson)
+  }
+}
+
+spec fn times_in_join(course: Course, suffixed: Suffixed, form: Pattern) -> Int {
+  is_pair = suffixed.pair() == form and course.pattern_lessons.has(form)
+  if is_pair or suffixed.join.suffix.pattern() == form { 1 } else { 0 }
+}
+
+spec fn Reading.follows_rules(self, course: Course, own: OwnDivisions) -> Bool {
+  find_parts(course, own, @word) returns _
+    and find_parts(course, own, @word) == (@parts, @source)
+    and (every lesson: Size {
+      @need.is_met_by(lesson) == passes(course, own, @word, lesson)
+        and @sounding_out.is_met_by(lesson) == can_sound_out(course, own, @word, lesson)
+    })
+    and every form: Pattern {
+      every lesson: Size {
+        times_in(@practice, form, lesson) == times_practiced(course, own, @word, form, lesson)
+      }
+    }
+}
+
+// A word with a suffix needs and practices just what its base would alone, and its suffix and pair.
+pub proof fn the_base_carries_over(
+  course: Course,
+  own: OwnDivisions,
+  word: Spelling,
+  form: Pattern,
+  lesson: Size,
+) {
+  require parts.each_spells_its_word(own)
+  claim if read(course, own, word) returns reading
+      and reading.parts is :suffixed(suffixed)
+      and read(course, own, suffixed.base) returns base {
+    all_pass = base.need.is_met_by(lesson) and is_join_taught(course, suffixed, lesson)
+    times = times_in_join(course, suffixed, form) + base.times_sounded_out(form, lesson)
+    reading.sounding_out.is_met_by(lesson) == all_pass
+      and reading.times_sounded_out(form, lesson) == if all_pass { times } else { 0 }
+  }
+}
