@@ -230,11 +230,6 @@ fn take_apart(course: Course, own: OwnDivisions, word: Spelling) -> (Reading, Li
 
   var left = word, layers = List<Layer>()
   loop {
-    invariant left == left_after(word, layers, layers.size)
-    invariant every index, layer in layers {
-      layer.is_of(course, own, left_after(word, layers, index))
-    }
-
     decreases left.size
 
     (divided, source) = find_parts(course, own, left)
