@@ -1,7 +1,10 @@
 # Notes
 
 ## Open questions about the spec
-None.
+- Should what's left before ed get its e back after a g, as it does after c or v? By line 5 under
+  Suffixes, "enraged" is `enrag +ed` and "changed" is `chang +ed`, unless the lesson file has
+  "enrage" or "change". So in the sample course they pass at 30, before `ge`. For now this counts as
+  the same limit as "inviting", and rule 7 is about the base that's found.
 
 ## Rules that must always hold
 1. Every word that a child couldn't read yet is marked, and no other word is.

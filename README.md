@@ -37,7 +37,7 @@ practices the newest pattern.
 | Key | What it does |
 |-|-|
 | Ctrl-T | Chooses the last lesson taught. The list is also the key to the colors. |
-| Ctrl-D | Divides the word at the cursor your own way. |
+| Ctrl-D | Divides the word at the cursor your own way, as in `c a-e k` or `bus +es`. |
 | Tab | Goes to the usable words. Enter writes one in place of the word at the cursor. |
 | Ctrl-N | Goes to the next marked word. |
 | Ctrl-R | Reports on every word, the hardest first. |
@@ -75,6 +75,8 @@ Lessons are numbered by their order. examples/lessons.txt is a whole course.
       sight: the was
     lesson: Groups
       patterns: sh a-e -le    # a group, a split pattern and an ending
+    lesson: Suffixes
+      patterns: +s +es +ed +ing +'s
 
     exceptions: the was       # these can't be sounded out, only learned by sight
     divide: mishap = m i s h a p
@@ -85,8 +87,29 @@ pattern wins, and then the leftmost. But a split pattern shares its e with a lis
 begins in its gap, so "face" is `f a-e ce` and waits for both. You can write a division that way
 too, or as `f a-e c` to need just those pieces. NOTES.md has the finer rules.
 
+## Suffixes
+If any lesson lists a suffix, a word with it is read as its base and that suffix. The five above are
+the only ones. The word needs the suffix and whatever its base would need alone, so "baking" is
+`bake +ing` and waits for `a-e`, and "pulls" is held back by the exception "pull". "Hopping" also
+needs `pp`, if a lesson lists that. No other group crosses the join, so "going" has no `oi`. Once
+all of those pass, the word practices its suffix, its pair and whatever its base would.
+
+A word is still judged whole if it's an exception or is divided into pieces. If it's a sight word,
+it passes from the earlier lesson.
+
+Ctrl-D and `divide:` also take one base word and one suffix, as in `divide: buses = bus +es`. They
+have to spell the word, but before `+es`, `+ed` or `+ing` a final e may drop, a final consonant may
+double, or a final y may become i.
+
 ## Limits
-Dividing by spelling has two limits:
+Spelling can't always tell the base. "Morning" is read as `morn +ing`, and "inviting" as
+`invit +ing`, which passes without `i-e`. There are three remedies:
+- List the base in the lesson file, as in `words: invite`. That settles it where the spelling allows
+  two, by the rules in NOTES.md. `--words` plays no part.
+- Give the base by hand, with Ctrl-D or a `divide:` line, as in `invite +ing`.
+- If the word has no suffix, divide it into pieces, as in `m or n i ng`.
+
+Dividing into patterns has two limits:
 - Where patterns overlap in any other way than in "face", the word needs only the winner. "Door" is
   `d oo r`, and passes without `or`. In "spaceship" and "nicely" `ce` wins, so they pass without
   `a-e` and `i-e`.
@@ -105,19 +128,24 @@ There are three more:
 These hold for any course and story. They don't say that the program never panics or hangs.
 
 **Which words pass**
-- If you've divided a word, those pieces and nothing else decide its lesson.
-- Any other word passes exactly when it's been learned by sight, or it isn't an exception and each
-  of its pieces has been taught. A pattern or a sight word counts from the first lesson that lists
-  it.
-- Whoever divided a word, its pieces spell it. Each is really in the word, no letter is left out,
-  and two share letters only as `a-e` and `ce` do. A written division that's accepted has the pieces
-  that were written, and is the one that's kept for its word. That a good one is accepted is only
-  tested.
+- If you've divided a word, those parts and nothing else decide its lesson.
+- Any other word that's judged whole passes exactly when it's been learned by sight, or it isn't an
+  exception and each of its pieces has been taught. A pattern or a sight word counts from the first
+  lesson that lists it.
+- Unless it's known by sight, a word that's read as a base and a suffix passes exactly when its base
+  would alone, and its suffix and any listed pair have been taught. Which words have a suffix, and
+  which base is chosen, is only tested.
+- A suffix is found only if a lesson lists it. So with a course that lists none, each word that
+  nobody has divided is judged whole.
+- Whoever divided a word, its pieces spell it, or its base and suffix do. Each piece is really in
+  the word, no letter is left out, and two share letters only as `a-e` and `ce` do. A written
+  division that's accepted has the parts that were written, and is the one that's kept for its word.
+  That a good one is accepted is only tested.
 - Each word that's found in the story is judged. None is marked at the story's level or later, and
   at least one is at each lesson before it. The count of marked words is 0 exactly from that level
   on.
 
-**A word that nobody has divided by hand**
+**A word or a base that's judged whole, and that nobody has divided by hand**
 - A pattern is found exactly where NOTES.md's rules for endings and gaps put it. Which letters
   beyond a to z are consonants is only tested.
 - Each piece is a listed pattern or a single letter. So unless it's an exception, the word passes
@@ -130,9 +158,10 @@ These hold for any course and story. They don't say that the program never panic
   are taught, unless it's known by sight. The split pattern isn't kept if that group outranks it.
 
 **Practice and suggestions**
-- A word can be sounded out exactly when each of its pieces has been taught, and it isn't an
-  exception or you've divided it. The practice counts and the underlines come from just those words'
-  pieces, so a marked word is never practice.
+- A word that's judged whole practices its pieces exactly when each has been taught, and it isn't an
+  exception or you've divided it. One with a suffix practices that, any listed pair and whatever its
+  base would alone, exactly when all of those pass. The practice counts and the underlines come from
+  just these, so a marked word is never practice.
 - The newest patterns are those of the last lesson so far that has any.
 - Of the words that were collected from the lesson file and `--words`, the usable ones are exactly
   those that pass. Each is suggested, unless it's the word at the cursor or the list is full. That a
@@ -156,6 +185,7 @@ These hold for any course and story. They don't say that the program never panic
 ## What's only tested
 - Finding the words in a text and ignoring their case, reading the lesson file and a pattern's name,
   and that a saved story reads back the same.
+- Finding a word's base and suffix by its spelling, and saying what holds a word back.
 - The order of the suggestions, their capitals, and that writing one doesn't join it to its
   neighbor.
 - The keys and the screen: the colors, the report, and drawing each mark, underline and count in its
@@ -167,6 +197,8 @@ These hold for any course and story. They don't say that the program never panic
 - Where a rescue copy goes, its name, the message and the notice. That a closed or frozen terminal,
   or a second signal, doesn't stop the last save or the rescue.
 
-Plain models check the words found in every short text, the pieces of words on generated courses,
-and whole sessions with divisions, exceptions, sight words, practice and suggestions. Another test
-edits a story of 100,000 words, where a key takes about a tenth of a second.
+Plain models check the words found in every short text, the bases of short words, the pieces of
+words on generated courses, and whole sessions with suffixes, divisions, exceptions, sight words,
+practice and suggestions. Another test edits a story of 100,000 words, where a key takes about a
+tenth of a second. It takes as long with one word of 2,000 suffixes, and that time grows with the
+square of their number.
