@@ -1,10 +1,10 @@
 # Notes
 
 ## Open questions about the spec
-- Should what's left before ed get its e back after a g, as it does after c or v? By line 5 under
-  Suffixes, "enraged" is `enrag +ed` and "changed" is `chang +ed`, unless the lesson file has
-  "enrage" or "change". So in the sample course they pass at 30, before `ge`. For now this counts as
-  the same limit as "inviting", and rule 7 is about the base that's found.
+- Should a word that I've both divided and allowed need lesson 1? The ticket says that an allowed
+  word does. But by rule 3, which it doesn't name, my division always wins, even over a sight lesson.
+  For now the rule is kept: the word needs just what its parts need until the division is removed,
+  and the Word panel says so.
 
 ## Rules that must always hold
 1. Every word that a child couldn't read yet is marked, and no other word is.
@@ -16,14 +16,16 @@
 5. A suggested word is one that I can use: it won't be marked.
 6. My story is never lost or changed behind my back, and nor are someone else's changes to its file.
 7. A word like "face" stays marked until its split pattern and its group are both taught, unless
-   it's known by sight or divided by hand.
+   it's known by sight, allowed or divided by hand.
 8. If I've changed my story, then when the editing ends it's in its file or in a rescue copy, unless
    neither can be written.
 9. A rescue never changes my story's file, or an earlier copy.
 10. A word that's read as a base and a suffix never passes before its base does, or before its
-    suffix is taught, unless it's itself known by sight.
+    suffix is taught, unless it's itself known by sight or allowed.
 11. With a course that lists no suffix, each word is judged whole, unless someone has divided it as
     a base and a suffix.
+12. Allowing a word never changes the story's text, the lesson file or another story.
+13. Allowing a word and then taking that back leaves the marks, level and practice as they were.
 
 ## Other rules
 ### Words
@@ -46,6 +48,17 @@
   so a word such as ½, whose plain form has punctuation in it, can't be divided.
 - The author's division wins over a sight lesson too. The word needs just what its pieces need,
   until the division is removed.
+
+### Allowed words
+- An allowed word counts as known by sight from lesson 1, in each of its uses in that story. So it
+  carries over as a base, and is practice only once it can be sounded out.
+- Ctrl-O is for the whole word at the cursor, so allowing "Rover's" doesn't allow "Rover".
+- It stays allowed if it's deleted from the text. It's suggested only if it's listed too, and is then
+  shown as "by sight" until it can be sounded out.
+- The items of an `allow:` line are separated by spaces or commas. If one isn't one word, by the
+  same rule as for `sight:`, the story is refused, with the line.
+- Each is saved on a line of its own, in its plain form. A word such as ½, whose plain form isn't
+  one word, is saved as it was written.
 
 ### Patterns
 - The gap in a split pattern is one consonant other than w, x or y. It may be "th" if the pattern
@@ -79,9 +92,10 @@
   5. Ending in ed or ing, where what's left:
      - ends in a doubled consonant other than f, l, s or z: undoubled, and then as it is.
      - ends in c or v, or in its only vowel and one consonant other than w or x: with e added.
-     - is anything else: as it is, and then with e.
+     - is anything else, even if it ends in g: as it is, and then with e.
 - The base is the first that the lesson file has as a word, sight word, exception or divided word,
-  and else the first. `--words` and the author's divisions play no part in that choice.
+  and else the first. `--words`, the author's divisions and allowed words play no part in that
+  choice.
 - A word is judged whole if no vowel comes before its suffix, no lesson lists the suffix of the base
   that was chosen, or the word itself is an exception or is divided into pieces.
 - A doubled consonant needs its pair only if a lesson lists that as a group, such as `pp` and not
@@ -108,8 +122,8 @@
 
 ### Saving
 - A new story, or a plain text file, starts at lesson 1. The file isn't written until the text, the
-  lesson or a division changes in the editor, or Ctrl-S is pressed. It's then saved with LF line
-  ends, and no byte-order mark unless the text itself begins with U+FEFF.
+  lesson, a division or what's allowed changes in the editor, or Ctrl-S is pressed. It's then saved
+  with LF line ends, and no byte-order mark unless the text itself begins with U+FEFF.
 - From then on, Ctrl-S and leaving check that the story is still in its file. One that has been
   removed is written again.
 - A # comment in a story's settings is kept, and is saved on a line of its own at the end.
@@ -120,7 +134,7 @@
 - Ctrl-C and signals save too. If the terminal is frozen, that waits until it takes output or is
   closed. Once the screen has closed, they're ignored, so the save, rescue and printing can finish.
 - Ctrl-S and Ctrl-Q work in a dialog.
-- Undo doesn't cover the lesson or a division, and Ctrl-Z never suspends the program.
+- Undo doesn't cover the lesson, a division or allowing, and Ctrl-Z never suspends the program.
 
 ### Rescue copies
 - The rescue folder is the only place that the editor reads or writes besides the files that it's
