@@ -103,7 +103,8 @@ double, or a final y may become i.
 
 ## Limits
 Spelling can't always tell the base. "Morning" is read as `morn +ing`, and "inviting" as
-`invit +ing`, which passes without `i-e`. There are three remedies:
+`invit +ing`, which passes without `i-e`. No e comes back after g, so "nudged" is `nudg +ed`, and
+passes before `dge`. There are three remedies:
 - List the base in the lesson file, as in `words: invite`. That settles it where the spelling allows
   two, by the rules in NOTES.md. `--words` plays no part.
 - Give the base by hand, with Ctrl-D or a `divide:` line, as in `invite +ing`.

@@ -130,6 +130,11 @@ test "the lesson file can settle a base, and --words can't" {
   expect reading.read_written(sample, Map(), "Inviting").need == :lesson(13)
 }
 
+test "no e comes back after g, unless the lesson file has the base" {
+  expect judged("nudged") == ("nudg +ed", :lesson(30))
+  expect judged("nudged", "words: nudge") == ("nudge +ed", :lesson(32))
+}
+
 test "a course that lists no suffix judges each word whole" {
   for (word, lesson) in [("pulls", 6), ("baking", 13), ("sled", 30), ("gets", 32)] {
     expect judged_by(sample_without_suffixes(), word).1 == :lesson(lesson)
