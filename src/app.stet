@@ -103,9 +103,9 @@ pub fn App.open_division(edit self) {
 
 // A blank division removes the author's own. One that doesn't spell the word fails with a Misfit.
 pub fn App.divide(edit self, word: Spelling, typed: Str) {
-  claim if typed.is_blank() { not @draft.story.own.has(word) }
+  claim if typed.is_blank() { not @draft.story.own.divisions.has(word) }
   claim if not typed.is_blank() and Parts.parse(word, typed) returns parsed {
-    @draft.story.own.get(word) == parsed
+    @draft.story.own.divisions.get(word) == parsed
   }
 
   @draft.set_division(word, if typed.is_blank() { none } else { Parts.parse(word, typed) })

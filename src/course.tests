@@ -1,4 +1,5 @@
 import ./fixtures { lesson_text, small_course }
+import ./reading { Own }
 import ./survey { Survey }
 
 fn named(name: Str) -> Pattern { Pattern.parse(name) else panic("{name} isn't a pattern") }
@@ -92,7 +93,7 @@ test "a line about a word is refused, unless it applies to that word in a story"
   }
 
   // The course has no patterns, so only the line can keep the word from being untaught by the rule.
-  found = Survey.new(parse(file), Map(), written).uses[0].reading.value
+  found = Survey.new(parse(file), Own {}, written).uses[0].reading.value
   expect found.source != :rule or found.need == :lesson(1)
 }
 

@@ -83,9 +83,9 @@ fn divide(edit app: App, word: Spelling, take typed: Text) {
 fn preview(draft: Draft, word: Spelling, typed: Str) {
   // The author's other divisions count, since one of them may be of the word's base.
   var own = copy draft.story.own
-  _ = own.swap_remove(word)
+  _ = own.divisions.swap_remove(word)
   if not typed.is_blank() {
-    own[word] = Parts.parse(word, typed) catch misfit {
+    own.divisions[word] = Parts.parse(word, typed) catch misfit {
       return ui.text("That doesn't fit: {misfit.message}.", style: palette.warning)
     }
   }

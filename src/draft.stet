@@ -14,7 +14,7 @@ pub type Draft {
   pub readonly usable: Frozen<List<Suggestion>>,
 }
   claim @story.lesson <= @course.lessons.size
-  claim parts.each_spells_its_word(@story.own)
+  claim parts.each_spells_its_word(@story.own.divisions)
 
   // The marks, the level and the usable words are never out of date.
   claim @survey.value == Survey.new(@course.value, @story.own, @story.text)
@@ -22,7 +22,7 @@ pub type Draft {
 
 // Returns none if the course doesn't have the story's lesson.
 pub fn Draft.of(take course: Course, take story: Story) -> Draft? {
-  proved require parts.each_spells_its_word(story.own)
+  proved require parts.each_spells_its_word(story.own.divisions)
   claim (result is none) == (story.lesson > course.lessons.size)
   claim if result is some(draft) { identical(draft.story, story) }
 
@@ -32,7 +32,7 @@ pub fn Draft.of(take course: Course, take story: Story) -> Draft? {
 
 fn Draft.judged(take course: Frozen<Course>, take story: Story) -> Draft {
   proved require story.lesson <= course.lessons.size
-  proved require parts.each_spells_its_word(story.own)
+  proved require parts.each_spells_its_word(story.own.divisions)
 
   Draft {
     survey: Frozen.of(Survey.new(course.value, story.own, story.text)),
@@ -61,17 +61,17 @@ pub fn Draft.set_lesson(edit self, lesson: LessonNumber) {
 // With none, the word goes back to being divided as the course has it.
 pub fn Draft.set_division(edit self, word: Spelling, divided: Parts?) {
   proved require if divided is some(own) { own.spells(word) }
-  claim @story.own.get(word) == divided and @story.text == old @story.text
+  claim @story.own.divisions.get(word) == divided and @story.text == old @story.text
   claim @story.lesson == old @story.lesson
   claim every other: Spelling {
-    other == word or @story.own.get(other) == (old @story.own).get(other)
+    other == word or @story.own.divisions.get(other) == (old @story.own.divisions).get(other)
   }
 
   var story = @story
   if divided is some(own) {
-    story.own[word] = own
+    story.own.divisions[word] = own
   } else {
-    story.own.retain((other, _) => other != word)
+    story.own.divisions.retain((other, _) => other != word)
   }
 
   self = Draft.judged(@course, story)

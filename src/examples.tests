@@ -2,7 +2,7 @@
 import ./course
 import ./entries
 import ./fixtures { sample_text, sample_without_suffixes }
-import ./reading
+import ./reading { Own }
 import ./story
 import ./survey { Survey }
 
@@ -16,7 +16,7 @@ test "each word is unlocked by the lesson that lists it" {
     if entry.key == "lesson" { lesson += 1 }
     if entry.key != "words" and entry.key != "sight" { continue }
     for word in entry.items() {
-      expect (word, reading.read_written(sample, Map(), word).need) == (word, :lesson(lesson))
+      expect (word, reading.read_written(sample, Own {}, word).need) == (word, :lesson(lesson))
     }
   }
 }
@@ -29,7 +29,7 @@ test "the sample story has three words to mend" {
 
 test "words with a soft c or g in a split pattern are marked until the last lesson" {
   text = "The mice had a race. Nice face, Grace! The cage is on the stage."
-  survey = Survey.new(course.parse(sample_text()), Map(), text)
+  survey = Survey.new(course.parse(sample_text()), Own {}, text)
   marked = survey.uses.filter(use => use.is_marked(17)).map(use => use.span.of(text))
   expect marked == ["mice", "race", "Nice", "face", "Grace", "cage", "stage"]
   expect survey.marked_count(31) == 7 and survey.marked_count(32) == 0
@@ -37,7 +37,7 @@ test "words with a soft c or g in a split pattern are marked until the last less
 }
 
 test "don't is marked when it's typed with an opening quote" {
-  survey = Survey.new(course.parse(sample_text()), Map(), "I don‘t sit")
+  survey = Survey.new(course.parse(sample_text()), Own {}, "I don‘t sit")
   expect survey.marked_count(3) == 1 and survey.level == :untaught
 }
 
@@ -47,7 +47,7 @@ fn judged(word: Str, more: Str = "") -> (Text, reading.Need) {
 }
 
 fn judged_by(lesson_file: Str, word: Str) -> (Text, reading.Need) {
-  found = reading.read_written(course.parse(lesson_file), Map(), word)
+  found = reading.read_written(course.parse(lesson_file), Own {}, word)
   (found.parts.text(), found.need)
 }
 
@@ -127,7 +127,7 @@ test "the lesson file can settle a base, and --words can't" {
   expect judged("Inviting", "words: invite") == ("invite +ing", :lesson(17))
   var sample = course.parse(sample_text())
   sample.add_vocabulary("invite")
-  expect reading.read_written(sample, Map(), "Inviting").need == :lesson(13)
+  expect reading.read_written(sample, Own {}, "Inviting").need == :lesson(13)
 }
 
 test "no e comes back after g, unless the lesson file has the base" {

@@ -2,7 +2,7 @@
 import ./course { Course, LessonNumber }
 import ./draft { Draft }
 import ./parts { Parts }
-import ./reading { OwnDivisions }
+import ./reading { Own }
 import ./story { Story }
 
 pub const lesson_text = """
@@ -38,11 +38,11 @@ pub fn sample_without_suffixes() -> Text {
 }
 
 // Each division is its word with spaces between the pieces.
-pub fn own_divisions(divisions: [Str]) -> OwnDivisions {
-  var own = OwnDivisions()
+pub fn own_divisions(divisions: [Str]) -> Own {
+  var own = Own {}
   for written in divisions {
     word = written.replace(" ", "").char_list()
-    own[word] = Parts.parse(word, written)
+    own.divisions[word] = Parts.parse(word, written)
   }
 
   own

@@ -40,8 +40,8 @@ pub fn pattern_need(course: Course, form: Pattern) -> Need {
   if course.pattern_lessons.get(form) is some(number) { :lesson(number) } else { :untaught }
 }
 
-// The divisions that a story's author has made.
-pub type OwnDivisions = Map<Spelling, Parts>
+// What a story's author has decided about its words.
+pub data Own { divisions: Map<Spelling, Parts> = Map() }
 
 // Who divided a word. An exception is divided by the rule, but only to show it.
 pub type Source = author | course | rule | exception
@@ -100,28 +100,28 @@ pub spec fn is_known_by_sight(course: Course, word: Spelling, lesson: Int) -> Bo
 }
 
 // Says that nobody has divided the word, and that it's judged whole.
-pub spec fn is_divided_by_rule(course: Course, own: OwnDivisions, word: Spelling) -> Bool {
-  not own.has(word)
+pub spec fn is_divided_by_rule(course: Course, own: Own, word: Spelling) -> Bool {
+  not own.divisions.has(word)
     and not course.divisions.has(word)
     and (course.exceptions.has(word) or find_suffix(course, word) is none)
 }
 
-pub fn read(course: Course, own: OwnDivisions, word: Spelling) -> Reading {
-  proved require parts.each_spells_its_word(own)
+pub fn read(course: Course, own: Own, word: Spelling) -> Reading {
+  proved require parts.each_spells_its_word(own.divisions)
   claim result.word == word and result.follows_rules(course, own)
 
   // Whoever divided it, the parts that the word is judged by are its own.
   claim result.parts.spells(word)
 
   // The author's division wins over everything that the course says about the word.
-  claim if own.get(word) is some(divided) {
+  claim if own.divisions.get(word) is some(divided) {
     result.parts == divided and every lesson: Size {
       result.need.is_met_by(lesson) == result.sounding_out.is_met_by(lesson)
     }
   }
 
   // Any other word passes once it's known by sight, or can be sounded out.
-  claim if not own.has(word) {
+  claim if not own.divisions.has(word) {
     every lesson: Size {
       result.need.is_met_by(lesson)
         == (is_known_by_sight(course, word, lesson) or result.sounding_out.is_met_by(lesson))
@@ -133,7 +133,7 @@ pub fn read(course: Course, own: OwnDivisions, word: Spelling) -> Reading {
   claim if result.parts is :pieces(pieces) {
     every lesson: Size {
       result.sounding_out.is_met_by(lesson)
-        == ((own.has(word) or not course.exceptions.has(word))
+        == ((own.divisions.has(word) or not course.exceptions.has(word))
           and pieces.all(piece => is_taught(course, piece.pattern, lesson)))
     }
   }
@@ -149,14 +149,14 @@ pub fn read(course: Course, own: OwnDivisions, word: Spelling) -> Reading {
   }
 
   // Next comes a division in the lesson file.
-  claim if not own.has(word)
+  claim if not own.divisions.has(word)
       and not course.exceptions.has(word)
       and course.divisions.get(word) is some(divided) {
     result.parts == divided
   }
 
   // Then comes a suffix that's found by the word's spelling.
-  claim if not own.has(word)
+  claim if not own.divisions.has(word)
       and not course.exceptions.has(word)
       and not course.divisions.has(word)
       and find_suffix(course, word) is some(suffixed) {
@@ -207,7 +207,7 @@ pub fn read(course: Course, own: OwnDivisions, word: Spelling) -> Reading {
 // A suffix that has been taken off a word, and who divided that word.
 data Layer { join: Join, source: Source, suffixed: ProofOnly<Suffixed> }
 
-spec fn Layer.is_of(self, course: Course, own: OwnDivisions, word: Spelling) -> Bool {
+spec fn Layer.is_of(self, course: Course, own: Own, word: Spelling) -> Bool {
   find_parts(course, own, word) returns _
     and find_parts(course, own, word) == (:suffixed(@suffixed), @source)
     and @suffixed.join == @join
@@ -220,8 +220,8 @@ spec fn left_after(word: Spelling, layers: [Layer], count: Int) -> Spelling {
 }
 
 // Returns the reading of what's left with no suffix, and the suffixes from the last to the first.
-fn take_apart(course: Course, own: OwnDivisions, word: Spelling) -> (Reading, List<Layer>) {
-  proved require parts.each_spells_its_word(own)
+fn take_apart(course: Course, own: Own, word: Spelling) -> (Reading, List<Layer>) {
+  proved require parts.each_spells_its_word(own.divisions)
   claim result.0.word == left_after(word, result.1, result.1.size)
     and result.0.follows_rules(course, own)
   claim every index, layer in result.1 {
@@ -250,7 +250,7 @@ fn read_whole(
   source: Source,
 ) -> Reading {
   claim result.word == word
-  claim every own: OwnDivisions {
+  claim every own: Own {
     if find_parts(course, own, word) returns found and found == (:pieces(pieces), source) {
       result.follows_rules(course, own)
     }
@@ -263,7 +263,7 @@ fn read_whole(
 }
 
 fn with_suffix(course: Course, take base: Reading, layer: Layer) -> Reading {
-  claim every own: OwnDivisions {
+  claim every own: Own {
     every whole: Spelling {
       if layer.is_of(course, own, whole)
           and base.word == layer.suffixed.base
@@ -338,19 +338,19 @@ fn or_by_sight(course: Course, word: Spelling, source: Source, sounding_out: Nee
   if source is :author or sounding_out.is_met_by(number) { sounding_out } else { :lesson(number) }
 }
 
-pub fn read_written(course: Course, own: OwnDivisions, written: Str) -> Reading {
-  proved require parts.each_spells_its_word(own)
+pub fn read_written(course: Course, own: Own, written: Str) -> Reading {
+  proved require parts.each_spells_its_word(own.divisions)
 
   read(course, own, words.spell(written))
 }
 
-fn find_parts(course: Course, own: OwnDivisions, word: Spelling) -> (Parts, Source) {
-  claim if parts.each_spells_its_word(own) { result.0.spells(word) }
+fn find_parts(course: Course, own: Own, word: Spelling) -> (Parts, Source) {
+  claim if parts.each_spells_its_word(own.divisions) { result.0.spells(word) }
   claim if is_divided_by_rule(course, own, word) {
     result.0 == :pieces(division.divide(word, course.patterns))
   }
 
-  if own.get(word) is some(divided) { return (divided, :author) }
+  if own.divisions.get(word) is some(divided) { return (divided, :author) }
   if course.exceptions.has(word) {
     return (:pieces(division.divide(word, course.patterns)), :exception)
   }
@@ -390,13 +390,13 @@ fn pieces_need(course: Course, pieces: Division) -> Need {
 // The harm: a child who has been taught only single letters is given a word with a group in it.
 pub proof fn single_letters_are_not_enough(
   course: Course,
-  own: OwnDivisions,
+  own: Own,
   word: Spelling,
   group: Pattern,
   at: Size,
   lesson: Size,
 ) {
-  require parts.each_spells_its_word(own)
+  require parts.each_spells_its_word(own.divisions)
   require course.pattern_lessons.has(group) and group.letter_count() > 1
   require at < word.size and group.place(word, at) is not none
   require every form, number in course.pattern_lessons {
@@ -417,15 +417,15 @@ pub proof fn single_letters_are_not_enough(
 // The harm: a child is given a word like "face" before being taught both a-e and ce.
 pub proof fn split_and_group_are_both_needed(
   course: Course,
-  own: OwnDivisions,
+  own: Own,
   word: Spelling,
   split: Piece,
   group: Pattern,
   lesson: Size,
 ) {
-  require parts.each_spells_its_word(own)
+  require parts.each_spells_its_word(own.divisions)
   require course.pattern_lessons.has(group)
-  require not own.has(word) and not course.divisions.has(word)
+  require not own.divisions.has(word) and not course.divisions.has(word)
   require not is_known_by_sight(course, word, lesson)
   claim if read(course, own, word) returns reading
       and reading.parts is :pieces(pieces)
@@ -439,11 +439,11 @@ pub proof fn split_and_group_are_both_needed(
 // letters and every listed pattern that it has.
 pub proof fn a_word_of_taught_patterns_passes(
   course: Course,
-  own: OwnDivisions,
+  own: Own,
   word: Spelling,
   lesson: Size,
 ) {
-  require parts.each_spells_its_word(own)
+  require parts.each_spells_its_word(own.divisions)
   require is_divided_by_rule(course, own, word) and not course.exceptions.has(word)
   require every letter in word { is_taught(course, Pattern { head: [letter] }, lesson) }
   require every piece: Piece {
@@ -467,12 +467,12 @@ pub proof fn a_word_of_taught_patterns_passes(
 // hasn't been taught, or that isn't in it.
 pub proof fn practice_is_readable(
   course: Course,
-  own: OwnDivisions,
+  own: Own,
   word: Spelling,
   form: Pattern,
   lesson: Size,
 ) {
-  require parts.each_spells_its_word(own)
+  require parts.each_spells_its_word(own.divisions)
   claim if read(course, own, word) returns reading and reading.times_practicing(form, lesson) > 0 {
     reading.need.is_met_by(lesson)
       and is_taught(course, form, lesson)
@@ -485,11 +485,11 @@ pub proof fn practice_is_readable(
 // The harm: a child is given "pulls" before "pull", or before +s.
 pub proof fn a_word_waits_for_its_base_and_suffix(
   course: Course,
-  own: OwnDivisions,
+  own: Own,
   word: Spelling,
   lesson: Size,
 ) {
-  require parts.each_spells_its_word(own)
+  require parts.each_spells_its_word(own.divisions)
   require not is_known_by_sight(course, word, lesson)
   claim if read(course, own, word) returns reading
       and reading.parts is :suffixed(suffixed)
@@ -500,10 +500,10 @@ pub proof fn a_word_waits_for_its_base_and_suffix(
 }
 
 // The harm: suffixes change how a word is judged, in a course that teaches none.
-pub proof fn no_suffix_is_found_unless_listed(course: Course, own: OwnDivisions, word: Spelling) {
-  require parts.each_spells_its_word(own)
+pub proof fn no_suffix_is_found_unless_listed(course: Course, own: Own, word: Spelling) {
+  require parts.each_spells_its_word(own.divisions)
   require every form in course.patterns { not form.is_suffix }
-  require not own.has(word) and not course.divisions.has(word)
+  require not own.divisions.has(word) and not course.divisions.has(word)
   claim if read(course, own, word) returns reading {
     reading.parts == :pieces(division.divide(word, course.patterns))
   }

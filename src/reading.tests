@@ -1,8 +1,6 @@
 import ./fixtures { own_divisions, small_course }
 
-fn need(word: Str, own: OwnDivisions = Map()) -> Need {
-  read(small_course(), own, word.char_list()).need
-}
+fn need(word: Str, own: Own = Own {}) -> Need { read(small_course(), own, word.char_list()).need }
 
 test "a word needs the latest of its patterns" {
   expect need("sat") == :lesson(1) and need("cat") == :lesson(2)
@@ -16,7 +14,7 @@ test "a word with a listed group waits for the group, and not just its letters" 
 
 test "it waits even if the group's line follows a CR alone" {
   course = course.parse("lesson:\npatterns: s h i p\nlesson: Groups\rpatterns: sh")
-  expect read(course, Map(), "ship".char_list()).need == :lesson(2)
+  expect read(course, Own {}, "ship".char_list()).need == :lesson(2)
 }
 
 test "a letter that no lesson teaches is never passed" {
@@ -26,7 +24,7 @@ test "a letter that no lesson teaches is never passed" {
 test "a sight word needs its lesson, unless it can be sounded out earlier" {
   expect need("this") == :lesson(3)
   course = course.parse("lesson:\npatterns: a t\nlesson:\nsight: at")
-  expect read(course, Map(), ['a', 't']).need == :lesson(1)
+  expect read(course, Own {}, ['a', 't']).need == :lesson(1)
 }
 
 test "an exception can only be learned by sight" {
@@ -50,13 +48,13 @@ test "a word like face waits for whichever of its split pattern and its group co
   (first, second) = each(("ce", "a-e"), ("a-e", "ce"))
   start = "lesson:\npatterns: f a c e\nlesson:\npatterns: {first}\n"
   end = "lesson:\npatterns: {second}\n"
-  expect read(course.parse(start + end), Map(), face).need == :lesson(3)
-  expect read(course.parse(start + "sight: face\n" + end), Map(), face).need == :lesson(2)
+  expect read(course.parse(start + end), Own {}, face).need == :lesson(3)
+  expect read(course.parse(start + "sight: face\n" + end), Own {}, face).need == :lesson(2)
 }
 
 test "a suffix's letters aren't a group" {
   course = course.parse("lesson:\npatterns: i n g o t\nlesson:\npatterns: +ing")
-  expect read(course, Map(), "ingot".char_list()).need == :lesson(1)
+  expect read(course, Own {}, "ingot".char_list()).need == :lesson(1)
 }
 
 const suffix_lessons = """
@@ -77,9 +75,9 @@ const suffix_lessons = """
 
 // `divisions` are the author's, and `more` is added to the lesson file.
 fn read_with_suffixes(word: Str, divisions: [(Str, Str)], more: Str = "") -> Reading {
-  var own = OwnDivisions()
+  var own = Own {}
   for (divided, written) in divisions {
-    own[divided.char_list()] = Parts.parse(divided.char_list(), written)
+    own.divisions[divided.char_list()] = Parts.parse(divided.char_list(), written)
   }
 
   read_written(course.parse(suffix_lessons + more), own, word)

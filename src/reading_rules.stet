@@ -2,18 +2,18 @@
 // them.
 part of reading
 
-spec fn passes(course: Course, own: OwnDivisions, word: Spelling, lesson: Int) -> Bool {
+spec fn passes(course: Course, own: Own, word: Spelling, lesson: Int) -> Bool {
   decreases (word.size, 1)
 
-  not own.has(word) and is_known_by_sight(course, word, lesson)
+  not own.divisions.has(word) and is_known_by_sight(course, word, lesson)
     or can_sound_out(course, own, word, lesson)
 }
 
-spec fn can_sound_out(course: Course, own: OwnDivisions, word: Spelling, lesson: Int) -> Bool {
+spec fn can_sound_out(course: Course, own: Own, word: Spelling, lesson: Int) -> Bool {
   decreases (word.size, 0)
 
   match find_parts(course, own, word).0 {
-    :pieces(pieces) => (own.has(word) or not course.exceptions.has(word))
+    :pieces(pieces) => (own.divisions.has(word) or not course.exceptions.has(word))
       and pieces.all(piece => is_taught(course, piece.pattern, lesson))
     // A base is always shorter than its word. Testing that shows that the recursion ends.
     :suffixed(suffixed) => suffixed.base.size < word.size
@@ -32,7 +32,7 @@ spec fn is_join_taught(course: Course, suffixed: Suffixed, lesson: Int) -> Bool 
 
 spec fn times_practiced(
   course: Course,
-  own: OwnDivisions,
+  own: Own,
   word: Spelling,
   form: Pattern,
   lesson: Int,
@@ -53,7 +53,7 @@ spec fn times_in_join(course: Course, suffixed: Suffixed, form: Pattern) -> Int 
   if is_pair or suffixed.join.suffix.pattern() == form { 1 } else { 0 }
 }
 
-spec fn Reading.follows_rules(self, course: Course, own: OwnDivisions) -> Bool {
+spec fn Reading.follows_rules(self, course: Course, own: Own) -> Bool {
   find_parts(course, own, @word) returns _
     and find_parts(course, own, @word) == (@parts, @source)
     and (every lesson: Size {
@@ -70,12 +70,12 @@ spec fn Reading.follows_rules(self, course: Course, own: OwnDivisions) -> Bool {
 // A word with a suffix needs and practices just what its base would alone, and its suffix and pair.
 pub proof fn the_base_carries_over(
   course: Course,
-  own: OwnDivisions,
+  own: Own,
   word: Spelling,
   form: Pattern,
   lesson: Size,
 ) {
-  require parts.each_spells_its_word(own)
+  require parts.each_spells_its_word(own.divisions)
   claim if read(course, own, word) returns reading
       and reading.parts is :suffixed(suffixed)
       and read(course, own, suffixed.base) returns base {

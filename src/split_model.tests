@@ -1,7 +1,7 @@
 // Checks words with split patterns against a plain model, which calls nothing of the program's to
 // judge a word. Each generated course is tried on every short word, so that overlaps aren't rare.
 import ./course
-import ./reading
+import ./reading { Own }
 
 // `positions` are those of the pattern's letters in the word.
 data Found { name: Text, positions: List<Int> }
@@ -100,7 +100,7 @@ fn expect_model_agrees(names: [Text], lesson_of: [u8?], tried: [Text]) {
   drawn_course = course.parse(file)
   for word in tried {
     pieces = model_pieces(word, listed)
-    found = reading.read_written(drawn_course, Map(), word)
+    found = reading.read_written(drawn_course, Own {}, word)
     expect (word, found.parts.text()) == (word, pieces.join(" "))
     for lesson in 0..=4 {
       can_read = pieces.all(name => taught_in.get(name) is some(number) and number <= lesson)

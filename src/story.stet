@@ -2,13 +2,13 @@
 import ./course { LessonNumber }
 import ./entries
 import ./parts
-import ./reading { OwnDivisions }
+import ./reading { Own }
 import ./words
 
 pub data Story {
   text: Text = "",
   lesson: LessonNumber = 1,
-  own: OwnDivisions = Map(),
+  own: Own = Own {},
   // What follows each # in the settings. It's only kept to be saved again.
   comments: List<Text> = [],
 }
@@ -20,7 +20,7 @@ const byte_order_mark = "\u{feff}"
 
 // Any text is a story, even with no settings. A mistake in them fails with a BadLine.
 pub fn parse(contents: Str) -> Story {
-  claim if succeeds { parts.each_spells_its_word(result.own) }
+  claim if succeeds { parts.each_spells_its_word(result.own.divisions) }
 
   text = contents.trim_prefix(byte_order_mark).replace("\r\n", "\n").replace("\r", "\n")
   lines = text.split('\n').list()
@@ -32,7 +32,7 @@ pub fn parse(contents: Str) -> Story {
     match entry.key {
       "lesson" => story.lesson =
         parse_lesson(entry.value) else fail entry.problem("expected a lesson's number")
-      "divide" => _ = entry.add_division(edit story.own)
+      "divide" => _ = entry.add_division(edit story.own.divisions)
       else => fail entry.problem("expected lesson or divide before the colon")
     }
   }
@@ -50,7 +50,7 @@ pub fn Story.contents(self) -> Text {
   // `parse` drops one mark, which mustn't be the text's own.
   start = if @text.starts_with(byte_order_mark) { byte_order_mark } else { "" }
   var contents = "{start}{@text}\n{settings_marker}\nlesson: {@lesson}\n"
-  for word, divided in @own {
+  for word, divided in @own.divisions {
     contents.add("divide: {words.text(word)} = {divided.text()}\n")
   }
 

@@ -34,7 +34,7 @@ fn expect_division_reads_back(written: Str) {
     word = words.parse(written + ending) else continue
     divided = Parts.parse(word, written + suffix) catch _ { continue }
     var story = Story {}
-    story.own[word] = divided
+    story.own.divisions[word] = divided
     expect parse(story.contents()) == story
   }
 }

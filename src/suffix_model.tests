@@ -1,7 +1,7 @@
 // Checks each word's base and suffix against a plain model, which calls nothing of the program's.
 import ./course
 import ./parts { Parts }
-import ./reading
+import ./reading { Own }
 import ./split_model { words_of_size }
 
 // Has a V for each vowel and a C for each consonant.
@@ -70,7 +70,7 @@ test "each short word's base and suffix match a plain model" {
     bases = model_tries(word).last_items(known_count).map(written => copy written.cut(' ').0)
     known = bases.filter(base => not base.contains("'"))
     lessons = course.parse("lesson:\npatterns: {listed.join(" ")}\nwords: {known.join(" ")}")
-    found = reading.read_written(lessons, Map(), word).parts.text()
+    found = reading.read_written(lessons, Own {}, word).parts.text()
     expected = model_suffixed(word, known, listed) else word.chars.map(letter => "{letter}")
     expect (word, found) == (word, expected.join(" "))
   }

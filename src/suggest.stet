@@ -1,15 +1,15 @@
 // Suggests words that an author can use.
 import ./course { Course, LessonNumber }
 import ./parts
-import ./reading { OwnDivisions, Reading }
+import ./reading { Own, Reading }
 import ./words { Spelling }
 
 // `is_practice` says that the word practices one of the newest patterns.
 pub data Suggestion { written: Text, reading: Frozen<Reading>, is_practice: Bool }
 
 // Returns the words of the course's vocabulary that a child can read at this lesson.
-pub fn usable_words(course: Course, own: OwnDivisions, lesson: LessonNumber) -> List<Suggestion> {
-  proved require parts.each_spells_its_word(own)
+pub fn usable_words(course: Course, own: Own, lesson: LessonNumber) -> List<Suggestion> {
+  proved require parts.each_spells_its_word(own.divisions)
   claim every suggestion in result {
     reading.read_written(course, own, suggestion.written).need.is_met_by(lesson)
   }

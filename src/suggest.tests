@@ -1,6 +1,6 @@
 import ./fixtures { own_divisions, sample_text, small_course }
 
-fn suggested(typed: Str, lesson: LessonNumber, count: Size, own: OwnDivisions = Map()) -> Text {
+fn suggested(typed: Str, lesson: LessonNumber, count: Size, own: Own = Own {}) -> Text {
   usable = usable_words(small_course(), own, lesson)
   best(usable, typed.char_list(), count).map(suggestion => suggestion.written).join(" ")
 }
@@ -30,13 +30,13 @@ test "the author's divisions decide what's usable" {
 test "a word is suggested once, and as the lesson file has it if it's there" {
   var course = course.parse("lesson:\npatterns: s a m\nsight: I")
   course.add_vocabulary("Sam, sam and i.")
-  expect usable_words(course, Map(), 1).map(suggestion => suggestion.written) == ["I", "sam"]
+  expect usable_words(course, Own {}, 1).map(suggestion => suggestion.written) == ["I", "sam"]
 }
 
 test "a word of --words keeps its capital only if it's never seen without" {
   var course = course.parse(sample_text())
   course.add_vocabulary("Fog! The fog is bad. MEG got a MUG. Meg has a mug. Hum, Meg, i said.")
-  usable = usable_words(course, Map(), 5).map(suggestion => suggestion.written)
+  usable = usable_words(course, Own {}, 5).map(suggestion => suggestion.written)
   for word in ["fog", "mug", "Meg", "Hum", "I"] {
     expect usable.filter(other => other.equals_no_case_ascii(word)) == [word]
   }
@@ -70,6 +70,6 @@ test "a word is as the lesson file first has it, or else has the fewest capitals
       else seen.filter(form => form.word == word).sorted_by(form => form.capitals).first()
   })
 
-  expect usable_words(course, Map(), 1).map(suggestion => suggestion.written).sorted()
+  expect usable_words(course, Own {}, 1).map(suggestion => suggestion.written).sorted()
     == expected.map(form => copy form.written).sorted()
 }

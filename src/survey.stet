@@ -2,7 +2,7 @@
 import ./course { Course }
 import ./parts
 import ./pattern { Pattern }
-import ./reading { Need, OwnDivisions, Reading }
+import ./reading { Need, Own, Reading }
 import ./words { Span, Spelling }
 
 // One word, at one place in the story.
@@ -16,8 +16,8 @@ pub type Survey { pub readonly uses: List<Use>, pub readonly level: Need }
     @level.is_met_by(lesson) == not @uses.any(use => use.is_marked(lesson))
   }
 
-pub fn Survey.new(course: Course, own: OwnDivisions, text: Str) -> Survey {
-  proved require parts.each_spells_its_word(own)
+pub fn Survey.new(course: Course, own: Own, text: Str) -> Survey {
+  proved require parts.each_spells_its_word(own.divisions)
 
   // Each word that's found is judged, by itself and in the same way wherever it is.
   claim result.uses.size == words.find(text).size
@@ -31,8 +31,8 @@ pub fn Survey.new(course: Course, own: OwnDivisions, text: Str) -> Survey {
 }
 
 // A story repeats its words, so each is read only once.
-fn judge(course: Course, own: OwnDivisions, text: Str, spans: [Span]) -> List<Use> {
-  proved require parts.each_spells_its_word(own)
+fn judge(course: Course, own: Own, text: Str, spans: [Span]) -> List<Use> {
+  proved require parts.each_spells_its_word(own.divisions)
   claim result.size == spans.size
   claim every index, span in spans {
     result[index].span == span

@@ -1,8 +1,6 @@
 import ./fixtures { own_divisions, small_course }
 
-fn survey_of(text: Str, own: OwnDivisions = Map()) -> Survey {
-  Survey.new(small_course(), own, text)
-}
+fn survey_of(text: Str, own: Own = Own {}) -> Survey { Survey.new(small_course(), own, text) }
 
 fn marked(text: Str, lesson: Int) -> List<Text> {
   survey_of(text).uses

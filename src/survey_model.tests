@@ -1,6 +1,7 @@
 // Checks whole stories against a plain model, which calls nothing of the program's to judge a
 // word. The courses are generated, and have no split patterns, which split_model.tests covers.
 import ./course
+import ./reading { Own }
 import ./survey { Survey }
 
 // There are few letters, so that groups often overlap and words often repeat.
@@ -54,7 +55,7 @@ test "the marks and the level match a plain model" (
   var lessons = copy later
   lessons.insert(0, Taught { groups: [[:a], [:b]], sight_words: [] })
   text = story.map(word => written(word)).join(", ")
-  survey = Survey.new(course.parse(lesson_file(lessons, exceptions)), Map(), text)
+  survey = Survey.new(course.parse(lesson_file(lessons, exceptions)), Own {}, text)
 
   var level: Int? = none
   for lesson in reverse 0..=lessons.size {

@@ -185,7 +185,8 @@ test "the author's division changes every use of the word, until it's cleared" {
 test "a division that doesn't spell the word isn't kept" {
   var screen = Screen.new("ship", 2)
   expect screen.press("{ctrl_d}{ctrl_u}s h i\r").text().contains(`the "p" is left out`)
-  expect marked(screen.press(escape)) == ["ship"] and screen.app.draft.story.own.is_empty()
+  expect marked(screen.press(escape)) == ["ship"]
+    and screen.app.draft.story.own.divisions.is_empty()
 }
 
 test "there's nothing to divide away from a word" {
