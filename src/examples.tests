@@ -1,7 +1,7 @@
 // The sample course, whose `words:` lines say by hand which lesson should unlock each word.
 import ./course
 import ./entries
-import ./fixtures { sample_text, sample_without_suffixes }
+import ./fixtures { allowing, sample_text, sample_without_suffixes }
 import ./reading { Own }
 import ./story
 import ./survey { Survey }
@@ -139,4 +139,46 @@ test "a course that lists no suffix judges each word whole" {
   for (word, lesson) in [("pulls", 6), ("baking", 13), ("sled", 30), ("gets", 32)] {
     expect judged_by(sample_without_suffixes(), word).1 == :lesson(lesson)
   }
+}
+
+fn need_with(allowed: [Str], word: Str) -> reading.Need {
+  reading.read_written(course.parse(sample_text()), allowing(allowed), word).need
+}
+
+test "a name, an exception or a word that no lesson unlocks needs lesson 1 once it's allowed" {
+  (word, before) = each(
+    ("James", reading.Need.lesson(16)),
+    ("Grace", reading.Need.lesson(32)),
+    ("mother", reading.Need.untaught),
+    ("R2D2", reading.Need.untaught),
+  )
+  expect need_with([], word) == before
+  expect need_with([word.lower_ascii()], word) == :lesson(1)
+}
+
+test "an allowed word carries over as a base, and in no other way" {
+  expect need_with(["mother"], "mothers") == :lesson(1)
+  expect need_with(["mother"], "mother's") == :lesson(9)
+  expect need_with(["mother"], "grandmother") == :lesson(26)
+  expect need_with(["james"], "James's") == :lesson(9)
+  expect need_with(["rover's"], "Rover's") == :lesson(1)
+  expect need_with(["rover's"], "Rover") == :lesson(26)
+}
+
+test "it plays no part in choosing a base" {
+  found = reading.read_written(course.parse(sample_text()), allowing(["invite"]), "inviting")
+  expect (found.parts.text(), found.need) == ("invit +ing", :lesson(13))
+}
+
+test "it's practice only once the child can sound it out" {
+  sample = course.parse(sample_text())
+  survey = Survey.new(sample, allowing(["shirley"]), "Shirley has a ship. It is Shirley's ship.")
+  expect survey.level == :lesson(10) and survey.uses.size == 8
+
+  (lesson, counts, word_count) =
+    each((9, "' ×0, +'s ×1", 1), (10, "sh ×2", 2), (29, "-y ×2, -e ×0, -o ×0", 2))
+  newest = sample.newest_patterns(lesson)
+  expect newest.map(form => "{form.name()} ×{survey.times_practiced(form, lesson)}").join(", ")
+    == counts
+  expect survey.practicing_count(newest, lesson) == word_count
 }

@@ -48,6 +48,11 @@ pub fn own_divisions(divisions: [Str]) -> Own {
   own
 }
 
+// Each word is in its plain form.
+pub fn allowing(allowed: [Str]) -> Own {
+  Own { allowed: Map.of(allowed, word => (word.char_list(), copy word)) }
+}
+
 pub fn draft_of(text: Str, lesson: LessonNumber) -> Draft {
   Draft.of(small_course(), Story { text, lesson }) else panic("there's no lesson {lesson}")
 }

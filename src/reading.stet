@@ -41,7 +41,11 @@ pub fn pattern_need(course: Course, form: Pattern) -> Need {
 }
 
 // What a story's author has decided about its words.
-pub data Own { divisions: Map<Spelling, Parts> = Map() }
+pub data Own {
+  divisions: Map<Spelling, Parts> = Map(),
+  // The words that a child is shown before reading the story, each with the way to save it.
+  allowed: Map<Spelling, Text> = Map(),
+}
 
 // Who divided a word. An exception is divided by the rule, but only to show it.
 pub type Source = author | course | rule | exception
@@ -55,7 +59,7 @@ pub data Reading {
   source: Source,
   // What it takes to read the word from its parts. A base may be known by sight.
   sounding_out: Need,
-  // The same, unless the word is learned by sight before then.
+  // The same, unless the word is allowed, or is learned by sight before then.
   need: Need,
   practice: List<Practice>,
   // Its base, if that needs more than the suffix and the pair do, and so decides the word's lesson.
@@ -95,8 +99,10 @@ pub spec fn is_taught(course: Course, form: Pattern, lesson: Int) -> Bool {
   course.pattern_lessons.get(form) is some(number) and number <= lesson
 }
 
-pub spec fn is_known_by_sight(course: Course, word: Spelling, lesson: Int) -> Bool {
-  course.sight_lessons.get(word) is some(number) and number <= lesson
+// An allowed word counts, from the first lesson.
+pub spec fn is_known_by_sight(course: Course, own: Own, word: Spelling, lesson: Int) -> Bool {
+  own.allowed.has(word) and lesson >= 1
+    or course.sight_lessons.get(word) is some(number) and number <= lesson
 }
 
 // Says that nobody has divided the word, and that it's judged whole.
@@ -113,7 +119,8 @@ pub fn read(course: Course, own: Own, word: Spelling) -> Reading {
   // Whoever divided it, the parts that the word is judged by are its own.
   claim result.parts.spells(word)
 
-  // The author's division wins over everything that the course says about the word.
+  // The author's division wins over everything that the course says about the word, and over
+  // allowing it.
   claim if own.divisions.get(word) is some(divided) {
     result.parts == divided and every lesson: Size {
       result.need.is_met_by(lesson) == result.sounding_out.is_met_by(lesson)
@@ -124,7 +131,7 @@ pub fn read(course: Course, own: Own, word: Spelling) -> Reading {
   claim if not own.divisions.has(word) {
     every lesson: Size {
       result.need.is_met_by(lesson)
-        == (is_known_by_sight(course, word, lesson) or result.sounding_out.is_met_by(lesson))
+        == (is_known_by_sight(course, own, word, lesson) or result.sounding_out.is_met_by(lesson))
     }
   }
 
@@ -198,7 +205,7 @@ pub fn read(course: Course, own: Own, word: Spelling) -> Reading {
   for index, layer in reverse layers {
     invariant found.word == left_after(word, layers, index) and found.follows_rules(course, own)
 
-    found = with_suffix(course, found, layer)
+    found = with_suffix(course, own, found, layer)
   }
 
   found
@@ -234,7 +241,7 @@ fn take_apart(course: Course, own: Own, word: Spelling) -> (Reading, List<Layer>
 
     (divided, source) = find_parts(course, own, left)
     match take divided {
-      :pieces(pieces) => return (read_whole(course, left, pieces, source), layers)
+      :pieces(pieces) => return (read_whole(course, own, left, pieces, source), layers)
       :suffixed(suffixed) => {
         layers.push(Layer { join: suffixed.join, source, suffixed: proof_only(suffixed) })
         left = suffixed.base
@@ -245,31 +252,28 @@ fn take_apart(course: Course, own: Own, word: Spelling) -> (Reading, List<Layer>
 
 fn read_whole(
   course: Course,
+  own: Own,
   take word: Spelling,
   take pieces: Division,
   source: Source,
 ) -> Reading {
   claim result.word == word
-  claim every own: Own {
-    if find_parts(course, own, word) returns found and found == (:pieces(pieces), source) {
-      result.follows_rules(course, own)
-    }
+  claim if find_parts(course, own, word) returns found and found == (:pieces(pieces), source) {
+    result.follows_rules(course, own)
   }
 
   sounding_out = if source is :exception { Need.untaught } else { pieces_need(course, pieces) }
-  need = or_by_sight(course, word, source, sounding_out)
+  need = or_by_sight(course, own, word, source, sounding_out)
   practice = pieces.map(piece => Practice { form: piece.pattern, need: sounding_out })
   Reading { word, parts: :pieces(pieces), source, sounding_out, need, practice }
 }
 
-fn with_suffix(course: Course, take base: Reading, layer: Layer) -> Reading {
-  claim every own: Own {
-    every whole: Spelling {
-      if layer.is_of(course, own, whole)
-          and base.word == layer.suffixed.base
-          and base.follows_rules(course, own) {
-        result.word == whole and result.follows_rules(course, own)
-      }
+fn with_suffix(course: Course, own: Own, take base: Reading, layer: Layer) -> Reading {
+  claim every whole: Spelling {
+    if layer.is_of(course, own, whole)
+        and base.word == layer.suffixed.base
+        and base.follows_rules(course, own) {
+      result.word == whole and result.follows_rules(course, own)
     }
   }
 
@@ -278,7 +282,7 @@ fn with_suffix(course: Course, take base: Reading, layer: Layer) -> Reading {
   added = added_patterns(course, suffixed)
   added_need = patterns_need(course, added)
   sounding_out = later(base.need, added_need)
-  need = or_by_sight(course, word, layer.source, sounding_out)
+  need = or_by_sight(course, own, word, layer.source, sounding_out)
 
   prove every lesson: Size {
     sounding_out.is_met_by(lesson)
@@ -332,9 +336,21 @@ pub fn added_patterns(course: Course, suffixed: Suffixed) -> List<Pattern> {
   [ending]
 }
 
-// Returns the word's sight lesson if that's earlier, unless the author has divided the word.
-fn or_by_sight(course: Course, word: Spelling, source: Source, sounding_out: Need) -> Need {
-  number = course.sight_lessons.get(word) else return sounding_out
+// Returns the word's sight lesson if that's earlier, unless the author has divided the word. For an
+// allowed word, it's the first lesson.
+fn or_by_sight(
+  course: Course,
+  own: Own,
+  word: Spelling,
+  source: Source,
+  sounding_out: Need,
+) -> Need {
+  number = if own.allowed.has(word) {
+    1
+  } else {
+    course.sight_lessons.get(word) else return sounding_out
+  }
+
   if source is :author or sounding_out.is_met_by(number) { sounding_out } else { :lesson(number) }
 }
 
@@ -404,7 +420,7 @@ pub proof fn single_letters_are_not_enough(
   }
 
   require is_divided_by_rule(course, own, word)
-  require not is_known_by_sight(course, word, lesson)
+  require not is_known_by_sight(course, own, word, lesson)
   claim if read(course, own, word) returns reading { not reading.need.is_met_by(lesson) }
 
   if read(course, own, word) returns reading
@@ -426,7 +442,7 @@ pub proof fn split_and_group_are_both_needed(
   require parts.each_spells_its_word(own.divisions)
   require course.pattern_lessons.has(group)
   require not own.divisions.has(word) and not course.divisions.has(word)
-  require not is_known_by_sight(course, word, lesson)
+  require not is_known_by_sight(course, own, word, lesson)
   claim if read(course, own, word) returns reading
       and reading.parts is :pieces(pieces)
       and division.must_share(split, group, pieces, word)
@@ -490,7 +506,7 @@ pub proof fn a_word_waits_for_its_base_and_suffix(
   lesson: Size,
 ) {
   require parts.each_spells_its_word(own.divisions)
-  require not is_known_by_sight(course, word, lesson)
+  require not is_known_by_sight(course, own, word, lesson)
   claim if read(course, own, word) returns reading
       and reading.parts is :suffixed(suffixed)
       and reading.need.is_met_by(lesson)

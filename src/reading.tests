@@ -1,4 +1,4 @@
-import ./fixtures { own_divisions, small_course }
+import ./fixtures { allowing, own_divisions, small_course }
 
 fn need(word: Str, own: Own = Own {}) -> Need { read(small_course(), own, word.char_list()).need }
 
@@ -41,6 +41,17 @@ test "the author's division wins over the rule, the course, an exception and a s
   expect need("the", own) == :lesson(4)
   expect need("cat", own) == :untaught
   expect need("ships", own) == :lesson(4)
+}
+
+test "an allowed word needs lesson 1, whatever the course says of it" {
+  word = each("sat", "shake", "dog", "said", "was", "this", "mishap", "3")
+  expect need(word, allowing([word])) == :lesson(1)
+  expect need("ship", allowing([word])) == :lesson(4)
+}
+
+test "the author's division wins over allowing the word" {
+  own = Own { ..allowing(["ship", "cat"]), divisions: own_divisions(["s h i p", "c at"]).divisions }
+  expect need("ship", own) == :lesson(2) and need("cat", own) == :untaught
 }
 
 test "a word like face waits for whichever of its split pattern and its group comes later" {

@@ -5,7 +5,7 @@ part of reading
 spec fn passes(course: Course, own: Own, word: Spelling, lesson: Int) -> Bool {
   decreases (word.size, 1)
 
-  not own.divisions.has(word) and is_known_by_sight(course, word, lesson)
+  not own.divisions.has(word) and is_known_by_sight(course, own, word, lesson)
     or can_sound_out(course, own, word, lesson)
 }
 
