@@ -189,6 +189,27 @@ test "a story whose settings have a mistake is left as it was" with scenarios {
   })
 }
 
+test "so is one that allows what isn't one word" with scenarios {
+  contents = "A ship\n--- soundout ---\nlesson: 1\nallow: red-hot\n"
+  with_story(contents, () => {
+    expect run_command("lessons story") == refusal(`story, line 4: "red-hot" isn't one word`)
+    expect read_file("story") == contents
+  })
+}
+
+test "words that the settings allow stay allowed, though the text has neither" with scenarios {
+  with_story("sat\n--- soundout ---\nallow: Phoebe Rover\n", () => {
+    first = open("lessons story")
+    first.type_text("\x13")
+    quit(first)
+    expect read_file("story") == saved("sat") + "allow: phoebe\nallow: rover\n"
+    second = open("lessons story")
+    press(second, "Phoebe Rover ", "Phoebe Rover sat")
+    press(second, "", "Story level 1  0 words marked")
+    quit(second)
+  })
+}
+
 test "a story that can't be saved is printed on leaving" with scenarios {
   with_story("", () => {
     editor = open("lessons story")

@@ -33,7 +33,10 @@ pub fn parse(contents: Str) -> Story {
       "lesson" => story.lesson =
         parse_lesson(entry.value) else fail entry.problem("expected a lesson's number")
       "divide" => _ = entry.add_division(edit story.own.divisions)
-      else => fail entry.problem("expected lesson or divide before the colon")
+      "allow" => for item in entry.items() {
+        story.own.allowed[entry.one_word(item)] = words.form_to_save(item)
+      }
+      else => fail entry.problem("expected lesson, divide or allow before the colon")
     }
   }
 
@@ -54,6 +57,7 @@ pub fn Story.contents(self) -> Text {
     contents.add("divide: {words.text(word)} = {divided.text()}\n")
   }
 
+  for _, written in @own.allowed { contents.add("allow: {written}\n") }
   for comment in @comments { contents.add("#{comment}\n") }
   contents
 }

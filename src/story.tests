@@ -1,4 +1,4 @@
-import ./fixtures { own_divisions }
+import ./fixtures { allowing, own_divisions }
 import ./parts { Parts }
 
 test "the settings come after the text" {
@@ -52,6 +52,40 @@ test "and so does one of any letter, with or without an accent" {
   }
 }
 
+test "a line may allow several words, and each is saved on a line of its own" {
+  story = parse("Sam\n{settings_marker}\nallow: Phoebe Rover’s, PHOEBE\nallow:\nallow: r2d2\n")
+  expect story.own == allowing(["phoebe", "rover's", "r2d2"])
+  expect story.contents()
+    == "Sam\n{settings_marker}\nlesson: 1\nallow: phoebe\nallow: rover's\nallow: r2d2\n"
+}
+
+test "an allowed word whose plain form isn't one word is saved as it was written" {
+  contents = "\n{settings_marker}\nlesson: 1\nallow: {each("½", "⑴", "ﷺ", "🄁", "Coŀlegi")}\n"
+  expect parse(contents).contents() == contents
+}
+
+// An allowed word that couldn't be read back would keep its story from opening.
+fn expect_allowed_words_read_back(text: Str) {
+  var story = Story {}
+  for span in words.find(text) {
+    story.own.allowed[words.spell(span.of(text))] = words.form_to_save(span.of(text))
+  }
+
+  expect parse(story.contents()) == story
+}
+
+test "any word of any text reads back once it's allowed" (text: Text) {
+  expect_allowed_words_read_back(text)
+}
+
+test "and so does any letter, alone, with an accent or inside a word" {
+  set_time_limit(120s)
+  for code in 0..0x20000 {
+    letter = Char.of(u32(code)) else continue
+    expect_allowed_words_read_back("{letter} {letter}\u{30c} a{letter}b")
+  }
+}
+
 test "a comment in the settings is kept" {
   story = parse("Sam\n--- soundout ---\nlesson: 3  # agreed with Jo\n# Chapter 2\n")
   expect story.contents() == "Sam\n--- soundout ---\nlesson: 3\n# agreed with Jo\n# Chapter 2\n"
@@ -70,6 +104,14 @@ test "whatever someone notes in the settings survives being saved twice" (notes:
 }
 
 test "a mistake in the settings is reported with its line" {
-  setting = each("lesson: 0", "lesson: two", "divide: cat = c a", "The end.", "title: Cat")
+  setting = each(
+    "lesson: 0",
+    "lesson: two",
+    "divide: cat = c a",
+    "The end.",
+    "title: Cat",
+    "allow: red-hot",
+    "allow: Rover 'tis",
+  )
   expect parse("Cat\n--- soundout ---\n\n{setting}\n") fails entries.BadLine { line_number: 4, .. }
 }

@@ -73,4 +73,12 @@ pub fn text(letters: [Char]) -> Text {
   written
 }
 
+// Returns a way to write the word that `parse` reads back. That's its plain form if possible, but
+// the plain form of ½ isn't one word.
+pub fn form_to_save(written: Str) -> Text {
+  word = spell(written)
+  plain = text(word)
+  if parse(plain) == word { plain } else { written }
+}
+
 pub fn is_spelling_char(char: Char) -> Bool { char == '\'' or is_word_char(char) }
