@@ -112,6 +112,11 @@ pub fn App.divide(edit self, word: Spelling, typed: Str) {
   @dialog = none
 }
 
+pub fn App.toggle_allowed(edit self) {
+  use = @word_at_cursor() else return
+  @draft.toggle_allowed(copy use.span.of(@draft.story.text))
+}
+
 pub fn App.suggestions(self) -> List<Suggestion> {
   claim every suggestion in result {
     reading.read_written(@draft.course.value, @draft.story.own, suggestion.written).need

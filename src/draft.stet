@@ -76,3 +76,16 @@ pub fn Draft.set_division(edit self, word: Spelling, divided: Parts?) {
 
   self = Draft.judged(@course, story)
 }
+
+// Allows the word, or takes that back if it's already allowed.
+pub fn Draft.toggle_allowed(edit self, written: Str) {
+  word = words.spell(written)
+  var story = @story
+  if story.own.allowed.has(word) {
+    story.own.allowed.retain((other, _) => other != word)
+  } else {
+    story.own.allowed[word] = words.form_to_save(written)
+  }
+
+  self = Draft.judged(@course, story)
+}

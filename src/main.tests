@@ -682,3 +682,13 @@ test "the notice shows all of a long folder's name" with scenarios {
     quit(editor)
   })
 }
+
+test "an allowed word is offered if --words has it" with scenarios {
+  with_sample_course(() => {
+    write_file("words", "Phoebe")
+    editor = open("lessons story --words words")
+    press(editor, "Phoebe\x0f Pho\t\r", "Phoebe Phoebe")
+    press(editor, "", "Story level 1  0 words marked")
+    quit(editor)
+  })
+}

@@ -9,7 +9,7 @@ import ./palette
 import ./panels
 
 const suggestion_keys = "↑↓ move  Enter use the word  Esc back to the story"
-const story_keys = "^T lesson  ^D divide  Tab suggest  ^N next mark  ^R report  ^Z undo  ^Q quit"
+const story_keys = "^T lesson  ^D divide  ^O allow  Tab words  ^N next  ^R report  ^Z undo  ^Q quit"
 const max_side_columns = 44
 
 // An underline means practice, so it can't also mean a list's selection.
@@ -90,6 +90,7 @@ fn handle_command(edit app: App, event: tui.Event) -> Bool {
     :key(:char('n'), :ctrl) => app.go_to_next_marked()
     :key(:char('t'), :ctrl) => app.open_lessons()
     :key(:char('d'), :ctrl) => app.open_division()
+    :key(:char('o'), :ctrl) => app.toggle_allowed()
     :key(:char('r'), :ctrl) => app.dialog = :report(0)
     else => return false
   }

@@ -8,8 +8,10 @@ const up = "\x1b[A"
 const down = "\x1b[B"
 const escape = "\x1b"
 const ctrl_end = "\x1b[1;5F"
+const ctrl_home = "\x1b[1;5H"
 const ctrl_d = "\x04"
 const ctrl_n = "\x0e"
+const ctrl_o = "\x0f"
 const ctrl_r = "\x12"
 const ctrl_t = "\x14"
 const ctrl_u = "\x15"
@@ -241,7 +243,7 @@ test "Ctrl-Z undoes from the suggestions too" {
 }
 
 test "a key that the list has no use for does the same there as in the story" {
-  key = each(ctrl_d, ctrl_n, ctrl_r, ctrl_t, ctrl_u, ctrl_y, ctrl_z, "s", "\x7f", "\x1b[D")
+  key = each(ctrl_d, ctrl_n, ctrl_o, ctrl_r, ctrl_t, ctrl_u, ctrl_y, ctrl_z, "s", "\x7f", "\x1b[D")
   var direct = Screen.new("ship", 2), from_list = Screen.new("ship", 2)
   start = "{ctrl_end} at\x7f{ctrl_z}"
   expect from_list.press("{start}\t{key}").text() == direct.press("{start}{key}").text()
@@ -352,7 +354,7 @@ test "the author's division of a base carries over to its words, until it's clea
   _ = screen.press("{ctrl_d}{ctrl_u}p u ll\r")
   expect screen.needs() == [:lesson(6), :lesson(6), :lesson(13), :lesson(16)]
   expect screen.press("{ctrl_end}{ctrl_d}{ctrl_u}b a k i ng\r").text().contains("Story level 13")
-  _ = screen.press("\x1b[1;5H{ctrl_d}{ctrl_u}\r")
+  _ = screen.press("{ctrl_home}{ctrl_d}{ctrl_u}\r")
   expect screen.needs() == [:untaught, :untaught, :untaught, :lesson(13)]
 }
 
@@ -373,6 +375,49 @@ test "a word with a suffix passes from its own sight lesson, until the author di
   expect screen.needs() == [:lesson(16), :lesson(5)]
 }
 
+const names_story = "Phoebe and Rover shop. Phoebe's dog is with Max."
+
+test "Ctrl-O allows the word at the cursor, and takes that back" {
+  var screen = on_sample_course(names_story, 10)
+  expect screen.press("").text().contains("Story level 29  4 words marked")
+  expect screen.press(ctrl_o).text().contains("Story level 26  2 words marked")
+  expect screen.needs()[4] == :lesson(9)
+  frame = screen.press("{ctrl_n}{ctrl_o}")
+  expect frame.text().contains("Story level 12  1 word marked") and marked(frame) == ["with"]
+  expect screen.press("{ctrl_home}{ctrl_o}").text().contains("Story level 29  3 words marked")
+  expect screen.story() == names_story
+}
+
+test "with no word at the cursor, Ctrl-O does nothing" {
+  text = each("", "  ship")
+  var screen = Screen.new(text, 2)
+  expect screen.press("").text() == screen.press(ctrl_o).text()
+  expect screen.app.draft.story == Story { text, lesson: 2 }
+}
+
+test "the line of keys shows Ctrl-O, and fits 80 columns" {
+  var screen = Screen.new("", 2)
+  expect shows_all(screen.press(""), ["^O allow", story_keys])
+}
+
+test "a word stays allowed through undo, and after it's deleted" {
+  var screen = Screen.new("", 2)
+  expect marked(screen.press("ship{ctrl_o}")).is_empty()
+  _ = screen.press(each(ctrl_z.repeat(9), "\x7f".repeat(4)))
+  expect screen.story() == ""
+  expect marked(screen.press("SHIP dog")) == ["dog"]
+}
+
+test "an allowed word is suggested only if it's listed, and until that's taken back" {
+  var screen = on_sample_course("cake Phoebe", 1)
+  _ = screen.press("{ctrl_o}{ctrl_end}{ctrl_o} ca")
+  expect screen.app.suggestions()[0].written == "cake"
+  _ = screen.press("\x7f\x7fPho")
+  expect not screen.app.suggestions().any(usable => usable.written.equals_no_case_ascii("phoebe"))
+  _ = screen.press("{ctrl_home}{ctrl_o}{ctrl_end} ca")
+  expect not screen.app.suggestions().any(usable => usable.written == "cake")
+}
+
 const any_keys: List<Text> = [
   "s",
   "h",
@@ -390,6 +435,7 @@ const any_keys: List<Text> = [
   "\x1b[D",
   "\x1b[5~",
   "\x1b[6~",
+  "½",
   "\x1b[200~Ship\t\x01\u{2028}s\u{ad}hip\r\x1b[201~",
   up,
   down,
@@ -397,6 +443,7 @@ const any_keys: List<Text> = [
   ctrl_end,
   ctrl_d,
   ctrl_n,
+  ctrl_o,
   ctrl_r,
   ctrl_t,
   ctrl_u,
@@ -442,7 +489,7 @@ test "moving about and looking never changes the story" (choices: List<u8>, more
     "\x1b[D",
     "\x1b[5~",
     "\x1b[6~",
-    "\x1b[1;5H",
+    ctrl_home,
     ctrl_end,
     ctrl_n,
     ctrl_z,
