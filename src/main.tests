@@ -692,3 +692,36 @@ test "an allowed word is offered if --words has it" with scenarios {
     quit(editor)
   })
 }
+
+test "allowed names are saved with their story, and change nothing else" with scenarios {
+  with_sample_course(() => {
+    contents = "Phoebe and Rover shop. Phoebe's dog is with Max.\n--- soundout ---\nlesson: 10\n"
+    write_file("story", contents)
+    write_file("other", "Phoebe")
+    first = open("lessons story")
+    press(first, "\x0f\x0e\x0f", "Story level 12  1 word marked")
+    quit(first)
+    expect read_file("story") == contents + "allow: phoebe\nallow: rover\n"
+
+    second = open("lessons story")
+    press(second, "", "Story level 12  1 word marked")
+    press(second, "", "Allowed in this story.")
+    press(second, "\x1b[C".repeat(7), "Needs n, d from lesson 2.")
+    press(second, "\x1b[C".repeat(4), "Allowed in this story.")
+    press(second, "\x12", "Practice at lesson")
+    for name in [" phoebe ", " rover "] {
+      expect screen(second)
+        .lines()
+        .any(row => row.contains(name) and row.contains("Allowed in this story."))
+    }
+
+    press(second, "\r\x1b[F PHOEBE", "PHOEBE")
+    press(second, "", "Story level 12  1 word marked")
+
+    other = open("lessons other")
+    press(other, "", "Story level 29  1 word marked")
+    quit(other)
+    quit(second)
+    expect read_file("other") == "Phoebe" and read_file("lessons") == sample_text()
+  })
+}

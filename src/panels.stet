@@ -60,8 +60,13 @@ fn parts_with_lessons(draft: Draft, parts: Parts) {
   ui.styled_text(numbers, wraps: false)
 }
 
+const allowed_note = "Allowed in this story."
+
 // Says which lesson a word needs, and why.
 pub fn explain(draft: Draft, found: Reading) -> Text {
+  is_allowed = draft.story.own.allowed.has(found.word)
+  if is_allowed and found.source is not :author { return allowed_note }
+
   why = match found.need {
     _ if found.held_back_by is some(base) => blame(draft, base.value)
     :lesson(number) if found.need != found.sounding_out => "By sight from lesson {number}."
@@ -71,6 +76,7 @@ pub fn explain(draft: Draft, found: Reading) -> Text {
   }
 
   match found.source {
+    :author if is_allowed => "{allowed_note} Your own division wins. {why}"
     :author => "{why} Your own division."
     :course => "{why} The lesson file divides it."
     :exception => "{why} It's an exception."

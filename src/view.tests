@@ -418,6 +418,36 @@ test "an allowed word is suggested only if it's listed, and until that's taken b
   expect not screen.app.suggestions().any(usable => usable.written == "cake")
 }
 
+test "the Word panel and the report say that a word is allowed, however it would be read" {
+  word = each("Phoebe", "sat", "mother", "said", "R2D2", "James", "pulls", "mishap", "Christopher")
+  var screen = on_sample_course(word, 10)
+  screen.session = ui.Session.new((80, 24), theme)
+  expect screen.press(ctrl_o).text().contains("│ Allowed in this story. ")
+  row = screen.press(ctrl_r).text().lines().first_where(line => line.contains("Allowed")) else ""
+  expect row.words().list().join(" ").contains("1 {word.lower_ascii()} 1 ")
+  expect row.contains("Allowed in this story.")
+  expect not screen.press("\r{ctrl_o}").text().contains("Allowed")
+}
+
+test "a word whose base is allowed shows that base at lesson 1" {
+  var screen = on_sample_course("Phoebe Phoebe's", 1)
+  frame = screen.press("{ctrl_o}{ctrl_end}")
+  expect shows_all(frame, ["│ phoebe +'s ", "│ 1      9 ", "Needs +'s from lesson 9."])
+}
+
+test "a word that's allowed and divided needs its pieces, and says so, until that's cleared" {
+  var screen = Screen.new("ship", 1)
+  expect screen.press("{ctrl_o}{ctrl_d}{ctrl_u}s h i p").text().contains("Your own division wins.")
+  frame = screen.press("\r")
+  expect marked(frame) == ["ship"]
+  expect shows_all(frame, [
+    "│ Allowed in this story. Your ",
+    "│ own division wins. Needs h ",
+    "│ from lesson 2. ",
+  ])
+  expect marked(screen.press("{ctrl_d}{ctrl_u}\r")).is_empty()
+}
+
 const any_keys: List<Text> = [
   "s",
   "h",
