@@ -64,7 +64,7 @@ table ByHand      | word: Word | pieces: Str {
 
 data Taught { groups: List<Group>, sight_words: List<Word> }
 type Special = exception(Word) | divided(ByHand)
-type Step = write(Word, Bool) | choose(u8) | divide(ByHand) | clear(Word) | reopen
+type Step = write(Word, Bool) | choose(u8) | divide(ByHand) | clear(Word) | toggle(Word) | reopen
 type Steps = List<Step> where it.size <= 24
 
 data ModelLesson { patterns: List<Text>, sight_words: List<Word> }
@@ -74,6 +74,7 @@ data Model {
   exceptions: Set<Word> = Set(),
   divided: Map<Word, ByHand> = Map(),
   own: Map<Word, ByHand> = Map(),
+  allowed: Set<Word> = Set(),
   story: List<Word> = [],
   lesson: Int = 1,
 }
@@ -160,7 +161,8 @@ fn Model.can_sound_out(self, word: Str, lesson: Int) -> Bool {
 fn Model.can_read(self, word: Str, lesson: Int) -> Bool {
   is_sight_word =
     @lessons[..lesson].any(taught => taught.sight_words.any(seen => seen.name == word))
-  @can_sound_out(word, lesson) or is_sight_word and not @is_own(word)
+  is_allowed = lesson >= 1 and @allowed.any(allowed => allowed.name == word)
+  @can_sound_out(word, lesson) or (is_sight_word or is_allowed) and not @is_own(word)
 }
 
 fn Model.newest(self) -> List<Text> {
@@ -257,6 +259,13 @@ test "a session matches a plain model" (
       :clear(word) => {
         app.divide(word.name.char_list(), "")
         _ = model.own.swap_remove(word)
+      }
+      :toggle(word) => {
+        // The word is typed only to be under the cursor, so the story needn't have it.
+        _ = app.edit_text(:paste(word.name.upper_ascii()))
+        app.toggle_allowed()
+        for _ in 0..word.name.size { _ = app.edit_text(:key(:backspace, :plain)) }
+        if not model.allowed.swap_remove(word) { model.allowed.add(word) }
       }
       :reopen => app = open(model, app.draft.story.contents())
     }
