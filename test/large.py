@@ -23,9 +23,12 @@ def wait_for(keyboard, text):
         output += os.read(keyboard, 1 << 16)
 
 
-def edit(name, story):
+def edit(name, story, allowed=()):
+    """The last of `allowed` is the story's first word, and is left for Ctrl-O to allow."""
     with open("story.txt", "w") as file:
         file.write(story)
+        if allowed:
+            file.write(f"\n--- soundout ---\nallow: {' '.join(allowed[:-1])}\n")
     keyboard, terminal = pty.openpty()
     fcntl.ioctl(terminal, termios.TIOCSWINSZ, struct.pack("4H", 24, 80, 0, 0))
     command = [os.environ["PROGRAM"], "lessons.txt", "story.txt", "--words", "words.txt"]
@@ -35,11 +38,16 @@ def edit(name, story):
     try:
         wait_for(keyboard, b"quit")
         opened = time.monotonic()
+        if allowed:
+            os.write(keyboard, b"\x0f")
+            wait_for(keyboard, b"Allowed")
+            print(f"{name}: {time.monotonic() - opened:.2f} s to allow a word")
+        ready = time.monotonic()
 
         # Type a word that needs the last lesson, and find it in the report.
         os.write(keyboard, b"ship \x12")
         wait_for(keyboard, b"Practice at lesson")
-        key_time = (time.monotonic() - opened) / 6
+        key_time = (time.monotonic() - ready) / 6
         os.write(keyboard, b"\r\x11")
         try:
             wait_for(keyboard, b"the end of its output")
@@ -49,8 +57,9 @@ def edit(name, story):
     finally:
         program.kill()
 
+    settings = "lesson: 1\n" + "".join(f"allow: {word}\n" for word in allowed)
     with open("story.txt") as file:
-        assert file.read() == f"ship {story}\n--- soundout ---\nlesson: 1\n"
+        assert file.read() == f"ship {story}\n--- soundout ---\n{settings}"
     print(f"{name}: {opened - started:.2f} s to open, {key_time * 1000:.0f} ms for a key")
 
 
@@ -67,3 +76,5 @@ edit("100,000 words on one line", " ".join(book))
 edit("a word of 100,000 letters", "cake" * 25_000)
 edit("100,000 words with two suffixes each", " ".join(word + "ings" for word in book))
 edit("a word with 2,000 suffixes", "jump" + "ing" * 2_000)
+edit("100,000 words, all allowed", " ".join(WORDS), WORDS[::-1])
+edit("an allowed word of 100,000 letters", "cake" * 25_000, ["cake" * 25_000])
