@@ -113,6 +113,13 @@ pub fn App.divide(edit self, word: Spelling, typed: Str) {
 }
 
 pub fn App.toggle_allowed(edit self) {
+  spec at_cursor = (old @word_at_cursor())
+  claim @draft.story.text == old @draft.story.text
+  claim every word: Spelling {
+    (@draft.story.own.allowed.has(word) != (old @draft.story.own.allowed).has(word))
+      == (at_cursor is some(use) and words.spell(use.span.of(old @draft.story.text)) == word)
+  }
+
   use = @word_at_cursor() else return
   @draft.toggle_allowed(copy use.span.of(@draft.story.text))
 }

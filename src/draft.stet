@@ -62,7 +62,7 @@ pub fn Draft.set_lesson(edit self, lesson: LessonNumber) {
 pub fn Draft.set_division(edit self, word: Spelling, divided: Parts?) {
   proved require if divided is some(own) { own.spells(word) }
   claim @story.own.divisions.get(word) == divided and @story.text == old @story.text
-  claim @story.lesson == old @story.lesson
+  claim @story.lesson == old @story.lesson and identical(@story.own.allowed, old @story.own.allowed)
   claim every other: Spelling {
     other == word or @story.own.divisions.get(other) == (old @story.own.divisions).get(other)
   }
@@ -79,6 +79,16 @@ pub fn Draft.set_division(edit self, word: Spelling, divided: Parts?) {
 
 // Allows the word, or takes that back if it's already allowed.
 pub fn Draft.toggle_allowed(edit self, written: Str) {
+  claim every other: Spelling {
+    (@story.own.allowed.has(other) != (old @story.own.allowed).has(other))
+      == (other == words.spell(written))
+  }
+
+  // Nothing else changes, in the story or in the course.
+  claim identical(@story, Story { ..old @story, own: @story.own })
+    and identical(@story.own.divisions, old @story.own.divisions)
+    and identical(@course.value, old @course.value)
+
   word = words.spell(written)
   var story = @story
   if story.own.allowed.has(word) {
@@ -88,4 +98,19 @@ pub fn Draft.toggle_allowed(edit self, written: Str) {
   }
 
   self = Draft.judged(@course, story)
+}
+
+// Allowing a word and taking that back leaves nothing that a survey goes by. So by
+// `survey.the_same_choices_survey_alike`, the marks, the level and the practice are as they were.
+pub fn taking_back_leaves_no_trace(before: Draft, written: Str) -> ProofOnly<Bool> {
+  claim result
+
+  var after = copy before
+  after.toggle_allowed(written)
+  after.toggle_allowed(written)
+  proof_only(
+    after.story.own.agrees_with(before.story.own)
+      and identical(after.story, Story { ..before.story, own: after.story.own })
+      and identical(after.course.value, before.course.value)
+  )
 }

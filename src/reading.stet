@@ -524,3 +524,29 @@ pub proof fn no_suffix_is_found_unless_listed(course: Course, own: Own, word: Sp
     reading.parts == :pieces(division.divide(word, course.patterns))
   }
 }
+
+// The harm: an author allows a word, and it's still marked.
+pub proof fn an_allowed_word_passes(course: Course, own: Own, word: Spelling, lesson: Size) {
+  require parts.each_spells_its_word(own.divisions)
+  require own.allowed.has(word) and not own.divisions.has(word) and lesson >= 1
+  claim if read(course, own, word) returns reading { reading.need.is_met_by(lesson) }
+}
+
+// The harm: allowing a word gives some word another base or other pieces, or lets a different word
+// through that isn't built on it.
+pub proof fn allowing_leaves_the_rest_alone(
+  course: Course,
+  own: Own,
+  allowed: Map<Spelling, Text>,
+  word: Spelling,
+  lesson: Size,
+) {
+  require parts.each_spells_its_word(own.divisions)
+  claim if read(course, own, word) returns before
+      and read(course, Own { ..own, allowed }, word) returns after {
+    after.parts == before.parts
+      and if after.parts is :pieces(_) and allowed.has(word) == own.allowed.has(word) {
+        after.need.is_met_by(lesson) == before.need.is_met_by(lesson)
+      }
+  }
+}

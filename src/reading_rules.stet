@@ -85,3 +85,50 @@ pub proof fn the_base_carries_over(
       and reading.times_sounded_out(form, lesson) == if all_pass { times } else { 0 }
   }
 }
+
+// Says that they have the same divisions and allow the same words, however they came to.
+pub spec fn Own.agrees_with(self, other: Own) -> Bool {
+  identical(@divisions, other.divisions)
+    and every word: Spelling { @allowed.has(word) == other.allowed.has(word) }
+}
+
+// Says that both or neither are marked at this lesson, and that they practice the pattern as often.
+pub spec fn Reading.is_judged_like(self, other: Reading, form: Pattern, lesson: Int) -> Bool {
+  @need.is_met_by(lesson) == other.need.is_met_by(lesson)
+    and @times_sounded_out(form, lesson) == other.times_sounded_out(form, lesson)
+}
+
+pub proof fn the_same_choices_judge_alike(
+  course: Course,
+  own: Own,
+  other: Own,
+  word: Spelling,
+  form: Pattern,
+  lesson: Size,
+) {
+  require parts.each_spells_its_word(own.divisions) and own.agrees_with(other)
+  claim if read(course, own, word) returns one and read(course, other, word) returns another {
+    one.is_judged_like(another, form, lesson)
+  }
+
+  the_rules_agree(course, own, other, word, form, lesson)
+}
+
+proof fn the_rules_agree(
+  course: Course,
+  own: Own,
+  other: Own,
+  word: Spelling,
+  form: Pattern,
+  lesson: Size,
+) {
+  decreases word.size
+  require own.agrees_with(other)
+  claim can_sound_out(course, own, word, lesson) == can_sound_out(course, other, word, lesson)
+  claim times_practiced(course, own, word, form, lesson)
+    == times_practiced(course, other, word, form, lesson)
+
+  if find_parts(course, own, word).0 is :suffixed(suffixed) and suffixed.base.size < word.size {
+    the_rules_agree(course, own, other, suffixed.base, form, lesson)
+  }
+}

@@ -100,3 +100,45 @@ pub fn Survey.tallies(self) -> List<Tally> {
     :lesson(number) => (1, -number)
   })
 }
+
+// The harm: a mark, the level or a word's practice depends on what was once allowed.
+pub proof fn the_same_choices_survey_alike(
+  course: Course,
+  own: Own,
+  other: Own,
+  text: Str,
+  form: Pattern,
+  lesson: Size,
+) {
+  require parts.each_spells_its_word(own.divisions) and own.agrees_with(other)
+
+  // As with the other claims, this is about words whose reading ends without a panic.
+  require every span in words.find(text) {
+    reading.read_written(course, own, span.of(text)) returns _
+      and reading.read_written(course, other, span.of(text)) returns _
+  }
+
+  claim if Survey.new(course, own, text) returns one
+      and Survey.new(course, other, text) returns another {
+    one.level.is_met_by(lesson) == another.level.is_met_by(lesson)
+      and one.uses.size == another.uses.size
+      and every index, use in one.uses {
+        use.reading.is_judged_like(another.uses[index].reading.value, form, lesson)
+      }
+  }
+
+  if Survey.new(course, own, text) returns one and Survey.new(course, other, text) returns another {
+    prove every index, use in one.uses {
+      use.reading.is_judged_like(another.uses[index].reading.value, form, lesson)
+    } by {
+      reading.the_same_choices_judge_alike(
+        course,
+        own,
+        other,
+        words.spell(use.span.of(text)),
+        form,
+        lesson,
+      )
+    }
+  }
+}
