@@ -38,14 +38,27 @@ practices the newest pattern.
 |-|-|
 | Ctrl-T | Chooses the last lesson taught. The list is also the key to the colors. |
 | Ctrl-D | Divides the word at the cursor your own way, as in `c a-e k` or `bus +es`. |
+| Ctrl-O | Allows the word at the cursor in this story, or takes that back. |
 | Tab | Goes to the usable words. Enter writes one in place of the word at the cursor. |
 | Ctrl-N | Goes to the next marked word. |
 | Ctrl-R | Reports on every word, the hardest first. |
 | Ctrl-Z, Ctrl-Y | Undoes and redoes typing. |
 | Ctrl-S, Ctrl-Q | Saves now, and saves and quits. The story is also saved every second. |
 
-A story's file is plain text. Its lesson and your divisions are kept at the end, below a line that
-says `--- soundout ---`.
+A story's file is plain text. Its lesson, your divisions and the words that you've allowed are kept
+at the end, below a line that says `--- soundout ---`.
+
+## Allowing a word
+If a child is shown a word, such as a name, before reading the story, press Ctrl-O on it. It then
+needs lesson 1 wherever this story uses it, as if it were known by sight. So "Phoebe's" needs only
+`+'s`, and "Phoebe" is practice only once the child can sound it out. It's suggested only if the
+lesson file or `--words` has it.
+
+It's saved on a line such as `allow: phoebe`, which stays if you delete the word from the text. A
+line that you write yourself may list several, as in `allow: Phoebe Rover`.
+
+Your own division still wins. If you've divided the word too, it needs just what those parts need,
+until you clear the division with Ctrl-D.
 
 ## Getting a story back
 If the story can't be saved, as when another program has changed its file, the editor says "not
@@ -55,7 +68,7 @@ there are, and where.
 
 They're in `soundout` under XDG_STATE_HOME if that's set, and else in `~/.local/state/soundout`.
 Each has a number and the name of the story's file, and only you can read it. A copy opens like any
-story, with its lesson and divisions. To get one back, look at it, and move it to where you want it:
+story, with all its settings. To get one back, look at it, and move it to where you want it:
 
     ls -lt ~/.local/state/soundout    # the newest first
     tmp/main examples/lessons.txt ~/.local/state/soundout/1-story.txt
@@ -129,8 +142,9 @@ There are three more:
 These hold for any course and story. They don't say that the program never panics or hangs.
 
 **Which words pass**
-- If you've divided a word, those parts and nothing else decide its lesson.
-- Any other word that's judged whole passes exactly when it's been learned by sight, or it isn't an
+- If you've divided a word, those parts and nothing else decide its lesson, even if it's allowed.
+- Any other word that you've allowed passes at every lesson. Below, it counts as known by sight.
+- Any other word that's judged whole passes exactly when it's known by sight, or it isn't an
   exception and each of its pieces has been taught. A pattern or a sight word counts from the first
   lesson that lists it.
 - Unless it's known by sight, a word that's read as a base and a suffix passes exactly when its base
@@ -158,6 +172,13 @@ These hold for any course and story. They don't say that the program never panic
   consonant and the pattern's closing letters spell a listed group, the word is marked until both
   are taught, unless it's known by sight. The split pattern isn't kept if that group outranks it.
 
+**Allowing**
+- Allowing a word, or taking that back, changes whether that one word is allowed. It leaves the rest
+  of the story, its settings and the course alone. Finding the word at the cursor is only tested.
+- It never changes a word's pieces or its base, or the lesson of another word that's judged whole.
+- Allowing a word and then taking that back leaves each mark, the level and each word's practice as
+  they were.
+
 **Practice and suggestions**
 - A word that's judged whole practices its pieces exactly when each has been taught, and it isn't an
   exception or you've divided it. One with a suffix practices that, any listed pair and whatever its
@@ -167,8 +188,9 @@ These hold for any course and story. They don't say that the program never panic
 - Of the words that were collected from the lesson file and `--words`, the usable ones are exactly
   those that pass. Each is suggested, unless it's the word at the cursor or the list is full. That a
   capital doesn't change a suggested word is checked on every use.
-- The marks, the level and the usable words always match the text, lesson and divisions that will be
-  saved. That text is the one in the editor, and changing one of the three leaves the others alone.
+- The marks, the level and the usable words always match the text, lesson, divisions and allowed
+  words that will be saved. That text is the one in the editor, and changing one of the four leaves
+  the others alone.
 
 **Saving**
 - Only a save or a rescue writes to a file. If a save finds text there that this editor didn't last
@@ -185,7 +207,7 @@ These hold for any course and story. They don't say that the program never panic
 
 ## What's only tested
 - Finding the words in a text and ignoring their case, reading the lesson file and a pattern's name,
-  and that a saved story reads back the same.
+  and that a saved story reads back the same, with its divisions and allowed words.
 - Finding a word's base and suffix by its spelling, and saying what holds a word back.
 - The order of the suggestions, their capitals, and that writing one doesn't join it to its
   neighbor.
@@ -200,6 +222,6 @@ These hold for any course and story. They don't say that the program never panic
 
 Plain models check the words found in every short text, the bases of short words, the pieces of
 words on generated courses, and whole sessions with suffixes, divisions, exceptions, sight words,
-practice and suggestions. Another test edits a story of 100,000 words, where a key takes about a
-tenth of a second. It takes as long with one word of 2,000 suffixes, and that time grows with the
-square of their number.
+allowed words, practice and suggestions. Another test edits a story of 100,000 words, where a key
+takes about a tenth of a second, or a third if they're all different and allowed. It takes a tenth
+with one word of 2,000 suffixes, and that time grows with the square of their number.
