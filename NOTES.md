@@ -2,9 +2,9 @@
 
 ## Open questions about the spec
 - Should a word that I've both divided and allowed need lesson 1? The ticket says that an allowed
-  word does. But by rule 3, which it doesn't name, my division always wins, even over a sight lesson.
-  For now the rule is kept: the word needs just what its parts need until the division is removed,
-  and the Word panel says so.
+  word does. But by rule 3, which it doesn't name, my division always wins, even over a sight
+  lesson. For now the rule is kept: the word needs just what its parts need until the division is
+  removed, and the Word panel says so.
 
 ## Rules that must always hold
 1. Every word that a child couldn't read yet is marked, and no other word is.
@@ -53,8 +53,8 @@
 - An allowed word counts as known by sight from lesson 1, in each of its uses in that story. So it
   carries over as a base, and is practice only once it can be sounded out.
 - Ctrl-O is for the whole word at the cursor, so allowing "Rover's" doesn't allow "Rover".
-- It stays allowed if it's deleted from the text. It's suggested only if it's listed too, and is then
-  shown as "by sight" until it can be sounded out.
+- It stays allowed if it's deleted from the text. It's suggested only if it's listed too, and is
+  then shown as "by sight" until it can be sounded out.
 - The items of an `allow:` line are separated by spaces or commas. If one isn't one word, by the
   same rule as for `sight:`, the story is refused, with the line.
 - Each is saved on a line of its own, in its plain form. A word such as ½, whose plain form isn't
