@@ -141,6 +141,10 @@ There are three more:
 ## What's proved
 These hold for any course and story. They don't say that the program never panics or hangs.
 
+A word *passes* if it isn't marked. It's *judged whole* if it's read as pieces, such as `sh i p`,
+and not as a base and a suffix. The rules for one word are proved. That they're given each word of
+your story or word list, with your divisions and allowed words, is only tested.
+
 **Which words pass**
 - If you've divided a word, those parts and nothing else decide its lesson, even if it's allowed.
 - Any other word that you've allowed passes at every lesson. Below, it counts as known by sight.
@@ -148,8 +152,8 @@ These hold for any course and story. They don't say that the program never panic
   exception and each of its pieces has been taught. A pattern or a sight word counts from the first
   lesson that lists it.
 - Unless it's known by sight, a word that's read as a base and a suffix passes exactly when its base
-  would alone, and its suffix and any listed pair have been taught. Which words have a suffix, and
-  which base is chosen, is only tested.
+  would alone, and its suffix and any listed pair (the `pp` of "hopping") have been taught. Which
+  words have a suffix, and which base is chosen, is only tested.
 - A suffix is found only if a lesson lists it. So with a course that lists none, each word that
   nobody has divided is judged whole.
 - Whoever divided a word, its pieces spell it, or its base and suffix do. Each piece is really in
@@ -165,12 +169,14 @@ These hold for any course and story. They don't say that the program never panic
   beyond a to z are consonants is only tested.
 - Each piece is a listed pattern or a single letter. So unless it's an exception, the word passes
   once its letters and the listed patterns in it have been taught.
-- A listed pattern gives way only to a piece that takes one of its letters and ranks at least as
-  high, by length and then by the order in NOTES.md. So single letters alone never make a word with
-  a group pass, unless it's known by sight.
-- If the word is divided with a split pattern whose gap is one consonant standing alone, and that
-  consonant and the pattern's closing letters spell a listed group, the word is marked until both
-  are taught, unless it's known by sight. The split pattern isn't kept if that group outranks it.
+- A listed pattern gives way only to an overlapping piece that ranks at least as high, by length and
+  then by the order in NOTES.md. So single letters alone never make a word with a group pass, unless
+  it's known by sight. With a suffix, this covers only the base's own groups: "fancies" is
+  `fancy +es`, and passes without `ci`.
+- A word like "face" is marked until both its split pattern (`a-e`) and its group (`ce`) are taught,
+  unless it's known by sight. That's any word divided with a split pattern, where a lone consonant
+  in the gap and the closing letters spell a listed group. If the group ranks higher, as in
+  "nicely", the split pattern isn't kept.
 
 **Allowing**
 - Allowing a word, or taking that back, changes whether that one word is allowed. It leaves the rest
@@ -180,14 +186,16 @@ These hold for any course and story. They don't say that the program never panic
   they were.
 
 **Practice and suggestions**
-- A word that's judged whole practices its pieces exactly when each has been taught, and it isn't an
-  exception or you've divided it. One with a suffix practices that, any listed pair and whatever its
-  base would alone, exactly when all of those pass. The practice counts and the underlines come from
-  just these, so a marked word is never practice.
+- A word that's judged whole practices its pieces exactly when all have been taught. But an
+  exception never does, unless you've divided it.
+- A word with a suffix is practice exactly when its base passes, and its suffix and any listed pair
+  have been taught. It practices those two, and whatever its base would alone.
+- The practice counts and the underlines follow these two rules, so a marked word is never practice.
 - The newest patterns are those of the last lesson so far that has any.
-- Of the words that were collected from the lesson file and `--words`, the usable ones are exactly
-  those that pass. Each is suggested, unless it's the word at the cursor or the list is full. That a
-  capital doesn't change a suggested word is checked on every use.
+- Each suggested word passes. That a capital doesn't change it is checked on every use.
+- Each word that was collected from the lesson file or `--words` is suggested if it passes, unless
+  it's the word at the cursor or the list is full. That no other word is suggested is only tested.
+  That the list has room for 50 is neither proved nor tested.
 - The marks, the level and the usable words always match the text, lesson, divisions and allowed
   words that will be saved. That text is the one in the editor, and changing one of the four leaves
   the others alone.
@@ -196,14 +204,16 @@ These hold for any course and story. They don't say that the program never panic
 - Only a save or a rescue writes to a file. If a save finds text there that this editor didn't last
   read or write, it writes nothing, unless you've pressed the button to replace it.
 - A save counts only if the write has succeeded, or the file has just been read and still has the
-  story that was saved.
-- When the editing ends, the story is saved, unless it's as it was opened and no save was ever
-  tried. If that save fails, and only then, a rescue is tried, and after that the story is printed.
+  story that was saved. That what's written has all of your text and settings is only tested.
+- When the editing ends, a save is tried, unless the editor takes the story to be untouched. That it
+  never takes a changed story for an untouched one is only tested.
+- If that last save fails, and only then, a rescue is tried, and after that the story is printed.
+  The program doesn't then ask for a signal's exit code, which would hide the failure. That it exits
+  with 1 is only tested.
 - A rescue writes just what a save would have. It gives up only if it has no folder, or making the
   folder or writing the copy fails, and never because a name is taken.
 - A rescue only makes private folders and writes under a name that's free. So it never changes or
   removes your story's file or an earlier copy.
-- The program asks to exit by a signal only if that last save didn't fail.
 
 ## What's only tested
 - Finding the words in a text and ignoring their case, reading the lesson file and a pattern's name,
