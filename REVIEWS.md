@@ -42,3 +42,47 @@ I saw each of these. They follow the written rules, but could hurt a user.
    says why. This bears on the open question in NOTES.md.
 9. **An allowed word in -ie doesn't carry over to its plural.** With "cookie" allowed, "cookies" is
    still `cooky +es`, at 29, since allowing plays no part in choosing a base.
+
+## 2027-01-08, again, at 6d7442e
+**No bug found.** I looked where the review above didn't, and its nine gaps aren't repeated here.
+
+### What I tried
+All of it was on the built program, in a terminal.
+- The editing keys, and 300 random sessions of typing, deleting, pasting and taking suggestions.
+  Undoing everything gave back the first text, and redoing it gave back the last.
+- Keys sent in one burst, each printable ASCII key after Tab, and typing or pasting into dialogs.
+  Pastes that stall for 3 s in the middle of a character or a CRLF, or that aren't UTF-8.
+- Saving during steady typing, behind the report, past a limit on file size, under a name of 255
+  bytes, and in a missing folder. A hangup while the editor is stopped.
+- Bad options, pipes for its input or output, and /dev/null or a folder as the story.
+- Ten odd lesson files, and about 60 more hard words. Each of the 487 words on the sample course's
+  `words:` and `sight:` lines needs exactly the lesson that lists it.
+- Screens of 80×10 and 50×14, 16 colors, and NO_COLOR. The marks and the "Not saved" line still
+  show, and none of the 32 lessons is red.
+- Long use. Memory stayed at 5 MB over 48,000 keys. In a burst, a key takes 4 ms in a story of 5,000
+  words, and 10 ms in one of 20,000.
+
+### For the owner to decide
+I saw each of these. They could hurt a user, but an owner could fairly accept them.
+
+1. **Two keys of habit can replace someone else's changes, and no copy is kept.** If another program
+   has changed the file, Ctrl-S opens a dialog. There Tab and Enter, which otherwise take a
+   suggestion, press "Replace the file with my story".
+2. **An exception doesn't carry into a compound.** "Any" and "ball" never pass, but "anything"
+   passes at 13 and "football" at 24.
+3. **A sight word doesn't carry into a contraction, except with 's.** "He's" passes at 9, but
+   "we'll", "she'll" and "we're" wait for `-e` at 29, though "we" and "she" are known from 4.
+4. **A false suffix counts as practice.** Where `+s` is the newest pattern, "cactus tennis atlas" is
+   `+s` ×3, in 3 of 3 words. README.md says that a base can be wrong, but not that it adds practice.
+5. **Abbreviations pass on their letters.** "OK" passes at 3, "Mr", "Mrs" and "Dr" at 4, and "TV" at
+   7. The sample course lists none as an exception.
+6. **At 80 columns the report can cut its reasons short, and can't scroll sideways.** With
+   "grandchildren" in the story, "having" has `Needs "have" by sight f…`. A word that's allowed and
+   divided has just `Allowed in this story. …`, beside lesson 23.
+7. **A space after `--- soundout ---` turns the settings into text.** The story opens at lesson 1
+   with nothing allowed and no warning, and a save adds a second set of settings below them.
+8. **`--lesson` isn't only a preview.** Open a story for lesson 10 with `--lesson 3` and type one
+   letter, and it's saved as a story for lesson 3.
+9. **Not every signal saves,** though NOTES.md says that "signals save too". SIGUSR1 and SIGALRM,
+   while "not saved", left no rescue copy. I took them for kills, since an author wouldn't send them.
+10. **A save breaks a hard link.** The file's other name keeps the old story.
