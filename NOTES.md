@@ -1,10 +1,7 @@
 # Notes
 
 ## Open questions about the spec
-- Should a word that I've both divided and allowed need lesson 1? The ticket says that an allowed
-  word does. But by rule 3, which it doesn't name, my division always wins, even over a sight
-  lesson. For now the rule is kept: the word needs just what its parts need until the division is
-  removed, and the Word panel says so.
+None.
 
 ## Rules that must always hold
 1. Every word that a child couldn't read yet is marked, and no other word is.
@@ -46,8 +43,8 @@
 - The author's division applies to each use of the word in that story, and to no other story. It may
   have pieces that no lesson lists, and then the word is marked. It has to spell the word,
   so a word such as ½, whose plain form has punctuation in it, can't be divided.
-- The author's division wins over a sight lesson too. The word needs just what its pieces need,
-  until the division is removed.
+- The author's division wins over a sight lesson too, and over allowing the word. The word needs
+  just what its parts need, until the division is removed.
 
 ### Allowed words
 - An allowed word counts as known by sight from lesson 1, in each of its uses in that story. So it
