@@ -1,8 +1,8 @@
 // These tests run the real main on a simulated machine.
 import extra/tui
 import server/scenarios {
-  CommandResult, HostProcess, becomes_true, main_host, read_file, run_command, start_command, wait,
-  write_file,
+  CommandResult, HostProcess, becomes_true, main_host, read_file, read_file_bytes, run_command,
+  start_command, wait, write_file,
 }
 import ./fixtures { lesson_text, sample_text, sample_without_suffixes }
 
@@ -723,5 +723,55 @@ test "allowed names are saved with their story, and change nothing else" with sc
     quit(other)
     quit(second)
     expect read_file("other") == "Phoebe" and read_file("lessons") == sample_text()
+  })
+}
+
+const not_utf8: List<u8> = [0x63, 0x61, 0x66, 0xe9, 0x0d, 0x0a]
+
+// Returns an editor that's asking what to do, about a file that has changed again since it asked.
+fn ask_to_replace() -> HostProcess {
+  write_file("s.txt", "Sam sat.")
+  editor = open("lessons s.txt")
+  write_file("s.txt", "Tim sat.")
+  press(editor, "a \x13", "Replace the file with my story")
+  write_file("s.txt", not_utf8)
+  editor
+}
+
+test "replacing the file first keeps what it holds, and says where" with scenarios {
+  with_sample_course(() => {
+    editor = ask_to_replace()
+    press(editor, "\t\r", "s.txt (saved)")
+    expect read_file("s.txt") == saved("a Sam sat.")
+    expect read_file_bytes("{rescue_folder}/1-s.txt") == not_utf8
+    expect screen(editor).contains("{rescue_folder}/1-s.txt")
+    quit(editor)
+
+    // An ordinary save makes no copy.
+    for _ in 0..2 {
+      reopened = open("lessons s.txt")
+      expect screen(reopened).contains("You have 1 rescue copy")
+      reopened.type_text("a \x13")
+      quit(reopened)
+    }
+  })
+}
+
+test "if that copy can't be made, nothing is replaced, and the screen says why" with scenarios {
+  with_sample_course(["XDG_STATE_HOME=/state"], () => {
+    write_file("/state", "a plain file")
+    editor = ask_to_replace()
+    editor.type_text("\t\r")
+    wait(3s)
+    expect read_file_bytes("s.txt") == not_utf8
+    expect screen(editor).contains("s.txt (not saved)")
+    expect screen(editor).contains(`"/state/soundout": it isn't a folder`)
+
+    editor.type_text("\x1b")
+    wait(1s)
+    press(editor, "pat \x11", "Quit, and print my story")
+    editor.type_text("\t\t\r")
+    expect editor.wait_for_exit(5s) == 1 and read_file_bytes("s.txt") == not_utf8
+    expect editor.terminal_output().replace("\r", "").contains(saved("a pat Sam sat."))
   })
 }
