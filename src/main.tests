@@ -775,3 +775,52 @@ test "if that copy can't be made, nothing is replaced, and the screen says why" 
     expect editor.terminal_output().replace("\r", "").contains(saved("a pat Sam sat."))
   })
 }
+
+type Meddling =
+  | writes
+  | other_writes(List<u8>)
+  | file_is_removed
+  | replaces
+  | pauses
+  | disk_has_room(u8)
+
+test "whatever happens, what another program wrote is in the file or in a rescue copy" (
+  steps: List<Meddling>,
+) with scenarios {
+  with_story("", () => {
+    editor = open("lessons story")
+    var theirs: List<u8>? = copy "theirs".bytes
+    write_file("story", "theirs")
+    for step in steps.first_items(8) {
+      match step {
+        :writes => editor.type_text("s")
+        :other_writes(bytes) => {
+          // The editor's own text never starts with this byte.
+          write_file("story", concat([[0xff], bytes]))
+          theirs = read_file_bytes("story")
+        }
+        :file_is_removed => {
+          remove_story()
+          theirs = none
+        }
+        :replaces => {
+          editor.type_text("\x13")
+          wait(100ms)
+          if screen(editor).contains("Replace the file") { editor.type_text("\t\r") }
+          wait(100ms)
+          editor.type_text("\x1b")
+        }
+        :pauses => wait(3s)
+        :disk_has_room(bytes) => main_host().edit_disk(disk => disk.free_bytes = bytes)
+      }
+
+      wait(200ms)
+      if theirs is some(bytes) and read_file_bytes("story") != bytes {
+        files = main_host().edit_disk(disk => disk.files)
+        expect files.any((path, kept) => path.starts_with("{rescue_folder}/") and kept == bytes)
+      }
+    }
+
+    editor.signal(:kill)
+  })
+}

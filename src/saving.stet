@@ -1,4 +1,6 @@
 // Saves the story as it's written, and asks what to do if it can't be saved.
+import file_changes
+import io
 import extra/term_ui as ui
 import ./dialogs
 import ./palette
@@ -45,6 +47,15 @@ pub fn Saving.show(edit self, path: Path, story: Story) {
   // Someone else's changes are replaced only if the author has pressed the button for that.
   claim before StoryFile.save(_, _, saved, overwrites) {
     saved == story and (not overwrites or last ui.button("overwrite", _) returned true)
+  }
+
+  // And whatever is replaced, unless it's this editor's own, is in a rescue copy first.
+  claim before file_changes.Snapshot.replace_if_unchanged(seen, _, _, _) {
+    if seen.bytes is some(replaced) {
+      (old @file).is_ours(replaced)
+        or replaced == story.contents().bytes
+        or any io.save_new_private(_, kept, _) returned _ { kept == replaced }
+    }
   }
 
   // Once there has been a save, there's another on leaving.

@@ -70,7 +70,7 @@ pub fn StoryFile.save(edit self, path: Path, story: Story, overwrites: Bool = fa
   self = StoryFile { saved: story, known: contents.into_bytes() }
 }
 
-fn StoryFile.is_ours(self, bytes: [u8]) -> Bool {
+pub fn StoryFile.is_ours(self, bytes: [u8]) -> Bool {
   @known is some(known) and known == bytes
     or @attempted is some(attempted) and attempted.bytes == bytes
 }
