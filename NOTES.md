@@ -23,6 +23,8 @@ None.
     a base and a suffix.
 12. Allowing a word never changes the story's text, the lesson file or another story.
 13. Allowing a word and then taking that back leaves the marks, level and practice as they were.
+14. Whatever I replace in my story's file is in a rescue copy first, unless it was written during
+    that very save.
 
 ## Other rules
 ### Words
@@ -125,6 +127,9 @@ None.
   removed is written again.
 - A # comment in a story's settings is kept, and is saved on a line of its own at the end.
 - If another program has changed the file, nothing is saved until the author chooses to replace it.
+  Each press of that button copies what the file then holds, even if it's empty. If the file changes
+  again before it's written, the editor asks again.
+- The screen says where that copy is until Ctrl-S next saves, even if the replacing fails.
 - A story that can't be saved when the editing ends gets a rescue copy and is printed, and the exit
   code is 1. The message says where the copy is, or why there's none. Control characters, other than
   tabs and line ends, are printed as U+FFFD, and are kept in the copy.
@@ -139,8 +144,8 @@ None.
   relative one starts at the working folder. If it can't be used, the folder under HOME isn't tried.
 - A copy's name is the lowest number that makes it new, a hyphen and the name of the story's file,
   cut to 255 bytes.
-- A copy holds exactly what a save would have written, and only I can read it. The editor never
-  removes one.
+- A copy of my story holds exactly what a save would have written. Only I can read a copy, and the
+  editor never removes one.
 - Opening any story says how many copies there are, and where, until my first key or paste, which
   still does its job. Nothing is said if there are none, or the folder can't be read. Each file in
   it counts, unless it's hidden.

@@ -66,9 +66,14 @@ saved". If the editing ends like that, even because you close the terminal, the 
 rescue copy, prints the story and exits with 1. Whenever you open a story, it says how many copies
 there are, and where.
 
-They're in `soundout` under XDG_STATE_HOME if that's set, and else in `~/.local/state/soundout`.
-Each has a number and the name of the story's file, and only you can read it. A copy opens like any
-story, with all its settings. To get one back, look at it, and move it to where you want it:
+If another program has changed the file, Ctrl-S offers to replace it with your story. That first
+keeps what the file holds, byte for byte, as a rescue copy, and says where. If the copy can't be
+made, nothing is replaced, and the editor says why.
+
+The copies are in `soundout` under XDG_STATE_HOME if that's set, and else in
+`~/.local/state/soundout`. Each has a number and the name of the story's file, and only you can read
+it. A copy of your story opens like any other, with all its settings. To get one back, look at it,
+and move it to where you want it:
 
     ls -lt ~/.local/state/soundout    # the newest first
     tmp/main examples/lessons.txt ~/.local/state/soundout/1-story.txt
@@ -202,16 +207,17 @@ your story or word list, with your divisions and allowed words, is only tested.
 
 **Saving**
 - Only a save or a rescue writes to a file. If a save finds text there that this editor didn't last
-  read or write, it writes nothing, unless you've pressed the button to replace it.
+  read or write, it writes nothing, unless you've pressed the button to replace it, and those very
+  bytes have been written to a rescue copy.
 - A save counts only if the write has succeeded, or the file has just been read and still has the
   story that was saved. That what's written has all of your text and settings is only tested.
 - When the editing ends, a save is tried, unless the editor takes the story to be untouched. That it
   never takes a changed story for an untouched one is only tested.
-- If that last save fails, and only then, a rescue is tried, and after that the story is printed.
+- If that last save fails, and only then, your story's rescue is tried, and after that it's printed.
   The program doesn't then ask for a signal's exit code, which would hide the failure. That it exits
   with 1 is only tested.
-- A rescue writes just what a save would have. It gives up only if it has no folder, or making the
-  folder or writing the copy fails, and never because a name is taken.
+- That rescue writes just what a save would have. Any rescue gives up only if it has no folder, or
+  making the folder or writing the copy fails, and never because a name is taken.
 - A rescue only makes private folders and writes under a name that's free. So it never changes or
   removes your story's file or an earlier copy.
 

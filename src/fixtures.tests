@@ -1,4 +1,5 @@
-// The courses that many tests share.
+// The courses and fakes that many tests share.
+import system { FakeEnv }
 import ./course { Course, LessonNumber }
 import ./draft { Draft }
 import ./parts { Parts }
@@ -55,4 +56,10 @@ pub fn allowing(allowed: [Str]) -> Own {
 
 pub fn draft_of(text: Str, lesson: LessonNumber) -> Draft {
   Draft.of(small_course(), Story { text, lesson }) else panic("there's no lesson {lesson}")
+}
+
+pub fn env_with_home() -> FakeEnv {
+  var env = FakeEnv.new()
+  env.vars["HOME"] = "/home/jo"
+  env
 }

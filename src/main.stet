@@ -36,7 +36,8 @@ Options is cli.Cli {
 // Nothing else writes to a file.
 claim never uses files except [files.read, StoryFile.save, rescue.keep]
 claim never uses StoryFile.save except [Saving.show, save_or_rescue]
-claim never uses rescue.keep except [save_or_rescue]
+claim never uses rescue.keep except [StoryFile.keep_theirs, save_or_rescue]
+claim never uses StoryFile.keep_theirs except [Saving.show]
 
 // How long the screen has to close after a signal such as SIGTERM. A frozen terminal holds that up,
 // and any limit would then end the program before the story is saved.
@@ -85,7 +86,7 @@ fn run_on_screen(edit state: State, path: Path, name: Str) -> (ui.Ending, unix.S
     ui.run(edit state, options, (edit current, edit provider) => with ui.View = edit provider {
       view.show_notice(edit current.notice)
       view.show(edit current.app, "{name} ({current.saving.status(current.app.draft.story)})")
-      current.saving.show(path, current.app.draft.story)
+      current.saving.show(path, name, current.app.draft.story)
     })
   }) catch e {
     fail Failure { message: "can't use the terminal: {e}" }
@@ -119,15 +120,15 @@ fn load(options: Options) -> State {
 
 fn save_or_rescue(state: State, path: Path, name: Str) {
   spec last_story = state.app.draft.story
-  claim before StoryFile.save(_, _, _, overwrites) { not overwrites }
   claim if succeeds {
     state.saving.is_untouched(last_story)
-      or any StoryFile.save(_, _, saved, _) returned _ { saved == last_story }
+      or any StoryFile.save(_, _, saved) returned _ { saved == last_story }
   }
 
   // Only a story that couldn't be saved gets a copy. That comes first, since printing may block.
   claim before rescue.keep(_, _) { StoryFile.save failed }
-  claim before Console.print(_) { rescue.keep(_, last_story) called }
+  claim before rescue.keep(_, kept) { kept == last_story.contents().bytes }
+  claim before Console.print(_) { rescue.keep called }
   claim if succeeds { rescue.keep never called }
   claim if fails {
     any Console.print(printed) returned _ { printed == printable(last_story.contents()) }
@@ -145,7 +146,10 @@ fn save_or_rescue(state: State, path: Path, name: Str) {
 
 // Says where the copy is, or why there's none.
 fn try_to_rescue(name: Str, written: Story) -> LogLine {
-  kept = rescue.keep(name, written) catch e { return "No rescue copy could be made: {e}" }
+  kept = rescue.keep(name, written.contents()) catch e {
+    return "No rescue copy could be made: {e}"
+  }
+
   "There's a rescue copy in {kept}"
 }
 

@@ -744,7 +744,10 @@ test "replacing the file first keeps what it holds, and says where" with scenari
     press(editor, "\t\r", "s.txt (saved)")
     expect read_file("s.txt") == saved("a Sam sat.")
     expect read_file_bytes("{rescue_folder}/1-s.txt") == not_utf8
+    press(editor, "pat ", "a pat Sam sat.")
     expect screen(editor).contains("{rescue_folder}/1-s.txt")
+    editor.type_text("\x13")
+    expect becomes_true(5s, () => not screen(editor).contains("rescue copy"))
     quit(editor)
 
     // An ordinary save makes no copy.
@@ -773,6 +776,20 @@ test "if that copy can't be made, nothing is replaced, and the screen says why" 
     editor.type_text("\t\t\r")
     expect editor.wait_for_exit(5s) == 1 and read_file_bytes("s.txt") == not_utf8
     expect editor.terminal_output().replace("\r", "").contains(saved("a pat Sam sat."))
+  })
+}
+
+test "if the copy is made and the save then fails, the screen still says where it is"
+    with scenarios {
+  with_sample_course(() => {
+    editor = ask_to_replace()
+    main_host().edit_disk(disk => disk.free_bytes = 20)
+    press(editor, "\t\r", "{rescue_folder}/1-s.txt")
+    expect read_file_bytes("s.txt") == not_utf8 and screen(editor).contains("(not saved)")
+    main_host().edit_disk(disk => disk.free_bytes = 1000)
+    press(editor, "", "s.txt (saved)")
+    expect screen(editor).contains("{rescue_folder}/1-s.txt")
+    quit(editor)
   })
 }
 

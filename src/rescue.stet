@@ -1,7 +1,7 @@
-// Keeps copies of stories that couldn't be saved, in the editor's own folder.
+// Keeps copies of stories that couldn't be saved, and of files that are about to be replaced, in
+// the editor's own folder.
 import io
 import settings
-import ./story { Story }
 
 // The longest name that the usual file systems allow.
 const max_name_bytes = 255
@@ -13,13 +13,13 @@ fn folder() -> Path {
 }
 
 // Writes a new copy, named after the story's file, as in "1-story.txt", and returns its path.
-pub fn keep(file_name: Str, story: Story) -> Path {
+pub fn keep(file_name: Str, contents: [u8]) -> Path {
   // It writes only under a name that's free, so it can't change the story's file or another copy.
   claim never uses files except [io.make_private_folders, io.save_new_private]
 
   claim if succeeds {
     any io.save_new_private(path, written, _) returned _ {
-      identical(path, result) and written == story.contents().bytes
+      identical(path, result) and written == contents
     }
   }
 
@@ -29,13 +29,12 @@ pub fn keep(file_name: Str, story: Story) -> Path {
     folder failed
       or io.make_private_folders failed
       or any io.save_new_private(_, written, _) failed refusal {
-        written == story.contents().bytes and refusal.reason is not :exists
+        written == contents and refusal.reason is not :exists
       }
   }
 
   place = folder()
   io.make_private_folders(place)
-  contents = story.contents()
   var number = 0
   loop {
     number += 1
