@@ -3,6 +3,7 @@ import ./course { LessonNumber }
 import ./fixtures { draft_of, sample_text }
 import ./reading { Need }
 import ./story { Story }
+import ./words
 
 const up = "\x1b[A"
 const down = "\x1b[B"
@@ -537,4 +538,36 @@ test "moving about and looking never changes the story" (choices: List<u8>, more
   }
 
   expect screen.app.draft.story == Story { text, lesson: 2 }
+}
+
+const reasons_story = """
+  grandchildren having singing Phoebe mothers
+  --- soundout ---
+  divide: phoebe = ph oe b e
+  allow: mother Phoebe
+  """
+
+fn open_sample(contents: Str) -> Screen {
+  draft = Draft.of(course.parse(sample_text()), story.parse(contents))
+  Screen {
+    app: App.new(draft else panic("the story's lesson is gone")),
+    session: ui.Session.new((80, 24), theme),
+  }
+}
+
+// Leaves out borders and spaces, so that it doesn't matter where the text wraps.
+fn unwrapped(text: Str) -> Text {
+  words.text(text.char_list().filter(char => char is not ' ' | '\n' | '\u{2500}'..='\u{257f}'))
+}
+
+test "the report shows the whole reason for the row that's selected" {
+  var screen = open_sample(reasons_story)
+  _ = screen.press(ctrl_r)
+  for reason in [
+    "Allowed in this story. Your own division wins. Needs oe from lesson 23.",
+    `Needs "have" by sight from lesson 16.`,
+  ] {
+    expect unwrapped(screen.press("").text()).contains(unwrapped(reason))
+    _ = screen.press(down)
+  }
 }
