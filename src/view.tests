@@ -571,3 +571,36 @@ test "the report shows the whole reason for the row that's selected" {
     _ = screen.press(down)
   }
 }
+
+data DrawnWord { start: u8, repeats: u8, end: u8, is_allowed: Bool, is_divided: Bool }
+
+const word_starts: List<Text> = [
+  "sing", "have", "pull", "mother", "café", "the", "we", "éàçñ", "pat",
+]
+
+const word_ends: List<Text> = ["", "s", "ing", "ings", "'s", "ed", "'ll", "n't"]
+
+// The repeats make some of the words wider than the screen.
+fn story_of(drawn: [DrawnWord]) -> Screen {
+  var text = "", settings = Set<Text>()
+  for word in drawn.first_items(12) {
+    start = word_starts[word.start % word_starts.size].repeat(max(word.repeats % 40 - 19, 1))
+    written = start + word_ends[word.end % word_ends.size]
+    text.add("{written} ")
+    if word.is_allowed { settings.extend(["allow: {written}", "allow: {start}"]) }
+    if word.is_divided { settings.add("divide: {written} = {written}") }
+  }
+
+  open_sample("{text}\n--- soundout ---\n{settings.keys().join("\n")}")
+}
+
+test "whatever the words, each one's reason can be read in the report" (drawn: List<DrawnWord>) {
+  var screen = story_of(drawn)
+  draft = copy screen.app.draft
+  for index, tally in draft.survey.tallies() {
+    frame = screen.press(if index == 0 { ctrl_r } else { down })
+    reason = panels.explain(draft, tally.first.reading.value)
+    expect unwrapped(frame.text()).contains(unwrapped(reason))
+    expect ui.highlighted_text(frame).contains(words.text(tally.first.reading.word.first_items(9)))
+  }
+}
