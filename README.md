@@ -41,7 +41,7 @@ practices the newest pattern.
 | Ctrl-O | Allows the word at the cursor in this story, or takes that back. |
 | Tab | Goes to the usable words. Enter writes one in place of the word at the cursor. |
 | Ctrl-N | Goes to the next marked word. |
-| Ctrl-R | Reports on every word, the hardest first. |
+| Ctrl-R | Reports on every word, the hardest first, with the selected word's whole reason below. |
 | Ctrl-Z, Ctrl-Y | Undoes and redoes typing. |
 | Ctrl-S, Ctrl-Q | Saves now, and saves and quits. The story is also saved every second. |
 
@@ -136,9 +136,10 @@ Dividing into patterns has two limits:
 
 The remedy for both is to divide the word by hand, with Ctrl-D or a `divide:` line.
 
-There are three more:
+There are four more:
 - The editor is for English. It doesn't know other languages' capitals, so it takes "ΤΟΥΣ" and
   "τους" for different words, and the Turkish "Ilık" for "ilık".
+- The report cuts off a reason that's too long for it, which at 80×24 takes some 600 characters.
 - Symbols such as & and $ are punctuation, so they're never marked.
 - The editor looks for another program's change to the story's file just before each save. A change
   that's made during the save itself can be lost.

@@ -113,16 +113,36 @@ fn report(edit app: App, selected: Size) {
       ui.label("Practice at lesson {app.draft.story.lesson}", style: palette.strong)
       panels.practice_counts(app.draft)
       ui.separator()
-      moved_to = ui.table_list("words", report_columns, tallies.size, selected, (row, column) => {
-        report_cell(app.draft, tallies[row], column)
-      })
-
+      moved_to = word_table(app.draft, tallies, selected)
       app.dialog = :report(moved_to)
       ui.label("↑↓ move  Enter go to the word  Esc close", style: palette.muted)
       if tallies.get(moved_to) is some(tally) and ui.is_pressed(:enter) { app.go_to(tally.first) }
       if ui.is_pressed(:escape) { app.dialog = none }
     },
   )
+}
+
+// The table's heading and two of its words.
+const min_table_rows = 3
+
+// The table may cut a reason short, so the selected word's is also shown whole, below it.
+fn word_table(draft: Draft, tallies: [Tally], selected: Size) -> Size {
+  var moved_to = selected
+  ui.with_size((_, rows) => {
+    moved_to = ui.table_list("words", report_columns, tallies.size, selected, (row, column) => {
+      report_cell(draft, tallies[row], column)
+    })
+
+    spare_rows = rows - min_table_rows
+    if tallies.get(moved_to) is some(tally) and spare_rows > 1 {
+      ui.column(height: :at_most(spare_rows), () => {
+        ui.separator()
+        ui.text(panels.explain(draft, tally.first.reading.value))
+      })
+    }
+  })
+
+  moved_to
 }
 
 fn report_cell(draft: Draft, tally: Tally, column: Size) {

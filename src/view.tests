@@ -601,6 +601,13 @@ test "whatever the words, each one's reason can be read in the report" (drawn: L
     frame = screen.press(if index == 0 { ctrl_r } else { down })
     reason = panels.explain(draft, tally.first.reading.value)
     expect unwrapped(frame.text()).contains(unwrapped(reason))
-    expect ui.highlighted_text(frame).contains(words.text(tally.first.reading.word.first_items(9)))
+    expect ui.highlighted_text(frame).contains(tally.first.reading.parts.text().first_bytes(9))
   }
+}
+
+test "a reason never crowds the selected word out of the report" {
+  var screen = open_sample("{"cake".repeat(300)}s sat")
+  screen.session = ui.Session.new((80, each(11..=24)), theme)
+  expect ui.highlighted_text(screen.press(ctrl_r)).contains("cakecake")
+  expect ui.highlighted_text(screen.press(down)).contains("sat")
 }
