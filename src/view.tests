@@ -1,6 +1,6 @@
 // A Session runs the view with no terminal.
 import ./course { LessonNumber }
-import ./fixtures { draft_of, sample_text }
+import ./fixtures { draft_of, sample_text, sample_without_suffixes }
 import ./reading { Need }
 import ./story { Story }
 import ./words
@@ -335,7 +335,7 @@ test "the report names the base and the suffix, and says what holds the word bac
     ("comes", `13 comes 1 come +s Needs "come" by sight from lesson 13.`),
     ("baking", `16 baking 1 bake +ing Needs a-e from lesson 16, for "bake".`),
     ("going", `13 going 1 go +ing Needs +ing from lesson 13.`),
-    ("coming", `13 coming 1 come +ing Needs come, +ing from lesson 13.`),
+    ("coming", `13 coming 1 come +ing Needs +ing, and "come" by sight, from lesson 13.`),
     ("toppings", `15 toppings 1 topping +s Needs pp from lesson 15, for "topping".`),
   )
   var screen = on_sample_course(word, 1)
@@ -566,6 +566,9 @@ test "the report shows the whole reason for the row that's selected" {
   for reason in [
     "Allowed in this story. Your own division wins. Needs oe from lesson 23.",
     `Needs "have" by sight from lesson 16.`,
+    `Needs +ing, and ng for "sing", from lesson 13.`,
+    "Needs ch from lesson 11.",
+    `Needs +s from lesson 1. "mother" is allowed in this story.`,
   ] {
     expect unwrapped(screen.press("").text()).contains(unwrapped(reason))
     _ = screen.press(down)
@@ -610,4 +613,37 @@ test "a reason never crowds the selected word out of the report" {
   screen.session = ui.Session.new((80, each(11..=24)), theme)
   expect ui.highlighted_text(screen.press(ctrl_r)).contains("cakecake")
   expect ui.highlighted_text(screen.press(down)).contains("sat")
+}
+
+// Returns what the Word panel says below the parts and their lessons.
+fn word_panel_reason(frame: tui.Frame) -> Text {
+  rows = frame.text().lines()[4..].split_where(line => line.contains("╰"))[0]
+  unwrapped(rows.map(row => copy (row.cut_text("││").1 else "")).join(""))
+}
+
+test "if a base is due with its suffix, the Word panel says what the base is waiting for" {
+  (word, settings, reason) = each(
+    ("singing", "", `Needs +ing, and ng for "sing", from lesson 13.`),
+    ("singings", "", `Needs +ing, and ng for "sing", from lesson 13.`),
+    ("coming", "", `Needs +ing, and "come" by sight, from lesson 13.`),
+    ("mothers", "allow: mother", `Needs +s from lesson 1. "mother" is allowed in this story.`),
+    ("pats", "allow: pat\ndivide: pat = p a t", `Needs +s, and p, a, t for "pat", from lesson 1.`),
+    (
+      "singing",
+      "allow: singing\ndivide: singing = sing +ing",
+      `Allowed in this story. Your own division wins. Needs +ing, and ng for "sing", from lesson 13.`,
+    ),
+  )
+  var screen = open_sample("{word}\n--- soundout ---\n{settings}")
+  expect word_panel_reason(screen.press("")) == unwrapped(reason)
+}
+
+test "so it does if no lesson is enough for either" {
+  (base, reason) = each(
+    ("pull", `No lesson teaches +s. Held back by "pull", an exception.`),
+    ("café", `No lesson teaches +s, or é in "café".`),
+  )
+  var screen = on_course(sample_without_suffixes(), "{base}s", 1)
+  screen.app.divide("{base}s".char_list(), "{base} +s")
+  expect word_panel_reason(screen.press("")) == unwrapped("{reason} Your own division.")
 }
