@@ -1,0 +1,51 @@
+// Checks what each reason names against a plain model.
+import ./course
+import ./fixtures { sample_text, sample_without_suffixes }
+import ./story
+
+// Returns all that a word is waiting for at this need: patterns, and words in quotes.
+fn awaited(draft: Draft, word: words.Spelling, need: Need) -> List<Text> {
+  (lessons, own) = (draft.course.value, draft.story.own)
+  found = reading.read(lessons, own, word)
+  if found.need != need { return [] }
+  is_allowed = own.allowed.has(word) and not own.divisions.has(word)
+  if is_allowed or found.source is :exception or found.sounding_out != need {
+    return ["\"{words.text(word)}\""]
+  }
+
+  (patterns, of_base): (List<Pattern>, List<Text>) = match found.parts {
+    :pieces(pieces) => (pieces.map(piece => piece.pattern), [])
+    :suffixed(suffixed) =>
+      (reading.added_patterns(lessons, suffixed), awaited(draft, suffixed.base, need))
+  }
+
+  due = patterns.filter(form => reading.pattern_need(lessons, form) == need)
+  due.map(form => form.name()) + of_base
+}
+
+const prose = "Needs from lesson and for by sight No teaches or in Held back an exception is allowed this story By it It's Allowed Your own division wins The file divides"
+
+const starts: List<Text> = ["pat", "sing", "come", "have", "pull", "they", "café", "fancy", "top"]
+const ends: List<Text> = ["", "s", "ing", "ping", "ed", "'s", "'ll", "n't"]
+
+test "a reason names all that its word is waiting for, and nothing else outside quotes" {
+  lessons = course.parse(each(sample_text(), sample_without_suffixes()))
+  start = each(starts)
+  settings = each("", "allow: {start}", "allow: {start}ing", "divide: {start}s = {start} +s")
+  text = ends.flat_map(first => ends.map(second => start + first + second)).join(" ")
+  draft = Draft.of(lessons, story.parse("{text}\n--- soundout ---\n{settings}"))
+    else panic("there's no lesson 1")
+
+  for use in draft.survey.uses {
+    found = use.reading.value
+    expected =
+      awaited(draft, found.word, found.need).filter(name => name != "\"{words.text(found.word)}\"")
+    reason = explain(draft, found)
+    named = reason.words().map(name => copy name.trim_chars(ascii_set(",."))).filter(name => {
+      if name.starts_with("\"") { return expected.has(name) }
+      not prose.words().has(name) and name != palette.need_label(found.need)
+    })
+
+    expect (reason, Set.of(named)) == (reason, Set.of(expected))
+  }
+}
