@@ -105,6 +105,11 @@ None.
 - A word that's divided with a suffix that no lesson lists is marked. If the lesson file divided it,
   its sight lesson still counts.
 
+### Reasons
+- A reason names each pattern that's due at the word's lesson, in its base or added to it. A base is
+  named only in quotes, with what it's waiting for, or as allowed. Of several bases, one inside
+  another, it's the innermost that needs that lesson.
+
 ### Practice and suggestions
 - The newest patterns are those of the last lesson so far that teaches any.
 - A word is practice only if the child can sound all of it out at the chosen lesson. Each use

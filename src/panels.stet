@@ -6,18 +6,22 @@ import ./draft { Draft }
 import ./palette
 import ./parts { Parts }
 import ./pattern { Pattern }
-import ./reading { Need, Reading }
+import ./reading { Holdup, Need, Reading }
 import ./suggest { Suggestion }
 import ./survey { Use }
 import ./words
 
-// Its height is fixed, so that the panels below it don't jump as the cursor moves.
+// It grows only for a long reason, so that the panels below it seldom jump as the cursor moves.
 pub fn word(draft: Draft, use: Use?) {
-  ui.panel("Word", height: :fixed(7), padding: (1, 0), () => {
-    found =
-      use else return ui.text("Put the cursor on a word to see its patterns.", style: palette.muted)
-    judgment(draft, found.reading.value)
-  })
+  ui.panel("Word", height: :at_most(10), padding: (1, 0), () => ui.row(() => {
+    // This sets the least height.
+    ui.column(width: :fixed(0), height: :fixed(5), () => {})
+    ui.column(width: :fill, () => {
+      found = use
+        else return ui.text("Put the cursor on a word to see its patterns.", style: palette.muted)
+      judgment(draft, found.reading.value)
+    })
+  }))
 }
 
 pub fn judgment(draft: Draft, found: Reading) {
@@ -64,11 +68,11 @@ const allowed_note = "Allowed in this story."
 
 // Says which lesson a word needs, and why.
 pub fn explain(draft: Draft, found: Reading) -> Text {
-  is_allowed = draft.story.own.allowed.has(found.word)
-  if is_allowed and found.source is not :author { return allowed_note }
+  own = draft.story.own
+  if found.passes_as_allowed(own) { return allowed_note }
 
   why = match found.need {
-    _ if found.held_back_by is some(base) => blame(draft, base.value)
+    _ if found.held_back_by is some(holdup) => blame(draft, holdup)
     :lesson(number) if found.need != found.sounding_out => "By sight from lesson {number}."
     :lesson(number) => "Needs {deciding_parts(draft, found)} from lesson {number}."
     :untaught if found.source is :exception => "No lesson teaches it by sight."
@@ -76,7 +80,7 @@ pub fn explain(draft: Draft, found: Reading) -> Text {
   }
 
   match found.source {
-    :author if is_allowed => "{allowed_note} Your own division wins. {why}"
+    :author if own.allowed.has(found.word) => "{allowed_note} Your own division wins. {why}"
     :author => "{why} Your own division."
     :course => "{why} The lesson file divides it."
     :exception => "{why} It's an exception."
@@ -84,15 +88,35 @@ pub fn explain(draft: Draft, found: Reading) -> Text {
   }
 }
 
-// Says how a base holds its word back.
-fn blame(draft: Draft, base: Reading) -> Text {
+// Says what a base is waiting for, and what else is due with that.
+fn blame(draft: Draft, holdup: Holdup) -> Text {
+  base = holdup.base.value
   name = "\"{words.text(base.word)}\""
+  added = holdup.along_with.map(form => form.name()).join(", ")
+  is_alone = holdup.along_with.is_empty()
   match base.need {
-    :lesson(number) if base.need != base.sounding_out =>
+    :lesson(number) if base.passes_as_allowed(draft.story.own) =>
+      "Needs {added} from lesson {number}. {name} is allowed in this story."
+    :lesson(number) if base.need != base.sounding_out => if is_alone {
       "Needs {name} by sight from lesson {number}."
-    :lesson(number) => "Needs {deciding_parts(draft, base)} from lesson {number}, for {name}."
-    :untaught if base.source is :exception => "Held back by {name}, an exception."
-    :untaught => "No lesson teaches {deciding_parts(draft, base)}, in {name}."
+    } else {
+      "Needs {added}, and {name} by sight, from lesson {number}."
+    }
+    :lesson(number) => if is_alone {
+      "Needs {deciding_parts(draft, base)} from lesson {number}, for {name}."
+    } else {
+      "Needs {added}, and {deciding_parts(draft, base)} for {name}, from lesson {number}."
+    }
+    :untaught if base.source is :exception => if is_alone {
+      "Held back by {name}, an exception."
+    } else {
+      "No lesson teaches {added}. Held back by {name}, an exception."
+    }
+    :untaught => if is_alone {
+      "No lesson teaches {deciding_parts(draft, base)}, in {name}."
+    } else {
+      "No lesson teaches {added}, or {deciding_parts(draft, base)} in {name}."
+    }
   }
 }
 

@@ -62,9 +62,19 @@ pub data Reading {
   // The same, unless the word is allowed, or is learned by sight before then.
   need: Need,
   practice: List<Practice>,
-  // Its base, if that needs more than the suffix and the pair do, and so decides the word's lesson.
-  // If the base is held back in turn, this is what holds it back.
-  held_back_by: Frozen<Reading>? = none,
+  // This is set if the word's base needs as much as the word does.
+  held_back_by: Holdup? = none,
+}
+
+// The base that decides a word's lesson. If one base is held back by another, it's that other.
+pub data Holdup {
+  base: Frozen<Reading>,
+  // What has been added to that base, and is due at the same lesson.
+  along_with: List<Pattern> = [],
+}
+
+pub fn Reading.passes_as_allowed(self, own: Own) -> Bool {
+  own.allowed.has(@word) and @source is not :author
 }
 
 // Says how many times a child sounds out this pattern in the word.
@@ -289,10 +299,8 @@ fn with_suffix(course: Course, own: Own, take base: Reading, layer: Layer) -> Re
       == (base.need.is_met_by(lesson) and is_join_taught(course, suffixed, lesson))
   }
 
-  var held_back_by: Frozen<Reading>? = none
-  if need == sounding_out and need != added_need {
-    held_back_by = base.held_back_by else Frozen.of(base)
-  }
+  var held_back_by: Holdup? = none
+  if need == sounding_out and need == base.need { held_back_by = holdup(course, own, base, added) }
 
   Reading {
     word,
@@ -303,6 +311,16 @@ fn with_suffix(course: Course, own: Own, take base: Reading, layer: Layer) -> Re
     practice: extend_practice(take base.practice, added, sounding_out),
     held_back_by,
   }
+}
+
+fn holdup(course: Course, own: Own, base: Reading, added: [Pattern]) -> Holdup {
+  inner = if base.passes_as_allowed(own) { none } else { base.held_back_by }
+  var found = inner else Holdup { base: Frozen.of(base) }
+  for form in added {
+    if pattern_need(course, form) == base.need { found.along_with.push_unique(form) }
+  }
+
+  found
 }
 
 // Adds patterns to what a base practices. None of it is practice until `need` is met.

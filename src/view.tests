@@ -647,3 +647,9 @@ test "so it does if no lesson is enough for either" {
   screen.app.divide("{base}s".char_list(), "{base} +s")
   expect word_panel_reason(screen.press("")) == unwrapped("{reason} Your own division.")
 }
+
+test "the Word panel keeps its height, unless a reason needs more" {
+  (text, last_row) = each(("", 7), ("sat", 7), ("singing", 7), ("{"cake".repeat(99)}s", 10))
+  var screen = open_sample(text)
+  expect screen.press("").text().lines().find_where(line => line.contains("╰")) == last_row
+}
