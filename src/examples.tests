@@ -182,3 +182,42 @@ test "it's practice only once the child can sound it out" {
     == counts
   expect survey.practicing_count(newest, lesson) == word_count
 }
+
+fn level_of(word: Str) -> reading.Need { judged(word).1 }
+
+test "a contraction waits for its first word, and for the pieces of its ending" {
+  for word in ["Doesn't", "mother'll"] { expect (word, level_of(word)) == (word, :untaught) }
+  for word in ["We'll", "she'll", "they'll", "you'll", "he'd", "aren't", "I'm", "we’ll"] {
+    expect (word, level_of(word)) == (word, :lesson(9))
+  }
+
+  for (word, lesson) in [
+    ("weren't", 12),
+    ("who'd", 14),
+    ("couldn't", 21),
+    ("We're", 29),
+    ("we've", 30),
+    ("haven't", 16),
+  ] {
+    expect (word, level_of(word)) == (word, :lesson(lesson))
+  }
+}
+
+test "so it does in a course with no suffix" {
+  expect judged_by(sample_without_suffixes(), "doesn't").1 == :untaught
+  expect judged_by(sample_without_suffixes(), "we'll").1 == :lesson(9)
+}
+
+test "any other word with such an ending is judged whole" {
+  expect judged("can't") == ("c a n ' t", :lesson(9))
+  expect judged("didn't") == ("d i d n ' t", :lesson(9))
+  expect judged("don't") == ("d o n ' t", :untaught)
+  expect judged("doesn't", "divide: doesn't = d oe s n ' t") == ("d oe s n ' t", :lesson(23))
+  expect need_with(["phoebe"], "Phoebe'll") == :lesson(29)
+}
+
+test "a contraction that's itself a sight word or allowed passes from the earlier lesson" {
+  expect judged("doesn't", "sight: doesn't").1 == :lesson(32)
+  expect judged("we'll", "sight: we'll").1 == :lesson(9)
+  expect need_with(["doesn't"], "doesn't") == :lesson(1)
+}

@@ -653,3 +653,46 @@ test "the Word panel keeps its height, unless a reason needs more" {
   var screen = open_sample(text)
   expect screen.press("").text().lines().find_where(line => line.contains("╰")) == last_row
 }
+
+test "a contraction is marked and practiced by its first word in this story" {
+  var screen = on_sample_course("We'll help. They aren't sad. It doesn't fit.", 9)
+  expect shows_all(screen.press(ctrl_n), [
+    "1 word marked",
+    `Held back by "does", an exception.`,
+    "│ '\u{a0}×2",
+    "in 2 of 8 words",
+  ])
+
+  // "Does" is typed only to be allowed.
+  frame = screen.press("{ctrl_end}does{ctrl_o}{"\x7f".repeat(4)}")
+  expect shows_all(frame, ["Story level 9  0 words marked", "│ '\u{a0}×3", "in 3 of 8 words"])
+  screen.app.divide("doesn't".char_list(), "d oe s n ' t")
+  expect screen.press("").text().contains("Story level 23")
+}
+
+test "Ctrl-D accepts the form that a contraction starts from, which needs the same when reopened" {
+  word = each(
+    "Doesn't",
+    "mother'll",
+    "We'll",
+    "she'll",
+    "they'll",
+    "you'll",
+    "he'd",
+    "aren't",
+    "I'm",
+    "weren't",
+    "who'd",
+    "couldn't",
+    "We're",
+    "we've",
+    "can't",
+    "didn't",
+    "haven't",
+  )
+  var screen = open_sample(word)
+  before = screen.needs()
+  _ = screen.press("{ctrl_d}\r")
+  expect screen.app.dialog is none and screen.app.draft.story.own.divisions.size == 1
+  expect open_sample(screen.app.draft.story.contents()).needs() == before
+}
