@@ -533,6 +533,25 @@ pub proof fn a_word_waits_for_its_base_and_suffix(
   }
 }
 
+// The harm: a child is given "doesn't" before "does".
+pub proof fn a_contraction_waits_for_its_first_word(
+  course: Course,
+  own: Own,
+  word: Spelling,
+  first: Spelling,
+  lesson: Size,
+) {
+  require parts.each_spells_its_word(own.divisions)
+  require is_contraction_of(course, word, first)
+  require not own.divisions.has(word) and not course.divisions.has(word)
+  require not is_known_by_sight(course, own, word, lesson)
+  claim if read(course, own, word) returns reading
+      and read(course, own, first) returns alone
+      and reading.need.is_met_by(lesson) {
+    alone.need.is_met_by(lesson)
+  }
+}
+
 // The harm: suffixes change how a word is judged, in a course that teaches none.
 pub proof fn no_suffix_is_found_unless_listed(course: Course, own: Own, word: Spelling) {
   require parts.each_spells_its_word(own.divisions)

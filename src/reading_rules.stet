@@ -22,6 +22,17 @@ spec fn can_sound_out(course: Course, own: Own, word: Spelling, lesson: Int) -> 
   }
 }
 
+spec fn is_contraction_of(course: Course, word: Spelling, first: Spelling) -> Bool {
+  first.size > 0
+    and (course.sight_lessons.has(first) or course.exceptions.has(first))
+    and (word == first + ['n', '\'', 't']
+      or word == first + ['\'', 'l', 'l']
+      or word == first + ['\'', 'r', 'e']
+      or word == first + ['\'', 'v', 'e']
+      or word == first + ['\'', 'd']
+      or word == first + ['\'', 'm'])
+}
+
 // Says that the suffix is taught, and so is a doubled consonant's pair if any lesson lists it.
 spec fn is_join_taught(course: Course, suffixed: Suffixed, lesson: Int) -> Bool {
   is_taught(course, suffixed.join.suffix.pattern(), lesson)
