@@ -7,7 +7,7 @@ None.
 1. Every word that a child couldn't read yet is marked, and no other word is.
 2. A word with a listed letter group in it doesn't pass just because its single letters have been
    taught. Letters on both sides of the join of a base and its suffix aren't a group, unless they're
-   a doubled consonant.
+   a doubled consonant. Nor are those on both sides of a contraction's join.
 3. My own division of a word always wins.
 4. The story's level is exactly the latest lesson that any of its words needs.
 5. A suggested word is one that I can use: it won't be marked.
@@ -19,12 +19,14 @@ None.
 9. A rescue never changes my story's file, or an earlier copy.
 10. A word that's read as a base and a suffix never passes before its base does, or before its
     suffix is taught, unless it's itself known by sight or allowed.
-11. With a course that lists no suffix, each word is judged whole, unless someone has divided it as
-    a base and a suffix.
+11. With a course that lists no suffix, each word is judged whole, unless it's a contraction or
+    someone has divided it as a base and a suffix.
 12. Allowing a word never changes the story's text, the lesson file or another story.
 13. Allowing a word and then taking that back leaves the marks, level and practice as they were.
 14. Whatever I replace in my story's file is in a rescue copy first, unless it was written during
     that very save.
+15. A contraction never passes before its first word does, unless it's itself known by sight,
+    allowed or divided by hand.
 
 ## Other rules
 ### Words
@@ -41,7 +43,7 @@ None.
   as "was", which only a sight lesson can unlock. `divide:` lists words that the usual rule would
   divide wrongly, such as "mishap".
 - A sight word, an exception or a division is for that exact word, and for those that are read with
-  it as their base.
+  it as their base or their first word.
 - The author's division applies to each use of the word in that story, and to no other story. It may
   have pieces that no lesson lists, and then the word is marked. It has to spell the word,
   so a word such as ½, whose plain form has punctuation in it, can't be divided.
@@ -104,6 +106,13 @@ None.
 - The base that's found for "OK'ed" is `ok'`, so it needs `'`. It can't be written in a division.
 - A word that's divided with a suffix that no lesson lists is marked. If the lesson file divided it,
   its sight lesson still counts.
+
+### Contractions
+- The first word may be a sight word of any lesson, even one that isn't taught yet. Allowing or
+  dividing a word doesn't make it a first word.
+- A contraction may be a base, as in "doesn'ts", and its first word may have a suffix.
+- A written division such as `did +n't` may have any first word, so that a story opens whatever
+  becomes of its course. A lesson can't list `+n't` as a pattern.
 
 ### Reasons
 - A reason names each pattern that's due at the word's lesson, in its base or added to it. A base is

@@ -119,6 +119,17 @@ Ctrl-D and `divide:` also take one base word and one suffix, as in `divide: buse
 have to spell the word, but before `+es`, `+ed` or `+ing` a final e may drop, a final consonant may
 double, or a final y may become i.
 
+## Contractions
+A contraction is a first word and then n't, 'll, 're, 've, 'd or 'm, where the lesson file has that
+first word as a sight word or an exception. It needs whatever its first word needs alone in this
+story, and the pieces of its ending, which is divided alone. So "we'll" needs "we", `'` and `ll`,
+and "doesn't" is held back by the exception "does". Once all of those pass, it practices those
+pieces and whatever its first word would. That holds even in a course with no suffix.
+
+Ctrl-D and `divide:` write it as `we +'ll`. As with a suffix, it's judged whole if it's an exception
+or is divided into pieces, and if it's a sight word, it passes from the earlier lesson. Any other
+word with such an ending, like "can't", is judged whole.
+
 ## Limits
 Spelling can't always tell the base. "Morning" is read as `morn +ing`, and "inviting" as
 `invit +ing`, which passes without `i-e`. No e comes back after g, so "nudged" is `nudg +ed`, and
@@ -148,8 +159,8 @@ There are four more:
 These hold for any course and story. They don't say that the program never panics or hangs.
 
 A word *passes* if it isn't marked. It's *judged whole* if it's read as pieces, such as `sh i p`,
-and not as a base and a suffix. The rules for one word are proved. That they're given each word of
-your story or word list, with your divisions and allowed words, is only tested.
+and not as a base and a suffix, or as a contraction. The rules for one word are proved. That they're
+given each word of your story or word list, with your divisions and allowed words, is only tested.
 
 **Which words pass**
 - If you've divided a word, those parts and nothing else decide its lesson, even if it's allowed.
@@ -160,8 +171,11 @@ your story or word list, with your divisions and allowed words, is only tested.
 - Unless it's known by sight, a word that's read as a base and a suffix passes exactly when its base
   would alone, and its suffix and any listed pair (the `pp` of "hopping") have been taught. Which
   words have a suffix, and which base is chosen, is only tested.
+- Unless it's known by sight, divided by hand or an exception, a contraction passes exactly when its
+  first word would alone, and the pieces of its ending have been taught. No other word is read as
+  one, unless someone has divided it so.
 - A suffix is found only if a lesson lists it. So with a course that lists none, each word that
-  nobody has divided is judged whole.
+  nobody has divided is judged whole, unless it's a contraction.
 - Whoever divided a word, its pieces spell it, or its base and suffix do. Each piece is really in
   the word, no letter is left out, and two share letters only as `a-e` and `ce` do. A written
   division that's accepted has the parts that were written, and is the one that's kept for its word.
@@ -196,7 +210,9 @@ your story or word list, with your divisions and allowed words, is only tested.
   exception never does, unless you've divided it.
 - A word with a suffix is practice exactly when its base passes, and its suffix and any listed pair
   have been taught. It practices those two, and whatever its base would alone.
-- The practice counts and the underlines follow these two rules, so a marked word is never practice.
+- A contraction is practice exactly when its first word passes, and its ending's pieces have been
+  taught. It practices those, and whatever its first word would alone.
+- The practice counts and the underlines follow these three rules, so a marked word is never practice.
 - The newest patterns are those of the last lesson so far that has any.
 - Each suggested word passes. That a capital doesn't change it is checked on every use.
 - Each word that was collected from the lesson file or `--words` is suggested if it passes, unless
@@ -238,7 +254,8 @@ your story or word list, with your divisions and allowed words, is only tested.
   or a second signal, doesn't stop the last save or the rescue.
 
 Plain models check the words found in every short text, the bases of short words, the pieces of
-words on generated courses, and whole sessions with suffixes, divisions, exceptions, sight words,
-allowed words, practice and suggestions. Another test edits a story of 100,000 words, where a key
-takes about a tenth of a second, or a third if they're all different and allowed. It takes a tenth
-with one word of 2,000 suffixes, and that time grows with the square of their number.
+words on generated courses, and what each reason names, and whole sessions with suffixes, contractions,
+divisions, exceptions, sight words, allowed words, practice and suggestions. Another test edits a
+story of 100,000 words, where a key takes about a tenth of a second, or a third if they're all
+different and allowed. It takes a tenth with one word of 2,000 suffixes, and that time grows with
+the square of their number.

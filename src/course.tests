@@ -56,7 +56,7 @@ test "a lesson can list suffixes, which aren't the patterns with the same letter
 }
 
 test "any other + is refused, with its line" {
-  name = each("+ly", "+", "++s", "+s+", "+-ed", "+d")
+  name = each("+ly", "+", "++s", "+s+", "+-ed", "+d", "+n't", "+'ll")
   expect problem_in("lesson:\npatterns: {name}")
     == "2: \"{name}\" isn't one of +s, +es, +ed, +ing, +'s"
   expect problem_in("lesson:\npatterns: e{name}").starts_with("2: \"e{name}\" isn't a pattern")

@@ -29,7 +29,8 @@ pub fn judgment(draft: Draft, found: Reading) {
   ui.text(explain(draft, found))
 }
 
-// Returns the name of each part, and what it needs. A doubled consonant comes after the suffix.
+// Returns the name of each part, and what it needs. A doubled consonant comes after the suffix, and
+// a contraction's ending is in pieces.
 fn part_needs(draft: Draft, parts: Parts) -> List<(Text, Need)> {
   course = draft.course.value
   match parts {

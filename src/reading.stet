@@ -172,7 +172,7 @@ pub fn read(course: Course, own: Own, word: Spelling) -> Reading {
     result.parts == divided
   }
 
-  // Then comes a suffix that's found by the word's spelling.
+  // Then comes a suffix, or a contraction's ending, that's found by the word's spelling.
   claim if not own.divisions.has(word)
       and not course.exceptions.has(word)
       and not course.divisions.has(word)
@@ -339,7 +339,8 @@ fn extend_practice(take of_base: List<Practice>, added: [Pattern], need: Need) -
   practice + added.map(form => Practice { form, need })
 }
 
-// Returns what a word needs besides its base: its suffix, and any pair that a lesson lists.
+// Returns what a word needs besides its base: its suffix and any pair that a lesson lists, or the
+// pieces of a contraction's ending.
 pub fn added_patterns(course: Course, suffixed: Suffixed) -> List<Pattern> {
   claim every form: Pattern {
     result.count(other => other == form) == times_in_join(course, suffixed, form)
@@ -347,6 +348,11 @@ pub fn added_patterns(course: Course, suffixed: Suffixed) -> List<Pattern> {
 
   claim every lesson: Size {
     result.all(form => is_taught(course, form, lesson)) == is_join_taught(course, suffixed, lesson)
+  }
+
+  if suffixed.join.suffix.is_contraction {
+    return division.divide(suffixed.join.suffix.letters, course.patterns)
+      .map(piece => piece.pattern)
   }
 
   ending = suffixed.join.suffix.pattern()
@@ -395,9 +401,26 @@ fn find_parts(course: Course, own: Own, word: Spelling) -> (Parts, Source) {
 }
 
 // Returns the base and the suffix that a word has by its spelling, if a lesson lists that suffix.
+// For a contraction, they're its first word and its ending.
 fn find_suffix(course: Course, word: Spelling) -> Suffixed? {
   claim if result is some(found) {
-    found.spells(word) and course.pattern_lessons.has(found.join.suffix.pattern())
+    found.spells(word)
+      and if found.join.suffix.is_contraction {
+        is_contraction_of(course, word, found.base)
+      } else {
+        course.pattern_lessons.has(found.join.suffix.pattern())
+      }
+  }
+
+  claim every first: Spelling {
+    if is_contraction_of(course, word, first) {
+      result is some(found) and found.base == first and found.join.suffix.is_contraction
+    }
+  }
+
+  if suffix.contraction(word) is some(found)
+      and (course.sight_lessons.has(found.base) or course.exceptions.has(found.base)) {
+    return found
   }
 
   guesses = suffix.guesses(word)
@@ -529,7 +552,9 @@ pub proof fn a_word_waits_for_its_base_and_suffix(
       and reading.parts is :suffixed(suffixed)
       and reading.need.is_met_by(lesson)
       and read(course, own, suffixed.base) returns base {
-    base.need.is_met_by(lesson) and is_taught(course, suffixed.join.suffix.pattern(), lesson)
+    ending = suffixed.join.suffix
+    base.need.is_met_by(lesson)
+      and (ending.is_contraction or is_taught(course, ending.pattern(), lesson))
   }
 }
 
@@ -557,6 +582,7 @@ pub proof fn no_suffix_is_found_unless_listed(course: Course, own: Own, word: Sp
   require parts.each_spells_its_word(own.divisions)
   require every form in course.patterns { not form.is_suffix }
   require not own.divisions.has(word) and not course.divisions.has(word)
+  require every first: Spelling { not is_contraction_of(course, word, first) }
   claim if read(course, own, word) returns reading {
     reading.parts == :pieces(division.divide(word, course.patterns))
   }

@@ -33,8 +33,14 @@ spec fn is_contraction_of(course: Course, word: Spelling, first: Spelling) -> Bo
       or word == first + ['\'', 'm'])
 }
 
-// Says that the suffix is taught, and so is a doubled consonant's pair if any lesson lists it.
+// Says that the suffix is taught, and so is a doubled consonant's pair if any lesson lists it. A
+// contraction's ending is divided alone, and each of its pieces has to be taught.
 spec fn is_join_taught(course: Course, suffixed: Suffixed, lesson: Int) -> Bool {
+  if suffixed.join.suffix.is_contraction {
+    pieces = division.divide(suffixed.join.suffix.letters, course.patterns)
+    return pieces.all(piece => is_taught(course, piece.pattern, lesson))
+  }
+
   is_taught(course, suffixed.join.suffix.pattern(), lesson)
     and if suffixed.pair() is some(pair) and course.pattern_lessons.has(pair) {
       is_taught(course, pair, lesson)
@@ -60,6 +66,11 @@ spec fn times_practiced(
 }
 
 spec fn times_in_join(course: Course, suffixed: Suffixed, form: Pattern) -> Int {
+  if suffixed.join.suffix.is_contraction {
+    pieces = division.divide(suffixed.join.suffix.letters, course.patterns)
+    return pieces.count(piece => piece.pattern == form)
+  }
+
   is_pair = suffixed.pair() == form and course.pattern_lessons.has(form)
   if is_pair or suffixed.join.suffix.pattern() == form { 1 } else { 0 }
 }

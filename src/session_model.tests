@@ -8,22 +8,26 @@ import ./story
 import ./suffix_model { model_suffixed }
 
 // There are few words, so that one is often divided, an exception and a sight word at once.
-type Word =
-  | at
-  | cat
-  | ash
-  | shush
-  | the
-  | ace
-  | case
-  | cease
-  | bathe
-  | cats
-  | ashes
-  | catting
-  | casing
-  | casings
-  | ceasing
+table Word | text: Str {
+  at       | "at"
+  cat      | "cat"
+  ash      | "ash"
+  shush    | "shush"
+  the      | "the"
+  ace      | "ace"
+  case     | "case"
+  cease    | "cease"
+  bathe    | "bathe"
+  cats     | "cats"
+  ashes    | "ashes"
+  catting  | "catting"
+  casing   | "casing"
+  casings  | "casings"
+  ceasing  | "ceasing"
+  catnt    | "catn't"
+  the_d    | "the'd"
+  cats_ve  | "cats've"
+}
 
 table Group | written: Str {
   b         | "b"
@@ -37,6 +41,10 @@ table Group | written: Str {
   split_ea  | "ea-e"
   tt        | "tt"
   ng        | "ng"
+  tn        | "tn"
+  e_d       | "e'd"
+  nt        | "n't"
+  last_ve   | "-ve"
   plus_s    | "+s"
   plus_es   | "+es"
   plus_ing  | "+ing"
@@ -60,6 +68,8 @@ table ByHand      | word: Word | pieces: Str {
   catting_doubled | :catting   | "cat +ing"
   casing_as_it_is | :casing    | "cas +ing"
   casing_grouped  | :casing    | "c a s i ng"
+  catnt_joined    | :catnt     | "cat +n't"
+  the_d_grouped   | :the_d     | "th e ' d"
 }
 
 data Taught { groups: List<Group>, sight_words: List<Word> }
@@ -81,7 +91,11 @@ data Model {
 
 fn Model.new(later: [Taught], specials: [Special]) -> Model {
   // Without its single letters, a generated course would hardly ever let a word pass.
-  first = ModelLesson { patterns: ["a", "c", "e", "h", "i", "s", "t", "u"], sight_words: [] }
+  first = ModelLesson {
+    patterns: "a c d e h i n s t u v '".words().map(name => copy name),
+    sight_words: [],
+  }
+
   var model = Model { lessons: [first] }
   for taught in later {
     patterns = Set.of(taught.groups).map(group => copy group.written)
@@ -99,11 +113,11 @@ fn Model.new(later: [Taught], specials: [Special]) -> Model {
   model
 }
 
-fn spaced(words: [Word]) -> Text { words.map(word => word.name).join(" ") }
+fn spaced(words: [Word]) -> Text { words.map(word => word.text).join(" ") }
 
 fn Model.lesson_file(self) -> Text {
   var file = "words: {spaced(Word.all)}\nexceptions: {spaced(@exceptions.keys())}\n"
-  for word, hand in @divided { file.add("divide: {word.name} = {hand.pieces}\n") }
+  for word, hand in @divided { file.add("divide: {word.text} = {hand.pieces}\n") }
   for taught in @lessons {
     file.add(
       "lesson:\npatterns: {taught.patterns.join(" ")}\nsight: {spaced(taught.sight_words)}\n"
@@ -117,23 +131,33 @@ fn Model.patterns_up_to(self, lesson: Int) -> List<Text> {
   @lessons[..lesson].flat_map(taught => taught.patterns)
 }
 
-// These take a word's name, since a base needn't be one of the Words.
-fn Model.is_own(self, word: Str) -> Bool { @own.any((divided, _) => divided.name == word) }
+// These take a word's text, since a base needn't be one of the Words.
+fn Model.is_own(self, word: Str) -> Bool { @own.any((divided, _) => divided.text == word) }
 
 fn Model.is_exception(self, word: Str) -> Bool {
-  @exceptions.any(exception => exception.name == word) and not @is_own(word)
+  @exceptions.any(exception => exception.text == word) and not @is_own(word)
 }
+
+const contraction_endings: List<Text> = ["n't", "'ll", "'re", "'ve", "'d", "'m"]
 
 // Returns the word's pieces, or its base and its suffix.
 fn Model.parts(self, word: Str) -> List<Text> {
-  if Word.from_name(word) is some(known)
+  if Word.all.first_where(other => other.text == word) is some(known)
       and (@own.get(known) else @divided.get(known)) is some(hand) {
     return hand.pieces.words().map(name => copy name)
   }
 
   listed = @patterns_up_to(@lessons.size)
   if @is_exception(word) { return model_pieces(word, listed) }
-  model_suffixed(word, Word.all.map(known => copy known.name), listed)
+  for ending in contraction_endings {
+    first = word.strip_suffix(ending) else continue
+    is_sight_word = @lessons.any(taught => taught.sight_words.any(seen => seen.text == first))
+    if is_sight_word or @exceptions.any(exception => exception.text == first) {
+      return [first, "+{ending}"]
+    }
+  }
+
+  model_suffixed(word, Word.all.map(known => copy known.text), listed)
     else model_pieces(word, listed)
 }
 
@@ -141,6 +165,10 @@ fn Model.parts(self, word: Str) -> List<Text> {
 fn Model.base_and_patterns(self, word: Str) -> (Text?, List<Text>) {
   parts = @parts(word)
   if parts is [base, suffix] and suffix.starts_with("+") {
+    if contraction_endings.has(suffix[1..]) {
+      return (base, model_pieces(suffix[1..], @patterns_up_to(@lessons.size)))
+    }
+
     pair = base.last_bytes(1).repeat(2)
     is_doubled = word == base + base.last_bytes(1) + suffix[1..]
     if is_doubled and @patterns_up_to(@lessons.size).has(pair) { return (base, [suffix, pair]) }
@@ -160,8 +188,8 @@ fn Model.can_sound_out(self, word: Str, lesson: Int) -> Bool {
 
 fn Model.can_read(self, word: Str, lesson: Int) -> Bool {
   is_sight_word =
-    @lessons[..lesson].any(taught => taught.sight_words.any(seen => seen.name == word))
-  is_allowed = lesson >= 1 and @allowed.any(allowed => allowed.name == word)
+    @lessons[..lesson].any(taught => taught.sight_words.any(seen => seen.text == word))
+  is_allowed = lesson >= 1 and @allowed.any(allowed => allowed.text == word)
   @can_sound_out(word, lesson) or (is_sight_word or is_allowed) and not @is_own(word)
 }
 
@@ -185,15 +213,15 @@ fn Model.practiced_in(self, word: Str) -> List<Text> {
 fn expect_same_marks(draft: Draft, model: Model) {
   survey = draft.survey
   expect survey.uses.map(use => use.reading.parts.text())
-    == model.story.map(word => model.parts(word.name).join(" "))
+    == model.story.map(word => model.parts(word.text).join(" "))
 
-  marks = model.story.map(word => not model.can_read(word.name, model.lesson))
+  marks = model.story.map(word => not model.can_read(word.text, model.lesson))
   expect survey.uses.map(use => use.is_marked(draft.story.lesson)) == marks
   expect survey.marked_count(draft.story.lesson) == marks.count(is_marked => is_marked)
 
   var level: Int? = none
   for lesson in reverse 0..=model.lessons.size {
-    if model.story.all(word => model.can_read(word.name, lesson)) { level = lesson }
+    if model.story.all(word => model.can_read(word.text, lesson)) { level = lesson }
   }
 
   expect survey.level == if level is some(number) { :lesson(number) } else { :untaught }
@@ -202,25 +230,25 @@ fn expect_same_marks(draft: Draft, model: Model) {
 fn expect_same_practice(draft: Draft, model: Model) {
   (survey, lesson) = (draft.survey, draft.story.lesson)
   newest = draft.course.newest_patterns(lesson)
-  practiced = model.story.flat_map(word => model.practiced_in(word.name))
+  practiced = model.story.flat_map(word => model.practiced_in(word.text))
   expect newest.map(form => (form.name(), Int(survey.times_practiced(form, lesson))))
     == model.newest().map(name => (copy name, Int(practiced.count(other => other == name))))
 
-  underlines = model.story.map(word => not model.practiced_in(word.name).is_empty())
+  underlines = model.story.map(word => not model.practiced_in(word.text).is_empty())
   expect survey.uses.map(use => use.reading.practices_any(newest, lesson)) == underlines
   expect survey.practicing_count(newest, lesson) == underlines.count(is_practice => is_practice)
 }
 
 // The cursor is never on a word, so practice comes first, and then what was unlocked last.
 fn expect_same_suggestions(app: App, model: Model) {
-  usable = Word.all.filter(word => model.can_read(word.name, model.lesson)).sorted_by(word => {
+  usable = Word.all.filter(word => model.can_read(word.text, model.lesson)).sorted_by(word => {
     lessons_readable =
-      List.filled_by(model.lesson, at => at + 1).count(lesson => model.can_read(word.name, lesson))
-    (model.practiced_in(word.name).is_empty(), lessons_readable)
+      List.filled_by(model.lesson, at => at + 1).count(lesson => model.can_read(word.text, lesson))
+    (model.practiced_in(word.text).is_empty(), lessons_readable)
   })
 
   expect app.suggestions().map(suggestion => (suggestion.written, suggestion.is_practice))
-    == usable.map(word => (copy word.name, not model.practiced_in(word.name).is_empty()))
+    == usable.map(word => (copy word.text, not model.practiced_in(word.text).is_empty()))
 }
 
 fn open(model: Model, contents: Str) -> App {
@@ -245,7 +273,7 @@ test "a session matches a plain model" (
   for step in steps {
     match step {
       :write(word, is_shouted) => {
-        _ = app.edit_text(:paste("{if is_shouted { word.name.upper_ascii() } else { word.name }} "))
+        _ = app.edit_text(:paste("{if is_shouted { word.text.upper_ascii() } else { word.text }} "))
         model.story.push(word)
       }
       :choose(drawn) => {
@@ -253,18 +281,18 @@ test "a session matches a plain model" (
         app.choose_lesson(model.lesson)
       }
       :divide(hand) => {
-        app.divide(hand.word.name.char_list(), hand.pieces)
+        app.divide(hand.word.text.char_list(), hand.pieces)
         model.own[hand.word] = hand
       }
       :clear(word) => {
-        app.divide(word.name.char_list(), "")
+        app.divide(word.text.char_list(), "")
         _ = model.own.swap_remove(word)
       }
       :toggle(word) => {
         // The word is typed only to be under the cursor, so the story needn't have it.
-        _ = app.edit_text(:paste(word.name.upper_ascii()))
+        _ = app.edit_text(:paste(word.text.upper_ascii()))
         app.toggle_allowed()
-        for _ in 0..word.name.size { _ = app.edit_text(:key(:backspace, :plain)) }
+        for _ in 0..word.text.size { _ = app.edit_text(:key(:backspace, :plain)) }
         if not model.allowed.swap_remove(word) { model.allowed.add(word) }
       }
       :reopen => app = open(model, app.draft.story.contents())

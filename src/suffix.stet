@@ -2,12 +2,20 @@
 import ./pattern { Pattern }
 import ./words { Spelling }
 
-pub table Suffix | letters: [Char] {
-  s              | ['s']
-  es             | ['e', 's']
-  ed             | ['e', 'd']
-  ing            | ['i', 'n', 'g']
-  apostrophe_s   | ['\'', 's']
+// The ending of a contraction goes on a word as a suffix does. But no lesson lists it, and it's
+// sounded out in pieces.
+pub table Suffix | letters: [Char]  | is_contraction: Bool {
+  s              | ['s']            | false
+  es             | ['e', 's']       | false
+  ed             | ['e', 'd']       | false
+  ing            | ['i', 'n', 'g']  | false
+  apostrophe_s   | ['\'', 's']      | false
+  nt             | ['n', '\'', 't'] | true
+  ll             | ['\'', 'l', 'l'] | true
+  re             | ['\'', 'r', 'e'] | true
+  ve             | ['\'', 'v', 'e'] | true
+  d              | ['\'', 'd']      | true
+  m              | ['\'', 'm']      | true
 }
 
 // Reads a name such as "+ing".
@@ -20,7 +28,8 @@ pub fn Suffix.parse(name: Str) -> Suffix? {
 pub fn Suffix.pattern(self) -> Pattern { Pattern { head: @letters, is_suffix: true } }
 
 pub fn not_a_suffix(name: Str) -> Text {
-  "\"{name}\" isn't one of {Suffix.all.map(suffix => suffix.pattern().name()).join(", ")}"
+  teachable = Suffix.all.filter(suffix => not suffix.is_contraction)
+  "\"{name}\" isn't one of {teachable.map(suffix => suffix.pattern().name()).join(", ")}"
 }
 
 // What happens to the last letter of a base.
@@ -103,10 +112,25 @@ pub fn Suffixed.pair(self) -> Pattern? {
 // Writes it as an author does, as in "bus +es".
 pub fn Suffixed.text(self) -> Text { "{words.text(@base)} {@join.suffix.pattern().name()}" }
 
+// Returns what's before the ending of a contraction, and that ending, if the word has one.
+pub fn contraction(word: [Char]) -> Suffixed? {
+  claim if result is some(found) { found.spells(word) and found.join.suffix.is_contraction }
+
+  for suffix in Suffix.all {
+    if not suffix.is_contraction or word.size <= suffix.letters.size { continue }
+    first = drop_last(word, suffix.letters.size)
+    if word[first.size..] == suffix.letters {
+      return Suffixed { base: first, join: Join { suffix } }
+    }
+  }
+
+  none
+}
+
 // Returns the bases that a word's spelling suggests, each with its suffix, in the order to try
 // them.
 pub fn guesses(word: [Char]) -> List<Suffixed> {
-  claim every guess in result { guess.spells(word) }
+  claim every guess in result { guess.spells(word) and not guess.join.suffix.is_contraction }
 
   bases_to_try(word).filter_map(((base, suffix)) => {
     if find_vowel(drop_last(word, suffix.letters.size)) is none { return none }

@@ -696,3 +696,10 @@ test "Ctrl-D accepts the form that a contraction starts from, which needs the sa
   expect screen.app.dialog is none and screen.app.draft.story.own.divisions.size == 1
   expect open_sample(screen.app.draft.story.contents()).needs() == before
 }
+
+test "the Word panel shows a contraction's first word, and the pieces of its ending" {
+  var screen = on_sample_course("we've", 9)
+  expect shows_all(screen.press(""), ["│ we ' -ve ", "│ 4  9 30 ", "Needs -ve from lesson 30."])
+  _ = screen.press(ctrl_d)
+  expect screen.app.dialog is some(:division(_, "we +'ve"))
+}
