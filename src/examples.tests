@@ -221,3 +221,30 @@ test "a contraction that's itself a sight word or allowed passes from the earlie
   expect judged("we'll", "sight: we'll").1 == :lesson(9)
   expect need_with(["doesn't"], "doesn't") == :lesson(1)
 }
+
+test "where a y becomes i, the word needs the group that ends at that i" {
+  for word in ["Fancies", "fancied", "policies"] {
+    expect (word, level_of(word)) == (word, :lesson(32))
+  }
+
+  for word in ["Fancy", "puppies", "parties"] {
+    expect (word, level_of(word)) == (word, :lesson(29))
+  }
+
+  expect judged("parties", "patterns: ti") == ("party +es", :lesson(32))
+  expect need_with(["fancy"], "fancies") == :lesson(32)
+  expect need_with(["fancies"], "fancies") == :lesson(1)
+}
+
+test "it needs only the longest, and no ending, split pattern or group that goes on past the i" {
+  expect judged("fancies", "lesson:\npatterns: -ci a-i cie +es").1 == :lesson(32)
+  expect judged("fancies", "lesson:\npatterns: nci").1 == :lesson(33)
+  expect judged_by(sample_text().replace("patterns: sh", "patterns: sh nci"), "fancies").1
+    == :lesson(29)
+}
+
+test "it practices that group" {
+  sample = course.parse(sample_text())
+  survey = Survey.new(sample, Own {}, "fancies")
+  expect sample.newest_patterns(32).map(form => survey.times_practiced(form, 32)) == [0, 1, 0, 0]
+}

@@ -703,3 +703,16 @@ test "the Word panel shows a contraction's first word, and the pieces of its end
   _ = screen.press(ctrl_d)
   expect screen.app.dialog is some(:division(_, "we +'ve"))
 }
+
+test "a written division of a word like parties doesn't need the group at its i" {
+  lesson_file = sample_text() + "patterns: ti\ndivide: fancies = fancy +es"
+  var screen = on_course(lesson_file, "parties fancies", 29)
+  expect screen.needs() == [:lesson(32), :lesson(29)]
+  expect shows_all(screen.press(""), [
+    "│ party +es ti ",
+    "│ 29    11  32 ",
+    "Needs ti from lesson 32.",
+  ])
+  expect not screen.press("{ctrl_d}\r").text().contains("+es ti")
+  expect screen.needs() == [:lesson(29), :lesson(29)]
+}
