@@ -558,6 +558,27 @@ pub proof fn a_word_waits_for_its_base_and_suffix(
   }
 }
 
+// The harm: a child is given "fancies" before ci.
+pub proof fn the_group_at_the_i_is_needed(
+  course: Course,
+  own: Own,
+  word: Spelling,
+  group: Pattern,
+  lesson: Size,
+) {
+  require parts.each_spells_its_word(own.divisions)
+  require not own.divisions.has(word) and not course.divisions.has(word)
+  require not is_known_by_sight(course, own, word, lesson)
+  claim if read(course, own, word) returns reading
+      and reading.parts is :suffixed(suffixed)
+      and suffixed.base.last() == 'y'
+      and word[suffixed.base.size - 1] == 'i'
+      and is_longest_group_ending(course, group, word[..suffixed.base.size])
+      and reading.need.is_met_by(lesson) {
+    is_taught(course, group, lesson)
+  }
+}
+
 // The harm: a child is given "doesn't" before "does".
 pub proof fn a_contraction_waits_for_its_first_word(
   course: Course,

@@ -33,6 +33,22 @@ spec fn is_contraction_of(course: Course, word: Spelling, first: Spelling) -> Bo
       or word == first + ['\'', 'm'])
 }
 
+spec fn is_group_ending(course: Course, group: Pattern, letters: [Char]) -> Bool {
+  course.pattern_lessons.has(group)
+    and group.tail.size == 0
+    and not group.is_ending
+    and not group.is_suffix
+    and 2 <= group.head.size <= letters.size
+    and group.head == letters[letters.size - group.head.size..]
+}
+
+// Says that no longer group that a lesson lists is at the end of these letters.
+spec fn is_longest_group_ending(course: Course, group: Pattern, letters: [Char]) -> Bool {
+  is_group_ending(course, group, letters) and every other in course.patterns {
+    if is_group_ending(course, other, letters) { other.head.size <= group.head.size }
+  }
+}
+
 // Says that the suffix is taught, and so is a doubled consonant's pair if any lesson lists it. A
 // contraction's ending is divided alone, and each of its pieces has to be taught.
 spec fn is_join_taught(course: Course, suffixed: Suffixed, lesson: Int) -> Bool {
