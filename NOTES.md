@@ -27,6 +27,8 @@ None.
     that very save.
 15. A contraction never passes before its first word does, unless it's itself known by sight,
     allowed or divided by hand.
+16. A word like "fancies" stays marked until the group at its i is taught, unless it's known by
+    sight, allowed or divided by hand.
 
 ## Other rules
 ### Words
@@ -101,6 +103,8 @@ None.
   that was chosen, or the word itself is an exception or is divided into pieces.
 - A doubled consonant needs its pair only if a lesson lists that as a group, such as `pp` and not
   `-pp`. `+'s` doesn't need the pattern `'`.
+- The group at an i that was a y has two letters or more, and isn't an ending or a split pattern.
+  It's needed even if the base is known by sight, allowed or divided by hand.
 - A written base is one word, by the same rule as for `sight:`. Before `+es`, `+ed` or `+ing`, its
   final e may drop, its final consonant may double, or its final y may become i.
 - The base that's found for "OK'ed" is `ok'`, so it needs `'`. It can't be written in a division.
@@ -123,8 +127,9 @@ None.
 - The newest patterns are those of the last lesson so far that teaches any.
 - A word is practice only if the child can sound all of it out at the chosen lesson. Each use
   counts.
-- A word with a suffix is practice once its base, pair and suffix all pass, even if the base is
-  known only by sight. It practices the suffix, the pair and whatever the base would practice alone.
+- A word with a suffix is practice once its base, its suffix and any pair or group at its i all
+  pass, even if the base is known only by sight. It practices what was added to the base, and
+  whatever the base would practice alone.
 - Suggestions come from the `words:`, `sight:` and `divide:` lines and from `--words`. The best 50
   are shown: those that finish the word at the cursor, and then those that start or end most like
   it. Among equals, practice comes first.

@@ -109,15 +109,17 @@ too, or as `f a-e c` to need just those pieces. NOTES.md has the finer rules.
 If any lesson lists a suffix, a word with it is read as its base and that suffix. The five above are
 the only ones. The word needs the suffix and whatever its base would need alone, so "baking" is
 `bake +ing` and waits for `a-e`, and "pulls" is held back by the exception "pull". "Hopping" also
-needs `pp`, if a lesson lists that. No other group crosses the join, so "going" has no `oi`. Once
-all of those pass, the word practices its suffix, its pair and whatever its base would.
+needs `pp`, if a lesson lists that. No other group crosses the join, so "going" has no `oi`. Where a
+y becomes i, the word also needs the longest listed group that ends at that i, as "fancies" does
+`ci`. Once all of those pass, the word practices its suffix, its pair or group, and whatever its
+base would.
 
 A word is still judged whole if it's an exception or is divided into pieces. If it's a sight word,
 it passes from the earlier lesson.
 
 Ctrl-D and `divide:` also take one base word and one suffix, as in `divide: buses = bus +es`. They
 have to spell the word, but before `+es`, `+ed` or `+ing` a final e may drop, a final consonant may
-double, or a final y may become i.
+double, or a final y may become i. A division that's written so doesn't need the group at that i.
 
 ## Contractions
 A contraction is a first word and then n't, 'll, 're, 've, 'd or 'm, where the lesson file has that
@@ -169,8 +171,10 @@ given each word of your story or word list, with your divisions and allowed word
   exception and each of its pieces has been taught. A pattern or a sight word counts from the first
   lesson that lists it.
 - Unless it's known by sight, a word that's read as a base and a suffix passes exactly when its base
-  would alone, and its suffix and any listed pair (the `pp` of "hopping") have been taught. Which
-  words have a suffix, and which base is chosen, is only tested.
+  would alone, and its suffix and any group at the join have been taught. That's a listed pair (the
+  `pp` of "hopping") or, unless the word is divided by hand, the longest listed group that ends at
+  an i that was a y (the `ci` of "fancies"). Which words have a suffix, and which base is chosen, is
+  only tested.
 - Unless it's known by sight, divided by hand or an exception, a contraction passes exactly when its
   first word would alone, and the pieces of its ending have been taught. No other word is read as
   one, unless someone has divided it so.
@@ -191,8 +195,7 @@ given each word of your story or word list, with your divisions and allowed word
   once its letters and the listed patterns in it have been taught.
 - A listed pattern gives way only to an overlapping piece that ranks at least as high, by length and
   then by the order in NOTES.md. So single letters alone never make a word with a group pass, unless
-  it's known by sight. With a suffix, this covers only the base's own groups: "fancies" is
-  `fancy +es`, and passes without `ci`.
+  it's known by sight. With a suffix or in a contraction, this covers only the base's own groups.
 - A word like "face" is marked until both its split pattern (`a-e`) and its group (`ce`) are taught,
   unless it's known by sight. That's any word divided with a split pattern, where a lone consonant
   in the gap and the closing letters spell a listed group. If the group ranks higher, as in
@@ -208,8 +211,8 @@ given each word of your story or word list, with your divisions and allowed word
 **Practice and suggestions**
 - A word that's judged whole practices its pieces exactly when all have been taught. But an
   exception never does, unless you've divided it.
-- A word with a suffix is practice exactly when its base passes, and its suffix and any listed pair
-  have been taught. It practices those two, and whatever its base would alone.
+- A word with a suffix is practice exactly when its base passes, and its suffix and any group at the
+  join have been taught. It practices those two, and whatever its base would alone.
 - A contraction is practice exactly when its first word passes, and its ending's pieces have been
   taught. It practices those, and whatever its first word would alone.
 - The practice counts and the underlines follow these three rules, so a marked word is never practice.

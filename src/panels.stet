@@ -4,7 +4,6 @@ import extra/tui { Run, Style }
 import ./course { Course }
 import ./draft { Draft }
 import ./palette
-import ./parts { Parts }
 import ./pattern { Pattern }
 import ./reading { Holdup, Need, Reading }
 import ./suggest { Suggestion }
@@ -25,19 +24,19 @@ pub fn word(draft: Draft, use: Use?) {
 }
 
 pub fn judgment(draft: Draft, found: Reading) {
-  parts_with_lessons(draft, found.parts)
+  parts_with_lessons(draft, found)
   ui.text(explain(draft, found))
 }
 
-// Returns the name of each part, and what it needs. A doubled consonant comes after the suffix, and
+// Returns the name of each part, and what it needs. A group at the join comes after the suffix, and
 // a contraction's ending is in pieces.
-fn part_needs(draft: Draft, parts: Parts) -> List<(Text, Need)> {
+fn part_needs(draft: Draft, found: Reading) -> List<(Text, Need)> {
   course = draft.course.value
-  match parts {
+  match found.parts {
     :pieces(pieces) => pieces.map(piece => named_need(course, piece.pattern))
     :suffixed(suffixed) => {
       base_need = reading.read(course, draft.story.own, suffixed.base).need
-      added = reading.added_patterns(course, suffixed)
+      added = reading.added_patterns(course, suffixed, found.source)
       [(words.text(suffixed.base), base_need)] + added.map(form => named_need(course, form))
     }
   }
@@ -48,9 +47,9 @@ fn named_need(course: Course, form: Pattern) -> (Text, Need) {
 }
 
 // Shows each part above the number of its lesson.
-fn parts_with_lessons(draft: Draft, parts: Parts) {
+fn parts_with_lessons(draft: Draft, found: Reading) {
   var names = List<Run>(), numbers = List<Run>()
-  for (name, need) in part_needs(draft, parts) {
+  for (name, need) in part_needs(draft, found) {
     style = palette.need_style(need, draft.story.lesson)
     number = palette.need_label(need)
     width = max(tui.display_width(name), number.size) + 1
@@ -123,7 +122,7 @@ fn blame(draft: Draft, holdup: Holdup) -> Text {
 
 fn deciding_parts(draft: Draft, found: Reading) -> Text {
   var deciding = Set<Text>()
-  for (name, need) in part_needs(draft, found.parts) {
+  for (name, need) in part_needs(draft, found) {
     if need == found.need { deciding.add(name) }
   }
 

@@ -16,7 +16,7 @@ fn awaited(draft: Draft, word: words.Spelling, need: Need) -> List<Text> {
   (patterns, of_base): (List<Pattern>, List<Text>) = match found.parts {
     :pieces(pieces) => (pieces.map(piece => piece.pattern), [])
     :suffixed(suffixed) =>
-      (reading.added_patterns(lessons, suffixed), awaited(draft, suffixed.base, need))
+      (reading.added_patterns(lessons, suffixed, found.source), awaited(draft, suffixed.base, need))
   }
 
   due = patterns.filter(form => reading.pattern_need(lessons, form) == need)
@@ -25,8 +25,8 @@ fn awaited(draft: Draft, word: words.Spelling, need: Need) -> List<Text> {
 
 const prose = "Needs from lesson and for by sight No teaches or in Held back an exception is allowed this story By it It's Allowed Your own division wins The file divides"
 
-const starts: List<Text> = ["pat", "sing", "come", "have", "pull", "they", "café", "fancy", "top"]
-const ends: List<Text> = ["", "s", "ing", "ping", "ed", "'s", "'ll", "n't"]
+const starts: List<Text> = ["pat", "sing", "come", "have", "pull", "they", "café", "fanci", "top"]
+const ends: List<Text> = ["", "s", "ing", "ping", "es", "ed", "'s", "'ll", "n't"]
 
 test "a reason names all that its word is waiting for, and nothing else outside quotes" {
   lessons = course.parse(each(sample_text(), sample_without_suffixes()))

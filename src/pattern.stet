@@ -40,6 +40,11 @@ pub fn Pattern.name(self) -> Text {
 
 pub fn Pattern.is_split(self) -> Bool { @tail.size > 0 }
 
+// Returns whether it's several letters together, that count anywhere in a word.
+pub fn Pattern.is_group(self) -> Bool {
+  @head.size > 1 and not @is_split() and not @is_ending and not @is_suffix
+}
+
 pub fn Pattern.letter_count(self) -> Int { @head.size + @tail.size }
 
 pub spec fn Pattern.is_single_letter(self) -> Bool {

@@ -289,14 +289,14 @@ fn with_suffix(course: Course, own: Own, take base: Reading, layer: Layer) -> Re
 
   word = layer.join.spell(base.word) else panic("a suffix doesn't fit the base that it came off")
   suffixed = Suffixed { base: base.word, join: layer.join }
-  added = added_patterns(course, suffixed)
+  added = added_patterns(course, suffixed, layer.source)
   added_need = patterns_need(course, added)
   sounding_out = later(base.need, added_need)
   need = or_by_sight(course, own, word, layer.source, sounding_out)
 
   prove every lesson: Size {
     sounding_out.is_met_by(lesson)
-      == (base.need.is_met_by(lesson) and is_join_taught(course, suffixed, lesson))
+      == (base.need.is_met_by(lesson) and is_join_taught(course, suffixed, layer.source, lesson))
   }
 
   var held_back_by: Holdup? = none
@@ -313,6 +313,7 @@ fn with_suffix(course: Course, own: Own, take base: Reading, layer: Layer) -> Re
   }
 }
 
+// `base` needs as much as the word does that has these patterns added to it.
 fn holdup(course: Course, own: Own, base: Reading, added: [Pattern]) -> Holdup {
   inner = if base.passes_as_allowed(own) { none } else { base.held_back_by }
   var found = inner else Holdup { base: Frozen.of(base) }
@@ -330,6 +331,8 @@ fn extend_practice(take of_base: List<Practice>, added: [Pattern], need: Need) -
       if need.is_met_by(lesson) {
         times_in(result, form, lesson)
           == times_in(of_base, form, lesson) + added.count(other => other == form)
+      } else {
+        times_in(result, form, lesson) == 0
       }
     }
   }
@@ -339,15 +342,16 @@ fn extend_practice(take of_base: List<Practice>, added: [Pattern], need: Need) -
   practice + added.map(form => Practice { form, need })
 }
 
-// Returns what a word needs besides its base: its suffix and any pair that a lesson lists, or the
-// pieces of a contraction's ending.
-pub fn added_patterns(course: Course, suffixed: Suffixed) -> List<Pattern> {
+// Returns what a word needs besides its base: its suffix and any group at the join, or the pieces
+// of a contraction's ending.
+pub fn added_patterns(course: Course, suffixed: Suffixed, source: Source) -> List<Pattern> {
   claim every form: Pattern {
-    result.count(other => other == form) == times_in_join(course, suffixed, form)
+    result.count(other => other == form) == times_in_join(course, suffixed, source, form)
   }
 
   claim every lesson: Size {
-    result.all(form => is_taught(course, form, lesson)) == is_join_taught(course, suffixed, lesson)
+    result.all(form => is_taught(course, form, lesson))
+      == is_join_taught(course, suffixed, source, lesson)
   }
 
   if suffixed.join.suffix.is_contraction {
@@ -357,7 +361,21 @@ pub fn added_patterns(course: Course, suffixed: Suffixed) -> List<Pattern> {
 
   ending = suffixed.join.suffix.pattern()
   if suffixed.pair() is some(pair) and course.pattern_lessons.has(pair) { return [ending, pair] }
+  if group_at_i(course, suffixed, source) is some(group) { return [ending, group] }
   [ending]
+}
+
+// Returns the group that a word needs where its base's y has become i, as ci in "fancies".
+fn group_at_i(course: Course, suffixed: Suffixed, source: Source) -> Pattern? {
+  claim every group: Pattern {
+    (result == group) == is_group_at_i(course, suffixed, source, group)
+  }
+
+  if source is not :rule or suffixed.join.change is not :y_to_i { return none }
+  stem = suffixed.base[..suffixed.base.size - 1] + ['i']
+  course.patterns
+    .filter(form => form.is_group() and stem.last_items(form.head.size) == form.head)
+    .max_by(form => form.head.size)
 }
 
 // Returns the word's sight lesson if that's earlier, unless the author has divided the word. For an

@@ -12,13 +12,14 @@ spec fn passes(course: Course, own: Own, word: Spelling, lesson: Int) -> Bool {
 spec fn can_sound_out(course: Course, own: Own, word: Spelling, lesson: Int) -> Bool {
   decreases (word.size, 0)
 
-  match find_parts(course, own, word).0 {
+  (divided, source) = find_parts(course, own, word)
+  match divided {
     :pieces(pieces) => (own.divisions.has(word) or not course.exceptions.has(word))
       and pieces.all(piece => is_taught(course, piece.pattern, lesson))
     // A base is always shorter than its word. Testing that shows that the recursion ends.
     :suffixed(suffixed) => suffixed.base.size < word.size
       and passes(course, own, suffixed.base, lesson)
-      and is_join_taught(course, suffixed, lesson)
+      and is_join_taught(course, suffixed, source, lesson)
   }
 }
 
@@ -49,15 +50,27 @@ spec fn is_longest_group_ending(course: Course, group: Pattern, letters: [Char])
   }
 }
 
-// Says that the suffix is taught, and so is a doubled consonant's pair if any lesson lists it. A
-// contraction's ending is divided alone, and each of its pieces has to be taught.
-spec fn is_join_taught(course: Course, suffixed: Suffixed, lesson: Int) -> Bool {
+// A written division doesn't need this group.
+spec fn is_group_at_i(course: Course, suffixed: Suffixed, source: Source, group: Pattern) -> Bool {
+  source is :rule
+    and suffixed.join.change is :y_to_i
+    and suffixed.base.size > 0
+    and is_longest_group_ending(course, group, suffixed.base[..suffixed.base.size - 1] + ['i'])
+}
+
+// Says that the suffix is taught, and so is any listed group at an i that was a y, or a doubled
+// consonant's listed pair. A contraction's ending is divided alone, and each piece has to be
+// taught.
+spec fn is_join_taught(course: Course, suffixed: Suffixed, source: Source, lesson: Int) -> Bool {
   if suffixed.join.suffix.is_contraction {
     pieces = division.divide(suffixed.join.suffix.letters, course.patterns)
     return pieces.all(piece => is_taught(course, piece.pattern, lesson))
   }
 
   is_taught(course, suffixed.join.suffix.pattern(), lesson)
+    and (every group in course.patterns {
+      if is_group_at_i(course, suffixed, source, group) { is_taught(course, group, lesson) }
+    })
     and if suffixed.pair() is some(pair) and course.pattern_lessons.has(pair) {
       is_taught(course, pair, lesson)
     }
@@ -74,21 +87,23 @@ spec fn times_practiced(
   claim if result > 0 { is_taught(course, form, lesson) }
 
   if not can_sound_out(course, own, word, lesson) { return 0 }
-  match find_parts(course, own, word).0 {
+  (divided, source) = find_parts(course, own, word)
+  match divided {
     :pieces(pieces) => pieces.count(piece => piece.pattern == form)
-    :suffixed(suffixed) => times_in_join(course, suffixed, form)
+    :suffixed(suffixed) => times_in_join(course, suffixed, source, form)
       + times_practiced(course, own, suffixed.base, form, lesson)
   }
 }
 
-spec fn times_in_join(course: Course, suffixed: Suffixed, form: Pattern) -> Int {
+spec fn times_in_join(course: Course, suffixed: Suffixed, source: Source, form: Pattern) -> Int {
   if suffixed.join.suffix.is_contraction {
     pieces = division.divide(suffixed.join.suffix.letters, course.patterns)
     return pieces.count(piece => piece.pattern == form)
   }
 
   is_pair = suffixed.pair() == form and course.pattern_lessons.has(form)
-  if is_pair or suffixed.join.suffix.pattern() == form { 1 } else { 0 }
+  is_at_i = is_group_at_i(course, suffixed, source, form)
+  if is_pair or is_at_i or suffixed.join.suffix.pattern() == form { 1 } else { 0 }
 }
 
 spec fn Reading.follows_rules(self, course: Course, own: Own) -> Bool {
@@ -105,7 +120,7 @@ spec fn Reading.follows_rules(self, course: Course, own: Own) -> Bool {
     }
 }
 
-// A word with a suffix needs and practices just what its base would alone, and its suffix and pair.
+// A word with a suffix needs and practices just what its base would alone, and what's added to it.
 pub proof fn the_base_carries_over(
   course: Course,
   own: Own,
@@ -117,8 +132,10 @@ pub proof fn the_base_carries_over(
   claim if read(course, own, word) returns reading
       and reading.parts is :suffixed(suffixed)
       and read(course, own, suffixed.base) returns base {
-    all_pass = base.need.is_met_by(lesson) and is_join_taught(course, suffixed, lesson)
-    times = times_in_join(course, suffixed, form) + base.times_sounded_out(form, lesson)
+    all_pass =
+      base.need.is_met_by(lesson) and is_join_taught(course, suffixed, reading.source, lesson)
+    times =
+      times_in_join(course, suffixed, reading.source, form) + base.times_sounded_out(form, lesson)
     reading.sounding_out.is_met_by(lesson) == all_pass
       and reading.times_sounded_out(form, lesson) == if all_pass { times } else { 0 }
   }

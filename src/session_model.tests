@@ -27,6 +27,7 @@ table Word | text: Str {
   catnt    | "catn't"
   the_d    | "the'd"
   cats_ve  | "cats've"
+  icies    | "icies"
 }
 
 table Group | written: Str {
@@ -45,6 +46,9 @@ table Group | written: Str {
   e_d       | "e'd"
   nt        | "n't"
   last_ve   | "-ve"
+  ci        | "ci"
+  ici       | "ici"
+  last_ci   | "-ci"
   plus_s    | "+s"
   plus_es   | "+es"
   plus_ing  | "+ing"
@@ -68,6 +72,7 @@ table ByHand      | word: Word | pieces: Str {
   catting_doubled | :catting   | "cat +ing"
   casing_as_it_is | :casing    | "cas +ing"
   casing_grouped  | :casing    | "c a s i ng"
+  icies_suffixed  | :icies     | "icy +es"
   catnt_joined    | :catnt     | "cat +n't"
   the_d_grouped   | :the_d     | "th e ' d"
 }
@@ -92,7 +97,7 @@ data Model {
 fn Model.new(later: [Taught], specials: [Special]) -> Model {
   // Without its single letters, a generated course would hardly ever let a word pass.
   first = ModelLesson {
-    patterns: "a c d e h i n s t u v '".words().map(name => copy name),
+    patterns: "a c d e h i n s t u v y '".words().map(name => copy name),
     sight_words: [],
   }
 
@@ -134,6 +139,10 @@ fn Model.patterns_up_to(self, lesson: Int) -> List<Text> {
 // These take a word's text, since a base needn't be one of the Words.
 fn Model.is_own(self, word: Str) -> Bool { @own.any((divided, _) => divided.text == word) }
 
+fn Model.is_divided(self, word: Str) -> Bool {
+  @is_own(word) or @divided.any((divided, _) => divided.text == word)
+}
+
 fn Model.is_exception(self, word: Str) -> Bool {
   @exceptions.any(exception => exception.text == word) and not @is_own(word)
 }
@@ -172,6 +181,13 @@ fn Model.base_and_patterns(self, word: Str) -> (Text?, List<Text>) {
     pair = base.last_bytes(1).repeat(2)
     is_doubled = word == base + base.last_bytes(1) + suffix[1..]
     if is_doubled and @patterns_up_to(@lessons.size).has(pair) { return (base, [suffix, pair]) }
+    if base.ends_with("y") and word[base.size - 1] == 'i' and not @is_divided(word) {
+      for at in 0..base.size - 1 {
+        group = copy word[at..base.size]
+        if @patterns_up_to(@lessons.size).has(group) { return (base, [suffix, group]) }
+      }
+    }
+
     return (base, [suffix])
   }
 
