@@ -716,3 +716,17 @@ test "a written division of a word like parties doesn't need the group at its i"
   expect not screen.press("{ctrl_d}\r").text().contains("+es ti")
   expect screen.needs() == [:lesson(29), :lesson(29)]
 }
+
+// Returns the sight words that the lesson list shows for each lesson that has any.
+fn listed_sight_words(edit screen: Screen) -> List<Text> {
+  screen.press(ctrl_t).text().lines().filter_map(line => {
+    listed = try line.cut_text("by sight: ").1
+    copy listed.cut_text("  ").0
+  })
+}
+
+test "the lesson list shows a sight word as it's written" {
+  var screen = on_course(sample_text().replace("sight: to", "sight: to\nsight: Mr"), "MR", 1)
+  expect listed_sight_words(edit screen)[..2] == ["a the I", "to Mr"]
+  expect screen.needs() == [:lesson(2)]
+}
