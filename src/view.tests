@@ -730,3 +730,34 @@ test "the lesson list shows a sight word as it's written" {
   expect listed_sight_words(edit screen)[..2] == ["a the I", "to Mr"]
   expect screen.needs() == [:lesson(2)]
 }
+
+// Each row has the ways to write one word.
+const ways_to_write: List<List<Text>> = [
+  ["I", "i"],
+  ["Mr", "mr", "MR"],
+  ["o’clock", "O'Clock"],
+  ["ﬁne", "fine"],
+  ["Élan", "élan"],
+  ["½"],
+]
+
+test "each lesson shows its sight words as it first writes them, whatever other lines do" (
+  lessons: List<List<(u8, u8)>>,
+) {
+  var lesson_file = "words: {ways_to_write.map(ways => ways[0]).join(" ")}\nlesson:\n"
+  var expected = List<Text>()
+  for drawn in lessons.first_items(9) {
+    lesson_file.add("lesson:\n")
+    var first_ways = Map<Int, Text>()
+    for (word, way) in drawn {
+      ways = ways_to_write[word % ways_to_write.size]
+      lesson_file.add("sight: {ways[way % ways.size]}\n")
+      _ = first_ways.get_or_insert(word % ways_to_write.size, ways[way % ways.size])
+    }
+
+    if not drawn.is_empty() { expected.push(first_ways.values().join(" ")) }
+  }
+
+  var screen = on_course(lesson_file, "", 1)
+  expect listed_sight_words(edit screen) == expected
+}
