@@ -39,6 +39,7 @@ None.
   as apostrophes.
 - A number is a word, so it's marked unless it's taught.
 - A sight word that can be sounded out before its sight lesson passes from the earlier of the two.
+- The lesson list shows each sight word once, as that lesson first writes it.
 - Lessons may share a color on a terminal that has 256 colors or fewer.
 - A story with a word that no lesson unlocks has no level, and is shown as "Beyond all lessons".
 - "Exception" has two meanings. `exceptions:` lists words that don't sound as they're spelled, such

@@ -9,7 +9,12 @@ import ./words { Spelling }
 // Lessons are numbered by their order in the file.
 pub type LessonNumber = Int where it >= 1
 
-pub data Lesson { title: Text, patterns: List<Pattern> = [], sight_words: List<Spelling> = [] }
+pub data Lesson {
+  title: Text,
+  patterns: List<Pattern> = [],
+  // Each has the way that this lesson first writes it.
+  sight_words: Map<Spelling, Text> = Map(),
+}
 
 pub type Course {
   pub readonly lessons: List<Lesson> = [],
@@ -48,7 +53,7 @@ pub type Course {
   }
 
   claim every index, lesson in @lessons {
-    every word in lesson.sight_words {
+    every word, _ in lesson.sight_words {
       @sight_lessons.get(word) is some(first) and first <= index + 1
     }
   }
@@ -111,8 +116,9 @@ fn parse_pattern(entry: Entry, name: Str) -> Pattern {
 
 fn Course.add_sight_words(edit self, entry: Entry) {
   number = @lesson_being_read(entry)
-  for word in entry.spellings() {
-    @lessons[number - 1].sight_words.push_unique(word)
+  for written in entry.items() {
+    word = entry.one_word(written)
+    _ = @lessons[number - 1].sight_words.get_or_insert(word, written)
     if not @sight_lessons.has(word) { @sight_lessons[word] = number }
   }
 

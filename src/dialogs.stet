@@ -48,7 +48,7 @@ fn choose_lesson(edit app: App, selected: Size) {
 fn lesson_row(number: Int, lesson: Lesson) {
   style = Style { color: palette.lesson_color(number) }
   patterns = lesson.patterns.map(form => form.name()).join(" ")
-  sight_words = lesson.sight_words.map(word => words.text(word)).join(" ")
+  sight_words = lesson.sight_words.values().join(" ")
   ui.styled_text(
     [
       Run { text: "{"{number}".pad_start(3)}  {lesson.title.pad_end(22)} ", style },
