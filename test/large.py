@@ -66,6 +66,7 @@ def edit(name, story, allowed=()):
 with open("lessons.txt", "w") as file:
     file.write(f"lesson:\npatterns: {' '.join(LETTERS)}\n")
     file.writelines(f"lesson:\npatterns: {group}\n" for group in GROUPS + SUFFIXES)
+    file.write(f"exceptions: {' '.join(word + 'o' for word in WORDS[::20])}\n")
 with open("words.txt", "w") as file:
     file.write("\n".join(WORDS))
 
@@ -75,6 +76,8 @@ edit("100,000 words", "\n".join(" ".join(book[at : at + 50]) for at in range(0, 
 edit("100,000 words on one line", " ".join(book))
 edit("a word of 100,000 letters", "cake" * 25_000)
 edit("100,000 words with two suffixes each", " ".join(word + "ings" for word in book))
+edit("100,000 contractions", " ".join(word + "on't" for word in book))
+edit("100,000 words whose y has become i", " ".join(word + "acies" for word in book))
 edit("a word with 2,000 suffixes", "jump" + "ing" * 2_000)
 edit("100,000 words, all allowed", " ".join(WORDS), WORDS[::-1])
 edit("an allowed word of 100,000 letters", "cake" * 25_000, ["cake" * 25_000])

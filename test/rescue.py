@@ -1,5 +1,5 @@
 #!/usr/bin/env python3
-"""Takes a real terminal away from the built program, $PROGRAM, and checks the rescue copy."""
+"""Checks the rescue copies that the built program, $PROGRAM, makes on a real terminal."""
 import fcntl
 import os
 import pathlib
@@ -21,9 +21,7 @@ def wait_for(keyboard, text):
         output += os.read(keyboard, 1 << 16)
 
 
-def check_rescue(name, before_closing):
-    """Adds to a story that another program has changed, and closes the terminal."""
-    home = pathlib.Path(name).absolute()
+def start(home):
     home.mkdir()
     STORY.write_text(TEXT)
     keyboard, terminal = pty.openpty()
@@ -38,6 +36,13 @@ def check_rescue(name, before_closing):
         start_new_session=True,
         preexec_fn=lambda: fcntl.ioctl(0, termios.TIOCSCTTY, 0),
     )
+    return program, keyboard, terminal
+
+
+def check_rescue(name, before_closing):
+    """Adds to a story that another program has changed, and closes the terminal."""
+    home = pathlib.Path(name).absolute()
+    program, keyboard, terminal = start(home)
     try:
         wait_for(keyboard, b"quit")
         STORY.write_text("theirs")
@@ -57,6 +62,30 @@ def check_rescue(name, before_closing):
     assert copy.stat().st_mode & 0o777 == 0o600
 
 
+def check_replacing():
+    """Replaces a large file that isn't text."""
+    home = pathlib.Path("replaced").absolute()
+    theirs = bytes(range(256)) * 200_000
+    program, keyboard, terminal = start(home)
+    try:
+        wait_for(keyboard, b"quit")
+        STORY.write_bytes(theirs)
+        os.write(keyboard, b"z\x13")
+        wait_for(keyboard, b"Replace")
+        os.write(keyboard, b"\t\r")
+        wait_for(keyboard, b"version")
+        os.write(keyboard, b"\x11")
+        wait_for(keyboard, b"\x1b[?1049l")
+        assert program.wait(60) == 0
+    finally:
+        program.kill()
+
+    assert STORY.read_text() == f"z{TEXT}\n--- soundout ---\nlesson: 1\n"
+    (copy,) = (home / ".local/state/soundout").iterdir()
+    assert copy.read_bytes() == theirs
+    assert copy.stat().st_mode & 0o777 == 0o600
+
+
 def stop_while_frozen(program, terminal):
     """The terminal takes no output, as over a dead connection, for long after a SIGTERM."""
     termios.tcflow(terminal, termios.TCOOFF)
@@ -67,3 +96,4 @@ def stop_while_frozen(program, terminal):
 pathlib.Path("lessons.txt").write_text("lesson:\npatterns: s a m t\n")
 check_rescue("closed", lambda program, terminal: None)
 check_rescue("frozen", stop_while_frozen)
+check_replacing()
