@@ -697,6 +697,14 @@ test "Ctrl-D accepts the form that a contraction starts from, which needs the sa
   expect open_sample(screen.app.draft.story.contents()).needs() == before
 }
 
+test "Ctrl-D starts from the pieces of a contraction that's an exception, and accepts them" {
+  var screen = open_sample("don't")
+  _ = screen.press(ctrl_d)
+  expect screen.app.dialog is some(:division(_, "d o n ' t"))
+  _ = screen.press("\r")
+  expect screen.app.dialog is none and screen.needs() == [:lesson(9)]
+}
+
 test "the Word panel shows a contraction's first word, and the pieces of its ending" {
   var screen = on_sample_course("we've", 9)
   expect shows_all(screen.press(""), ["│ we ' -ve ", "│ 4  9 30 ", "Needs -ve from lesson 30."])
