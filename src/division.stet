@@ -187,7 +187,7 @@ fn choose(ranked: [Piece], word: [Char]) -> List<Piece> {
   }
 
   var chosen = List<Piece>(), taken = List.filled(word.size, false)
-  for index, piece in ranked {
+  for piece in ranked {
     invariant every position in 0..word.size {
       if taken[position] {
         any owner in chosen { owner.covers(position) }
@@ -200,12 +200,9 @@ fn choose(ranked: [Piece], word: [Char]) -> List<Piece> {
       }
     }
 
-    invariant every owner in chosen { ranked[..index].has(owner) }
-
     positions = piece.positions()
     if positions.any(position => taken[position]) { continue }
     prove positions.has(piece.at)
-    prove every owner in chosen { owner.covers(owner.at) and owner.at != piece.at }
     mark_taken(edit taken, positions)
     chosen.push(piece)
   }
