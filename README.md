@@ -215,7 +215,8 @@ given each word of your story or word list, with your divisions and allowed word
   join have been taught. It practices those two, and whatever its base would alone.
 - A contraction is practice exactly when its first word passes, and its ending's pieces have been
   taught. It practices those, and whatever its first word would alone.
-- The practice counts and the underlines follow these three rules, so a marked word is never practice.
+- The practice counts and the underlines follow these three rules, so a marked word is never
+  practice.
 - The newest patterns are those of the last lesson so far that has any.
 - Each suggested word passes. That a capital doesn't change it is checked on every use.
 - Each word that was collected from the lesson file or `--words` is suggested if it passes, unless
@@ -253,11 +254,12 @@ given each word of your story or word list, with your divisions and allowed word
   control characters.
 - When a save happens, and that it survives kills, power cuts, a full disk and two editors on one
   file.
-- Where a rescue copy goes, its name, the message and the notice. That a closed or frozen terminal,
-  or a second signal, doesn't stop the last save or the rescue.
+- Where a rescue copy goes, its name, the messages and the notice. That the button does replace the
+  file. That a closed or frozen terminal, or a second signal, doesn't stop the last save or the
+  rescue.
 
 Plain models check the words found in every short text, the bases of short words, the pieces of
-words on generated courses, and what each reason names, and whole sessions with suffixes, contractions,
+words on generated courses, what each reason names, and whole sessions with suffixes, contractions,
 divisions, exceptions, sight words, allowed words, practice and suggestions. Another test edits a
 story of 100,000 words, where a key takes about a tenth of a second, or a third if they're all
 different and allowed. It takes a tenth with one word of 2,000 suffixes, and that time grows with
