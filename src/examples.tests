@@ -248,3 +248,17 @@ test "it practices that group" {
   survey = Survey.new(sample, Own {}, "fancies")
   expect sample.newest_patterns(32).map(form => survey.times_practiced(form, 32)) == [0, 1, 0, 0]
 }
+
+test "an exception doesn't carry into a compound or a double contraction" {
+  expect level_of("Ball") == :untaught and level_of("football") == :lesson(24)
+  expect judged("Doesn't've") == ("d oe s n ' t ' -ve", :lesson(30))
+}
+
+test "an abbreviation passes on its letters" { expect judged("Mr") == ("m r", :lesson(4)) }
+
+test "a false suffix counts as practice" {
+  lessons = course.parse("lesson:\npatterns: a t l s +s")
+  survey = Survey.new(lessons, Own {}, "atlas")
+  expect survey.marked_count(1) == 0
+  expect lessons.patterns.map(form => survey.times_practiced(form, 1)) == [2, 1, 1, 0, 1]
+}

@@ -63,6 +63,28 @@ test "a story opens at its own lesson, unless another is given" with scenarios {
   })
 }
 
+test "a lesson that was given with --lesson is saved with the next change" with scenarios {
+  with_sample_course(() => {
+    write_file("story", "Sam\n--- soundout ---\nlesson: 10\n")
+    editor = open("lessons story --lesson 3")
+    editor.type_text("a")
+    quit(editor)
+    expect read_file("story") == "aSam\n--- soundout ---\nlesson: 3\n"
+  })
+}
+
+test "settings below a line that isn't exact are part of the story's text" with scenarios {
+  with_sample_course(() => {
+    contents = "Sam\n--- soundout --- \nlesson: 10\n"
+    write_file("story", contents)
+    editor = open("lessons story")
+    expect screen(editor).contains("Lesson 1 of 32") and screen(editor).contains("lesson: 10")
+    editor.type_text("\x13")
+    quit(editor)
+    expect read_file("story") == saved(contents)
+  })
+}
+
 test "it says why it can't start" with scenarios {
   with_story("A ship\n--- soundout ---\nlesson: 9\n", () => {
     expect run_command("nothing story") == refusal(`"nothing": no such file or folder`)
@@ -116,6 +138,19 @@ test "the last keys are saved, however the program is stopped" with scenarios {
     expect editor.wait_for_exit(10s) == exit_code
     expect read_file("story") == saved("Pat")
     expect editor.terminal_output().contains("\x1b[?1049l")  // The terminal is put back.
+  })
+}
+
+test "SIGQUIT saves the story and ends the editor, or else leaves a rescue copy" with scenarios {
+  with_story("Sam sat.", () => {
+    editor = open("lessons story")
+    is_theirs = each(false, true)
+    if is_theirs { write_file("story", "Tim sat.") }
+    press(editor, "a ", "a Sam sat.")
+    editor.signal(:quit)
+    expect editor.wait_for_exit(10s) == if is_theirs { 1 } else { 131 }
+    expect read_file("story") == if is_theirs { "Tim sat." } else { saved("a Sam sat.") }
+    expect copies() == if is_theirs { [saved("a Sam sat.")] } else { [] }
   })
 }
 
@@ -557,6 +592,30 @@ test "if no copy can be made, the story is printed and the message says why" wit
   })
 }
 
+// Returns the output of an editor that gets Ctrl-C after another program has changed its file.
+fn interrupt_unsaved() -> Text {
+  editor = open("lessons s.txt")
+  write_file("s.txt", "Tim sat.")
+  editor.type_text("a \x03")
+  expect editor.wait_for_exit(5s) == 1
+  editor.terminal_output().replace("\r", "")
+}
+
+test "with neither HOME nor XDG_STATE_HOME, the story is only printed" with scenarios {
+  scenarios.run(main, autostart: false, files: [("lessons", sample_text())], () => {
+    output = interrupt_unsaved()
+    expect output.contains(saved("a "))
+    expect output.ends_with("No rescue copy could be made: HOME: it isn't set\n")
+  })
+}
+
+test "a relative XDG_STATE_HOME starts at the working folder" with scenarios {
+  with_sample_course(["XDG_STATE_HOME=rel"], () => {
+    _ = interrupt_unsaved()
+    expect read_file("rel/soundout/1-s.txt") == saved("a ")
+  })
+}
+
 test "no folder is made for a story that's saved, or only looked at" with scenarios {
   with_story("", () => {
     editor = open("lessons story")
@@ -757,6 +816,28 @@ test "replacing the file first keeps what it holds, and says where" with scenari
       reopened.type_text("a \x13")
       quit(reopened)
     }
+  })
+}
+
+test "each replacing makes its own copy, even of an empty file" with scenarios {
+  with_sample_course(() => {
+    write_file("s.txt", "Sam sat.")
+    editor = open("lessons s.txt")
+    for (theirs, typed) in [("", "a "), ("Tim sat.", "pat ")] {
+      write_file("s.txt", theirs)
+      press(editor, "{typed}\x13", "Replace the file with my story")
+      press(editor, "\t\r", "s.txt (saved)")
+    }
+
+    expect read_file("s.txt") == saved("a pat Sam sat.")
+    expect read_file("{rescue_folder}/1-s.txt") == ""
+    expect read_file("{rescue_folder}/2-s.txt") == "Tim sat."
+    expect screen(editor).contains("{rescue_folder}/2-s.txt")
+    quit(editor)
+
+    reopened = open("lessons s.txt")
+    expect screen(reopened).contains("You have 2 rescue copies")
+    quit(reopened)
   })
 }
 

@@ -205,6 +205,11 @@ test "Tab and Enter finish the word that's being typed" {
   expect screen.story() == "a shin sat"
 }
 
+test "an empty story at the last lesson has 50 usable words" {
+  suggested = on_sample_course("", 32).app.suggestions().map(usable => usable.written)
+  expect suggested.size == 50 and suggested[0] == "dance" and suggested[49] == "coin"
+}
+
 test "a suggestion replaces a marked word, keeps its capital, and is one step to undo" {
   var screen = Screen.new("Ship, sat", 2)
   expect marked(screen.press("\t\r")).is_empty() and screen.story() == "Hip, sat"
@@ -615,6 +620,15 @@ test "a reason never crowds the selected word out of the report" {
   expect ui.highlighted_text(screen.press(down)).contains("sat")
 }
 
+test "a very short report keeps the word's row, and has no reason below the table" {
+  (rows, reason_count) = each((10, 0), (24, 1))
+  var screen = open_sample("having")
+  screen.session = ui.Session.new((80, rows), theme)
+  frame = screen.press(ctrl_r)
+  expect ui.highlighted_text(frame).contains("have +ing")
+  expect frame.text().count(`│ Needs "have" by sight from lesson 16.`) == reason_count
+}
+
 // Returns what the Word panel says below the parts and their lessons.
 fn word_panel_reason(frame: tui.Frame) -> Text {
   rows = frame.text().lines()[4..].split_where(line => line.contains("╰"))[0]
@@ -710,6 +724,20 @@ test "the Word panel shows a contraction's first word, and the pieces of its end
   expect shows_all(screen.press(""), ["│ we ' -ve ", "│ 4  9 30 ", "Needs -ve from lesson 30."])
   _ = screen.press(ctrl_d)
   expect screen.app.dialog is some(:division(_, "we +'ve"))
+}
+
+test "a word whose base is a contraction is held back by that one's first word" {
+  var screen = on_sample_course("Doesn'ts", 1)
+  frame = screen.press("")
+  expect frame.text().contains("│ doesn't +s ")
+  expect word_panel_reason(frame) == unwrapped(`Held back by "does", an exception.`)
+}
+
+test "an allowed name can be divided as a contraction's first word" {
+  var screen = open_sample("Phoebe'll\n--- soundout ---\nallow: Phoebe")
+  _ = screen.press("{ctrl_d}{ctrl_u}Phoebe +'ll\r")
+  expect screen.needs() == [:lesson(9)]
+  expect screen.app.draft.story.contents().lines().has("divide: phoebe'll = phoebe +'ll")
 }
 
 test "a written division of a word like parties doesn't need the group at its i" {
