@@ -122,15 +122,15 @@ have to spell the word, but before `+es`, `+ed` or `+ing` a final e may drop, a 
 double, or a final y may become i. A division that's written so doesn't need the group at that i.
 
 ## Contractions
-A contraction is a first word and then n't, 'll, 're, 've, 'd or 'm, where the lesson file has that
-first word as a sight word or an exception. It needs whatever its first word needs alone in this
-story, and the pieces of its ending, which is divided alone. So "we'll" needs "we", `'` and `ll`,
+A contraction is a first word and a short form (n't, 'll, 're, 've, 'd or 'm), where the lesson file
+has that first word as a sight word or an exception. It needs whatever its first word needs alone in this
+story, and the pieces of its short form, which is divided alone. So "we'll" needs "we", `'` and `ll`,
 and "doesn't" is held back by the exception "does". Once all of those pass, it practices those
 pieces and whatever its first word would. That holds even in a course with no suffix.
 
 Ctrl-D and `divide:` write it as `we +'ll`. As with a suffix, it's judged whole if it's an exception
 or is divided into pieces, and if it's a sight word, it passes from the earlier lesson. Any other
-word with such an ending, like "can't", is judged whole.
+word with a short form, like "can't", is judged whole.
 
 ## Limits
 Spelling can't always tell the base. "Morning" is read as `morn +ing`, and "inviting" as
@@ -176,7 +176,7 @@ given each word of your story or word list, with your divisions and allowed word
   an i that was a y (the `ci` of "fancies"). Which words have a suffix, and which base is chosen, is
   only tested.
 - Unless it's known by sight, divided by hand or an exception, a contraction passes exactly when its
-  first word would alone, and the pieces of its ending have been taught. No other word is read as
+  first word would alone, and the pieces of its short form have been taught. No other word is read as
   one, unless someone has divided it so.
 - A suffix is found only if a lesson lists it. So with a course that lists none, each word that
   nobody has divided is judged whole, unless it's a contraction.
@@ -213,7 +213,7 @@ given each word of your story or word list, with your divisions and allowed word
   exception never does, unless you've divided it.
 - A word with a suffix is practice exactly when its base passes, and its suffix and any group at the
   join have been taught. It practices those two, and whatever its base would alone.
-- A contraction is practice exactly when its first word passes, and its ending's pieces have been
+- A contraction is practice exactly when its first word passes, and its short form's pieces have been
   taught. It practices those, and whatever its first word would alone.
 - The practice counts and the underlines follow these three rules, so a marked word is never
   practice.

@@ -109,7 +109,7 @@ fn Course.add_patterns(edit self, entry: Entry) {
 }
 
 fn parse_pattern(entry: Entry, name: Str) -> Pattern {
-  if Suffix.parse(name) is some(found) and not found.is_contraction { return found.pattern() }
+  if Suffix.parse(name) is some(found) { return found.pattern() }
   if name.starts_with("+") { fail entry.problem(suffix.not_a_suffix(name)) }
   Pattern.parse(name) else fail entry.problem("\"{name}\" isn't a pattern such as sh, a-e or -le")
 }

@@ -185,7 +185,7 @@ test "it's practice only once the child can sound it out" {
 
 fn level_of(word: Str) -> reading.Need { judged(word).1 }
 
-test "a contraction waits for its first word, and for the pieces of its ending" {
+test "a contraction waits for its first word, and for the pieces of its short form" {
   for word in ["Doesn't", "mother'll"] { expect (word, level_of(word)) == (word, :untaught) }
   for word in ["We'll", "she'll", "they'll", "you'll", "he'd", "aren't", "I'm", "we’ll"] {
     expect (word, level_of(word)) == (word, :lesson(9))
@@ -208,7 +208,7 @@ test "so it does in a course with no suffix" {
   expect judged_by(sample_without_suffixes(), "we'll").1 == :lesson(9)
 }
 
-test "any other word with such an ending is judged whole" {
+test "any other word with a short form is judged whole" {
   expect judged("can't") == ("c a n ' t", :lesson(9))
   expect judged("didn't") == ("d i d n ' t", :lesson(9))
   expect judged("don't") == ("d o n ' t", :untaught)

@@ -29,15 +29,15 @@ pub fn judgment(draft: Draft, found: Reading) {
 }
 
 // Returns the name of each part, and what it needs. A group at the join comes after the suffix, and
-// a contraction's ending is in pieces.
+// a contraction's short form is in pieces.
 fn part_needs(draft: Draft, found: Reading) -> List<(Text, Need)> {
   course = draft.course.value
   match found.parts {
     :pieces(pieces) => pieces.map(piece => named_need(course, piece.pattern))
-    :suffixed(suffixed) => {
-      base_need = reading.read(course, draft.story.own, suffixed.base).need
-      added = reading.added_patterns(course, suffixed, found.source)
-      [(words.text(suffixed.base), base_need)] + added.map(form => named_need(course, form))
+    :joined(joined) => {
+      base_need = reading.read(course, draft.story.own, joined.base).need
+      added = reading.added_patterns(course, joined, found.source)
+      [(words.text(joined.base), base_need)] + added.map(form => named_need(course, form))
     }
   }
 }

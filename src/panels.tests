@@ -15,8 +15,8 @@ fn awaited(draft: Draft, word: words.Spelling, need: Need) -> List<Text> {
 
   (patterns, of_base): (List<Pattern>, List<Text>) = match found.parts {
     :pieces(pieces) => (pieces.map(piece => piece.pattern), [])
-    :suffixed(suffixed) =>
-      (reading.added_patterns(lessons, suffixed, found.source), awaited(draft, suffixed.base, need))
+    :joined(joined) =>
+      (reading.added_patterns(lessons, joined, found.source), awaited(draft, joined.base, need))
   }
 
   due = patterns.filter(form => reading.pattern_need(lessons, form) == need)

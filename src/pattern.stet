@@ -166,7 +166,7 @@ fn is_gap_letter(letter: Char) -> Bool {
   is_consonant(letter) and letter is not 'w' | 'x' | 'y'
 }
 
-// Returns whether all that follows `end` is nothing, or an ending as in "cakes", "baked" or
+// Returns whether all that follows `end` is nothing, or the s, d or 's of "cakes", "baked" or
 // "Jake's".
 pub fn closes_word(word: [Char], end: Size) -> Bool {
   claim result == is_closed_at(word, end)

@@ -1,11 +1,13 @@
 // Decides from which lesson a child can read a word.
 part reading_rules
 
+import ./contraction
 import ./course { Course }
 import ./division { Division }
+import ./join { Join, Joined }
 import ./parts { Parts }
 import ./pattern { Pattern, Piece }
-import ./suffix { Join, Suffixed }
+import ./suffix { Suffixed }
 import ./words { Spelling }
 
 // What a child needs, to read something. It's `untaught` if no lesson is enough.
@@ -119,7 +121,7 @@ pub spec fn is_known_by_sight(course: Course, own: Own, word: Spelling, lesson: 
 pub spec fn is_divided_by_rule(course: Course, own: Own, word: Spelling) -> Bool {
   not own.divisions.has(word)
     and not course.divisions.has(word)
-    and (course.exceptions.has(word) or find_suffix(course, word) is none)
+    and (course.exceptions.has(word) or find_base(course, word) is none)
 }
 
 pub fn read(course: Course, own: Own, word: Spelling) -> Reading {
@@ -172,12 +174,12 @@ pub fn read(course: Course, own: Own, word: Spelling) -> Reading {
     result.parts == divided
   }
 
-  // Then comes a suffix, or a contraction's ending, that's found by the word's spelling.
+  // Then comes a suffix, or a contraction's short form, that's found by the word's spelling.
   claim if not own.divisions.has(word)
       and not course.exceptions.has(word)
       and not course.divisions.has(word)
-      and find_suffix(course, word) is some(suffixed) {
-    result.parts == :suffixed(suffixed)
+      and find_base(course, word) is some(joined) {
+    result.parts == :joined(joined)
   }
 
   // Any other word is divided by the patterns of all the lessons.
@@ -208,35 +210,35 @@ pub fn read(course: Course, own: Own, word: Spelling) -> Reading {
     }
   }
 
-  // A base may have a suffix of its own, to any depth. So this takes them all off and then puts
+  // A base may have a base of its own, to any depth. So this takes off every join and then puts
   // them back, where a recursion could run out of stack.
   (root, layers) = take_apart(course, own, word)
   var found = root
   for index, layer in reverse layers {
     invariant found.word == left_after(word, layers, index) and found.follows_rules(course, own)
 
-    found = with_suffix(course, own, found, layer)
+    found = with_join(course, own, found, layer)
   }
 
   found
 }
 
-// A suffix that has been taken off a word, and who divided that word.
-data Layer { join: Join, source: Source, suffixed: ProofOnly<Suffixed> }
+// A join that has been taken off a word, and who divided that word.
+data Layer { join: Join, source: Source, joined: ProofOnly<Joined> }
 
 spec fn Layer.is_of(self, course: Course, own: Own, word: Spelling) -> Bool {
   find_parts(course, own, word) returns _
-    and find_parts(course, own, word) == (:suffixed(@suffixed), @source)
-    and @suffixed.join == @join
-    and @suffixed.spells(word)
+    and find_parts(course, own, word) == (:joined(@joined), @source)
+    and @joined.join == @join
+    and @joined.spells(word)
 }
 
 // Says what's left of the word once the first `count` layers are off.
 spec fn left_after(word: Spelling, layers: [Layer], count: Int) -> Spelling {
-  if layers.get(count - 1) is some(layer) { layer.suffixed.base } else { word }
+  if layers.get(count - 1) is some(layer) { layer.joined.base } else { word }
 }
 
-// Returns the reading of what's left with no suffix, and the suffixes from the last to the first.
+// Returns the reading of the innermost base, and the joins from the last to the first.
 fn take_apart(course: Course, own: Own, word: Spelling) -> (Reading, List<Layer>) {
   proved require parts.each_spells_its_word(own.divisions)
   claim result.0.word == left_after(word, result.1, result.1.size)
@@ -252,9 +254,9 @@ fn take_apart(course: Course, own: Own, word: Spelling) -> (Reading, List<Layer>
     (divided, source) = find_parts(course, own, left)
     match take divided {
       :pieces(pieces) => return (read_whole(course, own, left, pieces, source), layers)
-      :suffixed(suffixed) => {
-        layers.push(Layer { join: suffixed.join, source, suffixed: proof_only(suffixed) })
-        left = suffixed.base
+      :joined(joined) => {
+        layers.push(Layer { join: joined.join, source, joined: proof_only(joined) })
+        left = joined.base
       }
     }
   }
@@ -278,25 +280,25 @@ fn read_whole(
   Reading { word, parts: :pieces(pieces), source, sounding_out, need, practice }
 }
 
-fn with_suffix(course: Course, own: Own, take base: Reading, layer: Layer) -> Reading {
+fn with_join(course: Course, own: Own, take base: Reading, layer: Layer) -> Reading {
   claim every whole: Spelling {
     if layer.is_of(course, own, whole)
-        and base.word == layer.suffixed.base
+        and base.word == layer.joined.base
         and base.follows_rules(course, own) {
       result.word == whole and result.follows_rules(course, own)
     }
   }
 
-  word = layer.join.spell(base.word) else panic("a suffix doesn't fit the base that it came off")
-  suffixed = Suffixed { base: base.word, join: layer.join }
-  added = added_patterns(course, suffixed, layer.source)
+  word = layer.join.spell(base.word) else panic("a join doesn't fit the base that it came off")
+  joined = Joined { base: base.word, join: layer.join }
+  added = added_patterns(course, joined, layer.source)
   added_need = patterns_need(course, added)
   sounding_out = later(base.need, added_need)
   need = or_by_sight(course, own, word, layer.source, sounding_out)
 
   prove every lesson: Size {
     sounding_out.is_met_by(lesson)
-      == (base.need.is_met_by(lesson) and is_join_taught(course, suffixed, layer.source, lesson))
+      == (base.need.is_met_by(lesson) and is_join_taught(course, joined, layer.source, lesson))
   }
 
   var held_back_by: Holdup? = none
@@ -304,7 +306,7 @@ fn with_suffix(course: Course, own: Own, take base: Reading, layer: Layer) -> Re
 
   Reading {
     word,
-    parts: :suffixed(suffixed),
+    parts: :joined(joined),
     source: layer.source,
     sounding_out,
     need,
@@ -343,36 +345,36 @@ fn extend_practice(take of_base: List<Practice>, added: [Pattern], need: Need) -
 }
 
 // Returns what a word needs besides its base: its suffix and any group at the join, or the pieces
-// of a contraction's ending.
-pub fn added_patterns(course: Course, suffixed: Suffixed, source: Source) -> List<Pattern> {
+// of a contraction's short form.
+pub fn added_patterns(course: Course, joined: Joined, source: Source) -> List<Pattern> {
   claim every form: Pattern {
-    result.count(other => other == form) == times_in_join(course, suffixed, source, form)
+    result.count(other => other == form) == times_in_join(course, joined, source, form)
   }
 
   claim every lesson: Size {
     result.all(form => is_taught(course, form, lesson))
-      == is_join_taught(course, suffixed, source, lesson)
+      == is_join_taught(course, joined, source, lesson)
   }
 
-  if suffixed.join.suffix.is_contraction {
-    return division.divide(suffixed.join.suffix.letters, course.patterns)
-      .map(piece => piece.pattern)
+  match joined.join {
+    :short_form(short) =>
+      division.divide(short.letters, course.patterns).map(piece => piece.pattern)
+    :suffix(added, _) => {
+      form = added.pattern()
+      if joined.pair() is some(pair) and course.pattern_lessons.has(pair) { return [form, pair] }
+      if group_at_i(course, joined, source) is some(group) { [form, group] } else { [form] }
+    }
   }
-
-  ending = suffixed.join.suffix.pattern()
-  if suffixed.pair() is some(pair) and course.pattern_lessons.has(pair) { return [ending, pair] }
-  if group_at_i(course, suffixed, source) is some(group) { return [ending, group] }
-  [ending]
 }
 
 // Returns the group that a word needs where its base's y has become i, as ci in "fancies".
-fn group_at_i(course: Course, suffixed: Suffixed, source: Source) -> Pattern? {
+fn group_at_i(course: Course, joined: Joined, source: Source) -> Pattern? {
   claim every group: Pattern {
-    (result == group) == is_group_at_i(course, suffixed, source, group)
+    (result == group) == is_group_at_i(course, joined, source, group)
   }
 
-  if source is not :rule or suffixed.join.change is not :y_to_i { return none }
-  stem = suffixed.base[..suffixed.base.size - 1] + ['i']
+  if source is not :rule or joined.join is not :suffix(_, :y_to_i) { return none }
+  stem = joined.base[..joined.base.size - 1] + ['i']
   course.patterns
     .filter(form => form.is_group() and stem.last_items(form.head.size) == form.head)
     .max_by(form => form.head.size)
@@ -414,36 +416,38 @@ fn find_parts(course: Course, own: Own, word: Spelling) -> (Parts, Source) {
   }
 
   if course.divisions.get(word) is some(divided) { return (divided, :course) }
-  if find_suffix(course, word) is some(suffixed) { return (:suffixed(suffixed), :rule) }
+  if find_base(course, word) is some(joined) { return (:joined(joined), :rule) }
   (:pieces(division.divide(word, course.patterns)), :rule)
 }
 
-// Returns the base and the suffix that a word has by its spelling, if a lesson lists that suffix.
-// For a contraction, they're its first word and its ending.
-fn find_suffix(course: Course, word: Spelling) -> Suffixed? {
+// Returns the base that a word has by its spelling, and what's joined to that.
+fn find_base(course: Course, word: Spelling) -> Joined? {
   claim if result is some(found) {
-    found.spells(word)
-      and if found.join.suffix.is_contraction {
-        is_contraction_of(course, word, found.base)
-      } else {
-        course.pattern_lessons.has(found.join.suffix.pattern())
-      }
+    found.spells(word) and match found.join {
+      :short_form(_) => is_contraction_of(course, word, found.base)
+      :suffix(added, _) => course.pattern_lessons.has(added.pattern())
+    }
   }
 
   claim every first: Spelling {
     if is_contraction_of(course, word, first) {
-      result is some(found) and found.base == first and found.join.suffix.is_contraction
+      result is some(found) and found.base == first and found.join is :short_form(_)
     }
   }
 
-  if suffix.contraction(word) is some(found)
-      and (course.sight_lessons.has(found.base) or course.exceptions.has(found.base)) {
-    return found
-  }
+  find_contraction(course, word) else Joined.of(try find_suffix(course, word))
+}
 
+fn find_contraction(course: Course, word: Spelling) -> Joined? {
+  (first, short) = try contraction.split(word)
+  if not course.sight_lessons.has(first) and not course.exceptions.has(first) { return none }
+  Joined { base: first, join: :short_form(short) }
+}
+
+fn find_suffix(course: Course, word: Spelling) -> Suffixed? {
   guesses = suffix.guesses(word)
   chosen = guesses.first_where(guess => course.has_word(guess.base)) else try guesses.first()
-  if course.pattern_lessons.has(chosen.join.suffix.pattern()) { chosen } else { none }
+  if course.pattern_lessons.has(chosen.suffix.pattern()) { chosen } else { none }
 }
 
 fn patterns_need(course: Course, patterns: [Pattern]) -> Need {
@@ -567,12 +571,11 @@ pub proof fn a_word_waits_for_its_base_and_suffix(
   require parts.each_spells_its_word(own.divisions)
   require not is_known_by_sight(course, own, word, lesson)
   claim if read(course, own, word) returns reading
-      and reading.parts is :suffixed(suffixed)
+      and reading.parts is :joined(joined)
       and reading.need.is_met_by(lesson)
-      and read(course, own, suffixed.base) returns base {
-    ending = suffixed.join.suffix
+      and read(course, own, joined.base) returns base {
     base.need.is_met_by(lesson)
-      and (ending.is_contraction or is_taught(course, ending.pattern(), lesson))
+      and if joined.join is :suffix(added, _) { is_taught(course, added.pattern(), lesson) }
   }
 }
 
@@ -588,10 +591,10 @@ pub proof fn the_group_at_the_i_is_needed(
   require not own.divisions.has(word) and not course.divisions.has(word)
   require not is_known_by_sight(course, own, word, lesson)
   claim if read(course, own, word) returns reading
-      and reading.parts is :suffixed(suffixed)
-      and suffixed.base.last() == 'y'
-      and word[suffixed.base.size - 1] == 'i'
-      and is_longest_group_ending(course, group, word[..suffixed.base.size])
+      and reading.parts is :joined(joined)
+      and joined.base.last() == 'y'
+      and word[joined.base.size - 1] == 'i'
+      and is_longest_group_ending(course, group, word[..joined.base.size])
       and reading.need.is_met_by(lesson) {
     is_taught(course, group, lesson)
   }

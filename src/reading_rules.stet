@@ -17,9 +17,9 @@ spec fn can_sound_out(course: Course, own: Own, word: Spelling, lesson: Int) -> 
     :pieces(pieces) => (own.divisions.has(word) or not course.exceptions.has(word))
       and pieces.all(piece => is_taught(course, piece.pattern, lesson))
     // A base is always shorter than its word. Testing that shows that the recursion ends.
-    :suffixed(suffixed) => suffixed.base.size < word.size
-      and passes(course, own, suffixed.base, lesson)
-      and is_join_taught(course, suffixed, source, lesson)
+    :joined(joined) => joined.base.size < word.size
+      and passes(course, own, joined.base, lesson)
+      and is_join_taught(course, joined, source, lesson)
   }
 }
 
@@ -51,29 +51,28 @@ spec fn is_longest_group_ending(course: Course, group: Pattern, letters: [Char])
 }
 
 // A written division doesn't need this group.
-spec fn is_group_at_i(course: Course, suffixed: Suffixed, source: Source, group: Pattern) -> Bool {
+spec fn is_group_at_i(course: Course, joined: Joined, source: Source, group: Pattern) -> Bool {
   source is :rule
-    and suffixed.join.change is :y_to_i
-    and suffixed.base.size > 0
-    and is_longest_group_ending(course, group, suffixed.base[..suffixed.base.size - 1] + ['i'])
+    and joined.join is :suffix(_, :y_to_i)
+    and joined.base.size > 0
+    and is_longest_group_ending(course, group, joined.base[..joined.base.size - 1] + ['i'])
 }
 
 // Says that the suffix is taught, and so is any listed group at an i that was a y, or a doubled
-// consonant's listed pair. A contraction's ending is divided alone, and each piece has to be
+// consonant's listed pair. A contraction's short form is divided alone, and each piece has to be
 // taught.
-spec fn is_join_taught(course: Course, suffixed: Suffixed, source: Source, lesson: Int) -> Bool {
-  if suffixed.join.suffix.is_contraction {
-    pieces = division.divide(suffixed.join.suffix.letters, course.patterns)
-    return pieces.all(piece => is_taught(course, piece.pattern, lesson))
+spec fn is_join_taught(course: Course, joined: Joined, source: Source, lesson: Int) -> Bool {
+  match joined.join {
+    :short_form(short) => division.divide(short.letters, course.patterns)
+      .all(piece => is_taught(course, piece.pattern, lesson))
+    :suffix(added, _) => is_taught(course, added.pattern(), lesson)
+      and (every group in course.patterns {
+        if is_group_at_i(course, joined, source, group) { is_taught(course, group, lesson) }
+      })
+      and if joined.pair() is some(pair) and course.pattern_lessons.has(pair) {
+        is_taught(course, pair, lesson)
+      }
   }
-
-  is_taught(course, suffixed.join.suffix.pattern(), lesson)
-    and (every group in course.patterns {
-      if is_group_at_i(course, suffixed, source, group) { is_taught(course, group, lesson) }
-    })
-    and if suffixed.pair() is some(pair) and course.pattern_lessons.has(pair) {
-      is_taught(course, pair, lesson)
-    }
 }
 
 spec fn times_practiced(
@@ -90,20 +89,21 @@ spec fn times_practiced(
   (divided, source) = find_parts(course, own, word)
   match divided {
     :pieces(pieces) => pieces.count(piece => piece.pattern == form)
-    :suffixed(suffixed) => times_in_join(course, suffixed, source, form)
-      + times_practiced(course, own, suffixed.base, form, lesson)
+    :joined(joined) => times_in_join(course, joined, source, form)
+      + times_practiced(course, own, joined.base, form, lesson)
   }
 }
 
-spec fn times_in_join(course: Course, suffixed: Suffixed, source: Source, form: Pattern) -> Int {
-  if suffixed.join.suffix.is_contraction {
-    pieces = division.divide(suffixed.join.suffix.letters, course.patterns)
-    return pieces.count(piece => piece.pattern == form)
+spec fn times_in_join(course: Course, joined: Joined, source: Source, form: Pattern) -> Int {
+  match joined.join {
+    :short_form(short) =>
+      division.divide(short.letters, course.patterns).count(piece => piece.pattern == form)
+    :suffix(added, _) => {
+      is_pair = joined.pair() == form and course.pattern_lessons.has(form)
+      is_at_i = is_group_at_i(course, joined, source, form)
+      if is_pair or is_at_i or added.pattern() == form { 1 } else { 0 }
+    }
   }
-
-  is_pair = suffixed.pair() == form and course.pattern_lessons.has(form)
-  is_at_i = is_group_at_i(course, suffixed, source, form)
-  if is_pair or is_at_i or suffixed.join.suffix.pattern() == form { 1 } else { 0 }
 }
 
 spec fn Reading.follows_rules(self, course: Course, own: Own) -> Bool {
@@ -120,7 +120,7 @@ spec fn Reading.follows_rules(self, course: Course, own: Own) -> Bool {
     }
 }
 
-// A word with a suffix needs and practices just what its base would alone, and what's added to it.
+// A word with a base needs and practices just what its base would alone, and what's added to it.
 pub proof fn the_base_carries_over(
   course: Course,
   own: Own,
@@ -130,12 +130,12 @@ pub proof fn the_base_carries_over(
 ) {
   require parts.each_spells_its_word(own.divisions)
   claim if read(course, own, word) returns reading
-      and reading.parts is :suffixed(suffixed)
-      and read(course, own, suffixed.base) returns base {
+      and reading.parts is :joined(joined)
+      and read(course, own, joined.base) returns base {
     all_pass =
-      base.need.is_met_by(lesson) and is_join_taught(course, suffixed, reading.source, lesson)
+      base.need.is_met_by(lesson) and is_join_taught(course, joined, reading.source, lesson)
     times =
-      times_in_join(course, suffixed, reading.source, form) + base.times_sounded_out(form, lesson)
+      times_in_join(course, joined, reading.source, form) + base.times_sounded_out(form, lesson)
     reading.sounding_out.is_met_by(lesson) == all_pass
       and reading.times_sounded_out(form, lesson) == if all_pass { times } else { 0 }
   }
@@ -183,7 +183,7 @@ proof fn the_rules_agree(
   claim times_practiced(course, own, word, form, lesson)
     == times_practiced(course, other, word, form, lesson)
 
-  if find_parts(course, own, word).0 is :suffixed(suffixed) and suffixed.base.size < word.size {
-    the_rules_agree(course, own, other, suffixed.base, form, lesson)
+  if find_parts(course, own, word).0 is :joined(joined) and joined.base.size < word.size {
+    the_rules_agree(course, own, other, joined.base, form, lesson)
   }
 }

@@ -147,9 +147,9 @@ fn Model.is_exception(self, word: Str) -> Bool {
   @exceptions.any(exception => exception.text == word) and not @is_own(word)
 }
 
-const contraction_endings: List<Text> = ["n't", "'ll", "'re", "'ve", "'d", "'m"]
+const short_forms: List<Text> = ["n't", "'ll", "'re", "'ve", "'d", "'m"]
 
-// Returns the word's pieces, or its base and its suffix.
+// Returns the word's pieces, or its base and its suffix or short form.
 fn Model.parts(self, word: Str) -> List<Text> {
   if Word.all.first_where(other => other.text == word) is some(known)
       and (@own.get(known) else @divided.get(known)) is some(hand) {
@@ -158,11 +158,11 @@ fn Model.parts(self, word: Str) -> List<Text> {
 
   listed = @patterns_up_to(@lessons.size)
   if @is_exception(word) { return model_pieces(word, listed) }
-  for ending in contraction_endings {
-    first = word.strip_suffix(ending) else continue
+  for short_form in short_forms {
+    first = word.strip_suffix(short_form) else continue
     is_sight_word = @lessons.any(taught => taught.sight_words.any(seen => seen.text == first))
     if is_sight_word or @exceptions.any(exception => exception.text == first) {
-      return [first, "+{ending}"]
+      return [first, "+{short_form}"]
     }
   }
 
@@ -173,22 +173,22 @@ fn Model.parts(self, word: Str) -> List<Text> {
 // Returns the word's base if it has one, and the patterns that it needs besides.
 fn Model.base_and_patterns(self, word: Str) -> (Text?, List<Text>) {
   parts = @parts(word)
-  if parts is [base, suffix] and suffix.starts_with("+") {
-    if contraction_endings.has(suffix[1..]) {
-      return (base, model_pieces(suffix[1..], @patterns_up_to(@lessons.size)))
+  if parts is [base, added] and added.starts_with("+") {
+    if short_forms.has(added[1..]) {
+      return (base, model_pieces(added[1..], @patterns_up_to(@lessons.size)))
     }
 
     pair = base.last_bytes(1).repeat(2)
-    is_doubled = word == base + base.last_bytes(1) + suffix[1..]
-    if is_doubled and @patterns_up_to(@lessons.size).has(pair) { return (base, [suffix, pair]) }
+    is_doubled = word == base + base.last_bytes(1) + added[1..]
+    if is_doubled and @patterns_up_to(@lessons.size).has(pair) { return (base, [added, pair]) }
     if base.ends_with("y") and word[base.size - 1] == 'i' and not @is_divided(word) {
       for at in 0..base.size - 1 {
         group = copy word[at..base.size]
-        if @patterns_up_to(@lessons.size).has(group) { return (base, [suffix, group]) }
+        if @patterns_up_to(@lessons.size).has(group) { return (base, [added, group]) }
       }
     }
 
-    return (base, [suffix])
+    return (base, [added])
   }
 
   (none, parts)

@@ -30,8 +30,8 @@ test "a story reads back as it was saved, whatever is in it" (
 
 // A division that could be made but not read back would keep its story from opening.
 fn expect_division_reads_back(written: Str) {
-  for (ending, suffix) in [("", ""), ("s", " +s")] {
-    word = words.parse(written + ending) else continue
+  for (letters, suffix) in [("", ""), ("s", " +s")] {
+    word = words.parse(written + letters) else continue
     divided = Parts.parse(word, written + suffix) catch _ { continue }
     var story = Story {}
     story.own.divisions[word] = divided

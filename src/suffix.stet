@@ -2,20 +2,12 @@
 import ./pattern { Pattern }
 import ./words { Spelling }
 
-// The ending of a contraction goes on a word as a suffix does. But no lesson lists it, and it's
-// sounded out in pieces.
-pub table Suffix | letters: [Char]  | is_contraction: Bool {
-  s              | ['s']            | false
-  es             | ['e', 's']       | false
-  ed             | ['e', 'd']       | false
-  ing            | ['i', 'n', 'g']  | false
-  apostrophe_s   | ['\'', 's']      | false
-  nt             | ['n', '\'', 't'] | true
-  ll             | ['\'', 'l', 'l'] | true
-  re             | ['\'', 'r', 'e'] | true
-  ve             | ['\'', 'v', 'e'] | true
-  d              | ['\'', 'd']      | true
-  m              | ['\'', 'm']      | true
+pub table Suffix | letters: [Char] {
+  s              | ['s']
+  es             | ['e', 's']
+  ed             | ['e', 'd']
+  ing            | ['i', 'n', 'g']
+  apostrophe_s   | ['\'', 's']
 }
 
 // Reads a name such as "+ing".
@@ -28,24 +20,20 @@ pub fn Suffix.parse(name: Str) -> Suffix? {
 pub fn Suffix.pattern(self) -> Pattern { Pattern { head: @letters, is_suffix: true } }
 
 pub fn not_a_suffix(name: Str) -> Text {
-  teachable = Suffix.all.filter(suffix => not suffix.is_contraction)
-  "\"{name}\" isn't one of {teachable.map(suffix => suffix.pattern().name()).join(", ")}"
+  "\"{name}\" isn't one of {Suffix.all.map(suffix => suffix.pattern().name()).join(", ")}"
 }
 
 // What happens to the last letter of a base.
 pub type Change = kept | e_dropped | doubled | y_to_i
 
-// How a suffix is put on a base.
-pub data Join { suffix: Suffix, change: Change = :kept }
-
 // Returns the word that the base makes, or none if it can't change in this way.
-pub fn Join.spell(self, base: [Char]) -> Spelling? {
+pub fn Suffix.spell(self, base: [Char], change: Change) -> Spelling? {
   claim if result is some(word) { word.size > base.size }
 
   last = try base.last()
-  if @change != :kept and @suffix is not :es | :ed | :ing { return none }
+  if change != :kept and self is not :es | :ed | :ing { return none }
   start = drop_last(base, 1)
-  stem: Spelling = match @change {
+  stem: Spelling = match change {
     :kept => base
     :e_dropped if last == 'e' => start
     :doubled if is_consonant_at(base, start.size) => base + [last]
@@ -53,7 +41,7 @@ pub fn Join.spell(self, base: [Char]) -> Spelling? {
     else => return none
   }
 
-  stem + @suffix.letters
+  stem + @letters
 }
 
 // Y is a vowel unless it begins the word.
@@ -66,28 +54,29 @@ fn is_consonant_at(word: [Char], at: Size) -> Bool {
 }
 
 // A word as its base and its suffix.
-pub data Suffixed { base: Spelling, join: Join }
+pub data Suffixed { base: Spelling, suffix: Suffix, change: Change }
 
 // Returns none unless the base and the suffix spell the word.
 pub fn Suffixed.of(word: [Char], base: Spelling, suffix: Suffix) -> Suffixed? {
   claim if result is some(found) {
-    found.base == base and found.join.suffix == suffix and found.spells(word)
+    found.base == base and found.suffix == suffix and found.spells(word)
   }
 
   for change in Change.all {
-    join = Join { suffix, change }
-    if join.spell(base) is some(spelled) and spelled == word { return Suffixed { base, join } }
+    if suffix.spell(base, change) is some(spelled) and spelled == word {
+      return Suffixed { base, suffix, change }
+    }
   }
 
   none
 }
 
-// Says that the word is the base and then the suffix, with at most one of the changes in NOTES.md.
+// Says that the word is the base and then the suffix, with at most one of the changes in README.md.
 pub spec fn Suffixed.spells(self, word: [Char]) -> Bool {
   last = @base.last() else return false
-  (start, end) = (@base[..@base.size - 1], @join.suffix.letters)
-  may_change = @join.suffix is :es | :ed | :ing
-  match @join.change {
+  (start, end) = (@base[..@base.size - 1], @suffix.letters)
+  may_change = @suffix is :es | :ed | :ing
+  match @change {
     :kept => word == @base + end
     :e_dropped => may_change and last == 'e' and word == start + end
     :doubled =>
@@ -96,41 +85,10 @@ pub spec fn Suffixed.spells(self, word: [Char]) -> Bool {
   }
 }
 
-// Returns the group that a doubled consonant makes, as pp in "hopping".
-pub fn Suffixed.pair(self) -> Pattern? {
-  claim every word: Spelling {
-    if @spells(word) {
-      (result is not none) == (word.size > @base.size + @join.suffix.letters.size)
-        and if result is some(pair) { pair.head == word[@base.size - 1..@base.size + 1] }
-    }
-  }
-
-  last = try @base.last()
-  if @join.change is :doubled { Pattern { head: [last, last] } } else { none }
-}
-
-// Writes it as an author does, as in "bus +es".
-pub fn Suffixed.text(self) -> Text { "{words.text(@base)} {@join.suffix.pattern().name()}" }
-
-// Returns what's before the ending of a contraction, and that ending, if the word has one.
-pub fn contraction(word: [Char]) -> Suffixed? {
-  claim if result is some(found) { found.spells(word) and found.join.suffix.is_contraction }
-
-  for suffix in Suffix.all {
-    if not suffix.is_contraction or word.size <= suffix.letters.size { continue }
-    first = drop_last(word, suffix.letters.size)
-    if word[first.size..] == suffix.letters {
-      return Suffixed { base: first, join: Join { suffix } }
-    }
-  }
-
-  none
-}
-
 // Returns the bases that a word's spelling suggests, each with its suffix, in the order to try
 // them.
 pub fn guesses(word: [Char]) -> List<Suffixed> {
-  claim every guess in result { guess.spells(word) and not guess.join.suffix.is_contraction }
+  claim every guess in result { guess.spells(word) }
 
   bases_to_try(word).filter_map(((base, suffix)) => {
     if find_vowel(drop_last(word, suffix.letters.size)) is none { return none }

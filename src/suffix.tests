@@ -1,5 +1,7 @@
+import ./join { Joined }
+
 fn guessed(word: Str) -> Text {
-  guesses(word.char_list()).map(guess => guess.text()).join(", ")
+  guesses(word.char_list()).map(guess => Joined.of(guess).text()).join(", ")
 }
 
 test "'s comes off whatever is before it" {

@@ -15,8 +15,8 @@ fn shape(word: Str) -> Text {
   kinds
 }
 
-fn ends_in(word: Str, endings: Str) -> Bool {
-  endings.words().any(ending => word.ends_with(ending))
+fn ends_in(word: Str, choices: Str) -> Bool {
+  choices.words().any(letters => word.ends_with(letters))
 }
 
 // Each is written as in "hop +ing".

@@ -719,7 +719,7 @@ test "Ctrl-D starts from the pieces of a contraction that's an exception, and ac
   expect screen.app.dialog is none and screen.needs() == [:lesson(9)]
 }
 
-test "the Word panel shows a contraction's first word, and the pieces of its ending" {
+test "the Word panel shows a contraction's first word, and the pieces of its short form" {
   var screen = on_sample_course("we've", 9)
   expect shows_all(screen.press(""), ["│ we ' -ve ", "│ 4  9 30 ", "Needs -ve from lesson 30."])
   _ = screen.press(ctrl_d)
