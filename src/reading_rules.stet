@@ -2,6 +2,23 @@
 // them.
 part of reading
 
+pub spec fn is_taught(course: Course, form: Pattern, lesson: Int) -> Bool {
+  course.pattern_lessons.get(form) is some(number) and number <= lesson
+}
+
+// An allowed word counts, from the first lesson.
+pub spec fn is_known_by_sight(course: Course, own: Own, word: Spelling, lesson: Int) -> Bool {
+  own.allowed.has(word) and lesson >= 1
+    or course.sight_lessons.get(word) is some(number) and number <= lesson
+}
+
+// Says that nobody has divided the word, and that it's judged whole.
+pub spec fn is_divided_by_rule(course: Course, own: Own, word: Spelling) -> Bool {
+  not own.divisions.has(word)
+    and not course.divisions.has(word)
+    and (course.exceptions.has(word) or find_base(course, word) is none)
+}
+
 spec fn passes(course: Course, own: Own, word: Spelling, lesson: Int) -> Bool {
   decreases (word.size, 1)
 
@@ -106,6 +123,20 @@ spec fn times_in_join(course: Course, joined: Joined, source: Source, form: Patt
   }
 }
 
+// Says how many times a child sounds out this pattern in the word.
+pub spec fn Reading.times_sounded_out(self, form: Pattern, lesson: Int) -> Int {
+  if @sounding_out.is_met_by(lesson) { times_in(@practice, form, lesson) } else { 0 }
+}
+
+spec fn times_in(practice: [Practice], form: Pattern, lesson: Int) -> Int {
+  practice.count(item => item.form == form and item.need.is_met_by(lesson))
+}
+
+pub spec fn Reading.sounds_out_any(self, patterns: [Pattern], lesson: Int) -> Bool {
+  @sounding_out.is_met_by(lesson)
+    and any item in @practice { patterns.has(item.form) and item.need.is_met_by(lesson) }
+}
+
 spec fn Reading.follows_rules(self, course: Course, own: Own) -> Bool {
   find_parts(course, own, @word) returns _
     and find_parts(course, own, @word) == (@parts, @source)
@@ -120,27 +151,6 @@ spec fn Reading.follows_rules(self, course: Course, own: Own) -> Bool {
     }
 }
 
-// A word with a base needs and practices just what its base would alone, and what's added to it.
-pub proof fn the_base_carries_over(
-  course: Course,
-  own: Own,
-  word: Spelling,
-  form: Pattern,
-  lesson: Size,
-) {
-  require parts.each_spells_its_word(own.divisions)
-  claim if read(course, own, word) returns reading
-      and reading.parts is :joined(joined)
-      and read(course, own, joined.base) returns base {
-    all_pass =
-      base.need.is_met_by(lesson) and is_join_taught(course, joined, reading.source, lesson)
-    times =
-      times_in_join(course, joined, reading.source, form) + base.times_sounded_out(form, lesson)
-    reading.sounding_out.is_met_by(lesson) == all_pass
-      and reading.times_sounded_out(form, lesson) == if all_pass { times } else { 0 }
-  }
-}
-
 // Says that they have the same divisions and allow the same words, however they came to.
 pub spec fn Own.agrees_with(self, other: Own) -> Bool {
   identical(@divisions, other.divisions)
@@ -151,39 +161,4 @@ pub spec fn Own.agrees_with(self, other: Own) -> Bool {
 pub spec fn Reading.is_judged_like(self, other: Reading, form: Pattern, lesson: Int) -> Bool {
   @need.is_met_by(lesson) == other.need.is_met_by(lesson)
     and @times_sounded_out(form, lesson) == other.times_sounded_out(form, lesson)
-}
-
-pub proof fn the_same_choices_judge_alike(
-  course: Course,
-  own: Own,
-  other: Own,
-  word: Spelling,
-  form: Pattern,
-  lesson: Size,
-) {
-  require parts.each_spells_its_word(own.divisions) and own.agrees_with(other)
-  claim if read(course, own, word) returns one and read(course, other, word) returns another {
-    one.is_judged_like(another, form, lesson)
-  }
-
-  the_rules_agree(course, own, other, word, form, lesson)
-}
-
-proof fn the_rules_agree(
-  course: Course,
-  own: Own,
-  other: Own,
-  word: Spelling,
-  form: Pattern,
-  lesson: Size,
-) {
-  decreases word.size
-  require own.agrees_with(other)
-  claim can_sound_out(course, own, word, lesson) == can_sound_out(course, other, word, lesson)
-  claim times_practiced(course, own, word, form, lesson)
-    == times_practiced(course, other, word, form, lesson)
-
-  if find_parts(course, own, word).0 is :joined(joined) and joined.base.size < word.size {
-    the_rules_agree(course, own, other, joined.base, form, lesson)
-  }
 }
