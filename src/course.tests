@@ -1,5 +1,5 @@
 import ./fixtures { lesson_text, small_course }
-import ./reading { Own }
+import ./own { Own }
 import ./survey { Survey }
 
 fn named(name: Str) -> Pattern { Pattern.parse(name) else panic("{name} isn't a pattern") }

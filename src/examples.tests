@@ -2,7 +2,9 @@
 import ./course
 import ./entries
 import ./fixtures { allowing, sample_text, sample_without_suffixes }
-import ./reading { Own }
+import ./needs
+import ./own { Own }
+import ./reading
 import ./story
 import ./survey { Survey }
 
@@ -42,11 +44,9 @@ test "don't is marked when it's typed with an opening quote" {
 }
 
 // Returns the word's parts and its lesson. `more` is added to the lesson file.
-fn judged(word: Str, more: Str = "") -> (Text, reading.Need) {
-  judged_by(sample_text() + more, word)
-}
+fn judged(word: Str, more: Str = "") -> (Text, needs.Need) { judged_by(sample_text() + more, word) }
 
-fn judged_by(lesson_file: Str, word: Str) -> (Text, reading.Need) {
+fn judged_by(lesson_file: Str, word: Str) -> (Text, needs.Need) {
   found = reading.read_written(course.parse(lesson_file), Own {}, word)
   (found.parts.text(), found.need)
 }
@@ -141,16 +141,16 @@ test "a course that lists no suffix judges each word whole" {
   }
 }
 
-fn need_with(allowed: [Str], word: Str) -> reading.Need {
+fn need_with(allowed: [Str], word: Str) -> needs.Need {
   reading.read_written(course.parse(sample_text()), allowing(allowed), word).need
 }
 
 test "a name, an exception or a word that no lesson unlocks needs lesson 1 once it's allowed" {
   (word, before) = each(
-    ("James", reading.Need.lesson(16)),
-    ("Grace", reading.Need.lesson(32)),
-    ("mother", reading.Need.untaught),
-    ("R2D2", reading.Need.untaught),
+    ("James", needs.Need.lesson(16)),
+    ("Grace", needs.Need.lesson(32)),
+    ("mother", needs.Need.untaught),
+    ("R2D2", needs.Need.untaught),
   )
   expect need_with([], word) == before
   expect need_with([word.lower_ascii()], word) == :lesson(1)
@@ -183,7 +183,7 @@ test "it's practice only once the child can sound it out" {
   expect survey.practicing_count(newest, lesson) == word_count
 }
 
-fn level_of(word: Str) -> reading.Need { judged(word).1 }
+fn level_of(word: Str) -> needs.Need { judged(word).1 }
 
 test "a contraction waits for its first word, and for the pieces of its short form" {
   for word in ["Doesn't", "mother'll"] { expect (word, level_of(word)) == (word, :untaught) }

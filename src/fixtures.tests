@@ -2,8 +2,8 @@
 import system { FakeEnv }
 import ./course { Course, LessonNumber }
 import ./draft { Draft }
+import ./own { Own }
 import ./parts { Parts }
-import ./reading { Own }
 import ./story { Story }
 
 pub const lesson_text = """

@@ -3,6 +3,7 @@ import extra/tui { Frame, Run, Style }
 import ./draft { Draft }
 import ./layout
 import ./palette
+import ./reading_rules { sounds_out_any }
 import ./survey { Use }
 import ./words { Span }
 
@@ -44,7 +45,8 @@ fn word_style(draft: Draft, use: Use) -> Style {
   claim result.reverse == use.is_marked(draft.story.lesson)
 
   // Those that are underlined are the ones that it counts as practice.
-  claim result.underline == use.reading.sounds_out_any(
+  claim result.underline == sounds_out_any(
+    use.reading.value,
     draft.course.newest_patterns(draft.story.lesson),
     draft.story.lesson,
   )

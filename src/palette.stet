@@ -2,7 +2,7 @@
 import colors
 import math { tau }
 import extra/tui { Style }
-import ./reading { Need }
+import ./needs { Need }
 
 pub const plain = Style {}
 pub const strong = Style { bold: true }

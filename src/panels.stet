@@ -1,11 +1,13 @@
 // The panels beside the story.
 import extra/term_ui as ui
 import extra/tui { Run, Style }
+import ./breakdown
 import ./course { Course }
 import ./draft { Draft }
+import ./needs { Need }
 import ./palette
 import ./pattern { Pattern }
-import ./reading { Holdup, Need, Reading }
+import ./reading { Holdup, Reading }
 import ./suggest { Suggestion }
 import ./survey { Use }
 import ./words
@@ -36,14 +38,14 @@ fn part_needs(draft: Draft, found: Reading) -> List<(Text, Need)> {
     :pieces(pieces) => pieces.map(piece => named_need(course, piece.pattern))
     :joined(joined) => {
       base_need = reading.read(course, draft.story.own, joined.base).need
-      added = reading.added_patterns(course, joined, found.source)
+      added = breakdown.added_patterns(course, joined, found.source)
       [(words.text(joined.base), base_need)] + added.map(form => named_need(course, form))
     }
   }
 }
 
 fn named_need(course: Course, form: Pattern) -> (Text, Need) {
-  (form.name(), reading.pattern_need(course, form))
+  (form.name(), needs.pattern_need(course, form))
 }
 
 // Shows each part above the number of its lesson.
@@ -143,7 +145,7 @@ pub fn practice_counts(draft: Draft) {
 
   var runs = List<Run>()
   for form in newest {
-    style = palette.need_style(reading.pattern_need(draft.course.value, form), lesson)
+    style = palette.need_style(needs.pattern_need(draft.course.value, form), lesson)
     runs.push(Run { text: form.name(), style })
     runs.push(Run { text: "\u{a0}×{survey.times_practiced(form, lesson)}  " })
   }

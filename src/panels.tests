@@ -16,10 +16,10 @@ fn awaited(draft: Draft, word: words.Spelling, need: Need) -> List<Text> {
   (patterns, of_base): (List<Pattern>, List<Text>) = match found.parts {
     :pieces(pieces) => (pieces.map(piece => piece.pattern), [])
     :joined(joined) =>
-      (reading.added_patterns(lessons, joined, found.source), awaited(draft, joined.base, need))
+      (breakdown.added_patterns(lessons, joined, found.source), awaited(draft, joined.base, need))
   }
 
-  due = patterns.filter(form => reading.pattern_need(lessons, form) == need)
+  due = patterns.filter(form => needs.pattern_need(lessons, form) == need)
   due.map(form => form.name()) + of_base
 }
 

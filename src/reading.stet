@@ -1,59 +1,21 @@
 // Decides from which lesson a child can read a word.
-part reading_rules, reading_proofs
+part reading_proofs
 
-import ./contraction
+import ./breakdown { Source, added_patterns, find_base, find_parts }
 import ./course { Course }
 import ./division { Division }
 import ./join { Join, Joined }
+import ./needs { Need, later, pattern_need, patterns_need }
+import ./own { Own }
 import ./parts { Parts }
 import ./pattern { Pattern, Piece }
-import ./suffix { Suffixed }
+import ./practice { Practice, extend_practice }
+import ./reading_rules {
+  are_judged_alike, can_sound_out, follows_rules, is_contraction_of, is_divided_by_rule,
+  is_join_taught, is_known_by_sight, is_longest_group_ending, is_taught, sounds_out_any,
+  times_in_join, times_practiced, times_sounded_out,
+}
 import ./words { Spelling }
-
-// What a child needs, to read something. It's `untaught` if no lesson is enough.
-pub type Need = lesson(Int) | untaught
-
-pub fn Need.is_met_by(self, lesson: Int) -> Bool { self is :lesson(needed) and needed <= lesson }
-
-// Returns what's needed for all of them, which is lesson 0 if there are none.
-pub fn latest(needs: [Need]) -> Need {
-  claim every lesson: Size {
-    result.is_met_by(lesson) == needs.all(need => need.is_met_by(lesson))
-  }
-
-  var last = 0
-  for need in needs {
-    :lesson(number) = need else return :untaught
-    last = max(last, number)
-  }
-
-  :lesson(last)
-}
-
-fn later(one: Need, other: Need) -> Need {
-  claim every lesson: Size {
-    result.is_met_by(lesson) == (one.is_met_by(lesson) and other.is_met_by(lesson))
-  }
-
-  latest([one, other])
-}
-
-pub fn pattern_need(course: Course, form: Pattern) -> Need {
-  if course.pattern_lessons.get(form) is some(number) { :lesson(number) } else { :untaught }
-}
-
-// What a story's author has decided about its words.
-pub data Own {
-  divisions: Map<Spelling, Parts> = Map(),
-  // The words that a child is shown before reading the story, each with the way to save it.
-  allowed: Map<Spelling, Text> = Map(),
-}
-
-// Who divided a word. An exception is divided by the rule, but only to show it.
-pub type Source = author | course | rule | exception
-
-// One time that a child sounds out a pattern in a word, and what it takes for that to be practice.
-pub data Practice { form: Pattern, need: Need }
 
 pub data Reading {
   word: Spelling,
@@ -81,21 +43,21 @@ pub fn Reading.passes_as_allowed(self, own: Own) -> Bool {
 
 // A word that's read by sight, or can't be read yet, gives no practice.
 pub fn Reading.times_practicing(self, form: Pattern, lesson: Int) -> Size {
-  claim result == @times_sounded_out(form, lesson)
+  claim result == times_sounded_out(self, form, lesson)
 
   if not @sounding_out.is_met_by(lesson) { return 0 }
   @practice.count(item => item.form == form and item.need.is_met_by(lesson))
 }
 
 pub fn Reading.practices_any(self, patterns: [Pattern], lesson: Int) -> Bool {
-  claim result == @sounds_out_any(patterns, lesson)
+  claim result == sounds_out_any(self, patterns, lesson)
 
   patterns.any(form => @times_practicing(form, lesson) > 0)
 }
 
 pub fn read(course: Course, own: Own, word: Spelling) -> Reading {
   proved require parts.each_spells_its_word(own.divisions)
-  claim result.word == word and result.follows_rules(course, own)
+  claim result.word == word and follows_rules(result, course, own)
 
   // Whoever divided it, the parts that the word is judged by are its own.
   claim result.parts.spells(word)
@@ -130,7 +92,7 @@ pub fn read(course: Course, own: Own, word: Spelling) -> Reading {
   claim if result.parts is :pieces(pieces) {
     every form: Pattern {
       every lesson: Size {
-        result.times_sounded_out(form, lesson)
+        times_sounded_out(result, form, lesson)
           == pieces.count(piece => piece.pattern == form and result.sounding_out.is_met_by(lesson))
       }
     }
@@ -184,7 +146,7 @@ pub fn read(course: Course, own: Own, word: Spelling) -> Reading {
   (root, layers) = take_apart(course, own, word)
   var found = root
   for index, layer in reverse layers {
-    invariant found.word == left_after(word, layers, index) and found.follows_rules(course, own)
+    invariant found.word == left_after(word, layers, index) and follows_rules(found, course, own)
 
     found = with_join(course, own, found, layer)
   }
@@ -211,7 +173,7 @@ spec fn left_after(word: Spelling, layers: [Layer], count: Int) -> Spelling {
 fn take_apart(course: Course, own: Own, word: Spelling) -> (Reading, List<Layer>) {
   proved require parts.each_spells_its_word(own.divisions)
   claim result.0.word == left_after(word, result.1, result.1.size)
-    and result.0.follows_rules(course, own)
+    and follows_rules(result.0, course, own)
   claim every index, layer in result.1 {
     layer.is_of(course, own, left_after(word, result.1, index))
   }
@@ -240,12 +202,14 @@ fn read_whole(
 ) -> Reading {
   claim result.word == word
   claim if find_parts(course, own, word) returns found and found == (:pieces(pieces), source) {
-    result.follows_rules(course, own)
+    follows_rules(result, course, own)
   }
 
-  sounding_out = if source is :exception { Need.untaught } else { pieces_need(course, pieces) }
+  patterns = pieces.map(piece => piece.pattern)
+  sounding_out = if source is :exception { Need.untaught } else { patterns_need(course, patterns) }
   need = or_by_sight(course, own, word, source, sounding_out)
-  practice = pieces.map(piece => Practice { form: piece.pattern, need: sounding_out })
+  var practice = List<Practice>()
+  for form in take patterns { practice.push(Practice { form, need: sounding_out }) }
   Reading { word, parts: :pieces(pieces), source, sounding_out, need, practice }
 }
 
@@ -253,8 +217,8 @@ fn with_join(course: Course, own: Own, take base: Reading, layer: Layer) -> Read
   claim every whole: Spelling {
     if layer.is_of(course, own, whole)
         and base.word == layer.joined.base
-        and base.follows_rules(course, own) {
-      result.word == whole and result.follows_rules(course, own)
+        and follows_rules(base, course, own) {
+      result.word == whole and follows_rules(result, course, own)
     }
   }
 
@@ -295,60 +259,6 @@ fn holdup(course: Course, own: Own, base: Reading, added: [Pattern]) -> Holdup {
   found
 }
 
-// Adds patterns to what a base practices. None of it is practice until `need` is met.
-fn extend_practice(take of_base: List<Practice>, added: [Pattern], need: Need) -> List<Practice> {
-  claim every form: Pattern {
-    every lesson: Size {
-      if need.is_met_by(lesson) {
-        times_in(result, form, lesson)
-          == times_in(of_base, form, lesson) + added.count(other => other == form)
-      } else {
-        times_in(result, form, lesson) == 0
-      }
-    }
-  }
-
-  var practice = of_base
-  for edit item in practice { item.need = later(item.need, need) }
-  practice + added.map(form => Practice { form, need })
-}
-
-// Returns what a word needs besides its base: its suffix and any group at the join, or the pieces
-// of a contraction's short form.
-pub fn added_patterns(course: Course, joined: Joined, source: Source) -> List<Pattern> {
-  claim every form: Pattern {
-    result.count(other => other == form) == times_in_join(course, joined, source, form)
-  }
-
-  claim every lesson: Size {
-    result.all(form => is_taught(course, form, lesson))
-      == is_join_taught(course, joined, source, lesson)
-  }
-
-  match joined.join {
-    :short_form(short) =>
-      division.divide(short.letters, course.patterns).map(piece => piece.pattern)
-    :suffix(added, _) => {
-      form = added.pattern()
-      if joined.pair() is some(pair) and course.pattern_lessons.has(pair) { return [form, pair] }
-      if group_at_i(course, joined, source) is some(group) { [form, group] } else { [form] }
-    }
-  }
-}
-
-// Returns the group that a word needs where its base's y has become i, as ci in "fancies".
-fn group_at_i(course: Course, joined: Joined, source: Source) -> Pattern? {
-  claim every group: Pattern {
-    (result == group) == is_group_at_i(course, joined, source, group)
-  }
-
-  if source is not :rule or joined.join is not :suffix(_, :y_to_i) { return none }
-  stem = joined.base[..joined.base.size - 1] + ['i']
-  course.patterns
-    .filter(form => form.is_group() and stem.last_items(form.head.size) == form.head)
-    .max_by(form => form.head.size)
-}
-
 // Returns the word's sight lesson if that's earlier, unless the author has divided the word. For an
 // allowed word, it's the first lesson.
 fn or_by_sight(
@@ -371,66 +281,4 @@ pub fn read_written(course: Course, own: Own, written: Str) -> Reading {
   proved require parts.each_spells_its_word(own.divisions)
 
   read(course, own, words.spell(written))
-}
-
-fn find_parts(course: Course, own: Own, word: Spelling) -> (Parts, Source) {
-  claim if parts.each_spells_its_word(own.divisions) { result.0.spells(word) }
-  claim if is_divided_by_rule(course, own, word) {
-    result.0 == :pieces(division.divide(word, course.patterns))
-  }
-
-  if own.divisions.get(word) is some(divided) { return (divided, :author) }
-  if course.exceptions.has(word) {
-    return (:pieces(division.divide(word, course.patterns)), :exception)
-  }
-
-  if course.divisions.get(word) is some(divided) { return (divided, :course) }
-  if find_base(course, word) is some(joined) { return (:joined(joined), :rule) }
-  (:pieces(division.divide(word, course.patterns)), :rule)
-}
-
-// Returns the base that a word has by its spelling, and what's joined to that.
-fn find_base(course: Course, word: Spelling) -> Joined? {
-  claim if result is some(found) {
-    found.spells(word) and match found.join {
-      :short_form(_) => is_contraction_of(course, word, found.base)
-      :suffix(added, _) => course.pattern_lessons.has(added.pattern())
-    }
-  }
-
-  claim every first: Spelling {
-    if is_contraction_of(course, word, first) {
-      result is some(found) and found.base == first and found.join is :short_form(_)
-    }
-  }
-
-  find_contraction(course, word) else Joined.of(try find_suffix(course, word))
-}
-
-fn find_contraction(course: Course, word: Spelling) -> Joined? {
-  (first, short) = try contraction.split(word)
-  if not course.sight_lessons.has(first) and not course.exceptions.has(first) { return none }
-  Joined { base: first, join: :short_form(short) }
-}
-
-fn find_suffix(course: Course, word: Spelling) -> Suffixed? {
-  guesses = suffix.guesses(word)
-  chosen = guesses.first_where(guess => course.has_word(guess.base)) else try guesses.first()
-  if course.pattern_lessons.has(chosen.suffix.pattern()) { chosen } else { none }
-}
-
-fn patterns_need(course: Course, patterns: [Pattern]) -> Need {
-  claim every lesson: Size {
-    result.is_met_by(lesson) == patterns.all(form => is_taught(course, form, lesson))
-  }
-
-  latest(patterns.map(form => pattern_need(course, form)))
-}
-
-fn pieces_need(course: Course, pieces: Division) -> Need {
-  claim every lesson: Size {
-    result.is_met_by(lesson) == pieces.all(piece => is_taught(course, piece.pattern, lesson))
-  }
-
-  latest(pieces.map(piece => pattern_need(course, piece.pattern)))
 }

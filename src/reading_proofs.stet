@@ -207,9 +207,9 @@ pub proof fn the_base_carries_over(
     all_pass =
       base.need.is_met_by(lesson) and is_join_taught(course, joined, reading.source, lesson)
     times =
-      times_in_join(course, joined, reading.source, form) + base.times_sounded_out(form, lesson)
+      times_in_join(course, joined, reading.source, form) + times_sounded_out(base, form, lesson)
     reading.sounding_out.is_met_by(lesson) == all_pass
-      and reading.times_sounded_out(form, lesson) == if all_pass { times } else { 0 }
+      and times_sounded_out(reading, form, lesson) == if all_pass { times } else { 0 }
   }
 }
 
@@ -223,7 +223,7 @@ pub proof fn the_same_choices_judge_alike(
 ) {
   require parts.each_spells_its_word(own.divisions) and own.agrees_with(other)
   claim if read(course, own, word) returns one and read(course, other, word) returns another {
-    one.is_judged_like(another, form, lesson)
+    are_judged_alike(one, another, form, lesson)
   }
 
   the_rules_agree(course, own, other, word, form, lesson)

@@ -1,6 +1,15 @@
-// The rules for which words pass and what they practice, stated plainly. `read` is proved to follow
-// them.
-part of reading
+// The rules for which words pass and what they practice, stated plainly. `reading.read` and the
+// code below it are proved to follow them. They're never run, and are kept apart from that code so
+// that one slip can't change both.
+import ./breakdown { Source, find_base, find_parts }
+import ./course { Course }
+import ./division
+import ./join { Joined }
+import ./own { Own }
+import ./pattern { Pattern }
+import ./practice { Practice }
+import ./reading { Reading }
+import ./words { Spelling }
 
 pub spec fn is_taught(course: Course, form: Pattern, lesson: Int) -> Bool {
   course.pattern_lessons.get(form) is some(number) and number <= lesson
@@ -26,7 +35,7 @@ spec fn passes(course: Course, own: Own, word: Spelling, lesson: Int) -> Bool {
     or can_sound_out(course, own, word, lesson)
 }
 
-spec fn can_sound_out(course: Course, own: Own, word: Spelling, lesson: Int) -> Bool {
+pub spec fn can_sound_out(course: Course, own: Own, word: Spelling, lesson: Int) -> Bool {
   decreases (word.size, 0)
 
   (divided, source) = find_parts(course, own, word)
@@ -40,7 +49,7 @@ spec fn can_sound_out(course: Course, own: Own, word: Spelling, lesson: Int) -> 
   }
 }
 
-spec fn is_contraction_of(course: Course, word: Spelling, first: Spelling) -> Bool {
+pub spec fn is_contraction_of(course: Course, word: Spelling, first: Spelling) -> Bool {
   first.size > 0
     and (course.sight_lessons.has(first) or course.exceptions.has(first))
     and (word == first + ['n', '\'', 't']
@@ -61,14 +70,14 @@ spec fn is_group_ending(course: Course, group: Pattern, letters: [Char]) -> Bool
 }
 
 // Says that no longer group that a lesson lists is at the end of these letters.
-spec fn is_longest_group_ending(course: Course, group: Pattern, letters: [Char]) -> Bool {
+pub spec fn is_longest_group_ending(course: Course, group: Pattern, letters: [Char]) -> Bool {
   is_group_ending(course, group, letters) and every other in course.patterns {
     if is_group_ending(course, other, letters) { other.head.size <= group.head.size }
   }
 }
 
 // A written division doesn't need this group.
-spec fn is_group_at_i(course: Course, joined: Joined, source: Source, group: Pattern) -> Bool {
+pub spec fn is_group_at_i(course: Course, joined: Joined, source: Source, group: Pattern) -> Bool {
   source is :rule
     and joined.join is :suffix(_, :y_to_i)
     and joined.base.size > 0
@@ -78,7 +87,7 @@ spec fn is_group_at_i(course: Course, joined: Joined, source: Source, group: Pat
 // Says that the suffix is taught, and so is any listed group at an i that was a y, or a doubled
 // consonant's listed pair. A contraction's short form is divided alone, and each piece has to be
 // taught.
-spec fn is_join_taught(course: Course, joined: Joined, source: Source, lesson: Int) -> Bool {
+pub spec fn is_join_taught(course: Course, joined: Joined, source: Source, lesson: Int) -> Bool {
   match joined.join {
     :short_form(short) => division.divide(short.letters, course.patterns)
       .all(piece => is_taught(course, piece.pattern, lesson))
@@ -92,7 +101,7 @@ spec fn is_join_taught(course: Course, joined: Joined, source: Source, lesson: I
   }
 }
 
-spec fn times_practiced(
+pub spec fn times_practiced(
   course: Course,
   own: Own,
   word: Spelling,
@@ -111,7 +120,7 @@ spec fn times_practiced(
   }
 }
 
-spec fn times_in_join(course: Course, joined: Joined, source: Source, form: Pattern) -> Int {
+pub spec fn times_in_join(course: Course, joined: Joined, source: Source, form: Pattern) -> Int {
   match joined.join {
     :short_form(short) =>
       division.divide(short.letters, course.patterns).count(piece => piece.pattern == form)
@@ -124,41 +133,36 @@ spec fn times_in_join(course: Course, joined: Joined, source: Source, form: Patt
 }
 
 // Says how many times a child sounds out this pattern in the word.
-pub spec fn Reading.times_sounded_out(self, form: Pattern, lesson: Int) -> Int {
-  if @sounding_out.is_met_by(lesson) { times_in(@practice, form, lesson) } else { 0 }
+pub spec fn times_sounded_out(found: Reading, form: Pattern, lesson: Int) -> Int {
+  if found.sounding_out.is_met_by(lesson) { times_in(found.practice, form, lesson) } else { 0 }
 }
 
-spec fn times_in(practice: [Practice], form: Pattern, lesson: Int) -> Int {
+pub spec fn times_in(practice: [Practice], form: Pattern, lesson: Int) -> Int {
   practice.count(item => item.form == form and item.need.is_met_by(lesson))
 }
 
-pub spec fn Reading.sounds_out_any(self, patterns: [Pattern], lesson: Int) -> Bool {
-  @sounding_out.is_met_by(lesson)
-    and any item in @practice { patterns.has(item.form) and item.need.is_met_by(lesson) }
+pub spec fn sounds_out_any(found: Reading, patterns: [Pattern], lesson: Int) -> Bool {
+  found.sounding_out.is_met_by(lesson)
+    and any item in found.practice { patterns.has(item.form) and item.need.is_met_by(lesson) }
 }
 
-spec fn Reading.follows_rules(self, course: Course, own: Own) -> Bool {
-  find_parts(course, own, @word) returns _
-    and find_parts(course, own, @word) == (@parts, @source)
+pub spec fn follows_rules(found: Reading, course: Course, own: Own) -> Bool {
+  find_parts(course, own, found.word) returns _
+    and find_parts(course, own, found.word) == (found.parts, found.source)
     and (every lesson: Size {
-      @need.is_met_by(lesson) == passes(course, own, @word, lesson)
-        and @sounding_out.is_met_by(lesson) == can_sound_out(course, own, @word, lesson)
+      found.need.is_met_by(lesson) == passes(course, own, found.word, lesson)
+        and found.sounding_out.is_met_by(lesson) == can_sound_out(course, own, found.word, lesson)
     })
     and every form: Pattern {
       every lesson: Size {
-        times_in(@practice, form, lesson) == times_practiced(course, own, @word, form, lesson)
+        times_in(found.practice, form, lesson)
+          == times_practiced(course, own, found.word, form, lesson)
       }
     }
 }
 
-// Says that they have the same divisions and allow the same words, however they came to.
-pub spec fn Own.agrees_with(self, other: Own) -> Bool {
-  identical(@divisions, other.divisions)
-    and every word: Spelling { @allowed.has(word) == other.allowed.has(word) }
-}
-
 // Says that both or neither are marked at this lesson, and that they practice the pattern as often.
-pub spec fn Reading.is_judged_like(self, other: Reading, form: Pattern, lesson: Int) -> Bool {
-  @need.is_met_by(lesson) == other.need.is_met_by(lesson)
-    and @times_sounded_out(form, lesson) == other.times_sounded_out(form, lesson)
+pub spec fn are_judged_alike(one: Reading, other: Reading, form: Pattern, lesson: Int) -> Bool {
+  one.need.is_met_by(lesson) == other.need.is_met_by(lesson)
+    and times_sounded_out(one, form, lesson) == times_sounded_out(other, form, lesson)
 }

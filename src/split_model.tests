@@ -1,7 +1,8 @@
 // Checks words with split patterns against a plain model, which calls nothing of the program's to
 // judge a word. Each generated course is tried on every short word, so that overlaps aren't rare.
 import ./course
-import ./reading { Own }
+import ./own { Own }
+import ./reading
 
 // `positions` are those of the pattern's letters in the word.
 data Found { name: Text, positions: List<Int> }

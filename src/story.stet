@@ -1,8 +1,8 @@
 // What a story's file holds: plain text, and below it the author's settings.
 import ./course { LessonNumber }
 import ./entries
+import ./own { Own }
 import ./parts
-import ./reading { Own }
 import ./words
 
 pub data Story {

@@ -1,7 +1,8 @@
 // Checks each word's base and suffix against a plain model, which calls nothing of the program's.
 import ./course
+import ./own { Own }
 import ./parts { Parts }
-import ./reading { Own }
+import ./reading
 import ./split_model { words_of_size }
 
 // Has a V for each vowel and a C for each consonant.

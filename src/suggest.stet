@@ -1,7 +1,9 @@
 // Suggests words that an author can use.
 import ./course { Course, LessonNumber }
+import ./own { Own }
 import ./parts
-import ./reading { Own, Reading }
+import ./reading { Reading }
+import ./reading_rules { sounds_out_any }
 import ./words { Spelling }
 
 // `is_practice` says that the word practices one of the newest patterns.
@@ -25,7 +27,7 @@ pub fn usable_words(course: Course, own: Own, lesson: LessonNumber) -> List<Sugg
   claim every suggestion in result {
     suggestion.reading.value == reading.read_written(course, own, suggestion.written)
       and suggestion.is_practice
-        == suggestion.reading.sounds_out_any(course.newest_patterns(lesson), lesson)
+        == sounds_out_any(suggestion.reading.value, course.newest_patterns(lesson), lesson)
   }
 
   newest = course.newest_patterns(lesson)

@@ -1,8 +1,11 @@
 // Judges each word of a story, and the story as a whole.
 import ./course { Course }
+import ./needs { Need }
+import ./own { Own }
 import ./parts
 import ./pattern { Pattern }
-import ./reading { Need, Own, Reading }
+import ./reading { Reading }
+import ./reading_rules { are_judged_alike, sounds_out_any, times_sounded_out }
 import ./words { Span, Spelling }
 
 // One word, at one place in the story.
@@ -27,7 +30,7 @@ pub fn Survey.new(course: Course, own: Own, text: Str) -> Survey {
   }
 
   uses = judge(course, own, text, words.find(text))
-  Survey { level: reading.latest(uses.map(use => use.reading.need)), uses }
+  Survey { level: needs.latest(uses.map(use => use.reading.need)), uses }
 }
 
 // A story repeats its words, so each is read only once.
@@ -73,14 +76,14 @@ pub fn Survey.next_marked(self, offset: Size, lesson: Int) -> Span? {
 
 // Returns how often the story has the child sound out a pattern. "Shush" is two times for sh.
 pub fn Survey.times_practiced(self, form: Pattern, lesson: Int) -> Int {
-  claim result == @uses.sum(use => use.reading.times_sounded_out(form, lesson))
+  claim result == @uses.sum(use => times_sounded_out(use.reading.value, form, lesson))
 
   @uses.sum(use => use.reading.times_practicing(form, lesson))
 }
 
 // Returns how many of the story's words practice any of the patterns.
 pub fn Survey.practicing_count(self, patterns: [Pattern], lesson: Int) -> Size {
-  claim result == @uses.count(use => use.reading.sounds_out_any(patterns, lesson))
+  claim result == @uses.count(use => sounds_out_any(use.reading.value, patterns, lesson))
 
   @uses.count(use => use.reading.practices_any(patterns, lesson))
 }
@@ -123,13 +126,13 @@ pub proof fn the_same_choices_survey_alike(
     one.level.is_met_by(lesson) == another.level.is_met_by(lesson)
       and one.uses.size == another.uses.size
       and every index, use in one.uses {
-        use.reading.is_judged_like(another.uses[index].reading.value, form, lesson)
+        are_judged_alike(use.reading.value, another.uses[index].reading.value, form, lesson)
       }
   }
 
   if Survey.new(course, own, text) returns one and Survey.new(course, other, text) returns another {
     prove every index, use in one.uses {
-      use.reading.is_judged_like(another.uses[index].reading.value, form, lesson)
+      are_judged_alike(use.reading.value, another.uses[index].reading.value, form, lesson)
     } by {
       reading.the_same_choices_judge_alike(
         course,

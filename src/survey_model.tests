@@ -1,7 +1,7 @@
 // Checks whole stories against a plain model, which calls nothing of the program's to judge a
 // word. The courses are generated, and have no split patterns, which split_model.tests covers.
 import ./course
-import ./reading { Own }
+import ./own { Own }
 import ./survey { Survey }
 
 // There are few letters, so that groups often overlap and words often repeat.

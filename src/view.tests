@@ -1,7 +1,7 @@
 // A Session runs the view with no terminal.
 import ./course { LessonNumber }
 import ./fixtures { draft_of, sample_text, sample_without_suffixes }
-import ./reading { Need }
+import ./needs { Need }
 import ./story { Story }
 import ./words
 
