@@ -9,6 +9,7 @@ import ./palette
 import ./panels
 import ./parts { Parts }
 import ./reading
+import ./reason
 import ./survey { Tally }
 import ./words { Spelling }
 
@@ -137,7 +138,7 @@ fn word_table(draft: Draft, tallies: [Tally], selected: Size) -> Size {
     if tallies.get(moved_to) is some(tally) and spare_rows > 1 {
       ui.column(height: :at_most(spare_rows), () => {
         ui.separator()
-        ui.text(panels.explain(draft, tally.first.reading.value))
+        ui.text(reason.explain(draft.course.value, draft.story.own, tally.first.reading.value))
       })
     }
   })
@@ -149,14 +150,10 @@ fn report_cell(draft: Draft, tally: Tally, column: Size) {
   found = tally.first.reading.value
   style = palette.need_style(found.need, draft.story.lesson)
   match column {
-    0 => ui.label(
-      palette.need_label(found.need),
-      style: Style { color: style.color },
-      align: :right,
-    )
+    0 => ui.label(found.need.label(), style: Style { color: style.color }, align: :right)
     1 => ui.styled_text([Run { text: words.text(found.word), style }], wraps: false)
     2 => ui.label("{tally.count}", align: :right)
     3 => ui.label(found.parts.text())
-    else => ui.label(panels.explain(draft, found))
+    else => ui.label(reason.explain(draft.course.value, draft.story.own, found))
   }
 }

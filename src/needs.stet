@@ -8,6 +8,10 @@ pub type Need = lesson(Int) | untaught
 
 pub fn Need.is_met_by(self, lesson: Int) -> Bool { self is :lesson(needed) and needed <= lesson }
 
+pub fn Need.label(self) -> Text {
+  if self is :lesson(number) { "{number}" } else { "?" }
+}
+
 // Returns what's needed for all of them, which is lesson 0 if there are none.
 pub fn latest(needs: [Need]) -> Need {
   claim every lesson: Size {

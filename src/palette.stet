@@ -29,7 +29,3 @@ pub fn need_style(need: Need, lesson: Int) -> Style {
 
   Style { color, reverse: not need.is_met_by(lesson) }
 }
-
-pub fn need_label(need: Need) -> Text {
-  if need is :lesson(number) { "{number}" } else { "?" }
-}

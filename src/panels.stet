@@ -1,16 +1,13 @@
 // The panels beside the story.
 import extra/term_ui as ui
 import extra/tui { Run, Style }
-import ./breakdown
-import ./course { Course }
 import ./draft { Draft }
-import ./needs { Need }
+import ./needs
 import ./palette
-import ./pattern { Pattern }
-import ./reading { Holdup, Reading }
+import ./reading { Reading }
+import ./reason
 import ./suggest { Suggestion }
 import ./survey { Use }
-import ./words
 
 // It grows only for a long reason, so that the panels below it seldom jump as the cursor moves.
 pub fn word(draft: Draft, use: Use?) {
@@ -27,33 +24,15 @@ pub fn word(draft: Draft, use: Use?) {
 
 pub fn judgment(draft: Draft, found: Reading) {
   parts_with_lessons(draft, found)
-  ui.text(explain(draft, found))
-}
-
-// Returns the name of each part, and what it needs. A group at the join comes after the suffix, and
-// a contraction's short form is in pieces.
-fn part_needs(draft: Draft, found: Reading) -> List<(Text, Need)> {
-  course = draft.course.value
-  match found.parts {
-    :pieces(pieces) => pieces.map(piece => named_need(course, piece.pattern))
-    :joined(joined) => {
-      base_need = reading.read(course, draft.story.own, joined.base).need
-      added = breakdown.added_patterns(course, joined, found.source)
-      [(words.text(joined.base), base_need)] + added.map(form => named_need(course, form))
-    }
-  }
-}
-
-fn named_need(course: Course, form: Pattern) -> (Text, Need) {
-  (form.name(), needs.pattern_need(course, form))
+  ui.text(reason.explain(draft.course.value, draft.story.own, found))
 }
 
 // Shows each part above the number of its lesson.
 fn parts_with_lessons(draft: Draft, found: Reading) {
   var names = List<Run>(), numbers = List<Run>()
-  for (name, need) in part_needs(draft, found) {
+  for (name, need) in reason.part_needs(draft.course.value, found) {
     style = palette.need_style(need, draft.story.lesson)
-    number = palette.need_label(need)
+    number = need.label()
     width = max(tui.display_width(name), number.size) + 1
     names.extend([
       Run { text: name, style },
@@ -64,71 +43,6 @@ fn parts_with_lessons(draft: Draft, found: Reading) {
 
   ui.styled_text(names, wraps: false)
   ui.styled_text(numbers, wraps: false)
-}
-
-const allowed_note = "Allowed in this story."
-
-// Says which lesson a word needs, and why.
-pub fn explain(draft: Draft, found: Reading) -> Text {
-  own = draft.story.own
-  if found.passes_as_allowed(own) { return allowed_note }
-
-  why = match found.need {
-    _ if found.held_back_by is some(holdup) => blame(draft, holdup)
-    :lesson(number) if found.need != found.sounding_out => "By sight from lesson {number}."
-    :lesson(number) => "Needs {deciding_parts(draft, found)} from lesson {number}."
-    :untaught if found.source is :exception => "No lesson teaches it by sight."
-    :untaught => "No lesson teaches {deciding_parts(draft, found)}."
-  }
-
-  match found.source {
-    :author if own.allowed.has(found.word) => "{allowed_note} Your own division wins. {why}"
-    :author => "{why} Your own division."
-    :course => "{why} The lesson file divides it."
-    :exception => "{why} It's an exception."
-    :rule => why
-  }
-}
-
-// Says what a base is waiting for, and what else is due with that.
-fn blame(draft: Draft, holdup: Holdup) -> Text {
-  base = holdup.base.value
-  name = "\"{words.text(base.word)}\""
-  added = holdup.along_with.map(form => form.name()).join(", ")
-  is_alone = holdup.along_with.is_empty()
-  match base.need {
-    :lesson(number) if base.passes_as_allowed(draft.story.own) =>
-      "Needs {added} from lesson {number}. {name} is allowed in this story."
-    :lesson(number) if base.need != base.sounding_out => if is_alone {
-      "Needs {name} by sight from lesson {number}."
-    } else {
-      "Needs {added}, and {name} by sight, from lesson {number}."
-    }
-    :lesson(number) => if is_alone {
-      "Needs {deciding_parts(draft, base)} from lesson {number}, for {name}."
-    } else {
-      "Needs {added}, and {deciding_parts(draft, base)} for {name}, from lesson {number}."
-    }
-    :untaught if base.source is :exception => if is_alone {
-      "Held back by {name}, an exception."
-    } else {
-      "No lesson teaches {added}. Held back by {name}, an exception."
-    }
-    :untaught => if is_alone {
-      "No lesson teaches {deciding_parts(draft, base)}, in {name}."
-    } else {
-      "No lesson teaches {added}, or {deciding_parts(draft, base)} in {name}."
-    }
-  }
-}
-
-fn deciding_parts(draft: Draft, found: Reading) -> Text {
-  var deciding = Set<Text>()
-  for (name, need) in part_needs(draft, found) {
-    if need == found.need { deciding.add(name) }
-  }
-
-  deciding.keys().join(", ")
 }
 
 pub fn practice(draft: Draft) {

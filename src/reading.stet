@@ -5,7 +5,7 @@ import ./breakdown { Source, added_patterns, find_base, find_parts }
 import ./course { Course }
 import ./division { Division }
 import ./join { Join, Joined }
-import ./needs { Need, later, pattern_need, patterns_need }
+import ./needs { Need, later, patterns_need }
 import ./own { Own }
 import ./parts { Parts }
 import ./pattern { Pattern, Piece }
@@ -17,6 +17,9 @@ import ./reading_rules {
 }
 import ./words { Spelling }
 
+// What a word's lesson goes by. It's `sight` only if that's earlier than the word's parts.
+pub type Basis = allowed | sight | parts
+
 pub data Reading {
   word: Spelling,
   parts: Parts,
@@ -25,20 +28,38 @@ pub data Reading {
   sounding_out: Need,
   // The same, unless the word is allowed, or is learned by sight before then.
   need: Need,
+  basis: Basis,
+  // This has the pieces of the innermost base, and then the patterns that each join adds.
   practice: List<Practice>,
-  // This is set if the word's base needs as much as the word does.
-  held_back_by: Holdup? = none,
+  // The innermost comes first. There are none if the word is judged whole.
+  bases: List<Base> = [],
 }
 
-// The base that decides a word's lesson. If one base is held back by another, it's that other.
-pub data Holdup {
-  base: Frozen<Reading>,
-  // What has been added to that base, and is due at the same lesson.
-  along_with: List<Pattern> = [],
+// How a base of a word was judged. It has no copy of its letters or its patterns, since a word may
+// have thousands of bases.
+pub data Base {
+  size: Size,
+  // This is the only letter that a join can change.
+  last_letter: Char,
+  source: Source,
+  need: Need,
+  basis: Basis,
+  // Its patterns are the first this many of the word's `practice`.
+  pattern_count: Size,
 }
 
-pub fn Reading.passes_as_allowed(self, own: Own) -> Bool {
-  own.allowed.has(@word) and @source is not :author
+// Returns the base's letters, given those of its word.
+pub fn Base.of(self, word: [Char]) -> Spelling { word[..@size - 1] + [@last_letter] }
+
+fn Reading.as_base(self) -> Base {
+  Base {
+    size: @word.size,
+    last_letter: @word[@word.size - 1],
+    source: @source,
+    need: @need,
+    basis: @basis,
+    pattern_count: @practice.size,
+  }
 }
 
 // A word that's read by sight, or can't be read yet, gives no practice.
@@ -207,10 +228,10 @@ fn read_whole(
 
   patterns = pieces.map(piece => piece.pattern)
   sounding_out = if source is :exception { Need.untaught } else { patterns_need(course, patterns) }
-  need = or_by_sight(course, own, word, source, sounding_out)
+  (need, basis) = or_by_sight(course, own, word, source, sounding_out)
   var practice = List<Practice>()
   for form in take patterns { practice.push(Practice { form, need: sounding_out }) }
-  Reading { word, parts: :pieces(pieces), source, sounding_out, need, practice }
+  Reading { word, parts: :pieces(pieces), source, sounding_out, need, basis, practice }
 }
 
 fn with_join(course: Course, own: Own, take base: Reading, layer: Layer) -> Reading {
@@ -227,36 +248,26 @@ fn with_join(course: Course, own: Own, take base: Reading, layer: Layer) -> Read
   added = added_patterns(course, joined, layer.source)
   added_need = patterns_need(course, added)
   sounding_out = later(base.need, added_need)
-  need = or_by_sight(course, own, word, layer.source, sounding_out)
+  (need, basis) = or_by_sight(course, own, word, layer.source, sounding_out)
 
   prove every lesson: Size {
     sounding_out.is_met_by(lesson)
       == (base.need.is_met_by(lesson) and is_join_taught(course, joined, layer.source, lesson))
   }
 
-  var held_back_by: Holdup? = none
-  if need == sounding_out and need == base.need { held_back_by = holdup(course, own, base, added) }
-
+  outermost = base.as_base()
+  var bases = take base.bases
+  bases.push(outermost)
   Reading {
     word,
     parts: :joined(joined),
     source: layer.source,
     sounding_out,
     need,
+    basis,
     practice: extend_practice(take base.practice, added, sounding_out),
-    held_back_by,
+    bases,
   }
-}
-
-// `base` needs as much as the word does that has these patterns added to it.
-fn holdup(course: Course, own: Own, base: Reading, added: [Pattern]) -> Holdup {
-  inner = if base.passes_as_allowed(own) { none } else { base.held_back_by }
-  var found = inner else Holdup { base: Frozen.of(base) }
-  for form in added {
-    if pattern_need(course, form) == base.need { found.along_with.push_unique(form) }
-  }
-
-  found
 }
 
 // Returns the word's sight lesson if that's earlier, unless the author has divided the word. For an
@@ -267,14 +278,17 @@ fn or_by_sight(
   word: Spelling,
   source: Source,
   sounding_out: Need,
-) -> Need {
-  number = if own.allowed.has(word) {
-    1
-  } else {
-    course.sight_lessons.get(word) else return sounding_out
+) -> (Need, Basis) {
+  if source is :author { return (sounding_out, :parts) }
+  if own.allowed.has(word) {
+    return (if sounding_out.is_met_by(1) { sounding_out } else { :lesson(1) }, :allowed)
   }
 
-  if source is :author or sounding_out.is_met_by(number) { sounding_out } else { :lesson(number) }
+  if course.sight_lessons.get(word) is some(number) and not sounding_out.is_met_by(number) {
+    return (:lesson(number), :sight)
+  }
+
+  (sounding_out, :parts)
 }
 
 pub fn read_written(course: Course, own: Own, written: Str) -> Reading {

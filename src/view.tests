@@ -2,6 +2,7 @@
 import ./course { LessonNumber }
 import ./fixtures { draft_of, sample_text, sample_without_suffixes }
 import ./needs { Need }
+import ./reason { explain }
 import ./story { Story }
 import ./words
 
@@ -138,7 +139,7 @@ test "the word at the cursor is shown in pieces, above their lessons" {
 
 fn explained(word: Str) -> Text {
   draft = draft_of(word, 2)
-  panels.explain(draft, draft.survey.uses[0].reading.value)
+  explain(draft.course.value, draft.story.own, draft.survey.uses[0].reading.value)
 }
 
 test "the editor says why a word needs its lesson" {
@@ -607,7 +608,7 @@ test "whatever the words, each one's reason can be read in the report" (drawn: L
   draft = copy screen.app.draft
   for index, tally in draft.survey.tallies() {
     frame = screen.press(if index == 0 { ctrl_r } else { down })
-    reason = panels.explain(draft, tally.first.reading.value)
+    reason = explain(draft.course.value, draft.story.own, tally.first.reading.value)
     expect unwrapped(frame.text()).contains(unwrapped(reason))
     expect ui.highlighted_text(frame).contains(tally.first.reading.parts.text().first_bytes(9))
   }

@@ -1,6 +1,8 @@
 // Checks what each reason names against a plain model.
-import ./course
+import ./breakdown
+import ./draft { Draft }
 import ./fixtures { sample_text, sample_without_suffixes }
+import ./pattern { Pattern }
 import ./story
 
 // Returns all that a word is waiting for at this need: patterns, and words in quotes.
@@ -40,12 +42,18 @@ test "a reason names all that its word is waiting for, and nothing else outside 
     found = use.reading.value
     expected =
       awaited(draft, found.word, found.need).filter(name => name != "\"{words.text(found.word)}\"")
-    reason = explain(draft, found)
+    reason = explain(draft.course.value, draft.story.own, found)
     named = reason.words().map(name => copy name.trim_chars(ascii_set(",."))).filter(name => {
       if name.starts_with("\"") { return expected.has(name) }
-      not prose.words().has(name) and name != palette.need_label(found.need)
+      not prose.words().has(name) and name != found.need.label()
     })
 
     expect (reason, Set.of(named)) == (reason, Set.of(expected))
+
+    // A base is shown as it would be judged alone.
+    if found.parts is :joined(joined) {
+      alone = reading.read(draft.course.value, draft.story.own, joined.base)
+      expect part_needs(draft.course.value, found)[0] == (words.text(joined.base), alone.need)
+    }
   }
 }
