@@ -6,11 +6,11 @@ import ./course { Lesson }
 import ./division
 import ./draft { Draft }
 import ./palette
-import ./panels
 import ./parts { Parts }
 import ./reading
 import ./reason
 import ./survey { Tally }
+import ./widgets
 import ./words { Spelling }
 
 pub fn show(edit app: App) {
@@ -91,7 +91,7 @@ fn preview(draft: Draft, word: Spelling, typed: Str) {
     }
   }
 
-  panels.judgment(draft, reading.read(draft.course.value, own, word))
+  widgets.judgment(draft, reading.read(draft.course.value, own, word))
 }
 
 const report_columns = [
@@ -107,12 +107,12 @@ fn report(edit app: App, selected: Size) {
   tallies = app.draft.survey.tallies()
   ui.dialog(
     "report",
-    panels.level_text(app.draft),
+    widgets.level_text(app.draft),
     width: :percent(96),
     height: :percent(90),
     () => {
       ui.label("Practice at lesson {app.draft.story.lesson}", style: palette.strong)
-      panels.practice_counts(app.draft)
+      widgets.practice_counts(app.draft)
       ui.separator()
       moved_to = word_table(app.draft, tallies, selected)
       app.dialog = :report(moved_to)

@@ -7,6 +7,7 @@ import ./draft { Draft }
 import ./page
 import ./palette
 import ./panels
+import ./widgets
 
 const suggestion_keys = "↑↓ move  Enter use the word  Esc back to the story"
 const story_keys = "^T lesson  ^D divide  ^O allow  Tab words  ^N next  ^R report  ^Z undo  ^Q quit"
@@ -63,7 +64,7 @@ fn header(draft: Draft) {
       wraps: false,
       width: :fill,
     )
-    ui.label(panels.level_text(draft), style: palette.strong)
+    ui.label(widgets.level_text(draft), style: palette.strong)
     marked = draft.survey.marked_count(lesson)
     ui.label(
       "{marked.with_noun("word", "words")} marked",
