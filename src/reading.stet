@@ -255,6 +255,12 @@ fn with_join(course: Course, own: Own, take base: Reading, layer: Layer) -> Read
       == (base.need.is_met_by(lesson) and is_join_taught(course, joined, layer.source, lesson))
   }
 
+  prove every whole: Spelling {
+    if layer.is_of(course, own, whole) and base.word == layer.joined.base {
+      identical(word, whole) and identical(joined, layer.joined)
+    }
+  }
+
   outermost = base.as_base()
   var bases = take base.bases
   bases.push(outermost)
@@ -279,6 +285,12 @@ fn or_by_sight(
   source: Source,
   sounding_out: Need,
 ) -> (Need, Basis) {
+  claim every lesson: Size {
+    result.0.is_met_by(lesson)
+      == (sounding_out.is_met_by(lesson)
+        or source is not :author and is_known_by_sight(course, own, word, lesson))
+  }
+
   if source is :author { return (sounding_out, :parts) }
   if own.allowed.has(word) {
     return (if sounding_out.is_met_by(1) { sounding_out } else { :lesson(1) }, :allowed)
