@@ -8,16 +8,17 @@ import screen_io { ScreenIo }
 import sockets
 import system
 import terminal
-import unicode
 import unix
 import extra/term_ui as ui
 import ./app { App }
 import ./course { Course, LessonNumber }
 import ./draft { Draft }
 import ./entries { BadLine }
+import ./failure { Failure }
+import ./last_save { save_or_rescue }
 import ./rescue
 import ./saving { Saving }
-import ./story { Story }
+import ./story
 import ./story_file { StoryFile }
 import ./view
 
@@ -42,10 +43,6 @@ claim never uses StoryFile.keep_theirs except [Saving.show]
 // How long the screen has to close after a signal such as SIGTERM. A frozen terminal holds that up,
 // and any limit would then end the program before the story is saved.
 const time_to_stop = forever
-
-type Failure { message: LogLine }
-
-fn Failure.report(self) -> u8 { io.report(1, "soundout: {@message}") }
 
 type State { app: App, saving: Saving, notice: Text? }
 
@@ -79,14 +76,14 @@ fn load_draft(options: Options, contents: Str) -> Draft {
 
 // Takes over the terminal, runs the view until it ends, and then puts the terminal back. It also
 // returns any signal that stopped it.
-fn run_on_screen(edit state: State, path: Path, name: Str) -> (ui.Ending, unix.SignalKind?) {
+fn run_on_screen(edit state: State) -> (ui.Ending, unix.SignalKind?) {
   // The mouse is left to the terminal, so that the author can select and copy text with it.
   options = ui.Options { uses_mouse: false, theme: view.theme }
   terminal.full_screen(time_to_stop, screen => with ScreenIo = screen.io() {
     ui.run(edit state, options, (edit current, edit provider) => with ui.View = edit provider {
       view.show_notice(edit current.notice)
-      view.show(edit current.app, "{name} ({current.saving.status(current.app.draft.story)})")
-      current.saving.show(path, name, current.app.draft.story)
+      view.show(edit current.app, current.saving.title(current.app.draft.story))
+      current.saving.show(current.app.draft.story)
     })
   }) catch e {
     fail Failure { message: "can't use the terminal: {e}" }
@@ -112,77 +109,33 @@ fn load(options: Options) -> State {
 
   loaded = load_draft(options, contents)
   State {
-    saving: Saving.new(StoryFile.new(found.bytes, loaded.story)),
+    saving: Saving.new(
+      path,
+      file_name(options.story.text()),
+      StoryFile.new(found.bytes, loaded.story),
+    ),
     app: App.new(loaded),
     notice: rescue.notice(),
   }
-}
-
-fn save_or_rescue(state: State, path: Path, name: Str) {
-  spec last_story = state.app.draft.story
-  claim if succeeds {
-    state.saving.is_untouched(last_story)
-      or any StoryFile.save(_, _, saved) returned _ { saved == last_story }
-  }
-
-  // Only a story that couldn't be saved gets a copy. That comes first, since printing may block.
-  claim before rescue.keep(_, _) { StoryFile.save failed }
-  claim before rescue.keep(_, kept) { kept == last_story.contents().bytes }
-  claim before Console.print(_) { rescue.keep called }
-  claim if succeeds { rescue.keep never called }
-  claim if fails {
-    any Console.print(printed) returned _ { printed == printable(last_story.contents()) }
-  }
-
-  written = state.app.draft.story
-  if state.saving.is_untouched(written) { return }
-  var file = copy state.saving.file
-  file.save(path, written) catch e {
-    outcome = try_to_rescue(name, written)
-    Console.print(printable(written.contents()))
-    fail Failure { message: "can't save the story, so it's printed above: {e}. {outcome}" }
-  }
-}
-
-// Says where the copy is, or why there's none.
-fn try_to_rescue(name: Str, written: Story) -> LogLine {
-  kept = rescue.keep(name, written.contents()) catch e {
-    return "No rescue copy could be made: {e}"
-  }
-
-  "There's a rescue copy in {kept}"
-}
-
-// The terminal would obey a control character, and might wipe out what has been printed.
-fn printable(text: Str) -> Text {
-  var shown = ""
-  for char in text.chars {
-    is_control = unicode.category(char).label == "Cc" and char is not '\n' | '\t'
-    shown.push_char(if is_control { '\u{fffd}' } else { char })
-  }
-
-  shown
 }
 
 // A whole path could push the word "saved" off the story's title.
 fn file_name(path: Str) -> Str { path.cut_last('/').1 else path }
 
 // The story is saved however the editing ended, even if the terminal has gone.
-fn run(edit state: State, options: Options) -> ui.Ending {
+fn run(edit state: State) -> ui.Ending {
   claim not run_on_screen called or save_or_rescue called
-  claim before run_on_screen(_, _, _) { save_or_rescue never called }
+  claim before run_on_screen(_) { save_or_rescue never called }
 
   // A signal's exit code doesn't hide that the story wasn't saved.
   claim before Signals.exit_with_signal(_) { save_or_rescue returned _ }
 
-  path = options.story.path()
-  name = file_name(options.story.text())
-  (ending, received) = run_on_screen(edit state, path, name) catch failure {
-    save_or_rescue(state, path, name)
-    fail failure
+  (ending, received) = run_on_screen(edit state) catch problem {
+    save_or_rescue(state.saving, state.app.draft)
+    fail problem
   }
 
-  save_or_rescue(state, path, name)
+  save_or_rescue(state.saving, state.app.draft)
 
   // If a signal stopped the program, it exits by that signal once main has returned.
   if received is some(signal) { Signals.exit_with_signal(signal) }
@@ -191,12 +144,12 @@ fn run(edit state: State, options: Options) -> ui.Ending {
 
 fn main() -> u8 {
   options = cli.read<Options>("soundout") catch e { return cli.report(e) }
-  var state = load(options) catch failure { return failure.report() }
+  var state = load(options) catch problem { return problem.report() }
 
   // The screen still gets these while it's up. After that, they'd cut the last save or the rescue
   // short. A failure is caught inside, or an ignored signal would replace its exit code.
   sockets.ignore_signals([:int, :term, :hup, :quit], () => {
-    ending = run(edit state, options) catch failure { return failure.report() }
+    ending = run(edit state) catch problem { return problem.report() }
     match ending {
       :quit => 0
       :interrupted => 130  // as a shell reports Ctrl-C

@@ -12,6 +12,9 @@ const save_interval = 1s
 type Problem = conflict | other(Text)
 
 pub type Saving {
+  pub readonly path: Path,
+  // The file's name, without its folder.
+  pub readonly name: Text,
   pub readonly file: StoryFile,
   has_tried: Bool = false,
   problem: Problem? = none,
@@ -21,22 +24,32 @@ pub type Saving {
   why_not_kept: Text? = none,
 }
 
-pub fn Saving.new(take file: StoryFile) -> Saving { Saving { file } }
+pub fn Saving.new(take path: Path, take name: Text, take file: StoryFile) -> Saving {
+  Saving { path, name, file }
+}
 
-pub fn Saving.status(self, story: Story) -> Str {
-  if @problem is not none { "not saved" } else if @file.holds(story) { "saved" } else { "saving" }
+pub fn Saving.title(self, story: Story) -> Text {
+  status = if @problem is not none {
+    "not saved"
+  } else if @file.holds(story) {
+    "saved"
+  } else {
+    "saving"
+  }
+
+  "{@name} ({status})"
 }
 
 // A story that has only been looked at needs no save on leaving, whatever has become of its file.
 pub fn Saving.is_untouched(self, story: Story) -> Bool { not @has_tried and @file.holds(story) }
 
 // Returns whether the story is now in its file.
-fn Saving.save(edit self, path: Path, story: Story) -> Bool {
+fn Saving.save(edit self, story: Story) -> Bool {
   // Only the file can say so, since anything may have happened to it.
   claim if result { StoryFile.save returned _ }
 
   @has_tried = true
-  @file.save(path, story) catch e {
+  @file.save(@path, story) catch e {
     @problem = if e.reason is :changed { :conflict } else { :other("{e}") }
     return false
   }
@@ -48,18 +61,18 @@ fn Saving.save(edit self, path: Path, story: Story) -> Bool {
 
 fn Saving.stop_asking(edit self) { (@is_asking, @why_not_kept) = (false, none) }
 
-fn Saving.replace_theirs(edit self, path: Path, name: Str, story: Story) {
-  @kept = @file.keep_theirs(path, name) catch e {
+fn Saving.replace_theirs(edit self, story: Story) {
+  @kept = @file.keep_theirs(@path, @name) catch e {
     @why_not_kept = "{e}"
     return
   }
 
   @why_not_kept = none
-  _ = @save(path, story)
+  _ = @save(story)
 }
 
 // This is the part of the view that has the timer, the keys to save and quit, and any warning.
-pub fn Saving.show(edit self, path: Path, name: Str, story: Story) {
+pub fn Saving.show(edit self, story: Story) {
   claim before StoryFile.save(_, _, saved) { saved == story }
 
   // Someone else's changes are replaced only if the author has pressed the button for that.
@@ -80,13 +93,13 @@ pub fn Saving.show(edit self, path: Path, name: Str, story: Story) {
   }
 
   is_due = @problem is not none or not @file.holds(story)
-  if is_due and ui.every("save", save_interval) { _ = @save(path, story) }
+  if is_due and ui.every("save", save_interval) { _ = @save(story) }
   if is_pressed_with_ctrl('s') {
-    if @save(path, story) { @kept = none } else { @is_asking = true }
+    if @save(story) { @kept = none } else { @is_asking = true }
   }
 
   if is_pressed_with_ctrl('q') {
-    if @is_untouched(story) or @save(path, story) { ui.quit() } else { @is_asking = true }
+    if @is_untouched(story) or @save(story) { ui.quit() } else { @is_asking = true }
   }
 
   // This outlasts the next key, since the author may have pressed the button without looking.
@@ -99,7 +112,7 @@ pub fn Saving.show(edit self, path: Path, name: Str, story: Story) {
 
   problem = @problem else return
   ui.label("Not saved (^S for choices): {describe(problem)}", style: palette.warning)
-  if @is_asking { @ask(path, name, story, problem) }
+  if @is_asking { @ask(story, problem) }
 }
 
 // Unlike `ui.is_pressed`, this works while a dialog is open.
@@ -120,7 +133,7 @@ fn describe(problem: Problem) -> Text {
   }
 }
 
-fn Saving.ask(edit self, path: Path, name: Str, story: Story, problem: Problem) {
+fn Saving.ask(edit self, story: Story, problem: Problem) {
   dialogs.ignore_undo()
   ui.dialog("unsaved", "The story isn't saved", gap: 1, () => {
     ui.text("It can't be saved: {describe(problem)}.")
@@ -131,7 +144,7 @@ fn Saving.ask(edit self, path: Path, name: Str, story: Story, problem: Problem) 
     ui.column(() => {
       if ui.button("back", "Keep writing") or ui.is_pressed(:escape) { @stop_asking() }
       if problem is :conflict and ui.button("overwrite", "Replace the file with my story") {
-        @replace_theirs(path, name, story)
+        @replace_theirs(story)
       }
 
       if ui.button("quit", "Quit, and print my story") { ui.quit() }
