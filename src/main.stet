@@ -18,6 +18,7 @@ import ./failure { Failure }
 import ./last_save { save_or_rescue }
 import ./rescue
 import ./saving { Saving }
+import ./saving_view
 import ./story
 import ./story_file { StoryFile }
 import ./view
@@ -36,9 +37,9 @@ Options is cli.Cli {
 
 // Nothing else writes to a file.
 claim never uses files except [files.read, StoryFile.save, rescue.keep]
-claim never uses StoryFile.save except [Saving.show, save_or_rescue]
+claim never uses StoryFile.save except [saving_view.show, save_or_rescue]
 claim never uses rescue.keep except [StoryFile.keep_theirs, save_or_rescue]
-claim never uses StoryFile.keep_theirs except [Saving.show]
+claim never uses StoryFile.keep_theirs except [saving_view.show]
 
 // How long the screen has to close after a signal such as SIGTERM. A frozen terminal holds that up,
 // and any limit would then end the program before the story is saved.
@@ -83,7 +84,7 @@ fn run_on_screen(edit state: State) -> (ui.Ending, unix.SignalKind?) {
     ui.run(edit state, options, (edit current, edit provider) => with ui.View = edit provider {
       view.show_notice(edit current.notice)
       view.show(edit current.app, current.saving.title(current.app.draft.story))
-      current.saving.show(current.app.draft.story)
+      saving_view.show(edit current.saving, current.app.draft.story)
     })
   }) catch e {
     fail Failure { message: "can't use the terminal: {e}" }

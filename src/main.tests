@@ -185,7 +185,7 @@ test "wherever the focus is, Ctrl-S saves, Ctrl-Q quits and Ctrl-Z doesn't suspe
   })
 }
 
-test "of two editors on one story, the second has to choose to overwrite" with scenarios {
+test "of two editors on one story, the second has to choose to replace the file" with scenarios {
   with_story("", () => {
     (first, second) = (open("lessons story"), open("lessons story"))
     first.type_text("Pat\x13")

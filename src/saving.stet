@@ -1,27 +1,32 @@
-// Saves the story as it's written, and asks what to do if it can't be saved.
-import file_changes
-import io
-import extra/term_ui as ui
-import ./dialogs
-import ./palette
+// Keeps track of whether the story is saved, and of what the author is asked if it can't be.
 import ./story { Story }
 import ./story_file { StoryFile }
 
-const save_interval = 1s
+pub type Problem = conflict | other(Text)
 
-type Problem = conflict | other(Text)
+pub fn Problem.text(self) -> Text {
+  match self {
+    :conflict => "another program has changed the file"
+    :other(message) => message
+  }
+}
+
+// The dialog that asks what to do about a problem. It also says why, if the file wasn't replaced
+// because no rescue copy could be made.
+pub type Prompt = closed | open | copy_failed(Text)
+
+// How the latest save went.
+pub type Outcome = untried | saved | not_saved(Problem, Prompt)
 
 pub type Saving {
   pub readonly path: Path,
   // The file's name, without its folder.
   pub readonly name: Text,
   pub readonly file: StoryFile,
-  has_tried: Bool = false,
-  problem: Problem? = none,
-  is_asking: Bool = false,
-  // Where the file's other version was kept, or why it couldn't be.
-  kept: Path? = none,
-  why_not_kept: Text? = none,
+  pub readonly outcome: Outcome = :untried,
+  // The rescue copy of the version that was last replaced. It outlasts the next key, since the
+  // author may have pressed the button without looking.
+  pub readonly their_copy: Path? = none,
 }
 
 pub fn Saving.new(take path: Path, take name: Text, take file: StoryFile) -> Saving {
@@ -29,125 +34,56 @@ pub fn Saving.new(take path: Path, take name: Text, take file: StoryFile) -> Sav
 }
 
 pub fn Saving.title(self, story: Story) -> Text {
-  status = if @problem is not none {
-    "not saved"
-  } else if @file.holds(story) {
-    "saved"
-  } else {
-    "saving"
+  status = match @outcome {
+    :not_saved(..) => "not saved"
+    :untried | :saved => if @file.holds(story) { "saved" } else { "saving" }
   }
 
   "{@name} ({status})"
 }
 
-// A story that has only been looked at needs no save on leaving, whatever has become of its file.
-pub fn Saving.is_untouched(self, story: Story) -> Bool { not @has_tried and @file.holds(story) }
+pub fn Saving.is_due(self, story: Story) -> Bool {
+  @outcome is :not_saved(..) or not @file.holds(story)
+}
 
-// Returns whether the story is now in its file.
-fn Saving.save(edit self, story: Story) -> Bool {
+// A story that has only been looked at needs no save on leaving, whatever has become of its file.
+pub fn Saving.is_untouched(self, story: Story) -> Bool {
+  @outcome is :untried and @file.holds(story)
+}
+
+// Returns whether the story is now in its file. If it isn't, the prompt stays as it was.
+pub fn Saving.save(edit self, story: Story) -> Bool {
   // Only the file can say so, since anything may have happened to it.
   claim if result { StoryFile.save returned _ }
 
-  @has_tried = true
   @file.save(@path, story) catch e {
-    @problem = if e.reason is :changed { :conflict } else { :other("{e}") }
+    problem: Problem = if e.reason is :changed { :conflict } else { :other("{e}") }
+    prompt = if @outcome is :not_saved(_, shown) { shown } else { Prompt.closed }
+    @outcome = :not_saved(problem, prompt)
     return false
   }
 
-  @problem = none
-  @stop_asking()
+  @outcome = :saved
   true
 }
 
-fn Saving.stop_asking(edit self) { (@is_asking, @why_not_kept) = (false, none) }
+// Saves, and opens the prompt if that fails. Returns whether the story is now in its file.
+pub fn Saving.save_or_ask(edit self, story: Story) -> Bool {
+  is_saved = @save(story)
+  if @outcome is :not_saved(_, :closed) { @set_prompt(:open) }
+  is_saved
+}
 
-fn Saving.replace_theirs(edit self, story: Story) {
-  @kept = @file.keep_theirs(@path, @name) catch e {
-    @why_not_kept = "{e}"
-    return
-  }
+pub fn Saving.forget_their_copy(edit self) { @their_copy = none }
 
-  @why_not_kept = none
+// There's only a prompt while there's a problem.
+pub fn Saving.set_prompt(edit self, take prompt: Prompt) {
+  if edit @outcome is :not_saved(_, shown) { shown = prompt }
+}
+
+// Keeps a rescue copy of what the file holds, and only then replaces it with the story.
+pub fn Saving.replace_theirs(edit self, story: Story) {
+  @their_copy = @file.keep_theirs(@path, @name) catch e { return @set_prompt(:copy_failed("{e}")) }
+  @set_prompt(:open)
   _ = @save(story)
-}
-
-// This is the part of the view that has the timer, the keys to save and quit, and any warning.
-pub fn Saving.show(edit self, story: Story) {
-  claim before StoryFile.save(_, _, saved) { saved == story }
-
-  // Someone else's changes are replaced only if the author has pressed the button for that.
-  claim before StoryFile.keep_theirs(_, _, _) { last ui.button("overwrite", _) returned true }
-
-  // And whatever is replaced, unless it's this editor's own, is in a rescue copy first.
-  claim before file_changes.Snapshot.replace_if_unchanged(seen, _, _, _) {
-    if seen.bytes is some(replaced) {
-      (old @file).may_replace(replaced)
-        or replaced == story.contents().bytes
-        or any io.save_new_private(_, kept, _) returned _ { kept == replaced }
-    }
-  }
-
-  // Once there has been a save, there's another on leaving.
-  claim if StoryFile.save called {
-    every later: Story { not @is_untouched(later) }
-  }
-
-  is_due = @problem is not none or not @file.holds(story)
-  if is_due and ui.every("save", save_interval) { _ = @save(story) }
-  if is_pressed_with_ctrl('s') {
-    if @save(story) { @kept = none } else { @is_asking = true }
-  }
-
-  if is_pressed_with_ctrl('q') {
-    if @is_untouched(story) or @save(story) { ui.quit() } else { @is_asking = true }
-  }
-
-  // This outlasts the next key, since the author may have pressed the button without looking.
-  if @kept is some(copy_path) {
-    ui.text(
-      "The file's other version has a rescue copy in\n{copy_path.display()}",
-      style: palette.warning,
-    )
-  }
-
-  problem = @problem else return
-  ui.label("Not saved (^S for choices): {describe(problem)}", style: palette.warning)
-  if @is_asking { @ask(story, problem) }
-}
-
-// Unlike `ui.is_pressed`, this works while a dialog is open.
-fn is_pressed_with_ctrl(letter: Char) -> Bool {
-  var is_pressed = false
-  ui.intercept_keys(event => {
-    is_pressed = event is :key(:char(pressed), :ctrl) and pressed == letter
-    is_pressed
-  })
-
-  is_pressed
-}
-
-fn describe(problem: Problem) -> Text {
-  match problem {
-    :conflict => "another program has changed the file"
-    :other(message) => message
-  }
-}
-
-fn Saving.ask(edit self, story: Story, problem: Problem) {
-  dialogs.ignore_undo()
-  ui.dialog("unsaved", "The story isn't saved", gap: 1, () => {
-    ui.text("It can't be saved: {describe(problem)}.")
-    if @why_not_kept is some(why) {
-      ui.text("Nothing was replaced. No rescue copy could be made:\n{why}", style: palette.warning)
-    }
-
-    ui.column(() => {
-      if ui.button("back", "Keep writing") or ui.is_pressed(:escape) { @stop_asking() }
-      if problem is :conflict and ui.button("overwrite", "Replace the file with my story") {
-        @replace_theirs(story)
-      }
-
-      if ui.button("quit", "Quit, and print my story") { ui.quit() }
-    })
-  })
 }
