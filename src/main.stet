@@ -143,7 +143,7 @@ fn run(edit state: State) -> ui.Ending {
   ending
 }
 
-fn main() -> u8 {
+pub fn main() -> u8 {
   options = cli.read<Options>("soundout") catch e { return cli.report(e) }
   var state = load(options) catch problem { return problem.report() }
 

@@ -1,70 +1,32 @@
 // These tests run the real main on a simulated machine.
-import extra/tui
 import server/scenarios {
-  CommandResult, HostProcess, becomes_true, main_host, read_file, read_file_bytes, run_command,
-  start_command, wait, write_file,
+  HostProcess, becomes_true, main_host, read_file, read_file_bytes, run_command, start_command,
+  wait, write_file,
 }
 import ./fixtures { lesson_text, sample_text, sample_without_suffixes }
-
-fn with_story(contents: Str, scene: fn()) {
-  scenarios.run(
-    main,
-    autostart: false,
-    settings: ["HOME=/home/jo"],
-    files: [("lessons", lesson_text), ("story", contents)],
-    scene,
-  )
+import ./keys {
+  backspace, ctrl_c, ctrl_d, ctrl_l, ctrl_n, ctrl_o, ctrl_q, ctrl_r, ctrl_s, ctrl_t, ctrl_u, ctrl_z,
+  down, end, enter, escape, left, paste_end, paste_start, right, tab,
 }
-
-const rescue_folder = "/home/jo/.local/state/soundout"
-
-// Returns what each file in the folder holds, in the order of their names.
-fn copies(folder: Str = rescue_folder) -> List<Text> {
-  paths = main_host().edit_disk(disk => disk.files.keys())
-  paths.filter(path => path.starts_with("{folder}/")).sorted().filter_map(path => read_file(path))
-}
-
-fn screen(editor: HostProcess) -> Text {
-  var pane = tui.Pane.new(80, 24, 0)
-  _ = pane.push(editor.terminal_output().bytes)
-  pane.frame(0).text()
-}
-
-// Types the keys, and waits for the screen to show the text.
-fn press(editor: HostProcess, keys: Str, expected: Str) {
-  editor.type_text(keys)
-  expect becomes_true(5s, () => screen(editor).contains(expected))
-}
-
-fn open(arguments: Str) -> HostProcess {
-  editor = start_command(arguments, has_terminal: true)
-  press(editor, "", "^Q quit")
-  editor
-}
-
-fn quit(editor: HostProcess) {
-  editor.type_text("\x11")
-  expect editor.wait_for_exit(5s) == 0
-}
-
-fn refusal(message: Str) -> CommandResult {
-  CommandResult { exit_code: 1, stderr: "soundout: {message}\n" }
+import ./machine {
+  Leaving, copies, home, leave, leaves_full_screen, on_machine, open, output_of, press, quit,
+  refusal, remove_story, rescue_folder, saved, screen_of,
 }
 
 test "a story opens at its own lesson, unless another is given" with scenarios {
-  with_story("A ship\n--- soundout ---\nlesson: 4\n", () => {
+  on_machine(lesson_text, "A ship\n--- soundout ---\nlesson: 4\n", () => {
     first = open("lessons story")
     press(first, "", "Story level 4  0 words marked")
     quit(first)
     second = open("lessons story --lesson 2")
     press(second, "", "Story level 4  1 word marked")
-    second.type_text("\x03")
+    second.type_text(ctrl_c)
     expect second.wait_for_exit(5s) == 130
   })
 }
 
 test "a lesson that was given with --lesson is saved with the next change" with scenarios {
-  with_sample_course(() => {
+  on_machine(sample_text(), () => {
     write_file("story", "Sam\n--- soundout ---\nlesson: 10\n")
     editor = open("lessons story --lesson 3")
     editor.type_text("a")
@@ -74,19 +36,19 @@ test "a lesson that was given with --lesson is saved with the next change" with 
 }
 
 test "settings below a line that isn't exact are part of the story's text" with scenarios {
-  with_sample_course(() => {
+  on_machine(sample_text(), () => {
     contents = "Sam\n--- soundout --- \nlesson: 10\n"
     write_file("story", contents)
     editor = open("lessons story")
-    expect screen(editor).contains("Lesson 1 of 32") and screen(editor).contains("lesson: 10")
-    editor.type_text("\x13")
+    expect screen_of(editor).contains("Lesson 1 of 32") and screen_of(editor).contains("lesson: 10")
+    editor.type_text(ctrl_s)
     quit(editor)
     expect read_file("story") == saved(contents)
   })
 }
 
 test "it says why it can't start" with scenarios {
-  with_story("A ship\n--- soundout ---\nlesson: 9\n", () => {
+  on_machine(lesson_text, "A ship\n--- soundout ---\nlesson: 9\n", () => {
     expect run_command("nothing story") == refusal(`"nothing": no such file or folder`)
     expect run_command("story lessons")
       == refusal(`story, line 1: expected a name and a colon, as in "lesson:"`)
@@ -101,10 +63,8 @@ test "it says why it can't start" with scenarios {
   })
 }
 
-fn saved(text: Str) -> Text { "{text}\n--- soundout ---\nlesson: 1\n" }
-
 test "a new story is saved as it's written" with scenarios {
-  with_story("", () => {
+  on_machine(lesson_text, "", () => {
     editor = open("lessons ./new")
     press(editor, "Pat sat", " new (saving)")
     press(editor, "", "new (saved)")
@@ -114,7 +74,7 @@ test "a new story is saved as it's written" with scenarios {
 }
 
 test "a story that's only looked at is left as it was" with scenarios {
-  with_story("Pat\r\n", () => {
+  on_machine(lesson_text, "Pat\r\n", () => {
     editor = open("lessons story --lesson 3")
     wait(5s)
     quit(editor)
@@ -123,13 +83,13 @@ test "a story that's only looked at is left as it was" with scenarios {
 }
 
 test "the last keys are saved, however the program is stopped" with scenarios {
-  with_story("", () => {
+  on_machine(lesson_text, "", () => {
     editor = open("lessons story")
     press(editor, "Pat", "Pat")
     (way, exit_code) = each((0, 0), (1, 130), (2, 143), (3, 129), (4, 130))
     match way {
-      0 => editor.type_text("\x11")
-      1 => editor.type_text("\x03")
+      0 => editor.type_text(ctrl_q)
+      1 => editor.type_text(ctrl_c)
       2 => editor.signal(:term)
       3 => editor.signal(:hup)
       else => editor.close_input()
@@ -137,12 +97,12 @@ test "the last keys are saved, however the program is stopped" with scenarios {
 
     expect editor.wait_for_exit(10s) == exit_code
     expect read_file("story") == saved("Pat")
-    expect editor.terminal_output().contains("\x1b[?1049l")  // The terminal is put back.
+    expect editor.terminal_output().contains(leaves_full_screen)
   })
 }
 
 test "SIGQUIT saves the story and ends the editor, or else leaves a rescue copy" with scenarios {
-  with_story("Sam sat.", () => {
+  on_machine(lesson_text, "Sam sat.", () => {
     editor = open("lessons story")
     is_theirs = each(false, true)
     if is_theirs { write_file("story", "Tim sat.") }
@@ -155,70 +115,70 @@ test "SIGQUIT saves the story and ends the editor, or else leaves a rescue copy"
 }
 
 test "Ctrl-Q quits while the report is open, as the last row says" with scenarios {
-  with_story("", () => {
+  on_machine(lesson_text, "", () => {
     editor = open("lessons story")
-    press(editor, "Pat\x12", "Practice at lesson")
-    expect screen(editor).contains("^Q quit")
+    press(editor, "Pat{ctrl_r}", "Practice at lesson")
+    expect screen_of(editor).contains("^Q quit")
     quit(editor)
   })
 }
 
 test "wherever the focus is, Ctrl-S saves, Ctrl-Q quits and Ctrl-Z doesn't suspend" with scenarios {
-  with_story("Pat", () => {
+  on_machine(lesson_text, "Pat", () => {
     editor = open("lessons story")
     write_file("story", "theirs")
     (keys, shown) = each(
       ("", "^Q quit"),
-      ("\t", "Enter use the word"),
-      ("\x14", "Taught up to"),
-      ("\x04", "Divide"),
-      ("\x12", "Practice at lesson"),
-      ("\x13", "Keep writing"),
+      (tab, "Enter use the word"),
+      (ctrl_t, "Taught up to"),
+      (ctrl_d, "Divide"),
+      (ctrl_r, "Practice at lesson"),
+      (ctrl_s, "Keep writing"),
     )
     press(editor, keys, shown)
     write_file("story", "Pat")
-    editor.type_text("\x1a\x13")
+    editor.type_text("{ctrl_z}{ctrl_s}")
     wait(500ms)
-    expect not editor.terminal_output().contains("\x1b[?1049l")
+    expect not editor.terminal_output().contains(leaves_full_screen)
     expect read_file("story") == saved("Pat")
     quit(editor)
   })
 }
 
 test "of two editors on one story, the second has to choose to replace the file" with scenarios {
-  with_story("", () => {
+  on_machine(lesson_text, "", () => {
     (first, second) = (open("lessons story"), open("lessons story"))
-    first.type_text("Pat\x13")
-    second.type_text("Sam\x13")
+    first.type_text("Pat{ctrl_s}")
+    second.type_text("Sam{ctrl_s}")
     wait(3s)
     is_first_saved = read_file("story") == saved("Pat")
     (loser, text) = if is_first_saved { (second, "Sam") } else { (first, "Pat") }
     expect is_first_saved or read_file("story") == saved("Sam")
     press(loser, "", "another program has changed the file")
-    press(loser, "\t\r", "story (saved)")
+    press(loser, "{tab}{enter}", "story (saved)")
     expect read_file("story") == saved(text)
   })
 }
 
 test "someone else's changes are kept if the author keeps writing" with scenarios {
-  with_story("", () => {
+  on_machine(lesson_text, "", () => {
     editor = open("lessons story")
     write_file("story", "theirs")
-    press(editor, "Pat\x13", "Keep writing")
-    editor.type_text(each("\r", "\x1b"))
+    press(editor, "Pat{ctrl_s}", "Keep writing")
+    editor.type_text(each(enter, escape))
     wait(3s)
     press(editor, " sat", "Pat sat")
     wait(3s)
-    expect screen(editor).contains("story (not saved)")
+    expect screen_of(editor).contains("story (not saved)")
     editor.signal(:term)
     expect editor.wait_for_exit(10s) == 1 and read_file("story") == "theirs"
-    expect editor.terminal_output().replace("\r", "").contains(saved("Pat sat"))
+    expect output_of(editor).contains(saved("Pat sat"))
   })
 }
 
 test "a story whose settings have a mistake is left as it was" with scenarios {
   contents = "A ship\n--- soundout ---\ndivide: ship = sh o p\n"
-  with_story(contents, () => {
+  on_machine(lesson_text, contents, () => {
     expect run_command("lessons story") == refusal(`story, line 3: "o" doesn't come next in "ship"`)
     expect read_file("story") == contents
   })
@@ -226,16 +186,16 @@ test "a story whose settings have a mistake is left as it was" with scenarios {
 
 test "so is one that allows what isn't one word" with scenarios {
   contents = "A ship\n--- soundout ---\nlesson: 1\nallow: red-hot\n"
-  with_story(contents, () => {
+  on_machine(lesson_text, contents, () => {
     expect run_command("lessons story") == refusal(`story, line 4: "red-hot" isn't one word`)
     expect read_file("story") == contents
   })
 }
 
 test "words that the settings allow stay allowed, though the text has neither" with scenarios {
-  with_story("sat\n--- soundout ---\nallow: Phoebe Rover\n", () => {
+  on_machine(lesson_text, "sat\n--- soundout ---\nallow: Phoebe Rover\n", () => {
     first = open("lessons story")
-    first.type_text("\x13")
+    first.type_text(ctrl_s)
     quit(first)
     expect read_file("story") == saved("sat") + "allow: phoebe\nallow: rover\n"
     second = open("lessons story")
@@ -246,22 +206,22 @@ test "words that the settings allow stay allowed, though the text has neither" w
 }
 
 test "a story that can't be saved is printed on leaving" with scenarios {
-  with_story("", () => {
+  on_machine(lesson_text, "", () => {
     editor = open("lessons story")
     write_file("story", "theirs")
-    press(editor, "Pat\x11", "Quit, and print my story")
-    editor.type_text("\t\t\r")
+    press(editor, "Pat{ctrl_q}", "Quit, and print my story")
+    editor.type_text("{tab}{tab}{enter}")
     expect editor.wait_for_exit(5s) == 1 and read_file("story") == "theirs"
     expect editor.terminal_output().contains("--- soundout ---")
   })
 }
 
 test "a printed story doesn't clear itself off the screen" with scenarios {
-  with_story("sat\n\x1b[2J", () => {
+  on_machine(lesson_text, "sat\n\x1b[2J", () => {
     editor = open("lessons story")
     write_file("story", "theirs")
-    editor.type_text("Pat \x03")
-    expect editor.wait_for_exit(5s) == 1 and screen(editor).contains("Pat sat")
+    editor.type_text("Pat {ctrl_c}")
+    expect editor.wait_for_exit(5s) == 1 and screen_of(editor).contains("Pat sat")
   })
 }
 
@@ -269,36 +229,32 @@ test "no control character is printed, and all the rest of the story is" with sc
   codes = List.filled_by(0xa0, code => code).filter(code => code is not 9 | 10 | 13 | 32..=126)
   controls = codes.map(code => "{Char(u8(code))}").join("")
   rest = "a\tb\n~\u{a0}é\u{200f}\u{2028}日"
-  with_story(controls + rest, () => {
+  on_machine(lesson_text, controls + rest, () => {
     editor = open("lessons story")
     write_file("story", "theirs")
-    editor.type_text("Pat\x03")
+    editor.type_text("Pat{ctrl_c}")
     expect editor.wait_for_exit(5s) == 1
     printed = "Pat{"\u{fffd}".repeat(codes.size)}{rest}"
-    expect editor.terminal_output().replace("\r", "").contains(saved(printed))
+    expect output_of(editor).contains(saved(printed))
   })
 }
 
-fn remove_story() {
-  main_host().edit_disk(disk => _ = disk.files.swap_remove("story"))
-}
-
 test "a saved story whose file is then removed is saved again" with scenarios {
-  with_story("", () => {
+  on_machine(lesson_text, "", () => {
     editor = open("lessons story")
     press(editor, "Pat", "story (saving)")
     press(editor, "", "story (saved)")
     remove_story()
-    editor.type_text(each("\x13", "\x11", "\x03"))
+    editor.type_text(each(ctrl_s, ctrl_q, ctrl_c))
     wait(3s)
     expect read_file("story") == saved("Pat")
   })
 }
 
 test "Ctrl-S saves a lesson that was given with --lesson" with scenarios {
-  with_story("Pat\n--- soundout ---\nlesson: 9\n", () => {
+  on_machine(lesson_text, "Pat\n--- soundout ---\nlesson: 9\n", () => {
     editor = open("lessons story --lesson 1")
-    editor.type_text("\x13")
+    editor.type_text(ctrl_s)
     quit(editor)
     expect read_file("story") == saved("Pat")
   })
@@ -306,9 +262,9 @@ test "Ctrl-S saves a lesson that was given with --lesson" with scenarios {
 
 test "a story that's still in its file isn't written again, so a full disk is no problem"
     with scenarios {
-  with_story("", () => {
+  on_machine(lesson_text, "", () => {
     editor = open("lessons story")
-    editor.type_text("Pat\x13")
+    editor.type_text("Pat{ctrl_s}")
     wait(3s)
     main_host().edit_disk(disk => disk.free_bytes = 0)
     quit(editor)
@@ -316,7 +272,7 @@ test "a story that's still in its file isn't written again, so a full disk is no
 }
 
 test "someone else may change a story that's only being looked at" with scenarios {
-  with_story("Pat", () => {
+  on_machine(lesson_text, "Pat", () => {
     editor = open("lessons story")
     write_file("story", "theirs")
     quit(editor)
@@ -326,27 +282,11 @@ test "someone else may change a story that's only being looked at" with scenario
 
 type Happening = writes | erases | pauses | file_is_removed | file_is_replaced
 
-table Leaving  | exit_code: Int {
-  ctrl_c       | 130
-  term         | 143
-  hangup       | 129
-  end_of_input | 130
-}
-
-fn leave(editor: HostProcess, way: Leaving) {
-  match way {
-    :ctrl_c => editor.type_text("\x03")
-    :term => editor.signal(:term)
-    :hangup => editor.signal(:hup)
-    :end_of_input => editor.close_input()
-  }
-}
-
 test "whatever becomes of the file, a story that was written ends up in it or is rescued" (
   happenings: List<Happening>,
   way: Leaving,
 ) with scenarios {
-  with_story("", () => {
+  on_machine(lesson_text, "", () => {
     editor = open("lessons story")
     press(editor, "Pat", "Pat")
     var text = "Pat", is_theirs = false
@@ -357,7 +297,7 @@ test "whatever becomes of the file, a story that was written ends up in it or is
           text.add("s")
         }
         :erases => if text != "Pat" {
-          editor.type_text("\x7f")
+          editor.type_text(backspace)
           _ = text.pop()
         }
         :pauses => wait(3s)
@@ -377,12 +317,12 @@ test "whatever becomes of the file, a story that was written ends up in it or is
     expect editor.wait_for_exit(10s) == if is_theirs { 1 } else { way.exit_code }
     expect copies() == if is_theirs { [saved(text)] } else { [] }
     expect read_file("story") == if is_theirs { "theirs" } else { saved(text) }
-    expect editor.terminal_output().replace("\r", "").contains(saved(text)) == is_theirs
+    expect output_of(editor).contains(saved(text)) == is_theirs
   })
 }
 
 test "saving is tried again after the disk was full" with scenarios {
-  with_story("", () => {
+  on_machine(lesson_text, "", () => {
     editor = open("lessons story")
     main_host().edit_disk(disk => disk.free_bytes = 0)
     press(editor, "Pat", "Not saved")
@@ -393,10 +333,10 @@ test "saving is tried again after the disk was full" with scenarios {
 }
 
 test "whatever fails, the file has the old story or the new one" with scenarios {
-  with_story(saved("sat"), () => {
+  on_machine(lesson_text, saved("sat"), () => {
     code = simulate(() => {
       editor = start_command("lessons story", has_terminal: true)
-      editor.type_text("Pat \x11")
+      editor.type_text("Pat {ctrl_q}")
       editor.wait_for_exit(1m)
     })
 
@@ -407,9 +347,9 @@ test "whatever fails, the file has the old story or the new one" with scenarios 
 }
 
 test "the lesson and the author's divisions are there the next time" with scenarios {
-  with_story("ship", () => {
+  on_machine(lesson_text, "ship", () => {
     first = open("lessons story")
-    press(first, "\x14\x1b[B\r\x04\x15s h i p\r", "Story level 2")
+    press(first, "{ctrl_t}{down}{enter}{ctrl_d}{ctrl_u}s h i p{enter}", "Story level 2")
     quit(first)
     second = open("lessons story")
     press(second, "", "Lesson 2 of 5")
@@ -418,59 +358,52 @@ test "the lesson and the author's divisions are there the next time" with scenar
   })
 }
 
-fn with_sample_course(settings: [Str] = [], scene: fn()) {
-  scenarios.run(
-    main,
-    autostart: false,
-    settings: ["HOME=/home/jo"] + settings,
-    files: [("lessons", sample_text()), ("words", "mice mile")],
-    scene,
-  )
-}
-
 test "a division that shares a letter can be kept, reopened and changed" with scenarios {
-  with_sample_course(() => {
+  on_machine(sample_text(), () => {
     first = open("lessons story --lesson 17")
-    press(first, "face\x04", `Divide "face"`)
-    press(first, "\r", "Your own division.")
+    press(first, "face{ctrl_d}", `Divide "face"`)
+    press(first, enter, "Your own division.")
     press(first, "", "Story level 32  1 word marked")
     quit(first)
     expect read_file("story") == "face\n--- soundout ---\nlesson: 17\ndivide: face = f a-e ce\n"
 
     second = open("lessons story")
     press(second, "", "Story level 32  1 word marked")
-    press(second, "\x04 e\r", `"e" doesn't come next in "face"`)
-    press(second, "\x15f a-e c\r", "Story level 16  0 words marked")
+    press(second, "{ctrl_d} e{enter}", `"e" doesn't come next in "face"`)
+    press(second, "{ctrl_u}f a-e c{enter}", "Story level 16  0 words marked")
     quit(second)
   })
 }
 
 test "a word like mice is suggested only once its group is taught" with scenarios {
-  with_sample_course(() => {
+  on_machine(sample_text(), () => {
+    write_file("words", "mice mile")
     lesson = each(17, 32)
     editor = open("lessons story --words words --lesson {lesson}")
     press(editor, "mi", "mile       m i-e l")
-    expect screen(editor).contains("mice") == (lesson == 32)
+    expect screen_of(editor).contains("mice") == (lesson == 32)
     quit(editor)
   })
 }
 
 test "a word that also began a sentence of --words is suggested without its capital"
     with scenarios {
-  with_sample_course(() => {
+  on_machine(sample_text(), () => {
     write_file("words", "Fog! The fog is bad.")
     (typed, written) = each(("Sam is in the fo", "Sam is in the fog"), ("Fo", "Fog"))
     editor = open("lessons story --words words --lesson 5")
-    editor.type_text("{typed}\t\r")
+    editor.type_text("{typed}{tab}{enter}")
     quit(editor)
     expect read_file("story") == "{written}\n--- soundout ---\nlesson: 5\n"
   })
 }
 
 test "a lesson file's division has to be for one word, though a story's needn't" with scenarios {
-  with_sample_course(() => {
+  on_machine(sample_text(), () => {
     write_file("lessons", sample_text() + "divide: 'tis = ' t i s\n")
-    expect run_command("lessons story") == refusal(`lessons, line 138: "'tis" isn't one word`)
+    next_line = sample_text().lines().size + 1
+    expect run_command("lessons story")
+      == refusal("lessons, line {next_line}: \"'tis\" isn't one word")
 
     write_file("lessons", sample_text() + "divide: it's = i t ' s\n")
     write_file("story", saved("'Tis") + "divide: 'tis = ' t i s\n")
@@ -479,15 +412,15 @@ test "a lesson file's division has to be for one word, though a story's needn't"
 }
 
 test "a base can be corrected, and stays so when the story is reopened" with scenarios {
-  with_sample_course(() => {
+  on_machine(sample_text(), () => {
     first = open("lessons story")
     press(first, "Buses", "Story level 19")
-    press(first, "\x04", `Divide "buses"`)
-    press(first, "\x15bus +ing\r", `"bus +ing" doesn't spell "buses"`)
-    press(first, "\x15bu +ses\r", `"+ses" isn't one of`)
-    press(first, "\x15box +es\r", `"box +es" doesn't spell "buses"`)
-    press(first, "\x15b u s +es\r", "expected one base word and one suffix")
-    press(first, "\x15bus +es\r", "Story level 11")
+    press(first, ctrl_d, `Divide "buses"`)
+    press(first, "{ctrl_u}bus +ing{enter}", `"bus +ing" doesn't spell "buses"`)
+    press(first, "{ctrl_u}bu +ses{enter}", `"+ses" isn't one of`)
+    press(first, "{ctrl_u}box +es{enter}", `"box +es" doesn't spell "buses"`)
+    press(first, "{ctrl_u}b u s +es{enter}", "expected one base word and one suffix")
+    press(first, "{ctrl_u}bus +es{enter}", "Story level 11")
     quit(first)
     expect read_file("story") == saved("Buses") + "divide: buses = bus +es\n"
 
@@ -498,10 +431,11 @@ test "a base can be corrected, and stays so when the story is reopened" with sce
 }
 
 test "the lesson file can correct a base too, if that spells the word" with scenarios {
-  with_sample_course(() => {
+  on_machine(sample_text(), () => {
     write_file("lessons", sample_text() + "divide: buses = box +es\n")
+    next_line = sample_text().lines().size + 1
     expect run_command("lessons story")
-      == refusal(`lessons, line 138: "box +es" doesn't spell "buses"`)
+      == refusal("lessons, line {next_line}: \"box +es\" doesn't spell \"buses\"")
 
     write_file("lessons", sample_text() + "divide: buses = bus +es\n")
     editor = open("lessons story")
@@ -512,7 +446,7 @@ test "the lesson file can correct a base too, if that spells the word" with scen
 
 test "a story opens with a course that lacks a suffix of its divisions, and the word is marked"
     with scenarios {
-  with_sample_course(() => {
+  on_machine(sample_text(), () => {
     write_file("lessons", sample_without_suffixes())
     write_file("story", saved("buses") + "divide: buses = bus +es\n")
     editor = open("lessons story --lesson 32")
@@ -527,33 +461,33 @@ fn lose_the_terminal() {
   write_file("s.txt", "Sam sat.")
   editor = open("lessons s.txt")
   write_file("s.txt", "Pat sat.")
-  press(editor, "\x1b[F Tim naps.", "Sam sat. Tim naps.")
+  press(editor, "{end} Tim naps.", "Sam sat. Tim naps.")
   editor.signal(:hup)
   editor.close_input()
   expect editor.wait_for_exit(10s) == 1 and read_file("s.txt") == "Pat sat."
 }
 
 test "closing the terminal on a story that can't be saved leaves a rescue copy" with scenarios {
-  with_sample_course(() => {
+  on_machine(sample_text(), () => {
     lose_the_terminal()
     expect copies() == ["Sam sat. Tim naps.\n--- soundout ---\nlesson: 1\n"]
   })
 }
 
 test "a second story of that name gets its own copy, with its settings" with scenarios {
-  with_sample_course(() => {
+  on_machine(sample_text(), () => {
     lose_the_terminal()
     write_file("other/s.txt", "Sam sat.")
     editor = open("lessons other/s.txt")
     write_file("other/s.txt", "Pat sat.")
-    press(editor, "\x14{"\x1b[B".repeat(4)}\r\x1b[F Tim naps.\x1b[D\x04", `Divide "naps"`)
-    press(editor, "\x15n a p s\r\x11", "Quit, and print my story")
-    editor.type_text("\t\t\r")
+    press(editor, "{ctrl_t}{down.repeat(4)}{enter}{end} Tim naps.{left}{ctrl_d}", `Divide "naps"`)
+    press(editor, "{ctrl_u}n a p s{enter}{ctrl_q}", "Quit, and print my story")
+    editor.type_text("{tab}{tab}{enter}")
     expect editor.wait_for_exit(5s) == 1 and read_file("other/s.txt") == "Pat sat."
 
     second = "Sam sat. Tim naps.\n--- soundout ---\nlesson: 5\ndivide: naps = n a p s\n"
     expect copies() == [saved("Sam sat. Tim naps."), second]
-    output = editor.terminal_output().replace("\r", "")
+    output = output_of(editor)
     expect output.contains(second)
     expect output.ends_with("There's a rescue copy in {rescue_folder}/2-s.txt\n")
   })
@@ -569,20 +503,20 @@ fn lose_the_folder() -> Text {
   press(editor, " sat", "Sam sat")
   editor.signal(:term)
   expect editor.wait_for_exit(10s) == 1
-  editor.terminal_output().replace("\r", "")
+  output_of(editor)
 }
 
 test "a story whose folder is removed is rescued, under XDG_STATE_HOME if it's set" with scenarios {
   (setting, folder) =
     each(("XDG_STATE_HOME=/state", "/state/soundout"), ("XDG_STATE_HOME=", rescue_folder))
-  with_sample_course([setting], () => {
+  on_machine(sample_text(), env: [home, setting], () => {
     expect lose_the_folder().contains(saved("Sam sat"))
     expect copies(folder) == [saved("Sam sat")] and copies("/state").size + copies().size == 1
   })
 }
 
 test "if no copy can be made, the story is printed and the message says why" with scenarios {
-  with_sample_course(["XDG_STATE_HOME=/state"], () => {
+  on_machine(sample_text(), env: [home, "XDG_STATE_HOME=/state"], () => {
     write_file("/state", "a plain file")
     output = lose_the_folder()
     expect output.contains(saved("Sam sat")) and copies().is_empty()
@@ -596,13 +530,13 @@ test "if no copy can be made, the story is printed and the message says why" wit
 fn interrupt_unsaved() -> Text {
   editor = open("lessons s.txt")
   write_file("s.txt", "Tim sat.")
-  editor.type_text("a \x03")
+  editor.type_text("a {ctrl_c}")
   expect editor.wait_for_exit(5s) == 1
-  editor.terminal_output().replace("\r", "")
+  output_of(editor)
 }
 
 test "with neither HOME nor XDG_STATE_HOME, the story is only printed" with scenarios {
-  scenarios.run(main, autostart: false, files: [("lessons", sample_text())], () => {
+  on_machine(sample_text(), env: [], () => {
     output = interrupt_unsaved()
     expect output.contains(saved("a "))
     expect output.ends_with("No rescue copy could be made: HOME: it isn't set\n")
@@ -610,14 +544,14 @@ test "with neither HOME nor XDG_STATE_HOME, the story is only printed" with scen
 }
 
 test "a relative XDG_STATE_HOME starts at the working folder" with scenarios {
-  with_sample_course(["XDG_STATE_HOME=rel"], () => {
+  on_machine(sample_text(), env: [home, "XDG_STATE_HOME=rel"], () => {
     _ = interrupt_unsaved()
     expect read_file("rel/soundout/1-s.txt") == saved("a ")
   })
 }
 
 test "no folder is made for a story that's saved, or only looked at" with scenarios {
-  with_story("", () => {
+  on_machine(lesson_text, "", () => {
     editor = open("lessons story")
     if each(true, false) { editor.type_text("Pat") } else { write_file("story", "theirs") }
     quit(editor)
@@ -626,7 +560,7 @@ test "no folder is made for a story that's saved, or only looked at" with scenar
 }
 
 test "editors that end together each leave their own copy" with scenarios {
-  with_story("", () => {
+  on_machine(lesson_text, "", () => {
     texts = ["Pat", "Sam", "Tim"]
     editors = texts.map(_ => open("lessons story"))
     write_file("story", "theirs")
@@ -639,12 +573,12 @@ test "editors that end together each leave their own copy" with scenarios {
 }
 
 test "a second Ctrl-C doesn't cut the rescue short" with scenarios {
-  with_story("", () => {
+  on_machine(lesson_text, "", () => {
     editor = open("lessons story")
     write_file("story", "theirs")
     press(editor, "Pat", "Pat")
     scenarios.set_disk_fault(:slow(500ms))
-    editor.type_text("\x03")
+    editor.type_text(ctrl_c)
     wait(300ms)
     editor.signal(:int)
     expect editor.wait_for_exit(1m) == 1 and copies() == [saved("Pat")]
@@ -652,7 +586,7 @@ test "a second Ctrl-C doesn't cut the rescue short" with scenarios {
 }
 
 test "however the editing ends, no later signal loses the story" with scenarios {
-  with_story("", () => {
+  on_machine(lesson_text, "", () => {
     editor = open("lessons story")
     is_theirs = each(true, false)
     if is_theirs { write_file("story", "theirs") }
@@ -669,60 +603,60 @@ test "however the editing ends, no later signal loses the story" with scenarios 
 }
 
 test "the editor says where the rescue copies are, until they're removed" with scenarios {
-  with_sample_course(() => {
+  on_machine(sample_text(), () => {
     lose_the_terminal()
     editor = open("lessons s.txt")
-    expect screen(editor).lines()[..2].map(line => line.trim())
+    expect screen_of(editor).lines()[..2].map(line => line.trim())
       == ["You have 1 rescue copy of unsaved work, in", rescue_folder]
     wait(1m)
-    expect screen(editor).contains("rescue copy")
+    expect screen_of(editor).contains("rescue copy")
     press(editor, "a", "aPat sat.")
-    expect not screen(editor).contains("rescue copy")
+    expect not screen_of(editor).contains("rescue copy")
     quit(editor)
 
     rescued = open("lessons {rescue_folder}/1-s.txt")
-    expect screen(rescued).contains("Story level 2  3 words marked")
+    expect screen_of(rescued).contains("Story level 2  3 words marked")
     quit(rescued)
 
     scenarios.remove_file("{rescue_folder}/1-s.txt")
     last = open("lessons s.txt")
-    expect not screen(last).contains("rescue")
+    expect not screen_of(last).contains("rescue")
     quit(last)
   })
 }
 
 test "any first key takes the notice away, and does what it would have done" with scenarios {
-  with_story("Pat\nship", () => {
+  on_machine(lesson_text, "Pat\nship", () => {
     key = each(
       "a",
-      "\t",
-      "\r",
-      "\x1b",
-      "\x1b[B",
-      "\x0c",
-      "\x13",
-      "\x13at",
-      "\x14",
-      "\x1a",
-      "\x1b[200~at\x1b[201~",
+      tab,
+      enter,
+      escape,
+      down,
+      ctrl_l,
+      ctrl_s,
+      "{ctrl_s}at",
+      ctrl_t,
+      ctrl_z,
+      "{paste_start}at{paste_end}",
     )
     write_file("other/story", "Pat\nship")
     usual = open("lessons other/story")
     write_file("{rescue_folder}/1-story", saved("Sam"))
     noticed = open("lessons story")
-    expect screen(noticed).contains("1 rescue copy")
+    expect screen_of(noticed).contains("1 rescue copy")
     for editor in [usual, noticed] { editor.type_text(key) }
     wait(3s)
-    expect screen(noticed) == screen(usual) and read_file("story") == read_file("other/story")
+    expect screen_of(noticed) == screen_of(usual) and read_file("story") == read_file("other/story")
     for editor in [usual, noticed] { quit(editor) }
   })
 }
 
 test "Ctrl-Q and Ctrl-C work as the first key too" with scenarios {
-  with_story("Pat", () => {
+  on_machine(lesson_text, "Pat", () => {
     write_file("{rescue_folder}/1-story", saved("Sam"))
     editor = open("lessons story")
-    (key, exit_code) = each(("\x11", 0), ("\x03", 130))
+    (key, exit_code) = each((ctrl_q, 0), (ctrl_c, 130))
     editor.type_text(key)
     expect editor.wait_for_exit(5s) == exit_code
   })
@@ -730,10 +664,10 @@ test "Ctrl-Q and Ctrl-C work as the first key too" with scenarios {
 
 test "the notice shows all of a long folder's name" with scenarios {
   state = "/{"a-long-name/".repeat(20)}state"
-  with_sample_course(["XDG_STATE_HOME={state}"], () => {
+  on_machine(sample_text(), env: [home, "XDG_STATE_HOME={state}"], () => {
     for _ in 0..2 { lose_the_terminal() }
     editor = open("lessons s.txt")
-    expect screen(editor)
+    expect screen_of(editor)
       .words()
       .list()
       .join("")
@@ -743,38 +677,38 @@ test "the notice shows all of a long folder's name" with scenarios {
 }
 
 test "an allowed word is offered if --words has it" with scenarios {
-  with_sample_course(() => {
+  on_machine(sample_text(), () => {
     write_file("words", "Phoebe")
     editor = open("lessons story --words words")
-    press(editor, "Phoebe\x0f Pho\t\r", "Phoebe Phoebe")
+    press(editor, "Phoebe{ctrl_o} Pho{tab}{enter}", "Phoebe Phoebe")
     press(editor, "", "Story level 1  0 words marked")
     quit(editor)
   })
 }
 
 test "allowed names are saved with their story, and change nothing else" with scenarios {
-  with_sample_course(() => {
+  on_machine(sample_text(), () => {
     contents = "Phoebe and Rover shop. Phoebe's dog is with Max.\n--- soundout ---\nlesson: 10\n"
     write_file("story", contents)
     write_file("other", "Phoebe")
     first = open("lessons story")
-    press(first, "\x0f\x0e\x0f", "Story level 12  1 word marked")
+    press(first, "{ctrl_o}{ctrl_n}{ctrl_o}", "Story level 12  1 word marked")
     quit(first)
     expect read_file("story") == contents + "allow: phoebe\nallow: rover\n"
 
     second = open("lessons story")
     press(second, "", "Story level 12  1 word marked")
     press(second, "", "Allowed in this story.")
-    press(second, "\x1b[C".repeat(7), "Needs n, d from lesson 2.")
-    press(second, "\x1b[C".repeat(4), "Allowed in this story.")
-    press(second, "\x12", "Practice at lesson")
+    press(second, right.repeat(7), "Needs n, d from lesson 2.")
+    press(second, right.repeat(4), "Allowed in this story.")
+    press(second, ctrl_r, "Practice at lesson")
     for name in [" phoebe ", " rover "] {
-      expect screen(second)
+      expect screen_of(second)
         .lines()
         .any(row => row.contains(name) and row.contains("Allowed in this story."))
     }
 
-    press(second, "\r\x1b[F PHOEBE", "PHOEBE")
+    press(second, "{enter}{end} PHOEBE", "PHOEBE")
     press(second, "", "Story level 12  1 word marked")
 
     other = open("lessons other")
@@ -792,84 +726,84 @@ fn ask_to_replace() -> HostProcess {
   write_file("s.txt", "Sam sat.")
   editor = open("lessons s.txt")
   write_file("s.txt", "Tim sat.")
-  press(editor, "a \x13", "Replace the file with my story")
+  press(editor, "a {ctrl_s}", "Replace the file with my story")
   write_file("s.txt", not_utf8)
   editor
 }
 
 test "replacing the file first keeps what it holds, and says where" with scenarios {
-  with_sample_course(() => {
+  on_machine(sample_text(), () => {
     editor = ask_to_replace()
-    press(editor, "\t\r", "s.txt (saved)")
+    press(editor, "{tab}{enter}", "s.txt (saved)")
     expect read_file("s.txt") == saved("a Sam sat.")
     expect read_file_bytes("{rescue_folder}/1-s.txt") == not_utf8
     press(editor, "pat ", "a pat Sam sat.")
-    expect screen(editor).contains("{rescue_folder}/1-s.txt")
-    editor.type_text("\x13")
-    expect becomes_true(5s, () => not screen(editor).contains("rescue copy"))
+    expect screen_of(editor).contains("{rescue_folder}/1-s.txt")
+    editor.type_text(ctrl_s)
+    expect becomes_true(5s, () => not screen_of(editor).contains("rescue copy"))
     quit(editor)
 
     // An ordinary save makes no copy.
     for _ in 0..2 {
       reopened = open("lessons s.txt")
-      expect screen(reopened).contains("You have 1 rescue copy")
-      reopened.type_text("a \x13")
+      expect screen_of(reopened).contains("You have 1 rescue copy")
+      reopened.type_text("a {ctrl_s}")
       quit(reopened)
     }
   })
 }
 
 test "each replacing makes its own copy, even of an empty file" with scenarios {
-  with_sample_course(() => {
+  on_machine(sample_text(), () => {
     write_file("s.txt", "Sam sat.")
     editor = open("lessons s.txt")
     for (theirs, typed) in [("", "a "), ("Tim sat.", "pat ")] {
       write_file("s.txt", theirs)
-      press(editor, "{typed}\x13", "Replace the file with my story")
-      press(editor, "\t\r", "s.txt (saved)")
+      press(editor, "{typed}{ctrl_s}", "Replace the file with my story")
+      press(editor, "{tab}{enter}", "s.txt (saved)")
     }
 
     expect read_file("s.txt") == saved("a pat Sam sat.")
     expect read_file("{rescue_folder}/1-s.txt") == ""
     expect read_file("{rescue_folder}/2-s.txt") == "Tim sat."
-    expect screen(editor).contains("{rescue_folder}/2-s.txt")
+    expect screen_of(editor).contains("{rescue_folder}/2-s.txt")
     quit(editor)
 
     reopened = open("lessons s.txt")
-    expect screen(reopened).contains("You have 2 rescue copies")
+    expect screen_of(reopened).contains("You have 2 rescue copies")
     quit(reopened)
   })
 }
 
 test "if that copy can't be made, nothing is replaced, and the screen says why" with scenarios {
-  with_sample_course(["XDG_STATE_HOME=/state"], () => {
+  on_machine(sample_text(), env: [home, "XDG_STATE_HOME=/state"], () => {
     write_file("/state", "a plain file")
     editor = ask_to_replace()
-    editor.type_text("\t\r")
+    editor.type_text("{tab}{enter}")
     wait(3s)
     expect read_file_bytes("s.txt") == not_utf8
-    expect screen(editor).contains("s.txt (not saved)")
-    expect screen(editor).contains(`"/state/soundout": it isn't a folder`)
+    expect screen_of(editor).contains("s.txt (not saved)")
+    expect screen_of(editor).contains(`"/state/soundout": it isn't a folder`)
 
-    editor.type_text("\x1b")
+    editor.type_text(escape)
     wait(1s)
-    press(editor, "pat \x11", "Quit, and print my story")
-    editor.type_text("\t\t\r")
+    press(editor, "pat {ctrl_q}", "Quit, and print my story")
+    editor.type_text("{tab}{tab}{enter}")
     expect editor.wait_for_exit(5s) == 1 and read_file_bytes("s.txt") == not_utf8
-    expect editor.terminal_output().replace("\r", "").contains(saved("a pat Sam sat."))
+    expect output_of(editor).contains(saved("a pat Sam sat."))
   })
 }
 
 test "if the copy is made and the save then fails, the screen still says where it is"
     with scenarios {
-  with_sample_course(() => {
+  on_machine(sample_text(), () => {
     editor = ask_to_replace()
     main_host().edit_disk(disk => disk.free_bytes = 20)
-    press(editor, "\t\r", "{rescue_folder}/1-s.txt")
-    expect read_file_bytes("s.txt") == not_utf8 and screen(editor).contains("(not saved)")
+    press(editor, "{tab}{enter}", "{rescue_folder}/1-s.txt")
+    expect read_file_bytes("s.txt") == not_utf8 and screen_of(editor).contains("(not saved)")
     main_host().edit_disk(disk => disk.free_bytes = 1000)
     press(editor, "", "s.txt (saved)")
-    expect screen(editor).contains("{rescue_folder}/1-s.txt")
+    expect screen_of(editor).contains("{rescue_folder}/1-s.txt")
     quit(editor)
   })
 }
@@ -885,7 +819,7 @@ type Meddling =
 test "whatever happens, what another program wrote is in the file or in a rescue copy" (
   steps: List<Meddling>,
 ) with scenarios {
-  with_story("", () => {
+  on_machine(lesson_text, "", () => {
     editor = open("lessons story")
     var theirs: List<u8>? = copy "theirs".bytes
     write_file("story", "theirs")
@@ -902,11 +836,11 @@ test "whatever happens, what another program wrote is in the file or in a rescue
           theirs = none
         }
         :replaces => {
-          editor.type_text("\x13")
+          editor.type_text(ctrl_s)
           wait(100ms)
-          if screen(editor).contains("Replace the file") { editor.type_text("\t\r") }
+          if screen_of(editor).contains("Replace the file") { editor.type_text("{tab}{enter}") }
           wait(100ms)
-          editor.type_text("\x1b")
+          editor.type_text(escape)
         }
         :pauses => wait(3s)
         :disk_has_room(bytes) => main_host().edit_disk(disk => disk.free_bytes = bytes)

@@ -1,0 +1,29 @@
+// What a terminal sends for each key that the tests press.
+pub const tab = "\t"
+pub const enter = "\r"
+pub const escape = "\x1b"
+pub const backspace = "\x7f"
+pub const delete = "\x1b[3~"
+pub const up = "\x1b[A"
+pub const down = "\x1b[B"
+pub const right = "\x1b[C"
+pub const left = "\x1b[D"
+pub const end = "\x1b[F"
+pub const page_up = "\x1b[5~"
+pub const page_down = "\x1b[6~"
+pub const ctrl_end = "\x1b[1;5F"
+pub const ctrl_home = "\x1b[1;5H"
+pub const ctrl_c = "\x03"
+pub const ctrl_d = "\x04"
+pub const ctrl_l = "\x0c"
+pub const ctrl_n = "\x0e"
+pub const ctrl_o = "\x0f"
+pub const ctrl_q = "\x11"
+pub const ctrl_r = "\x12"
+pub const ctrl_s = "\x13"
+pub const ctrl_t = "\x14"
+pub const ctrl_u = "\x15"
+pub const ctrl_y = "\x19"
+pub const ctrl_z = "\x1a"
+pub const paste_start = "\x1b[200~"
+pub const paste_end = "\x1b[201~"
