@@ -1,10 +1,8 @@
-import ./course
 import ./fixtures { draft_of }
-import ./story { Story }
 
 test "a suggestion is left in lower case if a capital would make it another word" {
-  turkish = course.parse("lesson:\npatterns: ı l k\nwords: ılık")
-  var app = App.new(Draft.of(turkish, Story { text: "Kl" }) else panic("there's no lesson 1"))
+  turkish = "lesson:\npatterns: ı l k\nwords: ılık"
+  var app = App.new(draft_of("Kl", 1, turkish))
   app.use_suggestion(app.suggestions()[0].written)
   expect app.draft.story.text == "ılık" and app.draft.survey.marked_count(1) == 0
 }

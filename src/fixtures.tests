@@ -54,8 +54,16 @@ pub fn allowing(allowed: [Str]) -> Own {
   Own { allowed: Map.of(allowed, word => (word.char_list(), copy word)) }
 }
 
-pub fn draft_of(text: Str, lesson: LessonNumber) -> Draft {
-  Draft.of(small_course(), Story { text, lesson }) else panic("there's no lesson {lesson}")
+// `settings` has lines such as those at the end of a story's file.
+pub fn draft_of(
+  text: Str,
+  lesson: LessonNumber,
+  lessons: Str = lesson_text,
+  settings: Str = "",
+) -> Draft {
+  own = story.parse("--- soundout ---\n{settings}").own
+  Draft.of(course.parse(lessons), Story { text, lesson, own })
+    else panic("there's no lesson {lesson}")
 }
 
 pub fn env_with_home() -> FakeEnv {

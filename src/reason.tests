@@ -1,9 +1,8 @@
 // Checks what each reason names against a plain model.
 import ./breakdown
 import ./draft { Draft }
-import ./fixtures { sample_text, sample_without_suffixes }
+import ./fixtures { draft_of, sample_text, sample_without_suffixes }
 import ./pattern { Pattern }
-import ./story
 
 // Returns all that a word is waiting for at this need: patterns, and words in quotes.
 fn awaited(draft: Draft, word: words.Spelling, need: Need) -> List<Text> {
@@ -31,13 +30,11 @@ const starts: List<Text> = ["pat", "sing", "come", "have", "pull", "they", "caf√
 const ends: List<Text> = ["", "s", "ing", "ping", "es", "ed", "'s", "'ll", "n't"]
 
 test "a reason names all that its word is waiting for, and nothing else outside quotes" {
-  lessons = course.parse(each(sample_text(), sample_without_suffixes()))
+  lessons = each(sample_text(), sample_without_suffixes())
   start = each(starts)
   settings = each("", "allow: {start}", "allow: {start}ing", "divide: {start}s = {start} +s")
   text = ends.flat_map(first => ends.map(second => start + first + second)).join(" ")
-  draft = Draft.of(lessons, story.parse("{text}\n--- soundout ---\n{settings}"))
-    else panic("there's no lesson 1")
-
+  draft = draft_of(text, 1, lessons, settings)
   for use in draft.survey.uses {
     found = use.reading.value
     expected =

@@ -1,51 +1,15 @@
-// A Session runs the view with no terminal.
-import ./course { LessonNumber }
+// These tests run the view with no terminal.
+import ./fake_screen { Screen, first_row_words, marked, shows_all, unwrapped, word_panel_reason }
 import ./fixtures { draft_of, sample_text, sample_without_suffixes }
-import ./needs { Need }
+import ./keys {
+  backspace, ctrl_d, ctrl_end, ctrl_home, ctrl_n, ctrl_o, ctrl_r, ctrl_t, ctrl_u, ctrl_y, ctrl_z,
+  delete, down, enter, escape, left, page_down, page_up, paste_end, paste_start, right, tab, up,
+}
 import ./reason { explain }
 import ./story { Story }
-import ./words
-
-const up = "\x1b[A"
-const down = "\x1b[B"
-const escape = "\x1b"
-const ctrl_end = "\x1b[1;5F"
-const ctrl_home = "\x1b[1;5H"
-const ctrl_d = "\x04"
-const ctrl_n = "\x0e"
-const ctrl_o = "\x0f"
-const ctrl_r = "\x12"
-const ctrl_t = "\x14"
-const ctrl_u = "\x15"
-const ctrl_y = "\x19"
-const ctrl_z = "\x1a"
-
-type Screen { app: App, session: ui.Session }
-
-fn Screen.new(text: Str, lesson: LessonNumber, size: (Int, Int) = (80, 24)) -> Screen {
-  Screen { app: App.new(draft_of(text, lesson)), session: ui.Session.new(size, theme) }
-}
-
-fn Screen.press(edit self, keys: Str) -> tui.Frame {
-  @session.send_keys(keys)
-  @session.render((edit provider) => with ui.View = edit provider { show(edit @app, "story.txt") })
-}
-
-fn Screen.story(self) -> Text { @app.draft.story.text }
-
-// Returns the runs of the story's first row that are words.
-fn first_row_words(frame: tui.Frame) -> List<Run> {
-  row = frame.runs()[2]
-  story_runs = row.split_where(run => run.text.contains("│"))[1]
-  story_runs.filter(run => run.text.bytes.all(byte => byte.is_letter()))
-}
-
-fn marked(frame: tui.Frame) -> List<Text> {
-  first_row_words(frame).filter(run => run.style.reverse).map(run => run.text)
-}
 
 test "words are marked as they're typed, and the level follows them" {
-  var screen = Screen.new("", 2)
+  var screen = Screen.new(draft_of("", 2))
   expect screen.press("").text().contains("No words yet")
   expect marked(screen.press("The cat s")).is_empty()
   frame = screen.press("hip was")
@@ -55,7 +19,7 @@ test "words are marked as they're typed, and the level follows them" {
 }
 
 test "a word has the color of its lesson, and is underlined if it's practice" {
-  var screen = Screen.new("sat cat was ship cake dog", 4)
+  var screen = Screen.new(draft_of("sat cat was ship cake dog", 4))
   styles = first_row_words(screen.press("")).map(run => run.style)
   expect styles.map(style => style.color)
     == List.filled_by(5, at => palette.lesson_color(at + 1)) + [:red]
@@ -68,8 +32,8 @@ test "no two of a hundred lessons have the same color" {
 }
 
 test "the story can be edited, undone and redone" {
-  var screen = Screen.new("sat", 2)
-  _ = screen.press("{ctrl_end}\rcat{up}\x7f\x7fip")
+  var screen = Screen.new(draft_of("sat", 2))
+  _ = screen.press("{ctrl_end}{enter}cat{up}{backspace}{backspace}ip")
   expect screen.story() == "sip\ncat"
   _ = screen.press(ctrl_z.repeat(9))
   expect screen.story() == "sat"
@@ -78,20 +42,20 @@ test "the story can be edited, undone and redone" {
 }
 
 test "a paste is text, whatever keys it looks like" {
-  var screen = Screen.new("", 2)
-  expect screen.press("\x1b[200~a\tship\r\ncat\x1b[201~").text().contains("a ship")
+  var screen = Screen.new(draft_of("", 2))
+  expect screen.press("{paste_start}a\tship\r\ncat{paste_end}").text().contains("a ship")
   expect screen.story() == "a\tship\ncat"
 }
 
 test "Ctrl-N goes to each marked word in turn" {
-  var screen = Screen.new("a ship\n" + "sat\n".repeat(50) + "a cake", 2)
+  var screen = Screen.new(draft_of("a ship\n" + "sat\n".repeat(50) + "a cake", 2))
   expect screen.press(ctrl_n).cursor == (4, 2)
   expect screen.press(ctrl_n).text().contains("a cake")
   expect screen.press(ctrl_n).cursor == (4, 2)
 }
 
 test "a word that's wider than the page is marked on each of its rows" {
-  var screen = Screen.new("sh".repeat(100), 2)
+  var screen = Screen.new(draft_of("sh".repeat(100), 2))
   expect ui.highlighted_text(screen.press("")).count("h") >= 100
 }
 
@@ -113,7 +77,7 @@ test "however the story wraps, just the right letters are marked and underlined"
   gaps: List<Text> = [" ", "\n", ", ", "-", "\t", "— “"]
   chosen = samples.first_items(12)
   story = chosen.map(((sample, gap)) => sample.written + gaps[gap % gaps.size]).join("")
-  var screen = Screen.new(story, 4, (20 + columns % 60, 80))
+  var screen = Screen.new(draft_of(story, 4), columns: 20 + columns % 60, rows: 80)
   var reversed = "", underlined = ""
   for row in screen.press("").runs() {
     story_runs = row.split_where(run => run.text.contains("│")).get(1) else continue
@@ -130,7 +94,7 @@ test "however the story wraps, just the right letters are marked and underlined"
 }
 
 test "the word at the cursor is shown in pieces, above their lessons" {
-  var screen = Screen.new("", 2)
+  var screen = Screen.new(draft_of("", 2))
   expect screen.press("").text().contains("Put the cursor on a word")
   frame = screen.press("Shake")
   expect frame.text().contains("│ sh a-e k ") and frame.text().contains("│ 4  5   2 ")
@@ -152,133 +116,125 @@ test "the editor says why a word needs its lesson" {
 }
 
 test "practice is counted for each of the newest patterns" {
-  var screen = Screen.new("The ship is in a shish dish", 4)
+  var screen = Screen.new(draft_of("The ship is in a shish dish", 4))
   text = screen.press("").text()
   expect text.contains("sh\u{a0}×4  th\u{a0}×0") and text.contains("in 3 of 7 words (43%)")
 }
 
 test "choosing a lesson changes the marks, and not the level" {
-  var screen = Screen.new("a ship", 2)
+  var screen = Screen.new(draft_of("a ship", 2))
   listed = screen.press(ctrl_t)
   expect ui.highlighted_text(listed).contains("2  More letters")
   expect listed.text().contains("s a t p i  by sight: the a")
-  frame = screen.press("{down}{down}\r")
+  frame = screen.press("{down}{down}{enter}")
   expect frame.text().contains("Lesson 4 of 5") and frame.text().contains("Story level 4")
   expect marked(frame).is_empty() and screen.story() == "a ship"
 }
 
 test "Esc leaves the lesson as it was, and typing goes on" {
-  var screen = Screen.new("", 2)
+  var screen = Screen.new(draft_of("", 2))
   _ = screen.press("{ctrl_t}{down}{escape}")
   expect screen.press("at").text().contains("Lesson 2 of 5") and screen.story() == "at"
 }
 
 test "the author's division changes every use of the word, until it's cleared" {
-  var screen = Screen.new("Ship ship", 2)
+  var screen = Screen.new(draft_of("Ship ship", 2))
   expect screen.press(ctrl_d).text().contains(`Divide "ship"`)
   expect screen.app.dialog is some(:division(_, "sh i p"))
   expect screen.press("{ctrl_u}s h i p")
     .text()
     .contains("Needs h from lesson 2. Your own division.")
-  frame = screen.press("\r")
+  frame = screen.press(enter)
   expect marked(frame).is_empty() and frame.text().contains("Story level 2")
-  expect marked(screen.press("{ctrl_d}{ctrl_u}\r")) == ["Ship", "ship"]
+  expect marked(screen.press("{ctrl_d}{ctrl_u}{enter}")) == ["Ship", "ship"]
   expect screen.story() == "Ship ship"
 }
 
 test "a division that doesn't spell the word isn't kept" {
-  var screen = Screen.new("ship", 2)
-  expect screen.press("{ctrl_d}{ctrl_u}s h i\r").text().contains(`the "p" is left out`)
+  var screen = Screen.new(draft_of("ship", 2))
+  expect screen.press("{ctrl_d}{ctrl_u}s h i{enter}").text().contains(`the "p" is left out`)
   expect marked(screen.press(escape)) == ["ship"]
     and screen.app.draft.story.own.divisions.is_empty()
 }
 
 test "there's nothing to divide away from a word" {
-  var screen = Screen.new("  ship", 2)
+  var screen = Screen.new(draft_of("  ship", 2))
   expect not screen.press(ctrl_d).text().contains("Divide") and screen.story() == "  ship"
 }
 
 test "Tab and Enter finish the word that's being typed" {
-  var screen = Screen.new("", 4)
+  var screen = Screen.new(draft_of("", 4))
   expect screen.press("a sh").text().contains("ship       sh i p")
-  expect ui.highlighted_text(screen.press("\t{down}")).contains("shin")
-  _ = screen.press("\r sat")
+  expect ui.highlighted_text(screen.press("{tab}{down}")).contains("shin")
+  _ = screen.press("{enter} sat")
   expect screen.story() == "a shin sat"
 }
 
 test "an empty story at the last lesson has 50 usable words" {
-  suggested = on_sample_course("", 32).app.suggestions().map(usable => usable.written)
+  suggested = Screen.new(draft_of("", 32, sample_text()), columns: 120).app
+    .suggestions()
+    .map(usable => usable.written)
   expect suggested.size == 50 and suggested[0] == "dance" and suggested[49] == "coin"
 }
 
 test "a suggestion replaces a marked word, keeps its capital, and is one step to undo" {
-  var screen = Screen.new("Ship, sat", 2)
-  expect marked(screen.press("\t\r")).is_empty() and screen.story() == "Hip, sat"
+  var screen = Screen.new(draft_of("Ship, sat", 2))
+  expect marked(screen.press("{tab}{enter}")).is_empty() and screen.story() == "Hip, sat"
   _ = screen.press(ctrl_z)
   expect screen.story() == "Ship, sat"
 }
 
 test "a suggestion isn't joined to another word by an apostrophe" {
-  var screen = Screen.new("", 4)
-  _ = screen.press("cats'\t\r")
+  var screen = Screen.new(draft_of("", 4))
+  _ = screen.press("cats'{tab}{enter}")
   expect screen.story() == "cats' ship"
-  screen = Screen.new("'tis", 4)
-  _ = screen.press("\t\r")
+  screen = Screen.new(draft_of("'tis", 4))
+  _ = screen.press("{tab}{enter}")
   expect screen.story() == "ship 'tis"
 }
 
 test "a stray accent or joiner doesn't move what a suggestion replaces" {
-  var screen = Screen.new("", 4)
-  _ = screen.press("a \u{301}\t\r")
+  var screen = Screen.new(draft_of("", 4))
+  _ = screen.press("a \u{301}{tab}{enter}")
   expect screen.story() == "a \u{301}ship"
-  screen = Screen.new("sh\u{200d}", 4)
-  _ = screen.press("\t\r")
+  screen = Screen.new(draft_of("sh\u{200d}", 4))
+  _ = screen.press("{tab}{enter}")
   expect screen.story() == "ship\u{200d}"
 }
 
 test "Esc or typing leaves the suggestions" {
-  var screen = Screen.new("", 4)
-  _ = screen.press("\tat\t{down}{escape}")
-  _ = screen.press("\r")
+  var screen = Screen.new(draft_of("", 4))
+  _ = screen.press("{tab}at{tab}{down}{escape}")
+  _ = screen.press(enter)
   expect screen.story() == "at\n"
 }
 
 test "Ctrl-Z undoes from the suggestions too" {
-  var screen = Screen.new("", 4)
-  _ = screen.press("at\t{ctrl_z}")
+  var screen = Screen.new(draft_of("", 4))
+  _ = screen.press("at{tab}{ctrl_z}")
   expect screen.story() == ""
 }
 
 test "a key that the list has no use for does the same there as in the story" {
-  key = each(ctrl_d, ctrl_n, ctrl_o, ctrl_r, ctrl_t, ctrl_u, ctrl_y, ctrl_z, "s", "\x7f", "\x1b[D")
-  var direct = Screen.new("ship", 2), from_list = Screen.new("ship", 2)
-  start = "{ctrl_end} at\x7f{ctrl_z}"
-  expect from_list.press("{start}\t{key}").text() == direct.press("{start}{key}").text()
-  expect from_list.press("\ra").text() == direct.press("\ra").text()
+  key = each(ctrl_d, ctrl_n, ctrl_o, ctrl_r, ctrl_t, ctrl_u, ctrl_y, ctrl_z, "s", backspace, left)
+  var direct = Screen.new(draft_of("ship", 2)), from_list = Screen.new(draft_of("ship", 2))
+  start = "{ctrl_end} at{backspace}{ctrl_z}"
+  expect from_list.press("{start}{tab}{key}").text() == direct.press("{start}{key}").text()
+  expect from_list.press("{enter}a").text() == direct.press("{enter}a").text()
 }
 
 test "the report starts with the word that sets the level, and Enter goes to it" {
-  var screen = Screen.new("a ship, a cake", 2)
+  var screen = Screen.new(draft_of("a ship, a cake", 2))
   row = screen.press(ctrl_r).text().lines().first_where(line => line.contains("Needs")) else ""
   expect row.words().list().join(" ").contains("5 cake 1 c a-e k Needs a-e from lesson 5.")
-  _ = screen.press("\r")
+  _ = screen.press(enter)
   expect screen.app.cursor() == 10 and screen.app.dialog is none
-}
-
-fn on_sample_course(text: Str, lesson: LessonNumber) -> Screen {
-  on_course(sample_text(), text, lesson)
-}
-
-fn on_course(lesson_file: Str, text: Str, lesson: LessonNumber) -> Screen {
-  draft = Draft.of(course.parse(lesson_file), Story { text, lesson })
-    else panic("there's no lesson {lesson}")
-  Screen { app: App.new(draft), session: ui.Session.new((120, 24), theme) }
 }
 
 const soft_story = "The mice had a race. Nice face, Grace! The cage is on the stage."
 
 test "a word like mice is marked, and isn't practice, until its group is taught" {
-  var screen = on_sample_course(soft_story, 17)
+  var screen = Screen.new(draft_of(soft_story, 17, sample_text()), columns: 120)
   frame = screen.press("")
   expect marked(frame) == ["mice", "race", "Nice", "face", "Grace", "cage", "stage"]
   for run in first_row_words(frame).filter(word => word.style.reverse) {
@@ -290,7 +246,7 @@ test "a word like mice is marked, and isn't practice, until its group is taught"
 }
 
 test "and then it's practice for the group" {
-  var screen = on_sample_course(soft_story, 32)
+  var screen = Screen.new(draft_of(soft_story, 32, sample_text()), columns: 120)
   text = screen.press("").text()
   expect text.contains("Story level 32  0 words marked")
   expect ["ce\u{a0}×5", "ci\u{a0}×0", " ge\u{a0}×2", "dge\u{a0}×0"].all(
@@ -300,7 +256,7 @@ test "and then it's practice for the group" {
 }
 
 test "its explanation and the report show both pieces" {
-  var screen = on_sample_course("ice", 17)
+  var screen = Screen.new(draft_of("ice", 17, sample_text()), columns: 120)
   text = screen.press("").text()
   expect text.contains("│ i-e ce ") and text.contains("│ 17  32 ")
   expect text.contains("Needs ce from lesson 32.")
@@ -308,13 +264,9 @@ test "its explanation and the report show both pieces" {
   expect report.contains("32 ice 1 i-e ce Needs ce from lesson 32.")
 }
 
-fn shows_all(frame: tui.Frame, texts: [Str]) -> Bool {
-  texts.all(text => frame.text().contains(text))
-}
-
 test "a word practices its suffix and its pair, and not the patterns of a base that's known by sight" {
   story = "Sam is going. He comes hopping and singing."
-  var screen = on_sample_course(story, 13)
+  var screen = Screen.new(draft_of(story, 13, sample_text()), columns: 120)
   frame = screen.press("")
   expect marked(frame) == ["hopping"] and frame.text().contains("Story level 15")
   expect shows_all(frame, [" ng\u{a0}×1", "nk\u{a0}×0", "+ing\u{a0}×2", "in 2 of 8 words"])
@@ -325,7 +277,7 @@ test "a word practices its suffix and its pair, and not the patterns of a base t
 }
 
 test "the Word panel shows a base, its suffix and any pair, above their lessons" {
-  var screen = on_sample_course("hopping", 13)
+  var screen = Screen.new(draft_of("hopping", 13, sample_text()), columns: 120)
   expect shows_all(screen.press(""), [
     "│ hop +ing pp ",
     "│ 5   13   15 ",
@@ -344,29 +296,29 @@ test "the report names the base and the suffix, and says what holds the word bac
     ("coming", `13 coming 1 come +ing Needs +ing, and "come" by sight, from lesson 13.`),
     ("toppings", `15 toppings 1 topping +s Needs pp from lesson 15, for "topping".`),
   )
-  var screen = on_sample_course(word, 1)
+  var screen = Screen.new(draft_of(word, 1, sample_text()), columns: 120)
   expect screen.press(ctrl_r).text().words().list().join(" ").contains(row)
 }
 
 test "Ctrl-D starts from the base and the suffix" {
-  var screen = on_sample_course("Buses", 1)
+  var screen = Screen.new(draft_of("Buses", 1, sample_text()), columns: 120)
   _ = screen.press(ctrl_d)
   expect screen.app.dialog is some(:division(_, "buse +s"))
 }
 
-fn Screen.needs(self) -> List<Need> { @app.draft.survey.uses.map(use => use.reading.need) }
-
 test "the author's division of a base carries over to its words, until it's cleared" {
-  var screen = on_sample_course("pull pulls pulling baking", 13)
-  _ = screen.press("{ctrl_d}{ctrl_u}p u ll\r")
+  var screen = Screen.new(draft_of("pull pulls pulling baking", 13, sample_text()), columns: 120)
+  _ = screen.press("{ctrl_d}{ctrl_u}p u ll{enter}")
   expect screen.needs() == [:lesson(6), :lesson(6), :lesson(13), :lesson(16)]
-  expect screen.press("{ctrl_end}{ctrl_d}{ctrl_u}b a k i ng\r").text().contains("Story level 13")
-  _ = screen.press("{ctrl_home}{ctrl_d}{ctrl_u}\r")
+  expect screen.press("{ctrl_end}{ctrl_d}{ctrl_u}b a k i ng{enter}")
+    .text()
+    .contains("Story level 13")
+  _ = screen.press("{ctrl_home}{ctrl_d}{ctrl_u}{enter}")
   expect screen.needs() == [:untaught, :untaught, :untaught, :lesson(13)]
 }
 
 test "and it counts in the preview of a division" {
-  var screen = on_sample_course("pulls", 13)
+  var screen = Screen.new(draft_of("pulls", 13, sample_text()), columns: 120)
   screen.app.divide("pull".char_list(), "p u ll")
   screen.app.divide("pulls".char_list(), "pulls")
   frame = screen.press("{ctrl_d}{ctrl_u}{each("", "pull +s")}")
@@ -375,17 +327,17 @@ test "and it counts in the preview of a division" {
 
 test "a word with a suffix passes from its own sight lesson, until the author divides it" {
   lesson_file = sample_text().replace("sight: of was", "sight: of was baking pulls")
-  var screen = on_course(lesson_file, "baking pulls", 5)
+  var screen = Screen.new(draft_of("baking pulls", 5, lesson_file), columns: 120)
   expect screen.needs() == [:lesson(5), :lesson(5)]
   expect screen.press("").text().contains("By sight from lesson 5.")
-  _ = screen.press("{ctrl_d}{ctrl_u}bake +ing\r")
+  _ = screen.press("{ctrl_d}{ctrl_u}bake +ing{enter}")
   expect screen.needs() == [:lesson(16), :lesson(5)]
 }
 
 const names_story = "Phoebe and Rover shop. Phoebe's dog is with Max."
 
 test "Ctrl-O allows the word at the cursor, and takes that back" {
-  var screen = on_sample_course(names_story, 10)
+  var screen = Screen.new(draft_of(names_story, 10, sample_text()), columns: 120)
   expect screen.press("").text().contains("Story level 29  4 words marked")
   expect screen.press(ctrl_o).text().contains("Story level 26  2 words marked")
   expect screen.needs()[4] == :lesson(9)
@@ -397,29 +349,29 @@ test "Ctrl-O allows the word at the cursor, and takes that back" {
 
 test "with no word at the cursor, Ctrl-O does nothing" {
   text = each("", "  ship")
-  var screen = Screen.new(text, 2)
+  var screen = Screen.new(draft_of(text, 2))
   expect screen.press("").text() == screen.press(ctrl_o).text()
   expect screen.app.draft.story == Story { text, lesson: 2 }
 }
 
 test "the line of keys shows Ctrl-O, and fits 80 columns" {
-  var screen = Screen.new("", 2)
+  var screen = Screen.new(draft_of("", 2))
   expect shows_all(screen.press(""), ["^O allow", story_keys])
 }
 
 test "a word stays allowed through undo, and after it's deleted" {
-  var screen = Screen.new("", 2)
+  var screen = Screen.new(draft_of("", 2))
   expect marked(screen.press("ship{ctrl_o}")).is_empty()
-  _ = screen.press(each(ctrl_z.repeat(9), "\x7f".repeat(4)))
+  _ = screen.press(each(ctrl_z.repeat(9), backspace.repeat(4)))
   expect screen.story() == ""
   expect marked(screen.press("SHIP dog")) == ["dog"]
 }
 
 test "an allowed word is suggested only if it's listed, and until that's taken back" {
-  var screen = on_sample_course("cake Phoebe", 1)
+  var screen = Screen.new(draft_of("cake Phoebe", 1, sample_text()), columns: 120)
   _ = screen.press("{ctrl_o}{ctrl_end}{ctrl_o} ca")
   expect screen.app.suggestions()[0].written == "cake"
-  _ = screen.press("\x7f\x7fPho")
+  _ = screen.press("{backspace}{backspace}Pho")
   expect not screen.app.suggestions().any(usable => usable.written.equals_no_case_ascii("phoebe"))
   _ = screen.press("{ctrl_home}{ctrl_o}{ctrl_end} ca")
   expect not screen.app.suggestions().any(usable => usable.written == "cake")
@@ -427,32 +379,31 @@ test "an allowed word is suggested only if it's listed, and until that's taken b
 
 test "the Word panel and the report say that a word is allowed, however it would be read" {
   word = each("Phoebe", "sat", "mother", "said", "R2D2", "James", "pulls", "mishap", "Christopher")
-  var screen = on_sample_course(word, 10)
-  screen.session = ui.Session.new((80, 24), theme)
+  var screen = Screen.new(draft_of(word, 10, sample_text()))
   expect screen.press(ctrl_o).text().contains("│ Allowed in this story. ")
   row = screen.press(ctrl_r).text().lines().first_where(line => line.contains("Allowed")) else ""
   expect row.words().list().join(" ").contains("1 {word.lower_ascii()} 1 ")
   expect row.contains("Allowed in this story.")
-  expect not screen.press("\r{ctrl_o}").text().contains("Allowed")
+  expect not screen.press("{enter}{ctrl_o}").text().contains("Allowed")
 }
 
 test "a word whose base is allowed shows that base at lesson 1" {
-  var screen = on_sample_course("Phoebe Phoebe's", 1)
+  var screen = Screen.new(draft_of("Phoebe Phoebe's", 1, sample_text()), columns: 120)
   frame = screen.press("{ctrl_o}{ctrl_end}")
   expect shows_all(frame, ["│ phoebe +'s ", "│ 1      9 ", "Needs +'s from lesson 9."])
 }
 
 test "a word that's allowed and divided needs its pieces, and says so, until that's cleared" {
-  var screen = Screen.new("ship", 1)
+  var screen = Screen.new(draft_of("ship", 1))
   expect screen.press("{ctrl_o}{ctrl_d}{ctrl_u}s h i p").text().contains("Your own division wins.")
-  frame = screen.press("\r")
+  frame = screen.press(enter)
   expect marked(frame) == ["ship"]
   expect shows_all(frame, [
     "│ Allowed in this story. Your ",
     "│ own division wins. Needs h ",
     "│ from lesson 2. ",
   ])
-  expect marked(screen.press("{ctrl_d}{ctrl_u}\r")).is_empty()
+  expect marked(screen.press("{ctrl_d}{ctrl_u}{enter}")).is_empty()
 }
 
 const any_keys: List<Text> = [
@@ -464,16 +415,16 @@ const any_keys: List<Text> = [
   "'",
   "\u{301}",
   "日",
-  "\r",
-  "\t",
-  "\x7f",
-  "\x1b[3~",
-  "\x1b[C",
-  "\x1b[D",
-  "\x1b[5~",
-  "\x1b[6~",
+  enter,
+  tab,
+  backspace,
+  delete,
+  right,
+  left,
+  page_up,
+  page_down,
   "½",
-  "\x1b[200~Ship\t\x01\u{2028}s\u{ad}hip\r\x1b[201~",
+  "{paste_start}Ship\t\x01\u{2028}s\u{ad}hip\r{paste_end}",
   up,
   down,
   escape,
@@ -493,7 +444,7 @@ test "whatever is pressed on a screen of any size, the story can be saved and re
   columns: u8,
   rows: u8,
 ) {
-  var screen = Screen.new("The ship was a mishap.", 2, (Int(columns), Int(rows % 40)))
+  var screen = Screen.new(draft_of("The ship was a mishap.", 2), Int(columns), Int(rows % 40))
   for choice in choices.first_items(40) { _ = screen.press(any_keys[choice % any_keys.size]) }
 
   draft = screen.app.draft
@@ -504,12 +455,12 @@ test "whatever is pressed on a screen of any size, the story can be saved and re
 }
 
 test "any suggestion, once it's written, isn't marked" (typed: List<u8>, choice: u8, lesson: u8) {
-  var screen = Screen.new("", lesson % 5 + 1)
+  var screen = Screen.new(draft_of("", lesson % 5 + 1))
   for key in typed.first_items(6) { _ = screen.press(any_keys[key % 14]) }
-  if screen.session.focused_name() != "suggestions" { _ = screen.press("\t") }
+  if screen.session.focused_name() != "suggestions" { _ = screen.press(tab) }
   replaced = screen.app.word_at_cursor()
   kept = screen.app.draft.survey.uses.filter(use => use.span != replaced?.span)
-  _ = screen.press(down.repeat(choice % 8) + "\r")
+  _ = screen.press("{down.repeat(choice % 8)}{enter}")
 
   // There's one word besides those that were kept, and no new mark.
   (survey, taught) = (screen.app.draft.survey, screen.app.draft.story.lesson)
@@ -522,22 +473,22 @@ test "moving about and looking never changes the story" (choices: List<u8>, more
   keys: List<Text> = [
     up,
     down,
-    "\x1b[C",
-    "\x1b[D",
-    "\x1b[5~",
-    "\x1b[6~",
+    right,
+    left,
+    page_up,
+    page_down,
     ctrl_home,
     ctrl_end,
     ctrl_n,
     ctrl_z,
     ctrl_y,
-    "{ctrl_r}{down}\r",
+    "{ctrl_r}{down}{enter}",
     "{ctrl_t}{down}{escape}",
     ctrl_d,
-    "\t{down}{escape}",
+    "{tab}{down}{escape}",
   ]
 
-  var screen = Screen.new(text, 2)
+  var screen = Screen.new(draft_of(text, 2))
   for choice in choices.first_items(20) {
     _ = screen.press(keys[choice % keys.size])
     if screen.app.dialog is some(:division(..)) { _ = screen.press("{ctrl_u}at{escape}") }
@@ -546,28 +497,10 @@ test "moving about and looking never changes the story" (choices: List<u8>, more
   expect screen.app.draft.story == Story { text, lesson: 2 }
 }
 
-const reasons_story = """
-  grandchildren having singing Phoebe mothers
-  --- soundout ---
-  divide: phoebe = ph oe b e
-  allow: mother Phoebe
-  """
-
-fn open_sample(contents: Str) -> Screen {
-  draft = Draft.of(course.parse(sample_text()), story.parse(contents))
-  Screen {
-    app: App.new(draft else panic("the story's lesson is gone")),
-    session: ui.Session.new((80, 24), theme),
-  }
-}
-
-// Leaves out borders and spaces, so that it doesn't matter where the text wraps.
-fn unwrapped(text: Str) -> Text {
-  words.text(text.char_list().filter(char => char is not ' ' | '\n' | '\u{2500}'..='\u{257f}'))
-}
-
 test "the report shows the whole reason for the row that's selected" {
-  var screen = open_sample(reasons_story)
+  text = "grandchildren having singing Phoebe mothers"
+  settings = "divide: phoebe = ph oe b e\nallow: mother Phoebe"
+  var screen = Screen.new(draft_of(text, 1, sample_text(), settings))
   _ = screen.press(ctrl_r)
   for reason in [
     "Allowed in this story. Your own division wins. Needs oe from lesson 23.",
@@ -590,7 +523,7 @@ const word_starts: List<Text> = [
 const word_ends: List<Text> = ["", "s", "ing", "ings", "'s", "ed", "'ll", "n't"]
 
 // The repeats make some of the words wider than the screen.
-fn story_of(drawn: [DrawnWord]) -> Screen {
+fn drawn_draft(drawn: [DrawnWord]) -> Draft {
   var text = "", settings = Set<Text>()
   for word in drawn.first_items(12) {
     start = word_starts[word.start % word_starts.size].repeat(max(word.repeats % 40 - 19, 1))
@@ -600,11 +533,11 @@ fn story_of(drawn: [DrawnWord]) -> Screen {
     if word.is_divided { settings.add("divide: {written} = {written}") }
   }
 
-  open_sample("{text}\n--- soundout ---\n{settings.keys().join("\n")}")
+  draft_of(text, 1, sample_text(), settings.keys().join("\n"))
 }
 
 test "whatever the words, each one's reason can be read in the report" (drawn: List<DrawnWord>) {
-  var screen = story_of(drawn)
+  var screen = Screen.new(drawn_draft(drawn))
   draft = copy screen.app.draft
   for index, tally in draft.survey.tallies() {
     frame = screen.press(if index == 0 { ctrl_r } else { down })
@@ -615,25 +548,18 @@ test "whatever the words, each one's reason can be read in the report" (drawn: L
 }
 
 test "a reason never crowds the selected word out of the report" {
-  var screen = open_sample("{"cake".repeat(300)}s sat")
-  screen.session = ui.Session.new((80, each(11..=24)), theme)
+  var screen =
+    Screen.new(draft_of("{"cake".repeat(300)}s sat", 1, sample_text()), rows: each(11..=24))
   expect ui.highlighted_text(screen.press(ctrl_r)).contains("cakecake")
   expect ui.highlighted_text(screen.press(down)).contains("sat")
 }
 
 test "a very short report keeps the word's row, and has no reason below the table" {
   (rows, reason_count) = each((10, 0), (24, 1))
-  var screen = open_sample("having")
-  screen.session = ui.Session.new((80, rows), theme)
+  var screen = Screen.new(draft_of("having", 1, sample_text()), rows: rows)
   frame = screen.press(ctrl_r)
   expect ui.highlighted_text(frame).contains("have +ing")
   expect frame.text().count(`│ Needs "have" by sight from lesson 16.`) == reason_count
-}
-
-// Returns what the Word panel says below the parts and their lessons.
-fn word_panel_reason(frame: tui.Frame) -> Text {
-  rows = frame.text().lines()[4..].split_where(line => line.contains("╰"))[0]
-  unwrapped(rows.map(row => copy (row.cut_text("││").1 else "")).join(""))
 }
 
 test "if a base is due with its suffix, the Word panel says what the base is waiting for" {
@@ -649,7 +575,7 @@ test "if a base is due with its suffix, the Word panel says what the base is wai
       `Allowed in this story. Your own division wins. Needs +ing, and ng for "sing", from lesson 13.`,
     ),
   )
-  var screen = open_sample("{word}\n--- soundout ---\n{settings}")
+  var screen = Screen.new(draft_of(word, 1, sample_text(), settings))
   expect word_panel_reason(screen.press("")) == unwrapped(reason)
 }
 
@@ -658,19 +584,22 @@ test "so it does if no lesson is enough for either" {
     ("pull", `No lesson teaches +s. Held back by "pull", an exception.`),
     ("café", `No lesson teaches +s, or é in "café".`),
   )
-  var screen = on_course(sample_without_suffixes(), "{base}s", 1)
+  var screen = Screen.new(draft_of("{base}s", 1, sample_without_suffixes()), columns: 120)
   screen.app.divide("{base}s".char_list(), "{base} +s")
   expect word_panel_reason(screen.press("")) == unwrapped("{reason} Your own division.")
 }
 
 test "the Word panel keeps its height, unless a reason needs more" {
   (text, last_row) = each(("", 7), ("sat", 7), ("singing", 7), ("{"cake".repeat(99)}s", 10))
-  var screen = open_sample(text)
+  var screen = Screen.new(draft_of(text, 1, sample_text()))
   expect screen.press("").text().lines().find_where(line => line.contains("╰")) == last_row
 }
 
 test "a contraction is marked and practiced by its first word in this story" {
-  var screen = on_sample_course("We'll help. They aren't sad. It doesn't fit.", 9)
+  var screen = Screen.new(
+    draft_of("We'll help. They aren't sad. It doesn't fit.", 9, sample_text()),
+    columns: 120,
+  )
   expect shows_all(screen.press(ctrl_n), [
     "1 word marked",
     `Held back by "does", an exception.`,
@@ -679,7 +608,7 @@ test "a contraction is marked and practiced by its first word in this story" {
   ])
 
   // "Does" is typed only to be allowed.
-  frame = screen.press("{ctrl_end}does{ctrl_o}{"\x7f".repeat(4)}")
+  frame = screen.press("{ctrl_end}does{ctrl_o}{backspace.repeat(4)}")
   expect shows_all(frame, ["Story level 9  0 words marked", "│ '\u{a0}×3", "in 3 of 8 words"])
   screen.app.divide("doesn't".char_list(), "d oe s n ' t")
   expect screen.press("").text().contains("Story level 23")
@@ -705,52 +634,53 @@ test "Ctrl-D accepts the form that a contraction starts from, which needs the sa
     "didn't",
     "haven't",
   )
-  var screen = open_sample(word)
+  var screen = Screen.new(draft_of(word, 1, sample_text()))
   before = screen.needs()
-  _ = screen.press("{ctrl_d}\r")
+  _ = screen.press("{ctrl_d}{enter}")
   expect screen.app.dialog is none and screen.app.draft.story.own.divisions.size == 1
-  expect open_sample(screen.app.draft.story.contents()).needs() == before
+  reopened = Draft.of(screen.app.draft.course.value, story.parse(screen.app.draft.story.contents()))
+  expect Screen.new(reopened else panic("the story's lesson is gone")).needs() == before
 }
 
 test "Ctrl-D starts from the pieces of a contraction that's an exception, and accepts them" {
-  var screen = open_sample("don't")
+  var screen = Screen.new(draft_of("don't", 1, sample_text()))
   _ = screen.press(ctrl_d)
   expect screen.app.dialog is some(:division(_, "d o n ' t"))
-  _ = screen.press("\r")
+  _ = screen.press(enter)
   expect screen.app.dialog is none and screen.needs() == [:lesson(9)]
 }
 
 test "the Word panel shows a contraction's first word, and the pieces of its short form" {
-  var screen = on_sample_course("we've", 9)
+  var screen = Screen.new(draft_of("we've", 9, sample_text()), columns: 120)
   expect shows_all(screen.press(""), ["│ we ' -ve ", "│ 4  9 30 ", "Needs -ve from lesson 30."])
   _ = screen.press(ctrl_d)
   expect screen.app.dialog is some(:division(_, "we +'ve"))
 }
 
 test "a word whose base is a contraction is held back by that one's first word" {
-  var screen = on_sample_course("Doesn'ts", 1)
+  var screen = Screen.new(draft_of("Doesn'ts", 1, sample_text()), columns: 120)
   frame = screen.press("")
   expect frame.text().contains("│ doesn't +s ")
   expect word_panel_reason(frame) == unwrapped(`Held back by "does", an exception.`)
 }
 
 test "an allowed name can be divided as a contraction's first word" {
-  var screen = open_sample("Phoebe'll\n--- soundout ---\nallow: Phoebe")
-  _ = screen.press("{ctrl_d}{ctrl_u}Phoebe +'ll\r")
+  var screen = Screen.new(draft_of("Phoebe'll", 1, sample_text(), "allow: Phoebe"))
+  _ = screen.press("{ctrl_d}{ctrl_u}Phoebe +'ll{enter}")
   expect screen.needs() == [:lesson(9)]
   expect screen.app.draft.story.contents().lines().has("divide: phoebe'll = phoebe +'ll")
 }
 
 test "a written division of a word like parties doesn't need the group at its i" {
   lesson_file = sample_text() + "patterns: ti\ndivide: fancies = fancy +es"
-  var screen = on_course(lesson_file, "parties fancies", 29)
+  var screen = Screen.new(draft_of("parties fancies", 29, lesson_file), columns: 120)
   expect screen.needs() == [:lesson(32), :lesson(29)]
   expect shows_all(screen.press(""), [
     "│ party +es ti ",
     "│ 29    11  32 ",
     "Needs ti from lesson 32.",
   ])
-  expect not screen.press("{ctrl_d}\r").text().contains("+es ti")
+  expect not screen.press("{ctrl_d}{enter}").text().contains("+es ti")
   expect screen.needs() == [:lesson(29), :lesson(29)]
 }
 
@@ -763,7 +693,10 @@ fn listed_sight_words(edit screen: Screen) -> List<Text> {
 }
 
 test "the lesson list shows a sight word as it's written" {
-  var screen = on_course(sample_text().replace("sight: to", "sight: to\nsight: Mr"), "MR", 1)
+  var screen = Screen.new(
+    draft_of("MR", 1, sample_text().replace("sight: to", "sight: to\nsight: Mr")),
+    columns: 120,
+  )
   expect listed_sight_words(edit screen)[..2] == ["a the I", "to Mr"]
   expect screen.needs() == [:lesson(2)]
 }
@@ -795,6 +728,6 @@ test "each lesson shows its sight words as it first writes them, whatever other 
     if not drawn.is_empty() { expected.push(first_ways.values().join(" ")) }
   }
 
-  var screen = on_course(lesson_file, "", 1)
+  var screen = Screen.new(draft_of("", 1, lesson_file), columns: 120)
   expect listed_sight_words(edit screen) == expected
 }
