@@ -1,8 +1,6 @@
-import ./fixtures { lesson_text, small_course }
+import ./fixtures { lesson_text, pattern_named, small_course }
 import ./own { Own }
 import ./survey { Survey }
-
-fn named(name: Str) -> Pattern { Pattern.parse(name) else panic("{name} isn't a pattern") }
 
 fn problem_in(text: Str) -> Text {
   _ = parse(text) catch bad { return "{bad.line_number}: {bad.message}" }
@@ -12,7 +10,7 @@ fn problem_in(text: Str) -> Text {
 test "lessons are numbered by their order" {
   course = small_course()
   expect course.lessons.size == 5 and course.lessons[4].title == "Silent e"
-  expect course.pattern_lessons.get(named("sh")) == 4
+  expect course.pattern_lessons.get(pattern_named("sh")) == 4
   expect course.sight_lessons.get("was".char_list()) == 3
   expect course.exceptions.has("said".char_list())
   expect course.divisions.has("mishap".char_list())
@@ -20,8 +18,10 @@ test "lessons are numbered by their order" {
 
 test "what's taught twice counts from the first time" {
   course = parse("lesson:\r\npatterns: s S\r\nsight: I\r\nlesson:\r\npatterns: s\r\nsight: i\r\n")
-  expect course.patterns == [named("s")] and course.lessons[0].patterns == [named("s")]
-  expect course.pattern_lessons.get(named("s")) == 1 and course.sight_lessons.get(['i']) == 1
+  expect course.patterns == [pattern_named("s")]
+    and course.lessons[0].patterns == [pattern_named("s")]
+  expect course.pattern_lessons.get(pattern_named("s")) == 1
+    and course.sight_lessons.get(['i']) == 1
 }
 
 test "a course is the same whichever line break it's written with" {
@@ -31,7 +31,7 @@ test "a course is the same whichever line break it's written with" {
 }
 
 test "the newest patterns are those of the last lesson that has any" {
-  expect small_course().newest_patterns(4) == [named("sh"), named("th")]
+  expect small_course().newest_patterns(4) == [pattern_named("sh"), pattern_named("th")]
   expect small_course().newest_patterns(3) == small_course().newest_patterns(2)
   expect parse("lesson:\nsight: I\nlesson:\npatterns: s").newest_patterns(1).is_empty()
 }

@@ -1,6 +1,6 @@
-fn patterns(names: Str) -> List<Pattern> {
-  names.words().map(name => Pattern.parse(name) else panic("{name} isn't a pattern"))
-}
+import ./fixtures { pattern_named }
+
+fn patterns(names: Str) -> List<Pattern> { names.words().map(name => pattern_named(name)) }
 
 fn divided(word: Str, names: Str) -> Text { text(divide(word.char_list(), patterns(names))) }
 

@@ -1,8 +1,8 @@
 // The sample course, whose `words:` lines say by hand which lesson should unlock each word.
 import ./course
 import ./entries
-import ./fixtures { allowing, sample_text, sample_without_suffixes }
-import ./needs
+import ./fixtures { allowing, judged, sample_text, sample_without_suffixes }
+import ./needs { Need }
 import ./own { Own }
 import ./reading
 import ./story
@@ -43,17 +43,9 @@ test "don't is marked when it's typed with an opening quote" {
   expect survey.marked_count(3) == 1 and survey.level == :untaught
 }
 
-// Returns the word's parts and its lesson. `more` is added to the lesson file.
-fn judged(word: Str, more: Str = "") -> (Text, needs.Need) { judged_by(sample_text() + more, word) }
-
-fn judged_by(lesson_file: Str, word: Str) -> (Text, needs.Need) {
-  found = reading.read_written(course.parse(lesson_file), Own {}, word)
-  (found.parts.text(), found.need)
-}
-
 test "the split pattern and the group share their e" {
-  expect judged_by(sample_without_suffixes(), "faces") == ("f a-e ce s", :lesson(32))
-  expect judged_by(sample_without_suffixes(), "raced") == ("r a-e ce d", :lesson(32))
+  expect judged("faces", sample_without_suffixes()) == ("f a-e ce s", :lesson(32))
+  expect judged("raced", sample_without_suffixes()) == ("r a-e ce d", :lesson(32))
   expect judged("faces") == ("face +s", :lesson(32))
   expect judged("raced") == ("race +ed", :lesson(32))
   expect judged("huge") == ("h u-e ge", :lesson(32))
@@ -61,9 +53,9 @@ test "the split pattern and the group share their e" {
 }
 
 test "the lesson file can divide such a word either way" {
-  expect judged("face", "divide: face = f a-e c") == ("f a-e c", :lesson(16))
-  expect judged("race", "divide: face = f a-e c") == ("r a-e ce", :lesson(32))
-  expect judged("face", "divide: face = f a-e ce") == ("f a-e ce", :lesson(32))
+  expect judged("face", sample_text() + "divide: face = f a-e c") == ("f a-e c", :lesson(16))
+  expect judged("race", sample_text() + "divide: face = f a-e c") == ("r a-e ce", :lesson(32))
+  expect judged("face", sample_text() + "divide: face = f a-e ce") == ("f a-e ce", :lesson(32))
 }
 
 test "an ending, or any other overlap, needs only the winner" {
@@ -124,7 +116,7 @@ test "some words only look as if they had a suffix" {
 
 test "the lesson file can settle a base, and --words can't" {
   expect judged("Inviting") == ("invit +ing", :lesson(13))
-  expect judged("Inviting", "words: invite") == ("invite +ing", :lesson(17))
+  expect judged("Inviting", sample_text() + "words: invite") == ("invite +ing", :lesson(17))
   var sample = course.parse(sample_text())
   sample.add_vocabulary("invite")
   expect reading.read_written(sample, Own {}, "Inviting").need == :lesson(13)
@@ -132,42 +124,37 @@ test "the lesson file can settle a base, and --words can't" {
 
 test "no e comes back after g, unless the lesson file has the base" {
   expect judged("nudged") == ("nudg +ed", :lesson(30))
-  expect judged("nudged", "words: nudge") == ("nudge +ed", :lesson(32))
+  expect judged("nudged", sample_text() + "words: nudge") == ("nudge +ed", :lesson(32))
 }
 
 test "a course that lists no suffix judges each word whole" {
   for (word, lesson) in [("pulls", 6), ("baking", 13), ("sled", 30), ("gets", 32)] {
-    expect judged_by(sample_without_suffixes(), word).1 == :lesson(lesson)
+    expect judged(word, sample_without_suffixes()).1 == :lesson(lesson)
   }
-}
-
-fn need_with(allowed: [Str], word: Str) -> needs.Need {
-  reading.read_written(course.parse(sample_text()), allowing(allowed), word).need
 }
 
 test "a name, an exception or a word that no lesson unlocks needs lesson 1 once it's allowed" {
   (word, before) = each(
-    ("James", needs.Need.lesson(16)),
-    ("Grace", needs.Need.lesson(32)),
-    ("mother", needs.Need.untaught),
-    ("R2D2", needs.Need.untaught),
+    ("James", Need.lesson(16)),
+    ("Grace", Need.lesson(32)),
+    ("mother", Need.untaught),
+    ("R2D2", Need.untaught),
   )
-  expect need_with([], word) == before
-  expect need_with([word.lower_ascii()], word) == :lesson(1)
+  expect judged(word).1 == before
+  expect judged(word, own: allowing([word.lower_ascii()])).1 == :lesson(1)
 }
 
 test "an allowed word carries over as a base, and in no other way" {
-  expect need_with(["mother"], "mothers") == :lesson(1)
-  expect need_with(["mother"], "mother's") == :lesson(9)
-  expect need_with(["mother"], "grandmother") == :lesson(26)
-  expect need_with(["james"], "James's") == :lesson(9)
-  expect need_with(["rover's"], "Rover's") == :lesson(1)
-  expect need_with(["rover's"], "Rover") == :lesson(26)
+  expect judged("mothers", own: allowing(["mother"])).1 == :lesson(1)
+  expect judged("mother's", own: allowing(["mother"])).1 == :lesson(9)
+  expect judged("grandmother", own: allowing(["mother"])).1 == :lesson(26)
+  expect judged("James's", own: allowing(["james"])).1 == :lesson(9)
+  expect judged("Rover's", own: allowing(["rover's"])).1 == :lesson(1)
+  expect judged("Rover", own: allowing(["rover's"])).1 == :lesson(26)
 }
 
 test "it plays no part in choosing a base" {
-  found = reading.read_written(course.parse(sample_text()), allowing(["invite"]), "inviting")
-  expect (found.parts.text(), found.need) == ("invit +ing", :lesson(13))
+  expect judged("inviting", own: allowing(["invite"])) == ("invit +ing", :lesson(13))
 }
 
 test "it's practice only once the child can sound it out" {
@@ -183,12 +170,10 @@ test "it's practice only once the child can sound it out" {
   expect survey.practicing_count(newest, lesson) == word_count
 }
 
-fn level_of(word: Str) -> needs.Need { judged(word).1 }
-
 test "a contraction waits for its first word, and for the pieces of its short form" {
-  for word in ["Doesn't", "mother'll"] { expect (word, level_of(word)) == (word, :untaught) }
+  for word in ["Doesn't", "mother'll"] { expect (word, judged(word).1) == (word, :untaught) }
   for word in ["We'll", "she'll", "they'll", "you'll", "he'd", "aren't", "I'm", "we’ll"] {
-    expect (word, level_of(word)) == (word, :lesson(9))
+    expect (word, judged(word).1) == (word, :lesson(9))
   }
 
   for (word, lesson) in [
@@ -199,47 +184,48 @@ test "a contraction waits for its first word, and for the pieces of its short fo
     ("we've", 30),
     ("haven't", 16),
   ] {
-    expect (word, level_of(word)) == (word, :lesson(lesson))
+    expect (word, judged(word).1) == (word, :lesson(lesson))
   }
 }
 
 test "so it does in a course with no suffix" {
-  expect judged_by(sample_without_suffixes(), "doesn't").1 == :untaught
-  expect judged_by(sample_without_suffixes(), "we'll").1 == :lesson(9)
+  expect judged("doesn't", sample_without_suffixes()).1 == :untaught
+  expect judged("we'll", sample_without_suffixes()).1 == :lesson(9)
 }
 
 test "any other word with a short form is judged whole" {
   expect judged("can't") == ("c a n ' t", :lesson(9))
   expect judged("didn't") == ("d i d n ' t", :lesson(9))
   expect judged("don't") == ("d o n ' t", :untaught)
-  expect judged("doesn't", "divide: doesn't = d oe s n ' t") == ("d oe s n ' t", :lesson(23))
-  expect need_with(["phoebe"], "Phoebe'll") == :lesson(29)
+  expect judged("doesn't", sample_text() + "divide: doesn't = d oe s n ' t")
+    == ("d oe s n ' t", :lesson(23))
+  expect judged("Phoebe'll", own: allowing(["phoebe"])).1 == :lesson(29)
 }
 
 test "a contraction that's itself a sight word or allowed passes from the earlier lesson" {
-  expect judged("doesn't", "sight: doesn't").1 == :lesson(32)
-  expect judged("we'll", "sight: we'll").1 == :lesson(9)
-  expect need_with(["doesn't"], "doesn't") == :lesson(1)
+  expect judged("doesn't", sample_text() + "sight: doesn't").1 == :lesson(32)
+  expect judged("we'll", sample_text() + "sight: we'll").1 == :lesson(9)
+  expect judged("doesn't", own: allowing(["doesn't"])).1 == :lesson(1)
 }
 
 test "where a y becomes i, the word needs the group that ends at that i" {
   for word in ["Fancies", "fancied", "policies"] {
-    expect (word, level_of(word)) == (word, :lesson(32))
+    expect (word, judged(word).1) == (word, :lesson(32))
   }
 
   for word in ["Fancy", "puppies", "parties"] {
-    expect (word, level_of(word)) == (word, :lesson(29))
+    expect (word, judged(word).1) == (word, :lesson(29))
   }
 
-  expect judged("parties", "patterns: ti") == ("party +es", :lesson(32))
-  expect need_with(["fancy"], "fancies") == :lesson(32)
-  expect need_with(["fancies"], "fancies") == :lesson(1)
+  expect judged("parties", sample_text() + "patterns: ti") == ("party +es", :lesson(32))
+  expect judged("fancies", own: allowing(["fancy"])).1 == :lesson(32)
+  expect judged("fancies", own: allowing(["fancies"])).1 == :lesson(1)
 }
 
 test "it needs only the longest, and no ending, split pattern or group that goes on past the i" {
-  expect judged("fancies", "lesson:\npatterns: -ci a-i cie +es").1 == :lesson(32)
-  expect judged("fancies", "lesson:\npatterns: nci").1 == :lesson(33)
-  expect judged_by(sample_text().replace("patterns: sh", "patterns: sh nci"), "fancies").1
+  expect judged("fancies", sample_text() + "lesson:\npatterns: -ci a-i cie +es").1 == :lesson(32)
+  expect judged("fancies", sample_text() + "lesson:\npatterns: nci").1 == :lesson(33)
+  expect judged("fancies", sample_text().replace("patterns: sh", "patterns: sh nci")).1
     == :lesson(29)
 }
 
@@ -250,7 +236,7 @@ test "it practices that group" {
 }
 
 test "an exception doesn't carry into a compound or a double contraction" {
-  expect level_of("Ball") == :untaught and level_of("football") == :lesson(24)
+  expect judged("Ball").1 == :untaught and judged("football").1 == :lesson(24)
   expect judged("Doesn't've") == ("d oe s n ' t ' -ve", :lesson(30))
 }
 

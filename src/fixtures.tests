@@ -1,9 +1,12 @@
-// The courses and fakes that many tests share.
+// The courses, helpers and fakes that many tests share.
 import system { FakeEnv }
 import ./course { Course, LessonNumber }
 import ./draft { Draft }
+import ./needs { Need }
 import ./own { Own }
 import ./parts { Parts }
+import ./pattern { Pattern }
+import ./reading
 import ./story { Story }
 
 pub const lesson_text = """
@@ -36,6 +39,16 @@ pub fn sample_without_suffixes() -> Text {
   var text = sample_text().replace("+ed", "-ed")
   for name in [" +s", " +'s", " +es", " +ing"] { text = text.replace(name, "") }
   text
+}
+
+pub fn pattern_named(name: Str) -> Pattern {
+  Pattern.parse(name) else panic("{name} isn't a pattern")
+}
+
+// Returns the word's parts, as an author writes them, and what it needs.
+pub fn judged(word: Str, lessons: Str = sample_text(), own: Own = Own {}) -> (Text, Need) {
+  found = reading.read_written(course.parse(lessons), own, word)
+  (found.parts.text(), found.need)
 }
 
 // Each division is its word with spaces between the pieces.

@@ -1,6 +1,8 @@
+import ./fixtures { pattern_named }
+
 // Returns the word with the letters of the pattern's first place in capitals.
 fn shown(name: Str, written: Str) -> Text {
-  pattern = Pattern.parse(name) else panic("{name} isn't a pattern")
+  pattern = pattern_named(name)
   word = written.char_list()
   for at in 0..word.size {
     piece = pattern.place(word, at) else continue

@@ -1,4 +1,4 @@
-import ./fixtures { own_divisions, small_course }
+import ./fixtures { own_divisions, pattern_named, small_course }
 
 fn survey_of(text: Str, own: Own = Own {}) -> Survey { Survey.new(small_course(), own, text) }
 
@@ -10,7 +10,7 @@ fn marked(text: Str, lesson: Int) -> List<Text> {
 
 // Returns the number of times and of words.
 fn practiced(text: Str, name: Str, lesson: Int) -> (Int, Int) {
-  (survey, form) = (survey_of(text), Pattern.parse(name) else panic("{name} isn't a pattern"))
+  (survey, form) = (survey_of(text), pattern_named(name))
   (survey.times_practiced(form, lesson), survey.practicing_count([form], lesson))
 }
 
