@@ -1,26 +1,15 @@
 #!/usr/bin/env python3
 """Edits very large stories with the built program, $PROGRAM, and checks what it shows and saves."""
-import fcntl
 import itertools
 import os
-import pty
-import select
-import struct
-import subprocess
-import termios
 import time
+
+from terminal import CTRL_O, CTRL_R, ENTER, Editor
 
 LETTERS = "abcdefghijklmnopqrstuvwxyz"
 GROUPS = [a + b for a in "bcdfg" for b in LETTERS] + ["a-e", "sh"]
 SUFFIXES = ["+s", "+es", "+ed", "+ing", "+'s"]
 WORDS = ["".join(word) for word in itertools.islice(itertools.product(LETTERS, repeat=4), 100_000)]
-
-
-def wait_for(keyboard, text):
-    output = b""
-    while text not in output:
-        assert select.select([keyboard], [], [], 60)[0], f"it didn't show {text}"
-        output += os.read(keyboard, 1 << 16)
 
 
 def edit(name, story, allowed=()):
@@ -29,33 +18,20 @@ def edit(name, story, allowed=()):
         file.write(story)
         if allowed:
             file.write(f"\n--- soundout ---\nallow: {' '.join(allowed[:-1])}\n")
-    keyboard, terminal = pty.openpty()
-    fcntl.ioctl(terminal, termios.TIOCSWINSZ, struct.pack("4H", 24, 80, 0, 0))
-    command = [os.environ["PROGRAM"], "lessons.txt", "story.txt", "--words", "words.txt"]
     started = time.monotonic()
-    program = subprocess.Popen(command, stdin=terminal, stdout=terminal)
-    os.close(terminal)
-    try:
-        wait_for(keyboard, b"quit")
+    with Editor("lessons.txt", "story.txt", "--words", "words.txt") as editor:
+        editor.wait_for(b"quit")
         opened = time.monotonic()
         if allowed:
-            os.write(keyboard, b"\x0f")
-            wait_for(keyboard, b"Allowed")
+            editor.press(CTRL_O, b"Allowed")
             print(f"{name}: {time.monotonic() - opened:.2f} s to allow a word")
         ready = time.monotonic()
 
         # Type a word that needs the last lesson, and find it in the report.
-        os.write(keyboard, b"ship \x12")
-        wait_for(keyboard, b"Practice at lesson")
+        editor.press(b"ship " + CTRL_R, b"Practice at lesson")
         key_time = (time.monotonic() - ready) / 6
-        os.write(keyboard, b"\r\x11")
-        try:
-            wait_for(keyboard, b"the end of its output")
-        except OSError:
-            pass  # On Linux, this is how a read says that the program has closed the terminal.
-        assert program.wait(60) == 0
-    finally:
-        program.kill()
+        os.write(editor.keyboard, ENTER)
+        editor.quit()
 
     settings = "lesson: 1\n" + "".join(f"allow: {word}\n" for word in allowed)
     with open("story.txt") as file:
