@@ -55,7 +55,7 @@ test "a lesson can list suffixes, which aren't the patterns with the same letter
   expect course.newest_patterns(1).map(form => form.name()).join(" ") == "s +s +es -ed +ed +ing +'s"
 }
 
-test "any other + is refused, with its line" {
+test "a pattern with a + that isn't a suffix is refused, with its line" {
   name = each("+ly", "+", "++s", "+s+", "+-ed", "+d", "+n't", "+'ll")
   expect problem_in("lesson:\npatterns: {name}")
     == "2: \"{name}\" isn't one of +s, +es, +ed, +ing, +'s"

@@ -20,7 +20,7 @@ test "the longest pattern wins, wherever it starts" {
   expect divided("patch", "at ch tch") == "p a tch"
 }
 
-test "of two as long, the leftmost wins" {
+test "of two patterns that are as long, the leftmost wins" {
   expect divided("quite", "ui qu i-e") == "qu i-e t"
   expect divided("cheese", "e-e ee ch") == "ch ee s e"
   expect divided("tale", "-le a-e") == "t a-e l"
@@ -42,7 +42,7 @@ test "a split pattern shares its tail with a listed group that begins in its gap
   expect divided("vague", "a-ue gue") == "v a-ue gue"
 }
 
-test "unless the gap is th, or the split pattern has lost" {
+test "a split pattern doesn't share its tail if its gap is th, or it has lost" {
   expect divided("breathe", "ea-e he the") == "b r ea-e t h"
   expect divided("nicely", "i-e ce") == "n i ce l y"
 }
@@ -81,7 +81,7 @@ test "a written division can have any pieces that spell the word" {
   expect positions("abler", "a b -le r") == [[0], [1], [2, 3], [4]]
 }
 
-test "one that doesn't spell the word is refused, with the reason" {
+test "a written division that doesn't spell the word is refused, with the reason" {
   expect positions("cake", "c a k") fails Misfit { message: `the "e" is left out` }
   expect positions("cake", "") fails Misfit { message: `the "c" is left out` }
   expect positions("cake", "c a-e k e") fails Misfit { message: `"e" doesn't come next in "cake"` }
@@ -96,7 +96,7 @@ test "a written group may share the tail of the split pattern whose gap it begin
   expect positions("vague", "v a-ue gue") == [[0], [1, 3, 4], [2, 3, 4]]
 }
 
-test "no other written piece may share a letter" {
+test "written pieces may share letters only as a-e and ce do" {
   (word, start, last) = each(
     ("face", "f a-e ce", "e"),
     ("face", "f a-e ce", "ce"),

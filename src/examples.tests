@@ -43,7 +43,7 @@ test "don't is marked when it's typed with an opening quote" {
   expect survey.marked_count(3) == 1 and survey.level == :untaught
 }
 
-test "the split pattern and the group share their e" {
+test "in a word like face, the split pattern and the group share their e" {
   expect judged("faces", sample_without_suffixes()) == ("f a-e ce s", :lesson(32))
   expect judged("raced", sample_without_suffixes()) == ("r a-e ce d", :lesson(32))
   expect judged("faces") == ("face +s", :lesson(32))
@@ -52,7 +52,7 @@ test "the split pattern and the group share their e" {
   expect judged("ice") == ("i-e ce", :lesson(32))
 }
 
-test "the lesson file can divide such a word either way" {
+test "the lesson file can divide a word like face with or without its group" {
   expect judged("face", sample_text() + "divide: face = f a-e c") == ("f a-e c", :lesson(16))
   expect judged("race", sample_text() + "divide: face = f a-e c") == ("r a-e ce", :lesson(32))
   expect judged("face", sample_text() + "divide: face = f a-e ce") == ("f a-e ce", :lesson(32))
@@ -72,7 +72,7 @@ test "an ending, or any other overlap, needs only the winner" {
   expect judged("badge") == ("b a dge", :lesson(32))
 }
 
-test "what a base needs carries over" {
+test "a word with a suffix needs whatever its base does" {
   expect judged("pulls") == ("pull +s", :untaught)
   expect judged("wanted") == ("want +ed", :untaught)
   expect judged("calling") == ("call +ing", :untaught)
@@ -153,11 +153,11 @@ test "an allowed word carries over as a base, and in no other way" {
   expect judged("Rover", own: allowing(["rover's"])).1 == :lesson(26)
 }
 
-test "it plays no part in choosing a base" {
+test "an allowed word plays no part in choosing a base" {
   expect judged("inviting", own: allowing(["invite"])) == ("invit +ing", :lesson(13))
 }
 
-test "it's practice only once the child can sound it out" {
+test "an allowed word is practice only once the child can sound it out" {
   sample = course.parse(sample_text())
   survey = Survey.new(sample, allowing(["shirley"]), "Shirley has a ship. It is Shirley's ship.")
   expect survey.level == :lesson(10) and survey.uses.size == 8
@@ -188,12 +188,12 @@ test "a contraction waits for its first word, and for the pieces of its short fo
   }
 }
 
-test "so it does in a course with no suffix" {
+test "a contraction waits for its first word even in a course with no suffix" {
   expect judged("doesn't", sample_without_suffixes()).1 == :untaught
   expect judged("we'll", sample_without_suffixes()).1 == :lesson(9)
 }
 
-test "any other word with a short form is judged whole" {
+test "a word is judged whole unless a sight word or an exception comes before its short form" {
   expect judged("can't") == ("c a n ' t", :lesson(9))
   expect judged("didn't") == ("d i d n ' t", :lesson(9))
   expect judged("don't") == ("d o n ' t", :untaught)
@@ -222,14 +222,14 @@ test "where a y becomes i, the word needs the group that ends at that i" {
   expect judged("fancies", own: allowing(["fancies"])).1 == :lesson(1)
 }
 
-test "it needs only the longest, and no ending, split pattern or group that goes on past the i" {
+test "a word like fancies needs only the longest group that ends at its i, and no other pattern" {
   expect judged("fancies", sample_text() + "lesson:\npatterns: -ci a-i cie +es").1 == :lesson(32)
   expect judged("fancies", sample_text() + "lesson:\npatterns: nci").1 == :lesson(33)
   expect judged("fancies", sample_text().replace("patterns: sh", "patterns: sh nci")).1
     == :lesson(29)
 }
 
-test "it practices that group" {
+test "a word like fancies practices the group at its i" {
   sample = course.parse(sample_text())
   survey = Survey.new(sample, Own {}, "fancies")
   expect sample.newest_patterns(32).map(form => survey.times_practiced(form, 32)) == [0, 1, 0, 0]

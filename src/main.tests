@@ -47,7 +47,7 @@ test "settings below a line that isn't exact are part of the story's text" with 
   })
 }
 
-test "it says why it can't start" with scenarios {
+test "the editor says why it can't start" with scenarios {
   on_machine(lesson_text, "A ship\n--- soundout ---\nlesson: 9\n", () => {
     expect run_command("nothing story") == refusal(`"nothing": no such file or folder`)
     expect run_command("story lessons")
@@ -184,7 +184,7 @@ test "a story whose settings have a mistake is left as it was" with scenarios {
   })
 }
 
-test "so is one that allows what isn't one word" with scenarios {
+test "a story that allows what isn't one word is refused, and left as it was" with scenarios {
   contents = "A ship\n--- soundout ---\nlesson: 1\nallow: red-hot\n"
   on_machine(lesson_text, contents, () => {
     expect run_command("lessons story") == refusal(`story, line 4: "red-hot" isn't one word`)
@@ -430,7 +430,7 @@ test "a base can be corrected, and stays so when the story is reopened" with sce
   })
 }
 
-test "the lesson file can correct a base too, if that spells the word" with scenarios {
+test "the lesson file can correct a base, if that spells the word" with scenarios {
   on_machine(sample_text(), () => {
     write_file("lessons", sample_text() + "divide: buses = box +es\n")
     next_line = sample_text().lines().size + 1
@@ -474,7 +474,8 @@ test "closing the terminal on a story that can't be saved leaves a rescue copy" 
   })
 }
 
-test "a second story of that name gets its own copy, with its settings" with scenarios {
+test "a second story with the same name gets its own rescue copy, with its settings"
+    with scenarios {
   on_machine(sample_text(), () => {
     lose_the_terminal()
     write_file("other/s.txt", "Sam sat.")
@@ -515,7 +516,7 @@ test "a story whose folder is removed is rescued, under XDG_STATE_HOME if it's s
   })
 }
 
-test "if no copy can be made, the story is printed and the message says why" with scenarios {
+test "if no rescue copy can be made, the story is printed and the message says why" with scenarios {
   on_machine(sample_text(), env: [home, "XDG_STATE_HOME=/state"], () => {
     write_file("/state", "a plain file")
     output = lose_the_folder()
@@ -550,7 +551,7 @@ test "a relative XDG_STATE_HOME starts at the working folder" with scenarios {
   })
 }
 
-test "no folder is made for a story that's saved, or only looked at" with scenarios {
+test "no rescue folder is made for a story that's saved, or only looked at" with scenarios {
   on_machine(lesson_text, "", () => {
     editor = open("lessons story")
     if each(true, false) { editor.type_text("Pat") } else { write_file("story", "theirs") }
@@ -652,7 +653,7 @@ test "any first key takes the notice away, and does what it would have done" wit
   })
 }
 
-test "Ctrl-Q and Ctrl-C work as the first key too" with scenarios {
+test "Ctrl-Q and Ctrl-C work while the notice is showing" with scenarios {
   on_machine(lesson_text, "Pat", () => {
     write_file("{rescue_folder}/1-story", saved("Sam"))
     editor = open("lessons story")
@@ -775,7 +776,8 @@ test "each replacing makes its own copy, even of an empty file" with scenarios {
   })
 }
 
-test "if that copy can't be made, nothing is replaced, and the screen says why" with scenarios {
+test "if the file's other version can't be copied, nothing is replaced, and the screen says why"
+    with scenarios {
   on_machine(sample_text(), env: [home, "XDG_STATE_HOME=/state"], () => {
     write_file("/state", "a plain file")
     editor = ask_to_replace()
@@ -794,7 +796,7 @@ test "if that copy can't be made, nothing is replaced, and the screen says why" 
   })
 }
 
-test "if the copy is made and the save then fails, the screen still says where it is"
+test "if the other version is copied and the save then fails, the screen says where the copy is"
     with scenarios {
   on_machine(sample_text(), () => {
     editor = ask_to_replace()

@@ -25,7 +25,7 @@ test "before +es, +ed or +ing, an e may drop, a consonant may double and a y may
   expect parsed(word, written) == written
 }
 
-test "no other change is allowed" {
+test "a written base can't change in any other way than by an e, a doubling or a y" {
   (word, written) = each(
     ("buses", "bus +ing"),
     ("buses", "box +es"),
@@ -42,7 +42,7 @@ test "no other change is allowed" {
   expect parsed(word, written) == "\"{written}\" doesn't spell \"{word}\""
 }
 
-test "there has to be one base word and one suffix" {
+test "a division with a + has to have one base word and one suffix" {
   expect parsed("buses", each("b u s +es", "+es", "bus+es", "bu +s +es", "bus + es"))
     == `expected one base word and one suffix, as in "bus +es"`
   expect parsed("buses", "bu +ses") == `"+ses" isn't one of +s, +es, +ed, +ing, +'s`

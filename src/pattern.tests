@@ -14,7 +14,7 @@ fn shown(name: Str, written: Str) -> Text {
   written
 }
 
-test "a name reads back as it was written" {
+test "a pattern's name reads back as it was written" {
   name = each("s", "sh", "a-e", "ea-e", "-le", "'", "-'s", "é")
   expect Pattern.parse(name)?.name() == name
 }
@@ -23,7 +23,7 @@ test "case doesn't matter, and an underscore can stand for the gap" {
   expect Pattern.parse("A_E") == Pattern.parse("a-e")
 }
 
-test "other names aren't patterns" {
+test "a name with a stray hyphen, space or symbol isn't a pattern" {
   expect Pattern.parse(each("", "-", "a-", "a--e", "-a-e", "a-e-i", "s h", "sh,", "/a/")) is none
 }
 
@@ -36,7 +36,7 @@ test "an ending is found only at the end" {
   expect shown("-le", "little") == "littLE" and shown("-le", "leg") == "leg"
 }
 
-test "or before an apostrophe or a plural's s" {
+test "an ending is also found before an apostrophe or a plural's s" {
   expect shown("-le", "apples") == "appLEs" and shown("-y", "puppy's") == "puppY's"
   expect shown("-e", "yes") == "yes"
 }
@@ -54,7 +54,7 @@ test "a vowel with an accent isn't a consonant, and nor is a digit or an apostro
   expect shown("i-e", "niñe") == "nIñE"
 }
 
-test "the gap may be th, if the pattern closes the word" {
+test "a split pattern's gap may be th, if the pattern closes the word" {
   expect shown("a-e", "bathe") == "bAthE" and shown("o-e", "clothes") == "clOthEs"
   expect shown("o-e", "mother") == "mother"
 }

@@ -12,7 +12,7 @@ test "a word with a listed group waits for the group, and not just its letters" 
   expect need("cake") == :lesson(5)
 }
 
-test "it waits even if the group's line follows a CR alone" {
+test "a word waits for its group even if the group's line follows a CR alone" {
   course = course.parse("lesson:\npatterns: s h i p\nlesson: Groups\rpatterns: sh")
   expect read(course, Own {}, "ship".char_list()).need == :lesson(2)
 }
@@ -108,13 +108,13 @@ test "a word that's divided with a suffix needs that, its base and any listed pa
   expect read_with_suffixes(word, [], "divide: {word} = {written}").need == expected
 }
 
-test "the base's own division carries over" {
+test "a base's own division carries over to its word" {
   expect read_with_suffixes("pulls", [("pulls", "pull +s"), ("pull", "p u l l")]).need == :lesson(2)
   expect read_with_suffixes("goings", [("goings", "going +s"), ("going", "go +ing")]).need
     == :lesson(3)
 }
 
-test "such a word's sight lesson counts, unless it's the author who divided it" {
+test "a divided word's sight lesson counts, unless it's the author who divided it" {
   expect read_with_suffixes("pulls", [], "sight: pulls\ndivide: pulls = pull +s").need == :lesson(5)
   expect read_with_suffixes("pulls", [("pulls", "pull +s")], "sight: pulls").need == :untaught
 }
@@ -127,7 +127,7 @@ fn practiced(found: Reading, lesson: Int) -> Text {
     .join(" ")
 }
 
-test "once all its parts pass, it practices its suffix, its pair and whatever its base would" {
+test "once all its parts pass, a word practices its suffix, its pair and whatever its base would" {
   hopping = read_with_suffixes("hopping", [("hopping", "hop +ing")])
   expect practiced(hopping, 3) == "" and practiced(hopping, 4) == "h o p +ing pp"
   expect practiced(read_with_suffixes("going", [("going", "go +ing")]), 5) == "+ing"

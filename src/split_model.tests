@@ -128,7 +128,9 @@ const around_gaps: List<Text> = [
   "-e", "-te", "-the", "-y", "-'s", "a-e", "ea-e", "e-e", "a-es",
 ]
 
-test "and so do they with any gap, and whatever follows" (lesson_of: [u8?; 26]) {
+test "a word's pieces and lesson match a plain model with any gap, and whatever follows" (
+  lesson_of: [u8?; 26],
+) {
   var tried = List<Text>()
   for start in ["a", "tea", "e"] {
     for gap in ["", "t", "h", "th", "ht", "tt", "sh", "w", "x", "y", "'"] {

@@ -43,7 +43,7 @@ test "a division of a word in any letters reads back" (written: Text) {
   expect_division_reads_back(written)
 }
 
-test "and so does one of any letter, with or without an accent" {
+test "a division of any one letter reads back, with or without an accent" {
   set_time_limit(120s)
   for code in 0..0x20000 {
     letter = Char.of(u32(code)) else continue
@@ -78,7 +78,7 @@ test "any word of any text reads back once it's allowed" (text: Text) {
   expect_allowed_words_read_back(text)
 }
 
-test "and so does any letter, alone, with an accent or inside a word" {
+test "any allowed letter reads back, alone, with an accent or inside a word" {
   set_time_limit(120s)
   for code in 0..0x20000 {
     letter = Char.of(u32(code)) else continue

@@ -12,7 +12,7 @@ test "ss, eed and an s after the only vowel aren't suffixes" {
   expect guessed(each("dress", "unless", "seed", "agreed", "his", "is", "yes", "flys", "cat")) == ""
 }
 
-test "nor is anything with no vowel before it" {
+test "letters with no vowel before them aren't a suffix" {
   expect guessed(each("sled", "thing", "ying", "mr's", "1990s", "s", "ed", "ing", "'s", "")) == ""
   expect guessed("flying") == "fly +ing, flye +ing" and guessed("élfs") == "élf +s"
 }
@@ -42,7 +42,7 @@ test "an e is added after c or v, or the only vowel and one consonant" {
   expect guessed("{stem}ed") == "{stem}e +ed"
 }
 
-test "anything else is tried as it is, and then with an e" {
+test "a stem that no other rule fits is tried as it is, and then with an e" {
   stem = each("jump", "glu", "row", "box", "play", "rain", "invit", "ok'")
   expect guessed("{stem}ed") == "{stem} +ed, {stem}e +ed"
 }

@@ -11,7 +11,7 @@ test "all the words that can be read are suggested, and no others" {
   expect not suggested("do", 5, 99).contains("dog")
 }
 
-test "practice comes first, and then what's newest" {
+test "practice is suggested first, and then what's newest" {
   expect suggested("", 4, 5) == "ship shin this was mishap"
 }
 

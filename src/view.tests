@@ -131,7 +131,7 @@ test "choosing a lesson changes the marks, and not the level" {
   expect marked(frame).is_empty() and screen.story() == "a ship"
 }
 
-test "Esc leaves the lesson as it was, and typing goes on" {
+test "Esc in the lesson list leaves the lesson as it was, and typing goes on" {
   var screen = Screen.new(draft_of("", 2))
   _ = screen.press("{ctrl_t}{down}{escape}")
   expect screen.press("at").text().contains("Lesson 2 of 5") and screen.story() == "at"
@@ -209,13 +209,13 @@ test "Esc or typing leaves the suggestions" {
   expect screen.story() == "at\n"
 }
 
-test "Ctrl-Z undoes from the suggestions too" {
+test "Ctrl-Z undoes typing while the suggestions have the focus" {
   var screen = Screen.new(draft_of("", 4))
   _ = screen.press("at{tab}{ctrl_z}")
   expect screen.story() == ""
 }
 
-test "a key that the list has no use for does the same there as in the story" {
+test "a key that the suggestions have no use for does the same there as in the story" {
   key = each(ctrl_d, ctrl_n, ctrl_o, ctrl_r, ctrl_t, ctrl_u, ctrl_y, ctrl_z, "s", backspace, left)
   var direct = Screen.new(draft_of("ship", 2)), from_list = Screen.new(draft_of("ship", 2))
   start = "{ctrl_end} at{backspace}{ctrl_z}"
@@ -245,7 +245,7 @@ test "a word like mice is marked, and isn't practice, until its group is taught"
   expect frame.text().contains("i-e\u{a0}×0") and frame.text().contains("in 0 of 14 words")
 }
 
-test "and then it's practice for the group" {
+test "a word like mice is practice for its group, once that's taught" {
   var screen = Screen.new(draft_of(soft_story, 32, sample_text()), columns: 120)
   text = screen.press("").text()
   expect text.contains("Story level 32  0 words marked")
@@ -255,7 +255,7 @@ test "and then it's practice for the group" {
   expect text.contains("in 7 of 14 words (50%)")
 }
 
-test "its explanation and the report show both pieces" {
+test "the Word panel and the report show both pieces of a word like ice" {
   var screen = Screen.new(draft_of("ice", 17, sample_text()), columns: 120)
   text = screen.press("").text()
   expect text.contains("│ i-e ce ") and text.contains("│ 17  32 ")
@@ -317,7 +317,7 @@ test "the author's division of a base carries over to its words, until it's clea
   expect screen.needs() == [:untaught, :untaught, :untaught, :lesson(13)]
 }
 
-test "and it counts in the preview of a division" {
+test "the author's division of a base counts in the preview of its word's division" {
   var screen = Screen.new(draft_of("pulls", 13, sample_text()), columns: 120)
   screen.app.divide("pull".char_list(), "p u ll")
   screen.app.divide("pulls".char_list(), "pulls")
@@ -579,7 +579,7 @@ test "if a base is due with its suffix, the Word panel says what the base is wai
   expect word_panel_reason(screen.press("")) == unwrapped(reason)
 }
 
-test "so it does if no lesson is enough for either" {
+test "if no lesson is enough for a base or its suffix, the Word panel names both" {
   (base, reason) = each(
     ("pull", `No lesson teaches +s. Held back by "pull", an exception.`),
     ("café", `No lesson teaches +s, or é in "café".`),
