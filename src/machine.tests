@@ -1,9 +1,7 @@
 // Helpers that run the real main on a simulated machine, with a terminal of 80 columns and 24 rows.
 import extra/tui
-import server/scenarios {
-  CommandResult, HostProcess, becomes_true, main_host, read_file, start_command,
-}
-import ./keys { ctrl_c, ctrl_q }
+import server/scenarios { HostProcess, becomes_true, main_host, read_file, start_command }
+import ./keys { ctrl_q }
 import ./main
 
 pub const home = "HOME=/home/jo"
@@ -52,29 +50,9 @@ pub fn quit(editor: HostProcess) {
   expect editor.wait_for_exit(5s) == 0
 }
 
-pub fn refusal(message: Str) -> CommandResult {
-  CommandResult { exit_code: 1, stderr: "soundout: {message}\n" }
-}
-
 // Returns what a save writes for this text, at lesson 1.
 pub fn saved(text: Str) -> Text { "{text}\n--- soundout ---\nlesson: 1\n" }
 
 pub fn remove_story() {
   main_host().edit_disk(disk => _ = disk.files.swap_remove("story"))
-}
-
-pub table Leaving | exit_code: Int {
-  ctrl_c          | 130
-  term            | 143
-  hangup          | 129
-  end_of_input    | 130
-}
-
-pub fn leave(editor: HostProcess, way: Leaving) {
-  match way {
-    :ctrl_c => editor.type_text(ctrl_c)
-    :term => editor.signal(:term)
-    :hangup => editor.signal(:hup)
-    :end_of_input => editor.close_input()
-  }
 }
