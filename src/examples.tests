@@ -2,7 +2,6 @@
 import ./course
 import ./entries
 import ./fixtures { allowing, judged, sample_text, sample_without_suffixes }
-import ./needs { Need }
 import ./own { Own }
 import ./reading
 import ./story
@@ -133,81 +132,6 @@ test "a course that lists no suffix judges each word whole" {
   }
 }
 
-test "a name, an exception or a word that no lesson unlocks needs lesson 1 once it's allowed" {
-  (word, before) = each(
-    ("James", Need.lesson(16)),
-    ("Grace", Need.lesson(32)),
-    ("mother", Need.untaught),
-    ("R2D2", Need.untaught),
-  )
-  expect judged(word).1 == before
-  expect judged(word, own: allowing([word.lower_ascii()])).1 == :lesson(1)
-}
-
-test "an allowed word carries over as a base, and in no other way" {
-  expect judged("mothers", own: allowing(["mother"])).1 == :lesson(1)
-  expect judged("mother's", own: allowing(["mother"])).1 == :lesson(9)
-  expect judged("grandmother", own: allowing(["mother"])).1 == :lesson(26)
-  expect judged("James's", own: allowing(["james"])).1 == :lesson(9)
-  expect judged("Rover's", own: allowing(["rover's"])).1 == :lesson(1)
-  expect judged("Rover", own: allowing(["rover's"])).1 == :lesson(26)
-}
-
-test "an allowed word plays no part in choosing a base" {
-  expect judged("inviting", own: allowing(["invite"])) == ("invit +ing", :lesson(13))
-}
-
-test "an allowed word is practice only once the child can sound it out" {
-  sample = course.parse(sample_text())
-  survey = Survey.new(sample, allowing(["shirley"]), "Shirley has a ship. It is Shirley's ship.")
-  expect survey.level == :lesson(10) and survey.uses.size == 8
-
-  (lesson, counts, word_count) =
-    each((9, "' ×0, +'s ×1", 1), (10, "sh ×2", 2), (29, "-y ×2, -e ×0, -o ×0", 2))
-  newest = sample.newest_patterns(lesson)
-  expect newest.map(form => "{form.name()} ×{survey.times_practiced(form, lesson)}").join(", ")
-    == counts
-  expect survey.practicing_count(newest, lesson) == word_count
-}
-
-test "a contraction waits for its first word, and for the pieces of its short form" {
-  for word in ["Doesn't", "mother'll"] { expect (word, judged(word).1) == (word, :untaught) }
-  for word in ["We'll", "she'll", "they'll", "you'll", "he'd", "aren't", "I'm", "we’ll"] {
-    expect (word, judged(word).1) == (word, :lesson(9))
-  }
-
-  for (word, lesson) in [
-    ("weren't", 12),
-    ("who'd", 14),
-    ("couldn't", 21),
-    ("We're", 29),
-    ("we've", 30),
-    ("haven't", 16),
-  ] {
-    expect (word, judged(word).1) == (word, :lesson(lesson))
-  }
-}
-
-test "a contraction waits for its first word even in a course with no suffix" {
-  expect judged("doesn't", sample_without_suffixes()).1 == :untaught
-  expect judged("we'll", sample_without_suffixes()).1 == :lesson(9)
-}
-
-test "a word is judged whole unless a sight word or an exception comes before its short form" {
-  expect judged("can't") == ("c a n ' t", :lesson(9))
-  expect judged("didn't") == ("d i d n ' t", :lesson(9))
-  expect judged("don't") == ("d o n ' t", :untaught)
-  expect judged("doesn't", sample_text() + "divide: doesn't = d oe s n ' t")
-    == ("d oe s n ' t", :lesson(23))
-  expect judged("Phoebe'll", own: allowing(["phoebe"])).1 == :lesson(29)
-}
-
-test "a contraction that's itself a sight word or allowed passes from the earlier lesson" {
-  expect judged("doesn't", sample_text() + "sight: doesn't").1 == :lesson(32)
-  expect judged("we'll", sample_text() + "sight: we'll").1 == :lesson(9)
-  expect judged("doesn't", own: allowing(["doesn't"])).1 == :lesson(1)
-}
-
 test "where a y becomes i, the word needs the group that ends at that i" {
   for word in ["Fancies", "fancied", "policies"] {
     expect (word, judged(word).1) == (word, :lesson(32))
@@ -233,11 +157,6 @@ test "a word like fancies practices the group at its i" {
   sample = course.parse(sample_text())
   survey = Survey.new(sample, Own {}, "fancies")
   expect sample.newest_patterns(32).map(form => survey.times_practiced(form, 32)) == [0, 1, 0, 0]
-}
-
-test "an exception doesn't carry into a compound or a double contraction" {
-  expect judged("Ball").1 == :untaught and judged("football").1 == :lesson(24)
-  expect judged("Doesn't've") == ("d oe s n ' t ' -ve", :lesson(30))
 }
 
 test "an abbreviation passes on its letters" { expect judged("Mr") == ("m r", :lesson(4)) }

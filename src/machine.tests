@@ -1,6 +1,8 @@
 // Helpers that run the real main on a simulated machine, with a terminal of 80 columns and 24 rows.
 import extra/tui
-import server/scenarios { HostProcess, becomes_true, main_host, read_file, start_command }
+import server/scenarios {
+  CommandResult, HostProcess, becomes_true, main_host, read_file, start_command,
+}
 import ./keys { ctrl_q }
 import ./main
 
@@ -55,4 +57,8 @@ pub fn saved(text: Str) -> Text { "{text}\n--- soundout ---\nlesson: 1\n" }
 
 pub fn remove_story() {
   main_host().edit_disk(disk => _ = disk.files.swap_remove("story"))
+}
+
+pub fn refusal(message: Str) -> CommandResult {
+  CommandResult { exit_code: 1, stderr: "soundout: {message}\n" }
 }

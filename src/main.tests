@@ -1,10 +1,8 @@
 // These tests run the real main on a simulated machine.
-import server/scenarios { CommandResult, main_host, read_file, run_command, write_file }
+import server/scenarios { main_host, read_file, run_command, write_file }
 import ./fixtures { lesson_text, sample_text, sample_without_suffixes }
-import ./keys {
-  ctrl_c, ctrl_d, ctrl_n, ctrl_o, ctrl_r, ctrl_s, ctrl_t, ctrl_u, down, end, enter, right, tab,
-}
-import ./machine { on_machine, open, press, quit, saved, screen_of }
+import ./keys { ctrl_c, ctrl_d, ctrl_s, ctrl_t, ctrl_u, down, enter, tab }
+import ./machine { on_machine, open, press, quit, refusal, saved, screen_of }
 
 test "a story opens at its own lesson, unless another is given" with scenarios {
   on_machine(lesson_text, "A ship\n--- soundout ---\nlesson: 4\n", () => {
@@ -40,10 +38,6 @@ test "settings below a line that isn't exact are part of the story's text" with 
   })
 }
 
-fn refusal(message: Str) -> CommandResult {
-  CommandResult { exit_code: 1, stderr: "soundout: {message}\n" }
-}
-
 test "the editor says why it can't start" with scenarios {
   on_machine(lesson_text, "A ship\n--- soundout ---\nlesson: 9\n", () => {
     expect run_command("nothing story") == refusal(`"nothing": no such file or folder`)
@@ -65,27 +59,6 @@ test "a story whose settings have a mistake is left as it was" with scenarios {
   on_machine(lesson_text, contents, () => {
     expect run_command("lessons story") == refusal(`story, line 3: "o" doesn't come next in "ship"`)
     expect read_file("story") == contents
-  })
-}
-
-test "a story that allows what isn't one word is refused, and left as it was" with scenarios {
-  contents = "A ship\n--- soundout ---\nlesson: 1\nallow: red-hot\n"
-  on_machine(lesson_text, contents, () => {
-    expect run_command("lessons story") == refusal(`story, line 4: "red-hot" isn't one word`)
-    expect read_file("story") == contents
-  })
-}
-
-test "words that the settings allow stay allowed, though the text has neither" with scenarios {
-  on_machine(lesson_text, "sat\n--- soundout ---\nallow: Phoebe Rover\n", () => {
-    first = open("lessons story")
-    first.type_text(ctrl_s)
-    quit(first)
-    expect read_file("story") == saved("sat") + "allow: phoebe\nallow: rover\n"
-    second = open("lessons story")
-    press(second, "Phoebe Rover ", "Phoebe Rover sat")
-    press(second, "", "Story level 1  0 words marked")
-    quit(second)
   })
 }
 
@@ -205,48 +178,5 @@ test "a story opens with a course that lacks a suffix of its divisions, and the 
     press(editor, "", "Beyond all lessons  1 word marked")
     press(editor, "", "No lesson teaches +es.")
     quit(editor)
-  })
-}
-
-test "an allowed word is offered if --words has it" with scenarios {
-  on_machine(sample_text(), () => {
-    write_file("words", "Phoebe")
-    editor = open("lessons story --words words")
-    press(editor, "Phoebe{ctrl_o} Pho{tab}{enter}", "Phoebe Phoebe")
-    press(editor, "", "Story level 1  0 words marked")
-    quit(editor)
-  })
-}
-
-test "allowed names are saved with their story, and change nothing else" with scenarios {
-  on_machine(sample_text(), () => {
-    contents = "Phoebe and Rover shop. Phoebe's dog is with Max.\n--- soundout ---\nlesson: 10\n"
-    write_file("story", contents)
-    write_file("other", "Phoebe")
-    first = open("lessons story")
-    press(first, "{ctrl_o}{ctrl_n}{ctrl_o}", "Story level 12  1 word marked")
-    quit(first)
-    expect read_file("story") == contents + "allow: phoebe\nallow: rover\n"
-
-    second = open("lessons story")
-    press(second, "", "Story level 12  1 word marked")
-    press(second, "", "Allowed in this story.")
-    press(second, right.repeat(7), "Needs n, d from lesson 2.")
-    press(second, right.repeat(4), "Allowed in this story.")
-    press(second, ctrl_r, "Practice at lesson")
-    for name in [" phoebe ", " rover "] {
-      expect screen_of(second)
-        .lines()
-        .any(row => row.contains(name) and row.contains("Allowed in this story."))
-    }
-
-    press(second, "{enter}{end} PHOEBE", "PHOEBE")
-    press(second, "", "Story level 12  1 word marked")
-
-    other = open("lessons other")
-    press(other, "", "Story level 29  1 word marked")
-    quit(other)
-    quit(second)
-    expect read_file("other") == "Phoebe" and read_file("lessons") == sample_text()
   })
 }

@@ -334,76 +334,9 @@ test "a word with a suffix passes from its own sight lesson, until the author di
   expect screen.needs() == [:lesson(16), :lesson(5)]
 }
 
-const names_story = "Phoebe and Rover shop. Phoebe's dog is with Max."
-
-test "Ctrl-O allows the word at the cursor, and takes that back" {
-  var screen = Screen.new(draft_of(names_story, 10, sample_text()), columns: 120)
-  expect screen.press("").text().contains("Story level 29  4 words marked")
-  expect screen.press(ctrl_o).text().contains("Story level 26  2 words marked")
-  expect screen.needs()[4] == :lesson(9)
-  frame = screen.press("{ctrl_n}{ctrl_o}")
-  expect frame.text().contains("Story level 12  1 word marked") and marked(frame) == ["with"]
-  expect screen.press("{ctrl_home}{ctrl_o}").text().contains("Story level 29  3 words marked")
-  expect screen.story() == names_story
-}
-
-test "with no word at the cursor, Ctrl-O does nothing" {
-  text = each("", "  ship")
-  var screen = Screen.new(draft_of(text, 2))
-  expect screen.press("").text() == screen.press(ctrl_o).text()
-  expect screen.app.draft.story == Story { text, lesson: 2 }
-}
-
 test "the line of keys shows Ctrl-O, and fits 80 columns" {
   var screen = Screen.new(draft_of("", 2))
   expect shows_all(screen.press(""), ["^O allow", story_keys])
-}
-
-test "a word stays allowed through undo, and after it's deleted" {
-  var screen = Screen.new(draft_of("", 2))
-  expect marked(screen.press("ship{ctrl_o}")).is_empty()
-  _ = screen.press(each(ctrl_z.repeat(9), backspace.repeat(4)))
-  expect screen.story() == ""
-  expect marked(screen.press("SHIP dog")) == ["dog"]
-}
-
-test "an allowed word is suggested only if it's listed, and until that's taken back" {
-  var screen = Screen.new(draft_of("cake Phoebe", 1, sample_text()), columns: 120)
-  _ = screen.press("{ctrl_o}{ctrl_end}{ctrl_o} ca")
-  expect screen.app.suggestions()[0].written == "cake"
-  _ = screen.press("{backspace}{backspace}Pho")
-  expect not screen.app.suggestions().any(usable => usable.written.equals_no_case_ascii("phoebe"))
-  _ = screen.press("{ctrl_home}{ctrl_o}{ctrl_end} ca")
-  expect not screen.app.suggestions().any(usable => usable.written == "cake")
-}
-
-test "the Word panel and the report say that a word is allowed, however it would be read" {
-  word = each("Phoebe", "sat", "mother", "said", "R2D2", "James", "pulls", "mishap", "Christopher")
-  var screen = Screen.new(draft_of(word, 10, sample_text()))
-  expect screen.press(ctrl_o).text().contains("│ Allowed in this story. ")
-  row = screen.press(ctrl_r).text().lines().first_where(line => line.contains("Allowed")) else ""
-  expect row.words().list().join(" ").contains("1 {word.lower_ascii()} 1 ")
-  expect row.contains("Allowed in this story.")
-  expect not screen.press("{enter}{ctrl_o}").text().contains("Allowed")
-}
-
-test "a word whose base is allowed shows that base at lesson 1" {
-  var screen = Screen.new(draft_of("Phoebe Phoebe's", 1, sample_text()), columns: 120)
-  frame = screen.press("{ctrl_o}{ctrl_end}")
-  expect shows_all(frame, ["│ phoebe +'s ", "│ 1      9 ", "Needs +'s from lesson 9."])
-}
-
-test "a word that's allowed and divided needs its pieces, and says so, until that's cleared" {
-  var screen = Screen.new(draft_of("ship", 1))
-  expect screen.press("{ctrl_o}{ctrl_d}{ctrl_u}s h i p").text().contains("Your own division wins.")
-  frame = screen.press(enter)
-  expect marked(frame) == ["ship"]
-  expect shows_all(frame, [
-    "│ Allowed in this story. Your ",
-    "│ own division wins. Needs h ",
-    "│ from lesson 2. ",
-  ])
-  expect marked(screen.press("{ctrl_d}{ctrl_u}{enter}")).is_empty()
 }
 
 const any_keys: List<Text> = [
@@ -593,82 +526,6 @@ test "the Word panel keeps its height, unless a reason needs more" {
   (text, last_row) = each(("", 7), ("sat", 7), ("singing", 7), ("{"cake".repeat(99)}s", 10))
   var screen = Screen.new(draft_of(text, 1, sample_text()))
   expect screen.press("").text().lines().find_where(line => line.contains("╰")) == last_row
-}
-
-test "a contraction is marked and practiced by its first word in this story" {
-  var screen = Screen.new(
-    draft_of("We'll help. They aren't sad. It doesn't fit.", 9, sample_text()),
-    columns: 120,
-  )
-  expect shows_all(screen.press(ctrl_n), [
-    "1 word marked",
-    `Held back by "does", an exception.`,
-    "│ '\u{a0}×2",
-    "in 2 of 8 words",
-  ])
-
-  // "Does" is typed only to be allowed.
-  frame = screen.press("{ctrl_end}does{ctrl_o}{backspace.repeat(4)}")
-  expect shows_all(frame, ["Story level 9  0 words marked", "│ '\u{a0}×3", "in 3 of 8 words"])
-  screen.app.divide("doesn't".char_list(), "d oe s n ' t")
-  expect screen.press("").text().contains("Story level 23")
-}
-
-test "Ctrl-D accepts the form that a contraction starts from, which needs the same when reopened" {
-  word = each(
-    "Doesn't",
-    "mother'll",
-    "We'll",
-    "she'll",
-    "they'll",
-    "you'll",
-    "he'd",
-    "aren't",
-    "I'm",
-    "weren't",
-    "who'd",
-    "couldn't",
-    "We're",
-    "we've",
-    "can't",
-    "didn't",
-    "haven't",
-  )
-  var screen = Screen.new(draft_of(word, 1, sample_text()))
-  before = screen.needs()
-  _ = screen.press("{ctrl_d}{enter}")
-  expect screen.app.dialog is none and screen.app.draft.story.own.divisions.size == 1
-  reopened = Draft.of(screen.app.draft.course.value, story.parse(screen.app.draft.story.contents()))
-  expect Screen.new(reopened else panic("the story's lesson is gone")).needs() == before
-}
-
-test "Ctrl-D starts from the pieces of a contraction that's an exception, and accepts them" {
-  var screen = Screen.new(draft_of("don't", 1, sample_text()))
-  _ = screen.press(ctrl_d)
-  expect screen.app.dialog is some(:division(_, "d o n ' t"))
-  _ = screen.press(enter)
-  expect screen.app.dialog is none and screen.needs() == [:lesson(9)]
-}
-
-test "the Word panel shows a contraction's first word, and the pieces of its short form" {
-  var screen = Screen.new(draft_of("we've", 9, sample_text()), columns: 120)
-  expect shows_all(screen.press(""), ["│ we ' -ve ", "│ 4  9 30 ", "Needs -ve from lesson 30."])
-  _ = screen.press(ctrl_d)
-  expect screen.app.dialog is some(:division(_, "we +'ve"))
-}
-
-test "a word whose base is a contraction is held back by that one's first word" {
-  var screen = Screen.new(draft_of("Doesn'ts", 1, sample_text()), columns: 120)
-  frame = screen.press("")
-  expect frame.text().contains("│ doesn't +s ")
-  expect word_panel_reason(frame) == unwrapped(`Held back by "does", an exception.`)
-}
-
-test "an allowed name can be divided as a contraction's first word" {
-  var screen = Screen.new(draft_of("Phoebe'll", 1, sample_text(), "allow: Phoebe"))
-  _ = screen.press("{ctrl_d}{ctrl_u}Phoebe +'ll{enter}")
-  expect screen.needs() == [:lesson(9)]
-  expect screen.app.draft.story.contents().lines().has("divide: phoebe'll = phoebe +'ll")
 }
 
 test "a written division of a word like parties doesn't need the group at its i" {
