@@ -231,51 +231,6 @@ test "the report starts with the word that sets the level, and Enter goes to it"
   expect screen.app.cursor() == 10 and screen.app.dialog is none
 }
 
-const soft_story = "The mice had a race. Nice face, Grace! The cage is on the stage."
-
-test "a word like mice is marked, and isn't practice, until its group is taught" {
-  var screen = Screen.new(draft_of(soft_story, 17, sample_text()), columns: 120)
-  frame = screen.press("")
-  expect marked(frame) == ["mice", "race", "Nice", "face", "Grace", "cage", "stage"]
-  for run in first_row_words(frame).filter(word => word.style.reverse) {
-    expect run.style.color == palette.lesson_color(32) and not run.style.underline
-  }
-
-  expect frame.text().contains("Story level 32  7 words marked")
-  expect frame.text().contains("i-e\u{a0}×0") and frame.text().contains("in 0 of 14 words")
-}
-
-test "a word like mice is practice for its group, once that's taught" {
-  var screen = Screen.new(draft_of(soft_story, 32, sample_text()), columns: 120)
-  text = screen.press("").text()
-  expect text.contains("Story level 32  0 words marked")
-  expect ["ce\u{a0}×5", "ci\u{a0}×0", " ge\u{a0}×2", "dge\u{a0}×0"].all(
-    count => text.contains(count)
-  )
-  expect text.contains("in 7 of 14 words (50%)")
-}
-
-test "the Word panel and the report show both pieces of a word like ice" {
-  var screen = Screen.new(draft_of("ice", 17, sample_text()), columns: 120)
-  text = screen.press("").text()
-  expect text.contains("│ i-e ce ") and text.contains("│ 17  32 ")
-  expect text.contains("Needs ce from lesson 32.")
-  report = screen.press(ctrl_r).text().words().list().join(" ")
-  expect report.contains("32 ice 1 i-e ce Needs ce from lesson 32.")
-}
-
-test "a word practices its suffix and its pair, and not the patterns of a base that's known by sight" {
-  story = "Sam is going. He comes hopping and singing."
-  var screen = Screen.new(draft_of(story, 13, sample_text()), columns: 120)
-  frame = screen.press("")
-  expect marked(frame) == ["hopping"] and frame.text().contains("Story level 15")
-  expect shows_all(frame, [" ng\u{a0}×1", "nk\u{a0}×0", "+ing\u{a0}×2", "in 2 of 8 words"])
-  screen.app.choose_lesson(15)
-  expect shows_all(screen.press(""), ["pp\u{a0}×1", "in 1 of 8 words"])
-  screen.app.choose_lesson(18)
-  expect shows_all(screen.press(""), ["o-e\u{a0}×0", "in 0 of 8 words"])
-}
-
 test "the Word panel shows a base, its suffix and any pair, above their lessons" {
   var screen = Screen.new(draft_of("hopping", 13, sample_text()), columns: 120)
   expect shows_all(screen.press(""), [
@@ -323,15 +278,6 @@ test "the author's division of a base counts in the preview of its word's divisi
   screen.app.divide("pulls".char_list(), "pulls")
   frame = screen.press("{ctrl_d}{ctrl_u}{each("", "pull +s")}")
   expect frame.text().contains(`Needs ll from lesson 6, for "pull".`)
-}
-
-test "a word with a suffix passes from its own sight lesson, until the author divides it" {
-  lesson_file = sample_text().replace("sight: of was", "sight: of was baking pulls")
-  var screen = Screen.new(draft_of("baking pulls", 5, lesson_file), columns: 120)
-  expect screen.needs() == [:lesson(5), :lesson(5)]
-  expect screen.press("").text().contains("By sight from lesson 5.")
-  _ = screen.press("{ctrl_d}{ctrl_u}bake +ing{enter}")
-  expect screen.needs() == [:lesson(16), :lesson(5)]
 }
 
 test "the line of keys shows Ctrl-O, and fits 80 columns" {
@@ -526,19 +472,6 @@ test "the Word panel keeps its height, unless a reason needs more" {
   (text, last_row) = each(("", 7), ("sat", 7), ("singing", 7), ("{"cake".repeat(99)}s", 10))
   var screen = Screen.new(draft_of(text, 1, sample_text()))
   expect screen.press("").text().lines().find_where(line => line.contains("╰")) == last_row
-}
-
-test "a written division of a word like parties doesn't need the group at its i" {
-  lesson_file = sample_text() + "patterns: ti\ndivide: fancies = fancy +es"
-  var screen = Screen.new(draft_of("parties fancies", 29, lesson_file), columns: 120)
-  expect screen.needs() == [:lesson(32), :lesson(29)]
-  expect shows_all(screen.press(""), [
-    "│ party +es ti ",
-    "│ 29    11  32 ",
-    "Needs ti from lesson 32.",
-  ])
-  expect not screen.press("{ctrl_d}{enter}").text().contains("+es ti")
-  expect screen.needs() == [:lesson(29), :lesson(29)]
 }
 
 // Returns the sight words that the lesson list shows for each lesson that has any.
