@@ -1,6 +1,6 @@
-// These tests run the real main on a simulated machine.
+// Starting the editor: its options, the files that it opens, and why it refuses them.
 import server/scenarios { main_host, read_file, run_command, write_file }
-import ./fixtures { lesson_text, sample_text, sample_without_suffixes }
+import ./fixtures { lesson_text, sample_text }
 import ./keys { ctrl_c, ctrl_d, ctrl_s, ctrl_t, ctrl_u, down, enter, tab }
 import ./machine { on_machine, open, press, quit, refusal, saved, screen_of }
 
@@ -83,23 +83,6 @@ test "the lesson and the author's divisions are there the next time" with scenar
   })
 }
 
-test "a division that shares a letter can be kept, reopened and changed" with scenarios {
-  on_machine(sample_text(), () => {
-    first = open("lessons story --lesson 17")
-    press(first, "face{ctrl_d}", `Divide "face"`)
-    press(first, enter, "Your own division.")
-    press(first, "", "Story level 32  1 word marked")
-    quit(first)
-    expect read_file("story") == "face\n--- soundout ---\nlesson: 17\ndivide: face = f a-e ce\n"
-
-    second = open("lessons story")
-    press(second, "", "Story level 32  1 word marked")
-    press(second, "{ctrl_d} e{enter}", `"e" doesn't come next in "face"`)
-    press(second, "{ctrl_u}f a-e c{enter}", "Story level 16  0 words marked")
-    quit(second)
-  })
-}
-
 test "a word like mice is suggested only once its group is taught" with scenarios {
   on_machine(sample_text(), () => {
     write_file("words", "mice mile")
@@ -120,63 +103,5 @@ test "a word that also began a sentence of --words is suggested without its capi
     editor.type_text("{typed}{tab}{enter}")
     quit(editor)
     expect read_file("story") == "{written}\n--- soundout ---\nlesson: 5\n"
-  })
-}
-
-test "a lesson file's division has to be for one word, though a story's needn't" with scenarios {
-  on_machine(sample_text(), () => {
-    write_file("lessons", sample_text() + "divide: 'tis = ' t i s\n")
-    next_line = sample_text().lines().size + 1
-    expect run_command("lessons story")
-      == refusal("lessons, line {next_line}: \"'tis\" isn't one word")
-
-    write_file("lessons", sample_text() + "divide: it's = i t ' s\n")
-    write_file("story", saved("'Tis") + "divide: 'tis = ' t i s\n")
-    quit(open("lessons story"))
-  })
-}
-
-test "a base can be corrected, and stays so when the story is reopened" with scenarios {
-  on_machine(sample_text(), () => {
-    first = open("lessons story")
-    press(first, "Buses", "Story level 19")
-    press(first, ctrl_d, `Divide "buses"`)
-    press(first, "{ctrl_u}bus +ing{enter}", `"bus +ing" doesn't spell "buses"`)
-    press(first, "{ctrl_u}bu +ses{enter}", `"+ses" isn't one of`)
-    press(first, "{ctrl_u}box +es{enter}", `"box +es" doesn't spell "buses"`)
-    press(first, "{ctrl_u}b u s +es{enter}", "expected one base word and one suffix")
-    press(first, "{ctrl_u}bus +es{enter}", "Story level 11")
-    quit(first)
-    expect read_file("story") == saved("Buses") + "divide: buses = bus +es\n"
-
-    second = open("lessons story")
-    press(second, "", "Story level 11")
-    quit(second)
-  })
-}
-
-test "the lesson file can correct a base, if that spells the word" with scenarios {
-  on_machine(sample_text(), () => {
-    write_file("lessons", sample_text() + "divide: buses = box +es\n")
-    next_line = sample_text().lines().size + 1
-    expect run_command("lessons story")
-      == refusal("lessons, line {next_line}: \"box +es\" doesn't spell \"buses\"")
-
-    write_file("lessons", sample_text() + "divide: buses = bus +es\n")
-    editor = open("lessons story")
-    press(editor, "Buses", "Story level 11")
-    quit(editor)
-  })
-}
-
-test "a story opens with a course that lacks a suffix of its divisions, and the word is marked"
-    with scenarios {
-  on_machine(sample_text(), () => {
-    write_file("lessons", sample_without_suffixes())
-    write_file("story", saved("buses") + "divide: buses = bus +es\n")
-    editor = open("lessons story --lesson 32")
-    press(editor, "", "Beyond all lessons  1 word marked")
-    press(editor, "", "No lesson teaches +es.")
-    quit(editor)
   })
 }

@@ -1,11 +1,10 @@
 // These tests run the view with no terminal.
-import ./fake_screen { Screen, first_row_words, marked, shows_all, unwrapped, word_panel_reason }
-import ./fixtures { draft_of, sample_text, sample_without_suffixes }
+import ./fake_screen { Screen, first_row_words, marked, shows_all }
+import ./fixtures { draft_of, sample_text }
 import ./keys {
   backspace, ctrl_d, ctrl_end, ctrl_home, ctrl_n, ctrl_o, ctrl_r, ctrl_t, ctrl_u, ctrl_y, ctrl_z,
   delete, down, enter, escape, left, page_down, page_up, paste_end, paste_start, right, tab, up,
 }
-import ./reason { explain }
 import ./story { Story }
 
 test "words are marked as they're typed, and the level follows them" {
@@ -101,20 +100,6 @@ test "the word at the cursor is shown in pieces, above their lessons" {
   expect ui.highlighted_text(frame).contains("sh")
 }
 
-fn explained(word: Str) -> Text {
-  draft = draft_of(word, 2)
-  explain(draft.course.value, draft.story.own, draft.survey.uses[0].reading.value)
-}
-
-test "the editor says why a word needs its lesson" {
-  expect explained("shake") == "Needs a-e from lesson 5."
-  expect explained("this") == "By sight from lesson 3."
-  expect explained("was") == "By sight from lesson 3. It's an exception."
-  expect explained("said") == "No lesson teaches it by sight. It's an exception."
-  expect explained("good") == "No lesson teaches g, o."
-  expect explained("mishap") == "Needs m, h from lesson 2. The lesson file divides it."
-}
-
 test "practice is counted for each of the newest patterns" {
   var screen = Screen.new(draft_of("The ship is in a shish dish", 4))
   text = screen.press("").text()
@@ -135,31 +120,6 @@ test "Esc in the lesson list leaves the lesson as it was, and typing goes on" {
   var screen = Screen.new(draft_of("", 2))
   _ = screen.press("{ctrl_t}{down}{escape}")
   expect screen.press("at").text().contains("Lesson 2 of 5") and screen.story() == "at"
-}
-
-test "the author's division changes every use of the word, until it's cleared" {
-  var screen = Screen.new(draft_of("Ship ship", 2))
-  expect screen.press(ctrl_d).text().contains(`Divide "ship"`)
-  expect screen.app.dialog is some(:division(_, "sh i p"))
-  expect screen.press("{ctrl_u}s h i p")
-    .text()
-    .contains("Needs h from lesson 2. Your own division.")
-  frame = screen.press(enter)
-  expect marked(frame).is_empty() and frame.text().contains("Story level 2")
-  expect marked(screen.press("{ctrl_d}{ctrl_u}{enter}")) == ["Ship", "ship"]
-  expect screen.story() == "Ship ship"
-}
-
-test "a division that doesn't spell the word isn't kept" {
-  var screen = Screen.new(draft_of("ship", 2))
-  expect screen.press("{ctrl_d}{ctrl_u}s h i{enter}").text().contains(`the "p" is left out`)
-  expect marked(screen.press(escape)) == ["ship"]
-    and screen.app.draft.story.own.divisions.is_empty()
-}
-
-test "there's nothing to divide away from a word" {
-  var screen = Screen.new(draft_of("  ship", 2))
-  expect not screen.press(ctrl_d).text().contains("Divide") and screen.story() == "  ship"
 }
 
 test "Tab and Enter finish the word that's being typed" {
@@ -223,14 +183,6 @@ test "a key that the suggestions have no use for does the same there as in the s
   expect from_list.press("{enter}a").text() == direct.press("{enter}a").text()
 }
 
-test "the report starts with the word that sets the level, and Enter goes to it" {
-  var screen = Screen.new(draft_of("a ship, a cake", 2))
-  row = screen.press(ctrl_r).text().lines().first_where(line => line.contains("Needs")) else ""
-  expect row.words().list().join(" ").contains("5 cake 1 c a-e k Needs a-e from lesson 5.")
-  _ = screen.press(enter)
-  expect screen.app.cursor() == 10 and screen.app.dialog is none
-}
-
 test "the Word panel shows a base, its suffix and any pair, above their lessons" {
   var screen = Screen.new(draft_of("hopping", 13, sample_text()), columns: 120)
   expect shows_all(screen.press(""), [
@@ -238,46 +190,6 @@ test "the Word panel shows a base, its suffix and any pair, above their lessons"
     "│ 5   13   15 ",
     "Needs pp from lesson 15.",
   ])
-}
-
-test "the report names the base and the suffix, and says what holds the word back" {
-  (word, row) = each(
-    ("pulls", `? pulls 1 pull +s Held back by "pull", an exception.`),
-    ("callings", `? callings 1 calling +s Held back by "call", an exception.`),
-    ("cafés", `? cafés 1 café +s No lesson teaches é, in "café".`),
-    ("comes", `13 comes 1 come +s Needs "come" by sight from lesson 13.`),
-    ("baking", `16 baking 1 bake +ing Needs a-e from lesson 16, for "bake".`),
-    ("going", `13 going 1 go +ing Needs +ing from lesson 13.`),
-    ("coming", `13 coming 1 come +ing Needs +ing, and "come" by sight, from lesson 13.`),
-    ("toppings", `15 toppings 1 topping +s Needs pp from lesson 15, for "topping".`),
-  )
-  var screen = Screen.new(draft_of(word, 1, sample_text()), columns: 120)
-  expect screen.press(ctrl_r).text().words().list().join(" ").contains(row)
-}
-
-test "Ctrl-D starts from the base and the suffix" {
-  var screen = Screen.new(draft_of("Buses", 1, sample_text()), columns: 120)
-  _ = screen.press(ctrl_d)
-  expect screen.app.dialog is some(:division(_, "buse +s"))
-}
-
-test "the author's division of a base carries over to its words, until it's cleared" {
-  var screen = Screen.new(draft_of("pull pulls pulling baking", 13, sample_text()), columns: 120)
-  _ = screen.press("{ctrl_d}{ctrl_u}p u ll{enter}")
-  expect screen.needs() == [:lesson(6), :lesson(6), :lesson(13), :lesson(16)]
-  expect screen.press("{ctrl_end}{ctrl_d}{ctrl_u}b a k i ng{enter}")
-    .text()
-    .contains("Story level 13")
-  _ = screen.press("{ctrl_home}{ctrl_d}{ctrl_u}{enter}")
-  expect screen.needs() == [:untaught, :untaught, :untaught, :lesson(13)]
-}
-
-test "the author's division of a base counts in the preview of its word's division" {
-  var screen = Screen.new(draft_of("pulls", 13, sample_text()), columns: 120)
-  screen.app.divide("pull".char_list(), "p u ll")
-  screen.app.divide("pulls".char_list(), "pulls")
-  frame = screen.press("{ctrl_d}{ctrl_u}{each("", "pull +s")}")
-  expect frame.text().contains(`Needs ll from lesson 6, for "pull".`)
 }
 
 test "the line of keys shows Ctrl-O, and fits 80 columns" {
@@ -374,98 +286,6 @@ test "moving about and looking never changes the story" (choices: List<u8>, more
   }
 
   expect screen.app.draft.story == Story { text, lesson: 2 }
-}
-
-test "the report shows the whole reason for the row that's selected" {
-  text = "grandchildren having singing Phoebe mothers"
-  settings = "divide: phoebe = ph oe b e\nallow: mother Phoebe"
-  var screen = Screen.new(draft_of(text, 1, sample_text(), settings))
-  _ = screen.press(ctrl_r)
-  for reason in [
-    "Allowed in this story. Your own division wins. Needs oe from lesson 23.",
-    `Needs "have" by sight from lesson 16.`,
-    `Needs +ing, and ng for "sing", from lesson 13.`,
-    "Needs ch from lesson 11.",
-    `Needs +s from lesson 1. "mother" is allowed in this story.`,
-  ] {
-    expect unwrapped(screen.press("").text()).contains(unwrapped(reason))
-    _ = screen.press(down)
-  }
-}
-
-data DrawnWord { start: u8, repeats: u8, end: u8, is_allowed: Bool, is_divided: Bool }
-
-const word_starts: List<Text> = [
-  "sing", "have", "pull", "mother", "café", "the", "we", "éàçñ", "pat",
-]
-
-const word_ends: List<Text> = ["", "s", "ing", "ings", "'s", "ed", "'ll", "n't"]
-
-// The repeats make some of the words wider than the screen.
-fn drawn_draft(drawn: [DrawnWord]) -> Draft {
-  var text = "", settings = Set<Text>()
-  for word in drawn.first_items(12) {
-    start = word_starts[word.start % word_starts.size].repeat(max(word.repeats % 40 - 19, 1))
-    written = start + word_ends[word.end % word_ends.size]
-    text.add("{written} ")
-    if word.is_allowed { settings.extend(["allow: {written}", "allow: {start}"]) }
-    if word.is_divided { settings.add("divide: {written} = {written}") }
-  }
-
-  draft_of(text, 1, sample_text(), settings.keys().join("\n"))
-}
-
-test "whatever the words, each one's reason can be read in the report" (drawn: List<DrawnWord>) {
-  var screen = Screen.new(drawn_draft(drawn))
-  draft = copy screen.app.draft
-  for index, tally in draft.survey.tallies() {
-    frame = screen.press(if index == 0 { ctrl_r } else { down })
-    reason = explain(draft.course.value, draft.story.own, tally.first.reading.value)
-    expect unwrapped(frame.text()).contains(unwrapped(reason))
-    expect ui.highlighted_text(frame).contains(tally.first.reading.parts.text().first_bytes(9))
-  }
-}
-
-test "a reason never crowds the selected word out of the report" {
-  var screen =
-    Screen.new(draft_of("{"cake".repeat(300)}s sat", 1, sample_text()), rows: each(11..=24))
-  expect ui.highlighted_text(screen.press(ctrl_r)).contains("cakecake")
-  expect ui.highlighted_text(screen.press(down)).contains("sat")
-}
-
-test "a very short report keeps the word's row, and has no reason below the table" {
-  (rows, reason_count) = each((10, 0), (24, 1))
-  var screen = Screen.new(draft_of("having", 1, sample_text()), rows: rows)
-  frame = screen.press(ctrl_r)
-  expect ui.highlighted_text(frame).contains("have +ing")
-  expect frame.text().count(`│ Needs "have" by sight from lesson 16.`) == reason_count
-}
-
-test "if a base is due with its suffix, the Word panel says what the base is waiting for" {
-  (word, settings, reason) = each(
-    ("singing", "", `Needs +ing, and ng for "sing", from lesson 13.`),
-    ("singings", "", `Needs +ing, and ng for "sing", from lesson 13.`),
-    ("coming", "", `Needs +ing, and "come" by sight, from lesson 13.`),
-    ("mothers", "allow: mother", `Needs +s from lesson 1. "mother" is allowed in this story.`),
-    ("pats", "allow: pat\ndivide: pat = p a t", `Needs +s, and p, a, t for "pat", from lesson 1.`),
-    (
-      "singing",
-      "allow: singing\ndivide: singing = sing +ing",
-      `Allowed in this story. Your own division wins. Needs +ing, and ng for "sing", from lesson 13.`,
-    ),
-  )
-  var screen = Screen.new(draft_of(word, 1, sample_text(), settings))
-  expect word_panel_reason(screen.press("")) == unwrapped(reason)
-}
-
-test "if no lesson is enough for a base or its suffix, the Word panel names both" {
-  (base, reason) = each(
-    ("pull", `No lesson teaches +s. Held back by "pull", an exception.`),
-    ("café", `No lesson teaches +s, or é in "café".`),
-  )
-  var screen = Screen.new(draft_of("{base}s", 1, sample_without_suffixes()), columns: 120)
-  screen.app.divide("{base}s".char_list(), "{base} +s")
-  expect word_panel_reason(screen.press("")) == unwrapped("{reason} Your own division.")
 }
 
 test "the Word panel keeps its height, unless a reason needs more" {
