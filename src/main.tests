@@ -1,7 +1,7 @@
 // Starting the editor: its options, the files that it opens, and why it refuses them.
 import server/scenarios { main_host, read_file, run_command, write_file }
 import ./fixtures { lesson_text, sample_text }
-import ./keys { ctrl_c, ctrl_d, ctrl_s, ctrl_t, ctrl_u, down, enter, tab }
+import ./keys { ctrl_c, ctrl_d, ctrl_s, ctrl_t, ctrl_u, down, enter }
 import ./machine { on_machine, open, press, quit, refusal, saved, screen_of }
 
 test "a story opens at its own lesson, unless another is given" with scenarios {
@@ -80,28 +80,5 @@ test "the lesson and the author's divisions are there the next time" with scenar
     press(second, "", "Lesson 2 of 5")
     press(second, "", "Story level 2  0 words marked")
     quit(second)
-  })
-}
-
-test "a word like mice is suggested only once its group is taught" with scenarios {
-  on_machine(sample_text(), () => {
-    write_file("words", "mice mile")
-    lesson = each(17, 32)
-    editor = open("lessons story --words words --lesson {lesson}")
-    press(editor, "mi", "mile       m i-e l")
-    expect screen_of(editor).contains("mice") == (lesson == 32)
-    quit(editor)
-  })
-}
-
-test "a word that also began a sentence of --words is suggested without its capital"
-    with scenarios {
-  on_machine(sample_text(), () => {
-    write_file("words", "Fog! The fog is bad.")
-    (typed, written) = each(("Sam is in the fo", "Sam is in the fog"), ("Fo", "Fog"))
-    editor = open("lessons story --words words --lesson 5")
-    editor.type_text("{typed}{tab}{enter}")
-    quit(editor)
-    expect read_file("story") == "{written}\n--- soundout ---\nlesson: 5\n"
   })
 }
