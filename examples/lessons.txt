@@ -127,10 +127,15 @@ exceptions: most both walk talk water mother father brother other school people 
 divide: have = h a -ve
 divide: give = g i -ve
 divide: get = g e t
+
+# The usual rule divides these four in the same way, since the course lists +ed and not -ed.
+# Their lines let them be suggested, and their reasons say that the lesson file divides them.
 divide: bed = b e d
 divide: red = r e d
 divide: fed = f e d
 divide: shed = sh e d
+
+# The usual rule would divide these wrongly too.
 divide: seven = s e v e n
 divide: planet = p l a n e t
 divide: mishap = m i s h a p

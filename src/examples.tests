@@ -1,11 +1,12 @@
 // The sample course, whose `words:` lines say by hand which lesson should unlock each word.
 import ./course
 import ./entries
-import ./fixtures { sample_text }
+import ./fixtures { judged, sample_text }
 import ./own { Own }
 import ./reading
 import ./story
 import ./survey { Survey }
+import ./words
 
 const story_bytes: [u8] = embed "../examples/story.txt"
 
@@ -19,6 +20,15 @@ test "each word is unlocked by the lesson that lists it" {
     for word in entry.items() {
       expect (word, reading.read_written(sample, Own {}, word).need) == (word, :lesson(lesson))
     }
+  }
+}
+
+test "the usual rule would divide each of the divided words wrongly, except the four like bed" {
+  for word, _ in course.parse(sample_text()).divisions {
+    written = words.text(word)
+    without_line = sample_text().replace("divide: {written} ", "# ")
+    is_the_same = judged(written, without_line) == judged(written)
+    expect (written, is_the_same) == (written, written is "bed" | "red" | "fed" | "shed")
   }
 }
 
