@@ -1,18 +1,21 @@
 # soundout
 
-A full-screen editor for stories that beginners can read. As you type, it divides each word into
-letter patterns, colors it by the lesson that unlocks it, and marks it if a child couldn't yet sound
-it out.
+Soundout is a full-screen editor for authors who write stories for beginning readers. You give it a
+course of phonics lessons, and say which lesson the child has reached. As you type, it divides each
+word into letter patterns, colors it by the lesson that unlocks it, and marks it if the child
+couldn't yet sound it out. It also suggests words that you can use, and counts how often the story
+practices the newest patterns.
+
+## Writing a story
+Run these commands from this folder. They build the editor, and open a copy of the sample story with
+the sample course.
 
     stet build
     cp examples/story.txt tmp/story.txt
     tmp/main examples/lessons.txt tmp/story.txt
 
-The story's file needn't exist yet. `--lesson N` opens it at another lesson, and `--words FILE` adds
-the words of any text to those that may be suggested. If that text writes a word in several ways,
-the one with the fewest capitals is suggested. So a word that's seen only with a capital keeps it,
-whether it's a name or just began a sentence. A word from the lesson file stays as it's written
-there.
+The story is for lesson 10, and three of its words are marked. Press Ctrl-N to go to each in turn.
+At "cake", the top of the screen looks like this:
 
 ```
  Lesson 10 of 32  Digraph sh                     Story level 16  3 words marked
@@ -32,7 +35,8 @@ there.
 ```
 
 A marked word is in reverse video, and red if no lesson is enough for it. An underlined word
-practices the newest pattern.
+practices the newest pattern. The story's level is the latest lesson that any of its words needs.
+Press Tab and then Enter to put a usable word in place of "cake", and Ctrl-Q to save and quit.
 
 | Key | What it does |
 |-|-|
@@ -45,8 +49,14 @@ practices the newest pattern.
 | Ctrl-Z, Ctrl-Y | Undoes and redoes typing. |
 | Ctrl-S, Ctrl-Q | Saves now, and saves and quits. The story is also saved every second. |
 
-A story's file is plain text. Its lesson, your divisions and the words that you've allowed are kept
-at the end, below a line that says `--- soundout ---`.
+To start a new story, name a file that doesn't exist yet. A story's file is plain text. Its lesson,
+your divisions and the words that you've allowed are kept at the end, below a line that says
+`--- soundout ---`.
+
+The option `--lesson N` opens a story at another lesson, and `--words FILE` adds the words of any
+text to those that may be suggested. If that text writes a word in several ways, the one with the
+fewest capitals is suggested. So a word that's seen only with a capital keeps it, whether it's a
+name or just began a sentence. A word from the lesson file stays as it's written there.
 
 ## Allowing a word
 If a child is shown a word, such as a name, before reading the story, press Ctrl-O on it. It then
@@ -66,9 +76,9 @@ saved". If the editing ends like that, even because you close the terminal, the 
 rescue copy, prints the story and exits with 1. Whenever you open a story, it says how many copies
 there are, and where.
 
-If another program has changed the file, Ctrl-S offers to replace it with your story. That first
-keeps what the file holds, byte for byte, as a rescue copy, and says where. If the copy can't be
-made, nothing is replaced, and the editor says why.
+If another program has changed the file, nothing is saved over it, but Ctrl-S offers to replace it
+with your story. That first keeps what the file holds, byte for byte, as a rescue copy, and says
+where. If the copy can't be made, nothing is replaced, and the editor says why.
 
 The copies are in `soundout` under XDG_STATE_HOME if that's set, and else in
 `~/.local/state/soundout`. Each has a number and the name of the story's file, and only you can read
@@ -97,8 +107,11 @@ Lessons are numbered by their order. examples/lessons.txt is a whole course.
       patterns: +s +es +ed +ing +'s
 
     exceptions: the was       # these can't be sounded out, only learned by sight
-    divide: mishap = m i s h a p
+    divide: mishap = m i s h a p    # the usual rule would find sh in it
     words: hip ship cake      # these may be suggested
+
+A sight word passes from its lesson, or from an earlier one if it can be sounded out by then. A word
+is practice only once the child can sound it out.
 
 A word is divided by the patterns of all the lessons, so "ship" waits for `sh` here. The longest
 pattern wins, and then the leftmost. But a split pattern shares its e with a listed group that
@@ -123,9 +136,9 @@ double, or a final y may become i. A division that's written so doesn't need the
 
 ## Contractions
 A contraction is a first word and a short form (n't, 'll, 're, 've, 'd or 'm), where the lesson file
-has that first word as a sight word or an exception. It needs whatever its first word needs alone in this
-story, and the pieces of its short form, which is divided alone. So "we'll" needs "we", `'` and `ll`,
-and "doesn't" is held back by the exception "does". Once all of those pass, it practices those
+has that first word as a sight word or an exception. It needs whatever its first word needs alone in
+this story, and the pieces of its short form, which is divided alone. So "we'll" needs "we", `'` and
+`ll`, and "doesn't" is held back by the exception "does". Once all of those pass, it practices those
 pieces and whatever its first word would. That holds even in a course with no suffix.
 
 Ctrl-D and `divide:` write it as `we +'ll`. As with a suffix, it's judged whole if it's an exception
@@ -135,7 +148,8 @@ word with a short form, like "can't", is judged whole.
 ## Limits
 Spelling can't always tell the base. "Morning" is read as `morn +ing`, and "inviting" as
 `invit +ing`, which passes without `i-e`. No e comes back after g, so "nudged" is `nudg +ed`, and
-passes before `dge`. There are three remedies:
+passes before `dge`. A false suffix also counts as practice, so "atlas" practices `+s`. There are
+three remedies:
 - List the base in the lesson file, as in `words: invite`. That settles it where the spelling allows
   two, by the rules in NOTES.md. `--words` plays no part.
 - Give the base by hand, with Ctrl-D or a `divide:` line, as in `invite +ing`.
@@ -149,20 +163,38 @@ Dividing into patterns has two limits:
 
 The remedy for both is to divide the word by hand, with Ctrl-D or a `divide:` line.
 
-There are four more:
-- The editor is for English. It doesn't know other languages' capitals, so it takes "ΤΟΥΣ" and
-  "τους" for different words, and the Turkish "Ilık" for "ilık".
-- The report cuts off a reason that's too long for it, which at 80×24 takes some 600 characters.
+Some other words can pass too soon:
+- An exception doesn't carry into a compound or a double contraction. So "football" and "doesn't've"
+  can pass, though "ball" and "does" never do.
+- An abbreviation such as "Mr" passes on its letters.
 - Symbols such as & and $ are punctuation, so they're never marked.
+
+You can list such a word, though not a symbol, under `exceptions:`.
+
+Saving has these limits:
+- `--lesson` isn't only a preview, since that lesson is saved with the next change.
+- The line above a story's settings has to be exactly `--- soundout ---`. With even a space after
+  it, that line and the settings become part of the text, and the story opens at lesson 1.
+- A save breaks a hard link, so the file's other name keeps the old story.
 - The editor looks for another program's change to the story's file just before each save. A change
   that's made during the save itself can be lost.
+- The opening notice counts a copy of another program's version as "unsaved work".
+
+There are three more:
+- The editor is for English. It doesn't know other languages' capitals, so it takes "ΤΟΥΣ" and
+  "τους" for different words, and the Turkish "Ilık" for "ilık".
+- The report cuts off a reason that's too long for it, which at 80×24 takes some 600 characters. On
+  a very short screen, it has no room for the reason below the table.
+- In a story of 100,000 words, a key takes a tenth or a fifth of a second, or up to a second if
+  they're all different and allowed. The time for one word grows with the square of the number of
+  its suffixes.
 
 ## What's proved
-These hold for any course and story. They don't say that the program never panics or hangs.
+These rules hold for any course and story. They don't say that the program never panics or hangs,
+and they stop where the next section, on what's only tested, begins.
 
 A word *passes* if it isn't marked. It's *judged whole* if it's read as pieces, such as `sh i p`,
-and not as a base and a suffix, or as a contraction. The rules for one word are proved. That they're
-given each word of your story or word list, with your divisions and allowed words, is only tested.
+and not as a base and a suffix, or as a contraction.
 
 **Which words pass**
 - If you've divided a word, those parts and nothing else decide its lesson, even if it's allowed.
@@ -173,24 +205,22 @@ given each word of your story or word list, with your divisions and allowed word
 - Unless it's known by sight, a word that's read as a base and a suffix passes exactly when its base
   would alone, and its suffix and any group at the join have been taught. That's a listed pair (the
   `pp` of "hopping") or, unless the word is divided by hand, the longest listed group that ends at
-  an i that was a y (the `ci` of "fancies"). Which words have a suffix, and which base is chosen, is
-  only tested.
+  an i that was a y (the `ci` of "fancies").
 - Unless it's known by sight, divided by hand or an exception, a contraction passes exactly when its
-  first word would alone, and the pieces of its short form have been taught. No other word is read as
-  one, unless someone has divided it so.
+  first word would alone, and the pieces of its short form have been taught. No other word is read
+  as one, unless someone has divided it so.
 - A suffix is found only if a lesson lists it. So with a course that lists none, each word that
   nobody has divided is judged whole, unless it's a contraction.
-- Whoever divided a word, its pieces spell it, or its base and suffix do. Each piece is really in
-  the word, no letter is left out, and two share letters only as `a-e` and `ce` do. A written
-  division that's accepted has the parts that were written, and is the one that's kept for its word.
-  That a good one is accepted is only tested.
+- Whoever divided a word, its pieces spell it, or its base and what's joined to that do. Each piece
+  is really in the word, no letter is left out, and two share letters only as `a-e` and `ce` do. A
+  written division that's accepted has the parts that were written, and is the one that's kept for
+  its word.
 - Each word that's found in the story is judged. None is marked at the story's level or later, and
   at least one is at each lesson before it. The count of marked words is 0 exactly from that level
   on.
 
 **A word or a base that's judged whole, and that nobody has divided by hand**
-- A pattern is found exactly where NOTES.md's rules for endings and gaps put it. Which letters
-  beyond a to z are consonants is only tested.
+- A pattern is found exactly where NOTES.md's rules for endings and gaps put it.
 - Each piece is a listed pattern or a single letter. So unless it's an exception, the word passes
   once its letters and the listed patterns in it have been taught.
 - A listed pattern gives way only to an overlapping piece that ranks at least as high, by length and
@@ -203,7 +233,7 @@ given each word of your story or word list, with your divisions and allowed word
 
 **Allowing**
 - Allowing a word, or taking that back, changes whether that one word is allowed. It leaves the rest
-  of the story, its settings and the course alone. Finding the word at the cursor is only tested.
+  of the story, its settings and the course alone.
 - It never changes a word's pieces or its base, or the lesson of another word that's judged whole.
 - Allowing a word and then taking that back leaves each mark, the level and each word's practice as
   they were.
@@ -213,15 +243,14 @@ given each word of your story or word list, with your divisions and allowed word
   exception never does, unless you've divided it.
 - A word with a suffix is practice exactly when its base passes, and its suffix and any group at the
   join have been taught. It practices those two, and whatever its base would alone.
-- A contraction is practice exactly when its first word passes, and its short form's pieces have been
-  taught. It practices those, and whatever its first word would alone.
+- A contraction is practice exactly when its first word passes, and its short form's pieces have
+  been taught. It practices those, and whatever its first word would alone.
 - The practice counts and the underlines follow these three rules, so a marked word is never
   practice.
 - The newest patterns are those of the last lesson so far that has any.
 - Each suggested word passes. That a capital doesn't change it is checked on every use.
 - Each word that was collected from the lesson file or `--words` is suggested if it passes, unless
-  it's the word at the cursor or the list is full. That no other word is suggested is only tested.
-  That the list has room for 50 is neither proved nor tested.
+  it's the word at the cursor or the list is full.
 - The marks, the level and the usable words always match the text, lesson, divisions and allowed
   words that will be saved. That text is the one in the editor, and changing one of the four leaves
   the others alone.
@@ -231,36 +260,42 @@ given each word of your story or word list, with your divisions and allowed word
   read or write, it writes nothing, unless you've pressed the button to replace it, and those very
   bytes have been written to a rescue copy.
 - A save counts only if the write has succeeded, or the file has just been read and still has the
-  story that was saved. That what's written has all of your text and settings is only tested.
-- When the editing ends, a save is tried, unless the editor takes the story to be untouched. That it
-  never takes a changed story for an untouched one is only tested.
+  story that was saved.
+- When the editing ends, a save is tried, unless the editor takes the story to be untouched.
 - If that last save fails, and only then, your story's rescue is tried, and after that it's printed.
-  The program doesn't then ask for a signal's exit code, which would hide the failure. That it exits
-  with 1 is only tested.
+  The program doesn't then ask for a signal's exit code, which would hide the failure.
 - That rescue writes just what a save would have. Any rescue gives up only if it has no folder, or
   making the folder or writing the copy fails, and never because a name is taken.
 - A rescue only makes private folders and writes under a name that's free. So it never changes or
   removes your story's file or an earlier copy.
 
 ## What's only tested
-- Finding the words in a text and ignoring their case, reading the lesson file and a pattern's name,
-  and that a saved story reads back the same, with its divisions and allowed words.
-- Finding a word's base and suffix by its spelling, and saying what holds a word back.
-- The order of the suggestions, their capitals, and that writing one doesn't join it to its
-  neighbor.
-- The keys and the screen: the colors, the report, and drawing each mark, underline and count in its
-  place.
-- That the story which is opened is the one in its file, and that printing one replaces only its
+**Which words pass**
+- Tests check that the words of a text are found and their case is ignored, and that the rules for
+  one word are given each word of your story or word list, with your divisions and allowed words.
+- They check reading the lesson file and a pattern's name, which letters beyond a to z are
+  consonants, and that a good written division is accepted.
+- They check which words have a suffix, which base is chosen, and what each reason says.
+
+**Suggestions and the screen**
+- Tests check that only words from the lesson file or `--words` are suggested, and that the list has
+  room for 50. They also check the order and the capitals of the suggestions, and that writing one
+  doesn't join it to its neighbor.
+- They check the keys, finding the word at the cursor, the colors, the report, and that each mark,
+  underline and count is drawn in its place.
+
+**Saving**
+- Tests check that the story which is opened is the one in its file, and that what's written has all
+  of your text and settings and reads back the same.
+- They check when a save happens, that a changed story is never taken for an untouched one, and that
+  saving survives kills, power cuts, a full disk and two editors on one file.
+- They check where a rescue copy goes, its name, the messages, the notice and the exit code of 1.
+  They check that the button does replace the file, and that printing a story replaces only its
   control characters.
-- When a save happens, and that it survives kills, power cuts, a full disk and two editors on one
-  file.
-- Where a rescue copy goes, its name, the messages and the notice. That the button does replace the
-  file. That a closed or frozen terminal, or a second signal, doesn't stop the last save or the
+- They check that a closed or frozen terminal, or a second signal, doesn't stop the last save or the
   rescue.
 
-Plain models check the words found in every short text, the bases of short words, the pieces of
-words on generated courses, what each reason names, and whole sessions with suffixes, contractions,
-divisions, exceptions, sight words, allowed words, practice and suggestions. Another test edits a
-story of 100,000 words, where a key takes about a tenth of a second, or a third if they're all
-different and allowed. It takes a tenth with one word of 2,000 suffixes, and that time grows with
-the square of their number.
+Some of the tests compare the editor with plain models. Those cover the words in every short text,
+the bases of short words, the pieces of words on generated courses, what each reason names, and
+whole writing sessions. Scripts in test/ run the built program on a real terminal, with stories of
+up to 100,000 words. `stet prove` checks the proofs, and `stet test --scripts` runs the tests.
