@@ -131,7 +131,7 @@ fn run(edit state: State) -> ui.Ending {
   // A signal's exit code doesn't hide that the story wasn't saved.
   claim before Signals.exit_with_signal(_) { save_or_rescue returned _ }
 
-  (ending, received) = run_on_screen(edit state) catch problem {
+  (how_it_ended, received) = run_on_screen(edit state) catch problem {
     save_or_rescue(state.saving, state.app.draft)
     fail problem
   }
@@ -140,7 +140,7 @@ fn run(edit state: State) -> ui.Ending {
 
   // If a signal stopped the program, it exits by that signal once main has returned.
   if received is some(signal) { Signals.exit_with_signal(signal) }
-  ending
+  how_it_ended
 }
 
 pub fn main() -> u8 {
@@ -150,8 +150,8 @@ pub fn main() -> u8 {
   // The screen still gets these while it's up. After that, they'd cut the last save or the rescue
   // short. A failure is caught inside, or an ignored signal would replace its exit code.
   sockets.ignore_signals([:int, :term, :hup, :quit], () => {
-    ending = run(edit state) catch problem { return problem.report() }
-    match ending {
+    how_it_ended = run(edit state) catch problem { return problem.report() }
+    match how_it_ended {
       :quit => 0
       :interrupted => 130  // as a shell reports Ctrl-C
     }

@@ -12,7 +12,7 @@ import ./pattern { Pattern, Piece }
 import ./practice { Practice, extend_practice }
 import ./reading_rules {
   are_judged_alike, can_sound_out, follows_rules, is_contraction_of, is_divided_by_rule,
-  is_join_taught, is_known_by_sight, is_longest_group_ending, is_taught, sounds_out_any,
+  is_join_taught, is_known_by_sight, is_longest_group_at_end, is_taught, sounds_out_any,
   times_in_join, times_practiced, times_sounded_out,
 }
 import ./words { Spelling }

@@ -130,7 +130,7 @@ pub proof fn the_group_at_the_i_is_needed(
       and reading.parts is :joined(joined)
       and joined.base.last() == 'y'
       and word[joined.base.size - 1] == 'i'
-      and is_longest_group_ending(course, group, word[..joined.base.size])
+      and is_longest_group_at_end(course, group, word[..joined.base.size])
       and reading.need.is_met_by(lesson) {
     is_taught(course, group, lesson)
   }

@@ -60,7 +60,7 @@ pub spec fn is_contraction_of(course: Course, word: Spelling, first: Spelling) -
       or word == first + ['\'', 'm'])
 }
 
-spec fn is_group_ending(course: Course, group: Pattern, letters: [Char]) -> Bool {
+spec fn is_group_at_end(course: Course, group: Pattern, letters: [Char]) -> Bool {
   course.pattern_lessons.has(group)
     and group.tail.size == 0
     and not group.is_ending
@@ -70,9 +70,9 @@ spec fn is_group_ending(course: Course, group: Pattern, letters: [Char]) -> Bool
 }
 
 // Says that no longer group that a lesson lists is at the end of these letters.
-pub spec fn is_longest_group_ending(course: Course, group: Pattern, letters: [Char]) -> Bool {
-  is_group_ending(course, group, letters) and every other in course.patterns {
-    if is_group_ending(course, other, letters) { other.head.size <= group.head.size }
+pub spec fn is_longest_group_at_end(course: Course, group: Pattern, letters: [Char]) -> Bool {
+  is_group_at_end(course, group, letters) and every other in course.patterns {
+    if is_group_at_end(course, other, letters) { other.head.size <= group.head.size }
   }
 }
 
@@ -81,7 +81,7 @@ pub spec fn is_group_at_i(course: Course, joined: Joined, source: Source, group:
   source is :rule
     and joined.join is :suffix(_, :y_to_i)
     and joined.base.size > 0
-    and is_longest_group_ending(course, group, joined.base[..joined.base.size - 1] + ['i'])
+    and is_longest_group_at_end(course, group, joined.base[..joined.base.size - 1] + ['i'])
 }
 
 // Says that the suffix is taught, and so is any listed group at an i that was a y, or a doubled
