@@ -14,8 +14,8 @@ the sample course.
     cp examples/story.txt tmp/story.txt
     tmp/main examples/lessons.txt tmp/story.txt
 
-The story is for lesson 10, and three of its words are marked. Press Ctrl-N to go to each in turn.
-At "cake", the top of the screen looks like this:
+The story is for lesson 10, and three of its words are marked. Press Ctrl-N to go to the first,
+"cake". The top of the screen then looks like this:
 
 ```
  Lesson 10 of 32  Digraph sh                     Story level 16  3 words marked
